@@ -1,0 +1,3 @@
+// Chooses which sites to open, so that opening costs and service costs together are low.
+
+pub module
