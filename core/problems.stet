@@ -1,0 +1,114 @@
+// The question that a user asks: the sites, the clients, the cost table and the limits.
+
+// The most that a cost or a total can be, on either side of zero. It leaves room in an Int for the
+// sums and differences of a few totals, so all the search's arithmetic is exact.
+pub const max_amount = 1_000_000_000_000_000_000
+
+// Stands in the table for a site that isn't allowed to serve a client. It's above every real cost,
+// so the inner loops can compare with it and need no special case.
+internal const barred = Int.max_value()
+
+pub data Site { opening_cost: Int, is_fixed: Bool = false }
+
+// A client has one cost for each site, which is paid once for each unit of its weight. A cost of
+// none means that the site isn't allowed to serve it.
+pub data Client { weight: Int = 1, costs: List<Int?> }
+
+// How many sites may be open, including the fixed ones.
+pub data Limits { min_open: Size = 0, max_open: Size? = none }
+
+// Where a case holds a number, it's a client's.
+pub type BadProblem =
+  | negative_weight(Size)
+  | wrong_cost_count(Size)
+  | no_site_allowed(Size)
+  | too_large
+  | limits_conflict
+
+BadProblem is Shown {
+  fn text(self) -> Text {
+    match self {
+      :negative_weight(client) => "client {client} has a negative weight"
+      :wrong_cost_count(client) => "client {client} doesn't have exactly one cost for each site"
+      :no_site_allowed(client) => "no site is allowed to serve client {client}"
+      :too_large => "a cost or a total could pass 10^18, so use a larger unit"
+      :limits_conflict => "no number of open sites fits the limits, the sites and the fixed sites"
+    }
+  }
+}
+
+// Sites and clients are known by their positions in the lists that they were given in.
+pub type Problem {
+  pub readonly sites: List<Site>,
+  pub readonly weights: List<Int>,
+  pub readonly min_open: Size,
+  pub readonly max_open: Size,
+  // One row for each site, because the search tries one site against all the clients.
+  internal readonly costs: List<List<Int>>,
+} where costs.size == sites.size, every row in costs { row.size == weights.size }
+
+pub fn Problem.new(sites: [Site], clients: [Client], limits: Limits = Limits {}) -> Problem
+    fails BadProblem {
+  if clients.find_where(client => client.costs.size != sites.size) is some(client) {
+    fail BadProblem.wrong_cost_count(client)
+  }
+
+  weights = clients.map(client => client.weight)
+  Problem.from_function(sites, weights, (site, client) => clients[client].costs[site], limits)
+}
+
+// Calls cost_of(site, client) once for each pair, which saves building a large table twice.
+pub fn Problem.from_function(
+  sites: [Site],
+  weights: [Int],
+  cost_of: fn(Size, Size) -> Int?,
+  limits: Limits = Limits {},
+) -> Problem fails BadProblem {
+  if weights.find_where(weight => weight < 0) is some(client) {
+    fail BadProblem.negative_weight(client)
+  }
+
+  max_open = min(limits.max_open else sites.size, sites.size)
+  if max(limits.min_open, sites.count(site => site.is_fixed)) > max_open {
+    fail BadProblem.limits_conflict
+  }
+
+  costs = List.filled_by(sites.size, site => {
+    List.filled_by(weights.size, client => table_entry(cost_of(site, client)))
+  })
+
+  problem = Problem { sites, weights, min_open: limits.min_open, max_open, costs }
+  problem.check_table()
+  problem
+}
+
+// The cost for each unit of the client's weight, or none if the site isn't allowed to serve it.
+pub fn Problem.cost(self, site: Size, client: Size) -> Int? {
+  require site < @sites.size, client < @weights.size
+
+  if @costs[site][client] == barred { none } else { @costs[site][client] }
+}
+
+fn table_entry(given: Int?) -> Int {
+  cost = given else return barred
+  if not -max_amount <= cost <= max_amount { fail BadProblem.too_large }
+  cost
+}
+
+// Fails unless some site may serve each client, and every possible total is within max_amount.
+fn Problem.check_table(self) {
+  var largest = List<Int?>.filled(@weights.size, none)
+  for row in @costs {
+    for client, cost in row {
+      if cost != barred { largest[client] = max(cost.abs(), largest[client] else 0) }
+    }
+  }
+
+  var worst_total = @sites.sum(site => i128(site.opening_cost).abs())
+  if worst_total > max_amount { fail BadProblem.too_large }
+  for client, weight in @weights {
+    cost = largest[client] else fail BadProblem.no_site_allowed(client)
+    worst_total += i128(weight) * cost
+    if worst_total > max_amount { fail BadProblem.too_large }
+  }
+}

@@ -1,0 +1,41 @@
+const two_sites: List<Site> = [Site { opening_cost: 5, is_fixed: true }, Site { opening_cost: 7 }]
+
+test "a problem keeps the table that it was given" {
+  clients = [Client { weight: 3, costs: [4, none] }, Client { costs: [-2, 0] }]
+  problem = Problem.new(two_sites, clients)
+  expect problem.cost(0, 0) == 4 and problem.cost(1, 0) is none
+  expect problem.cost(0, 1) == -2 and problem.cost(1, 1) == 0
+  expect problem.weights == [3, 1] and problem.min_open == 0 and problem.max_open == 2
+}
+
+test "a bad client is refused by its number" {
+  good = Client { costs: [1, 2] }
+  expect Problem.new(two_sites, [good, Client { ..good, weight: -1 }]) fails :negative_weight(1)
+  expect Problem.new(two_sites, [good, Client { costs: [1] }]) fails :wrong_cost_count(1)
+  expect Problem.new(two_sites, [Client { costs: [1, 2, 3] }]) fails :wrong_cost_count(0)
+  expect Problem.new(two_sites, [good, Client { costs: [none, none] }]) fails :no_site_allowed(1)
+  expect Problem.new([], [Client { costs: [] }]) fails :no_site_allowed(0)
+}
+
+test "limits that no number of sites can meet are refused" {
+  expect Problem.new(two_sites, [], Limits { min_open: 3 }) fails :limits_conflict
+  expect Problem.new(two_sites, [], Limits { min_open: 2, max_open: 1 }) fails :limits_conflict
+  expect Problem.new(two_sites, [], Limits { max_open: 0 }) fails :limits_conflict
+  expect Problem.new(two_sites, [], Limits { min_open: 2, max_open: 9 }).max_open == 2
+}
+
+test "a total may reach the limit, but not pass it" {
+  sign = each(1, -1)
+  clients = [Client { weight: 2, costs: [1, sign * (max_amount - 12) / 2] }]
+  expect Problem.new(two_sites, clients).weights == [2]
+  expect Problem.new(two_sites, [clients[0], Client { costs: [0, sign] }]) fails :too_large
+}
+
+test "the ends of Int are refused, and don't overflow or pass for a barred pair" {
+  huge = each(Int.min_value(), Int.max_value())
+  expect Problem.new([Site { opening_cost: huge }], []) fails :too_large
+  expect Problem.new(two_sites, [Client { weight: 0, costs: [1, huge] }]) fails :too_large
+
+  heavy = Client { weight: Int.max_value(), costs: [1, max_amount] }
+  expect Problem.new(two_sites, [heavy]) fails :too_large
+}
