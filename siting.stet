@@ -2,6 +2,8 @@
 
 pub module
 
+import ./core/choices
+import ./core/plans
 import ./core/problems
 
 pub type Site = problems.Site
@@ -9,3 +11,12 @@ pub type Client = problems.Client
 pub type Limits = problems.Limits
 pub type Problem = problems.Problem
 pub type BadProblem = problems.BadProblem
+pub type BadChoice = choices.BadChoice
+pub type Plan = plans.Plan
+pub type Assignment = plans.Assignment
+pub type Damage = plans.Damage
+
+// Describes your own choice of sites, without changing it.
+pub fn evaluate(problem: Problem, sites: [Int]) -> Plan fails BadChoice {
+  plans.describe(problem, choices.from_sites(problem, sites))
+}

@@ -1,0 +1,67 @@
+// A choice has one flag for each site, which says whether it's open.
+
+import ./problems { Problem, barred }
+
+// Why a choice of sites isn't permitted.
+pub type BadChoice =
+  | unknown_site(Int)
+  | fixed_site_closed(Size)
+  | too_few_open
+  | too_many_open
+  | unserved_client(Size)
+
+BadChoice is Shown {
+  fn text(self) -> Text {
+    match self {
+      :unknown_site(site) => "there's no site {site}"
+      :fixed_site_closed(site) => "site {site} is fixed, so it has to be open"
+      :too_few_open => "fewer than min_open sites are open"
+      :too_many_open => "more than max_open sites are open"
+      :unserved_client(client) => "no open site is allowed to serve client {client}"
+    }
+  }
+}
+
+// Turns a list of sites, in any order and perhaps with repeats, into a permitted choice.
+pub fn from_sites(problem: Problem, sites: [Int]) -> List<Bool> fails BadChoice {
+  var is_open = List.filled(problem.sites.size, false)
+  for site in sites {
+    if not 0 <= site < is_open.size { fail :unknown_site(site) }
+    is_open[site] = true
+  }
+
+  if fault(problem, is_open) is some(reason) { fail reason }
+  is_open
+}
+
+// Returns none if the choice is permitted.
+pub fn fault(problem: Problem, is_open: [Bool]) -> BadChoice? {
+  require is_open.size == problem.sites.size
+
+  for site in 0..is_open.size {
+    if problem.sites[site].is_fixed and not is_open[site] { return :fixed_site_closed(site) }
+  }
+
+  count = is_open.count(flag => flag)
+  if count < problem.min_open { return :too_few_open }
+  if count > problem.max_open { return :too_many_open }
+
+  open_sites = sites_of(is_open)
+  for client in 0..problem.weights.size {
+    if open_sites.all(site => problem.costs[site][client] == barred) {
+      return :unserved_client(client)
+    }
+  }
+
+  none
+}
+
+// Lists the open sites in rising order.
+pub fn sites_of(is_open: [Bool]) -> List<Size> {
+  var sites = List<Size>()
+  for site, flag in is_open {
+    if flag { sites.push(site) }
+  }
+
+  sites
+}

@@ -1,0 +1,50 @@
+// Makes problems for the tests.
+
+import random
+import siting { Client, Limits, Problem, Site }
+import ./model { Case }
+
+// Its costs follow no geometry. Some cases are full of ties, some have negative costs or barred
+// pairs, and some have no answer.
+pub fn random_case(seed: Int, most_sites: Int = 7, most_clients: Int = 10) -> Case {
+  var rng = random.new(seed)
+  dearest = [1, 3, 20, 1000, 1_000_000_000_000_000][rng.below(5)]
+  cheapest = if rng.chance(0.2) { -dearest } else { 0 }
+  barred_share = [0.0, 0.2, 0.5, 0.7][rng.below(4)]
+  fixed_share = [0.0, 0.0, 0.2][rng.below(3)]
+  opening_scale = rng.below(6)
+
+  sites = List.filled_by(1 + rng.below(most_sites), _ => Site {
+    opening_cost: opening_scale * (cheapest + rng.below(dearest - cheapest + 1)),
+    is_fixed: rng.chance(fixed_share),
+  })
+
+  clients = List.filled_by(rng.below(most_clients + 1), _ => {
+    surely_allowed = rng.below(sites.size)
+    costs: List<Int?> = List.filled_by(sites.size, site => {
+      cost = cheapest + rng.below(dearest - cheapest + 1)
+      if site != surely_allowed and rng.chance(barred_share) { none } else { some(cost) }
+    })
+
+    Client { weight: rng.below(5), costs }
+  })
+
+  min_open = if rng.chance(0.3) { rng.below(sites.size + 1) } else { 0 }
+  least = max(min_open, sites.count(site => site.is_fixed))
+  max_open: Size? = if rng.chance(0.6) { least + rng.below(sites.size / 2 + 2) } else { none }
+  Case { sites, clients, limits: Limits { min_open, max_open } }
+}
+
+pub fn problem_of(case: Case) -> Problem { Problem.new(case.sites, case.clients, case.limits) }
+
+// Three depots along a road, with a town beside each. Depot 0 can't reach the far town.
+pub fn road() -> Case {
+  Case {
+    sites: [Site { opening_cost: 10 }, Site { opening_cost: 50 }, Site { opening_cost: 10 }],
+    clients: [
+      Client { weight: 4, costs: [1, 5, 9] },
+      Client { weight: 2, costs: [5, 1, 6] },
+      Client { weight: 3, costs: [none, 5, 1] },
+    ],
+  }
+}

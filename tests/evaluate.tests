@@ -1,0 +1,50 @@
+import siting { Assignment, Client, Damage, Limits, Site }
+import ./cases { problem_of, random_case, road }
+import ./model { Case }
+
+test "a plan gives the costs, the assignments and the damage" {
+  plan = siting.evaluate(problem_of(road()), [2, 0, 2])
+  expect plan.sites == [0, 2] and plan.is_open == [true, false, true]
+  expect plan.opening_cost == 20 and plan.service_cost == 17 and plan.total == 37
+  expect plan.assignments == [
+    Assignment { site: 0, backup: 2 },
+    Assignment { site: 0, backup: 2 },
+    Assignment { site: 2, backup: none },
+  ]
+
+  expect plan.damages == [Damage { site: 0, extra_cost: 34 }, Damage { site: 2, stranded: [2] }]
+}
+
+test "a client with no weight still goes to its cheapest site" {
+  case = Case { ..road(), clients: [Client { weight: 0, costs: [3, 2, 2] }] }
+  plan = siting.evaluate(problem_of(case), [0, 1, 2])
+  expect plan.assignments == [Assignment { site: 1, backup: 2 }]
+}
+
+test "a choice that isn't permitted is refused with the reason" {
+  var case = road()
+  expect siting.evaluate(problem_of(case), [1, 3]) fails :unknown_site(3)
+  expect siting.evaluate(problem_of(case), [-1]) fails :unknown_site(-1)
+  expect siting.evaluate(problem_of(case), [0]) fails :unserved_client(2)
+
+  case.limits = Limits { min_open: 2, max_open: 2 }
+  expect siting.evaluate(problem_of(case), [1, 1]) fails :too_few_open
+  expect siting.evaluate(problem_of(case), [0, 1, 2]) fails :too_many_open
+
+  case.sites[1] = Site { opening_cost: 50, is_fixed: true }
+  expect siting.evaluate(problem_of(case), [0, 2]) fails :fixed_site_closed(1)
+}
+
+test "every choice is described or refused as the model says" (seed: Int) {
+  case = random_case(seed, most_sites: 5)
+  problem = problem_of(case)
+  for open in case.every_choice() {
+    if case.total(open) is none {
+      expect siting.evaluate(problem, open) fails _
+    } else {
+      plan = siting.evaluate(problem, open)
+      expect plan.sites.map(site => Int(site)) == open
+      case.expect_accurate(plan)
+    }
+  }
+}

@@ -1,0 +1,70 @@
+// A slow, plain version of the spec. It works on the user's own input, and calls none of the
+// package's code.
+
+import siting { Assignment, Client, Damage, Limits, Plan, Site }
+
+pub data Case { sites: List<Site>, clients: List<Client>, limits: Limits = Limits {} }
+
+// Returns the client's cheapest allowed site, and the lowest-numbered of those that tie.
+pub fn best_site(client: Client, open: [Int]) -> Int? {
+  allowed = open.filter(site => client.costs[site] is not none)
+  allowed.min_by(site => (client.costs[site] else panic("it's allowed"), site))
+}
+
+fn bill(client: Client, open: [Int]) -> Int? {
+  client.weight * try client.costs[try best_site(client, open)]
+}
+
+// Returns none if the choice isn't permitted.
+pub fn Case.total(self, open: [Int]) -> Int? {
+  if open.size < @limits.min_open { return none }
+  if @limits.max_open is some(most) and open.size > most { return none }
+
+  var total = 0
+  for number, site in @sites {
+    if open.has(number) { total += site.opening_cost } else if site.is_fixed { return none }
+  }
+
+  for client in @clients { total += try bill(client, open) }
+  total
+}
+
+pub fn Case.every_choice(self) -> List<List<Int>> {
+  var all: List<List<Int>> = [[]]
+  for site in 0..@sites.size { all.append(all.map(open => open + [site])) }
+  all
+}
+
+// Returns none if no choice is permitted.
+pub fn Case.optimum(self) -> Int? { @every_choice().filter_map(open => @total(open)).min() }
+
+fn Case.damage(self, open: [Int], lost: Int) -> Damage {
+  var damage = Damage { site: lost }
+  for number, client in @clients {
+    before = bill(client, open) else panic("the choice is permitted")
+    match bill(client, open.filter(site => site != lost)) {
+      some(after) => damage.extra_cost += after - before
+      none => damage.stranded.push(number)
+    }
+  }
+
+  damage
+}
+
+// Checks all that a plan says about its own choice of sites.
+pub fn Case.expect_accurate(self, plan: Plan) {
+  open: List<Int> = plan.sites.map(site => Int(site))
+  expect open == Set.of(open).keys().sorted()
+  expect plan.is_open == List.filled_by(@sites.size, site => open.has(site))
+  expect plan.total == @total(open)
+  expect plan.opening_cost == open.sum(site => @sites[site].opening_cost)
+  expect plan.service_cost == plan.total - plan.opening_cost
+  expect plan.damages == open.map(site => @damage(open, site))
+
+  expect plan.assignments.size == @clients.size
+  for number, client in @clients {
+    Assignment { site, backup } = plan.assignments[number]
+    expect site == best_site(client, open)
+    expect backup.map(other => Int(other)) == best_site(client, open.filter(other => other != site))
+  }
+}
