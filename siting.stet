@@ -5,6 +5,7 @@ pub module
 import ./core/choices
 import ./core/plans
 import ./core/problems
+import ./core/search
 
 pub type Site = problems.Site
 pub type Client = problems.Client
@@ -16,7 +17,19 @@ pub type Plan = plans.Plan
 pub type Assignment = plans.Assignment
 pub type Damage = plans.Damage
 
+pub data Options {
+  // The most openings, closings and swaps that a search may make. With none, it always settles.
+  max_moves: Size? = none,
+}
+
 // Describes your own choice of sites, without changing it.
 pub fn evaluate(problem: Problem, sites: [Int]) -> Plan fails BadChoice {
-  plans.describe(problem, choices.from_sites(problem, sites))
+  improve(problem, sites, Options { max_moves: 0 })
+}
+
+// Starts from your own choice of sites, and makes single moves that each lower the total.
+pub fn improve(problem: Problem, sites: [Int], options: Options = Options {}) -> Plan
+    fails BadChoice {
+  outcome = search.descend(problem, choices.from_sites(problem, sites), options.max_moves)
+  plans.describe(problem, outcome.is_open, outcome.is_settled)
 }

@@ -38,6 +38,20 @@ pub fn Case.every_choice(self) -> List<List<Int>> {
 // Returns none if no choice is permitted.
 pub fn Case.optimum(self) -> Int? { @every_choice().filter_map(open => @total(open)).min() }
 
+fn Case.is_settled(self, open: [Int]) -> Bool {
+  var neighbors = open.map(closed => open.filter(site => site != closed))
+  for opened in 0..@sites.size {
+    if open.has(opened) { continue }
+    neighbors.push(open + [opened])
+    for closed in open {
+      neighbors.push(open.filter(site => site != closed) + [opened])
+    }
+  }
+
+  total = @total(open) else panic("the choice is permitted")
+  neighbors.filter_map(neighbor => @total(neighbor)).all(other => other >= total)
+}
+
 fn Case.damage(self, open: [Int], lost: Int) -> Damage {
   var damage = Damage { site: lost }
   for number, client in @clients {
@@ -59,6 +73,7 @@ pub fn Case.expect_accurate(self, plan: Plan) {
   expect plan.total == @total(open)
   expect plan.opening_cost == open.sum(site => @sites[site].opening_cost)
   expect plan.service_cost == plan.total - plan.opening_cost
+  expect plan.is_settled == @is_settled(open)
   expect plan.damages == open.map(site => @damage(open, site))
 
   expect plan.assignments.size == @clients.size

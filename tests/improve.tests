@@ -1,0 +1,58 @@
+import siting { Client, Limits, Options, Site }
+import ./cases { problem_of, random_case, road }
+import ./model { Case }
+
+test "it opens, closes and swaps" {
+  problem = problem_of(road())
+  expect siting.improve(problem, [2]).sites == [0, 2]
+  expect siting.improve(problem, [0, 1, 2]).sites == [0, 2]
+
+  just_one = problem_of(Case { ..road(), limits: Limits { max_open: 1 } })
+  expect siting.improve(just_one, [1]).sites == [2]
+}
+
+test "a fixed site stays open however much it costs" {
+  var case = road()
+  case.sites[1] = Site { opening_cost: 1_000_000, is_fixed: true }
+  expect siting.improve(problem_of(case), [1]).sites == [0, 1, 2]
+}
+
+test "a client with no weight isn't stranded to save money" {
+  case = Case { ..road(), clients: [Client { weight: 0, costs: [none, 1, none] }] }
+  expect siting.improve(problem_of(case), [0, 1, 2]).sites == [1]
+}
+
+test "a search that's cut short says so, and one that just finishes has settled" {
+  problem = problem_of(road())
+  expect not siting.improve(problem, [2], Options { max_moves: 0 }).is_settled
+  expect siting.improve(problem, [2], Options { max_moves: 1 }).is_settled
+}
+
+test "from any start it settles, and never ends up dearer" (seed: Int) {
+  case = random_case(seed, most_sites: 5)
+  problem = problem_of(case)
+  for start in case.every_choice() {
+    start_total = case.total(start) else continue
+    plan = siting.improve(problem, start)
+    case.expect_accurate(plan)
+    expect plan.is_settled and plan.total <= start_total
+  }
+}
+
+test "each move opens at most one site and closes at most one, and lowers the total" (seed: Int) {
+  case = Case { ..random_case(seed, most_sites: 14, most_clients: 20), limits: Limits {} }
+  problem = problem_of(case)
+  everything = List.filled_by(case.sites.size, site => site)
+
+  var before = siting.evaluate(problem, everything), max_moves = 0
+  while not before.is_settled {
+    max_moves += 1
+    after = siting.improve(problem, everything, Options { max_moves })
+    expect after.total < before.total
+    expect after.sites.count(site => not before.is_open[site]) <= 1
+    expect before.sites.count(site => not after.is_open[site]) <= 1
+    before = after
+  }
+
+  case.expect_accurate(before)
+}
