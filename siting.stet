@@ -6,6 +6,7 @@ import ./core/choices
 import ./core/plans
 import ./core/problems
 import ./core/search
+import ./core/starts
 
 pub type Site = problems.Site
 pub type Client = problems.Client
@@ -13,6 +14,7 @@ pub type Limits = problems.Limits
 pub type Problem = problems.Problem
 pub type BadProblem = problems.BadProblem
 pub type BadChoice = choices.BadChoice
+pub type NoPlan = starts.NoPlan
 pub type Plan = plans.Plan
 pub type Assignment = plans.Assignment
 pub type Damage = plans.Damage
@@ -20,6 +22,12 @@ pub type Damage = plans.Damage
 pub data Options {
   // The most openings, closings and swaps that a search may make. With none, it always settles.
   max_moves: Size? = none,
+}
+
+// Chooses the sites to open. The same problem and options always give the same plan.
+pub fn solve(problem: Problem, options: Options = Options {}) -> Plan fails NoPlan {
+  outcome = search.descend(problem, starts.first_choice(problem), options.max_moves)
+  plans.describe(problem, outcome.is_open, outcome.is_settled)
 }
 
 // Describes your own choice of sites, without changing it.

@@ -1,0 +1,44 @@
+import siting { Client, Limits, Options, Problem, Site, solve }
+import ./cases { problem_of, random_case, road }
+import ./model { Case }
+
+test "it keeps within the limits" {
+  expect solve(problem_of(road())).sites == [0, 2]
+  expect solve(problem_of(Case { ..road(), limits: Limits { max_open: 1 } })).sites == [2]
+  expect solve(problem_of(Case { ..road(), limits: Limits { min_open: 3 } })).sites == [0, 1, 2]
+}
+
+test "with no clients, it opens only what's fixed or pays for itself" {
+  expect solve(Problem.new([], [])).total == 0
+
+  sites = [
+    Site { opening_cost: 1 },
+    Site { opening_cost: -2 },
+    Site { opening_cost: 7, is_fixed: true },
+  ]
+  plan = solve(Problem.new(sites, []))
+  expect plan.sites == [1, 2] and plan.total == 5 and plan.is_settled
+}
+
+test "totals at both ends of the range are exact" {
+  most = 1_000_000_000_000_000_000
+  sites = List.filled(3, Site { opening_cost: 0 })
+  case = Case {
+    sites,
+    clients: [Client { costs: [most, none, -most] }],
+    limits: Limits { min_open: each(0..=3) },
+  }
+
+  plan = solve(problem_of(case))
+  case.expect_accurate(plan)
+  expect plan.total == -most
+}
+
+test "a plan is accurate, and has settled unless it was cut short" (seed: Int) {
+  var case = random_case(seed, most_sites: 12, most_clients: 20)
+  case.limits.max_open = none
+  plan = solve(problem_of(case))
+  case.expect_accurate(plan)
+  expect plan.is_settled
+  case.expect_accurate(solve(problem_of(case), Options { max_moves: each(0, 1) }))
+}
