@@ -22,11 +22,15 @@ pub type Damage = plans.Damage
 pub data Options {
   // The most openings, closings and swaps that a search may make. With none, it always settles.
   max_moves: Size? = none,
+  // How long `solve` looks for any way to serve every client within max_open, when there's no
+  // obvious one. The default is a few seconds' worth.
+  max_cover_work: Size = 1_000_000_000,
 }
 
 // Chooses the sites to open. The same problem and options always give the same plan.
 pub fn solve(problem: Problem, options: Options = Options {}) -> Plan fails NoPlan {
-  outcome = search.descend(problem, starts.first_choice(problem), options.max_moves)
+  start = starts.first_choice(problem, options.max_cover_work)
+  outcome = search.descend(problem, start, options.max_moves)
   plans.describe(problem, outcome.is_open, outcome.is_settled)
 }
 

@@ -1,19 +1,33 @@
 // Finds a permitted choice for the search to start from.
 
 import ./choices
+import ./cover/coverage { Coverage }
+import ./cover/exhaustive { Exhaustive }
 import ./problems { Problem, barred }
 
-// Only a problem that has both barred pairs and a max_open can end in this.
-pub type NoPlan = gave_up
+// Only a max_open that's too low for the barred pairs, or nearly so, can lead to one of these.
+pub type NoPlan = impossible | gave_up
 
 NoPlan is Shown {
-  fn text(self) -> Text { "found no way to serve every client within max_open" }
+  fn text(self) -> Text {
+    match self {
+      :impossible => "no choice of sites within max_open can serve every client"
+      :gave_up =>
+        "max_cover_work ran out before a way was found to serve every client within max_open"
+    }
+  }
 }
 
-pub fn first_choice(problem: Problem) -> List<Bool> fails NoPlan {
-  var is_open = problem.sites.map(site => site.is_fixed)
+pub fn first_choice(problem: Problem, max_cover_work: Size) -> List<Bool> fails NoPlan {
+  fixed = problem.sites.map(site => site.is_fixed)
+  var is_open = copy fixed
   serve_greedily(problem, edit is_open)
-  if is_open.count(flag => flag) > problem.max_open { fail :gave_up }
+  if is_open.count(flag => flag) > problem.max_open {
+    coverage = Coverage.new(problem, unserved_clients(problem, fixed))
+    is_open = fixed
+    for site in find_cover(coverage, max_cover_work) { is_open[site] = true }
+  }
+
   reach_min_open(problem, edit is_open)
   if choices.fault(problem, is_open) is some(reason) {
     panic("the start isn't permitted: {reason}")
@@ -40,6 +54,19 @@ fn serve_greedily(problem: Problem, edit is_open: [Bool]) {
     waiting.retain(client => problem.costs[best][client] == barred)
     for site, row in problem.costs { reach[site] -= served.count(client => row[client] != barred) }
   }
+}
+
+fn find_cover(coverage: Coverage, max_work: Size) -> List<Size> fails NoPlan {
+  var exhaustive = Exhaustive.new(coverage)
+  while exhaustive.work < max_work {
+    match exhaustive.step() {
+      :searching => {}
+      :found(sites) => return sites
+      :impossible => fail :impossible
+    }
+  }
+
+  fail :gave_up
 }
 
 fn unserved_clients(problem: Problem, is_open: [Bool]) -> List<Int> {

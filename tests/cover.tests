@@ -1,0 +1,58 @@
+// Problems in which max_open makes it hard to serve everybody.
+
+import random
+import siting { Client, Limits, Options, Site, solve }
+import ./cases { problem_of, random_case }
+import ./model { Case }
+
+// Each list names the sites that may serve one client.
+fn cover_case(site_count: Size, allowed: [List<Int>], max_open: Size) -> Case {
+  clients = allowed.map(sites => Client {
+    costs: List.filled_by(site_count, site => if sites.has(site) { some(1) } else { none }),
+  })
+
+  Case {
+    sites: List.filled(site_count, Site { opening_cost: 1 }),
+    clients,
+    limits: Limits { max_open },
+  }
+}
+
+// Site 2 serves the most clients, but the only answer with two sites is 0 and 1.
+fn trap(max_open: Size) -> Case {
+  cover_case(3, [[0], [0, 2], [0, 2], [1], [1, 2], [1, 2]], max_open)
+}
+
+fn expect_right_verdict(case: Case) {
+  if case.optimum() is none {
+    expect solve(problem_of(case)) fails :impossible
+  } else {
+    case.expect_accurate(solve(problem_of(case)))
+  }
+}
+
+test "it finds an answer that a greedy choice misses" {
+  expect solve(problem_of(trap(2))).sites == [0, 1]
+}
+
+test "it tells an impossible problem from one that it gave up on" {
+  expect solve(problem_of(trap(1))) fails :impossible
+  expect solve(problem_of(trap(0))) fails :impossible
+  expect solve(problem_of(trap(2)), Options { max_cover_work: 0 }) fails :gave_up
+}
+
+test "a fixed site uses up room, even if it serves nobody" {
+  var case = cover_case(2, [[0]], 1)
+  case.sites[1].is_fixed = true
+  expect solve(problem_of(case)) fails :impossible
+}
+
+test "it has a plan exactly when some choice is permitted" (seed: Int) {
+  expect_right_verdict(random_case(seed))
+}
+
+test "its verdict is right at every limit, when each client has few sites" (seed: Int) {
+  var rng = random.new(seed)
+  allowed = List.filled_by(16, _ => List.filled_by(3, _ => rng.below(8)))
+  for max_open in 1..=6 { expect_right_verdict(cover_case(8, allowed, max_open)) }
+}
