@@ -3,6 +3,7 @@
 import ./choices
 import ./cover/coverage { Coverage }
 import ./cover/exhaustive { Exhaustive }
+import ./cover/trading { Trading }
 import ./problems { Problem, barred }
 
 // Only a max_open that's too low for the barred pairs, or nearly so, can lead to one of these.
@@ -56,9 +57,18 @@ fn serve_greedily(problem: Problem, edit is_open: [Bool]) {
   }
 }
 
+// The two searches share the work evenly, since either may be the one that finishes.
 fn find_cover(coverage: Coverage, max_work: Size) -> List<Size> fails NoPlan {
-  var exhaustive = Exhaustive.new(coverage)
-  while exhaustive.work < max_work {
+  require not coverage.sites_of.is_empty()
+
+  if coverage.room == 0 { fail :impossible }
+  var exhaustive = Exhaustive.new(coverage), trading = Trading.new(coverage)
+  while exhaustive.work + trading.work < max_work {
+    if trading.work < exhaustive.work {
+      if trading.step() is some(sites) { return sites }
+      continue
+    }
+
     match exhaustive.step() {
       :searching => {}
       :found(sites) => return sites

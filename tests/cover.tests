@@ -56,3 +56,13 @@ test "its verdict is right at every limit, when each client has few sites" (seed
   allowed = List.filled_by(16, _ => List.filled_by(3, _ => rng.below(8)))
   for max_open in 1..=6 { expect_right_verdict(cover_case(8, allowed, max_open)) }
 }
+
+// Most of the other sites serve more clients, so the exhaustive search alone gives up on this.
+test "it finds 20 sites that were hidden among 200" {
+  var rng = random.new(each(1..=3))
+  allowed =
+    List.filled_by(400, client => [180 + client % 20] + List.filled_by(10, _ => rng.below(180)))
+  case = cover_case(200, allowed, 20)
+  plan = solve(problem_of(case))
+  expect plan.total == case.total(plan.sites.map(site => Int(site)))
+}

@@ -1,0 +1,31 @@
+test "each site's worth stays equal to a recount" (seed: Int) {
+  var rng = random.new(seed)
+  sites_of: List<List<Size>> = List.filled_by(
+    20,
+    _ => rng.sample([0, 1, 2, 3, 4, 5, 6, 7], 1 + rng.below(4)).map(site => Size(site)),
+  )
+  clients_of: List<List<Size>> = List.filled_by(8, site => {
+    var clients = List<Size>()
+    for client, sites in sites_of {
+      if sites.has(site) { clients.push(client) }
+    }
+
+    clients
+  })
+
+  coverage = Coverage { room: 1 + rng.below(6), clients_of, sites_of }
+  var trading = Trading.new(coverage)
+  for _ in 0..200 {
+    if trading.step() is some(cover) {
+      expect cover.size <= coverage.room
+        and sites_of.all(sites => sites.any(site => cover.has(site)))
+      return
+    }
+
+    for site, clients in clients_of {
+      rivals = trading.chosen.filter(other => other != site)
+      its_own = clients.filter(client => not sites_of[client].any(other => rivals.has(other)))
+      expect trading.worth[site] == its_own.sum(client => trading.demands[client].urgency)
+    }
+  }
+}
