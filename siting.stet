@@ -2,7 +2,9 @@
 
 pub module
 
+import ./core/bounds
 import ./core/choices
+import ./core/pricing
 import ./core/plans
 import ./core/problems
 import ./core/search
@@ -25,13 +27,16 @@ pub data Options {
   // How long `solve` looks for any way to serve every client within max_open, when there's no
   // obvious one. The default is a few seconds' worth.
   max_cover_work: Size = 1_000_000_000,
+  // The most rounds to spend on raising the lower bound. It's a true bound however few there are.
+  bound_rounds: Size = 500,
 }
 
 // Chooses the sites to open. The same problem and options always give the same plan.
 pub fn solve(problem: Problem, options: Options = Options {}) -> Plan fails NoPlan {
   start = starts.first_choice(problem, options.max_cover_work)
   outcome = search.descend(problem, start, options.max_moves)
-  plans.describe(problem, outcome.is_open, outcome.is_settled)
+  prices = pricing.find_prices(problem, outcome.total, options.bound_rounds)
+  plans.describe(problem, outcome.is_open, outcome.is_settled, bounds.lower_bound(problem, prices))
 }
 
 // Describes your own choice of sites, without changing it.
@@ -43,5 +48,6 @@ pub fn evaluate(problem: Problem, sites: [Int]) -> Plan fails BadChoice {
 pub fn improve(problem: Problem, sites: [Int], options: Options = Options {}) -> Plan
     fails BadChoice {
   outcome = search.descend(problem, choices.from_sites(problem, sites), options.max_moves)
-  plans.describe(problem, outcome.is_open, outcome.is_settled)
+  prices = pricing.find_prices(problem, outcome.total, options.bound_rounds)
+  plans.describe(problem, outcome.is_open, outcome.is_settled, bounds.lower_bound(problem, prices))
 }

@@ -23,12 +23,13 @@ pub data Plan {
   opening_cost: Int,
   service_cost: Int,
   total: Int,
+  lower_bound: Int,  // No permitted choice has a lower total than this.
   // No single permitted opening, closing or swap lowers the total.
   is_settled: Bool,
 }
 
 // The choice has to be a permitted one.
-pub fn describe(problem: Problem, is_open: [Bool], is_settled: Bool) -> Plan {
+pub fn describe(problem: Problem, is_open: [Bool], is_settled: Bool, lower_bound: Int) -> Plan {
   sites = choices.sites_of(is_open)
   nearest = List.filled_by(problem.weights.size, client => Nearest.among(problem, sites, client))
   damages = damage_by_site(problem, nearest)
@@ -48,6 +49,7 @@ pub fn describe(problem: Problem, is_open: [Bool], is_settled: Bool) -> Plan {
     opening_cost,
     service_cost,
     total: opening_cost + service_cost,
+    lower_bound,
     is_settled,
   }
 }

@@ -3,7 +3,7 @@
 import ./problems { Problem }
 import ./tracking { Scratch, Tracker }
 
-pub data Outcome { is_open: List<Bool>, is_settled: Bool }
+pub data Outcome { is_open: List<Bool>, total: Int, is_settled: Bool }
 
 // Starts from a permitted choice. It makes each helpful move as soon as it's found, so that one
 // pass over the table can make many.
@@ -14,7 +14,7 @@ pub fn descend(problem: Problem, start: [Bool], max_moves: Size?) -> Outcome {
     for site in 0..problem.sites.size {
       move = tracker.improvement_at(site, edit scratch) else continue
       if moves == max_moves {
-        return Outcome { is_open: tracker.is_open, is_settled: false }
+        return Outcome { is_open: tracker.is_open, total: tracker.total(), is_settled: false }
       }
 
       tracker.apply(move)
@@ -22,7 +22,7 @@ pub fn descend(problem: Problem, start: [Bool], max_moves: Size?) -> Outcome {
     }
 
     if moves == moves_before {
-      return Outcome { is_open: tracker.is_open, is_settled: true }
+      return Outcome { is_open: tracker.is_open, total: tracker.total(), is_settled: true }
     }
   }
 }

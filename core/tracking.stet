@@ -35,6 +35,16 @@ internal fn Tracker.new(problem: Problem, is_open: [Bool]) -> Tracker {
   Tracker { problem, is_open, open_sites, nearest, losses }
 }
 
+internal fn Tracker.total(self) -> Int {
+  var total = 0
+  for site, flag in @is_open {
+    if flag { total += @problem.sites[site].opening_cost }
+  }
+
+  for client, near in @nearest { total += @problem.weights[client] * near.cost }
+  total
+}
+
 // Returns a permitted move that lowers the total by closing this site if it's open, or by opening
 // it, alone or in a swap, if it's closed. Of several, it returns the best.
 internal fn Tracker.improvement_at(self, site: Size, edit scratch: Scratch) -> Move? {

@@ -1,0 +1,67 @@
+// Times some large problems, and shows how far each total is from its lower bound.
+
+import random
+import siting { Limits, Problem, Site }
+
+type Costs = distance | distance_within(Int) | arbitrary
+
+data Shape {
+  name: Str,
+  sites: Size = 1000,
+  clients: Size = 10_000,
+  costs: Costs = :distance,
+  opening_cost: Int = 0,
+  heaviest: F64 = 10.0,
+  limits: Limits = Limits {},
+}
+
+const shapes: List<Shape> = [
+  Shape { name: "cheap sites", opening_cost: 20_000 },
+  Shape { name: "dear sites", opening_cost: 5_000_000 },
+  Shape { name: "at most 10", limits: Limits { max_open: 10 } },
+  Shape { name: "at most 100", limits: Limits { max_open: 100 } },
+  Shape { name: "at least 300", opening_cost: 200_000, limits: Limits { min_open: 300 } },
+  Shape { name: "uneven weights", opening_cost: 100_000_000, heaviest: 100_000.0 },
+  Shape { name: "short range", opening_cost: 500_000, costs: :distance_within(1000) },
+  Shape { name: "tight range", costs: :distance_within(1000), limits: Limits { max_open: 52 } },
+  Shape { name: "no geometry", opening_cost: 200_000, costs: :arbitrary },
+  Shape { name: "many sites", sites: 100_000, clients: 100, opening_cost: 5000 },
+  Shape { name: "many clients", sites: 100, clients: 100_000, opening_cost: 5_000_000 },
+  Shape { name: "100M pairs", sites: 5000, clients: 20_000, opening_cost: 100_000 },
+]
+
+fn problem_of(shape: Shape) -> Problem {
+  var rng = random.new(1)
+  sites = List.filled_by(shape.sites, _ => {
+    Site { opening_cost: shape.opening_cost + rng.below(shape.opening_cost + 1) }
+  })
+
+  weights = List.filled_by(shape.clients, _ => whole(shape.heaviest.pow(rng.float())))
+  site_places = List.filled_by(shape.sites, _ => (rng.below(10_000), rng.below(10_000)))
+  client_places = List.filled_by(shape.clients, _ => (rng.below(10_000), rng.below(10_000)))
+
+  Problem.from_function(sites, weights, (site, client) => {
+    (from, to) = (site_places[site], client_places[client])
+    distance = whole(F64((from.0 - to.0).pow(2) + (from.1 - to.1).pow(2)).sqrt())
+    match shape.costs {
+      :distance => some(distance)
+      :distance_within(range) => if distance <= range { some(distance) } else { none }
+      :arbitrary => some(rng.below(10_000))
+    }
+  }, shape.limits)
+}
+
+fn whole(number: F64) -> Int { number.to_int() else panic("the numbers here are small") }
+
+fn main() {
+  for shape in shapes {
+    problem = problem_of(shape)
+    start = Clock.monotonic()
+    plan = siting.solve(problem)
+    seconds = (Clock.monotonic() - start).float_seconds().to_fixed(2)
+    gap = (100.0 * F64(plan.total - plan.lower_bound) / F64(plan.total)).to_fixed(3)
+    Console.print(
+      "{shape.name.pad_end(15)} {seconds} s, {plan.sites.size} open, total {plan.total}, gap {gap}%"
+    )
+  }
+}

@@ -1,0 +1,78 @@
+// Looks for the prices that give the highest lower bound (see bounds.stet). This is Lagrangian
+// relaxation, by Barahona and Anbil's volume algorithm: a client's price rises while no site would
+// serve it at that price, and falls while several would.
+
+import math
+import math
+import ./bounds { Prices }
+import ./problems { Problem, barred }
+import ./relaxing { Relaxation }
+
+// The step shrinks after this many rounds without a better bound.
+const patience = 10
+
+// The steps are sized by how far the bound is below `target`, the total of a known plan.
+pub fn find_prices(problem: Problem, target: Int, rounds: Size) -> Prices {
+  var relaxation = Relaxation.new(problem), best_prices = cheapest_bills(problem)
+  var best = relaxation.respond(best_prices)
+  var direction = copy best.shortfalls, step = 1.0, stale_rounds = 0
+
+  // A heavy client's price has further to go.
+  scales = problem.weights.map(weight => F64(max(weight, 1)))
+  for _ in 0..rounds {
+    gap = F64(target) - best.bound
+    scaled = List.filled_by(direction.size, client => scales[client] * direction[client])
+    slope = math.dot(scaled, direction)
+    if gap < 0.5 or slope < 1e-9 or step < 1e-5 { break }
+
+    stride = step * gap / slope
+    prices = List.filled_by(scaled.size, client => best_prices[client] + stride * scaled[client])
+    response = relaxation.respond(prices)
+    share = blend_share(direction, response.shortfalls, scales)
+    for client, shortfall in response.shortfalls {
+      direction[client] += share * (shortfall - direction[client])
+    }
+
+    if response.bound > best.bound {
+      if math.dot(scaled, response.shortfalls) >= 0.0 { step = min(step * 1.2, 2.0) }
+      (best, best_prices, stale_rounds) = (response, prices, 0)
+    } else {
+      stale_rounds += 1
+      if stale_rounds % patience == 0 { step *= 0.6 }
+    }
+  }
+
+  Prices { of_client: best_prices.map(in_parts), toll: in_parts(best.toll) }
+}
+
+// What each client would pay if every site were open.
+fn cheapest_bills(problem: Problem) -> List<F64> {
+  var cheapest = List.filled(problem.weights.size, barred)
+  for row in problem.costs {
+    for client, cost in row { cheapest[client] = min(cheapest[client], cost) }
+  }
+
+  List.filled_by(cheapest.size, client => F64(problem.weights[client] * cheapest[client]))
+}
+
+// How much of the newest shortfalls to blend into the direction. The share that leaves it shortest
+// is best, within bounds that stop it from either freezing or forgetting.
+fn blend_share(direction: [F64], shortfalls: [F64], scales: [F64]) -> F64 {
+  var along = 0.0, squared = 0.0
+  for client, shortfall in shortfalls {
+    change = shortfall - direction[client]
+    along -= scales[client] * change * direction[client]
+    squared += scales[client] * change * change
+  }
+
+  if squared == 0.0 { 0.1 } else { (along / squared).clamp(0.02, 0.2) }
+}
+
+// It converts in two halves, since a price may be too large for an Int.
+fn in_parts(amount: F64) -> i128 {
+  half = 1 << 50
+  scaled = amount * F64(bounds.parts)
+  high = (scaled / F64(half)).to_int() else panic("a price this large would spoil its bound")
+  low = (scaled - F64(high) * F64(half)).to_int() else panic("it's less than `half`")
+  i128(high) * half + low
+}

@@ -1,0 +1,79 @@
+import siting { Client, Limits, Options, Site, solve }
+import ./cases { problem_of, random_case, road }
+import ./model { Case }
+
+test "the bound shows that a best plan is the best, with or without limits" {
+  limits = each(Limits {}, Limits { max_open: 1 }, Limits { min_open: 3 })
+  plan = solve(problem_of(Case { ..road(), limits }))
+  expect plan.lower_bound == plan.total
+}
+
+test "the bound doesn't depend on having a good plan" {
+  plan = siting.evaluate(problem_of(road()), [0, 1, 2])
+  expect plan.total == 79 and plan.lower_bound == 37
+}
+
+// Prices of a half each give 1.5. No whole prices give more than 1.
+test "the bound uses fractions of a unit, and rounds up" {
+  case = Case {
+    sites: List.filled(3, Site { opening_cost: 1 }),
+    clients: [
+      Client { costs: [0, 0, none] },
+      Client { costs: [0, none, 0] },
+      Client { costs: [none, 0, 0] },
+    ],
+  }
+
+  expect solve(problem_of(case)).lower_bound == 2
+}
+
+test "no permitted choice beats the bound, however few rounds it gets" (seed: Int) {
+  case = random_case(seed)
+  optimum = case.optimum() else return
+  for bound_rounds in [0, 1, 5, 500] {
+    expect solve(problem_of(case), Options { bound_rounds }).lower_bound <= optimum
+  }
+}
+
+test "the bound is usually within 1% of the optimum" {
+  var close = 0, solvable = 0
+  for seed in 0..300 {
+    case = random_case(seed)
+    optimum = case.optimum() else continue
+    solvable += 1
+    if optimum - solve(problem_of(case)).lower_bound <= optimum.abs() / 100 { close += 1 }
+  }
+
+  expect solvable >= 200 and 100 * close >= 90 * solvable
+}
+
+// Rounding errors once made huge prices look good here, and the bound overflowed.
+test "large costs don't send the prices out of range" {
+  case = random_case(65288, most_sites: 5)
+  optimum = case.optimum() else panic("it has an answer")
+  for open in case.every_choice().filter(choice => case.total(choice) is not none) {
+    expect siting.evaluate(problem_of(case), open).lower_bound <= optimum
+  }
+}
+
+// Small, huge and barred entries side by side, with totals that reach the limit.
+test "a table of extremes gets an accurate plan and a true bound" (picks: [[u8; 4]; 5], most: u8) {
+  huge = 125_000_000_000_000_000
+  amounts = [0, 1, 2, 1000, huge, huge - 1, -huge]
+  sites = picks[0].map(pick => Site { opening_cost: amounts[pick % 7], is_fixed: pick > 240 })
+  clients = picks[1..].map(row => Client {
+    weight: Int(row[0] % 5 != 0),
+    costs: List.filled_by(4, site => if site == row[1] % 4 {
+      some(amounts[row[site] % 7])
+    } else {
+      amounts.get(row[site] % 9)
+    }),
+  })
+
+  max_open = max(sites.count(site => site.is_fixed), 1 + most % 4)
+  case = Case { sites, clients, limits: Limits { max_open } }
+  optimum = case.optimum() else return
+  plan = solve(problem_of(case))
+  case.expect_accurate(plan)
+  expect plan.lower_bound <= optimum
+}
