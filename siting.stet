@@ -2,6 +2,7 @@
 
 pub module
 
+import random
 import ./core/bounds
 import ./core/choices
 import ./core/pricing
@@ -22,21 +23,35 @@ pub type Assignment = plans.Assignment
 pub type Damage = plans.Damage
 
 pub data Options {
-  // The most openings, closings and swaps that a search may make. With none, it always settles.
+  // The most openings, closings and swaps that each search may make. With none, it always settles.
   max_moves: Size? = none,
   // How long `solve` looks for any way to serve every client within max_open, when there's no
   // obvious one. The default is a few seconds' worth.
   max_cover_work: Size = 1_000_000_000,
   // The most rounds to spend on raising the lower bound. It's a true bound however few there are.
   bound_rounds: Size = 500,
+  // How many more times `solve` searches, from other starts. It stops once it reaches the bound.
+  restarts: Size = 8,
+  seed: Int = 0,  // Decides those starts.
 }
 
 // Chooses the sites to open. The same problem and options always give the same plan.
 pub fn solve(problem: Problem, options: Options = Options {}) -> Plan fails NoPlan {
   start = starts.first_choice(problem, options.max_cover_work)
-  outcome = search.descend(problem, start, options.max_moves)
-  prices = pricing.find_prices(problem, outcome.total, options.bound_rounds)
-  plans.describe(problem, outcome.is_open, outcome.is_settled, bounds.lower_bound(problem, prices))
+  var best = search.descend(problem, start, options.max_moves)
+  estimate = pricing.estimate(problem, best.total, options.bound_rounds)
+  lower_bound = bounds.lower_bound(problem, estimate.prices)
+
+  // The sites that the bound's search kept opening tend to be near a very good plan.
+  var rng = random.new(options.seed)
+  for _ in 0..options.restarts {
+    if best.total == lower_bound { break }
+    restart = starts.drawn_choice(problem, estimate.openness, edit rng) else continue
+    outcome = search.descend(problem, restart, options.max_moves)
+    if outcome.total < best.total { best = outcome }
+  }
+
+  plans.describe(problem, best.is_open, best.is_settled, lower_bound)
 }
 
 // Describes your own choice of sites, without changing it.
@@ -48,6 +63,6 @@ pub fn evaluate(problem: Problem, sites: [Int]) -> Plan fails BadChoice {
 pub fn improve(problem: Problem, sites: [Int], options: Options = Options {}) -> Plan
     fails BadChoice {
   outcome = search.descend(problem, choices.from_sites(problem, sites), options.max_moves)
-  prices = pricing.find_prices(problem, outcome.total, options.bound_rounds)
+  prices = pricing.estimate(problem, outcome.total, options.bound_rounds).prices
   plans.describe(problem, outcome.is_open, outcome.is_settled, bounds.lower_bound(problem, prices))
 }

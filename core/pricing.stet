@@ -11,11 +11,17 @@ import ./relaxing { Relaxation }
 // The step shrinks after this many rounds without a better bound.
 const patience = 10
 
+pub data Estimate {
+  prices: Prices,
+  openness: List<F64>,  // For each site, its share of the latest rounds in which it opened.
+}
+
 // The steps are sized by how far the bound is below `target`, the total of a known plan.
-pub fn find_prices(problem: Problem, target: Int, rounds: Size) -> Prices {
+pub fn estimate(problem: Problem, target: Int, rounds: Size) -> Estimate {
   var relaxation = Relaxation.new(problem), best_prices = cheapest_bills(problem)
   var best = relaxation.respond(best_prices)
   var direction = copy best.shortfalls, step = 1.0, stale_rounds = 0
+  var openness = best.is_open.map(flag => F64(Int(flag)))
 
   // A heavy client's price has further to go.
   scales = problem.weights.map(weight => F64(max(weight, 1)))
@@ -33,6 +39,10 @@ pub fn find_prices(problem: Problem, target: Int, rounds: Size) -> Prices {
       direction[client] += share * (shortfall - direction[client])
     }
 
+    for site, flag in response.is_open {
+      openness[site] += share * (F64(Int(flag)) - openness[site])
+    }
+
     if response.bound > best.bound {
       if math.dot(scaled, response.shortfalls) >= 0.0 { step = min(step * 1.2, 2.0) }
       (best, best_prices, stale_rounds) = (response, prices, 0)
@@ -42,7 +52,10 @@ pub fn find_prices(problem: Problem, target: Int, rounds: Size) -> Prices {
     }
   }
 
-  Prices { of_client: best_prices.map(in_parts), toll: in_parts(best.toll) }
+  Estimate {
+    prices: Prices { of_client: best_prices.map(in_parts), toll: in_parts(best.toll) },
+    openness,
+  }
 }
 
 // What each client would pay if every site were open.

@@ -1,5 +1,6 @@
-// Finds a permitted choice for the search to start from.
+// Finds permitted choices for the search to start from.
 
+import random
 import ./choices
 import ./cover/coverage { Coverage }
 import ./cover/exhaustive { Exhaustive }
@@ -29,6 +30,27 @@ pub fn first_choice(problem: Problem, max_cover_work: Size) -> List<Bool> fails 
     for site in find_cover(coverage, max_cover_work) { is_open[site] = true }
   }
 
+  finish(problem, is_open)
+}
+
+// Opens each site with the given chance, and then mends the choice. Returns none if it takes too
+// many sites to serve every client that way.
+pub fn drawn_choice(problem: Problem, chances: [F64], edit rng: random.Rng) -> List<Bool>? {
+  var is_open = problem.sites.map(site => site.is_fixed)
+  margins = chances.map(chance => chance - rng.float())
+  var drawn = choices.sites_of(margins.map(margin => margin > 0.0))
+  drawn.retain(site => not is_open[site])
+  drawn.sort_by(site => -margins[site])
+  drawn.truncate(problem.max_open - is_open.count(flag => flag))
+  for site in drawn { is_open[site] = true }
+
+  serve_greedily(problem, edit is_open)
+  if is_open.count(flag => flag) > problem.max_open { return none }
+  finish(problem, is_open)
+}
+
+// Takes a choice that lacks nothing but perhaps enough sites.
+fn finish(problem: Problem, take is_open: List<Bool>) -> List<Bool> {
   reach_min_open(problem, edit is_open)
   if choices.fault(problem, is_open) is some(reason) {
     panic("the start isn't permitted: {reason}")

@@ -42,3 +42,25 @@ test "a plan is accurate, and has settled unless it was cut short" (seed: Int) {
   expect plan.is_settled
   case.expect_accurate(solve(problem_of(case), Options { max_moves: each(0, 1) }))
 }
+
+test "restarts find the optimum of nearly every small problem, and never do harm" {
+  var solvable = 0, missed = 0, missed_without = 0
+  for seed in 0..300 {
+    case = random_case(seed, most_sites: 9, most_clients: 20)
+    optimum = case.optimum() else continue
+    total = solve(problem_of(case)).total
+    total_without = solve(problem_of(case), Options { restarts: 0 }).total
+    expect optimum <= total <= total_without
+    solvable += 1
+    missed += Int(total > optimum)
+    missed_without += Int(total_without > optimum)
+  }
+
+  expect solvable >= 200 and 100 * missed <= solvable and missed < missed_without
+}
+
+test "the same seed gives the same plan" (seed: Int) {
+  var case = random_case(seed, most_sites: 20, most_clients: 30)
+  case.limits.max_open = none
+  expect solve(problem_of(case), Options { seed }) == solve(problem_of(case), Options { seed })
+}
