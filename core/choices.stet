@@ -1,6 +1,7 @@
 // A choice has one flag for each site, which says whether it's open.
 
 import ./problems { Problem, barred }
+import ./rules
 
 // Why a choice of sites isn't permitted.
 pub type BadChoice =
@@ -24,6 +25,11 @@ BadChoice is Shown {
 
 // Turns a list of sites, in any order and perhaps with repeats, into a permitted choice.
 pub fn from_sites(problem: Problem, sites: [Int]) -> List<Bool> fails BadChoice {
+  claim if succeeds { rules.is_permitted(problem, result) }
+  claim if succeeds {
+    every site in 0..result.size { result[site] == sites.has(site) }
+  }
+
   var is_open = List.filled(problem.sites.size, false)
   for site in sites {
     if not 0 <= site < is_open.size { fail :unknown_site(site) }
@@ -37,6 +43,7 @@ pub fn from_sites(problem: Problem, sites: [Int]) -> List<Bool> fails BadChoice 
 // Returns none if the choice is permitted.
 pub fn fault(problem: Problem, is_open: [Bool]) -> BadChoice? {
   require is_open.size == problem.sites.size
+  claim (result is none) == rules.is_permitted(problem, is_open)
 
   for site in 0..is_open.size {
     if problem.sites[site].is_fixed and not is_open[site] { return :fixed_site_closed(site) }
@@ -58,10 +65,22 @@ pub fn fault(problem: Problem, is_open: [Bool]) -> BadChoice? {
 
 // Lists the open sites in rising order.
 pub fn sites_of(is_open: [Bool]) -> List<Size> {
+  claim lists_open_sites(result, is_open)
+  claim every i in 1..result.size { result[i - 1] < result[i] }
+
   var sites = List<Size>()
   for site, flag in is_open {
     if flag { sites.push(site) }
   }
 
   sites
+}
+
+// The list has each open site once, in any order.
+pub spec fn lists_open_sites(sites: [Size], is_open: [Bool]) -> Bool {
+  sites.size == rules.open_count(is_open)
+    and (every site in sites { site < is_open.size and is_open[site] })
+    and every site in 0..is_open.size {
+      if is_open[site] { sites.has(site) }
+    }
 }

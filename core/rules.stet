@@ -1,0 +1,56 @@
+// What the words of SPEC.md mean. The claims are written in these terms, and no code runs them.
+// A choice has one flag for each site, which says whether it's open.
+
+import ./problems { Problem, barred }
+
+// The least that an open site would charge for a unit of the client's weight. It's `barred` if no
+// open site is allowed to serve the client.
+pub spec fn least_cost(problem: Problem, is_open: [Bool], client: Int) -> Int {
+  require is_open.size <= problem.sites.size, 0 <= client < problem.weights.size
+  claim every site in 0..is_open.size {
+    if is_open[site] { result <= problem.costs[site][client] }
+  }
+
+  claim result <= barred
+  claim result == barred
+    or any site in 0..is_open.size { is_open[site] and result == problem.costs[site][client] }
+
+  if is_open.size == 0 { return barred }
+  last = is_open.size - 1
+  others = least_cost(problem, is_open[..last], client)
+  if is_open[last] { min(others, problem.costs[last][client]) } else { others }
+}
+
+pub spec fn open_count(is_open: [Bool]) -> Int { is_open.count(flag => flag) }
+
+pub spec fn keeps_fixed_sites(problem: Problem, is_open: [Bool]) -> Bool {
+  is_open.size == problem.sites.size and every site in 0..is_open.size {
+    if problem.sites[site].is_fixed { is_open[site] }
+  }
+}
+
+pub spec fn is_permitted(problem: Problem, is_open: [Bool]) -> Bool {
+  keeps_fixed_sites(problem, is_open)
+    and problem.min_open <= open_count(is_open) <= problem.max_open
+    and every client in 0..problem.weights.size { least_cost(problem, is_open, client) != barred }
+}
+
+pub spec fn opening_cost(problem: Problem, is_open: [Bool]) -> Int {
+  require is_open.size == problem.sites.size
+
+  range_list(0, is_open.size)
+    .sum(site => if is_open[site] { problem.sites[site].opening_cost } else { 0 })
+}
+
+pub spec fn service_cost(problem: Problem, is_open: [Bool]) -> Int {
+  require is_open.size == problem.sites.size
+
+  range_list(0, problem.weights.size)
+    .sum(client => problem.weights[client] * least_cost(problem, is_open, client))
+}
+
+pub spec fn total(problem: Problem, is_open: [Bool]) -> Int {
+  require is_open.size == problem.sites.size
+
+  opening_cost(problem, is_open) + service_cost(problem, is_open)
+}
