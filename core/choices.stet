@@ -55,9 +55,14 @@ pub fn fault(problem: Problem, is_open: [Bool]) -> BadChoice? {
 
   open_sites = sites_of(is_open)
   for client in 0..problem.weights.size {
+    invariant every earlier in 0..client { rules.least_cost(problem, is_open, earlier) != barred }
+
     if open_sites.all(site => problem.costs[site][client] == barred) {
+      prove rules.least_cost(problem, is_open, client) == barred
       return :unserved_client(client)
     }
+
+    prove rules.least_cost(problem, is_open, client) != barred
   }
 
   none
@@ -66,7 +71,9 @@ pub fn fault(problem: Problem, is_open: [Bool]) -> BadChoice? {
 // Lists the open sites in rising order.
 pub fn sites_of(is_open: [Bool]) -> List<Size> {
   claim lists_open_sites(result, is_open)
-  claim every i in 1..result.size { result[i - 1] < result[i] }
+  claim every j in 0..result.size {
+    every i in 0..j { result[i] < result[j] }
+  }
 
   var sites = List<Size>()
   for site, flag in is_open {
@@ -79,8 +86,15 @@ pub fn sites_of(is_open: [Bool]) -> List<Size> {
 // The list has each open site once, in any order.
 pub spec fn lists_open_sites(sites: [Size], is_open: [Bool]) -> Bool {
   sites.size == rules.open_count(is_open)
+    and has_no_repeats(sites)
     and (every site in sites { site < is_open.size and is_open[site] })
     and every site in 0..is_open.size {
       if is_open[site] { sites.has(site) }
     }
+}
+
+pub spec fn has_no_repeats(sites: [Size]) -> Bool {
+  every j in 0..sites.size {
+    every i in 0..j { sites[i] != sites[j] }
+  }
 }

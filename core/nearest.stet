@@ -1,6 +1,8 @@
 // A client's nearest and second-nearest open sites, where nearest means cheapest.
 
 import ./problems { Problem, barred }
+import ./choices
+import ./rules
 
 // Where there's no such site, its cost is `barred` and its number means nothing.
 internal data Nearest {
@@ -12,8 +14,17 @@ internal data Nearest {
 
 // Of sites that cost the same, the one that's listed first wins.
 internal fn Nearest.among(problem: Problem, open_sites: [Size], client: Size) -> Nearest {
+  require client < problem.weights.size
+  proved require choices.has_no_repeats(open_sites)
+  claim result.is_right(problem, open_sites, client)
+
   var nearest = Nearest {}
-  for site in open_sites { nearest.consider(site, problem.costs[site][client]) }
+  for done, site in open_sites {
+    invariant nearest.is_right(problem, open_sites[..done], client)
+
+    nearest.consider(site, problem.costs[site][client])
+  }
+
   nearest
 }
 
@@ -28,3 +39,35 @@ internal fn Nearest.consider(edit self, site: Size, cost: Int) {
 }
 
 internal fn Nearest.has_backup(self) -> Bool { @backup_cost != barred }
+
+// These are the client's cheapest and next cheapest among the sites in the list.
+internal spec fn Nearest.is_right(self, problem: Problem, open_sites: [Size], client: Int) -> Bool {
+  0 <= client < problem.weights.size
+    and @cost <= @backup_cost
+    and (every site in open_sites {
+      site < problem.sites.size
+        and problem.costs[site][client] >= if site == @site { @cost } else { @backup_cost }
+    })
+    and (@cost == barred or (open_sites.has(@site) and problem.costs[@site][client] == @cost))
+    and (@backup_cost == barred
+      or (open_sites.has(@backup)
+        and @backup != @site
+        and problem.costs[@backup][client] == @backup_cost))
+}
+
+// The nearest site is the one that the spec asks for, and the backup is the one without it.
+internal proof fn matches_rules(
+  near: Nearest,
+  problem: Problem,
+  open_sites: [Size],
+  is_open: [Bool],
+  client: Int,
+) {
+  require is_open.size == problem.sites.size, choices.lists_open_sites(open_sites, is_open)
+  require near.is_right(problem, open_sites, client)
+  claim rules.least_cost(problem, is_open, client) == near.cost
+  claim every lost in 0..is_open.size {
+    rules.least_cost(problem, is_open.with_item_at(lost, false), client)
+      == if lost == near.site { near.backup_cost } else { near.cost }
+  }
+}

@@ -1,8 +1,9 @@
 // The answer that a user gets: what a choice of sites costs, and what it depends on.
 
 import ./choices
-import ./nearest { Nearest }
-import ./problems { Problem }
+import ./nearest { Nearest, matches_rules }
+import ./problems { Problem, barred }
+import ./rules
 
 // The backup is where the client would go if its site were lost.
 pub data Assignment { site: Size, backup: Size? }
@@ -28,11 +29,39 @@ pub data Plan {
   is_settled: Bool,
 }
 
-// The choice has to be a permitted one.
 pub fn describe(problem: Problem, is_open: [Bool], is_settled: Bool, lower_bound: Int) -> Plan {
+  proved require rules.is_permitted(problem, is_open)
+  claim result.is_open == is_open
+    and result.is_settled == is_settled
+    and result.lower_bound == lower_bound
+  claim choices.lists_open_sites(result.sites, is_open)
+  claim result.assigns_cheapest(problem)
+  claim result.has_true_costs(problem)
+  claim result.has_true_damages(problem)
+
   sites = choices.sites_of(is_open)
   nearest = List.filled_by(problem.weights.size, client => Nearest.among(problem, sites, client))
+  prove every client, near in nearest {
+    near.cost != barred
+      and rules.least_cost(problem, is_open, client) == near.cost
+      and every lost in 0..is_open.size {
+        rules.least_cost(problem, is_open.with_item_at(lost, false), client)
+          == if lost == near.site { near.backup_cost } else { near.cost }
+      }
+  } by {
+    matches_rules(near, problem, sites, is_open, client)
+  }
+
   damages = damage_by_site(problem, nearest)
+
+  prove every site, damage in damages { damage.is_true(problem, is_open) } by {
+    spec without = is_open.with_item_at(site, false)
+    sum_same(
+      range_list(0, nearest.size),
+      client => extra_cost(nearest[client], problem.weights[client], site),
+      client => rules.rise_in_cost(problem, is_open, without, client),
+    )
+  }
 
   var opening_cost = 0, service_cost = 0
   for site, flag in is_open {
@@ -59,6 +88,19 @@ fn assignment(near: Nearest) -> Assignment {
 }
 
 fn damage_by_site(problem: Problem, nearest: [Nearest]) -> List<Damage> {
+  require nearest.size == problem.weights.size
+  claim result.size == problem.sites.size
+  claim every site, damage in result {
+    damage.site == site
+      and damage.extra_cost == range_list(0, nearest.size)
+        .sum(client => extra_cost(nearest[client], problem.weights[client], site))
+      and every client in 0..nearest.size {
+        damage.stranded.has(client)
+          == (nearest[client].site == site and not nearest[client].has_backup())
+      }
+      and every client in damage.stranded { client < nearest.size }
+  }
+
   var damages = List.filled_by(problem.sites.size, site => Damage { site })
   for client, near in nearest {
     if near.has_backup() {
@@ -69,4 +111,51 @@ fn damage_by_site(problem: Problem, nearest: [Nearest]) -> List<Damage> {
   }
 
   damages
+}
+
+spec fn extra_cost(near: Nearest, weight: Int, lost: Int) -> Int {
+  if near.site == lost and near.has_backup() { weight * (near.backup_cost - near.cost) } else { 0 }
+}
+
+// Every client goes to an open site that is allowed to serve it, and no such site is cheaper.
+pub spec fn Plan.assigns_cheapest(self, problem: Problem) -> Bool {
+  @is_open.size == problem.sites.size
+    and @assignments.size == problem.weights.size
+    and every client, assignment in @assignments {
+      assignment.site < @is_open.size
+        and @is_open[assignment.site]
+        and problem.cost(assignment.site, client) is some(cost)
+        and every site in 0..@is_open.size {
+          if @is_open[site] and problem.cost(site, client) is some(other) { cost <= other }
+        }
+    }
+}
+
+pub spec fn Plan.has_true_costs(self, problem: Problem) -> Bool {
+  @is_open.size == problem.sites.size
+    and @opening_cost == rules.opening_cost(problem, @is_open)
+    and @service_cost == rules.service_cost(problem, @is_open)
+    and @total == rules.total(problem, @is_open)
+}
+
+pub spec fn Plan.has_true_damages(self, problem: Problem) -> Bool {
+  @is_open.size == problem.sites.size
+    and @damages.size == @sites.size
+    and every i, damage in @damages {
+      damage.site == @sites[i] and damage.is_true(problem, @is_open)
+    }
+}
+
+// This compares each client's least cost with the site and without it.
+pub spec fn Damage.is_true(self, problem: Problem, is_open: [Bool]) -> Bool {
+  require is_open.size == problem.sites.size
+
+  if @site >= is_open.size { return false }
+  without = is_open.with_item_at(@site, false)
+  @extra_cost == range_list(0, problem.weights.size)
+      .sum(client => rules.rise_in_cost(problem, is_open, without, client))
+    and (every client in @stranded { client < problem.weights.size })
+    and every client in 0..problem.weights.size {
+      @stranded.has(client) == (rules.least_cost(problem, without, client) == barred)
+    }
 }

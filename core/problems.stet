@@ -49,6 +49,21 @@ pub type Problem {
 
 pub fn Problem.new(sites: [Site], clients: [Client], limits: Limits = Limits {}) -> Problem
     fails BadProblem {
+  claim if succeeds {
+    result.sites == sites and result.weights == clients.map(client => client.weight)
+  }
+
+  claim if succeeds {
+    result.min_open == limits.min_open
+      and result.max_open == min(limits.max_open else sites.size, sites.size)
+  }
+
+  claim if succeeds {
+    every site in 0..sites.size {
+      every client in 0..clients.size { result.cost(site, client) == clients[client].costs[site] }
+    }
+  }
+
   if clients.find_where(client => client.costs.size != sites.size) is some(client) {
     fail BadProblem.wrong_cost_count(client)
   }

@@ -54,3 +54,17 @@ pub spec fn total(problem: Problem, is_open: [Bool]) -> Int {
 
   opening_cost(problem, is_open) + service_cost(problem, is_open)
 }
+
+// How much more a client costs to serve after a change, or 0 if it can't be served at all.
+pub spec fn rise_in_cost(problem: Problem, before: [Bool], after: [Bool], client: Int) -> Int {
+  require before.size == problem.sites.size,
+    after.size == before.size,
+    0 <= client < problem.weights.size
+
+  cost = least_cost(problem, after, client)
+  if cost == barred {
+    0
+  } else {
+    problem.weights[client] * (cost - least_cost(problem, before, client))
+  }
+}
