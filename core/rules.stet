@@ -68,3 +68,43 @@ pub spec fn rise_in_cost(problem: Problem, before: [Bool], after: [Bool], client
     problem.weights[client] * (cost - least_cost(problem, before, client))
   }
 }
+
+pub spec fn opened(is_open: [Bool], site: Int) -> [Bool] {
+  require 0 <= site < is_open.size
+
+  is_open.with_item_at(site, true)
+}
+
+pub spec fn closed(is_open: [Bool], site: Int) -> [Bool] {
+  require 0 <= site < is_open.size
+
+  is_open.with_item_at(site, false)
+}
+
+pub spec fn is_improvement(problem: Problem, before: [Bool], after: [Bool]) -> Bool {
+  require before.size == problem.sites.size
+
+  is_permitted(problem, after) and total(problem, after) < total(problem, before)
+}
+
+// If the site is open, closing it doesn't help. If it's closed, opening it doesn't, and nor does
+// swapping it for any open site.
+pub spec fn is_settled_at(problem: Problem, is_open: [Bool], site: Int) -> Bool {
+  require is_open.size == problem.sites.size, 0 <= site < is_open.size
+
+  if is_open[site] {
+    return not is_improvement(problem, is_open, closed(is_open, site))
+  }
+
+  not is_improvement(problem, is_open, opened(is_open, site)) and every other in 0..is_open.size {
+    if is_open[other] {
+      not is_improvement(problem, is_open, opened(closed(is_open, other), site))
+    }
+  }
+}
+
+// No single permitted opening, closing or swap lowers the total.
+pub spec fn is_settled(problem: Problem, is_open: [Bool]) -> Bool {
+  is_open.size == problem.sites.size
+    and every site in 0..is_open.size { is_settled_at(problem, is_open, site) }
+}

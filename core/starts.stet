@@ -1,6 +1,7 @@
 // Finds permitted choices for the search to start from.
 
 import random
+import ./rules
 import ./choices
 import ./cover/coverage { Coverage }
 import ./cover/exhaustive { Exhaustive }
@@ -21,6 +22,8 @@ NoPlan is Shown {
 }
 
 pub fn first_choice(problem: Problem, max_cover_work: Size) -> List<Bool> fails NoPlan {
+  claim if succeeds { rules.is_permitted(problem, result) }
+
   fixed = problem.sites.map(site => site.is_fixed)
   var is_open = copy fixed
   serve_greedily(problem, edit is_open)
@@ -36,6 +39,8 @@ pub fn first_choice(problem: Problem, max_cover_work: Size) -> List<Bool> fails 
 // Opens each site with the given chance, and then mends the choice. Returns none if it takes too
 // many sites to serve every client that way.
 pub fn drawn_choice(problem: Problem, chances: [F64], edit rng: random.Rng) -> List<Bool>? {
+  claim if result is some(is_open) { rules.is_permitted(problem, is_open) }
+
   var is_open = problem.sites.map(site => site.is_fixed)
   margins = chances.map(chance => chance - rng.float())
   var drawn = choices.sites_of(margins.map(margin => margin > 0.0))
@@ -51,6 +56,8 @@ pub fn drawn_choice(problem: Problem, chances: [F64], edit rng: random.Rng) -> L
 
 // Takes a choice that lacks nothing but perhaps enough sites.
 fn finish(problem: Problem, take is_open: List<Bool>) -> List<Bool> {
+  claim rules.is_permitted(problem, result)
+
   reach_min_open(problem, edit is_open)
   if choices.fault(problem, is_open) is some(reason) {
     panic("the start isn't permitted: {reason}")

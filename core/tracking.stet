@@ -1,9 +1,12 @@
 // Keeps every client's nearest and second-nearest open site up to date as sites open and close.
 // With those, one pass over the clients prices a site's opening and all of its swaps.
 
+part proofs/tracking
+
 import ./choices
-import ./nearest { Nearest }
-import ./problems { Problem }
+import ./nearest { Nearest, matches_rules }
+import ./problems { Problem, barred }
+import ./rules
 
 internal type Move = open(Size) | close(Size) | swap(Size, Size)  // A swap opens, and then closes.
 
@@ -11,7 +14,7 @@ internal type Move = open(Size) | close(Size) | swap(Size, Size)  // A swap open
 data Loss { cost: Int = 0, stranded: Int = 0 }
 
 internal type Tracker {
-  problem: read Problem,
+  internal readonly problem: read Problem,
   internal readonly is_open: List<Bool>,
   open_sites: List<Size>,
   nearest: List<Nearest>,  // One for each client.
@@ -25,8 +28,10 @@ internal fn Scratch.new(problem: Problem) -> Scratch {
   Scratch { losses: List.filled(problem.sites.size, Loss {}) }
 }
 
-// The choice has to be a permitted one.
 internal fn Tracker.new(problem: Problem, is_open: [Bool]) -> Tracker {
+  proved require rules.is_permitted(problem, is_open)
+  claim result.is_sound() and result.problem == problem and result.is_open == is_open
+
   open_sites = choices.sites_of(is_open)
   nearest =
     List.filled_by(problem.weights.size, client => Nearest.among(problem, open_sites, client))
@@ -36,6 +41,15 @@ internal fn Tracker.new(problem: Problem, is_open: [Bool]) -> Tracker {
 }
 
 internal fn Tracker.total(self) -> Int {
+  proved require @is_sound()
+  claim result == rules.total(@problem, @is_open)
+
+  prove every client, near in @nearest {
+    rules.least_cost(@problem, @is_open, client) == near.cost
+  } by {
+    matches_rules(near, @problem, @open_sites, @is_open, client)
+  }
+
   var total = 0
   for site, flag in @is_open {
     if flag { total += @problem.sites[site].opening_cost }
@@ -48,22 +62,54 @@ internal fn Tracker.total(self) -> Int {
 // Returns a permitted move that lowers the total by closing this site if it's open, or by opening
 // it, alone or in a swap, if it's closed. Of several, it returns the best.
 internal fn Tracker.improvement_at(self, site: Size, edit scratch: Scratch) -> Move? {
-  if @is_open[site] {
-    can_close = @open_sites.size > @problem.min_open
-    change = try closing_change(@problem, site, @losses[site])
-    return if can_close and change < 0 { :close(site) } else { none }
-  }
+  require site < @is_open.size
+  proved require @is_sound()
+  claim (result is none) == rules.is_settled_at(@problem, @is_open, site)
+  claim if result is some(move) { move.improves(@problem, @is_open) }
 
-  for other in @open_sites { scratch.losses[other] = @losses[other] }
-  opening_change = @problem.sites[site].opening_cost
-    + try_opening(@problem.costs[site], @problem.weights, @nearest, edit scratch.losses)
+  if @is_open[site] { @closing(site) } else { @best_opening(site, edit scratch) }
+}
+
+fn Tracker.closing(self, site: Size) -> Move? {
+  proved require @is_sound() and site < @is_open.size and @is_open[site]
+  claim (result is none) == rules.is_settled_at(@problem, @is_open, site)
+  claim if result is some(move) { move.improves(@problem, @is_open) }
+
+  proof closing_effect(self, site)
+  change = try closing_change(@problem, site, @losses[site])
+  if @open_sites.size > @problem.min_open and change < 0 { :close(site) } else { none }
+}
+
+fn Tracker.best_opening(self, site: Size, edit scratch: Scratch) -> Move? {
+  proved require @is_sound() and site < @is_open.size and not @is_open[site]
+  claim (result is none) == rules.is_settled_at(@problem, @is_open, site)
+  claim if result is some(move) { move.improves(@problem, @is_open) }
+
+  opening_change = @price_opening(site, edit scratch)
+  proof opening_effect(self, site)
 
   var best: Move? = none, best_change = 0
   if @open_sites.size < @problem.max_open and opening_change < 0 {
     (best, best_change) = (:open(site), opening_change)
   }
 
-  for other in @open_sites {
+  for done, other in @open_sites {
+    invariant best_change <= 0
+    invariant if best is some(move) {
+      move.improves(@problem, @is_open) and not rules.is_settled_at(@problem, @is_open, site)
+    } else {
+      best_change == 0
+        and not rules.is_improvement(@problem, @is_open, rules.opened(@is_open, site))
+        and every tried in @open_sites[..done] {
+          not rules.is_improvement(
+            @problem,
+            @is_open,
+            rules.opened(rules.closed(@is_open, tried), site),
+          )
+        }
+    }
+
+    proof swap_effect(self, site, other)
     change = opening_change + (closing_change(@problem, other, scratch.losses[other]) else continue)
     if change < best_change { (best, best_change) = (:swap(site, other), change) }
   }
@@ -71,14 +117,38 @@ internal fn Tracker.improvement_at(self, site: Size, edit scratch: Scratch) -> M
   best
 }
 
-// The move has to be one that improvement_at returned.
+// Returns the change in the total from opening a site, and leaves in the scratch what each open
+// site's loss would be afterward.
+fn Tracker.price_opening(self, site: Size, edit scratch: Scratch) -> Int {
+  proved require @is_sound() and site < @is_open.size
+  spec costs = @problem.costs[site]
+  claim result
+    == @problem.sites[site].opening_cost
+      + total_saving(@nearest, @problem.weights, costs, @nearest.size)
+  claim every other in @open_sites {
+    other < scratch.losses.size
+      and scratch.losses[other].cost
+        == swap_rise(@nearest, @problem.weights, costs, other, @nearest.size)
+      and scratch.losses[other].stranded == swap_stranded(@nearest, costs, other, @nearest.size)
+  }
+
+  for other in @open_sites { scratch.losses[other] = @losses[other] }
+  @problem.sites[site].opening_cost
+    + try_opening(@problem.costs[site], @problem.weights, @nearest, edit scratch.losses)
+}
+
 internal fn Tracker.apply(edit self, move: Move) {
+  proved require @is_sound() and move.improves(@problem, @is_open)
+  claim @is_sound() and @problem == old @problem
+  claim rules.is_improvement(@problem, old @is_open, @is_open)
+
   match move {
     :open(site) => @open(site)
     :close(site) => @close(site)
     :swap(opened, closed) => {
       @open(opened)
       @close(closed)
+      prove @is_open == rules.opened(rules.closed(old @is_open, closed), opened)
     }
   }
 
@@ -86,14 +156,20 @@ internal fn Tracker.apply(edit self, move: Move) {
 }
 
 fn Tracker.open(edit self, site: Size) {
+  proved require @tracks_nearest() and site < @is_open.size and not @is_open[site]
+  claim @tracks_nearest() and @is_open == rules.opened(old @is_open, site)
+
   @is_open[site] = true
   @open_sites.push(site)
   for client, cost in @problem.costs[site] { @nearest[client].consider(site, cost) }
 }
 
 fn Tracker.close(edit self, site: Size) {
+  proved require @tracks_nearest() and site < @is_open.size and @is_open[site]
+  claim @tracks_nearest() and @is_open == rules.closed(old @is_open, site)
+
   @is_open[site] = false
-  @open_sites.retain(other => other != site)
+  @open_sites.remove(@open_sites.find(site) else panic("the site is open"))
   for client in 0..@nearest.size {
     if @nearest[client].site == site or @nearest[client].backup == site {
       @nearest[client] = Nearest.among(@problem, @open_sites, client)
@@ -108,8 +184,13 @@ fn closing_change(problem: Problem, site: Size, loss: Loss) -> Int? {
 }
 
 fn count_losses(problem: Problem, open_sites: [Size], nearest: [Nearest], edit losses: [Loss]) {
+  require nearest.size == problem.weights.size
+  claim losses_are_right(problem, open_sites, nearest, losses, nearest.size)
+
   for site in open_sites { losses[site] = Loss {} }
   for client, near in nearest {
+    invariant losses_are_right(problem, open_sites, nearest, losses, client)
+
     if near.has_backup() {
       losses[near.site].cost += problem.weights[client] * (near.backup_cost - near.cost)
     } else {
@@ -122,9 +203,15 @@ fn count_losses(problem: Problem, open_sites: [Size], nearest: [Nearest], edit l
 // sites' losses to what they would be afterward. The search spends most of its time here.
 fn try_opening(costs: [Int], weights: [Int], nearest: [Nearest], edit losses: [Loss]) -> Int {
   require weights.size == costs.size, nearest.size == costs.size
+  proved require every near in nearest { near.cost <= near.backup_cost }
+  claim result == total_saving(nearest, weights, costs, costs.size)
+  claim are_updated(old losses, losses, nearest, weights, costs, costs.size)
 
   var change = 0
   for client, cost in costs {
+    invariant change == total_saving(nearest, weights, costs, client)
+    invariant are_updated(old losses, losses, nearest, weights, costs, client)
+
     near = nearest[client]
     if cost >= near.backup_cost { continue }
 
@@ -141,4 +228,35 @@ fn try_opening(costs: [Int], weights: [Int], nearest: [Nearest], edit losses: [L
   }
 
   change
+}
+
+// The choice is permitted, and all that's kept about it is up to date.
+internal spec fn Tracker.is_sound(self) -> Bool {
+  rules.is_permitted(@problem, @is_open)
+    and @tracks_nearest()
+    and losses_are_right(@problem, @open_sites, @nearest, @losses, @nearest.size)
+}
+
+spec fn Tracker.tracks_nearest(self) -> Bool {
+  @is_open.size == @problem.sites.size
+    and choices.lists_open_sites(@open_sites, @is_open)
+    and @nearest.size == @problem.weights.size
+    and every client, near in @nearest { near.is_right(@problem, @open_sites, client) }
+}
+
+// The move can be made, is permitted, and lowers the total.
+internal spec fn Move.improves(self, problem: Problem, is_open: [Bool]) -> Bool {
+  is_open.size == problem.sites.size and match self {
+    :open(site) => site < is_open.size
+      and not is_open[site]
+      and rules.is_improvement(problem, is_open, rules.opened(is_open, site))
+    :close(site) => site < is_open.size
+      and is_open[site]
+      and rules.is_improvement(problem, is_open, rules.closed(is_open, site))
+    :swap(site, other) => site < is_open.size
+      and not is_open[site]
+      and other < is_open.size
+      and is_open[other]
+      and rules.is_improvement(problem, is_open, rules.opened(rules.closed(is_open, other), site))
+  }
 }
