@@ -108,3 +108,10 @@ pub spec fn is_settled(problem: Problem, is_open: [Bool]) -> Bool {
   is_open.size == problem.sites.size
     and every site in 0..is_open.size { is_settled_at(problem, is_open, site) }
 }
+
+// No permitted choice at all has a lower total.
+pub spec fn is_lower_bound(problem: Problem, bound: Int) -> Bool {
+  every is_open: List<Bool> {
+    if is_permitted(problem, is_open) { bound <= total(problem, is_open) }
+  }
+}
