@@ -5,9 +5,10 @@ pub module
 import random
 import ./core/bounds
 import ./core/choices
-import ./core/pricing
 import ./core/plans
+import ./core/pricing
 import ./core/problems
+import ./core/rules
 import ./core/search
 import ./core/starts
 
@@ -37,6 +38,9 @@ pub data Options {
 
 // Chooses the sites to open. The same problem and options always give the same plan.
 pub fn solve(problem: Problem, options: Options = Options {}) -> Plan fails NoPlan {
+  claim if succeeds { keeps_promises(result, problem) }
+  claim if succeeds and options.max_moves is none { result.is_settled }
+
   start = starts.first_choice(problem, options.max_cover_work)
   var best = search.descend(problem, start, options.max_moves)
   estimate = pricing.estimate(problem, best.total, options.bound_rounds)
@@ -45,6 +49,8 @@ pub fn solve(problem: Problem, options: Options = Options {}) -> Plan fails NoPl
   // The sites that the bound's search kept opening tend to be near a very good plan.
   var rng = random.new(options.seed)
   for _ in 0..options.restarts {
+    invariant best.is_true(problem) and if options.max_moves is none { best.is_settled }
+
     if best.total == lower_bound { break }
     restart = starts.drawn_choice(problem, estimate.openness, edit rng) else continue
     outcome = search.descend(problem, restart, options.max_moves)
@@ -56,13 +62,40 @@ pub fn solve(problem: Problem, options: Options = Options {}) -> Plan fails NoPl
 
 // Describes your own choice of sites, without changing it.
 pub fn evaluate(problem: Problem, sites: [Int]) -> Plan fails BadChoice {
+  claim succeeds == rules.names_permitted_sites(problem, sites)
+  claim if succeeds {
+    keeps_promises(result, problem) and result.is_open == rules.choice_of(problem, sites)
+  }
+
   improve(problem, sites, Options { max_moves: 0 })
 }
 
 // Starts from your own choice of sites, and makes single moves that each lower the total.
 pub fn improve(problem: Problem, sites: [Int], options: Options = Options {}) -> Plan
     fails BadChoice {
+  claim succeeds == rules.names_permitted_sites(problem, sites)
+  claim if succeeds { keeps_promises(result, problem) }
+  claim if succeeds {
+    result.total <= rules.total(problem, rules.choice_of(problem, sites))
+  }
+
+  claim if succeeds and options.max_moves is none { result.is_settled }
+  claim if succeeds and options.max_moves == 0 { result.is_open == rules.choice_of(problem, sites) }
+
   outcome = search.descend(problem, choices.from_sites(problem, sites), options.max_moves)
   prices = pricing.estimate(problem, outcome.total, options.bound_rounds).prices
   plans.describe(problem, outcome.is_open, outcome.is_settled, bounds.lower_bound(problem, prices))
+}
+
+// What's true of every plan that this package returns. The terms are in core/rules.stet and
+// core/plans.stet.
+pub spec fn keeps_promises(plan: Plan, problem: Problem) -> Bool {
+  rules.is_permitted(problem, plan.is_open)
+    and choices.lists_open_sites(plan.sites, plan.is_open)
+    and plan.assigns_cheapest(problem)
+    and plan.has_true_backups(problem)
+    and plan.has_true_costs(problem)
+    and plan.has_true_damages(problem)
+    and plan.is_settled == rules.is_settled(problem, plan.is_open)
+    and rules.is_lower_bound(problem, plan.lower_bound)
 }

@@ -25,10 +25,8 @@ BadChoice is Shown {
 
 // Turns a list of sites, in any order and perhaps with repeats, into a permitted choice.
 pub fn from_sites(problem: Problem, sites: [Int]) -> List<Bool> fails BadChoice {
-  claim if succeeds { rules.is_permitted(problem, result) }
-  claim if succeeds {
-    every site in 0..result.size { result[site] == sites.has(site) }
-  }
+  claim succeeds == rules.names_permitted_sites(problem, sites)
+  claim if succeeds { result == rules.choice_of(problem, sites) }
 
   var is_open = List.filled(problem.sites.size, false)
   for site in sites {
@@ -36,6 +34,7 @@ pub fn from_sites(problem: Problem, sites: [Int]) -> List<Bool> fails BadChoice 
     is_open[site] = true
   }
 
+  prove is_open == rules.choice_of(problem, sites)
   if fault(problem, is_open) is some(reason) { fail reason }
   is_open
 }

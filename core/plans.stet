@@ -36,6 +36,7 @@ pub fn describe(problem: Problem, is_open: [Bool], is_settled: Bool, lower_bound
     and result.lower_bound == lower_bound
   claim choices.lists_open_sites(result.sites, is_open)
   claim result.assigns_cheapest(problem)
+  claim result.has_true_backups(problem)
   claim result.has_true_costs(problem)
   claim result.has_true_damages(problem)
 
@@ -129,6 +130,21 @@ pub spec fn Plan.assigns_cheapest(self, problem: Problem) -> Bool {
           if @is_open[site] and problem.cost(site, client) is some(other) { cost <= other }
         }
     }
+}
+
+// A backup is the cheapest of the other open sites, and is none only if none of them is allowed.
+pub spec fn Plan.has_true_backups(self, problem: Problem) -> Bool {
+  @assigns_cheapest(problem) and every client, assignment in @assignments {
+    others = rules.closed(@is_open, assignment.site)
+    least = rules.least_cost(problem, others, client)
+    match assignment.backup {
+      some(backup) => backup < others.size
+        and others[backup]
+        and problem.cost(backup, client) is some(cost)
+        and cost == least
+      none => least == barred
+    }
+  }
 }
 
 pub spec fn Plan.has_true_costs(self, problem: Problem) -> Bool {

@@ -35,6 +35,15 @@ pub spec fn is_permitted(problem: Problem, is_open: [Bool]) -> Bool {
     and every client in 0..problem.weights.size { least_cost(problem, is_open, client) != barred }
 }
 
+pub spec fn choice_of(problem: Problem, sites: [Int]) -> [Bool] {
+  range_list(0, problem.sites.size).map(site => sites.has(site))
+}
+
+pub spec fn names_permitted_sites(problem: Problem, sites: [Int]) -> Bool {
+  (every site in sites { 0 <= site < problem.sites.size })
+    and is_permitted(problem, choice_of(problem, sites))
+}
+
 pub spec fn opening_cost(problem: Problem, is_open: [Bool]) -> Int {
   require is_open.size == problem.sites.size
 

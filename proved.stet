@@ -1,0 +1,33 @@
+// What must never happen to a user, stated on the public calls and without the package's own terms.
+// This file is only here for its proofs.
+
+import ./siting { Client, Limits, Options, Problem, Site }
+
+// Nobody is sent to a closed or barred site, no fixed site is shut, and no limit is broken.
+pub proof fn a_plan_can_be_carried_out(
+  sites: [Site],
+  clients: [Client],
+  limits: Limits,
+  options: Options,
+) {
+  claim if Problem.new(sites, clients, limits) returns problem
+      and siting.solve(problem, options) returns plan {
+    plan.assignments.size == clients.size
+      and (every client, assignment in plan.assignments {
+        plan.sites.has(assignment.site)
+          and clients[client].costs.get(assignment.site) is some(some(_))
+      })
+      and (every number, site in sites {
+        if site.is_fixed { plan.sites.has(number) }
+      })
+      and limits.min_open <= plan.sites.size <= (limits.max_open else sites.size)
+  }
+}
+
+// Nobody who checks the bound against a choice of their own will find it too high.
+pub proof fn no_choice_beats_the_bound(problem: Problem, options: Options, my_sites: [Int]) {
+  claim if siting.solve(problem, options) returns plan
+      and siting.evaluate(problem, my_sites) returns mine {
+    plan.lower_bound <= mine.total
+  }
+}
