@@ -49,8 +49,6 @@ pub fn solve(problem: Problem, options: Options = Options {}) -> Plan fails NoPl
   // The sites that the bound's search kept opening tend to be near a very good plan.
   var rng = random.new(options.seed)
   for _ in 0..options.restarts {
-    invariant best.is_true(problem) and if options.max_moves is none { best.is_settled }
-
     if best.total == lower_bound { break }
     restart = starts.drawn_choice(problem, estimate.openness, edit rng) else continue
     outcome = search.descend(problem, restart, options.max_moves)

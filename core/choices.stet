@@ -34,7 +34,6 @@ pub fn from_sites(problem: Problem, sites: [Int]) -> List<Bool> fails BadChoice 
     is_open[site] = true
   }
 
-  prove is_open == rules.choice_of(problem, sites)
   if fault(problem, is_open) is some(reason) { fail reason }
   is_open
 }
@@ -54,14 +53,10 @@ pub fn fault(problem: Problem, is_open: [Bool]) -> BadChoice? {
 
   open_sites = sites_of(is_open)
   for client in 0..problem.weights.size {
-    invariant every earlier in 0..client { rules.least_cost(problem, is_open, earlier) != barred }
-
     if open_sites.all(site => problem.costs[site][client] == barred) {
       prove rules.least_cost(problem, is_open, client) == barred
       return :unserved_client(client)
     }
-
-    prove rules.least_cost(problem, is_open, client) != barred
   }
 
   none

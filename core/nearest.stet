@@ -19,11 +19,7 @@ internal fn Nearest.among(problem: Problem, open_sites: [Size], client: Size) ->
   claim result.is_right(problem, open_sites, client)
 
   var nearest = Nearest {}
-  for done, site in open_sites {
-    invariant nearest.is_right(problem, open_sites[..done], client)
-
-    nearest.consider(site, problem.costs[site][client])
-  }
+  for site in open_sites { nearest.consider(site, problem.costs[site][client]) }
 
   nearest
 }

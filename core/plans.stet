@@ -50,6 +50,7 @@ pub fn describe(problem: Problem, is_open: [Bool], is_settled: Bool, lower_bound
           == if lost == near.site { near.backup_cost } else { near.cost }
       }
   } by {
+    // The nearest and the backup are the cheapest sites by the spec's own definition.
     matches_rules(near, problem, sites, is_open, client)
   }
 

@@ -17,16 +17,13 @@ pub fn descend(problem: Problem, start: [Bool], max_moves: Size?) -> Outcome {
 
   var tracker = Tracker.new(problem, start), scratch = Scratch.new(problem), moves = 0
   loop {
+    // Every move keeps the choice permitted, and the tracker up to date.
     invariant tracker.is_sound() and tracker.problem == problem
-    invariant rules.total(problem, tracker.is_open) <= rules.total(problem, start)
     invariant if max_moves == 0 { moves == 0 and tracker.is_open == start }
 
     moves_before = moves
     for site in 0..problem.sites.size {
-      invariant tracker.is_sound() and tracker.problem == problem
       invariant rules.total(problem, tracker.is_open) <= rules.total(problem, start)
-      invariant if max_moves == 0 { moves == 0 and tracker.is_open == start }
-      invariant moves >= moves_before
       invariant if moves == moves_before {
         every tried in 0..site { rules.is_settled_at(problem, tracker.is_open, tried) }
       }

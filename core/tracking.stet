@@ -44,11 +44,7 @@ internal fn Tracker.total(self) -> Int {
   proved require @is_sound()
   claim result == rules.total(@problem, @is_open)
 
-  prove every client, near in @nearest {
-    rules.least_cost(@problem, @is_open, client) == near.cost
-  } by {
-    matches_rules(near, @problem, @open_sites, @is_open, client)
-  }
+  prove every client, near in @nearest { rules.least_cost(@problem, @is_open, client) == near.cost }
 
   var total = 0
   for site, flag in @is_open {
@@ -148,7 +144,6 @@ internal fn Tracker.apply(edit self, move: Move) {
     :swap(opened, closed) => {
       @open(opened)
       @close(closed)
-      prove @is_open == rules.opened(rules.closed(old @is_open, closed), opened)
     }
   }
 
@@ -189,8 +184,6 @@ fn count_losses(problem: Problem, open_sites: [Size], nearest: [Nearest], edit l
 
   for site in open_sites { losses[site] = Loss {} }
   for client, near in nearest {
-    invariant losses_are_right(problem, open_sites, nearest, losses, client)
-
     if near.has_backup() {
       losses[near.site].cost += problem.weights[client] * (near.backup_cost - near.cost)
     } else {

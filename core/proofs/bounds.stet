@@ -69,6 +69,8 @@ proof fn no_choice_is_cheaper(problem: Problem, prices: Prices, is_open: [Bool])
     site => kept_by_site(problem, prices, is_open, site),
     client => kept_of_client(problem, prices, is_open, client),
   )
+
+  // The limits cap what the open sites can pay in tolls.
   prove prices.toll * rules.open_count(is_open)
     <= max(prices.toll * problem.min_open, prices.toll * problem.max_open)
 }
@@ -96,10 +98,6 @@ proof fn price_is_covered(problem: Problem, prices: Prices, is_open: [Bool], cli
   claim prices.of_client[client]
     <= problem.weights[client] * rules.least_cost(problem, is_open, client) * parts
       + kept_of_client(problem, prices, is_open, client)
-
-  prove every site in 0..is_open.size {
-    kept(problem, prices, is_open, site, client) <= kept_of_client(problem, prices, is_open, client)
-  }
 }
 
 // Each site's least share is at most its real one.
@@ -119,7 +117,5 @@ proof fn sites_side(problem: Problem, prices: Prices, is_open: [Bool], count: In
     sites_side(problem, prices, is_open, last)
     prove kept_by_site(problem, prices, is_open, last)
       == if is_open[last] { site_margins(problem, prices, last) } else { 0 }
-    prove rules.open_count(is_open[..count])
-      == rules.open_count(is_open[..last]) + if is_open[last] { 1 } else { 0 }
   }
 }

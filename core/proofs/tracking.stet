@@ -101,16 +101,10 @@ proof fn opening_effect(tracker: Tracker, site: Int) {
     rules.least_cost(problem, tracker.is_open, client) == near.cost
       and rules.least_cost(problem, after, client) == min(near.cost, problem.costs[site][client])
   } by {
-    matches_rules(near, problem, tracker.open_sites, tracker.is_open, client)
     least_cost_after_opening(problem, tracker.is_open, site, client)
   }
 
   flip_effect(problem, tracker.is_open, site, true)
-  prove every client in 0..problem.weights.size {
-    saving(tracker.nearest[client], problem.weights[client], problem.costs[site][client])
-      == problem.weights[client] * rules.least_cost(problem, after, client)
-        - problem.weights[client] * rules.least_cost(problem, tracker.is_open, client)
-  }
 }
 
 proof fn closing_effect(tracker: Tracker, site: Int) {
@@ -140,10 +134,6 @@ proof fn closing_effect(tracker: Tracker, site: Int) {
 
   prove strands_nobody == every client in 0..tracker.nearest.size {
     not is_stranded(tracker.nearest[client], barred, site)
-  }
-
-  prove strands_nobody == every client in 0..problem.weights.size {
-    rules.least_cost(problem, after, client) != barred
   }
 
   flip_effect(problem, tracker.is_open, site, false)
@@ -181,15 +171,10 @@ proof fn swap_effect(tracker: Tracker, site: Int, lost: Int) {
         == min(costs[client], if near.site == lost { near.backup_cost } else { near.cost })
   } by {
     matches_rules(near, problem, tracker.open_sites, tracker.is_open, client)
-    least_cost_after_opening(problem, between, site, client)
   }
 
   prove strands_nobody == every client in 0..tracker.nearest.size {
     not is_stranded(tracker.nearest[client], costs[client], lost)
-  }
-
-  prove strands_nobody == every client in 0..problem.weights.size {
-    rules.least_cost(problem, after, client) != barred
   }
 
   flip_effect(problem, tracker.is_open, lost, false)
@@ -207,7 +192,6 @@ proof fn swap_effect(tracker: Tracker, site: Int, lost: Int) {
         client => saving(tracker.nearest[client], problem.weights[client], costs[client])
           + rise(tracker.nearest[client], problem.weights[client], costs[client], lost)
       )
-    adds_up(tracker.nearest, problem.weights, costs, lost, tracker.nearest.size)
   }
 }
 
@@ -227,14 +211,4 @@ proof fn flip_effect(problem: Problem, is_open: [Bool], site: Int, flag: Bool) {
   claim rules.open_count(after) == rules.open_count(is_open) + if flag { 1 } else { -1 }
   claim rules.opening_cost(problem, after)
     == rules.opening_cost(problem, is_open) + if flag { cost } else { -cost }
-}
-
-proof fn adds_up(nearest: [Nearest], weights: [Int], costs: [Int], lost: Int, count: Int) {
-  require count <= nearest.size, count <= weights.size, count <= costs.size
-  claim total_saving(nearest, weights, costs, count)
-      + swap_rise(nearest, weights, costs, lost, count)
-    == range_list(0, count).sum(
-      client => saving(nearest[client], weights[client], costs[client])
-        + rise(nearest[client], weights[client], costs[client], lost)
-    )
 }
