@@ -13,3 +13,12 @@
 5. No permitted choice of sites costs less than the lower bound.
 6. The damage shown for a site is what would really happen if I lost it.
 7. I'm never told that my problem is impossible when it has an answer.
+
+## Other rules that a user would notice
+- Of open sites that cost a client the same, the lowest-numbered one is its site, and the next is its backup.
+- A client with a weight of 0 still has to be served, and goes to the site with the lowest cost for each unit.
+- A site with a negative opening cost is opened even if it serves nobody, as far as the limits allow.
+- A `max_open` above the number of sites is no limit. A `min_open` above it is refused.
+- The sites given to `evaluate` or `improve` may be in any order and may repeat, but have to include the fixed ones.
+- A fixed site has a damage too, like any other open site.
+- `max_moves` counts afresh for each of `solve`'s restarts.

@@ -1,3 +1,4 @@
+import random
 import siting { Client, Limits, Options, Problem, Site, solve }
 import ./cases { problem_of, random_case, road }
 import ./model { Case }
@@ -63,4 +64,18 @@ test "the same seed gives the same plan" (seed: Int) {
   var case = random_case(seed, most_sites: 20, most_clients: 30)
   case.limits.max_open = none
   expect solve(problem_of(case), Options { seed }) == solve(problem_of(case), Options { seed })
+}
+
+test "on a map of 100 sites and 600 clients, the total is within 1% of the bound" {
+  var rng = random.new(1)
+  places = List.filled_by(600, _ => (rng.below(1000), rng.below(1000)))
+  sites = List.filled_by(100, _ => Site { opening_cost: 5000 + rng.below(5000) })
+  weights = List.filled_by(600, _ => 1 + rng.below(9))
+  limits = each(Limits {}, Limits { max_open: 5 }, Limits { min_open: 40 })
+  problem = Problem.from_function(sites, weights, (site, client) => {
+    (places[site].0 - places[client].0).abs() + (places[site].1 - places[client].1).abs()
+  }, limits)
+
+  plan = solve(problem)
+  expect plan.is_settled and 0 <= plan.total - plan.lower_bound <= plan.total / 100
 }
