@@ -2,7 +2,7 @@
 
 import random
 import siting { Client, Limits, Options, Site, solve }
-import ./cases { problem_of, random_case }
+import ./cases { problem_of, random_case, short_range_map }
 import ./model { Case }
 
 // Each list names the sites that may serve one client.
@@ -39,6 +39,35 @@ test "it tells an impossible problem from one that it gave up on" {
   expect solve(problem_of(trap(1))) fails :impossible
   expect solve(problem_of(trap(0))) fails :impossible
   expect solve(problem_of(trap(2)), Options { max_cover_work: 0 }) fails :gave_up
+}
+
+test "when the work runs out on a map that has an answer, it gives up" {
+  problem = short_range_map(2, max_open: 22)
+  expect solve(problem, Options { max_cover_work: each(1, 1000, 100_000) }) fails :gave_up
+  expect solve(problem).sites.size == 22
+}
+
+test "when the work runs out on a map that has no answer, it doesn't guess" {
+  problem = short_range_map(2, max_open: 18)
+  expect solve(problem, Options { max_cover_work: each(1, 1000, 100_000) }) fails :gave_up
+  expect solve(problem) fails :impossible
+}
+
+test "however little work it may do, it gives the right verdict or none" (seed: Int) {
+  var rng = random.new(seed)
+  allowed = List.filled_by(16, _ => List.filled_by(3, _ => rng.below(8)))
+  for max_open in 2..=5 {
+    case = cover_case(8, allowed, max_open)
+    has_answer = case.optimum() is not none
+    for max_cover_work in [1, 300, 600, 1200, 2400] {
+      plan = solve(problem_of(case), Options { max_cover_work }) catch e {
+        expect e is :gave_up or not has_answer
+        continue
+      }
+
+      case.expect_accurate(plan)
+    }
+  }
 }
 
 test "a fixed site uses up room, even if it serves nobody" {
