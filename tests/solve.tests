@@ -1,6 +1,6 @@
 import random
-import siting { Client, Limits, Options, Problem, Site, solve }
-import ./cases { problem_of, random_case, road }
+import siting { Client, Limits, Options, Plan, Problem, Site, solve }
+import ./cases { problem_of, random_case, road, short_range_map }
 import ./model { Case }
 
 test "it keeps within the limits" {
@@ -66,6 +66,13 @@ test "the same seed gives the same plan" (seed: Int) {
   expect solve(problem_of(case), Options { seed }) == solve(problem_of(case), Options { seed })
 }
 
+test "the seed decides the restarts, and nothing else" {
+  problem = short_range_map(2, max_open: 30)
+  expect solve(problem, Options { seed: 1 }).sites != solve(problem, Options { seed: 2 }).sites
+  expect solve(problem, Options { seed: 1, restarts: 0 })
+    == solve(problem, Options { seed: 2, restarts: 0 })
+}
+
 test "on a map of 100 sites and 600 clients, the total is within 1% of the bound" {
   var rng = random.new(1)
   places = List.filled_by(600, _ => (rng.below(1000), rng.below(1000)))
@@ -78,4 +85,28 @@ test "on a map of 100 sites and 600 clients, the total is within 1% of the bound
 
   plan = solve(problem)
   expect plan.is_settled and 0 <= plan.total - plan.lower_bound <= plan.total / 100
+}
+
+// In thousandths of the total, rounded up.
+fn gap(plan: Plan) -> Int {
+  (1000 * (plan.total - plan.lower_bound)).ceil_div(plan.total)
+}
+
+// Nobody is promised these figures. They're a little above today's, so that a loss would show.
+test "with a short range, the gap is under 0.1%, or 7% if max_open is tight" {
+  seed = each(1..=3)
+  expect 0 <= gap(solve(short_range_map(seed, max_open: none))) <= 1
+
+  gaps = [22, 23, 25, 28].map(max_open => gap(solve(short_range_map(seed, max_open))))
+  expect gaps.all(thousandths => 0 <= thousandths <= 70)
+  expect gaps.sum() <= 40 * gaps.size
+}
+
+// A gap can hide a worse plan behind a better bound, or the reverse, so this watches each alone.
+test "at the tightest max_open that it can meet, neither the plan nor the bound gets worse" {
+  (seed, max_open, total, lower_bound) =
+    each((1, 22, 792_341, 762_582), (2, 22, 820_768, 785_813), (3, 21, 799_773, 783_010))
+  plan = solve(short_range_map(seed, max_open))
+  expect plan.total <= total + total / 100
+  expect plan.lower_bound >= lower_bound - lower_bound / 1000
 }
