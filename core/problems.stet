@@ -1,5 +1,12 @@
 // The question that a user asks: the sites, the clients, the cost table and the limits.
 
+part proofs/problems
+
+import ./validity {
+  dearest, dearest_entry, has_entries_in_range, is_usable, is_valid, limits_fit, spells_out,
+  worst_opening, worst_service,
+}
+
 // The most that a cost or a total can be, on either side of zero. It leaves room in an Int for the
 // sums and differences of a few totals, so all the search's arithmetic is exact.
 pub const max_amount = 1_000_000_000_000_000_000
@@ -46,9 +53,12 @@ pub type Problem {
   // One row for each site, because the search tries one site against all the clients.
   internal readonly costs: List<List<Int>>,
 } where costs.size == sites.size, every row in costs { row.size == weights.size }
+  claim max(@min_open, @sites.count(site => site.is_fixed)) <= @max_open <= @sites.size
+  claim is_usable(@sites, @weights, @costs)
 
 pub fn Problem.new(sites: [Site], clients: [Client], limits: Limits = Limits {}) -> Problem
     fails BadProblem {
+  claim succeeds == is_valid(sites, clients, limits)
   claim if succeeds {
     result.sites == sites and result.weights == clients.map(client => client.weight)
   }
@@ -79,6 +89,25 @@ pub fn Problem.from_function(
   cost_of: fn(Size, Size) -> Int?,
   limits: Limits = Limits {},
 ) -> Problem fails BadProblem {
+  // It accepts just what Problem.new would, given the same costs in a table.
+  claim every clients: List<Client> {
+    if spells_out(clients, sites.size, weights, cost_of) {
+      succeeds == is_valid(sites, clients, limits)
+    }
+  }
+
+  claim if succeeds { result.sites == sites and result.weights == weights }
+  claim if succeeds {
+    result.min_open == limits.min_open
+      and result.max_open == min(limits.max_open else sites.size, sites.size)
+  }
+
+  claim if succeeds {
+    every site in 0..sites.size {
+      every client in 0..weights.size { result.cost(site, client) == cost_of(site, client) }
+    }
+  }
+
   if weights.find_where(weight => weight < 0) is some(client) {
     fail BadProblem.negative_weight(client)
   }
@@ -92,9 +121,21 @@ pub fn Problem.from_function(
     List.filled_by(weights.size, client => table_entry(cost_of(site, client)))
   })
 
-  problem = Problem { sites, weights, min_open: limits.min_open, max_open, costs }
-  problem.check_table()
-  problem
+  prove has_entries_in_range(weights, costs)
+  prove every site in 0..sites.size {
+    every client in 0..weights.size { cost_of(site, client) == given_cost(costs[site][client]) }
+  }
+
+  prove every clients: List<Client> {
+    if spells_out(clients, sites.size, weights, cost_of) {
+      is_valid(sites, clients, limits) == is_usable(sites, weights, costs)
+    }
+  } by {
+    table_matches_clients(sites, clients, limits, weights, costs)
+  }
+
+  check_table(sites, weights, costs)
+  Problem { sites, weights, min_open: limits.min_open, max_open, costs }
 }
 
 // The cost for each unit of the client's weight, or none if the site isn't allowed to serve it.
@@ -111,17 +152,31 @@ fn table_entry(given: Int?) -> Int {
 }
 
 // Fails unless some site may serve each client, and every possible total is within max_amount.
-fn Problem.check_table(self) {
-  var largest = List<Int?>.filled(@weights.size, none)
-  for row in @costs {
+fn check_table(sites: [Site], weights: [Int], costs: [List<Int>]) {
+  proved require has_entries_in_range(weights, costs)
+  claim succeeds == is_usable(sites, weights, costs)
+
+  var largest = List<Int?>.filled(weights.size, none)
+  for site, row in costs {
+    invariant largest.size == weights.size
+    invariant every client in 0..weights.size { is_largest(largest[client], costs, client, site) }
+
     for client, cost in row {
+      invariant largest.size == weights.size
+      invariant every other in 0..weights.size {
+        is_largest(largest[other], costs, other, if other < client { site + 1 } else { site })
+      }
+
       if cost != barred { largest[client] = max(cost.abs(), largest[client] else 0) }
     }
   }
 
-  var worst_total = @sites.sum(site => i128(site.opening_cost).abs())
+  var worst_total = sites.sum(site => i128(site.opening_cost).abs())
   if worst_total > max_amount { fail BadProblem.too_large }
-  for client, weight in @weights {
+  for client, weight in weights {
+    invariant worst_total == worst_opening(sites) + worst_service(weights, costs, client)
+    invariant worst_total <= max_amount
+
     cost = largest[client] else fail BadProblem.no_site_allowed(client)
     worst_total += i128(weight) * cost
     if worst_total > max_amount { fail BadProblem.too_large }

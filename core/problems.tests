@@ -39,3 +39,21 @@ test "the ends of Int are refused, and don't overflow or pass for a barred pair"
   heavy = Client { weight: Int.max_value(), costs: [1, max_amount] }
   expect Problem.new(two_sites, [heavy]) fails :too_large
 }
+
+test "a function's answers are kept, and it's asked once about each pair" {
+  var asked = List<(Size, Size)>()
+  problem = Problem.from_function(
+    two_sites,
+    [3, 0],
+    (site, client) => {
+      asked.push((site, client))
+      if site > client { none } else { some(10 * site + client) }
+    },
+    Limits { min_open: 1, max_open: 1 },
+  )
+
+  expect asked.sorted() == [(0, 0), (0, 1), (1, 0), (1, 1)]
+  expect problem.cost(0, 0) == 0 and problem.cost(1, 0) is none
+  expect problem.cost(0, 1) == 1 and problem.cost(1, 1) == 11
+  expect problem.weights == [3, 0] and problem.min_open == 1 and problem.max_open == 1
+}

@@ -1,0 +1,104 @@
+// Which problems are valid, first in the user's terms and then in those of the stored table. The
+// claims are written in these terms, and no code runs them.
+
+import ./problems { Client, Limits, Site, barred, max_amount }
+
+// The problems that README.md says are accepted.
+pub spec fn is_valid(sites: [Site], clients: [Client], limits: Limits) -> Bool {
+  limits_fit(sites, limits)
+    and (every client in clients {
+      client.weight >= 0
+        and client.costs.size == sites.size
+        and (any cost in client.costs { cost is not none })
+        and every cost in client.costs { magnitude(cost else 0) <= max_amount }
+    })
+    and worst_opening(sites) + clients.sum(client => client.weight * dearest(client.costs))
+      <= max_amount
+}
+
+// The clients have these weights, and the costs that the function gives.
+pub spec fn spells_out(
+  clients: [Client],
+  site_count: Size,
+  weights: [Int],
+  cost_of: fn(Size, Size) -> Int?,
+) -> Bool {
+  clients.size == weights.size
+    and clients.size <= Size.max_items()
+    and every client in 0..clients.size {
+      clients[client].weight == weights[client]
+        and clients[client].costs.size == site_count
+        and every site in 0..site_count { clients[client].costs[site] == cost_of(site, client) }
+    }
+}
+
+pub spec fn limits_fit(sites: [Site], limits: Limits) -> Bool {
+  least = max(limits.min_open, sites.count(site => site.is_fixed))
+  least <= sites.size and least <= (limits.max_open else least)
+}
+
+// The largest of a client's costs, with signs ignored.
+pub spec fn dearest(costs: [Int?]) -> Int {
+  claim result >= 0
+  claim every cost in costs { magnitude(cost else 0) <= result }
+  claim result == 0 or any cost in costs { magnitude(cost else 0) == result }
+
+  if costs.size == 0 { return 0 }
+  max(dearest(costs[..costs.size - 1]), magnitude(costs[costs.size - 1] else 0))
+}
+
+pub spec fn magnitude(amount: Int) -> Int { max(amount, -amount) }
+
+pub spec fn worst_opening(sites: [Site]) -> Int {
+  claim result >= 0
+
+  sites.sum(site => magnitude(site.opening_cost))
+}
+
+// What the rest of the package relies on in a stored table.
+pub spec fn is_usable(sites: [Site], weights: [Int], costs: [List<Int>]) -> Bool {
+  opaque
+
+  has_entries_in_range(weights, costs)
+    and (every client in 0..weights.size {
+      any site in 0..costs.size { costs[site][client] != barred }
+    })
+    and worst_opening(sites) + worst_service(weights, costs, weights.size) <= max_amount
+}
+
+pub spec fn has_entries_in_range(weights: [Int], costs: [List<Int>]) -> Bool {
+  (every weight in weights { weight >= 0 }) and every row in costs {
+    row.size == weights.size
+      and every cost in row { cost == barred or magnitude(cost) <= max_amount }
+  }
+}
+
+// The largest cost that the first `count` sites have for a client, with signs ignored.
+pub spec fn dearest_entry(costs: [List<Int>], client: Int, count: Int) -> Int {
+  require count <= costs.size
+  decreases count
+  claim result >= 0
+  claim every site in 0..count { magnitude(entry(costs, site, client)) <= result }
+  claim result == 0 or any site in 0..count { magnitude(entry(costs, site, client)) == result }
+
+  if count <= 0 { return 0 }
+  max(dearest_entry(costs, client, count - 1), magnitude(entry(costs, count - 1, client)))
+}
+
+// It's 0 for a barred pair.
+pub spec fn entry(costs: [List<Int>], site: Int, client: Int) -> Int {
+  require 0 <= site < costs.size
+
+  if 0 <= client < costs[site].size and costs[site][client] != barred {
+    costs[site][client]
+  } else {
+    0
+  }
+}
+
+// The sum of the first `count` clients' dearest bills.
+pub spec fn worst_service(weights: [Int], costs: [List<Int>], count: Int) -> Int {
+  require count <= weights.size
+
+  range_list(0, count).sum(client => weights[client] * dearest_entry(costs, client, costs.size))
+}
