@@ -90,8 +90,10 @@ pub fn improve(problem: Problem, sites: [Int], options: Options = Options {}) ->
 pub spec fn keeps_promises(plan: Plan, problem: Problem) -> Bool {
   rules.is_permitted(problem, plan.is_open)
     and choices.lists_open_sites(plan.sites, plan.is_open)
+    and choices.is_rising(plan.sites)
     and plan.assigns_cheapest(problem)
     and plan.has_true_backups(problem)
+    and plan.breaks_ties_by_number(problem)
     and plan.has_true_costs(problem)
     and plan.has_true_damages(problem)
     and plan.is_settled == rules.is_settled(problem, plan.is_open)

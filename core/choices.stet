@@ -65,9 +65,7 @@ pub fn fault(problem: Problem, is_open: [Bool]) -> BadChoice? {
 // Lists the open sites in rising order.
 pub fn sites_of(is_open: [Bool]) -> List<Size> {
   claim lists_open_sites(result, is_open)
-  claim every j in 0..result.size {
-    every i in 0..j { result[i] < result[j] }
-  }
+  claim is_rising(result)
 
   var sites = List<Size>()
   for site, flag in is_open {
@@ -85,6 +83,12 @@ pub spec fn lists_open_sites(sites: [Size], is_open: [Bool]) -> Bool {
     and every site in 0..is_open.size {
       if is_open[site] { sites.has(site) }
     }
+}
+
+pub spec fn is_rising(numbers: [Size]) -> Bool {
+  every j in 0..numbers.size {
+    every i in 0..j { numbers[i] < numbers[j] }
+  }
 }
 
 pub spec fn has_no_repeats(sites: [Size]) -> Bool {

@@ -17,6 +17,9 @@ internal fn Nearest.among(problem: Problem, open_sites: [Size], client: Size) ->
   require client < problem.weights.size
   proved require choices.has_no_repeats(open_sites)
   claim result.is_right(problem, open_sites, client)
+  claim if choices.is_rising(open_sites) {
+    result.breaks_ties_by_number(problem, open_sites, client)
+  }
 
   var nearest = Nearest {}
   for site in open_sites { nearest.consider(site, problem.costs[site][client]) }
@@ -49,6 +52,22 @@ internal spec fn Nearest.is_right(self, problem: Problem, open_sites: [Size], cl
       or (open_sites.has(@backup)
         and @backup != @site
         and problem.costs[@backup][client] == @backup_cost))
+}
+
+// No lower-numbered site in the list costs the same as the nearest, or as the backup.
+internal spec fn Nearest.breaks_ties_by_number(
+  self,
+  problem: Problem,
+  open_sites: [Size],
+  client: Int,
+) -> Bool {
+  0 <= client < problem.weights.size and every site in open_sites {
+    site < problem.sites.size
+      and (if problem.costs[site][client] != barred {
+        (problem.costs[site][client] != @cost or @site <= site)
+          and (problem.costs[site][client] != @backup_cost or site == @site or @backup <= site)
+      })
+  }
 }
 
 // The nearest site is the one that the spec asks for, and the backup is the one without it.

@@ -13,7 +13,7 @@ pub data Assignment { site: Size, backup: Size? }
 pub data Damage {
   site: Size,
   extra_cost: Int = 0,        // The rise in service cost, for the clients that have a backup.
-  stranded: List<Size> = [],  // The clients that no other open site is allowed to serve.
+  stranded: List<Size> = [],  // The clients that no other open site may serve, in rising order.
 }
 
 pub data Plan {
@@ -34,9 +34,10 @@ pub fn describe(problem: Problem, is_open: [Bool], is_settled: Bool, lower_bound
   claim result.is_open == is_open
     and result.is_settled == is_settled
     and result.lower_bound == lower_bound
-  claim choices.lists_open_sites(result.sites, is_open)
+  claim choices.lists_open_sites(result.sites, is_open) and choices.is_rising(result.sites)
   claim result.assigns_cheapest(problem)
   claim result.has_true_backups(problem)
+  claim result.breaks_ties_by_number(problem)
   claim result.has_true_costs(problem)
   claim result.has_true_damages(problem)
 
@@ -103,8 +104,14 @@ fn damage_by_site(problem: Problem, nearest: [Nearest]) -> List<Damage> {
       and every client in damage.stranded { client < nearest.size }
   }
 
+  claim every damage in result { choices.is_rising(damage.stranded) }
+
   var damages = List.filled_by(problem.sites.size, site => Damage { site })
   for client, near in nearest {
+    invariant every damage in damages {
+      choices.is_rising(damage.stranded) and every earlier in damage.stranded { earlier < client }
+    }
+
     if near.has_backup() {
       damages[near.site].extra_cost += problem.weights[client] * (near.backup_cost - near.cost)
     } else {
@@ -148,6 +155,29 @@ pub spec fn Plan.has_true_backups(self, problem: Problem) -> Bool {
   }
 }
 
+// Of open sites that cost a client the same, the lowest-numbered is its site. Its backup is chosen
+// from the others in the same way.
+pub spec fn Plan.breaks_ties_by_number(self, problem: Problem) -> Bool {
+  @is_open.size == problem.sites.size
+    and @assignments.size == problem.weights.size
+    and every client, assignment in @assignments {
+      every site in 0..@is_open.size {
+        if @is_open[site] and site != assignment.site {
+          not is_passed_over(problem, client, site, assignment.site)
+            and (if assignment.backup is some(backup) {
+              not is_passed_over(problem, client, site, backup)
+            })
+        }
+      }
+    }
+}
+
+spec fn is_passed_over(problem: Problem, client: Int, site: Int, picked: Int) -> Bool {
+  0 <= client < problem.weights.size
+    and 0 <= site < picked < problem.sites.size
+    and problem.cost(site, client) == problem.cost(picked, client)
+}
+
 pub spec fn Plan.has_true_costs(self, problem: Problem) -> Bool {
   @is_open.size == problem.sites.size
     and @opening_cost == rules.opening_cost(problem, @is_open)
@@ -159,7 +189,9 @@ pub spec fn Plan.has_true_damages(self, problem: Problem) -> Bool {
   @is_open.size == problem.sites.size
     and @damages.size == @sites.size
     and every i, damage in @damages {
-      damage.site == @sites[i] and damage.is_true(problem, @is_open)
+      damage.site == @sites[i]
+        and damage.is_true(problem, @is_open)
+        and choices.is_rising(damage.stranded)
     }
 }
 
