@@ -31,3 +31,14 @@ pub proof fn no_choice_beats_the_bound(problem: Problem, options: Options, my_si
     plan.lower_bound <= mine.total
   }
 }
+
+// Nobody who has a choice that works is told that there's none, however little work is allowed.
+pub proof fn a_problem_with_an_answer_is_not_impossible(
+  problem: Problem,
+  options: Options,
+  my_sites: [Int],
+) {
+  claim if siting.evaluate(problem, my_sites) succeeds {
+    not (siting.solve(problem, options) fails :impossible)
+  }
+}

@@ -124,3 +124,8 @@ pub spec fn is_lower_bound(problem: Problem, bound: Int) -> Bool {
     if is_permitted(problem, is_open) { bound <= total(problem, is_open) }
   }
 }
+
+// No choice at all is permitted.
+pub spec fn is_impossible(problem: Problem) -> Bool {
+  every is_open: List<Bool> { not is_permitted(problem, is_open) }
+}

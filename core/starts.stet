@@ -1,9 +1,11 @@
 // Finds permitted choices for the search to start from.
 
+part proofs/starts
+
 import random
 import ./rules
 import ./choices
-import ./cover/coverage { Coverage }
+import ./cover/coverage { Coverage, lists_allowed }
 import ./cover/exhaustive { Exhaustive }
 import ./cover/trading { Trading }
 import ./problems { Problem, barred }
@@ -23,12 +25,18 @@ NoPlan is Shown {
 
 pub fn first_choice(problem: Problem, max_cover_work: Size) -> List<Bool> fails NoPlan {
   claim if succeeds { rules.is_permitted(problem, result) }
+  claim if fails :impossible { rules.is_impossible(problem) }
 
   fixed = problem.sites.map(site => site.is_fixed)
   var is_open = copy fixed
   serve_greedily(problem, edit is_open)
   if is_open.count(flag => flag) > problem.max_open {
-    coverage = Coverage.new(problem, unserved_clients(problem, fixed))
+    waiting = unserved_clients(problem, fixed)
+    coverage = Coverage.new(problem, waiting)
+    prove if coverage.has_no_cover() { rules.is_impossible(problem) } by {
+      no_cover_means_no_plan(problem, fixed, waiting, coverage)
+    }
+
     is_open = fixed
     for site in find_cover(coverage, max_cover_work) { is_open[site] = true }
   }
@@ -68,6 +76,8 @@ fn finish(problem: Problem, take is_open: List<Bool>) -> List<Bool> {
 
 // Opens the site that serves the most unserved clients, until there are none left.
 fn serve_greedily(problem: Problem, edit is_open: [Bool]) {
+  proved require is_open.size == problem.sites.size
+
   var waiting = unserved_clients(problem, is_open)
   var reach = problem.costs.map(row => waiting.count(client => row[client] != barred))
   while not waiting.is_empty() {
@@ -89,10 +99,14 @@ fn serve_greedily(problem: Problem, edit is_open: [Bool]) {
 // The two searches share the work evenly, since either may be the one that finishes.
 fn find_cover(coverage: Coverage, max_work: Size) -> List<Size> fails NoPlan {
   require not coverage.sites_of.is_empty()
+  proved require coverage.is_sound()
+  claim if fails :impossible { coverage.has_no_cover() }
 
   if coverage.room == 0 { fail :impossible }
   var exhaustive = Exhaustive.new(coverage), trading = Trading.new(coverage)
   while exhaustive.work + trading.work < max_work {
+    invariant exhaustive.is_sound() and exhaustive.coverage == coverage
+
     if trading.work < exhaustive.work {
       if trading.step() is some(sites) { return sites }
       continue
@@ -109,8 +123,17 @@ fn find_cover(coverage: Coverage, max_work: Size) -> List<Size> fails NoPlan {
 }
 
 fn unserved_clients(problem: Problem, is_open: [Bool]) -> List<Int> {
+  proved require is_open.size == problem.sites.size
+  claim lists_unserved(result, problem, is_open)
+
   var waiting = List.filled_by(problem.weights.size, client => client)
-  for site in choices.sites_of(is_open) {
+  open_sites = choices.sites_of(is_open)
+  for done, site in open_sites {
+    invariant every client in waiting { 0 <= client < problem.weights.size }
+    invariant every client in 0..problem.weights.size {
+      waiting.has(client) == every i in 0..done { problem.costs[open_sites[i]][client] == barred }
+    }
+
     waiting.retain(client => problem.costs[site][client] == barred)
   }
 

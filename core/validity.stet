@@ -1,7 +1,7 @@
 // Which problems are valid, first in the user's terms and then in those of the stored table. The
 // claims are written in these terms, and no code runs them.
 
-import ./problems { Client, Limits, Site, barred, max_amount }
+import ./problems { Client, Limits, Problem, Site, barred, max_amount }
 
 // The problems that README.md says are accepted.
 pub spec fn is_valid(sites: [Site], clients: [Client], limits: Limits) -> Bool {
@@ -101,4 +101,9 @@ pub spec fn worst_service(weights: [Int], costs: [List<Int>], count: Int) -> Int
   require count <= weights.size
 
   range_list(0, count).sum(client => weights[client] * dearest_entry(costs, client, costs.size))
+}
+
+pub proof fn some_site_serves(problem: Problem, client: Int) {
+  require 0 <= client < problem.weights.size
+  claim any site in 0..problem.sites.size { problem.costs[site][client] != barred }
 }

@@ -1,7 +1,10 @@
 // Searches all the ways to serve every client, one step at a time. It's slow to find an answer to a
 // large problem, but it can show that there's none.
 
-import ./coverage { Coverage }
+part proofs/exhaustive
+
+import ../choices
+import ./coverage { Coverage, is_rising_below, meets_all }
 
 pub type Progress = searching | found(List<Size>) | impossible
 
@@ -9,7 +12,7 @@ type Status = undecided | chosen | ruled_out
 
 // Each site is first tried as chosen, and then as ruled out.
 pub type Exhaustive {
-  coverage: read Coverage,
+  pub readonly coverage: read Coverage,
   status: List<Status>,
   decided: List<Size> = [],    // In the order that they were decided.
   server_counts: List<Int>,    // For each client, how many chosen sites may serve it.
@@ -17,6 +20,9 @@ pub type Exhaustive {
 }
 
 pub fn Exhaustive.new(coverage: Coverage) -> Exhaustive {
+  proved require coverage.is_sound()
+  claim result.is_sound() and result.coverage == coverage
+
   Exhaustive {
     coverage,
     status: List.filled(coverage.clients_of.size, Status.undecided),
@@ -25,64 +31,198 @@ pub fn Exhaustive.new(coverage: Coverage) -> Exhaustive {
 }
 
 pub fn Exhaustive.step(edit self) -> Progress {
+  proved require @is_sound()
+  claim @coverage == old @coverage
+  claim match result {
+    :searching => @is_sound()
+    :found(sites) => @coverage.is_cover(sites)
+    :impossible => @coverage.has_no_cover()
+  }
+
   @work += @status.size + @server_counts.size
   chosen = @decided.filter(site => @status[site] == :chosen)
+  needs = @needs()
+  if needs.is_empty() { return :found(chosen) }
 
-  // For each unserved client, the sites that could still serve it.
+  site = next_site(needs, @status.size, @coverage.room - chosen.size) else {
+    proof dead_end(self, needs)
+    return @backtrack()
+  }
+
+  @choose(site)
+  :searching
+}
+
+// For each unserved client, the sites that could still serve it.
+fn Exhaustive.needs(edit self) -> List<List<Size>> {
+  proved require @is_sound()
+  claim @lists_needs(result, @server_counts.size)
+  claim every sites in result { is_rising_below(sites, @status.size) }
+
   var needs = List<List<Size>>()
   for client, sites in @coverage.sites_of {
+    invariant @lists_needs(needs, client)
+
     if @server_counts[client] > 0 { continue }
     needs.push(sites.filter(site => @status[site] == :undecided))
     @work += 4 * sites.size
   }
 
-  if needs.is_empty() { return :found(chosen) }
-  site = next_site(needs, @status.size, @coverage.room - chosen.size) else return @backtrack()
+  needs
+}
+
+fn Exhaustive.choose(edit self, site: Size) {
+  proved require @is_sound() and site < @status.size and @status[site] == :undecided
+  proved require @chosen_sites().size < @coverage.room
+  claim @is_sound()
+
+  spec before = self
   @decided.push(site)
-  @status[site] = :chosen
-  for client in @coverage.clients_of[site] { @server_counts[client] += 1 }
-  :searching
+  @set_status(site, :chosen, 1)
+  proof choosing_is_sound(before, self, site)
 }
 
 // Rules out the latest chosen site, and forgets the decisions that followed it.
 fn Exhaustive.backtrack(edit self) -> Progress {
-  while @decided.pop() is some(site) {
+  proved require @is_sound() and @is_dead_end()
+  claim if result is :impossible {
+    @coverage.has_no_cover()
+  } else {
+    result is :searching and @is_sound()
+  }
+
+  while @decided.last() is some(site) {
+    invariant @is_sound() and @is_dead_end()
+
+    spec before = self
     if @status[site] == :chosen {
-      @decided.push(site)
-      @status[site] = :ruled_out
-      for client in @coverage.clients_of[site] { @server_counts[client] -= 1 }
+      @set_status(site, :ruled_out, -1)
+      proof ruling_out_is_sound(before, self, site)
       return :searching
     }
 
+    _ = @decided.pop()
     @status[site] = :undecided
+    proof forgetting_is_sound(before, self, site)
   }
 
   :impossible
 }
 
+fn Exhaustive.set_status(edit self, site: Size, status: Status, change: Int) {
+  proved require @counts_servers() and site < @status.size
+  proved require change == Int(status == :chosen) - Int(@status[site] == :chosen)
+  claim @counts_servers() and @status == (old @status).with_item_at(site, status)
+
+  spec before = @server_counts
+  @status[site] = status
+  for done, client in @coverage.clients_of[site] {
+    invariant @server_counts.size == before.size
+    invariant every other in 0..before.size {
+      @server_counts[other]
+        == before[other] + if @coverage.clients_of[site][..done].has(other) { change } else { 0 }
+    }
+
+    @server_counts[client] += change
+  }
+
+  prove every sites in @coverage.sites_of {
+    chosen_count(sites, @status)
+      == chosen_count(sites, old @status) + if sites.has(site) { change } else { 0 }
+  } by {
+    count_after_change(sites, old @status, site, status)
+  }
+}
+
 // Returns the most useful site of the client that has fewest, or none if `room` more sites surely
 // can't meet all the needs.
 fn next_site(needs: [List<Size>], site_count: Size, room: Int) -> Size? {
-  if count_apart(needs, site_count) > room { return none }
-
-  var reach = List.filled(site_count, 0)
-  for sites in needs {
-    for site in sites { reach[site] += 1 }
+  proved require needs.size > 0 and every sites in needs { is_rising_below(sites, site_count) }
+  claim if result is some(site) {
+    room > 0 and any sites in needs { sites.has(site) }
+  } else {
+    takes_more_than(needs, site_count, room)
   }
 
-  if room * (try reach.max()) < needs.size { return none }
+  if count_apart(needs, site_count) > room { return none }
+
+  reach = count_reach(needs, site_count)
+  most = try reach.max()
+  if i128(room) * most < needs.size {
+    proof too_little_reach(needs, site_count, room, most)
+    return none
+  }
+
   hardest = try needs.min_by(sites => sites.size)
   try hardest.max_by(site => reach[site])
 }
 
+// For each site, how many of the needs it would meet.
+fn count_reach(needs: [List<Size>], site_count: Size) -> List<Int> {
+  proved require every sites in needs { is_rising_below(sites, site_count) }
+  claim result.size == site_count
+  claim every site in 0..site_count { result[site] == reach_of(site, needs) }
+
+  var reach = List.filled(site_count, 0)
+  for need, sites in needs {
+    invariant reach.size == site_count
+    invariant every site in 0..site_count { reach[site] == reach_of(site, needs[..need]) }
+
+    for done, site in sites {
+      invariant reach.size == site_count
+      invariant every other in 0..site_count {
+        reach[other] == reach_of(other, needs[..need]) + Int(sites[..done].has(other))
+      }
+
+      reach[site] += 1
+    }
+  }
+
+  reach
+}
+
 // Counts some clients of which no two share a site, so that each needs one of its own.
 fn count_apart(needs: [List<Size>], site_count: Size) -> Int {
+  proved require every sites in needs { is_rising_below(sites, site_count) }
+  claim takes_more_than(needs, site_count, result - 1)
+
   var is_taken = List.filled(site_count, false), count = 0
   for sites in needs {
+    invariant is_taken.size == site_count
+    invariant every cover: List<Size> {
+      if meets_all(cover, needs) { count <= taken_count(cover, is_taken) }
+    }
+
     if sites.any(site => is_taken[site]) { continue }
     count += 1
-    for site in sites { is_taken[site] = true }
+    spec before = is_taken
+    for done, site in sites {
+      invariant is_taken.size == site_count
+      invariant every other in 0..site_count {
+        is_taken[other] == (before[other] or sites[..done].has(other))
+      }
+
+      is_taken[site] = true
+    }
+
+    prove every cover: List<Size> {
+      if meets_all(cover, needs) { taken_count(cover, before) < taken_count(cover, is_taken) }
+    } by {
+      takes_one_more(cover, before, is_taken)
+    }
   }
 
   count
+}
+
+// Its lists agree with each other, and it has skipped no cover.
+pub spec fn Exhaustive.is_sound(self) -> Bool {
+  @counts_servers()
+    and choices.has_no_repeats(@decided)
+    and (every site in @decided { site < @status.size })
+    and (every site in 0..@status.size { @decided.has(site) == (@status[site] != :undecided) })
+    and @chosen_sites().size <= @coverage.room
+    and every cover: List<Size> {
+      if @coverage.is_cover(cover) { is_ahead(cover, @decided, @status) }
+    }
 }

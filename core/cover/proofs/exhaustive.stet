@@ -1,0 +1,250 @@
+// Why the exhaustive search misses no cover.
+
+part of exhaustive
+
+spec fn is_chosen(site: Int, status: [Status]) -> Bool {
+  0 <= site < status.size and status[site] == :chosen
+}
+
+spec fn chosen_count(sites: [Size], status: [Status]) -> Int {
+  sites.count(site => is_chosen(site, status))
+}
+
+spec fn Exhaustive.chosen_sites(self) -> [Size] {
+  @decided.filter(site => is_chosen(site, @status))
+}
+
+spec fn Exhaustive.counts_servers(self) -> Bool {
+  @coverage.is_sound()
+    and @status.size == @coverage.clients_of.size
+    and @server_counts.size == @coverage.sites_of.size
+    and every client, sites in @coverage.sites_of {
+      @server_counts[client] == chosen_count(sites, @status)
+    }
+}
+
+// The cover has each site that's chosen among the first `count` decisions.
+spec fn follows(cover: [Size], decided: [Size], status: [Status], count: Int) -> Bool {
+  require count <= decided.size
+
+  every i in 0..count {
+    if is_chosen(decided[i], status) { cover.has(decided[i]) }
+  }
+}
+
+// The search has yet to pass this cover. It only rules a site out once it knows that no cover has
+// that site along with those that were chosen before it.
+spec fn is_ahead(cover: [Size], decided: [Size], status: [Status]) -> Bool {
+  every i in 0..decided.size {
+    if not is_chosen(decided[i], status) and cover.has(decided[i]) {
+      not follows(cover, decided, status, i)
+    }
+  }
+}
+
+// No cover has all the chosen sites.
+spec fn Exhaustive.is_dead_end(self) -> Bool {
+  every cover: List<Size> {
+    if @coverage.is_cover(cover) { not follows(cover, @decided, @status, @decided.size) }
+  }
+}
+
+spec fn is_undecided(site: Int, status: [Status]) -> Bool {
+  0 <= site < status.size and status[site] == :undecided
+}
+
+// Each need is that of an unserved client, and there's one if any of the first `count` is unserved.
+spec fn Exhaustive.lists_needs(self, needs: [List<Size>], count: Int) -> Bool {
+  count <= @coverage.sites_of.size
+    and (needs.size > 0
+      or every client in 0..count { chosen_count(@coverage.sites_of[client], @status) > 0 })
+    and every need in needs {
+      any sites in @coverage.sites_of {
+        chosen_count(sites, @status) == 0
+          and need == sites.filter(site => is_undecided(site, @status))
+      }
+    }
+}
+
+// It takes more than `room` sites to meet all the needs.
+spec fn takes_more_than(needs: [List<Size>], site_count: Int, room: Int) -> Bool {
+  every cover: List<Size> {
+    if meets_all(cover, needs) and every site in cover { site < site_count } { cover.size > room }
+  }
+}
+
+spec fn reach_of(site: Int, needs: [List<Size>]) -> Int { needs.count(sites => sites.has(site)) }
+
+spec fn taken_count(cover: [Size], is_taken: [Bool]) -> Int {
+  cover.count(site => site < is_taken.size and is_taken[site])
+}
+
+proof fn count_after_change(sites: [Size], status: [Status], site: Int, now: Status) {
+  require choices.has_no_repeats(sites), 0 <= site < status.size
+  claim chosen_count(sites, status.with_item_at(site, now))
+    == chosen_count(sites, status)
+      + if sites.has(site) { Int(now == :chosen) - Int(status[site] == :chosen) } else { 0 }
+}
+
+proof fn takes_one_more(cover: [Size], before: [Bool], after: [Bool]) {
+  require before.size == after.size,
+    every site in 0..before.size { after[site] or not before[site] }
+  claim taken_count(cover, before) <= taken_count(cover, after)
+  claim if any site in cover { site < before.size and after[site] and not before[site] } {
+    taken_count(cover, before) < taken_count(cover, after)
+  }
+}
+
+// Sites that meet all the needs have at least that much reach between them.
+proof fn reach_adds_up(cover: [Size], needs: [List<Size>]) {
+  require meets_all(cover, needs)
+  claim needs.size <= cover.sum(site => reach_of(site, needs))
+
+  if needs.size > 0 {
+    spec earlier = needs[..needs.size - 1]
+    spec last = needs[needs.size - 1]
+    reach_adds_up(cover, earlier)
+    prove cover.sum(site => reach_of(site, needs))
+      == cover.sum(site => reach_of(site, earlier)) + cover.count(site => last.has(site))
+  }
+}
+
+proof fn too_little_reach(needs: [List<Size>], site_count: Size, room: Int, most: Int) {
+  require most >= 0,
+    room * most < needs.size,
+    every site in 0..site_count { reach_of(site, needs) <= most }
+  claim takes_more_than(needs, site_count, room)
+
+  prove every cover: List<Size> {
+    if meets_all(cover, needs) and every site in cover { site < site_count } {
+      needs.size <= most * cover.size
+    }
+  } by {
+    reach_adds_up(cover, needs)
+    prove every site in cover { 0 <= reach_of(site, needs) <= most }
+    sum_bounds(cover, site => reach_of(site, needs), 0, most)
+  }
+}
+
+// A cover with all the chosen sites would have to meet the needs with its undecided ones.
+proof fn dead_end(search: Exhaustive, needs: [List<Size>]) {
+  require search.is_sound(), search.lists_needs(needs, search.server_counts.size)
+  require takes_more_than(
+    needs,
+    search.status.size,
+    search.coverage.room - search.chosen_sites().size,
+  )
+  claim search.is_dead_end()
+
+  prove every cover: List<Size> {
+    if search.coverage.is_cover(cover)
+        and follows(cover, search.decided, search.status, search.decided.size) {
+      false
+    }
+  } by {
+    spec rest = cover.filter(site => is_undecided(site, search.status))
+    spec kept = cover.filter(site => not is_undecided(site, search.status))
+    prove every site in cover { search.status[site] != :ruled_out }
+    prove meets_all(rest, needs)
+    pigeonhole(search.chosen_sites(), site => site, kept)
+    prove rest.size + kept.size == cover.size
+    prove rest.size > search.coverage.room - search.chosen_sites().size
+  }
+}
+
+proof fn choosing_is_sound(before: Exhaustive, after: Exhaustive, site: Size) {
+  require before.is_sound(), site < before.status.size, before.status[site] == :undecided
+  require before.chosen_sites().size < before.coverage.room
+  require after.counts_servers(), after.coverage == before.coverage
+  require after.decided == before.decided + [site],
+    after.status == before.status.with_item_at(site, :chosen)
+  claim after.is_sound()
+
+  prove every other in before.decided {
+    is_chosen(other, after.status) == is_chosen(other, before.status)
+  }
+
+  prove chosen_count(before.decided, after.status) == chosen_count(before.decided, before.status)
+  prove after.chosen_sites().size == before.chosen_sites().size + 1
+  prove every cover: List<Size> {
+    if before.coverage.is_cover(cover) { is_ahead(cover, after.decided, after.status) }
+  } by {
+    keeps_its_place(
+      cover, before.decided, before.status, after.decided, after.status, before.decided.size,
+    )
+  }
+}
+
+proof fn ruling_out_is_sound(before: Exhaustive, after: Exhaustive, site: Size) {
+  require before.is_sound(),
+    before.is_dead_end(),
+    before.decided.last() == site,
+    is_chosen(site, before.status)
+  require after.counts_servers(), after.coverage == before.coverage
+  require after.decided == before.decided,
+    after.status == before.status.with_item_at(site, :ruled_out)
+  claim after.is_sound()
+
+  count_after_change(before.decided, before.status, site, :ruled_out)
+  prove after.chosen_sites().size <= before.chosen_sites().size
+  prove every cover: List<Size> {
+    if before.coverage.is_cover(cover) { is_ahead(cover, after.decided, after.status) }
+  } by {
+    keeps_its_place(
+      cover,
+      before.decided,
+      before.status,
+      after.decided,
+      after.status,
+      before.decided.size - 1,
+    )
+  }
+}
+
+proof fn forgetting_is_sound(before: Exhaustive, after: Exhaustive, site: Size) {
+  require before.is_sound(), before.is_dead_end(), before.decided == after.decided + [site]
+  require site < before.status.size, not is_chosen(site, before.status)
+  require after.coverage == before.coverage, after.server_counts == before.server_counts
+  require after.status == before.status.with_item_at(site, :undecided)
+  claim after.is_sound() and after.is_dead_end()
+
+  prove every other: Size {
+    is_chosen(other, after.status) == is_chosen(other, before.status)
+  }
+
+  prove every sites in before.coverage.sites_of {
+    chosen_count(sites, after.status) == chosen_count(sites, before.status)
+  }
+
+  prove chosen_count(after.decided, after.status) == chosen_count(after.decided, before.status)
+  prove after.chosen_sites().size == before.chosen_sites().size
+  prove every cover: List<Size> {
+    if before.coverage.is_cover(cover) {
+      is_ahead(cover, after.decided, after.status)
+        and not follows(cover, after.decided, after.status, after.decided.size)
+    }
+  } by {
+    keeps_its_place(
+      cover, before.decided, before.status, after.decided, after.status, after.decided.size,
+    )
+  }
+}
+
+// Whether a cover follows some decisions doesn't depend on the later ones.
+proof fn keeps_its_place(
+  cover: [Size],
+  decided: [Size],
+  status: [Status],
+  now_decided: [Size],
+  now: [Status],
+  count: Int,
+) {
+  require 0 <= count <= min(decided.size, now_decided.size)
+  require every i in 0..count {
+    now_decided[i] == decided[i] and is_chosen(decided[i], now) == is_chosen(decided[i], status)
+  }
+
+  claim every i in 0..=count {
+    follows(cover, now_decided, now, i) == follows(cover, decided, status, i)
+  }
+}
