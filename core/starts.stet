@@ -100,12 +100,14 @@ fn serve_greedily(problem: Problem, edit is_open: [Bool]) {
 fn find_cover(coverage: Coverage, max_work: Size) -> List<Size> fails NoPlan {
   require not coverage.sites_of.is_empty()
   proved require coverage.is_sound()
+  claim if succeeds { coverage.is_cover(result) }
   claim if fails :impossible { coverage.has_no_cover() }
 
   if coverage.room == 0 { fail :impossible }
   var exhaustive = Exhaustive.new(coverage), trading = Trading.new(coverage)
   while exhaustive.work + trading.work < max_work {
     invariant exhaustive.is_sound() and exhaustive.coverage == coverage
+    invariant trading.is_sound() and trading.coverage == coverage
 
     if trading.work < exhaustive.work {
       if trading.step() is some(sites) { return sites }

@@ -12,7 +12,7 @@ data Demand {
 }
 
 pub type Trading {
-  coverage: read Coverage,
+  pub readonly coverage: read Coverage,
   rng: random.Rng,
   chosen: List<Size> = [],  // From the oldest to the newest.
   demands: List<Demand>,
@@ -20,14 +20,15 @@ pub type Trading {
   // For each site, the urgency of the clients that it alone serves, or would serve if it were
   // chosen.
   worth: List<Int>,
-  dropped_at: List<Int>,
+  dropped_at: List<Int>,  // For each site, the number of the trade that last dropped it.
   trades: Int = 0,
-  // For each site, the number of the trade that last dropped it.
   pub readonly work: Int = 0,  // Roughly how many list items it has looked at.
 }
 
 pub fn Trading.new(coverage: Coverage) -> Trading {
   require coverage.room > 0
+  proved require coverage.is_sound()
+  claim result.is_sound() and result.coverage == coverage
 
   Trading {
     coverage,
@@ -41,15 +42,17 @@ pub fn Trading.new(coverage: Coverage) -> Trading {
 
 // Makes one trade, or returns the chosen sites if they already serve every client.
 pub fn Trading.step(edit self) -> List<Size>? {
+  proved require @is_sound()
+  claim @is_sound() and @coverage == old @coverage
+  claim if result is some(sites) { @coverage.is_cover(sites) }
+
   if @unserved.is_empty() { return @chosen }
 
   // Neither half of a trade undoes the half before it, unless there's no other site to pick.
   var dropped: Size? = none
   if @chosen.size == @coverage.room {
     older = @chosen[..max(@chosen.size - 1, 1)]
-    site = @chosen.remove(older.find_min_by(other => @worth[other]) else panic("room isn't 0"))
-    @drop(site)
-    dropped = site
+    dropped = @drop(older.find_min_by(other => @worth[other]) else panic("room isn't 0"))
   }
 
   client = @unserved[@rng.below(@unserved.size)]
@@ -57,21 +60,34 @@ pub fn Trading.step(edit self) -> List<Size>? {
     @coverage.sites_of[client].max_by(site => (site != dropped, @worth[site], -@dropped_at[site]))
   @choose(best else panic("every client has a site"))
 
-  for waiting in @unserved {
-    @demands[waiting].urgency += 1
-    for site in @coverage.sites_of[waiting] { @worth[site] += 1 }
-    @work += @coverage.sites_of[waiting].size
-  }
-
+  @raise_urgencies()
   @trades += 1
   if @trades % (10 * @coverage.room + 100) == 0 { @halve_urgencies() }
   @work += @chosen.size
   none
 }
 
+fn Trading.raise_urgencies(edit self) {
+  proved require @is_sound()
+  claim @is_sound()
+
+  for waiting in @unserved {
+    invariant @is_sound()
+
+    @demands[waiting].urgency += 1
+    for site in @coverage.sites_of[waiting] { @worth[site] += 1 }
+    @work += @coverage.sites_of[waiting].size
+  }
+}
+
 // Without this, old urgencies come to outweigh new ones, and the search stops exploring.
 fn Trading.halve_urgencies(edit self) {
+  proved require @is_sound()
+  claim @is_sound()
+
   for client, sites in @coverage.sites_of {
+    invariant @is_sound()
+
     Demand { urgency, server_count, server_sum } = @demands[client]
     fall = urgency / 2
     @demands[client].urgency -= fall
@@ -86,7 +102,18 @@ fn Trading.halve_urgencies(edit self) {
 }
 
 fn Trading.choose(edit self, site: Size) {
-  for client in @coverage.clients_of[site] {
+  proved require @is_sound() and site < @worth.size and @chosen.size < @coverage.room
+  claim @is_sound()
+
+  for done, client in @coverage.clients_of[site] {
+    invariant @has_right_sizes()
+    invariant every other, demand in @demands {
+      demand.counts(
+        @coverage.sites_of[other],
+        if @coverage.clients_of[site][..done].has(other) { @chosen + [site] } else { @chosen },
+      )
+    }
+
     @change_others_worth(site, client, -1)
     @demands[client].server_count += 1
     @demands[client].server_sum += site
@@ -96,8 +123,22 @@ fn Trading.choose(edit self, site: Size) {
   @unserved.retain(client => @demands[client].server_count == 0)
 }
 
-fn Trading.drop(edit self, site: Size) {
-  for client in @coverage.clients_of[site] {
+// Drops the chosen site that's at this position, and returns it.
+fn Trading.drop(edit self, at: Size) -> Size {
+  proved require @is_sound() and at < @chosen.size
+  claim @is_sound() and @chosen.size == old @chosen.size - 1
+  claim @unserved.size >= old @unserved.size
+
+  site = @chosen.remove(at)
+  for done, client in @coverage.clients_of[site] {
+    invariant @has_right_sizes() and @lists_unserved()
+    invariant every other, demand in @demands {
+      demand.counts(
+        @coverage.sites_of[other],
+        if @coverage.clients_of[site][..done].has(other) { @chosen } else { old @chosen },
+      )
+    }
+
     @demands[client].server_count -= 1
     @demands[client].server_sum -= site
     @change_others_worth(site, client, 1)
@@ -105,6 +146,7 @@ fn Trading.drop(edit self, site: Size) {
   }
 
   @dropped_at[site] = @trades
+  site
 }
 
 // Other sites are worth less for this client once `site` is chosen, and more once it's dropped. The
@@ -121,4 +163,34 @@ fn Trading.change_others_worth(edit self, site: Size, client: Size, sign: Int) {
 
     @work += @coverage.sites_of[client].size
   }
+}
+
+// All that's kept about the chosen sites is up to date. This leaves out their worth, which only
+// steers the search.
+pub spec fn Trading.is_sound(self) -> Bool {
+  @coverage.is_sound()
+    and @coverage.room > 0
+    and @has_right_sizes()
+    and @chosen.size <= @coverage.room
+    and (every site in @chosen { site < @coverage.clients_of.size })
+    and (every client, demand in @demands { demand.counts(@coverage.sites_of[client], @chosen) })
+    and @lists_unserved()
+}
+
+spec fn Trading.has_right_sizes(self) -> Bool {
+  @demands.size == @coverage.sites_of.size
+    and @worth.size == @coverage.clients_of.size
+    and @dropped_at.size == @coverage.clients_of.size
+}
+
+spec fn Trading.lists_unserved(self) -> Bool {
+  (every client in @unserved { client < @demands.size }) and every client, demand in @demands {
+    if demand.server_count == 0 { @unserved.has(client) }
+  }
+}
+
+// It counts the chosen sites that are allowed to serve its client.
+spec fn Demand.counts(self, allowed: [Size], chosen: [Size]) -> Bool {
+  @server_count == chosen.count(site => allowed.has(site))
+    and @server_sum == chosen.sum(site => if allowed.has(site) { site } else { 0 })
 }
