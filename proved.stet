@@ -42,3 +42,15 @@ pub proof fn a_problem_with_an_answer_is_not_impossible(
     not (siting.solve(problem, options) fails :impossible)
   }
 }
+
+// Somebody who sets no max_open always gets a plan, if the problem was accepted.
+pub proof fn only_max_open_can_prevent_a_plan(
+  sites: [Site],
+  clients: [Client],
+  min_open: Size,
+  options: Options,
+) {
+  claim if Problem.new(sites, clients, Limits { min_open }) returns problem {
+    not (siting.solve(problem, options) fails _)
+  }
+}

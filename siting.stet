@@ -41,6 +41,7 @@ pub fn solve(problem: Problem, options: Options = Options {}) -> Plan fails NoPl
   claim if succeeds { keeps_promises(result, problem) }
   claim if succeeds and options.max_moves is none { result.is_settled }
   claim if fails :impossible { rules.is_impossible(problem) }
+  claim if rules.is_easy_to_serve(problem) { succeeds }
 
   start = starts.first_choice(problem, options.max_cover_work)
   var best = search.descend(problem, start, options.max_moves)

@@ -18,6 +18,8 @@ pub data Estimate {
 
 // The steps are sized by how far the bound is below `target`, the total of a known plan.
 pub fn estimate(problem: Problem, target: Int, rounds: Size) -> Estimate {
+  claim result.openness.size == problem.sites.size
+
   var relaxation = Relaxation.new(problem), best_prices = cheapest_bills(problem)
   var best = relaxation.respond(best_prices)
   var direction = copy best.shortfalls, step = 1.0, stale_rounds = 0

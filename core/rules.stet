@@ -129,3 +129,14 @@ pub spec fn is_lower_bound(problem: Problem, bound: Int) -> Bool {
 pub spec fn is_impossible(problem: Problem) -> Bool {
   every is_open: List<Bool> { not is_permitted(problem, is_open) }
 }
+
+// Serving every client is no puzzle: either all the sites may open, or any one of them would do.
+pub spec fn is_easy_to_serve(problem: Problem) -> Bool {
+  problem.max_open == problem.sites.size or (problem.max_open > 0 and bars_nothing(problem))
+}
+
+pub spec fn bars_nothing(problem: Problem) -> Bool {
+  every site in 0..problem.sites.size {
+    every client in 0..problem.weights.size { problem.costs[site][client] != barred }
+  }
+}

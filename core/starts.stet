@@ -26,6 +26,7 @@ NoPlan is Shown {
 pub fn first_choice(problem: Problem, max_cover_work: Size) -> List<Bool> fails NoPlan {
   claim if succeeds { rules.is_permitted(problem, result) }
   claim if fails :impossible { rules.is_impossible(problem) }
+  claim if rules.is_easy_to_serve(problem) { succeeds }
 
   fixed = problem.sites.map(site => site.is_fixed)
   var is_open = copy fixed
@@ -37,16 +38,20 @@ pub fn first_choice(problem: Problem, max_cover_work: Size) -> List<Bool> fails 
       no_cover_means_no_plan(problem, fixed, waiting, coverage)
     }
 
-    is_open = fixed
-    for site in find_cover(coverage, max_cover_work) { is_open[site] = true }
+    cover = find_cover(coverage, max_cover_work)
+    is_open = copy fixed
+    open_all(cover, edit is_open)
+    proof a_cover_serves_everybody(problem, fixed, waiting, coverage, cover, is_open)
   }
 
-  finish(problem, is_open)
+  reach_min_open(problem, edit is_open)
+  is_open
 }
 
 // Opens each site with the given chance, and then mends the choice. Returns none if it takes too
 // many sites to serve every client that way.
 pub fn drawn_choice(problem: Problem, chances: [F64], edit rng: random.Rng) -> List<Bool>? {
+  proved require chances.size == problem.sites.size
   claim if result is some(is_open) { rules.is_permitted(problem, is_open) }
 
   var is_open = problem.sites.map(site => site.is_fixed)
@@ -55,32 +60,43 @@ pub fn drawn_choice(problem: Problem, chances: [F64], edit rng: random.Rng) -> L
   drawn.retain(site => not is_open[site])
   drawn.sort_by(site => -margins[site])
   drawn.truncate(problem.max_open - is_open.count(flag => flag))
-  for site in drawn { is_open[site] = true }
+  open_all(drawn, edit is_open)
 
   serve_greedily(problem, edit is_open)
   if is_open.count(flag => flag) > problem.max_open { return none }
-  finish(problem, is_open)
+  reach_min_open(problem, edit is_open)
+  is_open
 }
 
-// Takes a choice that lacks nothing but perhaps enough sites.
-fn finish(problem: Problem, take is_open: List<Bool>) -> List<Bool> {
-  claim rules.is_permitted(problem, result)
-
-  reach_min_open(problem, edit is_open)
-  if choices.fault(problem, is_open) is some(reason) {
-    panic("the start isn't permitted: {reason}")
+fn open_all(sites: [Size], edit is_open: [Bool]) {
+  proved require every site in sites { site < is_open.size }
+  claim is_open.size == old is_open.size
+  claim every site in 0..is_open.size { is_open[site] == ((old is_open)[site] or sites.has(site)) }
+  claim rules.open_count(is_open) <= rules.open_count(old is_open) + sites.size
+  claim if choices.has_no_repeats(sites) and every site in sites { not (old is_open)[site] } {
+    rules.open_count(is_open) == rules.open_count(old is_open) + sites.size
   }
 
-  is_open
+  for site in sites { is_open[site] = true }
 }
 
 // Opens the site that serves the most unserved clients, until there are none left.
 fn serve_greedily(problem: Problem, edit is_open: [Bool]) {
   proved require is_open.size == problem.sites.size
+  claim keeps_open(old is_open, is_open) and serves_everybody(problem, is_open)
+  claim if rules.bars_nothing(problem) {
+    rules.open_count(is_open) <= max(rules.open_count(old is_open), 1)
+  }
 
   var waiting = unserved_clients(problem, is_open)
   var reach = problem.costs.map(row => waiting.count(client => row[client] != barred))
   while not waiting.is_empty() {
+    invariant keeps_open(old is_open, is_open) and lists_unserved(waiting, problem, is_open)
+    invariant reach.size == is_open.size
+    invariant if rules.bars_nothing(problem) {
+      rules.open_count(is_open) <= max(rules.open_count(old is_open), 1)
+    }
+
     var best = 0
     for site in 1..reach.size {
       if (reach[site], -problem.sites[site].opening_cost)
@@ -144,10 +160,16 @@ fn unserved_clients(problem: Problem, is_open: [Bool]) -> List<Int> {
 
 // Opens the cheapest sites until there are enough.
 fn reach_min_open(problem: Problem, edit is_open: [Bool]) {
+  proved require rules.keeps_fixed_sites(problem, is_open) and serves_everybody(problem, is_open)
+  proved require rules.open_count(is_open) <= problem.max_open
+  claim rules.is_permitted(problem, is_open)
+
   missing = problem.min_open - is_open.count(flag => flag)
   if missing <= 0 { return }
 
   var closed = choices.sites_of(is_open.map(flag => not flag))
+  prove closed.size == is_open.size - rules.open_count(is_open)
   closed.sort_by_int(site => problem.sites[site].opening_cost)
-  for site in closed[..missing] { is_open[site] = true }
+  prove choices.has_no_repeats(closed)
+  open_all(closed[..missing], edit is_open)
 }

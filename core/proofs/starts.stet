@@ -77,3 +77,32 @@ proof fn an_extra_site_serves(problem: Problem, fixed: [Bool], is_open: [Bool], 
     }
   }
 }
+
+spec fn keeps_open(before: [Bool], after: [Bool]) -> Bool {
+  before.size == after.size and every site in 0..before.size { after[site] or not before[site] }
+}
+
+spec fn serves_everybody(problem: Problem, is_open: [Bool]) -> Bool {
+  is_open.size == problem.sites.size and every client in 0..problem.weights.size {
+    rules.least_cost(problem, is_open, client) != barred
+  }
+}
+
+proof fn a_cover_serves_everybody(
+  problem: Problem,
+  fixed: [Bool],
+  waiting: [Int],
+  coverage: Coverage,
+  cover: [Size],
+  is_open: [Bool],
+) {
+  require lists_unserved(waiting, problem, fixed),
+    coverage.describes(problem, waiting),
+    coverage.is_cover(cover)
+  require keeps_open(fixed, is_open), every site in cover { is_open[site] }
+  claim serves_everybody(problem, is_open)
+
+  prove every client in waiting {
+    any site in cover { problem.costs[site][client] != barred }
+  }
+}
