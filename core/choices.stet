@@ -25,6 +25,7 @@ BadChoice is Shown {
 
 // Turns a list of sites, in any order and perhaps with repeats, into a permitted choice.
 pub fn from_sites(problem: Problem, sites: [Int]) -> List<Bool> fails BadChoice {
+  claim never panics
   claim succeeds == rules.names_permitted_sites(problem, sites)
   claim if succeeds { result == rules.choice_of(problem, sites) }
 

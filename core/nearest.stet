@@ -1,6 +1,7 @@
 // A client's nearest and second-nearest open sites, where nearest means cheapest.
 
 import ./problems { Problem, barred }
+import ./amounts
 import ./choices
 import ./rules
 
@@ -54,6 +55,16 @@ internal spec fn Nearest.is_right(self, problem: Problem, open_sites: [Size], cl
         and problem.costs[@backup][client] == @backup_cost))
 }
 
+// Every client has a site, and its bills there and at its backup are within its share.
+internal spec fn all_fit(nearest: [Nearest], problem: Problem) -> Bool {
+  nearest.size == problem.weights.size and every client, near in nearest {
+    near.site < problem.sites.size
+      and near.cost <= near.backup_cost
+      and amounts.fits(problem, client, near.cost)
+      and (near.backup_cost == barred or amounts.fits(problem, client, near.backup_cost))
+  }
+}
+
 // No lower-numbered site in the list costs the same as the nearest, or as the backup.
 internal spec fn Nearest.breaks_ties_by_number(
   self,
@@ -84,5 +95,32 @@ internal proof fn matches_rules(
   claim every lost in 0..is_open.size {
     rules.least_cost(problem, is_open.with_item_at(lost, false), client)
       == if lost == near.site { near.backup_cost } else { near.cost }
+  }
+}
+
+internal proof fn all_fit_if_permitted(
+  nearest: [Nearest],
+  problem: Problem,
+  open_sites: [Size],
+  is_open: [Bool],
+) {
+  require rules.is_permitted(problem, is_open), choices.lists_open_sites(open_sites, is_open)
+  require nearest.size == problem.weights.size,
+    every client, near in nearest { near.is_right(problem, open_sites, client) }
+  claim all_fit(nearest, problem)
+  claim every near in nearest { open_sites.has(near.site) }
+
+  prove every client, near in nearest { near.cost != barred } by {
+    matches_rules(near, problem, open_sites, is_open, client)
+  }
+
+  prove every client, near in nearest { amounts.fits(problem, client, near.cost) } by {
+    amounts.cost_fits(problem, near.site, client)
+  }
+
+  prove every client, near in nearest {
+    if near.backup_cost != barred { amounts.fits(problem, client, near.backup_cost) }
+  } by {
+    amounts.cost_fits(problem, near.backup, client)
   }
 }

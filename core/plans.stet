@@ -1,9 +1,12 @@
 // The answer that a user gets: what a choice of sites costs, and what it depends on.
 
+import ./amounts
 import ./choices
-import ./nearest { Nearest, matches_rules }
+import ./nearest { Nearest, all_fit, all_fit_if_permitted, matches_rules }
 import ./problems { Problem, barred }
 import ./rules
+import ./sums
+import ./validity { magnitude }
 
 // The backup is where the client would go if its site were lost.
 pub data Assignment { site: Size, backup: Size? }
@@ -31,6 +34,7 @@ pub data Plan {
 
 pub fn describe(problem: Problem, is_open: [Bool], is_settled: Bool, lower_bound: Int) -> Plan {
   proved require rules.is_permitted(problem, is_open)
+  claim never panics
   claim result.is_open == is_open
     and result.is_settled == is_settled
     and result.lower_bound == lower_bound
@@ -55,6 +59,7 @@ pub fn describe(problem: Problem, is_open: [Bool], is_settled: Bool, lower_bound
     matches_rules(near, problem, sites, is_open, client)
   }
 
+  proof all_fit_if_permitted(nearest, problem, sites, is_open)
   damages = damage_by_site(problem, nearest)
 
   prove every site, damage in damages { damage.is_true(problem, is_open) } by {
@@ -66,13 +71,8 @@ pub fn describe(problem: Problem, is_open: [Bool], is_settled: Bool, lower_bound
     )
   }
 
-  var opening_cost = 0, service_cost = 0
-  for site, flag in is_open {
-    if flag { opening_cost += problem.sites[site].opening_cost }
-  }
-
-  for client, near in nearest { service_cost += problem.weights[client] * near.cost }
-
+  opening_cost = sums.opening_cost(problem, is_open)
+  service_cost = sums.service_cost(problem, nearest)
   Plan {
     sites,
     is_open,
@@ -92,6 +92,8 @@ fn assignment(near: Nearest) -> Assignment {
 
 fn damage_by_site(problem: Problem, nearest: [Nearest]) -> List<Damage> {
   require nearest.size == problem.weights.size
+  proved require all_fit(nearest, problem)
+  claim never panics
   claim result.size == problem.sites.size
   claim every site, damage in result {
     damage.site == site
@@ -110,6 +112,12 @@ fn damage_by_site(problem: Problem, nearest: [Nearest]) -> List<Damage> {
   for client, near in nearest {
     invariant every damage in damages {
       choices.is_rising(damage.stranded) and every earlier in damage.stranded { earlier < client }
+    }
+
+    invariant damages.size == problem.sites.size
+    invariant every damage in damages {
+      magnitude(damage.extra_cost) <= 2 * amounts.client_shares(problem, client)
+        and damage.stranded.size <= client
     }
 
     if near.has_backup() {

@@ -58,6 +58,8 @@ pub type Problem {
 
 pub fn Problem.new(sites: [Site], clients: [Client], limits: Limits = Limits {}) -> Problem
     fails BadProblem {
+  claim never panics
+  claim terminates
   claim succeeds == is_valid(sites, clients, limits)
   claim if succeeds {
     result.sites == sites and result.weights == clients.map(client => client.weight)
@@ -154,6 +156,7 @@ fn table_entry(given: Int?) -> Int {
 // Fails unless some site may serve each client, and every possible total is within max_amount.
 fn check_table(sites: [Site], weights: [Int], costs: [List<Int>]) {
   proved require has_entries_in_range(weights, costs)
+  claim never panics
   claim succeeds == is_usable(sites, weights, costs)
 
   var largest = List<Int?>.filled(weights.size, none)

@@ -1,0 +1,46 @@
+// Why no sum of costs overflows. Each client has a share of max_amount that covers any of its
+// bills, and so does each site, so a running total stays within the shares that it has passed.
+
+import ./problems { Problem, barred, max_amount }
+import ./validity { magnitude, worst_opening, worst_service }
+
+// The shares of the first `count` clients.
+pub spec fn client_shares(problem: Problem, count: Int) -> Int {
+  opaque
+
+  require 0 <= count <= problem.weights.size
+  claim 0 <= result <= max_amount
+  claim if count == 0 { result == 0 }
+
+  worst_service(problem.weights, problem.costs, count)
+}
+
+// The shares of the first `count` sites.
+pub spec fn site_shares(problem: Problem, count: Int) -> Int {
+  opaque
+
+  require 0 <= count <= problem.sites.size
+  claim 0 <= result <= max_amount
+  claim if count == 0 { result == 0 }
+
+  worst_opening(problem.sites[..count])
+}
+
+// The client's bill at this cost is within its share.
+pub spec fn fits(problem: Problem, client: Int, cost: Int) -> Bool {
+  0 <= client < problem.weights.size
+    and magnitude(cost) <= max_amount
+    and magnitude(problem.weights[client] * cost)
+      <= client_shares(problem, client + 1) - client_shares(problem, client)
+}
+
+pub proof fn cost_fits(problem: Problem, site: Int, client: Int) {
+  require 0 <= site < problem.sites.size, 0 <= client < problem.weights.size
+  claim problem.costs[site][client] == barred or fits(problem, client, problem.costs[site][client])
+}
+
+pub proof fn opening_cost_fits(problem: Problem, site: Int) {
+  require 0 <= site < problem.sites.size
+  claim magnitude(problem.sites[site].opening_cost)
+    == site_shares(problem, site + 1) - site_shares(problem, site)
+}
