@@ -2,6 +2,7 @@
 // bills, and so does each site, so a running total stays within the shares that it has passed.
 
 import ./problems { Problem, barred, max_amount }
+import ./rules
 import ./validity { magnitude, worst_opening, worst_service }
 
 // The shares of the first `count` clients.
@@ -43,4 +44,48 @@ pub proof fn opening_cost_fits(problem: Problem, site: Int) {
   require 0 <= site < problem.sites.size
   claim magnitude(problem.sites[site].opening_cost)
     == site_shares(problem, site + 1) - site_shares(problem, site)
+}
+
+pub proof fn total_fits(problem: Problem, is_open: [Bool]) {
+  require rules.is_permitted(problem, is_open)
+  claim magnitude(rules.total(problem, is_open)) <= max_amount
+
+  opening_costs_fit(problem, is_open, is_open.size)
+  bills_fit(problem, is_open, problem.weights.size)
+  prove site_shares(problem, is_open.size) + client_shares(problem, problem.weights.size)
+    <= max_amount
+}
+
+proof fn opening_costs_fit(problem: Problem, is_open: [Bool], count: Int) {
+  require is_open.size == problem.sites.size, 0 <= count <= is_open.size
+  decreases count
+  claim magnitude(range_list(0, count)
+      .sum(site => if is_open[site] { problem.sites[site].opening_cost } else { 0 }))
+    <= site_shares(problem, count)
+
+  if count > 0 {
+    opening_costs_fit(problem, is_open, count - 1)
+    opening_cost_fits(problem, count - 1)
+  }
+}
+
+proof fn bills_fit(problem: Problem, is_open: [Bool], count: Int) {
+  require rules.is_permitted(problem, is_open), 0 <= count <= problem.weights.size
+  decreases count
+  claim magnitude(
+    range_list(0, count)
+      .sum(client => problem.weights[client] * rules.least_cost(problem, is_open, client))
+  ) <= client_shares(problem, count)
+
+  if count > 0 {
+    client = count - 1
+    bills_fit(problem, is_open, client)
+    prove every site in 0..is_open.size {
+      problem.costs[site][client] == barred or fits(problem, client, problem.costs[site][client])
+    } by {
+      cost_fits(problem, site, client)
+    }
+
+    prove fits(problem, client, rules.least_cost(problem, is_open, client))
+  }
 }

@@ -1,6 +1,7 @@
 // The local search, which opens, closes and swaps sites until no single move helps.
 
-import ./problems { Problem }
+import ./amounts
+import ./problems { Problem, max_amount }
 import ./rules
 import ./tracking { Scratch, Tracker }
 
@@ -10,19 +11,30 @@ pub data Outcome { is_open: List<Bool>, total: Int, is_settled: Bool }
 // pass over the table can make many.
 pub fn descend(problem: Problem, start: [Bool], max_moves: Size?) -> Outcome {
   proved require rules.is_permitted(problem, start)
+  claim never panics
+  claim terminates
   claim result.is_true(problem)
   claim result.total <= rules.total(problem, start)
   claim if max_moves is none { result.is_settled }
   claim if max_moves == 0 { result.is_open == start }
 
+  proof amounts.total_fits(problem, start)
   var tracker = Tracker.new(problem, start), scratch = Scratch.new(problem), moves = 0
   loop {
     // Every move keeps the choice permitted, and the tracker up to date.
     invariant tracker.is_sound() and tracker.problem == problem
     invariant if max_moves == 0 { moves == 0 and tracker.is_open == start }
+    invariant scratch.suits(problem)
+    invariant 0 <= moves <= rules.total(problem, start) - rules.total(problem, tracker.is_open)
+    decreases rules.total(problem, tracker.is_open) + max_amount
 
+    proof amounts.total_fits(problem, tracker.is_open)
     moves_before = moves
+    spec total_before = rules.total(problem, tracker.is_open)
     for site in 0..problem.sites.size {
+      invariant moves_before
+        <= moves
+        <= moves_before + total_before - rules.total(problem, tracker.is_open)
       invariant rules.total(problem, tracker.is_open) <= rules.total(problem, start)
       invariant if moves == moves_before {
         every tried in 0..site { rules.is_settled_at(problem, tracker.is_open, tried) }
@@ -34,6 +46,7 @@ pub fn descend(problem: Problem, start: [Bool], max_moves: Size?) -> Outcome {
       }
 
       tracker.apply(move)
+      proof amounts.total_fits(problem, tracker.is_open)
       moves += 1
     }
 

@@ -3,10 +3,13 @@
 
 part proofs/tracking
 
+import ./amounts
 import ./choices
-import ./nearest { Nearest, matches_rules }
-import ./problems { Problem, barred }
+import ./nearest { Nearest, all_fit, all_fit_if_permitted, matches_rules }
+import ./problems { Problem, barred, max_amount }
 import ./rules
+import ./sums
+import ./validity { magnitude }
 
 internal type Move = open(Size) | close(Size) | swap(Size, Size)  // A swap opens, and then closes.
 
@@ -25,41 +28,43 @@ internal type Tracker {
 internal type Scratch { losses: List<Loss> }
 
 internal fn Scratch.new(problem: Problem) -> Scratch {
+  claim result.suits(problem)
+
   Scratch { losses: List.filled(problem.sites.size, Loss {}) }
 }
 
 internal fn Tracker.new(problem: Problem, is_open: [Bool]) -> Tracker {
   proved require rules.is_permitted(problem, is_open)
+  claim never panics
   claim result.is_sound() and result.problem == problem and result.is_open == is_open
 
   open_sites = choices.sites_of(is_open)
   nearest =
     List.filled_by(problem.weights.size, client => Nearest.among(problem, open_sites, client))
   var losses = List.filled(is_open.size, Loss {})
+  proof all_fit_if_permitted(nearest, problem, open_sites, is_open)
   count_losses(problem, open_sites, nearest, edit losses)
   Tracker { problem, is_open, open_sites, nearest, losses }
 }
 
 internal fn Tracker.total(self) -> Int {
   proved require @is_sound()
+  claim never panics
   claim result == rules.total(@problem, @is_open)
 
   prove every client, near in @nearest { rules.least_cost(@problem, @is_open, client) == near.cost }
 
-  var total = 0
-  for site, flag in @is_open {
-    if flag { total += @problem.sites[site].opening_cost }
-  }
-
-  for client, near in @nearest { total += @problem.weights[client] * near.cost }
-  total
+  proof all_fit_if_permitted(@nearest, @problem, @open_sites, @is_open)
+  sums.opening_cost(@problem, @is_open) + sums.service_cost(@problem, @nearest)
 }
 
 // Returns a permitted move that lowers the total by closing this site if it's open, or by opening
 // it, alone or in a swap, if it's closed. Of several, it returns the best.
 internal fn Tracker.improvement_at(self, site: Size, edit scratch: Scratch) -> Move? {
   require site < @is_open.size
-  proved require @is_sound()
+  proved require @is_sound() and scratch.suits(@problem)
+  claim never panics
+  claim scratch.suits(@problem)
   claim (result is none) == rules.is_settled_at(@problem, @is_open, site)
   claim if result is some(move) { move.improves(@problem, @is_open) }
 
@@ -68,6 +73,7 @@ internal fn Tracker.improvement_at(self, site: Size, edit scratch: Scratch) -> M
 
 fn Tracker.closing(self, site: Size) -> Move? {
   proved require @is_sound() and site < @is_open.size and @is_open[site]
+  claim never panics
   claim (result is none) == rules.is_settled_at(@problem, @is_open, site)
   claim if result is some(move) { move.improves(@problem, @is_open) }
 
@@ -78,6 +84,9 @@ fn Tracker.closing(self, site: Size) -> Move? {
 
 fn Tracker.best_opening(self, site: Size, edit scratch: Scratch) -> Move? {
   proved require @is_sound() and site < @is_open.size and not @is_open[site]
+  proved require scratch.suits(@problem)
+  claim never panics
+  claim scratch.suits(@problem)
   claim (result is none) == rules.is_settled_at(@problem, @is_open, site)
   claim if result is some(move) { move.improves(@problem, @is_open) }
 
@@ -117,7 +126,11 @@ fn Tracker.best_opening(self, site: Size, edit scratch: Scratch) -> Move? {
 // site's loss would be afterward.
 fn Tracker.price_opening(self, site: Size, edit scratch: Scratch) -> Int {
   proved require @is_sound() and site < @is_open.size
+  proved require scratch.suits(@problem)
   spec costs = @problem.costs[site]
+  claim never panics
+  claim scratch.suits(@problem) and magnitude(result) <= 3 * max_amount
+  claim every other in @open_sites { magnitude(scratch.losses[other].cost) <= 4 * max_amount }
   claim result
     == @problem.sites[site].opening_cost
       + total_saving(@nearest, @problem.weights, costs, @nearest.size)
@@ -129,12 +142,19 @@ fn Tracker.price_opening(self, site: Size, edit scratch: Scratch) -> Int {
   }
 
   for other in @open_sites { scratch.losses[other] = @losses[other] }
+  proof all_fit_if_permitted(@nearest, @problem, @open_sites, @is_open)
+  proof amounts.opening_cost_fits(@problem, site)
+  prove every client, cost in costs { cost == barred or amounts.fits(@problem, client, cost) } by {
+    amounts.cost_fits(@problem, site, client)
+  }
+
   @problem.sites[site].opening_cost
-    + try_opening(@problem.costs[site], @problem.weights, @nearest, edit scratch.losses)
+    + try_opening(@problem, @problem.costs[site], @nearest, edit scratch.losses)
 }
 
 internal fn Tracker.apply(edit self, move: Move) {
   proved require @is_sound() and move.improves(@problem, @is_open)
+  claim never panics
   claim @is_sound() and @problem == old @problem
   claim rules.is_improvement(@problem, old @is_open, @is_open)
 
@@ -147,11 +167,13 @@ internal fn Tracker.apply(edit self, move: Move) {
     }
   }
 
+  proof all_fit_if_permitted(@nearest, @problem, @open_sites, @is_open)
   count_losses(@problem, @open_sites, @nearest, edit @losses)
 }
 
 fn Tracker.open(edit self, site: Size) {
   proved require @tracks_nearest() and site < @is_open.size and not @is_open[site]
+  claim never panics
   claim @tracks_nearest() and @is_open == rules.opened(old @is_open, site)
 
   @is_open[site] = true
@@ -161,6 +183,7 @@ fn Tracker.open(edit self, site: Size) {
 
 fn Tracker.close(edit self, site: Size) {
   proved require @tracks_nearest() and site < @is_open.size and @is_open[site]
+  claim never panics
   claim @tracks_nearest() and @is_open == rules.closed(old @is_open, site)
 
   @is_open[site] = false
@@ -174,16 +197,29 @@ fn Tracker.close(edit self, site: Size) {
 
 // Returns the change in the total, or none if the site is fixed or a client can't do without it.
 fn closing_change(problem: Problem, site: Size, loss: Loss) -> Int? {
+  proved require site < problem.sites.size and magnitude(loss.cost) <= 4 * max_amount
+  claim never panics
+  claim if result is some(change) { magnitude(change) <= 5 * max_amount }
+
+  proof amounts.opening_cost_fits(problem, site)
   if problem.sites[site].is_fixed or loss.stranded > 0 { return none }
   loss.cost - problem.sites[site].opening_cost
 }
 
 fn count_losses(problem: Problem, open_sites: [Size], nearest: [Nearest], edit losses: [Loss]) {
   require nearest.size == problem.weights.size
+  proved require losses.size == problem.sites.size and all_fit(nearest, problem)
+  proved require (every site in open_sites { site < losses.size })
+    and every near in nearest { open_sites.has(near.site) }
+  claim never panics
   claim losses_are_right(problem, open_sites, nearest, losses, nearest.size)
+  claim losses_fit(problem, open_sites, losses, nearest.size)
 
   for site in open_sites { losses[site] = Loss {} }
   for client, near in nearest {
+    invariant losses_are_right(problem, open_sites, nearest, losses, client)
+    invariant losses_fit(problem, open_sites, losses, client)
+
     if near.has_backup() {
       losses[near.site].cost += problem.weights[client] * (near.backup_cost - near.cost)
     } else {
@@ -194,16 +230,27 @@ fn count_losses(problem: Problem, open_sites: [Size], nearest: [Nearest], edit l
 
 // Returns the change in service cost from opening a site with these costs, and changes the open
 // sites' losses to what they would be afterward. The search spends most of its time here.
-fn try_opening(costs: [Int], weights: [Int], nearest: [Nearest], edit losses: [Loss]) -> Int {
-  require weights.size == costs.size, nearest.size == costs.size
-  proved require every near in nearest { near.cost <= near.backup_cost }
-  claim result == total_saving(nearest, weights, costs, costs.size)
-  claim are_updated(old losses, losses, nearest, weights, costs, costs.size)
+fn try_opening(problem: Problem, costs: [Int], nearest: [Nearest], edit losses: [Loss]) -> Int {
+  require problem.weights.size == costs.size, nearest.size == costs.size
+  proved require losses.size == problem.sites.size and all_fit(nearest, problem)
+  proved require every client, cost in costs {
+    cost == barred or amounts.fits(problem, client, cost)
+  }
 
+  proved require every near in nearest { losses[near.site].fits(problem, costs.size) }
+  claim never panics
+  claim result == total_saving(nearest, problem.weights, costs, costs.size)
+    and magnitude(result) <= 2 * max_amount
+  claim are_updated(old losses, losses, nearest, problem.weights, costs, costs.size)
+  claim changes_fit(problem, old losses, losses, costs.size)
+
+  weights = problem.weights[..]
   var change = 0
   for client, cost in costs {
     invariant change == total_saving(nearest, weights, costs, client)
     invariant are_updated(old losses, losses, nearest, weights, costs, client)
+    invariant magnitude(change) <= 2 * amounts.client_shares(problem, client)
+    invariant changes_fit(problem, old losses, losses, client)
 
     near = nearest[client]
     if cost >= near.backup_cost { continue }
@@ -228,6 +275,11 @@ internal spec fn Tracker.is_sound(self) -> Bool {
   rules.is_permitted(@problem, @is_open)
     and @tracks_nearest()
     and losses_are_right(@problem, @open_sites, @nearest, @losses, @nearest.size)
+    and losses_fit(@problem, @open_sites, @losses, @nearest.size)
+}
+
+internal spec fn Scratch.suits(self, problem: Problem) -> Bool {
+  @losses.size == problem.sites.size
 }
 
 spec fn Tracker.tracks_nearest(self) -> Bool {

@@ -86,6 +86,25 @@ spec fn are_updated(
   }
 }
 
+// It's no more than the first `count` clients could add to it (see amounts.stet).
+spec fn Loss.fits(self, problem: Problem, count: Int) -> Bool {
+  0 <= count <= problem.weights.size
+    and magnitude(@cost) <= 2 * amounts.client_shares(problem, count)
+    and magnitude(@stranded) <= count
+}
+
+spec fn losses_fit(problem: Problem, open_sites: [Size], losses: [Loss], count: Int) -> Bool {
+  losses.size == problem.sites.size
+    and every site in open_sites { site < losses.size and losses[site].fits(problem, count) }
+}
+
+spec fn changes_fit(problem: Problem, before: [Loss], after: [Loss], count: Int) -> Bool {
+  0 <= count <= problem.weights.size and after.size == before.size and every site in 0..after.size {
+    magnitude(after[site].cost - before[site].cost) <= 2 * amounts.client_shares(problem, count)
+      and magnitude(after[site].stranded - before[site].stranded) <= count
+  }
+}
+
 proof fn opening_effect(tracker: Tracker, site: Int) {
   require tracker.is_sound(), 0 <= site < tracker.is_open.size, not tracker.is_open[site]
 
