@@ -7,7 +7,8 @@
 
 part proofs/bounds
 
-import ./problems { Problem, barred }
+import ./amounts
+import ./problems { Problem, barred, max_amount }
 import ./rules
 
 // Prices count in parts of a unit of cost, since whole units give weak bounds when costs are small.
@@ -17,20 +18,13 @@ pub data Prices { of_client: List<i128>, toll: i128 }
 
 pub fn lower_bound(problem: Problem, prices: Prices) -> Int {
   require prices.of_client.size == problem.weights.size
+  claim never panics
   claim rules.is_lower_bound(problem, result)
 
-  var bound = prices.of_client.sum()
-  for site in 0..problem.sites.size {
-    invariant bound
-      == prices.of_client.sum()
-        + range_list(0, site).sum(done => least_share(problem, prices, done))
+  prove rules.is_lower_bound(problem, -max_amount) by { no_total_is_below_the_range(problem) }
 
-    net_cost =
-      i128(problem.sites[site].opening_cost) * parts + prices.toll - earnings(problem, prices, site)
-    if problem.sites[site].is_fixed or net_cost < 0 { bound += net_cost }
-  }
-
-  bound -= max(prices.toll * problem.min_open, prices.toll * problem.max_open)
+  // Prices that are too wild to add up show nothing, which leaves the bound that every problem has.
+  bound = add_up(problem, prices) else return -max_amount
 
   prove every is_open: List<Bool> {
     if rules.is_permitted(problem, is_open) { bound <= rules.total(problem, is_open) * parts }
@@ -38,18 +32,53 @@ pub fn lower_bound(problem: Problem, prices: Prices) -> Int {
     no_choice_is_cheaper(problem, prices, is_open)
   }
 
-  // Totals are whole numbers, so the bound can be rounded up.
-  Int((bound + parts - 1).floor_div(parts))
+  // Totals are whole numbers within max_amount, so the bound can be rounded up into that range.
+  most = i128(max_amount) * parts
+  Int((bound.clamp(-most, most) + parts - 1).floor_div(parts))
 }
 
-fn earnings(problem: Problem, prices: Prices, site: Size) -> i128 {
+// Returns the bound in parts, or none if a sum doesn't fit.
+fn add_up(problem: Problem, prices: Prices) -> i128? {
+  require prices.of_client.size == problem.weights.size
+  claim never panics
+  claim if result is some(bound) { bound == bound_in_parts(problem, prices) }
+
+  var bound: i128 = 0
+  for client, price in prices.of_client {
+    invariant bound == prices.of_client[..client].sum()
+
+    bound = try bound.checked_add(price)
+  }
+
+  for site in 0..problem.sites.size {
+    invariant bound
+      == prices.of_client.sum()
+        + range_list(0, site).sum(done => least_share(problem, prices, done))
+
+    outlay = try prices.toll.checked_add(i128(problem.sites[site].opening_cost) * parts)
+    net_cost = try outlay.checked_sub(try earnings(problem, prices, site))
+    if problem.sites[site].is_fixed or net_cost < 0 { bound = try bound.checked_add(net_cost) }
+  }
+
+  // The most that the open sites can pay in tolls.
+  payers = if prices.toll < 0 { problem.min_open } else { problem.max_open }
+  bound.checked_sub(try prices.toll.checked_mul(payers))
+}
+
+fn earnings(problem: Problem, prices: Prices, site: Size) -> i128? {
   require site < problem.sites.size, prices.of_client.size == problem.weights.size
-  claim result == site_margins(problem, prices, site)
+  claim never panics
+  claim if result is some(sum) { sum == site_margins(problem, prices, site) }
 
   var sum: i128 = 0
   for client, cost in problem.costs[site] {
+    invariant sum == range_list(0, client).sum(done => margin(problem, prices, site, done))
+
     if cost == barred { continue }
-    sum += max(prices.of_client[client] - i128(problem.weights[client] * cost) * parts, 0)
+    proof amounts.cost_fits(problem, site, client)
+    bill = i128(problem.weights[client] * cost) * parts
+    price = prices.of_client[client]
+    if price > bill { sum = try sum.checked_add(try price.checked_sub(bill)) }
   }
 
   sum

@@ -119,3 +119,13 @@ proof fn sites_side(problem: Problem, prices: Prices, is_open: [Bool], count: In
       == if is_open[last] { site_margins(problem, prices, last) } else { 0 }
   }
 }
+
+proof fn no_total_is_below_the_range(problem: Problem) {
+  claim rules.is_lower_bound(problem, -max_amount)
+
+  prove every is_open: List<Bool> {
+    if rules.is_permitted(problem, is_open) { -max_amount <= rules.total(problem, is_open) }
+  } by {
+    amounts.total_fits(problem, is_open)
+  }
+}
