@@ -62,6 +62,8 @@ pub fn solve(problem: Problem, options: Options = Options {}) -> Plan fails NoPl
 
 // Describes your own choice of sites, without changing it.
 pub fn evaluate(problem: Problem, sites: [Int]) -> Plan fails BadChoice {
+  claim never panics
+  claim terminates
   claim succeeds == rules.names_permitted_sites(problem, sites)
   claim if succeeds {
     keeps_promises(result, problem) and result.is_open == rules.choice_of(problem, sites)
@@ -73,6 +75,8 @@ pub fn evaluate(problem: Problem, sites: [Int]) -> Plan fails BadChoice {
 // Starts from your own choice of sites, and makes single moves that each lower the total.
 pub fn improve(problem: Problem, sites: [Int], options: Options = Options {}) -> Plan
     fails BadChoice {
+  claim never panics
+  claim terminates
   claim succeeds == rules.names_permitted_sites(problem, sites)
   claim if succeeds { keeps_promises(result, problem) }
   claim if succeeds {

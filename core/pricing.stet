@@ -3,10 +3,11 @@
 // serve it at that price, and falls while several would.
 
 import math
-import math
+import ./amounts
 import ./bounds { Prices }
 import ./problems { Problem, barred }
 import ./relaxing { Relaxation }
+import ./validity
 
 // The step shrinks after this many rounds without a better bound.
 const patience = 10
@@ -18,7 +19,9 @@ pub data Estimate {
 
 // The steps are sized by how far the bound is below `target`, the total of a known plan.
 pub fn estimate(problem: Problem, target: Int, rounds: Size) -> Estimate {
+  claim never panics
   claim result.openness.size == problem.sites.size
+  claim result.prices.of_client.size == problem.weights.size
 
   var relaxation = Relaxation.new(problem), best_prices = cheapest_bills(problem)
   var best = relaxation.respond(best_prices)
@@ -28,6 +31,10 @@ pub fn estimate(problem: Problem, target: Int, rounds: Size) -> Estimate {
   // A heavy client's price has further to go.
   scales = problem.weights.map(weight => F64(max(weight, 1)))
   for _ in 0..rounds {
+    invariant relaxation.is_sound() and relaxation.problem == problem
+    invariant best_prices.size == scales.size and direction.size == scales.size
+    invariant openness.size == problem.sites.size
+
     gap = F64(target) - best.bound
     scaled = List.filled_by(direction.size, client => scales[client] * direction[client])
     slope = math.dot(scaled, direction)
@@ -62,17 +69,45 @@ pub fn estimate(problem: Problem, target: Int, rounds: Size) -> Estimate {
 
 // What each client would pay if every site were open.
 fn cheapest_bills(problem: Problem) -> List<F64> {
+  claim never panics
+  claim result.size == problem.weights.size
+
   var cheapest = List.filled(problem.weights.size, barred)
-  for row in problem.costs {
-    for client, cost in row { cheapest[client] = min(cheapest[client], cost) }
+  for site, row in problem.costs {
+    invariant cheapest.size == problem.weights.size
+    invariant every client, least in cheapest { is_least_so_far(least, problem, client, site) }
+
+    for client, cost in row {
+      invariant cheapest.size == problem.weights.size
+      invariant every other, least in cheapest {
+        is_least_so_far(least, problem, other, if other < client { site + 1 } else { site })
+      }
+
+      proof amounts.cost_fits(problem, site, client)
+      cheapest[client] = min(cheapest[client], cost)
+    }
+  }
+
+  prove every client, least in cheapest { amounts.fits(problem, client, least) } by {
+    validity.some_site_serves(problem, client)
   }
 
   List.filled_by(cheapest.size, client => F64(problem.weights[client] * cheapest[client]))
 }
 
+// It's a real cost, unless the first `count` sites are all barred.
+spec fn is_least_so_far(least: Int, problem: Problem, client: Int, count: Int) -> Bool {
+  require 0 <= client < problem.weights.size, count <= problem.sites.size
+
+  if least != barred { return amounts.fits(problem, client, least) }
+  every site in 0..count { problem.costs[site][client] == barred }
+}
+
 // How much of the newest shortfalls to blend into the direction. The share that leaves it shortest
 // is best, within bounds that stop it from either freezing or forgetting.
 fn blend_share(direction: [F64], shortfalls: [F64], scales: [F64]) -> F64 {
+  require direction.size == shortfalls.size, scales.size == shortfalls.size
+
   var along = 0.0, squared = 0.0
   for client, shortfall in shortfalls {
     change = shortfall - direction[client]
@@ -83,11 +118,14 @@ fn blend_share(direction: [F64], shortfalls: [F64], scales: [F64]) -> F64 {
   if squared == 0.0 { 0.1 } else { (along / squared).clamp(0.02, 0.2) }
 }
 
-// It converts in two halves, since a price may be too large for an Int.
+// It converts in two halves, since a price may be too large for an Int. One that's too large even
+// for that, or isn't a number, is clamped, which is safe because any price gives a true bound.
 fn in_parts(amount: F64) -> i128 {
+  claim never panics
+
   half = 1 << 50
   scaled = amount * F64(bounds.parts)
-  high = (scaled / F64(half)).to_int() else panic("a price this large would spoil its bound")
-  low = (scaled - F64(high) * F64(half)).to_int() else panic("it's less than `half`")
+  high = (scaled / F64(half)).to_int_clamped()
+  low = (scaled - F64(high) * F64(half)).to_int_clamped(-half, half)
   i128(high) * half + low
 }

@@ -1,7 +1,9 @@
 // The relaxed problem, in which each site opens if it would profit at the clients' prices, and a
 // client may be served by any number of sites. It's solved many times, in floating point.
 
+import ./amounts
 import ./problems { Problem, barred }
+import ./rules
 
 data Offer { site: Size, bill: F64 }
 
@@ -9,7 +11,7 @@ data Offer { site: Size, bill: F64 }
 // round that reads only these skips most of the table.
 data Shortlist { offers: List<Offer>, reach: F64 }
 
-pub type Relaxation { problem: read Problem, shortlists: List<Shortlist> }
+pub type Relaxation { pub readonly problem: read Problem, shortlists: List<Shortlist> }
 
 pub data Response {
   bound: F64,
@@ -19,13 +21,22 @@ pub data Response {
 }
 
 pub fn Relaxation.new(problem: Problem) -> Relaxation {
+  claim result.is_sound() and result.problem == problem
+
   empty = Shortlist { offers: [], reach: -F64.infinity() }
   Relaxation { problem, shortlists: List.filled(problem.weights.size, empty) }
 }
 
 pub fn Relaxation.respond(edit self, prices: [F64]) -> Response {
+  proved require @is_sound() and prices.size == @problem.weights.size
+  claim never panics
+  claim @is_sound() and @problem == old @problem
+  claim result.is_open.size == @problem.sites.size and result.shortfalls.size == prices.size
+
   var net_costs = @problem.sites.map(site => F64(site.opening_cost))
   for client, price in prices {
+    invariant @is_sound() and net_costs.size == @problem.sites.size
+
     if price > @shortlists[client].reach {
       @shortlists[client] = shortlist(@problem, client, price)
     }
@@ -59,9 +70,14 @@ pub fn Relaxation.respond(edit self, prices: [F64]) -> Response {
 
 // It reaches well past the price, so that it seldom has to be made again.
 fn shortlist(problem: Problem, client: Size, price: F64) -> Shortlist {
+  require client < problem.weights.size
+  claim never panics
+  claim every offer in result.offers { offer.site < problem.sites.size }
+
   var offers = List<Offer>(), cheapest = F64.infinity()
   for site, row in problem.costs {
     if row[client] == barred { continue }
+    proof amounts.cost_fits(problem, site, client)
     bill = F64(problem.weights[client] * row[client])
     offers.push(Offer { site, bill })
     cheapest = min(cheapest, bill)
@@ -81,6 +97,10 @@ fn shortlist(problem: Problem, client: Size, price: F64) -> Shortlist {
 // Returns the choice within the limits that has the least net cost, and the toll that would lead
 // the sites to make that choice by themselves.
 fn cheapest_sites(problem: Problem, net_costs: [F64]) -> (List<Bool>, F64) {
+  require net_costs.size == problem.sites.size
+  claim never panics
+  claim result.0.size == net_costs.size
+
   var is_open =
     List.filled_by(net_costs.size, site => problem.sites[site].is_fixed or net_costs[site] < 0.0)
   count = is_open.count(flag => flag)
@@ -90,8 +110,40 @@ fn cheapest_sites(problem: Problem, net_costs: [F64]) -> (List<Bool>, F64) {
   has_too_many = count > problem.max_open
   var movable = List.filled_by(net_costs.size, site => site)
   movable.retain(site => not problem.sites[site].is_fixed and is_open[site] == has_too_many)
+  prove movable.size
+      == if has_too_many {
+        count - problem.sites.count(site => site.is_fixed)
+      } else {
+        is_open.size - count
+      } by {
+    count_movable(problem, is_open, has_too_many, is_open.size)
+  }
+
   movable.sort_by(site => net_costs[site].abs())
   changes = if has_too_many { count - problem.max_open } else { problem.min_open - count }
   for site in movable[..changes] { is_open[site] = not has_too_many }
   (is_open, -net_costs[movable[changes - 1]])
+}
+
+pub spec fn Relaxation.is_sound(self) -> Bool {
+  @shortlists.size == @problem.weights.size and every shortlist in @shortlists {
+    every offer in shortlist.offers { offer.site < @problem.sites.size }
+  }
+}
+
+// How many of the first `count` sites aren't fixed, and are open or closed as `flag` says.
+proof fn count_movable(problem: Problem, is_open: [Bool], flag: Bool, count: Int) {
+  require rules.keeps_fixed_sites(problem, is_open), 0 <= count <= is_open.size
+  decreases count
+
+  spec open_count = rules.open_count(is_open[..count])
+  claim range_list(0, count)
+      .count(site => not problem.sites[site].is_fixed and is_open[site] == flag)
+    == if flag {
+      open_count - problem.sites[..count].count(site => site.is_fixed)
+    } else {
+      count - open_count
+    }
+
+  if count > 0 { count_movable(problem, is_open, flag, count - 1) }
 }
