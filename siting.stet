@@ -5,6 +5,7 @@ pub module
 import random
 import ./core/bounds
 import ./core/choices
+import ./core/cover/tallies
 import ./core/plans
 import ./core/pricing
 import ./core/problems
@@ -38,6 +39,8 @@ pub data Options {
 
 // Chooses the sites to open. The same problem and options always give the same plan.
 pub fn solve(problem: Problem, options: Options = Options {}) -> Plan fails NoPlan {
+  claim never panics except [tallies.overflowed]
+  claim terminates
   claim if succeeds { keeps_promises(result, problem) }
   claim if succeeds and options.max_moves is none { result.is_settled }
   claim if fails :impossible { rules.is_impossible(problem) }

@@ -3,12 +3,14 @@
 part proofs/starts
 
 import random
-import ./rules
 import ./choices
 import ./cover/coverage { Coverage, lists_allowed }
 import ./cover/exhaustive { Exhaustive }
+import ./cover/tallies
 import ./cover/trading { Trading }
 import ./problems { Problem, barred }
+import ./rules
+import ./validity
 
 // Only a max_open that's too low for the barred pairs, or nearly so, can lead to one of these.
 pub type NoPlan = impossible | gave_up
@@ -24,6 +26,8 @@ NoPlan is Shown {
 }
 
 pub fn first_choice(problem: Problem, max_cover_work: Size) -> List<Bool> fails NoPlan {
+  claim never panics except [tallies.overflowed]
+  claim terminates
   claim if succeeds { rules.is_permitted(problem, result) }
   claim if fails :impossible { rules.is_impossible(problem) }
   claim if rules.is_easy_to_serve(problem) { succeeds }
@@ -33,6 +37,7 @@ pub fn first_choice(problem: Problem, max_cover_work: Size) -> List<Bool> fails 
   serve_greedily(problem, edit is_open)
   if is_open.count(flag => flag) > problem.max_open {
     waiting = unserved_clients(problem, fixed)
+    prove waiting.size > 0
     coverage = Coverage.new(problem, waiting)
     prove if coverage.has_no_cover() { rules.is_impossible(problem) } by {
       no_cover_means_no_plan(problem, fixed, waiting, coverage)
@@ -52,6 +57,8 @@ pub fn first_choice(problem: Problem, max_cover_work: Size) -> List<Bool> fails 
 // many sites to serve every client that way.
 pub fn drawn_choice(problem: Problem, chances: [F64], edit rng: random.Rng) -> List<Bool>? {
   proved require chances.size == problem.sites.size
+  claim never panics
+  claim terminates
   claim if result is some(is_open) { rules.is_permitted(problem, is_open) }
 
   var is_open = problem.sites.map(site => site.is_fixed)
@@ -83,45 +90,98 @@ fn open_all(sites: [Size], edit is_open: [Bool]) {
 // Opens the site that serves the most unserved clients, until there are none left.
 fn serve_greedily(problem: Problem, edit is_open: [Bool]) {
   proved require is_open.size == problem.sites.size
+  claim never panics
+  claim terminates
   claim keeps_open(old is_open, is_open) and serves_everybody(problem, is_open)
+  claim if serves_everybody(problem, old is_open) { is_open == old is_open }
   claim if rules.bars_nothing(problem) {
     rules.open_count(is_open) <= max(rules.open_count(old is_open), 1)
   }
 
   var waiting = unserved_clients(problem, is_open)
-  var reach = problem.costs.map(row => waiting.count(client => row[client] != barred))
+  var reach: List<Int> = List.filled_by(is_open.size, site => count_reach(problem, site, waiting))
   while not waiting.is_empty() {
     invariant keeps_open(old is_open, is_open) and lists_unserved(waiting, problem, is_open)
-    invariant reach.size == is_open.size
+    decreases waiting.size
+    invariant is_reach(reach, waiting, problem)
     invariant if rules.bars_nothing(problem) {
       rules.open_count(is_open) <= max(rules.open_count(old is_open), 1)
     }
 
-    var best = 0
-    for site in 1..reach.size {
-      if (reach[site], -problem.sites[site].opening_cost)
-          > (reach[best], -problem.sites[best].opening_cost) {
-        best = site
-      }
+    proof validity.some_site_serves(problem, waiting[0])
+    best = widest_site(problem, reach)
+    prove reach[best] > 0
+    is_open[best] = true
+    stop_waiting(problem, best, edit waiting, edit reach)
+  }
+}
+
+// Takes the clients that this site may serve off the list, and out of every site's reach.
+fn stop_waiting(problem: Problem, opened: Size, edit waiting: List<Int>, edit reach: [Int]) {
+  require opened < problem.sites.size, reach.size == problem.sites.size
+  proved require is_reach(reach, waiting, problem)
+  claim never panics
+  claim waiting == (old waiting).filter(client => problem.costs[opened][client] == barred)
+  claim waiting.size == old waiting.size - (old reach)[opened] and is_reach(reach, waiting, problem)
+
+  served = waiting.filter(client => problem.costs[opened][client] != barred)
+  waiting.retain(client => problem.costs[opened][client] == barred)
+  prove served.size == reach[opened]
+  prove waiting.size + served.size == old waiting.size
+  prove every site in 0..reach.size {
+    reach_among(old waiting, problem, site)
+      == reach_among(waiting, problem, site) + reach_among(served, problem, site)
+  }
+
+  for site in 0..reach.size {
+    invariant every other in 0..reach.size {
+      reach[other] == reach_among(if other < site { waiting } else { old waiting }, problem, other)
     }
 
-    is_open[best] = true
-    served = waiting.filter(client => problem.costs[best][client] != barred)
-    waiting.retain(client => problem.costs[best][client] == barred)
-    for site, row in problem.costs { reach[site] -= served.count(client => row[client] != barred) }
+    reach[site] -= count_reach(problem, site, served)
   }
+}
+
+fn count_reach(problem: Problem, site: Size, clients: [Int]) -> Size {
+  require site < problem.sites.size
+  proved require every client in clients { 0 <= client < problem.weights.size }
+  claim never panics
+  claim result == reach_among(clients, problem, site)
+
+  row = problem.costs[site]
+  clients.count(client => row[client] != barred)
+}
+
+// Returns the site with the most reach, and the cheapest to open of those that tie.
+fn widest_site(problem: Problem, reach: [Int]) -> Size {
+  require reach.size == problem.sites.size, reach.size > 0
+  claim never panics
+  claim result < reach.size and every other in reach { other <= reach[result] }
+
+  var best = 0
+  for site in 1..reach.size {
+    if (reach[site], problem.sites[best].opening_cost)
+        > (reach[best], problem.sites[site].opening_cost) {
+      best = site
+    }
+  }
+
+  best
 }
 
 // The two searches share the work evenly, since either may be the one that finishes.
 fn find_cover(coverage: Coverage, max_work: Size) -> List<Size> fails NoPlan {
   require not coverage.sites_of.is_empty()
   proved require coverage.is_sound()
+  claim never panics except [tallies.overflowed]
+  claim terminates
   claim if succeeds { coverage.is_cover(result) }
   claim if fails :impossible { coverage.has_no_cover() }
 
   if coverage.room == 0 { fail :impossible }
   var exhaustive = Exhaustive.new(coverage), trading = Trading.new(coverage)
-  while exhaustive.work + trading.work < max_work {
+  while i128(exhaustive.work) + trading.work < max_work {
+    decreases max_work - exhaustive.work - trading.work
     invariant exhaustive.is_sound() and exhaustive.coverage == coverage
     invariant trading.is_sound() and trading.coverage == coverage
 
@@ -142,6 +202,7 @@ fn find_cover(coverage: Coverage, max_work: Size) -> List<Size> fails NoPlan {
 
 fn unserved_clients(problem: Problem, is_open: [Bool]) -> List<Int> {
   proved require is_open.size == problem.sites.size
+  claim never panics
   claim lists_unserved(result, problem, is_open)
 
   var waiting = List.filled_by(problem.weights.size, client => client)
@@ -162,6 +223,7 @@ fn unserved_clients(problem: Problem, is_open: [Bool]) -> List<Int> {
 fn reach_min_open(problem: Problem, edit is_open: [Bool]) {
   proved require rules.keeps_fixed_sites(problem, is_open) and serves_everybody(problem, is_open)
   proved require rules.open_count(is_open) <= problem.max_open
+  claim never panics
   claim rules.is_permitted(problem, is_open)
 
   missing = problem.min_open - is_open.count(flag => flag)

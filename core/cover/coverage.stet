@@ -14,6 +14,7 @@ pub data Coverage {
 // The sites keep their numbers. The clients get new ones, and those with fewest sites come first.
 pub fn Coverage.new(problem: Problem, clients: [Int]) -> Coverage {
   proved require every client in clients { 0 <= client < problem.weights.size }
+  claim never panics
   claim result.is_sound() and result.describes(problem, clients)
 
   var sites_of = allowed_sites(problem, clients)

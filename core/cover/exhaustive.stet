@@ -5,6 +5,7 @@ part proofs/exhaustive
 
 import ../choices
 import ./coverage { Coverage, is_rising_below, meets_all }
+import ./tallies
 
 pub type Progress = searching | found(List<Size>) | impossible
 
@@ -21,7 +22,7 @@ pub type Exhaustive {
 
 pub fn Exhaustive.new(coverage: Coverage) -> Exhaustive {
   proved require coverage.is_sound()
-  claim result.is_sound() and result.coverage == coverage
+  claim result.is_sound() and result.coverage == coverage and result.work == 0
 
   Exhaustive {
     coverage,
@@ -32,14 +33,16 @@ pub fn Exhaustive.new(coverage: Coverage) -> Exhaustive {
 
 pub fn Exhaustive.step(edit self) -> Progress {
   proved require @is_sound()
-  claim @coverage == old @coverage
+  claim never panics except [tallies.overflowed]
+  claim terminates
+  claim @coverage == old @coverage and @work >= old @work + @coverage.sites_of.size
   claim match result {
     :searching => @is_sound()
     :found(sites) => @coverage.is_cover(sites)
     :impossible => @coverage.has_no_cover()
   }
 
-  @work += @status.size + @server_counts.size
+  tallies.add(edit @work, @status.size + @server_counts.size)
   chosen = @decided.filter(site => @status[site] == :chosen)
   needs = @needs()
   if needs.is_empty() { return :found(chosen) }
@@ -56,16 +59,18 @@ pub fn Exhaustive.step(edit self) -> Progress {
 // For each unserved client, the sites that could still serve it.
 fn Exhaustive.needs(edit self) -> List<List<Size>> {
   proved require @is_sound()
+  claim never panics except [tallies.overflowed]
+  claim @work >= old @work
   claim @lists_needs(result, @server_counts.size)
   claim every sites in result { is_rising_below(sites, @status.size) }
 
   var needs = List<List<Size>>()
   for client, sites in @coverage.sites_of {
-    invariant @lists_needs(needs, client)
+    invariant @lists_needs(needs, client) and needs.size <= client
 
     if @server_counts[client] > 0 { continue }
     needs.push(sites.filter(site => @status[site] == :undecided))
-    @work += 4 * sites.size
+    tallies.add(edit @work, 4 * sites.size)
   }
 
   needs
@@ -74,6 +79,7 @@ fn Exhaustive.needs(edit self) -> List<List<Size>> {
 fn Exhaustive.choose(edit self, site: Size) {
   proved require @is_sound() and site < @status.size and @status[site] == :undecided
   proved require @chosen_sites().size < @coverage.room
+  claim never panics
   claim @is_sound()
 
   spec before = self
@@ -85,6 +91,8 @@ fn Exhaustive.choose(edit self, site: Size) {
 // Rules out the latest chosen site, and forgets the decisions that followed it.
 fn Exhaustive.backtrack(edit self) -> Progress {
   proved require @is_sound() and @is_dead_end()
+  claim never panics
+  claim terminates
   claim if result is :impossible {
     @coverage.has_no_cover()
   } else {
@@ -112,6 +120,7 @@ fn Exhaustive.backtrack(edit self) -> Progress {
 fn Exhaustive.set_status(edit self, site: Size, status: Status, change: Int) {
   proved require @counts_servers() and site < @status.size
   proved require change == Int(status == :chosen) - Int(@status[site] == :chosen)
+  claim never panics
   claim @counts_servers() and @status == (old @status).with_item_at(site, status)
 
   spec before = @server_counts
@@ -138,6 +147,7 @@ fn Exhaustive.set_status(edit self, site: Size, status: Status, change: Int) {
 // can't meet all the needs.
 fn next_site(needs: [List<Size>], site_count: Size, room: Int) -> Size? {
   proved require needs.size > 0 and every sites in needs { is_rising_below(sites, site_count) }
+  claim never panics
   claim if result is some(site) {
     room > 0 and any sites in needs { sites.has(site) }
   } else {
@@ -160,6 +170,7 @@ fn next_site(needs: [List<Size>], site_count: Size, room: Int) -> Size? {
 // For each site, how many of the needs it would meet.
 fn count_reach(needs: [List<Size>], site_count: Size) -> List<Int> {
   proved require every sites in needs { is_rising_below(sites, site_count) }
+  claim never panics
   claim result.size == site_count
   claim every site in 0..site_count { result[site] == reach_of(site, needs) }
 
@@ -184,6 +195,7 @@ fn count_reach(needs: [List<Size>], site_count: Size) -> List<Int> {
 // Counts some clients of which no two share a site, so that each needs one of its own.
 fn count_apart(needs: [List<Size>], site_count: Size) -> Int {
   proved require every sites in needs { is_rising_below(sites, site_count) }
+  claim never panics
   claim takes_more_than(needs, site_count, result - 1)
 
   var is_taken = List.filled(site_count, false), count = 0

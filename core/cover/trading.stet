@@ -3,7 +3,9 @@
 // large problems, but it can never show that there's none.
 
 import random
+import ../choices
 import ./coverage { Coverage }
+import ./tallies
 
 data Demand {
   urgency: Int = 1,
@@ -28,7 +30,7 @@ pub type Trading {
 pub fn Trading.new(coverage: Coverage) -> Trading {
   require coverage.room > 0
   proved require coverage.is_sound()
-  claim result.is_sound() and result.coverage == coverage
+  claim result.is_sound() and result.coverage == coverage and result.work == 0
 
   Trading {
     coverage,
@@ -43,7 +45,9 @@ pub fn Trading.new(coverage: Coverage) -> Trading {
 // Makes one trade, or returns the chosen sites if they already serve every client.
 pub fn Trading.step(edit self) -> List<Size>? {
   proved require @is_sound()
+  claim never panics except [tallies.overflowed]
   claim @is_sound() and @coverage == old @coverage
+  claim if result is none { @work > old @work }
   claim if result is some(sites) { @coverage.is_cover(sites) }
 
   if @unserved.is_empty() { return @chosen }
@@ -61,49 +65,53 @@ pub fn Trading.step(edit self) -> List<Size>? {
   @choose(best else panic("every client has a site"))
 
   @raise_urgencies()
-  @trades += 1
+  tallies.add(edit @trades, 1)
   if @trades % (10 * @coverage.room + 100) == 0 { @halve_urgencies() }
-  @work += @chosen.size
+  tallies.add(edit @work, @chosen.size)
   none
 }
 
 fn Trading.raise_urgencies(edit self) {
   proved require @is_sound()
-  claim @is_sound()
+  claim never panics except [tallies.overflowed]
+  claim @is_sound() and @work >= old @work
 
   for waiting in @unserved {
     invariant @is_sound()
 
-    @demands[waiting].urgency += 1
-    for site in @coverage.sites_of[waiting] { @worth[site] += 1 }
-    @work += @coverage.sites_of[waiting].size
+    tallies.add(edit @demands[waiting].urgency, 1)
+    for site in @coverage.sites_of[waiting] { tallies.add(edit @worth[site], 1) }
+    tallies.add(edit @work, @coverage.sites_of[waiting].size)
   }
 }
 
 // Without this, old urgencies come to outweigh new ones, and the search stops exploring.
 fn Trading.halve_urgencies(edit self) {
   proved require @is_sound()
-  claim @is_sound()
+  claim never panics except [tallies.overflowed]
+  claim @is_sound() and @work >= old @work
 
   for client, sites in @coverage.sites_of {
     invariant @is_sound()
 
     Demand { urgency, server_count, server_sum } = @demands[client]
+    proof one_server_is_named(@demands[client], sites, @chosen, @worth.size)
     fall = urgency / 2
     @demands[client].urgency -= fall
     if server_count == 1 {
-      @worth[server_sum] -= fall
+      tallies.add(edit @worth[server_sum], -fall)
     } else if server_count == 0 {
-      for site in sites { @worth[site] -= fall }
+      for site in sites { tallies.add(edit @worth[site], -fall) }
     }
   }
 
-  @work += @demands.size
+  tallies.add(edit @work, @demands.size)
 }
 
 fn Trading.choose(edit self, site: Size) {
   proved require @is_sound() and site < @worth.size and @chosen.size < @coverage.room
-  claim @is_sound()
+  claim never panics except [tallies.overflowed]
+  claim @is_sound() and @work >= old @work and @chosen.size > 0
 
   for done, client in @coverage.clients_of[site] {
     invariant @has_right_sizes()
@@ -114,9 +122,10 @@ fn Trading.choose(edit self, site: Size) {
       )
     }
 
+    proof one_server_is_named(@demands[client], @coverage.sites_of[client], @chosen, @worth.size)
     @change_others_worth(site, client, -1)
     @demands[client].server_count += 1
-    @demands[client].server_sum += site
+    tallies.add(edit @demands[client].server_sum, site)
   }
 
   @chosen.push(site)
@@ -126,7 +135,8 @@ fn Trading.choose(edit self, site: Size) {
 // Drops the chosen site that's at this position, and returns it.
 fn Trading.drop(edit self, at: Size) -> Size {
   proved require @is_sound() and at < @chosen.size
-  claim @is_sound() and @chosen.size == old @chosen.size - 1
+  claim never panics except [tallies.overflowed]
+  claim @is_sound() and @work >= old @work and @chosen.size == old @chosen.size - 1
   claim @unserved.size >= old @unserved.size
 
   site = @chosen.remove(at)
@@ -140,7 +150,8 @@ fn Trading.drop(edit self, at: Size) -> Size {
     }
 
     @demands[client].server_count -= 1
-    @demands[client].server_sum -= site
+    tallies.add(edit @demands[client].server_sum, -site)
+    proof one_server_is_named(@demands[client], @coverage.sites_of[client], @chosen, @worth.size)
     @change_others_worth(site, client, 1)
     if @demands[client].server_count == 0 { @unserved.push(client) }
   }
@@ -152,16 +163,24 @@ fn Trading.drop(edit self, at: Size) -> Size {
 // Other sites are worth less for this client once `site` is chosen, and more once it's dropped. The
 // client's demand must not be counting `site`.
 fn Trading.change_others_worth(edit self, site: Size, client: Size, sign: Int) {
+  proved require @coverage.is_sound()
+    and @has_right_sizes()
+    and client < @demands.size
+    and -1 <= sign <= 1
+  proved require @demands[client].names_a_site(@worth.size)
+  claim never panics except [tallies.overflowed]
+  claim @has_right_sizes() and @work >= old @work
+
   Demand { urgency, server_count, server_sum } = @demands[client]
-  @work += 4
+  tallies.add(edit @work, 4)
   if server_count == 1 {
-    @worth[server_sum] += sign * urgency
+    tallies.add(edit @worth[server_sum], sign * urgency)
   } else if server_count == 0 {
     for other in @coverage.sites_of[client] {
-      if other != site { @worth[other] += sign * urgency }
+      if other != site { tallies.add(edit @worth[other], sign * urgency) }
     }
 
-    @work += @coverage.sites_of[client].size
+    tallies.add(edit @work, @coverage.sites_of[client].size)
   }
 }
 
@@ -175,6 +194,8 @@ pub spec fn Trading.is_sound(self) -> Bool {
     and (every site in @chosen { site < @coverage.clients_of.size })
     and (every client, demand in @demands { demand.counts(@coverage.sites_of[client], @chosen) })
     and @lists_unserved()
+    and @trades >= 0
+    and every trade in @dropped_at { trade >= 0 }
 }
 
 spec fn Trading.has_right_sizes(self) -> Bool {
@@ -184,13 +205,29 @@ spec fn Trading.has_right_sizes(self) -> Bool {
 }
 
 spec fn Trading.lists_unserved(self) -> Bool {
-  (every client in @unserved { client < @demands.size }) and every client, demand in @demands {
-    if demand.server_count == 0 { @unserved.has(client) }
-  }
+  choices.has_no_repeats(@unserved)
+    and (every client in @unserved { client < @demands.size })
+    and every client, demand in @demands { @unserved.has(client) == (demand.server_count == 0) }
 }
 
 // It counts the chosen sites that are allowed to serve its client.
 spec fn Demand.counts(self, allowed: [Size], chosen: [Size]) -> Bool {
-  @server_count == chosen.count(site => allowed.has(site))
+  @urgency >= 1
+    and @server_count == chosen.count(site => allowed.has(site))
     and @server_sum == chosen.sum(site => if allowed.has(site) { site } else { 0 })
+}
+
+spec fn Demand.names_a_site(self, site_count: Int) -> Bool {
+  @urgency >= 1 and (@server_count != 1 or 0 <= @server_sum < site_count)
+}
+
+proof fn one_server_is_named(demand: Demand, allowed: [Size], chosen: [Size], site_count: Int) {
+  require demand.counts(allowed, chosen), every site in chosen { site < site_count }
+  claim demand.names_a_site(site_count)
+
+  sum_le(
+    chosen,
+    site => if allowed.has(site) { site } else { 0 },
+    site => Int(allowed.has(site)) * (site_count - 1),
+  )
 }

@@ -78,6 +78,20 @@ proof fn an_extra_site_serves(problem: Problem, fixed: [Bool], is_open: [Bool], 
   }
 }
 
+// How many of these clients the site may serve.
+spec fn reach_among(clients: [Int], problem: Problem, site: Int) -> Int {
+  require 0 <= site < problem.sites.size,
+    every client in clients { 0 <= client < problem.weights.size }
+
+  clients.count(client => problem.costs[site][client] != barred)
+}
+
+spec fn is_reach(reach: [Int], clients: [Int], problem: Problem) -> Bool {
+  reach.size == problem.sites.size
+    and (every client in clients { 0 <= client < problem.weights.size })
+    and every site in 0..reach.size { reach[site] == reach_among(clients, problem, site) }
+}
+
 spec fn keeps_open(before: [Bool], after: [Bool]) -> Bool {
   before.size == after.size and every site in 0..before.size { after[site] or not before[site] }
 }
