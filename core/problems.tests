@@ -31,6 +31,12 @@ test "a total may reach the limit, but not pass it" {
   expect Problem.new(two_sites, [clients[0], Client { costs: [0, sign] }]) fails :too_large
 }
 
+// The claims take the limit from the code, so only this would notice a change to it.
+test "the limit is the 10^18 that README.md gives" {
+  expect Problem.new([Site { opening_cost: 10.pow(18) }], []) succeeds
+  expect Problem.new([Site { opening_cost: 10.pow(18) + 1 }], []) fails :too_large
+}
+
 test "the ends of Int are refused, and don't overflow or pass for a barred pair" {
   huge = each(Int.min_value(), Int.max_value())
   expect Problem.new([Site { opening_cost: huge }], []) fails :too_large

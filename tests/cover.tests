@@ -53,6 +53,13 @@ test "when the work runs out on a map that has no answer, it doesn't guess" {
   expect solve(problem) fails :impossible
 }
 
+// 22 sites can serve this map, and 19 can't. It's the longest search that the default allows, so it
+// also shows that the search's tallies don't overflow there.
+test "the default amount of work can run out too" {
+  set_time_limit(120s)
+  expect solve(short_range_map(2, max_open: 21)) fails :gave_up
+}
+
 test "however little work it may do, it gives the right verdict or none" (seed: Int) {
   var rng = random.new(seed)
   allowed = List.filled_by(16, _ => List.filled_by(3, _ => rng.below(8)))
