@@ -52,8 +52,6 @@ pub proof fn total_fits(problem: Problem, is_open: [Bool]) {
 
   opening_costs_fit(problem, is_open, is_open.size)
   bills_fit(problem, is_open, problem.weights.size)
-  prove site_shares(problem, is_open.size) + client_shares(problem, problem.weights.size)
-    <= max_amount
 }
 
 proof fn opening_costs_fit(problem: Problem, is_open: [Bool], count: Int) {
@@ -63,10 +61,7 @@ proof fn opening_costs_fit(problem: Problem, is_open: [Bool], count: Int) {
       .sum(site => if is_open[site] { problem.sites[site].opening_cost } else { 0 }))
     <= site_shares(problem, count)
 
-  if count > 0 {
-    opening_costs_fit(problem, is_open, count - 1)
-    opening_cost_fits(problem, count - 1)
-  }
+  if count > 0 { opening_costs_fit(problem, is_open, count - 1) }
 }
 
 proof fn bills_fit(problem: Problem, is_open: [Bool], count: Int) {
@@ -85,7 +80,5 @@ proof fn bills_fit(problem: Problem, is_open: [Bool], count: Int) {
     } by {
       cost_fits(problem, site, client)
     }
-
-    prove fits(problem, client, rules.least_cost(problem, is_open, client))
   }
 }

@@ -110,10 +110,6 @@ internal proof fn all_fit_if_permitted(
   claim all_fit(nearest, problem)
   claim every near in nearest { open_sites.has(near.site) }
 
-  prove every client, near in nearest { near.cost != barred } by {
-    matches_rules(near, problem, open_sites, is_open, client)
-  }
-
   prove every client, near in nearest { amounts.fits(problem, client, near.cost) } by {
     amounts.cost_fits(problem, near.site, client)
   }

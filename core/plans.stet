@@ -114,7 +114,6 @@ fn damage_by_site(problem: Problem, nearest: [Nearest]) -> List<Damage> {
       choices.is_rising(damage.stranded) and every earlier in damage.stranded { earlier < client }
     }
 
-    invariant damages.size == problem.sites.size
     invariant every damage in damages {
       magnitude(damage.extra_cost) <= 2 * amounts.client_shares(problem, client)
         and damage.stranded.size <= client

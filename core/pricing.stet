@@ -31,9 +31,7 @@ pub fn estimate(problem: Problem, target: Int, rounds: Size) -> Estimate {
   // A heavy client's price has further to go.
   scales = problem.weights.map(weight => F64(max(weight, 1)))
   for _ in 0..rounds {
-    invariant relaxation.is_sound() and relaxation.problem == problem
     invariant best_prices.size == scales.size and direction.size == scales.size
-    invariant openness.size == problem.sites.size
 
     gap = F64(target) - best.bound
     scaled = List.filled_by(direction.size, client => scales[client] * direction[client])
@@ -74,11 +72,7 @@ fn cheapest_bills(problem: Problem) -> List<F64> {
 
   var cheapest = List.filled(problem.weights.size, barred)
   for site, row in problem.costs {
-    invariant cheapest.size == problem.weights.size
-    invariant every client, least in cheapest { is_least_so_far(least, problem, client, site) }
-
     for client, cost in row {
-      invariant cheapest.size == problem.weights.size
       invariant every other, least in cheapest {
         is_least_so_far(least, problem, other, if other < client { site + 1 } else { site })
       }
@@ -88,9 +82,7 @@ fn cheapest_bills(problem: Problem) -> List<F64> {
     }
   }
 
-  prove every client, least in cheapest { amounts.fits(problem, client, least) } by {
-    validity.some_site_serves(problem, client)
-  }
+  prove every client, least in cheapest { amounts.fits(problem, client, least) }
 
   List.filled_by(cheapest.size, client => F64(problem.weights[client] * cheapest[client]))
 }

@@ -161,15 +161,9 @@ fn check_table(sites: [Site], weights: [Int], costs: [List<Int>]) {
 
   var largest = List<Int?>.filled(weights.size, none)
   for site, row in costs {
-    invariant largest.size == weights.size
     invariant every client in 0..weights.size { is_largest(largest[client], costs, client, site) }
 
     for client, cost in row {
-      invariant largest.size == weights.size
-      invariant every other in 0..weights.size {
-        is_largest(largest[other], costs, other, if other < client { site + 1 } else { site })
-      }
-
       if cost != barred { largest[client] = max(cost.abs(), largest[client] else 0) }
     }
   }

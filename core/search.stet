@@ -23,8 +23,6 @@ pub fn descend(problem: Problem, start: [Bool], max_moves: Size?) -> Outcome {
   loop {
     // Every move keeps the choice permitted, and the tracker up to date.
     invariant tracker.is_sound() and tracker.problem == problem
-    invariant if max_moves == 0 { moves == 0 and tracker.is_open == start }
-    invariant scratch.suits(problem)
     invariant 0 <= moves <= rules.total(problem, start) - rules.total(problem, tracker.is_open)
     decreases rules.total(problem, tracker.is_open) + max_amount
 
@@ -35,7 +33,6 @@ pub fn descend(problem: Problem, start: [Bool], max_moves: Size?) -> Outcome {
       invariant moves_before
         <= moves
         <= moves_before + total_before - rules.total(problem, tracker.is_open)
-      invariant rules.total(problem, tracker.is_open) <= rules.total(problem, start)
       invariant if moves == moves_before {
         every tried in 0..site { rules.is_settled_at(problem, tracker.is_open, tried) }
       }
@@ -46,7 +43,6 @@ pub fn descend(problem: Problem, start: [Bool], max_moves: Size?) -> Outcome {
       }
 
       tracker.apply(move)
-      proof amounts.total_fits(problem, tracker.is_open)
       moves += 1
     }
 

@@ -201,7 +201,6 @@ fn closing_change(problem: Problem, site: Size, loss: Loss) -> Int? {
   claim never panics
   claim if result is some(change) { magnitude(change) <= 5 * max_amount }
 
-  proof amounts.opening_cost_fits(problem, site)
   if problem.sites[site].is_fixed or loss.stranded > 0 { return none }
   loss.cost - problem.sites[site].opening_cost
 }
@@ -217,7 +216,6 @@ fn count_losses(problem: Problem, open_sites: [Size], nearest: [Nearest], edit l
 
   for site in open_sites { losses[site] = Loss {} }
   for client, near in nearest {
-    invariant losses_are_right(problem, open_sites, nearest, losses, client)
     invariant losses_fit(problem, open_sites, losses, client)
 
     if near.has_backup() {

@@ -42,15 +42,9 @@ fn allowed_sites(problem: Problem, clients: [Int]) -> List<List<Size>> {
 
   var sites_of = List.filled(clients.size, List<Size>())
   for site, row in problem.costs {
-    invariant sites_of.size == clients.size
     invariant every i, sites in sites_of { lists_allowed(sites, problem, clients[i], site) }
 
     for number, client in clients {
-      invariant sites_of.size == clients.size
-      invariant every i, sites in sites_of {
-        lists_allowed(sites, problem, clients[i], if i < number { site + 1 } else { site })
-      }
-
       if row[client] != barred { sites_of[number].push(site) }
     }
   }
@@ -66,11 +60,7 @@ fn inverted(sites_of: [List<Size>], site_count: Size) -> List<List<Size>> {
 
   var clients_of = List.filled(site_count, List<Size>())
   for client, sites in sites_of {
-    invariant clients_of.size == site_count
-    invariant every site, clients in clients_of { lists_clients(clients, sites_of, site, client) }
-
     for done, site in sites {
-      invariant clients_of.size == site_count
       invariant every other, clients in clients_of {
         lists_clients(
           clients,

@@ -66,8 +66,6 @@ fn Exhaustive.needs(edit self) -> List<List<Size>> {
 
   var needs = List<List<Size>>()
   for client, sites in @coverage.sites_of {
-    invariant @lists_needs(needs, client) and needs.size <= client
-
     if @server_counts[client] > 0 { continue }
     needs.push(sites.filter(site => @status[site] == :undecided))
     tallies.add(edit @work, 4 * sites.size)
@@ -100,6 +98,7 @@ fn Exhaustive.backtrack(edit self) -> Progress {
   }
 
   while @decided.last() is some(site) {
+    // No cover has all the chosen sites. If it comes to none being chosen, there's no cover at all.
     invariant @is_sound() and @is_dead_end()
 
     spec before = self
@@ -126,20 +125,12 @@ fn Exhaustive.set_status(edit self, site: Size, status: Status, change: Int) {
   spec before = @server_counts
   @status[site] = status
   for done, client in @coverage.clients_of[site] {
-    invariant @server_counts.size == before.size
     invariant every other in 0..before.size {
       @server_counts[other]
         == before[other] + if @coverage.clients_of[site][..done].has(other) { change } else { 0 }
     }
 
     @server_counts[client] += change
-  }
-
-  prove every sites in @coverage.sites_of {
-    chosen_count(sites, @status)
-      == chosen_count(sites, old @status) + if sites.has(site) { change } else { 0 }
-  } by {
-    count_after_change(sites, old @status, site, status)
   }
 }
 
@@ -176,11 +167,7 @@ fn count_reach(needs: [List<Size>], site_count: Size) -> List<Int> {
 
   var reach = List.filled(site_count, 0)
   for need, sites in needs {
-    invariant reach.size == site_count
-    invariant every site in 0..site_count { reach[site] == reach_of(site, needs[..need]) }
-
     for done, site in sites {
-      invariant reach.size == site_count
       invariant every other in 0..site_count {
         reach[other] == reach_of(other, needs[..need]) + Int(sites[..done].has(other))
       }
@@ -200,7 +187,6 @@ fn count_apart(needs: [List<Size>], site_count: Size) -> Int {
 
   var is_taken = List.filled(site_count, false), count = 0
   for sites in needs {
-    invariant is_taken.size == site_count
     invariant every cover: List<Size> {
       if meets_all(cover, needs) { count <= taken_count(cover, is_taken) }
     }
@@ -209,18 +195,11 @@ fn count_apart(needs: [List<Size>], site_count: Size) -> Int {
     count += 1
     spec before = is_taken
     for done, site in sites {
-      invariant is_taken.size == site_count
       invariant every other in 0..site_count {
         is_taken[other] == (before[other] or sites[..done].has(other))
       }
 
       is_taken[site] = true
-    }
-
-    prove every cover: List<Size> {
-      if meets_all(cover, needs) { taken_count(cover, before) < taken_count(cover, is_taken) }
-    } by {
-      takes_one_more(cover, before, is_taken)
     }
   }
 

@@ -77,8 +77,6 @@ fn Trading.raise_urgencies(edit self) {
   claim @is_sound() and @work >= old @work
 
   for waiting in @unserved {
-    invariant @is_sound()
-
     tallies.add(edit @demands[waiting].urgency, 1)
     for site in @coverage.sites_of[waiting] { tallies.add(edit @worth[site], 1) }
     tallies.add(edit @work, @coverage.sites_of[waiting].size)
@@ -92,8 +90,6 @@ fn Trading.halve_urgencies(edit self) {
   claim @is_sound() and @work >= old @work
 
   for client, sites in @coverage.sites_of {
-    invariant @is_sound()
-
     Demand { urgency, server_count, server_sum } = @demands[client]
     proof one_server_is_named(@demands[client], sites, @chosen, @worth.size)
     fall = urgency / 2
@@ -224,10 +220,4 @@ spec fn Demand.names_a_site(self, site_count: Int) -> Bool {
 proof fn one_server_is_named(demand: Demand, allowed: [Size], chosen: [Size], site_count: Int) {
   require demand.counts(allowed, chosen), every site in chosen { site < site_count }
   claim demand.names_a_site(site_count)
-
-  sum_le(
-    chosen,
-    site => if allowed.has(site) { site } else { 0 },
-    site => Int(allowed.has(site)) * (site_count - 1),
-  )
 }

@@ -47,7 +47,6 @@ proof fn no_cover_means_no_plan(
     if rules.is_permitted(problem, is_open) { false }
   } by {
     spec cover = extra_sites(problem, is_open, is_open.size)
-    prove cover.size <= coverage.room
     prove every client in waiting {
       any site in cover { problem.costs[site][client] != barred }
     } by {
@@ -57,8 +56,6 @@ proof fn no_cover_means_no_plan(
     prove every sites in coverage.sites_of {
       any site in sites { cover.has(site) }
     }
-
-    prove coverage.is_cover(cover)
   }
 }
 
@@ -71,11 +68,6 @@ proof fn an_extra_site_serves(problem: Problem, fixed: [Bool], is_open: [Bool], 
   }
 
   prove rules.least_cost(problem, is_open, client) != barred
-  prove every site in 0..is_open.size {
-    if is_open[site] and problem.costs[site][client] != barred {
-      not fixed[site] and extra_sites(problem, is_open, is_open.size).has(site)
-    }
-  }
 }
 
 // How many of these clients the site may serve.

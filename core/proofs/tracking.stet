@@ -188,8 +188,6 @@ proof fn swap_effect(tracker: Tracker, site: Int, lost: Int) {
     rules.least_cost(problem, tracker.is_open, client) == near.cost
       and rules.least_cost(problem, after, client)
         == min(costs[client], if near.site == lost { near.backup_cost } else { near.cost })
-  } by {
-    matches_rules(near, problem, tracker.open_sites, tracker.is_open, client)
   }
 
   prove strands_nobody == every client in 0..tracker.nearest.size {

@@ -86,15 +86,6 @@ proof fn count_after_change(sites: [Size], status: [Status], site: Int, now: Sta
       + if sites.has(site) { Int(now == :chosen) - Int(status[site] == :chosen) } else { 0 }
 }
 
-proof fn takes_one_more(cover: [Size], before: [Bool], after: [Bool]) {
-  require before.size == after.size,
-    every site in 0..before.size { after[site] or not before[site] }
-  claim taken_count(cover, before) <= taken_count(cover, after)
-  claim if any site in cover { site < before.size and after[site] and not before[site] } {
-    taken_count(cover, before) < taken_count(cover, after)
-  }
-}
-
 // Sites that meet all the needs have at least that much reach between them.
 proof fn reach_adds_up(cover: [Size], needs: [List<Size>]) {
   require meets_all(cover, needs)
@@ -102,10 +93,7 @@ proof fn reach_adds_up(cover: [Size], needs: [List<Size>]) {
 
   if needs.size > 0 {
     spec earlier = needs[..needs.size - 1]
-    spec last = needs[needs.size - 1]
     reach_adds_up(cover, earlier)
-    prove cover.sum(site => reach_of(site, needs))
-      == cover.sum(site => reach_of(site, earlier)) + cover.count(site => last.has(site))
   }
 }
 
@@ -122,7 +110,6 @@ proof fn too_little_reach(needs: [List<Size>], site_count: Size, room: Int, most
   } by {
     reach_adds_up(cover, needs)
     prove every site in cover { 0 <= reach_of(site, needs) <= most }
-    sum_bounds(cover, site => reach_of(site, needs), 0, most)
   }
 }
 
@@ -160,19 +147,8 @@ proof fn choosing_is_sound(before: Exhaustive, after: Exhaustive, site: Size) {
     after.status == before.status.with_item_at(site, :chosen)
   claim after.is_sound()
 
-  prove every other in before.decided {
-    is_chosen(other, after.status) == is_chosen(other, before.status)
-  }
-
   prove chosen_count(before.decided, after.status) == chosen_count(before.decided, before.status)
   prove after.chosen_sites().size == before.chosen_sites().size + 1
-  prove every cover: List<Size> {
-    if before.coverage.is_cover(cover) { is_ahead(cover, after.decided, after.status) }
-  } by {
-    keeps_its_place(
-      cover, before.decided, before.status, after.decided, after.status, before.decided.size,
-    )
-  }
 }
 
 proof fn ruling_out_is_sound(before: Exhaustive, after: Exhaustive, site: Size) {
@@ -187,18 +163,6 @@ proof fn ruling_out_is_sound(before: Exhaustive, after: Exhaustive, site: Size) 
 
   count_after_change(before.decided, before.status, site, :ruled_out)
   prove after.chosen_sites().size <= before.chosen_sites().size
-  prove every cover: List<Size> {
-    if before.coverage.is_cover(cover) { is_ahead(cover, after.decided, after.status) }
-  } by {
-    keeps_its_place(
-      cover,
-      before.decided,
-      before.status,
-      after.decided,
-      after.status,
-      before.decided.size - 1,
-    )
-  }
 }
 
 proof fn forgetting_is_sound(before: Exhaustive, after: Exhaustive, site: Size) {
@@ -212,39 +176,6 @@ proof fn forgetting_is_sound(before: Exhaustive, after: Exhaustive, site: Size) 
     is_chosen(other, after.status) == is_chosen(other, before.status)
   }
 
-  prove every sites in before.coverage.sites_of {
-    chosen_count(sites, after.status) == chosen_count(sites, before.status)
-  }
-
   prove chosen_count(after.decided, after.status) == chosen_count(after.decided, before.status)
   prove after.chosen_sites().size == before.chosen_sites().size
-  prove every cover: List<Size> {
-    if before.coverage.is_cover(cover) {
-      is_ahead(cover, after.decided, after.status)
-        and not follows(cover, after.decided, after.status, after.decided.size)
-    }
-  } by {
-    keeps_its_place(
-      cover, before.decided, before.status, after.decided, after.status, after.decided.size,
-    )
-  }
-}
-
-// Whether a cover follows some decisions doesn't depend on the later ones.
-proof fn keeps_its_place(
-  cover: [Size],
-  decided: [Size],
-  status: [Status],
-  now_decided: [Size],
-  now: [Status],
-  count: Int,
-) {
-  require 0 <= count <= min(decided.size, now_decided.size)
-  require every i in 0..count {
-    now_decided[i] == decided[i] and is_chosen(decided[i], now) == is_chosen(decided[i], status)
-  }
-
-  claim every i in 0..=count {
-    follows(cover, now_decided, now, i) == follows(cover, decided, status, i)
-  }
 }
