@@ -13,6 +13,8 @@
 5. No permitted choice of sites costs less than the lower bound.
 6. The damage shown for a site is what would really happen if I lost it.
 7. I'm never told that my problem is impossible when it has an answer.
+8. A valid problem is accepted, with the numbers that I gave.
+9. A call finishes, and doesn't crash my program.
 
 ## Other rules that a user would notice
 - Of open sites that cost a client the same, the lowest-numbered one is its site, and the next is its backup.
@@ -21,4 +23,5 @@
 - A `max_open` above the number of sites is no limit. A `min_open` above it is refused.
 - The sites given to `evaluate` or `improve` may be in any order and may repeat, but have to include the fixed ones.
 - A fixed site has a damage too, like any other open site.
+- When `max_cover_work` runs out, `solve` says `:gave_up`, whether or not the problem has an answer.
 - `max_moves` counts afresh for each of `solve`'s restarts.

@@ -56,7 +56,7 @@ The last three return a `Plan`:
 | `assignments` | Each client's `site`, and its `backup` if another open site may serve it. |
 | `opening_cost`, `service_cost`, `total` | What the plan costs. |
 | `lower_bound` | No permitted choice costs less. If it equals `total`, the plan is the best there is. If not, a better plan may or may not exist. |
-| `damages` | For each open site, what losing it would do: the `extra_cost` of sending its clients to their backups, and the `stranded` clients that have none. Look at both, since a stranded client adds no cost. |
+| `damages` | For each open site, what losing it would do: the `extra_cost` of sending its clients to their backups, and the `stranded` clients that have none, in rising order. Look at both, since a stranded client adds no cost. |
 | `is_settled` | No single permitted opening, closing or swap lowers the total. It can only be false after `evaluate`, or if you set `max_moves`. |
 
 `Options` can be left out. It has `max_moves` (no limit) and `bound_rounds` (500), and for `solve` also `restarts` (8), `seed` and `max_cover_work`. siting.stet describes each.
@@ -71,18 +71,32 @@ The table takes 8 bytes for each pair of a site and a client. With the default o
 
 ## What's proved
 For every plan that `solve`, `improve` or `evaluate` returns:
-- Every client is assigned to its cheapest open site that is allowed to serve it, and its backup is the cheapest of the others.
-- Fixed sites are open, and the number of open sites is within the limits. For the choices that `solve` starts from, that and serving every client are checked on every call. Each move after that is proved to keep them so.
+- Every client is assigned to its cheapest open site that is allowed to serve it, and its backup is the cheapest of the others. In both, a tie goes to the lowest-numbered site.
+- Fixed sites are open, and the number of open sites is within the limits. `sites` lists each open site once, in rising order.
 - `is_settled` is true exactly when no single permitted opening, closing or swap lowers the total.
 - The costs are the true ones, and no permitted choice costs less than `lower_bound`.
-- Each damage has the true extra cost and the true stranded clients.
+- Each damage has the true extra cost, and lists each stranded client once, in rising order.
 
-Also, `Problem.new` keeps the numbers that you gave it. `evaluate` and `improve` refuse just the choices that aren't permitted, `evaluate` changes nothing, and `improve` never raises the total.
+About what's accepted and refused:
+- `Problem.new` keeps the numbers that you gave it. It accepts a problem exactly when no weight is negative, each client has one cost for each site and some site that may serve it, some number of open sites fits the limits, and the problem isn't too large.
+- `Problem.from_function` keeps your function's answers, and accepts just what `Problem.new` would.
+- `evaluate` and `improve` refuse just the choices that aren't permitted. `evaluate` changes nothing, and `improve` never raises the total.
+- `solve` says `:impossible` only when no choice is permitted, whatever `max_cover_work` is.
+- `solve` doesn't fail if `max_open` is left out or lets every site open, or if no pair is barred and `max_open` is at least 1.
+
+`Problem.new`, `evaluate`, `improve` and `solve` always finish. The first three never panic, and `solve` has just the one exception below.
+
+### Where the proofs stop
+- When `max_open` is tight, `solve` searches for a way to serve everybody, and keeps 64-bit tallies of its work and of each site's use. That these don't overflow is checked at run time (core/cover/tallies.stet), so one that did would panic, and not give a wrong answer.
+- `Problem.from_function` is proved for the functions that this package passes it, one of which looks up any table. The proof says nothing of a function of yours that panics, loops or changes something.
+- Nothing is proved about how long a call takes, or how much memory. The proofs take Stet's own libraries on trust.
+- Nothing is proved about which prices the floating-point search picks for the bound. Any prices give a true bound, but wild ones would give a useless one, as low as -10^18.
+- `Problem.cost` panics if you give it a site or a client that doesn't exist.
 
 ## What's only tested
-These are tested on examples and on random small problems, mostly against a model that tries every choice of sites:
-- `solve` finds a plan when there is one, and says `:impossible` only when there's none.
-- The plans are good and the bounds are close. Neither is guaranteed.
-- `Problem.from_function` keeps your function's answers.
-- Which problems are refused, the reason that each failure gives, the order of lists and how ties are broken.
-- Calls finish, and don't panic. Sums and indexes are checked at run time, so a slip there would panic, and not give a wrong answer.
+These are tested on examples, on random small problems against a model that tries every choice of sites, and on maps of up to 150 sites and 1,200 clients:
+- When `max_open` is tight and pairs are barred, `solve` finds a plan or shows that there's none, and doesn't give up too soon. It's always allowed to give up then.
+- The plans are good and the bounds are close. Neither is guaranteed. On the test maps the gap is under 1%, or up to 7% with a short range and a tight `max_open`.
+- `seed` changes the restarts and nothing else, and each of `max_moves` is a single move.
+- Which reason a refused problem or choice is given.
+- `Problem.from_function` asks your function once about each pair.
