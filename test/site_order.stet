@@ -1,4 +1,5 @@
-// The order that the sites are listed in shouldn't make a search much slower.
+// Closing sites shouldn't take much longer when costs tie, or follow the order of the list, than
+// when they're random.
 
 import random
 import siting { Options, Problem, Site }
@@ -6,30 +7,55 @@ import siting { Options, Problem, Site }
 const site_count = 1000
 const client_count = 300
 
-// The quickest of three searches that start with every site open. `places` says which site comes
-// where in the list.
-fn time_to_improve(places: [Int]) -> Duration {
-  problem = Problem.from_function(
-    List.filled(site_count, Site { opening_cost: 1_000_000 }),
-    List.filled(client_count, 1),
-    (site, client) => (places[site] - 3 * client).abs(),
-  )
+type Costs = flat | zones | road | ranked
 
+fn cost_of(costs: Costs, place: Int, client: Int) -> Int {
+  match costs {
+    :flat => 5
+    :zones => if place % 3 == client % 3 { 1 } else { 3 }
+    :road => (place - 3 * client).abs()
+    :ranked => place
+  }
+}
+
+// The quickest of three runs.
+fn time_of(f: fn()) -> Duration {
   times = List.filled_by(3, _ => {
     start = Clock.monotonic()
-    _ = siting.improve(problem, places, Options { bound_rounds: 0 }) catch e { panic("{e}") }
+    f()
     Clock.monotonic() - start
   })
 
   times.min() else panic("there are three")
 }
 
-fn main() -> u8 {
-  in_order = List.filled_by(site_count, place => Int(place))
-  var shuffled = copy in_order, rng = random.new(1)
-  rng.shuffle(edit shuffled)
+// How long it takes to improve on having every site open. `places` says which site comes where in
+// the list.
+fn time_to_improve(places: [Int], cost: fn(Int, Int) -> Int) -> Duration {
+  problem = Problem.from_function(
+    List.filled(site_count, Site { opening_cost: 1_000_000 }),
+    List.filled(client_count, 1),
+    (site, client) => cost(places[site], client),
+  )
 
-  (time, usual) = (time_to_improve(in_order), time_to_improve(shuffled))
-  Console.print("{time} in order, and {usual} shuffled")
-  if time > usual * 5 { 1 } else { 0 }
+  time_of(() => {
+    _ = siting.improve(problem, places, Options { bound_rounds: 0 }) catch e { panic("{e}") }
+  })
+}
+
+fn main() -> u8 {
+  rising = List.filled_by(site_count, place => Int(place))
+  var rng = random.new(1), is_slow = false
+  noise = List.filled_by(site_count, _ => rng.below(1000))
+  usual = time_to_improve(rising, (place, _) => noise[place])
+
+  for costs in Costs.all {
+    for (name, places) in [("rising", rising), ("falling", rising.reversed())] {
+      time = time_to_improve(places, (place, client) => cost_of(costs, place, client))
+      Console.print("{costs.name}, {name}: {time}, against {usual} for random costs")
+      if time > usual * 5 { is_slow = true }
+    }
+  }
+
+  u8(Int(is_slow))
 }
