@@ -1,14 +1,15 @@
 // The local search, which opens, closes and swaps sites until no single move helps.
 
+import random
 import ./amounts
+import ./choices
 import ./problems { Problem, max_amount }
 import ./rules
 import ./tracking { Scratch, Tracker }
 
 pub data Outcome { is_open: List<Bool>, total: Int, is_settled: Bool }
 
-// It makes each helpful move as soon as it's found, so that one
-// pass over the table can make many.
+// It makes each helpful move as soon as it's found, so that one pass over the table can make many.
 pub fn descend(problem: Problem, start: [Bool], max_moves: Size?) -> Outcome {
   proved require rules.is_permitted(problem, start)
   claim never panics
@@ -19,6 +20,7 @@ pub fn descend(problem: Problem, start: [Bool], max_moves: Size?) -> Outcome {
   claim if max_moves == 0 { result.is_open == start }
 
   proof amounts.total_fits(problem, start)
+  order = visiting_order(start)
   var tracker = Tracker.new(problem, start), scratch = Scratch.new(problem), moves = 0
   loop {
     // Every move keeps the choice permitted, and the tracker up to date.
@@ -29,12 +31,12 @@ pub fn descend(problem: Problem, start: [Bool], max_moves: Size?) -> Outcome {
     proof amounts.total_fits(problem, tracker.is_open)
     moves_before = moves
     spec total_before = rules.total(problem, tracker.is_open)
-    for site in 0..problem.sites.size {
+    for done, site in order {
       invariant moves_before
         <= moves
         <= moves_before + total_before - rules.total(problem, tracker.is_open)
       invariant if moves == moves_before {
-        every tried in 0..site { rules.is_settled_at(problem, tracker.is_open, tried) }
+        every tried in order[..done] { rules.is_settled_at(problem, tracker.is_open, tried) }
       }
 
       move = tracker.improvement_at(site, edit scratch) else continue
@@ -50,6 +52,19 @@ pub fn descend(problem: Problem, start: [Bool], max_moves: Size?) -> Outcome {
       return Outcome { is_open: tracker.is_open, total: tracker.total(), is_settled: true }
     }
   }
+}
+
+// A client that loses its nearest site or its backup has to look at every open site again. So the
+// open sites are shuffled, or a sorted list could have each closing hit all the clients. The closed
+// ones follow in order, which reads the table faster.
+fn visiting_order(is_open: [Bool]) -> List<Size> {
+  claim never panics
+  claim every site in result { site < is_open.size }
+  claim every site in 0..is_open.size { result.has(site) }
+
+  var open_sites = choices.sites_of(is_open), rng = random.new(0)
+  rng.shuffle(edit open_sites)
+  open_sites + choices.sites_of(is_open.map(flag => not flag))
 }
 
 pub spec fn Outcome.is_true(self, problem: Problem) -> Bool {
