@@ -73,6 +73,11 @@ test "the seed decides the restarts, and nothing else" {
     == solve(problem, Options { seed: 2, restarts: 0 })
 }
 
+test "restarts still find better plans when max_open is tight" {
+  problem = short_range_map(2, max_open: each(22, 23, 25))
+  expect solve(problem).total < solve(problem, Options { restarts: 0 }).total
+}
+
 test "on a map of 100 sites and 600 clients, the total is within 1% of the bound" {
   var rng = random.new(1)
   places = List.filled_by(600, _ => (rng.below(1000), rng.below(1000)))
