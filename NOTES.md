@@ -24,4 +24,5 @@
 - The sites given to `evaluate` or `improve` may be in any order and may repeat, but have to include the fixed ones.
 - A fixed site has a damage too, like any other open site.
 - When `max_cover_work` runs out, `solve` says `:gave_up`, whether or not the problem has an answer.
+- A restart may use a tenth of `max_cover_work` to fit its start within `max_open`, and is skipped if that isn't enough.
 - `max_moves` counts afresh for each of `solve`'s restarts.

@@ -28,7 +28,7 @@ pub data Options {
   // The most openings, closings and swaps that each search may make. With none, it always settles.
   max_moves: Size? = none,
   // How long `solve` looks for any way to serve every client within max_open, when there's no
-  // obvious one. The default is a few seconds' worth.
+  // obvious one. The default is a few seconds' worth. Each restart may use a tenth as much again.
   max_cover_work: Size = 1_000_000_000,
   // The most rounds to spend on raising the lower bound. It's a true bound however few there are.
   bound_rounds: Size = 500,
@@ -53,9 +53,10 @@ pub fn solve(problem: Problem, options: Options = Options {}) -> Plan fails NoPl
 
   // The sites that the bound's search kept opening tend to be near a very good plan.
   var rng = random.new(options.seed)
+  restart_work = options.max_cover_work / 10
   for _ in 0..options.restarts {
     if best.total == lower_bound { break }
-    restart = starts.drawn_choice(problem, estimate.openness, edit rng) else continue
+    restart = starts.drawn_choice(problem, estimate.openness, restart_work, edit rng) else continue
     outcome = search.descend(problem, restart, options.max_moves)
     if outcome.total < best.total { best = outcome }
   }

@@ -53,15 +53,21 @@ pub fn first_choice(problem: Problem, max_cover_work: Size) -> List<Bool> fails 
   is_open
 }
 
-// Opens each site with the given chance, and then mends the choice. Returns none if it takes too
-// many sites to serve every client that way.
-pub fn drawn_choice(problem: Problem, chances: [F64], edit rng: random.Rng) -> List<Bool>? {
+// Opens each site with the given chance, and then mends the choice. Returns none if `max_work`
+// runs out before it has found a way to serve every client within max_open.
+pub fn drawn_choice(
+  problem: Problem,
+  chances: [F64],
+  max_work: Size,
+  edit rng: random.Rng,
+) -> List<Bool>? {
   proved require chances.size == problem.sites.size
-  claim never panics
+  claim never panics except [tallies.overflowed]
   claim terminates
   claim if result is some(is_open) { rules.is_permitted(problem, is_open) }
 
-  var is_open = problem.sites.map(site => site.is_fixed)
+  fixed = problem.sites.map(site => site.is_fixed)
+  var is_open = copy fixed
   margins = chances.map(chance => chance - rng.float())
   var drawn = choices.sites_of(margins.map(margin => margin > 0.0))
   drawn.retain(site => not is_open[site])
@@ -70,7 +76,15 @@ pub fn drawn_choice(problem: Problem, chances: [F64], edit rng: random.Rng) -> L
   open_all(drawn, edit is_open)
 
   serve_greedily(problem, edit is_open)
-  if is_open.count(flag => flag) > problem.max_open { return none }
+  if is_open.count(flag => flag) > problem.max_open {
+    waiting = unserved_clients(problem, fixed)
+    coverage = Coverage.new(problem, waiting)
+    cover = try trade_for_cover(coverage, drawn, max_work)
+    is_open = copy fixed
+    open_all(cover, edit is_open)
+    proof a_cover_serves_everybody(problem, fixed, waiting, coverage, cover, is_open)
+  }
+
   reach_min_open(problem, edit is_open)
   is_open
 }
@@ -199,6 +213,26 @@ fn find_cover(coverage: Coverage, max_work: Size) -> List<Size> fails NoPlan {
   }
 
   fail :gave_up
+}
+
+// Trades these sites for others until they serve every client, or the work runs out.
+fn trade_for_cover(coverage: Coverage, start: [Size], max_work: Size) -> List<Size>? {
+  proved require coverage.is_sound() and start.size <= coverage.room
+  proved require every site in start { site < coverage.clients_of.size }
+  claim never panics except [tallies.overflowed]
+  claim terminates
+  claim if result is some(cover) { coverage.is_cover(cover) }
+
+  if coverage.room == 0 { return none }
+  var trading = Trading.new(coverage)
+  trading.start_from(start)
+  while trading.work < max_work {
+    decreases max_work - trading.work
+
+    if trading.step() is some(cover) { return cover }
+  }
+
+  none
 }
 
 fn unserved_clients(problem: Problem, is_open: [Bool]) -> List<Int> {

@@ -16,6 +16,6 @@ test "if a problem has an answer, any draw is mended into a start" (seed: Int) {
     )
 
     _ = first_choice(problem, 1_000_000) catch :impossible { continue }
-    expect drawn_choice(problem, chances, edit rng) is not none
+    expect drawn_choice(problem, chances, 1_000_000, edit rng) is not none
   }
 }

@@ -16,7 +16,7 @@ data Demand {
 pub type Trading {
   pub readonly coverage: read Coverage,
   rng: random.Rng,
-  chosen: List<Size> = [],  // From the oldest to the newest.
+  pub readonly chosen: List<Size> = [],  // From the oldest to the newest.
   demands: List<Demand>,
   unserved: List<Size>,
   // For each site, the urgency of the clients that it alone serves, or would serve if it were
@@ -31,6 +31,7 @@ pub fn Trading.new(coverage: Coverage) -> Trading {
   require coverage.room > 0
   proved require coverage.is_sound()
   claim result.is_sound() and result.coverage == coverage and result.work == 0
+  claim result.chosen.is_empty()
 
   Trading {
     coverage,
@@ -39,6 +40,20 @@ pub fn Trading.new(coverage: Coverage) -> Trading {
     unserved: List.filled_by(coverage.sites_of.size, client => client),
     worth: coverage.clients_of.map(clients => clients.size),
     dropped_at: List.filled(coverage.clients_of.size, 0),
+  }
+}
+
+// Makes these the chosen sites, before any trade.
+pub fn Trading.start_from(edit self, sites: [Size]) {
+  proved require @is_sound() and @chosen.size + sites.size <= @coverage.room
+  proved require every site in sites { site < @coverage.clients_of.size }
+  claim never panics except [tallies.overflowed]
+  claim @is_sound() and @coverage == old @coverage and @work >= old @work
+
+  for done, site in sites {
+    invariant @is_sound() and @chosen.size == old @chosen.size + done
+
+    @choose(site)
   }
 }
 
@@ -107,7 +122,7 @@ fn Trading.halve_urgencies(edit self) {
 fn Trading.choose(edit self, site: Size) {
   proved require @is_sound() and site < @worth.size and @chosen.size < @coverage.room
   claim never panics except [tallies.overflowed]
-  claim @is_sound() and @work >= old @work and @chosen.size > 0
+  claim @is_sound() and @work >= old @work and @chosen.size == old @chosen.size + 1
 
   for done, client in @coverage.clients_of[site] {
     invariant @has_right_sizes()

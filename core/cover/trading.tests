@@ -15,6 +15,9 @@ test "each site's worth stays equal to a recount" (seed: Int) {
 
   coverage = Coverage { room: 1 + rng.below(6), clients_of, sites_of }
   var trading = Trading.new(coverage)
+  trading.start_from(
+    rng.sample([0, 1, 2, 3, 4, 5, 6, 7], rng.below(coverage.room + 1)).map(site => Size(site))
+  )
   for _ in 0..200 {
     if trading.step() is some(cover) {
       expect cover.size <= coverage.room
