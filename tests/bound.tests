@@ -13,6 +13,12 @@ test "the bound doesn't depend on having a good plan" {
   expect plan.total == 79 and plan.lower_bound == 37
 }
 
+test "a choice that's ruinously dear doesn't spoil the bound" {
+  var case = road()
+  case.clients[2].costs[0] = 1_000_000_000_000
+  expect siting.evaluate(problem_of(case), [0]).lower_bound == 37
+}
+
 // Prices of a half each give 1.5. No whole prices give more than 1.
 test "the bound uses fractions of a unit, and rounds up" {
   case = Case {
