@@ -19,6 +19,26 @@ test "a choice that's ruinously dear doesn't spoil the bound" {
   expect siting.evaluate(problem_of(case), [0]).lower_bound == 37
 }
 
+test "however dear the choice, its bound is usually as good as solve's" {
+  penalty = 10.pow(each(3, 6, 9, 12, 15))
+  var close = 0, tried = 0
+  for seed in 0..100 {
+    var case = Case { ..random_case(seed), limits: Limits {} }
+    everything = List.filled_by(case.sites.size + 1, site => site)
+    if case.clients.any(client => client.costs.any(cost => (cost else 0).abs() > 1000)) { continue }
+    if case.sites.any(site => site.opening_cost.abs() > 5000) { continue }
+    case.sites.push(Site { opening_cost: penalty })
+    for edit client in case.clients { client.costs.push(none) }
+
+    problem = problem_of(case)
+    good = solve(problem).lower_bound
+    tried += 1
+    close += Int(siting.evaluate(problem, everything).lower_bound >= good - good.abs() / 100)
+  }
+
+  expect tried >= 50 and 100 * close >= 95 * tried
+}
+
 // Prices of a half each give 1.5. No whole prices give more than 1.
 test "the bound uses fractions of a unit, and rounds up" {
   case = Case {
