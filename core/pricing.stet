@@ -32,15 +32,32 @@ pub fn estimate(problem: Problem, target: Int, rounds: Size) -> Estimate {
   scales = problem.weights.map(weight => F64(max(weight, 1)))
   for _ in 0..rounds {
     invariant best_prices.size == scales.size and direction.size == scales.size
+    invariant best.shortfalls.size == scales.size
 
     gap = F64(target) - best.bound
     scaled = List.filled_by(direction.size, client => scales[client] * direction[client])
     slope = math.dot(scaled, direction)
-    if gap < 0.5 or slope < 1e-9 or step < 1e-5 { break }
 
-    stride = step * gap / slope
+    // A poor plan's total says nothing of the bound's scale, so the aim is judged by both.
+    (aim, scale) = (step * gap, best.bound.abs() + 1.0)
+    if gap < 0.5 or aim < 1e-5 * min(gap, scale) { break }
+
+    // Steps that overshoot can blend into no direction at all, well short of the best prices.
+    if slope < 1e-9 {
+      (direction, step) = (copy best.shortfalls, step * 0.6)
+      continue
+    }
+
+    stride = aim / slope
     prices = List.filled_by(scaled.size, client => best_prices[client] + stride * scaled[client])
     response = relaxation.respond(prices)
+
+    // A step that's far too long shows nothing about the direction, and could cancel it out.
+    if aim > 10.0 * scale and response.bound <= best.bound {
+      step *= 0.3
+      continue
+    }
+
     share = blend_share(direction, response.shortfalls, scales)
     for client, shortfall in response.shortfalls {
       direction[client] += share * (shortfall - direction[client])
