@@ -49,8 +49,9 @@ fn main() -> u8 {
   noise = List.filled_by(site_count, _ => rng.below(1000))
   usual = time_to_improve(rising, (place, _) => noise[place])
 
+  orders = [("rising", rising), ("falling", rising.reversed())]
   for costs in Costs.all {
-    for (name, places) in [("rising", rising), ("falling", rising.reversed())] {
+    for (name, places) in orders {
       time = time_to_improve(places, (place, client) => cost_of(costs, place, client))
       Console.print("{costs.name}, {name}: {time}, against {usual} for random costs")
       if time > usual * 5 { is_slow = true }

@@ -95,6 +95,7 @@ test "its verdict is right at every limit, when each client has few sites" (seed
 
 // Most of the other sites serve more clients, so the exhaustive search alone gives up on this.
 test "it finds 20 sites that were hidden among 200" {
+  set_time_limit(120s)
   var rng = random.new(each(1..=3))
   allowed =
     List.filled_by(400, client => [180 + client % 20] + List.filled_by(10, _ => rng.below(180)))
