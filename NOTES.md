@@ -4,6 +4,8 @@
 - **Does the damage of losing a site take off its opening cost?** Here it doesn't, since a depot that burns down has still been paid for. Damage is the extra service cost, and the clients who are left with no site.
 - **May a plan leave a client unserved?** Here it may not. If the limit on open sites is too low to serve everybody, there's no plan.
 - **Do fixed sites count toward the limits, and is their opening cost in the total?** Here, yes to both.
+- **Should `Problem.cost` panic on a site or a client that doesn't exist?** Here it does, like a list's index, which is the one exception to rule 9 that a caller can reach. It could fail instead, which every caller would have to handle.
+- **Must a looser `max_open` never give a dearer plan?** Here it can give one, since the search is only local. To rule that out for a plan that you have, pass its sites to `improve`.
 
 ## Rules that must always hold
 1. Every client is assigned to its cheapest open site that is allowed to serve it.

@@ -67,7 +67,11 @@ Costs and weights are whole numbers, so that totals and ties are exact. Use a sm
 Every client has to be served. With barred pairs and a low `max_open`, that's a hard puzzle in itself, and `solve` can fail in two ways. `:impossible` means that no choice can do it. `:gave_up` means that it found none in a few seconds, though one may exist: raise `max_cover_work` or `max_open`, or pass a choice that you know to `improve`.
 
 ## Speed
-The table takes 8 bytes for each pair of a site and a client. With the default options, on one core, bench/main.stet solves 1,000 sites by 10,000 clients in 1 to 6 seconds, and 5,000 by 20,000 in 11 to 15 seconds and 1.4 GB, depending on the machine. Where costs are plain distances, its totals are within 0.5% of the bound. The gap is 3 to 10% where sites have a short range, and 19% on a table of random numbers.
+The table takes 8 bytes for each pair of a site and a client, and a call can need some 30 more where sites are dear or `max_open` is tight. With the default options, on one core, bench/main.stet solves 1,000 sites by 10,000 clients in 1 to 7 seconds, and 5,000 by 20,000 in 11 to 25 seconds and 1.4 GB, depending on the machine. Where costs are plain distances, its totals are within 0.5% of the bound. The gap is 1 to 10% where sites have a short range, and about 19% on a table of random numbers.
+
+Two kinds of problem are slower than their tables suggest:
+- Far more sites are open than there are clients. Each pass then takes time for every pair of an open site and a closed one, so 20,000 open of 40,000, for 100 clients, takes 6 seconds.
+- Hundreds of swaps each close a site that's nearest to most clients. That takes a poor start, a high `min_open`, and clients that rank the sites alike. At 1,000 by 10,000 it can take 17 seconds.
 
 ## What's proved
 For every plan that `solve`, `improve` or `evaluate` returns:
@@ -95,7 +99,9 @@ About what's accepted and refused:
 
 ## What's only tested
 These are tested on examples, on random small problems against a model that tries every choice of sites, and on maps of up to 150 sites and 1,200 clients:
-- When `max_open` is tight and pairs are barred, `solve` finds a plan or shows that there's none, and doesn't give up too soon. It's always allowed to give up then.
+- When `max_open` is tight and pairs are barred, `solve` finds a plan or shows that there's none, and doesn't give up too soon. It's always allowed to give up then, and on larger problems it can miss an answer, such as 20 sites that are hidden among 1,000.
+- Restarts still help when `max_open` is tight.
+- Closing sites isn't slowed by tied or sorted costs. This is timed on 1,000 sites and 300 clients.
 - The plans are good and the bounds are close. Neither is guaranteed. On the test maps the gap is under 1%, or up to 7% with a short range and a tight `max_open`.
 - `seed` changes the restarts and nothing else, and each of `max_moves` is a single move.
 - Which reason a refused problem or choice is given.
