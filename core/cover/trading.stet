@@ -50,11 +50,7 @@ pub fn Trading.start_from(edit self, sites: [Size]) {
   claim never panics except [tallies.overflowed]
   claim @is_sound() and @coverage == old @coverage and @work >= old @work
 
-  for done, site in sites {
-    invariant @is_sound() and @chosen.size == old @chosen.size + done
-
-    @choose(site)
-  }
+  for site in sites { @choose(site) }
 }
 
 // Makes one trade, or returns the chosen sites if they already serve every client.
