@@ -67,7 +67,7 @@ Costs and weights are whole numbers, so that totals and ties are exact. Use a sm
 Every client has to be served. With barred pairs and a low `max_open`, that's a hard puzzle in itself, and `solve` can fail in two ways. `:impossible` means that no choice can do it. `:gave_up` means that it found none in a few seconds, though one may exist: raise `max_cover_work` or `max_open`, or pass a choice that you know to `improve`.
 
 ## Speed
-The table takes 8 bytes for each pair of a site and a client, and a call can need some 30 more where sites are dear or `max_open` is tight. With the default options, on one core, bench/main.stet solves 1,000 sites by 10,000 clients in 1 to 7 seconds, and 5,000 by 20,000 in 11 to 25 seconds and 1.4 GB, depending on the machine. Where costs are plain distances, its totals are within 0.5% of the bound. The gap is 1 to 10% where sites have a short range, and about 19% on a table of random numbers.
+The table takes 8 bytes for each pair of a site and a client, and a call can need some 30 more where sites are dear or `max_open` is tight. With the default options, on one core, bench/main.stet solves 1,000 sites by 10,000 clients in 1 to 10 seconds, and 5,000 by 20,000 in 11 to 25 seconds and 1.4 GB, depending on the machine. Where costs are plain distances, its totals are within 0.5% of the bound. The gap is 1 to 10% where sites have a short range, and about 19% on a table of random numbers.
 
 Two kinds of problem are slower than their tables suggest:
 - Far more sites are open than there are clients. Each pass then takes time for every pair of an open site and a closed one, so 20,000 open of 40,000, for 100 clients, takes 6 seconds.
