@@ -78,6 +78,12 @@ test "restarts still find better plans when max_open is tight" {
   expect solve(problem).total < solve(problem, Options { restarts: 0 }).total
 }
 
+test "it keeps to max_moves, in the restarts too, and to bound_rounds" {
+  problem = short_range_map(2, max_open: none)
+  expect not solve(problem, Options { max_moves: 0, bound_rounds: 0 }).is_settled
+  expect solve(problem, Options { bound_rounds: 1 }).lower_bound < solve(problem).lower_bound
+}
+
 test "on a map of 100 sites and 600 clients, the total is within 1% of the bound" {
   var rng = random.new(1)
   places = List.filled_by(600, _ => (rng.below(1000), rng.below(1000)))
