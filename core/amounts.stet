@@ -13,7 +13,7 @@ pub spec fn client_shares(problem: Problem, count: Int) -> Int {
   claim 0 <= result <= max_amount
   claim if count == 0 { result == 0 }
 
-  worst_service(problem.weights, problem.costs, count)
+  worst_service(problem.weights, problem.outside_prices, problem.costs, count)
 }
 
 // The shares of the first `count` sites.

@@ -3,8 +3,8 @@
 part proofs/problems
 
 import ./validity {
-  dearest, dearest_entry, has_entries_in_range, is_usable, is_valid, limits_fit, spells_out,
-  worst_opening, worst_service,
+  dearest, dearest_bill, dearest_entry, has_entries_in_range, is_usable, is_valid, limits_fit,
+  magnitude, priced_weight, spells_out, worst_opening, worst_service,
 }
 
 // The most that a cost or a total can be, on either side of zero. It leaves room in an Int for the
@@ -18,8 +18,9 @@ internal const barred = Int.max_value()
 pub data Site { opening_cost: Int, is_fixed: Bool = false }
 
 // A client has one cost for each site, which is paid once for each unit of its weight. A cost of
-// none means that the site isn't allowed to serve it.
-pub data Client { weight: Int = 1, costs: List<Int?> }
+// none means that the site isn't allowed to serve it, and so does a cost above its outside price.
+// That price is paid for each unit if no open site serves it. With none, it has to be served.
+pub data Client { weight: Int = 1, costs: List<Int?>, outside_price: Int? = none }
 
 // How many sites may be open, including the fixed ones.
 pub data Limits { min_open: Size = 0, max_open: Size? = none }
@@ -28,6 +29,7 @@ pub data Limits { min_open: Size = 0, max_open: Size? = none }
 pub type BadProblem =
   | negative_weight(Size)
   | wrong_cost_count(Size)
+  | wrong_price_count
   | no_site_allowed(Size)
   | too_large
   | limits_conflict
@@ -37,8 +39,10 @@ BadProblem is Shown {
     match self {
       :negative_weight(client) => "client {client} has a negative weight"
       :wrong_cost_count(client) => "client {client} doesn't have exactly one cost for each site"
+      :wrong_price_count => "outside_prices doesn't have exactly one entry for each client"
       :no_site_allowed(client) => "no site is allowed to serve client {client}"
-      :too_large => "a cost or a total could pass 10^18, so use a larger unit"
+      :too_large =>
+        "a cost, a total or the priced clients' weight could pass 10^18, so use a larger unit"
       :limits_conflict => "no number of open sites fits the limits, the sites and the fixed sites"
     }
   }
@@ -48,13 +52,17 @@ BadProblem is Shown {
 pub type Problem {
   pub readonly sites: List<Site>,
   pub readonly weights: List<Int>,
+  pub readonly outside_prices: List<Int?>,
   pub readonly min_open: Size,
   pub readonly max_open: Size,
   // One row for each site, because the search tries one site against all the clients.
   internal readonly costs: List<List<Int>>,
-} where costs.size == sites.size, every row in costs { row.size == weights.size }
+}
+  where costs.size == sites.size,
+    outside_prices.size == weights.size,
+    every row in costs { row.size == weights.size }
   claim max(@min_open, @sites.count(site => site.is_fixed)) <= @max_open <= @sites.size
-  claim is_usable(@sites, @weights, @costs)
+  claim is_usable(@sites, @weights, @outside_prices, @costs)
 
 pub fn Problem.new(sites: [Site], clients: [Client], limits: Limits = Limits {}) -> Problem
     fails BadProblem {
@@ -62,7 +70,9 @@ pub fn Problem.new(sites: [Site], clients: [Client], limits: Limits = Limits {})
   claim terminates
   claim succeeds == is_valid(sites, clients, limits)
   claim if succeeds {
-    result.sites == sites and result.weights == clients.map(client => client.weight)
+    result.sites == sites
+      and result.weights == clients.map(client => client.weight)
+      and result.outside_prices == clients.map(client => client.outside_price)
   }
 
   claim if succeeds {
@@ -81,24 +91,40 @@ pub fn Problem.new(sites: [Site], clients: [Client], limits: Limits = Limits {})
   }
 
   weights = clients.map(client => client.weight)
-  Problem.from_function(sites, weights, (site, client) => clients[client].costs[site], limits)
+  prices = clients.map(client => client.outside_price)
+  Problem.from_function(
+    sites,
+    weights,
+    (site, client) => clients[client].costs[site],
+    limits,
+    prices,
+  )
 }
 
-// Calls cost_of(site, client) once for each pair, which saves building a large table twice.
+// Calls cost_of(site, client) once for each pair, which saves building a large table twice. If you
+// give outside prices, give an entry for each client.
 pub fn Problem.from_function(
   sites: [Site],
   weights: [Int],
   cost_of: fn(Size, Size) -> Int?,
   limits: Limits = Limits {},
+  outside_prices: [Int?]? = none,
 ) -> Problem fails BadProblem {
   // It accepts just what Problem.new would, given the same costs in a table.
   claim every clients: List<Client> {
-    if spells_out(clients, sites.size, weights, cost_of) {
+    if spells_out(clients, sites.size, weights, outside_prices, cost_of) {
       succeeds == is_valid(sites, clients, limits)
     }
   }
 
   claim if succeeds { result.sites == sites and result.weights == weights }
+  claim if succeeds {
+    match outside_prices {
+      some(given) => result.outside_prices == given
+      none => every price in result.outside_prices { price is none }
+    }
+  }
+
   claim if succeeds {
     result.min_open == limits.min_open
       and result.max_open == min(limits.max_open else sites.size, sites.size)
@@ -113,6 +139,14 @@ pub fn Problem.from_function(
   if weights.find_where(weight => weight < 0) is some(client) {
     fail BadProblem.negative_weight(client)
   }
+
+  prices = if outside_prices is some(given) {
+    copy given
+  } else {
+    List<Int?>.filled(weights.size, none)
+  }
+
+  if prices.size != weights.size { fail BadProblem.wrong_price_count }
 
   max_open = min(limits.max_open else sites.size, sites.size)
   if max(limits.min_open, sites.count(site => site.is_fixed)) > max_open {
@@ -129,18 +163,19 @@ pub fn Problem.from_function(
   }
 
   prove every clients: List<Client> {
-    if spells_out(clients, sites.size, weights, cost_of) {
-      is_valid(sites, clients, limits) == is_usable(sites, weights, costs)
+    if spells_out(clients, sites.size, weights, outside_prices, cost_of) {
+      is_valid(sites, clients, limits) == is_usable(sites, weights, prices, costs)
     }
   } by {
-    table_matches_clients(sites, clients, limits, weights, costs)
+    table_matches_clients(sites, clients, limits, weights, prices, costs)
   }
 
-  check_table(sites, weights, costs)
-  Problem { sites, weights, min_open: limits.min_open, max_open, costs }
+  check_table(sites, weights, prices, costs)
+  Problem { sites, weights, outside_prices: prices, min_open: limits.min_open, max_open, costs }
 }
 
-// The cost for each unit of the client's weight, or none if the site isn't allowed to serve it.
+// The cost for each unit of the client's weight, as it was given, even if it's above the client's
+// outside price.
 pub fn Problem.cost(self, site: Size, client: Size) -> Int? {
   require site < @sites.size, client < @weights.size
 
@@ -154,10 +189,10 @@ fn table_entry(given: Int?) -> Int {
 }
 
 // Fails unless some site may serve each client, and every possible total is within max_amount.
-fn check_table(sites: [Site], weights: [Int], costs: [List<Int>]) {
-  proved require has_entries_in_range(weights, costs)
+fn check_table(sites: [Site], weights: [Int], prices: [Int?], costs: [List<Int>]) {
+  proved require has_entries_in_range(weights, costs) and prices.size == weights.size
   claim never panics
-  claim succeeds == is_usable(sites, weights, costs)
+  claim succeeds == is_usable(sites, weights, prices, costs)
 
   var largest = List<Int?>.filled(weights.size, none)
   for site, row in costs {
@@ -168,14 +203,24 @@ fn check_table(sites: [Site], weights: [Int], costs: [List<Int>]) {
     }
   }
 
-  var worst_total = sites.sum(site => i128(site.opening_cost).abs())
+  var worst_total = sites.sum(site => i128(site.opening_cost).abs()), weight_with_prices = 0
   if worst_total > max_amount { fail BadProblem.too_large }
   for client, weight in weights {
-    invariant worst_total == worst_opening(sites) + worst_service(weights, costs, client)
+    invariant worst_total == worst_opening(sites) + worst_service(weights, prices, costs, client)
     invariant worst_total <= max_amount
+    invariant weight_with_prices == priced_weight(weights, prices, client)
+      and 0 <= weight_with_prices <= max_amount
+
+    if prices[client] is some(price) {
+      if not -max_amount <= price <= max_amount or weight > max_amount - weight_with_prices {
+        fail BadProblem.too_large
+      }
+
+      weight_with_prices += weight
+    }
 
     cost = largest[client] else fail BadProblem.no_site_allowed(client)
-    worst_total += i128(weight) * cost
+    worst_total += i128(weight) * max(cost, (prices[client] else 0).abs())
     if worst_total > max_amount { fail BadProblem.too_large }
   }
 }

@@ -63,3 +63,54 @@ test "a function's answers are kept, and it's asked once about each pair" {
   expect problem.cost(0, 1) == 1 and problem.cost(1, 1) == 11
   expect problem.weights == [3, 0] and problem.min_open == 1 and problem.max_open == 1
 }
+
+test "a problem keeps its prices, and the costs that are above them" {
+  clients = [Client { costs: [4, 9], outside_price: 5 }, Client { costs: [1, 2] }]
+  problem = Problem.new(two_sites, clients)
+  expect problem.outside_prices == [5, none] and problem.cost(1, 0) == 9
+}
+
+test "a function's problem has a price for each client, or no prices" {
+  expect Problem.from_function(two_sites, [1, 1], (_, _) => 7).outside_prices == [none, none]
+
+  priced = Problem.from_function(two_sites, [1, 1], (_, _) => 7, outside_prices: [none, -3])
+  expect priced.outside_prices == [none, -3] and priced.cost(0, 1) == 7
+
+  prices = List<Int?>.filled(each(0, 1, 3), 5)
+  expect Problem.from_function(
+    two_sites,
+    [1, 1],
+    (_, _) => 7,
+    outside_prices: prices,
+  ) fails :wrong_price_count
+}
+
+test "a price counts as one more of its client's costs" {
+  sign = each(1, -1)
+  most = (max_amount - 12) / 2
+  client = Client { weight: 2, costs: [1, 2], outside_price: sign * most }
+  expect Problem.new(two_sites, [client]) succeeds
+  expect Problem.new(two_sites, [
+    Client { ..client, outside_price: sign * (most + 1) },
+  ]) fails :too_large
+  expect Problem.new(two_sites, [
+    Client { weight: 2, costs: [1, most + 1], outside_price: 1 },
+  ]) fails :too_large
+}
+
+test "a price is at most 10^18, even with no weight" {
+  client = Client { weight: 0, costs: [1, 2], outside_price: each(max_amount, -max_amount) }
+  expect Problem.new(two_sites, [client]) succeeds
+
+  huge = each(max_amount + 1, -max_amount - 1, Int.min_value(), Int.max_value())
+  expect Problem.new(two_sites, [Client { ..client, outside_price: huge }]) fails :too_large
+}
+
+test "the priced clients' weights may add up to 10^18, and the others' to anything" {
+  half = Client { weight: max_amount / 2, costs: [0, 0], outside_price: 0 }
+  heavy = Client { weight: Int.max_value(), costs: [0, 0] }
+  expect Problem.new(two_sites, [half, heavy, half, heavy]) succeeds
+
+  extra = Client { ..half, weight: each(1, Int.max_value()) }
+  expect Problem.new(two_sites, [half, half, extra]) fails :too_large
+}

@@ -11,22 +11,33 @@ pub spec fn is_valid(sites: [Site], clients: [Client], limits: Limits) -> Bool {
         and client.costs.size == sites.size
         and (any cost in client.costs { cost is not none })
         and every cost in client.costs { magnitude(cost else 0) <= max_amount }
+        and magnitude(client.outside_price else 0) <= max_amount
     })
-    and worst_opening(sites) + clients.sum(client => client.weight * dearest(client.costs))
+    and worst_opening(sites) + clients.sum(client => dearest_bill(client)) <= max_amount
+    and clients.sum(client => if client.outside_price is none { 0 } else { client.weight })
       <= max_amount
 }
 
-// The clients have these weights, and the costs that the function gives.
+// Its price counts as one more of its costs.
+pub spec fn dearest_bill(client: Client) -> Int {
+  client.weight * max(dearest(client.costs), magnitude(client.outside_price else 0))
+}
+
+// The clients have these weights and prices, and the costs that the function gives.
 pub spec fn spells_out(
   clients: [Client],
   site_count: Size,
   weights: [Int],
+  prices: [Int?]?,
   cost_of: fn(Size, Size) -> Int?,
 ) -> Bool {
   clients.size == weights.size
     and clients.size <= Size.max_items()
+    and (if prices is some(given) { given.size == clients.size })
     and every client in 0..clients.size {
       clients[client].weight == weights[client]
+        and clients[client].outside_price
+          == (if prices is some(given) { given[client] } else { none })
         and clients[client].costs.size == site_count
         and every site in 0..site_count { clients[client].costs[site] == cost_of(site, client) }
     }
@@ -56,14 +67,17 @@ pub spec fn worst_opening(sites: [Site]) -> Int {
 }
 
 // What the rest of the package relies on in a stored table.
-pub spec fn is_usable(sites: [Site], weights: [Int], costs: [List<Int>]) -> Bool {
+pub spec fn is_usable(sites: [Site], weights: [Int], prices: [Int?], costs: [List<Int>]) -> Bool {
   opaque
 
   has_entries_in_range(weights, costs)
+    and prices.size == weights.size
+    and (every price in prices { magnitude(price else 0) <= max_amount })
     and (every client in 0..weights.size {
       any site in 0..costs.size { costs[site][client] != barred }
     })
-    and worst_opening(sites) + worst_service(weights, costs, weights.size) <= max_amount
+    and worst_opening(sites) + worst_service(weights, prices, costs, weights.size) <= max_amount
+    and priced_weight(weights, prices, weights.size) <= max_amount
 }
 
 pub spec fn has_entries_in_range(weights: [Int], costs: [List<Int>]) -> Bool {
@@ -97,10 +111,20 @@ pub spec fn entry(costs: [List<Int>], site: Int, client: Int) -> Int {
 }
 
 // The sum of the first `count` clients' dearest bills.
-pub spec fn worst_service(weights: [Int], costs: [List<Int>], count: Int) -> Int {
-  require count <= weights.size
+pub spec fn worst_service(weights: [Int], prices: [Int?], costs: [List<Int>], count: Int) -> Int {
+  require count <= weights.size, count <= prices.size
 
-  range_list(0, count).sum(client => weights[client] * dearest_entry(costs, client, costs.size))
+  range_list(0, count).sum(
+    client => weights[client]
+      * max(dearest_entry(costs, client, costs.size), magnitude(prices[client] else 0))
+  )
+}
+
+// The weight of the clients, among the first `count`, that have a price.
+pub spec fn priced_weight(weights: [Int], prices: [Int?], count: Int) -> Int {
+  require count <= weights.size, count <= prices.size
+
+  range_list(0, count).sum(client => if prices[client] is none { 0 } else { weights[client] })
 }
 
 pub proof fn some_site_serves(problem: Problem, client: Int) {

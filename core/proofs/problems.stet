@@ -19,24 +19,29 @@ proof fn table_matches_clients(
   clients: [Client],
   limits: Limits,
   weights: [Int],
+  prices: [Int?],
   costs: [List<Int>],
 ) {
   require costs.size == sites.size, has_entries_in_range(weights, costs), limits_fit(sites, limits)
   require clients.size == weights.size,
+    prices.size == weights.size,
     every client in 0..clients.size {
       clients[client].weight == weights[client]
+        and clients[client].outside_price == prices[client]
         and clients[client].costs.size == sites.size
         and every site in 0..sites.size {
           clients[client].costs[site] == given_cost(costs[site][client])
         }
     }
 
-  claim is_valid(sites, clients, limits) == is_usable(sites, weights, costs)
+  claim is_valid(sites, clients, limits) == is_usable(sites, weights, prices, costs)
 
   prove every client in 0..weights.size {
     dearest(clients[client].costs) == dearest_entry(costs, client, costs.size)
   }
 
-  prove clients.sum(client => client.weight * dearest(client.costs))
-    == worst_service(weights, costs, weights.size)
+  prove clients.sum(client => dearest_bill(client))
+    == worst_service(weights, prices, costs, weights.size)
+  prove clients.sum(client => if client.outside_price is none { 0 } else { client.weight })
+    == priced_weight(weights, prices, weights.size)
 }
