@@ -3,7 +3,8 @@
 
 import ./siting { Client, Limits, Options, Problem, Site }
 
-// Nobody is sent to a closed or barred site, no fixed site is shut, and no limit is broken.
+// Nobody is sent to a closed or barred site, or to one that's dearer than its price. Nobody without
+// a price is left out, no fixed site is shut, and no limit is broken.
 pub proof fn a_plan_can_be_carried_out(
   sites: [Site],
   clients: [Client],
@@ -14,8 +15,12 @@ pub proof fn a_plan_can_be_carried_out(
       and siting.solve(problem, options) returns plan {
     plan.assignments.size == clients.size
       and (every client, assignment in plan.assignments {
-        plan.sites.has(assignment.site)
-          and clients[client].costs.get(assignment.site) is some(some(_))
+        match assignment.site {
+          some(site) => plan.sites.has(site)
+            and clients[client].costs.get(site) is some(some(cost))
+            and cost <= (clients[client].outside_price else cost)
+          none => clients[client].outside_price is not none
+        }
       })
       and (every number, site in sites {
         if site.is_fixed { plan.sites.has(number) }

@@ -102,6 +102,7 @@ pub spec fn keeps_promises(plan: Plan, problem: Problem) -> Bool {
     and choices.lists_open_sites(plan.sites, plan.is_open)
     and choices.is_rising(plan.sites)
     and plan.assigns_cheapest(problem)
+    and plan.lists_unserved(problem)
     and plan.has_true_backups(problem)
     and plan.breaks_ties_by_number(problem)
     and plan.has_true_costs(problem)

@@ -47,7 +47,12 @@ fn add_up(problem: Problem, prices: Prices) -> i128? {
   for client, price in prices.of_client {
     invariant bound == prices.of_client[..client].sum()
 
-    bound = try bound.checked_add(price)
+    if problem.outside_prices[client] is some(outside_price) {
+      bound =
+        try bound.checked_add(min(price, i128(problem.weights[client] * outside_price) * parts))
+    } else {
+      bound = try bound.checked_add(price)
+    }
   }
 
   for site in 0..problem.sites.size {

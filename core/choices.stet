@@ -54,7 +54,8 @@ pub fn fault(problem: Problem, is_open: [Bool]) -> BadChoice? {
 
   open_sites = sites_of(is_open)
   for client in 0..problem.weights.size {
-    if open_sites.all(site => problem.costs[site][client] == barred) {
+    if problem.outside_prices[client] is none
+        and open_sites.all(site => problem.allowed_cost(site, client) == barred) {
       prove rules.least_cost(problem, is_open, client) == barred
       return :unserved_client(client)
     }
@@ -90,6 +91,10 @@ pub spec fn is_rising(numbers: [Size]) -> Bool {
   every j in 0..numbers.size {
     every i in 0..j { numbers[i] < numbers[j] }
   }
+}
+
+pub spec fn is_rising_below(numbers: [Size], end: Int) -> Bool {
+  is_rising(numbers) and every number in numbers { number < end }
 }
 
 pub spec fn has_no_repeats(sites: [Size]) -> Bool {

@@ -23,7 +23,7 @@ internal fn Nearest.among(problem: Problem, open_sites: [Size], client: Size) ->
   }
 
   var nearest = Nearest {}
-  for site in open_sites { nearest.consider(site, problem.costs[site][client]) }
+  for site in open_sites { nearest.consider(site, problem.allowed_cost(site, client)) }
 
   nearest
 }
@@ -38,7 +38,13 @@ internal fn Nearest.consider(edit self, site: Size, cost: Int) {
   }
 }
 
+internal fn Nearest.has_site(self) -> Bool { @cost != barred }
 internal fn Nearest.has_backup(self) -> Bool { @backup_cost != barred }
+
+// The client has this site, and no other.
+internal spec fn Nearest.depends_on(self, site: Int) -> Bool {
+  @has_site() and @site == site and not @has_backup()
+}
 
 // These are the client's cheapest and next cheapest among the sites in the list.
 internal spec fn Nearest.is_right(self, problem: Problem, open_sites: [Size], client: Int) -> Bool {
@@ -46,23 +52,34 @@ internal spec fn Nearest.is_right(self, problem: Problem, open_sites: [Size], cl
     and @cost <= @backup_cost
     and (every site in open_sites {
       site < problem.sites.size
-        and problem.costs[site][client] >= if site == @site { @cost } else { @backup_cost }
+        and rules.allowed_cost(problem, site, client)
+          >= if site == @site { @cost } else { @backup_cost }
     })
-    and (@cost == barred or (open_sites.has(@site) and problem.costs[@site][client] == @cost))
+    and (@cost == barred
+      or (open_sites.has(@site) and rules.allowed_cost(problem, @site, client) == @cost))
     and (@backup_cost == barred
       or (open_sites.has(@backup)
         and @backup != @site
-        and problem.costs[@backup][client] == @backup_cost))
+        and rules.allowed_cost(problem, @backup, client) == @backup_cost))
 }
 
-// Every client has a site, and its bills there and at its backup are within its share.
+// Every client has a site or a price, and each bill that it could get is within its share.
 internal spec fn all_fit(nearest: [Nearest], problem: Problem) -> Bool {
-  nearest.size == problem.weights.size and every client, near in nearest {
-    near.site < problem.sites.size
-      and near.cost <= near.backup_cost
-      and amounts.fits(problem, client, near.cost)
-      and (near.backup_cost == barred or amounts.fits(problem, client, near.backup_cost))
-  }
+  nearest.size == problem.weights.size
+    and every client, near in nearest { near.fits(problem, client) }
+}
+
+internal spec fn Nearest.fits(self, problem: Problem, client: Int) -> Bool {
+  require 0 <= client < problem.weights.size
+
+  price = problem.outside_prices[client] else barred
+  @cost <= @backup_cost
+    and min(@cost, price) != barred
+    and (price == barred or amounts.fits(problem, client, price))
+    and (@cost == barred
+      or (@site < problem.sites.size and @cost <= price and amounts.fits(problem, client, @cost)))
+    and (@backup_cost == barred
+      or (@backup_cost <= price and amounts.fits(problem, client, @backup_cost)))
 }
 
 // No lower-numbered site in the list costs the same as the nearest, or as the backup.
@@ -74,9 +91,11 @@ internal spec fn Nearest.breaks_ties_by_number(
 ) -> Bool {
   0 <= client < problem.weights.size and every site in open_sites {
     site < problem.sites.size
-      and (if problem.costs[site][client] != barred {
-        (problem.costs[site][client] != @cost or @site <= site)
-          and (problem.costs[site][client] != @backup_cost or site == @site or @backup <= site)
+      and (if rules.allowed_cost(problem, site, client) != barred {
+        (rules.allowed_cost(problem, site, client) != @cost or @site <= site)
+          and (rules.allowed_cost(problem, site, client) != @backup_cost
+            or site == @site
+            or @backup <= site)
       })
   }
 }
@@ -108,7 +127,7 @@ internal proof fn all_fit_if_permitted(
   require nearest.size == problem.weights.size,
     every client, near in nearest { near.is_right(problem, open_sites, client) }
   claim all_fit(nearest, problem)
-  claim every near in nearest { open_sites.has(near.site) }
+  claim every near in nearest { near.cost == barred or open_sites.has(near.site) }
 
   prove every client, near in nearest { amounts.fits(problem, client, near.cost) } by {
     amounts.cost_fits(problem, near.site, client)

@@ -1,22 +1,24 @@
 // The answer that a user gets: what a choice of sites costs, and what it depends on.
 
 import ./amounts
-import ./choices
+import ./choices { is_rising_below }
 import ./nearest { Nearest, all_fit, all_fit_if_permitted, matches_rules }
 import ./problems { Problem, barred }
 import ./rules
 import ./sums
 import ./validity { magnitude }
 
-// The backup is where the client would go if its site were lost.
-pub data Assignment { site: Size, backup: Size? }
+// The backup is where the client would go if its site were lost. An unserved client has neither.
+pub data Assignment { site: Size?, backup: Size? }
 
 // What would happen if an open site were lost, and no other opened. Its opening cost isn't
 // refunded.
 pub data Damage {
   site: Size,
-  extra_cost: Int = 0,        // The rise in service cost, for the clients that have a backup.
-  stranded: List<Size> = [],  // The clients that no other open site may serve, in rising order.
+  extra_cost: Int = 0,  // The rise in cost, for the clients that have a backup or a price.
+  // Its clients that no other open site may serve, in rising order. The stranded have no price.
+  stranded: List<Size> = [],
+  sent_outside: List<Size> = [],
 }
 
 pub data Plan {
@@ -24,8 +26,11 @@ pub data Plan {
   is_open: List<Bool>,            // One for each candidate site.
   assignments: List<Assignment>,  // One for each client.
   damages: List<Damage>,          // One for each open site, in the order of `sites`.
+  unserved: List<Size>,           // The clients that no open site may serve, in rising order.
+  unserved_weight: Int,
   opening_cost: Int,
   service_cost: Int,
+  outside_cost: Int,  // What the unserved clients cost, at their outside prices.
   total: Int,
   lower_bound: Int,  // No permitted choice has a lower total than this.
   // No single permitted opening, closing or swap lowers the total.
@@ -40,6 +45,7 @@ pub fn describe(problem: Problem, is_open: [Bool], is_settled: Bool, lower_bound
     and result.lower_bound == lower_bound
   claim choices.lists_open_sites(result.sites, is_open) and choices.is_rising(result.sites)
   claim result.assigns_cheapest(problem)
+  claim result.lists_unserved(problem)
   claim result.has_true_backups(problem)
   claim result.breaks_ties_by_number(problem)
   claim result.has_true_costs(problem)
@@ -48,12 +54,10 @@ pub fn describe(problem: Problem, is_open: [Bool], is_settled: Bool, lower_bound
   sites = choices.sites_of(is_open)
   nearest = List.filled_by(problem.weights.size, client => Nearest.among(problem, sites, client))
   prove every client, near in nearest {
-    near.cost != barred
-      and rules.least_cost(problem, is_open, client) == near.cost
-      and every lost in 0..is_open.size {
-        rules.least_cost(problem, is_open.with_item_at(lost, false), client)
-          == if lost == near.site { near.backup_cost } else { near.cost }
-      }
+    rules.least_cost(problem, is_open, client) == near.cost and every lost in 0..is_open.size {
+      rules.least_cost(problem, is_open.with_item_at(lost, false), client)
+        == if lost == near.site { near.backup_cost } else { near.cost }
+    }
   } by {
     // The nearest and the backup are the cheapest sites by the spec's own definition.
     matches_rules(near, problem, sites, is_open, client)
@@ -66,28 +70,35 @@ pub fn describe(problem: Problem, is_open: [Bool], is_settled: Bool, lower_bound
     spec without = is_open.with_item_at(site, false)
     sum_same(
       range_list(0, nearest.size),
-      client => extra_cost(nearest[client], problem.weights[client], site),
+      client => extra_cost(problem, nearest[client], client, site),
       client => rules.rise_in_cost(problem, is_open, without, client),
     )
   }
 
   opening_cost = sums.opening_cost(problem, is_open)
-  service_cost = sums.service_cost(problem, nearest)
+  (service_cost, outside_cost) = sums.client_costs(problem, nearest)
+  unserved = choices.sites_of(nearest.map(near => not near.has_site()))
   Plan {
     sites,
     is_open,
     assignments: nearest.map(assignment),
     damages: sites.map(site => damages[site]),
+    unserved,
+    unserved_weight: unserved.sum(client => problem.weights[client]),
     opening_cost,
     service_cost,
-    total: opening_cost + service_cost,
+    outside_cost,
+    total: opening_cost + service_cost + outside_cost,
     lower_bound,
     is_settled,
   }
 }
 
 fn assignment(near: Nearest) -> Assignment {
-  Assignment { site: near.site, backup: if near.has_backup() { near.backup } else { none } }
+  Assignment {
+    site: if near.has_site() { near.site } else { none },
+    backup: if near.has_backup() { near.backup } else { none },
+  }
 }
 
 fn damage_by_site(problem: Problem, nearest: [Nearest]) -> List<Damage> {
@@ -96,61 +107,94 @@ fn damage_by_site(problem: Problem, nearest: [Nearest]) -> List<Damage> {
   claim never panics
   claim result.size == problem.sites.size
   claim every site, damage in result {
-    damage.site == site
-      and damage.extra_cost == range_list(0, nearest.size)
-        .sum(client => extra_cost(nearest[client], problem.weights[client], site))
-      and every client in 0..nearest.size {
-        damage.stranded.has(client)
-          == (nearest[client].site == site and not nearest[client].has_backup())
-      }
-      and every client in damage.stranded { client < nearest.size }
+    damage.site == site and damage.counts(problem, nearest, nearest.size)
   }
-
-  claim every damage in result { choices.is_rising(damage.stranded) }
 
   var damages = List.filled_by(problem.sites.size, site => Damage { site })
   for client, near in nearest {
-    invariant every damage in damages {
-      choices.is_rising(damage.stranded) and every earlier in damage.stranded { earlier < client }
+    invariant every site, damage in damages {
+      damage.site == site and damage.counts(problem, nearest, client)
     }
 
     invariant every damage in damages {
       magnitude(damage.extra_cost) <= 2 * amounts.client_shares(problem, client)
         and damage.stranded.size <= client
+        and damage.sent_outside.size <= client
     }
 
+    if not near.has_site() { continue }
+    edit damage = damages[near.site]
     if near.has_backup() {
-      damages[near.site].extra_cost += problem.weights[client] * (near.backup_cost - near.cost)
+      damage.extra_cost += problem.weights[client] * (near.backup_cost - near.cost)
+    } else if problem.outside_prices[client] is some(price) {
+      damage.extra_cost += problem.weights[client] * (price - near.cost)
+      damage.sent_outside.push(client)
     } else {
-      damages[near.site].stranded.push(client)
+      damage.stranded.push(client)
     }
   }
 
   damages
 }
 
-spec fn extra_cost(near: Nearest, weight: Int, lost: Int) -> Int {
-  if near.site == lost and near.has_backup() { weight * (near.backup_cost - near.cost) } else { 0 }
+// It takes account of just the first `count` clients.
+spec fn Damage.counts(self, problem: Problem, nearest: [Nearest], count: Int) -> Bool {
+  require count <= nearest.size, nearest.size == problem.weights.size
+
+  @extra_cost
+      == range_list(0, count).sum(client => extra_cost(problem, nearest[client], client, @site))
+    and is_rising_below(@stranded, count)
+    and is_rising_below(@sent_outside, count)
+    and every client in 0..count {
+      is_cut_off = nearest[client].depends_on(@site)
+      @stranded.has(client) == (is_cut_off and problem.outside_prices[client] is none)
+        and @sent_outside.has(client) == (is_cut_off and problem.outside_prices[client] is not none)
+    }
 }
 
-// Every client goes to an open site that is allowed to serve it, and no such site is cheaper.
+spec fn extra_cost(problem: Problem, near: Nearest, client: Int, lost: Int) -> Int {
+  require 0 <= client < problem.weights.size
+
+  fallback = min(near.backup_cost, problem.outside_prices[client] else barred)
+  if near.has_site() and near.site == lost and fallback != barred {
+    problem.weights[client] * (fallback - near.cost)
+  } else {
+    0
+  }
+}
+
+// Every client goes to an open site that is allowed to serve it, and no such site is cheaper. It
+// has no site only if there's no such site at all.
 pub spec fn Plan.assigns_cheapest(self, problem: Problem) -> Bool {
   @is_open.size == problem.sites.size
     and @assignments.size == problem.weights.size
     and every client, assignment in @assignments {
-      assignment.site < @is_open.size
-        and @is_open[assignment.site]
-        and problem.cost(assignment.site, client) is some(cost)
-        and every site in 0..@is_open.size {
-          if @is_open[site] and problem.cost(site, client) is some(other) { cost <= other }
-        }
+      match assignment.site {
+        some(picked) => picked < @is_open.size
+          and @is_open[picked]
+          and problem.cost(picked, client) is some(cost)
+          and cost <= (problem.outside_prices[client] else cost)
+          and every site in 0..@is_open.size {
+            if @is_open[site] and problem.cost(site, client) is some(other) { cost <= other }
+          }
+        none => rules.is_unserved(problem, @is_open, client)
+      }
     }
+}
+
+pub spec fn Plan.lists_unserved(self, problem: Problem) -> Bool {
+  @is_open.size == problem.sites.size
+    and is_rising_below(@unserved, problem.weights.size)
+    and (every client in 0..problem.weights.size {
+      @unserved.has(client) == rules.is_unserved(problem, @is_open, client)
+    })
+    and @unserved_weight == rules.unserved_weight(problem, @is_open)
 }
 
 // A backup is the cheapest of the other open sites, and is none only if none of them is allowed.
 pub spec fn Plan.has_true_backups(self, problem: Problem) -> Bool {
   @assigns_cheapest(problem) and every client, assignment in @assignments {
-    others = rules.closed(@is_open, assignment.site)
+    others = if assignment.site is some(site) { rules.closed(@is_open, site) } else { @is_open[..] }
     least = rules.least_cost(problem, others, client)
     match assignment.backup {
       some(backup) => backup < others.size
@@ -169,8 +213,8 @@ pub spec fn Plan.breaks_ties_by_number(self, problem: Problem) -> Bool {
     and @assignments.size == problem.weights.size
     and every client, assignment in @assignments {
       every site in 0..@is_open.size {
-        if @is_open[site] and site != assignment.site {
-          not is_passed_over(problem, client, site, assignment.site)
+        if @is_open[site] and assignment.site is some(picked) and site != picked {
+          not is_passed_over(problem, client, site, picked)
             and (if assignment.backup is some(backup) {
               not is_passed_over(problem, client, site, backup)
             })
@@ -189,7 +233,9 @@ pub spec fn Plan.has_true_costs(self, problem: Problem) -> Bool {
   @is_open.size == problem.sites.size
     and @opening_cost == rules.opening_cost(problem, @is_open)
     and @service_cost == rules.service_cost(problem, @is_open)
+    and @outside_cost == rules.outside_cost(problem, @is_open)
     and @total == rules.total(problem, @is_open)
+    and @total == @opening_cost + @service_cost + @outside_cost
 }
 
 pub spec fn Plan.has_true_damages(self, problem: Problem) -> Bool {
@@ -199,10 +245,11 @@ pub spec fn Plan.has_true_damages(self, problem: Problem) -> Bool {
       damage.site == @sites[i]
         and damage.is_true(problem, @is_open)
         and choices.is_rising(damage.stranded)
+        and choices.is_rising(damage.sent_outside)
     }
 }
 
-// This compares each client's least cost with the site and without it.
+// This compares each client's cost with the site and without it.
 pub spec fn Damage.is_true(self, problem: Problem, is_open: [Bool]) -> Bool {
   require is_open.size == problem.sites.size
 
@@ -211,7 +258,11 @@ pub spec fn Damage.is_true(self, problem: Problem, is_open: [Bool]) -> Bool {
   @extra_cost == range_list(0, problem.weights.size)
       .sum(client => rules.rise_in_cost(problem, is_open, without, client))
     and (every client in @stranded { client < problem.weights.size })
+    and (every client in @sent_outside { client < problem.weights.size })
     and every client in 0..problem.weights.size {
-      @stranded.has(client) == (rules.least_cost(problem, without, client) == barred)
+      is_cut_off = rules.is_unserved(problem, without, client)
+        and not rules.is_unserved(problem, is_open, client)
+      @stranded.has(client) == (is_cut_off and problem.outside_prices[client] is none)
+        and @sent_outside.has(client) == (is_cut_off and problem.outside_prices[client] is not none)
     }
 }

@@ -87,7 +87,7 @@ fn cheapest_bills(problem: Problem) -> List<F64> {
   claim never panics
   claim result.size == problem.weights.size
 
-  var cheapest = List.filled(problem.weights.size, barred)
+  var cheapest = problem.outside_prices.map(price => price else barred)
   for site, row in problem.costs {
     for client, cost in row {
       invariant every other, least in cheapest {

@@ -182,13 +182,28 @@ pub fn Problem.cost(self, site: Size, client: Size) -> Int? {
   if @costs[site][client] == barred { none } else { @costs[site][client] }
 }
 
+// The cost for each unit, or `barred` if the site isn't allowed to serve the client.
+internal fn Problem.allowed_cost(self, site: Size, client: Size) -> Int {
+  require site < @sites.size, client < @weights.size
+
+  cost = @costs[site][client]
+  if cost <= @outside_price(client) { cost } else { barred }
+}
+
+// It's `barred` if the client has to be served.
+internal fn Problem.outside_price(self, client: Size) -> Int {
+  require client < @weights.size
+
+  @outside_prices[client] else barred
+}
+
 fn table_entry(given: Int?) -> Int {
   cost = given else return barred
   if not -max_amount <= cost <= max_amount { fail BadProblem.too_large }
   cost
 }
 
-// Fails unless some site may serve each client, and every possible total is within max_amount.
+// Fails unless each client has a site or a price, and every possible total is within max_amount.
 fn check_table(sites: [Site], weights: [Int], prices: [Int?], costs: [List<Int>]) {
   proved require has_entries_in_range(weights, costs) and prices.size == weights.size
   claim never panics
@@ -219,8 +234,11 @@ fn check_table(sites: [Site], weights: [Int], prices: [Int?], costs: [List<Int>]
       weight_with_prices += weight
     }
 
-    cost = largest[client] else fail BadProblem.no_site_allowed(client)
-    worst_total += i128(weight) * max(cost, (prices[client] else 0).abs())
+    if largest[client] is none and prices[client] is none {
+      fail BadProblem.no_site_allowed(client)
+    }
+
+    worst_total += i128(weight) * max(largest[client] else 0, (prices[client] else 0).abs())
     if worst_total > max_amount { fail BadProblem.too_large }
   }
 }

@@ -3,22 +3,65 @@
 
 import ./problems { Problem, barred }
 
+// What the site would charge for a unit of the client's weight. It's `barred` if the site isn't
+// allowed to serve the client.
+pub spec fn allowed_cost(problem: Problem, site: Int, client: Int) -> Int {
+  require 0 <= site < problem.sites.size, 0 <= client < problem.weights.size
+
+  cost = problem.costs[site][client]
+  if problem.outside_prices[client] is some(price) and cost > price { barred } else { cost }
+}
+
 // The least that an open site would charge for a unit of the client's weight. It's `barred` if no
 // open site is allowed to serve the client.
 pub spec fn least_cost(problem: Problem, is_open: [Bool], client: Int) -> Int {
   require is_open.size <= problem.sites.size, 0 <= client < problem.weights.size
   claim every site in 0..is_open.size {
-    if is_open[site] { result <= problem.costs[site][client] }
+    if is_open[site] { result <= allowed_cost(problem, site, client) }
   }
 
   claim result <= barred
-  claim result == barred
-    or any site in 0..is_open.size { is_open[site] and result == problem.costs[site][client] }
+  claim result == barred or any site in 0..is_open.size {
+    is_open[site] and result == allowed_cost(problem, site, client)
+  }
 
   if is_open.size == 0 { return barred }
   last = is_open.size - 1
   others = least_cost(problem, is_open[..last], client)
-  if is_open[last] { min(others, problem.costs[last][client]) } else { others }
+  if is_open[last] { min(others, allowed_cost(problem, last, client)) } else { others }
+}
+
+// No open site is allowed to serve the client.
+pub spec fn is_unserved(problem: Problem, is_open: [Bool], client: Int) -> Bool {
+  require is_open.size <= problem.sites.size, 0 <= client < problem.weights.size
+
+  least_cost(problem, is_open, client) == barred
+}
+
+// What a unit of the client's weight costs, whether it's served or not. It's `barred` if the client
+// is unserved and has no price.
+pub spec fn unit_cost(problem: Problem, is_open: [Bool], client: Int) -> Int {
+  require is_open.size <= problem.sites.size, 0 <= client < problem.weights.size
+
+  if is_unserved(problem, is_open, client) {
+    problem.outside_prices[client] else barred
+  } else {
+    least_cost(problem, is_open, client)
+  }
+}
+
+pub spec fn unserved_weight(problem: Problem, is_open: [Bool]) -> Int {
+  require is_open.size == problem.sites.size
+
+  range_list(0, problem.weights.size)
+    .sum(client => if is_unserved(problem, is_open, client) { problem.weights[client] } else { 0 })
+}
+
+pub spec fn serves_enough(problem: Problem, is_open: [Bool]) -> Bool {
+  is_open.size == problem.sites.size
+    and (every client in 0..problem.weights.size {
+      if is_unserved(problem, is_open, client) { problem.outside_prices[client] is not none }
+    })
 }
 
 pub spec fn open_count(is_open: [Bool]) -> Int { is_open.count(flag => flag) }
@@ -32,7 +75,7 @@ pub spec fn keeps_fixed_sites(problem: Problem, is_open: [Bool]) -> Bool {
 pub spec fn is_permitted(problem: Problem, is_open: [Bool]) -> Bool {
   keeps_fixed_sites(problem, is_open)
     and problem.min_open <= open_count(is_open) <= problem.max_open
-    and every client in 0..problem.weights.size { least_cost(problem, is_open, client) != barred }
+    and serves_enough(problem, is_open)
 }
 
 pub spec fn choice_of(problem: Problem, sites: [Int]) -> [Bool] {
@@ -54,27 +97,53 @@ pub spec fn opening_cost(problem: Problem, is_open: [Bool]) -> Int {
 pub spec fn service_cost(problem: Problem, is_open: [Bool]) -> Int {
   require is_open.size == problem.sites.size
 
-  range_list(0, problem.weights.size)
-    .sum(client => problem.weights[client] * least_cost(problem, is_open, client))
+  range_list(0, problem.weights.size).sum(client => if is_unserved(problem, is_open, client) {
+    0
+  } else {
+    bill(problem, is_open, client)
+  })
+}
+
+pub spec fn outside_cost(problem: Problem, is_open: [Bool]) -> Int {
+  require is_open.size == problem.sites.size
+
+  range_list(0, problem.weights.size).sum(client => if is_unserved(problem, is_open, client) {
+    bill(problem, is_open, client)
+  } else {
+    0
+  })
+}
+
+pub spec fn bill(problem: Problem, is_open: [Bool], client: Int) -> Int {
+  require is_open.size == problem.sites.size, 0 <= client < problem.weights.size
+
+  problem.weights[client] * unit_cost(problem, is_open, client)
+}
+
+// The service cost and the outside cost together.
+pub spec fn all_bills(problem: Problem, is_open: [Bool]) -> Int {
+  require is_open.size == problem.sites.size
+
+  range_list(0, problem.weights.size).sum(client => bill(problem, is_open, client))
 }
 
 pub spec fn total(problem: Problem, is_open: [Bool]) -> Int {
   require is_open.size == problem.sites.size
 
-  opening_cost(problem, is_open) + service_cost(problem, is_open)
+  opening_cost(problem, is_open) + all_bills(problem, is_open)
 }
 
-// How much more a client costs to serve after a change, or 0 if it can't be served at all.
+// How much more a client costs after a change, or 0 if that leaves it with no site and no price.
 pub spec fn rise_in_cost(problem: Problem, before: [Bool], after: [Bool], client: Int) -> Int {
   require before.size == problem.sites.size,
     after.size == before.size,
     0 <= client < problem.weights.size
 
-  cost = least_cost(problem, after, client)
+  cost = unit_cost(problem, after, client)
   if cost == barred {
     0
   } else {
-    problem.weights[client] * (cost - least_cost(problem, before, client))
+    problem.weights[client] * (cost - unit_cost(problem, before, client))
   }
 }
 
@@ -130,13 +199,19 @@ pub spec fn is_impossible(problem: Problem) -> Bool {
   every is_open: List<Bool> { not is_permitted(problem, is_open) }
 }
 
-// Serving every client is no puzzle: either all the sites may open, or any one of them would do.
+// Serving enough is no puzzle: all the sites may open, or any one of them would do, or none need.
 pub spec fn is_easy_to_serve(problem: Problem) -> Bool {
-  problem.max_open == problem.sites.size or (problem.max_open > 0 and bars_nothing(problem))
+  problem.max_open == problem.sites.size
+    or (problem.max_open > 0 and bars_nothing(problem))
+    or needs_no_sites(problem)
+}
+
+pub spec fn needs_no_sites(problem: Problem) -> Bool {
+  every price in problem.outside_prices { price is not none }
 }
 
 pub spec fn bars_nothing(problem: Problem) -> Bool {
   every site in 0..problem.sites.size {
-    every client in 0..problem.weights.size { problem.costs[site][client] != barred }
+    every client in 0..problem.weights.size { allowed_cost(problem, site, client) != barred }
   }
 }

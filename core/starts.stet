@@ -235,12 +235,14 @@ fn trade_for_cover(coverage: Coverage, start: [Size], max_work: Size) -> List<Si
   none
 }
 
+// Lists the clients that have to be served, and that no open site may serve.
 fn unserved_clients(problem: Problem, is_open: [Bool]) -> List<Int> {
   proved require is_open.size == problem.sites.size
   claim never panics
   claim lists_unserved(result, problem, is_open)
 
   var waiting = List.filled_by(problem.weights.size, client => client)
+  waiting.retain(client => problem.outside_prices[client] is none)
   open_sites = choices.sites_of(is_open)
   for done, site in open_sites {
     invariant every client in waiting { 0 <= client < problem.weights.size }

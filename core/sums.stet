@@ -22,19 +22,44 @@ internal fn opening_cost(problem: Problem, is_open: [Bool]) -> Int {
   sum
 }
 
-internal fn service_cost(problem: Problem, nearest: [Nearest]) -> Int {
+// Returns the service cost, and then the outside cost.
+internal fn client_costs(problem: Problem, nearest: [Nearest]) -> (Int, Int) {
   proved require all_fit(nearest, problem)
   claim never panics
-  claim result
-    == range_list(0, nearest.size).sum(client => problem.weights[client] * nearest[client].cost)
-  claim magnitude(result) <= max_amount
+  claim result.0 == service_bills(problem, nearest, nearest.size)
+  claim result.1 == outside_bills(problem, nearest, nearest.size)
+  claim magnitude(result.0) + magnitude(result.1) <= max_amount
 
-  var sum = 0
+  var service = 0, outside = 0
   for client, near in nearest {
-    invariant magnitude(sum) <= amounts.client_shares(problem, client)
+    invariant magnitude(service) + magnitude(outside) <= amounts.client_shares(problem, client)
 
-    sum += problem.weights[client] * near.cost
+    if near.has_site() {
+      service += problem.weights[client] * near.cost
+    } else {
+      outside += problem.weights[client] * problem.outside_price(client)
+    }
   }
 
-  sum
+  (service, outside)
+}
+
+internal spec fn service_bills(problem: Problem, nearest: [Nearest], count: Int) -> Int {
+  require count <= nearest.size, count <= problem.weights.size
+
+  range_list(0, count).sum(client => if nearest[client].has_site() {
+    problem.weights[client] * nearest[client].cost
+  } else {
+    0
+  })
+}
+
+internal spec fn outside_bills(problem: Problem, nearest: [Nearest], count: Int) -> Int {
+  require count <= nearest.size, count <= problem.weights.size
+
+  range_list(0, count).sum(client => if nearest[client].has_site() {
+    0
+  } else {
+    problem.weights[client] * problem.outside_price(client)
+  })
 }

@@ -13,7 +13,7 @@ import ./validity { magnitude }
 
 internal type Move = open(Size) | close(Size) | swap(Size, Size)  // A swap opens, and then closes.
 
-// What closing a site would add to the service cost, and how many clients it would strand.
+// What closing a site would add to the clients' bills, and how many clients it would strand.
 data Loss { cost: Int = 0, stranded: Int = 0 }
 
 internal type Tracker {
@@ -55,7 +55,8 @@ internal fn Tracker.total(self) -> Int {
   prove every client, near in @nearest { rules.least_cost(@problem, @is_open, client) == near.cost }
 
   proof all_fit_if_permitted(@nearest, @problem, @open_sites, @is_open)
-  sums.opening_cost(@problem, @is_open) + sums.service_cost(@problem, @nearest)
+  (service_cost, outside_cost) = sums.client_costs(@problem, @nearest)
+  sums.opening_cost(@problem, @is_open) + service_cost + outside_cost
 }
 
 // Returns a permitted move that lowers the total by closing this site if it's open, or by opening
@@ -178,7 +179,9 @@ fn Tracker.open(edit self, site: Size) {
 
   @is_open[site] = true
   @open_sites.push(site)
-  for client, cost in @problem.costs[site] { @nearest[client].consider(site, cost) }
+  for client in 0..@nearest.size {
+    @nearest[client].consider(site, @problem.allowed_cost(site, client))
+  }
 }
 
 fn Tracker.close(edit self, site: Size) {
@@ -209,7 +212,7 @@ fn count_losses(problem: Problem, open_sites: [Size], nearest: [Nearest], edit l
   require nearest.size == problem.weights.size
   proved require losses.size == problem.sites.size and all_fit(nearest, problem)
   proved require (every site in open_sites { site < losses.size })
-    and every near in nearest { open_sites.has(near.site) }
+    and every near in nearest { near.cost == barred or open_sites.has(near.site) }
   claim never panics
   claim losses_are_right(problem, open_sites, nearest, losses, nearest.size)
   claim losses_fit(problem, open_sites, losses, nearest.size)
@@ -218,16 +221,18 @@ fn count_losses(problem: Problem, open_sites: [Size], nearest: [Nearest], edit l
   for client, near in nearest {
     invariant losses_fit(problem, open_sites, losses, client)
 
-    if near.has_backup() {
-      losses[near.site].cost += problem.weights[client] * (near.backup_cost - near.cost)
+    if not near.has_site() { continue }
+    fallback = min(near.backup_cost, problem.outside_price(client))
+    if fallback != barred {
+      losses[near.site].cost += problem.weights[client] * (fallback - near.cost)
     } else {
       losses[near.site].stranded += 1
     }
   }
 }
 
-// Returns the change in service cost from opening a site with these costs, and changes the open
-// sites' losses to what they would be afterward. The search spends most of its time here.
+// Returns the change in the clients' bills from opening a site with these costs, and changes the
+// open sites' losses to what they would be afterward. The search spends most of its time here.
 fn try_opening(problem: Problem, costs: [Int], nearest: [Nearest], edit losses: [Loss]) -> Int {
   require problem.weights.size == costs.size, nearest.size == costs.size
   proved require losses.size == problem.sites.size and all_fit(nearest, problem)
@@ -235,7 +240,10 @@ fn try_opening(problem: Problem, costs: [Int], nearest: [Nearest], edit losses: 
     cost == barred or amounts.fits(problem, client, cost)
   }
 
-  proved require every near in nearest { losses[near.site].fits(problem, costs.size) }
+  proved require every near in nearest {
+    near.cost == barred or losses[near.site].fits(problem, costs.size)
+  }
+
   claim never panics
   claim result == total_saving(nearest, problem.weights, costs, costs.size)
     and magnitude(result) <= 2 * max_amount
@@ -252,13 +260,21 @@ fn try_opening(problem: Problem, costs: [Int], nearest: [Nearest], edit losses: 
 
     near = nearest[client]
     if cost >= near.backup_cost { continue }
+    price = problem.outside_price(client)
+    if cost > price { continue }
+
+    weight = weights[client]
+    if not near.has_site() {
+      change += weight * (cost - price)
+      continue
+    }
 
     // The client either moves to the new site, or has it as a better backup.
-    weight = weights[client]
     change += weight * (min(cost, near.cost) - near.cost)
     edit loss = losses[near.site]
-    if near.has_backup() {
-      loss.cost -= weight * (near.backup_cost - max(cost, near.cost))
+    fallback = min(near.backup_cost, price)
+    if fallback != barred {
+      loss.cost -= weight * (fallback - max(cost, near.cost))
     } else {
       loss.cost += weight * (max(cost, near.cost) - near.cost)
       loss.stranded -= 1

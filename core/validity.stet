@@ -9,7 +9,7 @@ pub spec fn is_valid(sites: [Site], clients: [Client], limits: Limits) -> Bool {
     and (every client in clients {
       client.weight >= 0
         and client.costs.size == sites.size
-        and (any cost in client.costs { cost is not none })
+        and (client.outside_price is not none or any cost in client.costs { cost is not none })
         and every cost in client.costs { magnitude(cost else 0) <= max_amount }
         and magnitude(client.outside_price else 0) <= max_amount
     })
@@ -74,7 +74,7 @@ pub spec fn is_usable(sites: [Site], weights: [Int], prices: [Int?], costs: [Lis
     and prices.size == weights.size
     and (every price in prices { magnitude(price else 0) <= max_amount })
     and (every client in 0..weights.size {
-      any site in 0..costs.size { costs[site][client] != barred }
+      prices[client] is not none or any site in 0..costs.size { costs[site][client] != barred }
     })
     and worst_opening(sites) + worst_service(weights, prices, costs, weights.size) <= max_amount
     and priced_weight(weights, prices, weights.size) <= max_amount
@@ -128,6 +128,6 @@ pub spec fn priced_weight(weights: [Int], prices: [Int?], count: Int) -> Int {
 }
 
 pub proof fn some_site_serves(problem: Problem, client: Int) {
-  require 0 <= client < problem.weights.size
+  require 0 <= client < problem.weights.size, problem.outside_prices[client] is none
   claim any site in 0..problem.sites.size { problem.costs[site][client] != barred }
 }

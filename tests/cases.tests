@@ -35,6 +35,20 @@ pub fn random_case(seed: Int, most_sites: Int = 7, most_clients: Int = 10) -> Ca
   Case { sites, clients, limits: Limits { min_open, max_open } }
 }
 
+// A random case in which some or all of the clients have a price, often equal to one of its costs.
+pub fn priced_case(seed: Int, most_sites: Int = 7, most_clients: Int = 10) -> Case {
+  var case = random_case(seed, most_sites, most_clients), rng = random.new(seed ^ 1)
+  priced_share = [0.3, 0.8, 1.0][rng.below(3)]
+  for edit client in case.clients {
+    if not rng.chance(priced_share) { continue }
+    cost = client.costs[rng.below(client.costs.size)] else 0
+    client.outside_price = [cost, cost, cost - 1, 2 * cost, cost / 2][rng.below(5)]
+    if rng.chance(0.05) { client.costs = client.costs.map(_ => none) }
+  }
+
+  case
+}
+
 pub fn problem_of(case: Case) -> Problem { Problem.new(case.sites, case.clients, case.limits) }
 
 // Three depots along a road, with a town beside each. Depot 0 can't reach the far town.
@@ -46,6 +60,19 @@ pub fn road() -> Case {
       Client { weight: 2, costs: [5, 1, 6] },
       Client { weight: 3, costs: [none, 5, 1] },
     ],
+  }
+}
+
+// Client 1 may only go to site 0, whose cost equals its price.
+pub fn towns(limits: Limits = Limits {}) -> Case {
+  Case {
+    sites: [Site { opening_cost: 10 }, Site { opening_cost: 50 }, Site { opening_cost: 30 }],
+    clients: [
+      Client { weight: 4, costs: [1, 5, 9] },
+      Client { weight: 2, costs: [5, 7, 6], outside_price: 5 },
+      Client { weight: 3, costs: [none, 5, 1], outside_price: 8 },
+    ],
+    limits,
   }
 }
 

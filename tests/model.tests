@@ -7,12 +7,22 @@ pub data Case { sites: List<Site>, clients: List<Client>, limits: Limits = Limit
 
 // Returns the client's cheapest allowed site, and the lowest-numbered of those that tie.
 pub fn best_site(client: Client, open: [Int]) -> Int? {
-  allowed = open.filter(site => client.costs[site] is not none)
+  allowed = open.filter(
+    site => client.costs[site] is some(cost) and cost <= (client.outside_price else cost)
+  )
   allowed.min_by(site => (client.costs[site] else panic("it's allowed"), site))
 }
 
+// Returns none if the client has no site and no price.
 fn bill(client: Client, open: [Int]) -> Int? {
-  client.weight * try client.costs[try best_site(client, open)]
+  site = best_site(client, open) else return client.weight * try client.outside_price
+  client.weight * try client.costs[site]
+}
+
+fn Case.unserved(self, open: [Int]) -> List<Int> {
+  List
+    .filled_by(@clients.size, number => Int(number))
+    .filter(number => best_site(@clients[number], open) is none)
 }
 
 // Returns none if the choice isn't permitted.
@@ -53,11 +63,16 @@ fn Case.is_settled(self, open: [Int]) -> Bool {
 }
 
 fn Case.damage(self, open: [Int], lost: Int) -> Damage {
+  others = open.filter(site => site != lost)
   var damage = Damage { site: lost }
   for number, client in @clients {
-    before = bill(client, open) else panic("the choice is permitted")
-    match bill(client, open.filter(site => site != lost)) {
-      some(after) => damage.extra_cost += after - before
+    if best_site(client, open) != lost { continue }
+    before = bill(client, open) else panic("it has a site")
+    match bill(client, others) {
+      some(after) => {
+        damage.extra_cost += after - before
+        if best_site(client, others) is none { damage.sent_outside.push(number) }
+      }
       none => damage.stranded.push(number)
     }
   }
@@ -72,14 +87,20 @@ pub fn Case.expect_accurate(self, plan: Plan) {
   expect plan.is_open == List.filled_by(@sites.size, site => open.has(site))
   expect plan.total == @total(open)
   expect plan.opening_cost == open.sum(site => @sites[site].opening_cost)
-  expect plan.service_cost == plan.total - plan.opening_cost
+  expect plan.service_cost == plan.total - plan.opening_cost - plan.outside_cost
+
+  unserved = @unserved(open)
+  expect plan.unserved.map(number => Int(number)) == unserved
+  expect plan.unserved_weight == unserved.sum(number => @clients[number].weight)
+  expect plan.outside_cost
+    == unserved.sum(number => bill(@clients[number], open) else panic("it has a price"))
   expect plan.is_settled == @is_settled(open)
   expect plan.damages == open.map(site => @damage(open, site))
 
   expect plan.assignments.size == @clients.size
   for number, client in @clients {
     Assignment { site, backup } = plan.assignments[number]
-    expect site == best_site(client, open)
+    expect site.map(picked => Int(picked)) == best_site(client, open)
     expect backup.map(other => Int(other)) == best_site(client, open.filter(other => other != site))
   }
 }

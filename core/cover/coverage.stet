@@ -1,7 +1,7 @@
 // Serving every client from a limited number of sites is the set cover problem, in which costs play
 // no part. This is its input, which leaves out the clients that a fixed site can serve.
 
-import ../choices
+import ../choices { is_rising_below }
 import ../problems { Problem, barred }
 import ../validity
 
@@ -114,10 +114,6 @@ pub spec fn meets_all(cover: [Size], needs: [List<Size>]) -> Bool {
   every sites in needs {
     any site in sites { cover.has(site) }
   }
-}
-
-pub spec fn is_rising_below(numbers: [Size], end: Int) -> Bool {
-  choices.is_rising(numbers) and every number in numbers { number < end }
 }
 
 // These are the sites, among the first `count`, that may serve the client.

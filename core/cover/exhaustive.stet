@@ -3,8 +3,8 @@
 
 part proofs/exhaustive
 
-import ../choices
-import ./coverage { Coverage, is_rising_below, meets_all }
+import ../choices { is_rising_below }
+import ./coverage { Coverage, meets_all }
 import ./tallies
 
 pub type Progress = searching | found(List<Size>) | impossible
