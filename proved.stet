@@ -26,6 +26,13 @@ pub proof fn a_plan_can_be_carried_out(
         if site.is_fixed { plan.sites.has(number) }
       })
       and limits.min_open <= plan.sites.size <= (limits.max_open else sites.size)
+      and (if limits.max_unserved_weight is some(limit) {
+        range_list(0, clients.size).sum(client => if plan.assignments[client].site is none {
+          clients[client].weight
+        } else {
+          0
+        }) <= limit
+      })
   }
 }
 
@@ -53,9 +60,10 @@ pub proof fn only_max_open_can_prevent_a_plan(
   sites: [Site],
   clients: [Client],
   min_open: Size,
+  max_unserved_weight: Int?,
   options: Options,
 ) {
-  claim if Problem.new(sites, clients, Limits { min_open }) returns problem {
+  claim if Problem.new(sites, clients, Limits { min_open, max_unserved_weight }) returns problem {
     not (siting.solve(problem, options) fails _)
   }
 }

@@ -10,6 +10,7 @@ pub type BadChoice =
   | too_few_open
   | too_many_open
   | unserved_client(Size)
+  | too_much_unserved
 
 BadChoice is Shown {
   fn text(self) -> Text {
@@ -19,6 +20,7 @@ BadChoice is Shown {
       :too_few_open => "fewer than min_open sites are open"
       :too_many_open => "more than max_open sites are open"
       :unserved_client(client) => "no open site is allowed to serve client {client}"
+      :too_much_unserved => "more than max_unserved_weight is unserved"
     }
   }
 }
@@ -53,15 +55,15 @@ pub fn fault(problem: Problem, is_open: [Bool]) -> BadChoice? {
   if count > problem.max_open { return :too_many_open }
 
   open_sites = sites_of(is_open)
-  for client in 0..problem.weights.size {
-    if problem.outside_prices[client] is none
-        and open_sites.all(site => problem.allowed_cost(site, client) == barred) {
-      prove rules.least_cost(problem, is_open, client) == barred
-      return :unserved_client(client)
-    }
+  var unserved_weight: i128 = 0
+  for client, weight in problem.weights {
+    if open_sites.any(site => problem.allowed_cost(site, client) != barred) { continue }
+    prove rules.is_unserved(problem, is_open, client)
+    if problem.outside_prices[client] is none { return :unserved_client(client) }
+    unserved_weight += weight
   }
 
-  none
+  if problem.is_over_limit(unserved_weight) { :too_much_unserved } else { none }
 }
 
 // Lists the open sites in rising order.

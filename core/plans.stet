@@ -19,6 +19,8 @@ pub data Damage {
   // Its clients that no other open site may serve, in rising order. The stranded have no price.
   stranded: List<Size> = [],
   sent_outside: List<Size> = [],
+  // Those clients and the ones that are unserved already weigh more than max_unserved_weight.
+  exceeds_limit: Bool = false,
 }
 
 pub data Plan {
@@ -64,7 +66,11 @@ pub fn describe(problem: Problem, is_open: [Bool], is_settled: Bool, lower_bound
   }
 
   proof all_fit_if_permitted(nearest, problem, sites, is_open)
-  damages = damage_by_site(problem, nearest)
+  unserved_weight = sums.unserved_weight(problem, nearest)
+  var damages = damage_by_site(problem, nearest)
+  for site, weight in dependent_weights(problem, nearest) {
+    damages[site].exceeds_limit = problem.is_over_limit(weight + unserved_weight)
+  }
 
   prove every site, damage in damages { damage.is_true(problem, is_open) } by {
     spec without = is_open.with_item_at(site, false)
@@ -84,7 +90,7 @@ pub fn describe(problem: Problem, is_open: [Bool], is_settled: Bool, lower_bound
     assignments: nearest.map(assignment),
     damages: sites.map(site => damages[site]),
     unserved,
-    unserved_weight: unserved.sum(client => problem.weights[client]),
+    unserved_weight,
     opening_cost,
     service_cost,
     outside_cost,
@@ -135,6 +141,31 @@ fn damage_by_site(problem: Problem, nearest: [Nearest]) -> List<Damage> {
   }
 
   damages
+}
+
+// For each site, the weight of its clients that have no backup. That of clients with no price has
+// no limit, so it may not fit in an Int.
+fn dependent_weights(problem: Problem, nearest: [Nearest]) -> List<i128> {
+  proved require all_fit(nearest, problem)
+  claim never panics
+  claim result.size == problem.sites.size
+  claim every site, weight in result {
+    weight == dependent_weight(problem, nearest, site, nearest.size)
+  }
+
+  var weights = List.filled(problem.sites.size, i128(0))
+  for client, near in nearest {
+    if near.has_site() and not near.has_backup() { weights[near.site] += problem.weights[client] }
+  }
+
+  weights
+}
+
+spec fn dependent_weight(problem: Problem, nearest: [Nearest], site: Int, count: Int) -> Int {
+  require count <= nearest.size, count <= problem.weights.size
+
+  range_list(0, count)
+    .sum(client => if nearest[client].depends_on(site) { problem.weights[client] } else { 0 })
 }
 
 // It takes account of just the first `count` clients.
@@ -257,6 +288,7 @@ pub spec fn Damage.is_true(self, problem: Problem, is_open: [Bool]) -> Bool {
   without = is_open.with_item_at(@site, false)
   @extra_cost == range_list(0, problem.weights.size)
       .sum(client => rules.rise_in_cost(problem, is_open, without, client))
+    and @exceeds_limit == rules.exceeds_limit(problem, without)
     and (every client in @stranded { client < problem.weights.size })
     and (every client in @sent_outside { client < problem.weights.size })
     and every client in 0..problem.weights.size {

@@ -2,9 +2,10 @@
 
 part proofs/problems
 
+import ./allowances { Allowance }
 import ./validity {
-  dearest, dearest_bill, dearest_entry, has_entries_in_range, is_usable, is_valid, limits_fit,
-  magnitude, priced_weight, spells_out, worst_opening, worst_service,
+  dearest, dearest_bill, dearest_entry, has_entries_in_range, is_usable, is_valid, keeps_limit,
+  limits_fit, magnitude, priced_weight, spells_out, worst_opening, worst_service,
 }
 
 // The most that a cost or a total can be, on either side of zero. It leaves room in an Int for the
@@ -22,8 +23,8 @@ pub data Site { opening_cost: Int, is_fixed: Bool = false }
 // That price is paid for each unit if no open site serves it. With none, it has to be served.
 pub data Client { weight: Int = 1, costs: List<Int?>, outside_price: Int? = none }
 
-// How many sites may be open, including the fixed ones.
-pub data Limits { min_open: Size = 0, max_open: Size? = none }
+// How many sites may be open, including the fixed ones, and how much weight may go unserved.
+pub data Limits { min_open: Size = 0, max_open: Size? = none, max_unserved_weight: Int? = none }
 
 // Where a case holds a number, it's a client's.
 pub type BadProblem =
@@ -33,6 +34,8 @@ pub type BadProblem =
   | no_site_allowed(Size)
   | too_large
   | limits_conflict
+  | negative_limit
+  | limit_out_of_reach
 
 BadProblem is Shown {
   fn text(self) -> Text {
@@ -44,6 +47,8 @@ BadProblem is Shown {
       :too_large =>
         "a cost, a total or the priced clients' weight could pass 10^18, so use a larger unit"
       :limits_conflict => "no number of open sites fits the limits, the sites and the fixed sites"
+      :negative_limit => "max_unserved_weight is negative"
+      :limit_out_of_reach => "more than max_unserved_weight is unserved even with every site open"
     }
   }
 }
@@ -55,14 +60,20 @@ pub type Problem {
   pub readonly outside_prices: List<Int?>,
   pub readonly min_open: Size,
   pub readonly max_open: Size,
+  pub readonly max_unserved_weight: Int?,
+  internal readonly allowance: Allowance,
   // One row for each site, because the search tries one site against all the clients.
   internal readonly costs: List<List<Int>>,
 }
   where costs.size == sites.size,
     outside_prices.size == weights.size,
+    allowance.forfeits.size == weights.size,
     every row in costs { row.size == weights.size }
   claim max(@min_open, @sites.count(site => site.is_fixed)) <= @max_open <= @sites.size
   claim is_usable(@sites, @weights, @outside_prices, @costs)
+  claim 0 <= @allowance.amount <= max_amount
+  claim every forfeit in @allowance.forfeits { 0 <= forfeit <= max_amount }
+  claim @allowance.is_right(@weights, @outside_prices, @costs, @max_unserved_weight)
 
 pub fn Problem.new(sites: [Site], clients: [Client], limits: Limits = Limits {}) -> Problem
     fails BadProblem {
@@ -78,6 +89,7 @@ pub fn Problem.new(sites: [Site], clients: [Client], limits: Limits = Limits {})
   claim if succeeds {
     result.min_open == limits.min_open
       and result.max_open == min(limits.max_open else sites.size, sites.size)
+      and result.max_unserved_weight == limits.max_unserved_weight
   }
 
   claim if succeeds {
@@ -128,6 +140,7 @@ pub fn Problem.from_function(
   claim if succeeds {
     result.min_open == limits.min_open
       and result.max_open == min(limits.max_open else sites.size, sites.size)
+      and result.max_unserved_weight == limits.max_unserved_weight
   }
 
   claim if succeeds {
@@ -164,14 +177,25 @@ pub fn Problem.from_function(
 
   prove every clients: List<Client> {
     if spells_out(clients, sites.size, weights, outside_prices, cost_of) {
-      is_valid(sites, clients, limits) == is_usable(sites, weights, prices, costs)
+      is_valid(sites, clients, limits)
+        == (is_usable(sites, weights, prices, costs)
+          and keeps_limit(weights, prices, costs, limits.max_unserved_weight))
     }
   } by {
     table_matches_clients(sites, clients, limits, weights, prices, costs)
   }
 
   check_table(sites, weights, prices, costs)
-  Problem { sites, weights, outside_prices: prices, min_open: limits.min_open, max_open, costs }
+  Problem {
+    sites,
+    weights,
+    outside_prices: prices,
+    min_open: limits.min_open,
+    max_open,
+    max_unserved_weight: limits.max_unserved_weight,
+    allowance: Allowance.new(weights, prices, costs, limits.max_unserved_weight),
+    costs,
+  }
 }
 
 // The cost for each unit of the client's weight, as it was given, even if it's above the client's
@@ -195,6 +219,10 @@ internal fn Problem.outside_price(self, client: Size) -> Int {
   require client < @weights.size
 
   @outside_prices[client] else barred
+}
+
+internal fn Problem.is_over_limit(self, unserved_weight: i128) -> Bool {
+  @max_unserved_weight is some(limit) and unserved_weight > limit
 }
 
 fn table_entry(given: Int?) -> Int {

@@ -62,6 +62,13 @@ pub spec fn serves_enough(problem: Problem, is_open: [Bool]) -> Bool {
     and (every client in 0..problem.weights.size {
       if is_unserved(problem, is_open, client) { problem.outside_prices[client] is not none }
     })
+    and not exceeds_limit(problem, is_open)
+}
+
+pub spec fn exceeds_limit(problem: Problem, is_open: [Bool]) -> Bool {
+  require is_open.size == problem.sites.size
+
+  problem.max_unserved_weight is some(limit) and unserved_weight(problem, is_open) > limit
 }
 
 pub spec fn open_count(is_open: [Bool]) -> Int { is_open.count(flag => flag) }
@@ -207,7 +214,8 @@ pub spec fn is_easy_to_serve(problem: Problem) -> Bool {
 }
 
 pub spec fn needs_no_sites(problem: Problem) -> Bool {
-  every price in problem.outside_prices { price is not none }
+  problem.max_unserved_weight is none
+    and every price in problem.outside_prices { price is not none }
 }
 
 pub spec fn bars_nothing(problem: Problem) -> Bool {

@@ -43,7 +43,11 @@ pub fn first_choice(problem: Problem, max_cover_work: Size) -> List<Bool> fails 
       no_cover_means_no_plan(problem, fixed, waiting, coverage)
     }
 
-    cover = find_cover(coverage, max_cover_work)
+    // A cover serves all who are waiting, which an allowance makes more than is needed.
+    cover = find_cover(coverage, max_cover_work) catch e {
+      fail if problem.allowance.amount > 0 { NoPlan.gave_up } else { e }
+    }
+
     is_open = copy fixed
     open_all(cover, edit is_open)
     proof a_cover_serves_everybody(problem, fixed, waiting, coverage, cover, is_open)
@@ -101,7 +105,7 @@ fn open_all(sites: [Size], edit is_open: [Bool]) {
   for site in sites { is_open[site] = true }
 }
 
-// Opens the site that serves the most unserved clients, until there are none left.
+// Opens the site that saves the most in forfeits, until those that remain are within the allowance.
 fn serve_greedily(problem: Problem, edit is_open: [Bool]) {
   proved require is_open.size == problem.sites.size
   claim never panics
@@ -113,8 +117,10 @@ fn serve_greedily(problem: Problem, edit is_open: [Bool]) {
   }
 
   var waiting = unserved_clients(problem, is_open)
-  var reach: List<Int> = List.filled_by(is_open.size, site => count_reach(problem, site, waiting))
-  while not waiting.is_empty() {
+  var reach: List<i128> = List.filled_by(is_open.size, site => count_reach(problem, site, waiting))
+  var excess =
+    waiting.sum(client => i128(problem.allowance.forfeits[client])) - problem.allowance.amount
+  while excess > 0 {
     invariant keeps_open(old is_open, is_open) and lists_unserved(waiting, problem, is_open)
     decreases waiting.size
     invariant is_reach(reach, waiting, problem)
@@ -126,20 +132,21 @@ fn serve_greedily(problem: Problem, edit is_open: [Bool]) {
     best = widest_site(problem, reach)
     prove reach[best] > 0
     is_open[best] = true
+    excess -= reach[best]
     stop_waiting(problem, best, edit waiting, edit reach)
   }
 }
 
 // Takes the clients that this site may serve off the list, and out of every site's reach.
-fn stop_waiting(problem: Problem, opened: Size, edit waiting: List<Int>, edit reach: [Int]) {
+fn stop_waiting(problem: Problem, opened: Size, edit waiting: List<Int>, edit reach: [i128]) {
   require opened < problem.sites.size, reach.size == problem.sites.size
   proved require is_reach(reach, waiting, problem)
   claim never panics
   claim waiting == (old waiting).filter(client => problem.costs[opened][client] == barred)
   claim waiting.size == old waiting.size - (old reach)[opened] and is_reach(reach, waiting, problem)
 
-  served = waiting.filter(client => problem.costs[opened][client] != barred)
-  waiting.retain(client => problem.costs[opened][client] == barred)
+  served = waiting.filter(client => problem.allowed_cost(opened, client) != barred)
+  waiting.retain(client => problem.allowed_cost(opened, client) == barred)
   prove served.size == reach[opened]
   prove waiting.size + served.size == old waiting.size
   prove every site in 0..reach.size {
@@ -156,18 +163,23 @@ fn stop_waiting(problem: Problem, opened: Size, edit waiting: List<Int>, edit re
   }
 }
 
-fn count_reach(problem: Problem, site: Size, clients: [Int]) -> Size {
+// Adds up the forfeits of the clients that the site may serve.
+fn count_reach(problem: Problem, site: Size, clients: [Int]) -> i128 {
   require site < problem.sites.size
   proved require every client in clients { 0 <= client < problem.weights.size }
   claim never panics
   claim result == reach_among(clients, problem, site)
 
-  row = problem.costs[site]
-  clients.count(client => row[client] != barred)
+  var reach: i128 = 0
+  for client in clients {
+    if problem.allowed_cost(site, client) != barred { reach += problem.allowance.forfeits[client] }
+  }
+
+  reach
 }
 
 // Returns the site with the most reach, and the cheapest to open of those that tie.
-fn widest_site(problem: Problem, reach: [Int]) -> Size {
+fn widest_site(problem: Problem, reach: [i128]) -> Size {
   require reach.size == problem.sites.size, reach.size > 0
   claim never panics
   claim result < reach.size and every other in reach { other <= reach[result] }
@@ -235,14 +247,14 @@ fn trade_for_cover(coverage: Coverage, start: [Size], max_work: Size) -> List<Si
   none
 }
 
-// Lists the clients that have to be served, and that no open site may serve.
+// Lists the clients that have a forfeit, and that no open site may serve.
 fn unserved_clients(problem: Problem, is_open: [Bool]) -> List<Int> {
   proved require is_open.size == problem.sites.size
   claim never panics
   claim lists_unserved(result, problem, is_open)
 
   var waiting = List.filled_by(problem.weights.size, client => client)
-  waiting.retain(client => problem.outside_prices[client] is none)
+  waiting.retain(client => problem.allowance.forfeits[client] > 0)
   open_sites = choices.sites_of(is_open)
   for done, site in open_sites {
     invariant every client in waiting { 0 <= client < problem.weights.size }
@@ -250,7 +262,7 @@ fn unserved_clients(problem: Problem, is_open: [Bool]) -> List<Int> {
       waiting.has(client) == every i in 0..done { problem.costs[open_sites[i]][client] == barred }
     }
 
-    waiting.retain(client => problem.costs[site][client] == barred)
+    waiting.retain(client => problem.allowed_cost(site, client) == barred)
   }
 
   waiting

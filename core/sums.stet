@@ -44,6 +44,20 @@ internal fn client_costs(problem: Problem, nearest: [Nearest]) -> (Int, Int) {
   (service, outside)
 }
 
+internal fn unserved_weight(problem: Problem, nearest: [Nearest]) -> Int {
+  proved require all_fit(nearest, problem)
+  claim never panics
+  claim result == range_list(0, nearest.size)
+    .sum(client => if nearest[client].has_site() { 0 } else { problem.weights[client] })
+
+  var sum = 0
+  for client, near in nearest {
+    if not near.has_site() { sum += problem.weights[client] }
+  }
+
+  sum
+}
+
 internal spec fn service_bills(problem: Problem, nearest: [Nearest], count: Int) -> Int {
   require count <= nearest.size, count <= problem.weights.size
 

@@ -13,8 +13,9 @@ import ./validity { magnitude }
 
 internal type Move = open(Size) | close(Size) | swap(Size, Size)  // A swap opens, and then closes.
 
-// What closing a site would add to the clients' bills, and how many clients it would strand.
-data Loss { cost: Int = 0, stranded: Int = 0 }
+// What closing a site would add to the clients' bills, and to the unserved clients' forfeits. For
+// an opening, both fall.
+data Loss { cost: Int = 0, forfeit: i128 = 0 }
 
 internal type Tracker {
   internal readonly problem: read Problem,
@@ -22,6 +23,7 @@ internal type Tracker {
   open_sites: List<Size>,
   nearest: List<Nearest>,  // One for each client.
   losses: List<Loss>,      // One for each site, but only those of open sites are kept up to date.
+  spare: i128,             // What the unserved clients leave of the allowance.
 }
 
 // Room to work in, so that trying a site allocates nothing.
@@ -43,8 +45,8 @@ internal fn Tracker.new(problem: Problem, is_open: [Bool]) -> Tracker {
     List.filled_by(problem.weights.size, client => Nearest.among(problem, open_sites, client))
   var losses = List.filled(is_open.size, Loss {})
   proof all_fit_if_permitted(nearest, problem, open_sites, is_open)
-  count_losses(problem, open_sites, nearest, edit losses)
-  Tracker { problem, is_open, open_sites, nearest, losses }
+  spare = count_losses(problem, open_sites, nearest, edit losses)
+  Tracker { problem, is_open, open_sites, nearest, losses, spare }
 }
 
 internal fn Tracker.total(self) -> Int {
@@ -79,7 +81,7 @@ fn Tracker.closing(self, site: Size) -> Move? {
   claim if result is some(move) { move.improves(@problem, @is_open) }
 
   proof closing_effect(self, site)
-  change = try closing_change(@problem, site, @losses[site])
+  change = try closing_change(@problem, site, @losses[site], @spare)
   if @open_sites.size > @problem.min_open and change < 0 { :close(site) } else { none }
 }
 
@@ -91,7 +93,9 @@ fn Tracker.best_opening(self, site: Size, edit scratch: Scratch) -> Move? {
   claim (result is none) == rules.is_settled_at(@problem, @is_open, site)
   claim if result is some(move) { move.improves(@problem, @is_open) }
 
-  opening_change = @price_opening(site, edit scratch)
+  opening = @price_opening(site, edit scratch)
+  opening_change = @problem.sites[site].opening_cost + opening.cost
+  spare = @spare - opening.forfeit
   proof opening_effect(self, site)
 
   var best: Move? = none, best_change = 0
@@ -116,41 +120,33 @@ fn Tracker.best_opening(self, site: Size, edit scratch: Scratch) -> Move? {
     }
 
     proof swap_effect(self, site, other)
-    change = opening_change + (closing_change(@problem, other, scratch.losses[other]) else continue)
+    change =
+      opening_change + (closing_change(@problem, other, scratch.losses[other], spare) else continue)
     if change < best_change { (best, best_change) = (:swap(site, other), change) }
   }
 
   best
 }
 
-// Returns the change in the total from opening a site, and leaves in the scratch what each open
+// Returns what opening a site would do to the clients, and leaves in the scratch what each open
 // site's loss would be afterward.
-fn Tracker.price_opening(self, site: Size, edit scratch: Scratch) -> Int {
+fn Tracker.price_opening(self, site: Size, edit scratch: Scratch) -> Loss {
   proved require @is_sound() and site < @is_open.size
   proved require scratch.suits(@problem)
-  spec costs = @problem.costs[site]
   claim never panics
-  claim scratch.suits(@problem) and magnitude(result) <= 3 * max_amount
+  claim scratch.suits(@problem) and result.fits(@problem, @nearest.size)
   claim every other in @open_sites { magnitude(scratch.losses[other].cost) <= 4 * max_amount }
-  claim result
-    == @problem.sites[site].opening_cost
-      + total_saving(@nearest, @problem.weights, costs, @nearest.size)
+  claim result.is_opening(@problem, @nearest, site, @nearest.size)
   claim every other in @open_sites {
     other < scratch.losses.size
-      and scratch.losses[other].cost
-        == swap_rise(@nearest, @problem.weights, costs, other, @nearest.size)
-      and scratch.losses[other].stranded == swap_stranded(@nearest, costs, other, @nearest.size)
+      and scratch.losses[other].cost == swap_rise(@problem, @nearest, site, other, @nearest.size)
+      and scratch.losses[other].forfeit
+        == swap_forfeit(@problem, @nearest, site, other, @nearest.size)
   }
 
   for other in @open_sites { scratch.losses[other] = @losses[other] }
   proof all_fit_if_permitted(@nearest, @problem, @open_sites, @is_open)
-  proof amounts.opening_cost_fits(@problem, site)
-  prove every client, cost in costs { cost == barred or amounts.fits(@problem, client, cost) } by {
-    amounts.cost_fits(@problem, site, client)
-  }
-
-  @problem.sites[site].opening_cost
-    + try_opening(@problem, @problem.costs[site], @nearest, edit scratch.losses)
+  try_opening(@problem, site, @nearest, edit scratch.losses)
 }
 
 internal fn Tracker.apply(edit self, move: Move) {
@@ -169,7 +165,7 @@ internal fn Tracker.apply(edit self, move: Move) {
   }
 
   proof all_fit_if_permitted(@nearest, @problem, @open_sites, @is_open)
-  count_losses(@problem, @open_sites, @nearest, edit @losses)
+  @spare = count_losses(@problem, @open_sites, @nearest, edit @losses)
 }
 
 fn Tracker.open(edit self, site: Size) {
@@ -198,17 +194,23 @@ fn Tracker.close(edit self, site: Size) {
   }
 }
 
-// Returns the change in the total, or none if the site is fixed or a client can't do without it.
-fn closing_change(problem: Problem, site: Size, loss: Loss) -> Int? {
+// Returns the change in the total, or none if the site is fixed or its clients can't do without it.
+fn closing_change(problem: Problem, site: Size, loss: Loss, spare: i128) -> Int? {
   proved require site < problem.sites.size and magnitude(loss.cost) <= 4 * max_amount
   claim never panics
   claim if result is some(change) { magnitude(change) <= 5 * max_amount }
 
-  if problem.sites[site].is_fixed or loss.stranded > 0 { return none }
+  if problem.sites[site].is_fixed or loss.forfeit > spare { return none }
   loss.cost - problem.sites[site].opening_cost
 }
 
-fn count_losses(problem: Problem, open_sites: [Size], nearest: [Nearest], edit losses: [Loss]) {
+// Works out each open site's loss, and returns what's left of the allowance.
+fn count_losses(
+  problem: Problem,
+  open_sites: [Size],
+  nearest: [Nearest],
+  edit losses: [Loss],
+) -> i128 {
   require nearest.size == problem.weights.size
   proved require losses.size == problem.sites.size and all_fit(nearest, problem)
   proved require (every site in open_sites { site < losses.size })
@@ -216,46 +218,50 @@ fn count_losses(problem: Problem, open_sites: [Size], nearest: [Nearest], edit l
   claim never panics
   claim losses_are_right(problem, open_sites, nearest, losses, nearest.size)
   claim losses_fit(problem, open_sites, losses, nearest.size)
+  claim result == problem.allowance.amount - total_unserved(problem, nearest, nearest.size)
 
   for site in open_sites { losses[site] = Loss {} }
+  var spare = i128(problem.allowance.amount)
   for client, near in nearest {
     invariant losses_fit(problem, open_sites, losses, client)
 
-    if not near.has_site() { continue }
+    if not near.has_site() {
+      spare -= problem.allowance.forfeits[client]
+      continue
+    }
+
+    edit loss = losses[near.site]
     fallback = min(near.backup_cost, problem.outside_price(client))
     if fallback != barred {
-      losses[near.site].cost += problem.weights[client] * (fallback - near.cost)
-    } else {
-      losses[near.site].stranded += 1
+      loss.cost += problem.weights[client] * (fallback - near.cost)
     }
+
+    if not near.has_backup() { loss.forfeit += problem.allowance.forfeits[client] }
   }
+
+  spare
 }
 
-// Returns the change in the clients' bills from opening a site with these costs, and changes the
-// open sites' losses to what they would be afterward. The search spends most of its time here.
-fn try_opening(problem: Problem, costs: [Int], nearest: [Nearest], edit losses: [Loss]) -> Int {
-  require problem.weights.size == costs.size, nearest.size == costs.size
+// Returns what opening the site would do to the clients, and changes the open sites' losses to what
+// they would be afterward. The search spends most of its time here.
+fn try_opening(problem: Problem, site: Size, nearest: [Nearest], edit losses: [Loss]) -> Loss {
+  require site < problem.sites.size, nearest.size == problem.weights.size
   proved require losses.size == problem.sites.size and all_fit(nearest, problem)
-  proved require every client, cost in costs {
-    cost == barred or amounts.fits(problem, client, cost)
-  }
-
   proved require every near in nearest {
-    near.cost == barred or losses[near.site].fits(problem, costs.size)
+    near.cost == barred or losses[near.site].fits(problem, nearest.size)
   }
 
   claim never panics
-  claim result == total_saving(nearest, problem.weights, costs, costs.size)
-    and magnitude(result) <= 2 * max_amount
-  claim are_updated(old losses, losses, nearest, problem.weights, costs, costs.size)
-  claim changes_fit(problem, old losses, losses, costs.size)
+  claim result.is_opening(problem, nearest, site, nearest.size)
+    and result.fits(problem, nearest.size)
+  claim are_updated(old losses, losses, problem, nearest, site, nearest.size)
+  claim changes_fit(problem, old losses, losses, nearest.size)
 
   weights = problem.weights[..]
-  var change = 0
-  for client, cost in costs {
-    invariant change == total_saving(nearest, weights, costs, client)
-    invariant are_updated(old losses, losses, nearest, weights, costs, client)
-    invariant magnitude(change) <= 2 * amounts.client_shares(problem, client)
+  var opening = Loss {}
+  for client, cost in problem.costs[site] {
+    invariant opening.is_opening(problem, nearest, site, client) and opening.fits(problem, client)
+    invariant are_updated(old losses, losses, problem, nearest, site, client)
     invariant changes_fit(problem, old losses, losses, client)
 
     near = nearest[client]
@@ -263,25 +269,28 @@ fn try_opening(problem: Problem, costs: [Int], nearest: [Nearest], edit losses: 
     price = problem.outside_price(client)
     if cost > price { continue }
 
+    proof amounts.cost_fits(problem, site, client)
     weight = weights[client]
     if not near.has_site() {
-      change += weight * (cost - price)
+      opening.cost += weight * (cost - price)
+      opening.forfeit -= problem.allowance.forfeits[client]
       continue
     }
 
     // The client either moves to the new site, or has it as a better backup.
-    change += weight * (min(cost, near.cost) - near.cost)
+    opening.cost += weight * (min(cost, near.cost) - near.cost)
     edit loss = losses[near.site]
     fallback = min(near.backup_cost, price)
     if fallback != barred {
       loss.cost -= weight * (fallback - max(cost, near.cost))
     } else {
       loss.cost += weight * (max(cost, near.cost) - near.cost)
-      loss.stranded -= 1
     }
+
+    if not near.has_backup() { loss.forfeit -= problem.allowance.forfeits[client] }
   }
 
-  change
+  opening
 }
 
 // The choice is permitted, and all that's kept about it is up to date.
@@ -290,6 +299,7 @@ internal spec fn Tracker.is_sound(self) -> Bool {
     and @tracks_nearest()
     and losses_are_right(@problem, @open_sites, @nearest, @losses, @nearest.size)
     and losses_fit(@problem, @open_sites, @losses, @nearest.size)
+    and @spare == @problem.allowance.amount - total_unserved(@problem, @nearest, @nearest.size)
 }
 
 internal spec fn Scratch.suits(self, problem: Problem) -> Bool {

@@ -16,6 +16,15 @@ pub spec fn is_valid(sites: [Site], clients: [Client], limits: Limits) -> Bool {
     and worst_opening(sites) + clients.sum(client => dearest_bill(client)) <= max_amount
     and clients.sum(client => if client.outside_price is none { 0 } else { client.weight })
       <= max_amount
+    and (if limits.max_unserved_weight is some(limit) {
+      clients.sum(client => if can_only_go_outside(client) { client.weight } else { 0 }) <= limit
+    })
+}
+
+pub spec fn can_only_go_outside(client: Client) -> Bool {
+  client.outside_price is some(price) and every given in client.costs {
+    if given is some(cost) { cost > price }
+  }
 }
 
 // Its price counts as one more of its costs.
@@ -125,6 +134,43 @@ pub spec fn priced_weight(weights: [Int], prices: [Int?], count: Int) -> Int {
   require count <= weights.size, count <= prices.size
 
   range_list(0, count).sum(client => if prices[client] is none { 0 } else { weights[client] })
+}
+
+// One of the first `count` sites is allowed to serve the client.
+pub spec fn is_reachable(prices: [Int?], costs: [List<Int>], client: Int, count: Int) -> Bool {
+  require 0 <= client < prices.size, count <= costs.size
+
+  any site in 0..count {
+    client < costs[site].size
+      and costs[site][client] != barred
+      and costs[site][client] <= (prices[client] else barred)
+  }
+}
+
+// The weight of the priced clients, among the first `count`, that no site is allowed to serve.
+pub spec fn unreachable_weight(
+  weights: [Int],
+  prices: [Int?],
+  costs: [List<Int>],
+  count: Int,
+) -> Int {
+  require count <= weights.size, count <= prices.size
+
+  range_list(0, count)
+    .sum(client => if prices[client] is none or is_reachable(prices, costs, client, costs.size) {
+      0
+    } else {
+      weights[client]
+    })
+}
+
+// With every site open, the unserved weight is within the limit.
+pub spec fn keeps_limit(weights: [Int], prices: [Int?], costs: [List<Int>], limit: Int?) -> Bool {
+  require prices.size == weights.size
+
+  if limit is some(most) {
+    unreachable_weight(weights, prices, costs, weights.size) <= most
+  }
 }
 
 pub proof fn some_site_serves(problem: Problem, client: Int) {

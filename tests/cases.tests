@@ -36,6 +36,7 @@ pub fn random_case(seed: Int, most_sites: Int = 7, most_clients: Int = 10) -> Ca
 }
 
 // A random case in which some or all of the clients have a price, often equal to one of its costs.
+// Most have a limit on the unserved weight.
 pub fn priced_case(seed: Int, most_sites: Int = 7, most_clients: Int = 10) -> Case {
   var case = random_case(seed, most_sites, most_clients), rng = random.new(seed ^ 1)
   priced_share = [0.3, 0.8, 1.0][rng.below(3)]
@@ -44,6 +45,12 @@ pub fn priced_case(seed: Int, most_sites: Int = 7, most_clients: Int = 10) -> Ca
     cost = client.costs[rng.below(client.costs.size)] else 0
     client.outside_price = [cost, cost, cost - 1, 2 * cost, cost / 2][rng.below(5)]
     if rng.chance(0.05) { client.costs = client.costs.map(_ => none) }
+  }
+
+  if rng.chance(0.7) {
+    never_served = case.unserved(List.filled_by(case.sites.size, site => site))
+    least = never_served.sum(number => case.clients[number].weight)
+    case.limits.max_unserved_weight = least + rng.below(case.clients.size + 1)
   }
 
   case

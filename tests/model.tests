@@ -19,16 +19,22 @@ fn bill(client: Client, open: [Int]) -> Int? {
   client.weight * try client.costs[site]
 }
 
-fn Case.unserved(self, open: [Int]) -> List<Int> {
+pub fn Case.unserved(self, open: [Int]) -> List<Int> {
   List
     .filled_by(@clients.size, number => Int(number))
     .filter(number => best_site(@clients[number], open) is none)
+}
+
+fn Case.is_over_limit(self, numbers: [Int]) -> Bool {
+  @limits.max_unserved_weight is some(limit)
+    and numbers.sum(number => i128(@clients[number].weight)) > limit
 }
 
 // Returns none if the choice isn't permitted.
 pub fn Case.total(self, open: [Int]) -> Int? {
   if open.size < @limits.min_open { return none }
   if @limits.max_open is some(most) and open.size > most { return none }
+  if @is_over_limit(@unserved(open)) { return none }
 
   var total = 0
   for number, site in @sites {
@@ -77,6 +83,8 @@ fn Case.damage(self, open: [Int], lost: Int) -> Damage {
     }
   }
 
+  cut_off = (damage.stranded + damage.sent_outside).map(number => Int(number))
+  damage.exceeds_limit = @is_over_limit(cut_off + @unserved(open))
   damage
 }
 

@@ -41,11 +41,11 @@ fn allowed_sites(problem: Problem, clients: [Int]) -> List<List<Size>> {
   }
 
   var sites_of = List.filled(clients.size, List<Size>())
-  for site, row in problem.costs {
+  for site in 0..problem.sites.size {
     invariant every i, sites in sites_of { lists_allowed(sites, problem, clients[i], site) }
 
     for number, client in clients {
-      if row[client] != barred { sites_of[number].push(site) }
+      if problem.allowed_cost(site, client) != barred { sites_of[number].push(site) }
     }
   }
 

@@ -34,7 +34,9 @@ proof fn table_matches_clients(
         }
     }
 
-  claim is_valid(sites, clients, limits) == is_usable(sites, weights, prices, costs)
+  claim is_valid(sites, clients, limits)
+    == (is_usable(sites, weights, prices, costs)
+      and keeps_limit(weights, prices, costs, limits.max_unserved_weight))
 
   prove every client in 0..weights.size {
     dearest(clients[client].costs) == dearest_entry(costs, client, costs.size)

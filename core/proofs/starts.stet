@@ -78,7 +78,7 @@ spec fn reach_among(clients: [Int], problem: Problem, site: Int) -> Int {
   clients.count(client => problem.costs[site][client] != barred)
 }
 
-spec fn is_reach(reach: [Int], clients: [Int], problem: Problem) -> Bool {
+spec fn is_reach(reach: [i128], clients: [Int], problem: Problem) -> Bool {
   reach.size == problem.sites.size
     and (every client in clients { 0 <= client < problem.weights.size })
     and every site in 0..reach.size { reach[site] == reach_among(clients, problem, site) }

@@ -3,51 +3,114 @@
 part of tracking
 
 // What one client's bill changes by, when a site that would charge it `cost` opens.
-spec fn saving(near: Nearest, weight: Int, cost: Int) -> Int {
-  weight * (min(cost, near.cost) - near.cost)
+spec fn saving(problem: Problem, near: Nearest, client: Int, cost: Int) -> Int {
+  require 0 <= client < problem.weights.size
+
+  now = min(near.cost, problem.outside_prices[client] else barred)
+  if cost < now { problem.weights[client] * (cost - now) } else { 0 }
 }
 
 // What its bill then rises by when `lost` closes, or 0 if that strands it. With a cost of `barred`,
-// this and is_stranded describe a closing alone.
-spec fn rise(near: Nearest, weight: Int, cost: Int, lost: Int) -> Int {
-  if near.site != lost or is_stranded(near, cost, lost) { return 0 }
-  weight * (min(cost, near.backup_cost) - min(cost, near.cost))
+// this and `forfeit` describe a closing alone.
+spec fn rise(problem: Problem, near: Nearest, client: Int, cost: Int, lost: Int) -> Int {
+  require 0 <= client < problem.weights.size
+
+  after = min(cost, min(near.backup_cost, problem.outside_prices[client] else barred))
+  if near.cost == barred or near.site != lost or after == barred { return 0 }
+  problem.weights[client] * (after - min(cost, near.cost))
 }
 
-spec fn is_stranded(near: Nearest, cost: Int, lost: Int) -> Bool {
-  near.site == lost and min(cost, near.backup_cost) == barred
+spec fn forfeit(problem: Problem, near: Nearest, client: Int, cost: Int, lost: Int) -> Int {
+  require 0 <= client < problem.weights.size
+
+  if near.depends_on(lost) and cost == barred { problem.allowance.forfeits[client] } else { 0 }
 }
 
-// The next five add those up over the first `count` clients.
+// The next seven add those up over the first `count` clients.
 
-spec fn total_saving(nearest: [Nearest], weights: [Int], costs: [Int], count: Int) -> Int {
-  require count <= nearest.size, count <= weights.size, count <= costs.size
+spec fn total_unserved(problem: Problem, nearest: [Nearest], count: Int) -> Int {
+  require count <= nearest.size, count <= problem.weights.size
 
-  range_list(0, count).sum(client => saving(nearest[client], weights[client], costs[client]))
+  range_list(0, count).sum(client => if nearest[client].cost == barred {
+    problem.allowance.forfeits[client]
+  } else {
+    0
+  })
 }
 
-spec fn closing_rise(nearest: [Nearest], weights: [Int], lost: Int, count: Int) -> Int {
-  require count <= nearest.size, count <= weights.size
+spec fn total_saving(problem: Problem, nearest: [Nearest], site: Int, count: Int) -> Int {
+  require count <= nearest.size, count <= problem.weights.size, 0 <= site < problem.sites.size
 
-  range_list(0, count).sum(client => rise(nearest[client], weights[client], barred, lost))
+  range_list(0, count).sum(
+    client => saving(problem, nearest[client], client, rules.allowed_cost(problem, site, client))
+  )
 }
 
-spec fn closing_stranded(nearest: [Nearest], lost: Int, count: Int) -> Int {
-  require count <= nearest.size
+spec fn total_regained(problem: Problem, nearest: [Nearest], site: Int, count: Int) -> Int {
+  require count <= nearest.size, count <= problem.weights.size, 0 <= site < problem.sites.size
 
-  range_list(0, count).count(client => is_stranded(nearest[client], barred, lost))
+  range_list(0, count)
+    .sum(
+      client => if nearest[client].cost == barred
+          and rules.allowed_cost(problem, site, client) != barred {
+        problem.allowance.forfeits[client]
+      } else {
+        0
+      }
+    )
 }
 
-spec fn swap_rise(nearest: [Nearest], weights: [Int], costs: [Int], lost: Int, count: Int) -> Int {
-  require count <= nearest.size, count <= weights.size, count <= costs.size
+spec fn closing_rise(problem: Problem, nearest: [Nearest], lost: Int, count: Int) -> Int {
+  require count <= nearest.size, count <= problem.weights.size
 
-  range_list(0, count).sum(client => rise(nearest[client], weights[client], costs[client], lost))
+  range_list(0, count).sum(client => rise(problem, nearest[client], client, barred, lost))
 }
 
-spec fn swap_stranded(nearest: [Nearest], costs: [Int], lost: Int, count: Int) -> Int {
-  require count <= nearest.size, count <= costs.size
+spec fn closing_forfeit(problem: Problem, nearest: [Nearest], lost: Int, count: Int) -> Int {
+  require count <= nearest.size, count <= problem.weights.size
 
-  range_list(0, count).count(client => is_stranded(nearest[client], costs[client], lost))
+  range_list(0, count).sum(client => forfeit(problem, nearest[client], client, barred, lost))
+}
+
+spec fn swap_rise(problem: Problem, nearest: [Nearest], site: Int, lost: Int, count: Int) -> Int {
+  require count <= nearest.size, count <= problem.weights.size, 0 <= site < problem.sites.size
+
+  range_list(0, count).sum(
+    client => rise(
+      problem,
+      nearest[client],
+      client,
+      rules.allowed_cost(problem, site, client),
+      lost,
+    )
+  )
+}
+
+spec fn swap_forfeit(
+  problem: Problem,
+  nearest: [Nearest],
+  site: Int,
+  lost: Int,
+  count: Int,
+) -> Int {
+  require count <= nearest.size, count <= problem.weights.size, 0 <= site < problem.sites.size
+
+  range_list(0, count).sum(
+    client => forfeit(
+      problem,
+      nearest[client],
+      client,
+      rules.allowed_cost(problem, site, client),
+      lost,
+    )
+  )
+}
+
+spec fn Loss.is_opening(self, problem: Problem, nearest: [Nearest], site: Int, count: Int) -> Bool {
+  require count <= nearest.size, count <= problem.weights.size, 0 <= site < problem.sites.size
+
+  @cost == total_saving(problem, nearest, site, count)
+    and @forfeit == -total_regained(problem, nearest, site, count)
 }
 
 spec fn losses_are_right(
@@ -61,8 +124,8 @@ spec fn losses_are_right(
 
   every site in open_sites {
     site < losses.size
-      and losses[site].cost == closing_rise(nearest, problem.weights, site, count)
-      and losses[site].stranded == closing_stranded(nearest, site, count)
+      and losses[site].cost == closing_rise(problem, nearest, site, count)
+      and losses[site].forfeit == closing_forfeit(problem, nearest, site, count)
   }
 }
 
@@ -70,19 +133,20 @@ spec fn losses_are_right(
 spec fn are_updated(
   before: [Loss],
   after: [Loss],
+  problem: Problem,
   nearest: [Nearest],
-  weights: [Int],
-  costs: [Int],
+  site: Int,
   count: Int,
 ) -> Bool {
-  require count <= nearest.size, count <= weights.size, count <= costs.size
+  require count <= nearest.size, count <= problem.weights.size, 0 <= site < problem.sites.size
 
-  after.size == before.size and every site in 0..after.size {
-    after[site].cost - before[site].cost
-        == swap_rise(nearest, weights, costs, site, count)
-          - closing_rise(nearest, weights, site, count)
-      and after[site].stranded - before[site].stranded
-        == swap_stranded(nearest, costs, site, count) - closing_stranded(nearest, site, count)
+  after.size == before.size and every lost in 0..after.size {
+    after[lost].cost - before[lost].cost
+        == swap_rise(problem, nearest, site, lost, count)
+          - closing_rise(problem, nearest, lost, count)
+      and after[lost].forfeit - before[lost].forfeit
+        == swap_forfeit(problem, nearest, site, lost, count)
+          - closing_forfeit(problem, nearest, lost, count)
   }
 }
 
@@ -90,7 +154,7 @@ spec fn are_updated(
 spec fn Loss.fits(self, problem: Problem, count: Int) -> Bool {
   0 <= count <= problem.weights.size
     and magnitude(@cost) <= 2 * amounts.client_shares(problem, count)
-    and magnitude(@stranded) <= count
+    and magnitude(@forfeit) <= max_amount * count
 }
 
 spec fn losses_fit(problem: Problem, open_sites: [Size], losses: [Loss], count: Int) -> Bool {
@@ -101,7 +165,7 @@ spec fn losses_fit(problem: Problem, open_sites: [Size], losses: [Loss], count: 
 spec fn changes_fit(problem: Problem, before: [Loss], after: [Loss], count: Int) -> Bool {
   0 <= count <= problem.weights.size and after.size == before.size and every site in 0..after.size {
     magnitude(after[site].cost - before[site].cost) <= 2 * amounts.client_shares(problem, count)
-      and magnitude(after[site].stranded - before[site].stranded) <= count
+      and magnitude(after[site].forfeit - before[site].forfeit) <= max_amount * count
   }
 }
 
@@ -114,14 +178,7 @@ proof fn opening_effect(tracker: Tracker, site: Int) {
   claim rules.total(problem, after)
     == rules.total(problem, tracker.is_open)
       + problem.sites[site].opening_cost
-      + total_saving(tracker.nearest, problem.weights, problem.costs[site], tracker.nearest.size)
-
-  prove every client, near in tracker.nearest {
-    rules.least_cost(problem, tracker.is_open, client) == near.cost
-      and rules.least_cost(problem, after, client) == min(near.cost, problem.costs[site][client])
-  } by {
-    least_cost_after_opening(problem, tracker.is_open, site, client)
-  }
+      + total_saving(problem, tracker.nearest, site, tracker.nearest.size)
 
   flip_effect(problem, tracker.is_open, site, true)
 }
@@ -131,38 +188,20 @@ proof fn closing_effect(tracker: Tracker, site: Int) {
 
   spec problem = tracker.problem
   spec after = rules.closed(tracker.is_open, site)
-  spec strands_nobody = closing_stranded(tracker.nearest, site, tracker.nearest.size) == 0
+  spec serves_enough =
+    closing_forfeit(problem, tracker.nearest, site, tracker.nearest.size) <= tracker.spare
   claim rules.is_permitted(problem, after)
     == (tracker.open_sites.size > problem.min_open
       and not problem.sites[site].is_fixed
-      and strands_nobody)
-  claim if strands_nobody {
+      and serves_enough)
+  claim if serves_enough {
     rules.total(problem, after)
       == rules.total(problem, tracker.is_open)
         - problem.sites[site].opening_cost
-        + closing_rise(tracker.nearest, problem.weights, site, tracker.nearest.size)
-  }
-
-  prove every client, near in tracker.nearest {
-    rules.least_cost(problem, tracker.is_open, client) == near.cost
-      and rules.least_cost(problem, after, client)
-        == if near.site == site { near.backup_cost } else { near.cost }
-  } by {
-    matches_rules(near, problem, tracker.open_sites, tracker.is_open, client)
-  }
-
-  prove strands_nobody == every client in 0..tracker.nearest.size {
-    not is_stranded(tracker.nearest[client], barred, site)
+        + closing_rise(problem, tracker.nearest, site, tracker.nearest.size)
   }
 
   flip_effect(problem, tracker.is_open, site, false)
-  if strands_nobody {
-    prove every client in 0..problem.weights.size {
-      rise(tracker.nearest[client], problem.weights[client], barred, site)
-        == problem.weights[client] * rules.least_cost(problem, after, client)
-          - problem.weights[client] * rules.least_cost(problem, tracker.is_open, client)
-    }
-  }
 }
 
 proof fn swap_effect(tracker: Tracker, site: Int, lost: Int) {
@@ -170,46 +209,22 @@ proof fn swap_effect(tracker: Tracker, site: Int, lost: Int) {
   require 0 <= lost < tracker.is_open.size, tracker.is_open[lost]
 
   spec problem = tracker.problem
-  spec costs = problem.costs[site]
+  spec nearest = tracker.nearest
   spec after = rules.opened(rules.closed(tracker.is_open, lost), site)
-  spec strands_nobody = swap_stranded(tracker.nearest, costs, lost, tracker.nearest.size) == 0
-  claim rules.is_permitted(problem, after) == (not problem.sites[lost].is_fixed and strands_nobody)
-  claim if strands_nobody {
+  spec serves_enough = swap_forfeit(problem, nearest, site, lost, nearest.size)
+    <= tracker.spare + total_regained(problem, nearest, site, nearest.size)
+  claim rules.is_permitted(problem, after) == (not problem.sites[lost].is_fixed and serves_enough)
+  claim if serves_enough {
     rules.total(problem, after)
       == rules.total(problem, tracker.is_open)
         + problem.sites[site].opening_cost
         - problem.sites[lost].opening_cost
-        + total_saving(tracker.nearest, problem.weights, costs, tracker.nearest.size)
-        + swap_rise(tracker.nearest, problem.weights, costs, lost, tracker.nearest.size)
-  }
-
-  spec between = rules.closed(tracker.is_open, lost)
-  prove every client, near in tracker.nearest {
-    rules.least_cost(problem, tracker.is_open, client) == near.cost
-      and rules.least_cost(problem, after, client)
-        == min(costs[client], if near.site == lost { near.backup_cost } else { near.cost })
-  }
-
-  prove strands_nobody == every client in 0..tracker.nearest.size {
-    not is_stranded(tracker.nearest[client], costs[client], lost)
+        + total_saving(problem, nearest, site, nearest.size)
+        + swap_rise(problem, nearest, site, lost, nearest.size)
   }
 
   flip_effect(problem, tracker.is_open, lost, false)
-  flip_effect(problem, between, site, true)
-  if strands_nobody {
-    prove every client in 0..problem.weights.size {
-      saving(tracker.nearest[client], problem.weights[client], costs[client])
-          + rise(tracker.nearest[client], problem.weights[client], costs[client], lost)
-        == problem.weights[client] * rules.least_cost(problem, after, client)
-          - problem.weights[client] * rules.least_cost(problem, tracker.is_open, client)
-    }
-
-    prove rules.service_cost(problem, after) - rules.service_cost(problem, tracker.is_open)
-      == range_list(0, tracker.nearest.size).sum(
-        client => saving(tracker.nearest[client], problem.weights[client], costs[client])
-          + rise(tracker.nearest[client], problem.weights[client], costs[client], lost)
-      )
-  }
+  flip_effect(problem, rules.closed(tracker.is_open, lost), site, true)
 }
 
 proof fn least_cost_after_opening(problem: Problem, is_open: [Bool], site: Int, client: Int) {
@@ -217,7 +232,7 @@ proof fn least_cost_after_opening(problem: Problem, is_open: [Bool], site: Int, 
     0 <= site < is_open.size,
     0 <= client < problem.weights.size
   claim rules.least_cost(problem, rules.opened(is_open, site), client)
-    == min(rules.least_cost(problem, is_open, client), problem.costs[site][client])
+    == min(rules.least_cost(problem, is_open, client), rules.allowed_cost(problem, site, client))
 }
 
 proof fn flip_effect(problem: Problem, is_open: [Bool], site: Int, flag: Bool) {

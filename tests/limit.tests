@@ -1,0 +1,98 @@
+// Problems with a limit on the weight that may go unserved.
+
+import siting { Assignment, Client, Damage, Limits, Problem, Site, evaluate, improve, solve }
+import ./cases { problem_of, road, towns }
+import ./model { Case }
+
+fn towns_within(max_unserved_weight: Int?, max_open: Size? = none) -> Problem {
+  problem_of(towns(Limits { max_open, max_unserved_weight }))
+}
+
+test "a limit may be reached, and a damage counts the stranded and the unserved toward it" {
+  (limit, exceeds_limit) = each((3, true), (8, true), (9, false))
+  plan = solve(towns_within(limit))
+  expect plan.sites == [0] and plan.total == 48 and plan.unserved == [2]
+  expect plan.damages == [Damage { site: 0, stranded: [0], sent_outside: [1], exceeds_limit }]
+}
+
+test "a limit can force a dearer plan" {
+  problem = towns_within(2)
+  plan = solve(problem)
+  expect plan.sites == [0, 2] and plan.total == 57 and plan.unserved == []
+  expect plan.assignments[..2]
+    == [Assignment { site: 0, backup: 2 }, Assignment { site: 0, backup: none }]
+  expect problem.cost(2, 1) == 6
+  expect plan.damages == [
+    Damage { site: 0, extra_cost: 32, sent_outside: [1] },
+    Damage { site: 2, extra_cost: 21, sent_outside: [2], exceeds_limit: true },
+  ]
+}
+
+test "a choice that's over the limit is refused, and a move to it doesn't count" {
+  expect evaluate(towns_within(2), [0, 2]).is_settled
+  expect not evaluate(towns_within(none), [0, 2]).is_settled
+  expect evaluate(towns_within(2), [0]) fails :too_much_unserved
+  expect improve(towns_within(2), [0]) fails :too_much_unserved
+  expect evaluate(towns_within(2), []) fails :unserved_client(0)
+}
+
+test "the clients that no site may serve count toward the limit" {
+  var case = towns(Limits { max_unserved_weight: 1 })
+  case.clients.push(Client { weight: 1, costs: [none, none, none], outside_price: 20 })
+  case.clients.push(Client { weight: 0, costs: [3, 3, 3], outside_price: 2 })
+  plan = solve(problem_of(case))
+  expect plan.sites == [0, 2] and plan.total == 77 and plan.unserved == [3, 4]
+
+  case.limits.max_unserved_weight = 0
+  expect problem_of(case) fails :limit_out_of_reach
+
+  case.clients[3].costs = [21, 21, 21]
+  expect problem_of(case) fails :limit_out_of_reach
+}
+
+test "a negative limit is refused, and so is a price that's too large" {
+  expect towns_within(each(-1, Int.min_value())) fails :negative_limit
+  expect Problem.new([], [], Limits { max_unserved_weight: -1 }) fails :negative_limit
+
+  var case = towns()
+  case.clients[2].outside_price = 10.pow(18)
+  expect problem_of(case) fails :too_large
+}
+
+test "a swap may trade one unserved client for another, but not pass the limit" {
+  case = Case {
+    sites: [10, 30, 1].map(opening_cost => Site { opening_cost }),
+    clients: [
+      Client { weight: 5, costs: [1, 1, none], outside_price: 2 },
+      Client { weight: 1, costs: [none, none, 1], outside_price: 2 },
+    ],
+    limits: Limits { max_open: 1, max_unserved_weight: 1 },
+  }
+
+  problem = problem_of(case)
+  expect evaluate(problem, [1]).total == 37
+  expect evaluate(problem, [2]) fails :too_much_unserved
+  for plan in [solve(problem), improve(problem, [1])] {
+    expect plan.sites == [0] and plan.total == 17 and plan.is_settled and plan.unserved == [1]
+  }
+}
+
+test "with no prices, a limit only shows in the damages" {
+  plan = solve(problem_of(Case { ..road(), limits: Limits { max_unserved_weight: 2 } }))
+  expect plan.sites == [0, 2] and plan.total == 37
+  expect plan.damages.map(damage => damage.exceeds_limit) == [false, true]
+}
+
+test "weights and limits at the ends of their ranges are exact" {
+  most = 10.pow(18)
+  heavy = Client { weight: Int.max_value(), costs: [0, none] }
+  case = Case {
+    sites: List.filled(2, Site { opening_cost: 1 }),
+    clients: [heavy, heavy, Client { weight: most, costs: [none, 0], outside_price: 0 }],
+    limits: Limits { max_unserved_weight: each(0, most - 1, most, Int.max_value()) },
+  }
+
+  plan = solve(problem_of(case))
+  case.expect_accurate(plan)
+  expect plan.total == case.optimum() and plan.damages[0].exceeds_limit
+}
