@@ -27,7 +27,7 @@ pub type Damage = plans.Damage
 pub data Options {
   // The most openings, closings and swaps that each search may make. With none, it always settles.
   max_moves: Size? = none,
-  // How long `solve` looks for any way to serve every client within max_open, when there's no
+  // How long `solve` looks for any way to serve enough clients within max_open, when there's no
   // obvious one. The default is a few seconds' worth. Each restart may use a tenth as much again.
   max_cover_work: Size = 1_000_000_000,
   // The most rounds to spend on raising the lower bound. It's a true bound however few there are.

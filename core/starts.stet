@@ -12,15 +12,16 @@ import ./problems { Problem, barred }
 import ./rules
 import ./validity
 
-// Only a max_open that's too low for the barred pairs, or nearly so, can lead to one of these.
+// Only a max_open that's too low for the clients that have to be served, or nearly so, can lead to
+// one of these.
 pub type NoPlan = impossible | gave_up
 
 NoPlan is Shown {
   fn text(self) -> Text {
     match self {
-      :impossible => "no choice of sites within max_open can serve every client"
+      :impossible => "no choice of sites within max_open can serve enough clients"
       :gave_up =>
-        "max_cover_work ran out before a way was found to serve every client within max_open"
+        "max_cover_work ran out before a way was found to serve enough clients within max_open"
     }
   }
 }
@@ -43,11 +44,7 @@ pub fn first_choice(problem: Problem, max_cover_work: Size) -> List<Bool> fails 
       no_cover_means_no_plan(problem, fixed, waiting, coverage)
     }
 
-    // A cover serves all who are waiting, which an allowance makes more than is needed.
-    cover = find_cover(coverage, max_cover_work) catch e {
-      fail if problem.allowance.amount > 0 { NoPlan.gave_up } else { e }
-    }
-
+    cover = find_cover(coverage, max_cover_work)
     is_open = copy fixed
     open_all(cover, edit is_open)
     proof a_cover_serves_everybody(problem, fixed, waiting, coverage, cover, is_open)
@@ -58,7 +55,7 @@ pub fn first_choice(problem: Problem, max_cover_work: Size) -> List<Bool> fails 
 }
 
 // Opens each site with the given chance, and then mends the choice. Returns none if `max_work`
-// runs out before it has found a way to serve every client within max_open.
+// runs out before it has found a way to serve enough clients within max_open.
 pub fn drawn_choice(
   problem: Problem,
   chances: [F64],
@@ -197,7 +194,7 @@ fn widest_site(problem: Problem, reach: [i128]) -> Size {
 
 // The two searches share the work evenly, since either may be the one that finishes.
 fn find_cover(coverage: Coverage, max_work: Size) -> List<Size> fails NoPlan {
-  require not coverage.sites_of.is_empty()
+  require not coverage.needs.is_empty()
   proved require coverage.is_sound()
   claim never panics except [tallies.overflowed]
   claim terminates
@@ -227,7 +224,7 @@ fn find_cover(coverage: Coverage, max_work: Size) -> List<Size> fails NoPlan {
   fail :gave_up
 }
 
-// Trades these sites for others until they serve every client, or the work runs out.
+// Trades these sites for others until they serve enough clients, or the work runs out.
 fn trade_for_cover(coverage: Coverage, start: [Size], max_work: Size) -> List<Size>? {
   proved require coverage.is_sound() and start.size <= coverage.room
   proved require every site in start { site < coverage.clients_of.size }

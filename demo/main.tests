@@ -5,7 +5,7 @@ test "the bakery needs two depots, and does better with three" {
   with Console = edit stdout { main() }
   expect stdout.out.utf8_lossy() == """
     With at most 1 depot:
-      no choice of sites within max_open can serve every client
+      no choice of sites within max_open can serve enough clients
     With at most 2 depots:
       It costs 2742, and no plan can cost less than 2742.
       The Ashby depot serves Ashby, Brill, Fenwick.

@@ -103,3 +103,50 @@ test "it finds 20 sites that were hidden among 200" {
   plan = solve(problem_of(case))
   expect plan.total == case.total(plan.sites.map(site => Int(site)))
 }
+
+// Each client has a few sites, and most have a price.
+fn partial_case(seed: Int, site_count: Size, client_count: Size, max_open: Size) -> Case {
+  var rng = random.new(seed)
+  (most_sites, heaviest, priced_share) =
+    (1 + rng.below(6), [1, 9, 1000][rng.below(3)], [0.9, 1.0][rng.below(2)])
+  allowed = List.filled_by(
+    client_count,
+    _ => List.filled_by(1 + rng.below(most_sites), _ => rng.below(site_count)),
+  )
+  var case = cover_case(site_count, allowed, max_open)
+  for edit client in case.clients {
+    client.weight = rng.below(heaviest + 1)
+    if rng.chance(priced_share) { client.outside_price = 1 }
+  }
+
+  case
+}
+
+// The least weight that a choice can leave unserved, or none if no choice is permitted at all.
+fn least_unserved(case: Case) -> Int? {
+  widest = case.every_choice()
+    .filter(open => open.size == case.limits.max_open and case.total(open) is not none)
+  widest.map(open => case.unserved(open).sum(number => case.clients[number].weight)).min()
+}
+
+fn expect_exact_threshold(take case: Case) {
+  least = least_unserved(case) else {
+    expect solve(problem_of(case)) fails :impossible
+    return
+  }
+
+  case.limits.max_unserved_weight = least
+  case.expect_accurate(solve(problem_of(case)))
+  if least == 0 { return }
+  case.limits.max_unserved_weight = least - 1
+  expect solve(problem_of(case)) fails :impossible
+}
+
+test "it meets the tightest limit that can be met, and no tighter one" (seed: Int) {
+  for max_open in 0..=5 { expect_exact_threshold(partial_case(seed, 7, 16, max_open)) }
+}
+
+test "it doesn't give up on 12 sites and 100 clients" {
+  set_time_limit(120s)
+  expect_exact_threshold(partial_case(each(0..6), 12, 100, max_open: each(3, 6, 9)))
+}

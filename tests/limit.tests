@@ -28,6 +28,15 @@ test "a limit can force a dearer plan" {
   ]
 }
 
+test "with one site, a limit decides which it is, or leaves none" {
+  plan = solve(towns_within(2, max_open: 1))
+  expect plan.sites == [2] and plan.unserved == [1]
+  expect (plan.opening_cost, plan.service_cost, plan.outside_cost, plan.total) == (30, 39, 10, 79)
+
+  problem = towns_within(1, max_open: 1)
+  expect solve(problem) fails :impossible
+}
+
 test "a choice that's over the limit is refused, and a move to it doesn't count" {
   expect evaluate(towns_within(2), [0, 2]).is_settled
   expect not evaluate(towns_within(none), [0, 2]).is_settled

@@ -77,8 +77,7 @@ test "every choice is described, improved or refused as the model says" (seed: I
 }
 
 test "solve has an accurate plan and a true bound, unless no choice is permitted" (seed: Int) {
-  var case = priced_case(seed)
-  if case.limits.max_open is not none { case.limits.max_unserved_weight = none }
+  case = priced_case(seed)
   optimum = case.optimum() else {
     expect solve(problem_of(case)) fails :impossible
     return

@@ -1,72 +1,76 @@
-// Serving every client from a limited number of sites is the set cover problem, in which costs play
-// no part. This is its input, which leaves out the clients that a fixed site can serve.
+// Serving enough clients from a limited number of sites is the partial set cover problem, in which
+// costs play no part. This is its input, which leaves out the clients that a fixed site can serve.
 
 import ../choices { is_rising_below }
-import ../problems { Problem, barred }
-import ../validity
+import ../problems { Problem, barred, max_amount }
+import ../rules
+
+// The sites that may serve a client, and its forfeit if none of them does (see allowances.stet).
+pub data Need { sites: List<Size>, forfeit: Int }
 
 pub data Coverage {
   room: Size,                    // How many sites may be opened beside the fixed ones.
+  allowance: Int,                // The most that the unserved clients' forfeits may add up to.
   clients_of: List<List<Size>>,  // For each site, the clients that it may serve.
-  sites_of: List<List<Size>>,    // For each client, the sites that may serve it.
+  needs: List<Need>,             // One for each client.
 }
 
 // The sites keep their numbers. The clients get new ones, and those with fewest sites come first.
 pub fn Coverage.new(problem: Problem, clients: [Int]) -> Coverage {
-  proved require every client in clients { 0 <= client < problem.weights.size }
+  proved require every client in clients {
+    0 <= client < problem.weights.size and problem.allowance.forfeits[client] > 0
+  }
+
   claim never panics
   claim result.is_sound() and result.describes(problem, clients)
 
-  var sites_of = allowed_sites(problem, clients)
-  prove every number, sites in sites_of { sites.size > 0 } by {
-    validity.some_site_serves(problem, clients[number])
-  }
-
-  sites_of.sort_by_int(sites => sites.size)
-  clients_of = inverted(sites_of, problem.sites.size)
+  var needs = needs_of(problem, clients)
+  needs.sort_by_int(need => need.sites.size)
+  clients_of = inverted(needs, problem.sites.size)
 
   Coverage {
     room: problem.max_open - problem.sites.count(site => site.is_fixed),
+    allowance: problem.allowance.amount,
     clients_of,
-    sites_of,
+    needs,
   }
 }
 
-// For each of the clients, the sites that may serve it.
-fn allowed_sites(problem: Problem, clients: [Int]) -> List<List<Size>> {
+fn needs_of(problem: Problem, clients: [Int]) -> List<Need> {
   proved require every client in clients { 0 <= client < problem.weights.size }
   claim result.size == clients.size
-  claim every number, sites in result {
-    lists_allowed(sites, problem, clients[number], problem.sites.size)
+  claim every number, need in result {
+    lists_allowed(need.sites, problem, clients[number], problem.sites.size)
+      and need.forfeit == problem.allowance.forfeits[clients[number]]
   }
 
-  var sites_of = List.filled(clients.size, List<Size>())
+  var needs = clients.map(client => Need { sites: [], forfeit: problem.allowance.forfeits[client] })
   for site in 0..problem.sites.size {
-    invariant every i, sites in sites_of { lists_allowed(sites, problem, clients[i], site) }
+    invariant every i, need in needs { lists_allowed(need.sites, problem, clients[i], site) }
 
     for number, client in clients {
-      if problem.allowed_cost(site, client) != barred { sites_of[number].push(site) }
+      if problem.allowed_cost(site, client) != barred { needs[number].sites.push(site) }
     }
   }
 
-  sites_of
+  needs
 }
 
 // For each site, the clients that list it.
-fn inverted(sites_of: [List<Size>], site_count: Size) -> List<List<Size>> {
-  proved require every sites in sites_of { is_rising_below(sites, site_count) }
+fn inverted(needs: [Need], site_count: Size) -> List<List<Size>> {
+  proved require every need in needs { is_rising_below(need.sites, site_count) }
   claim result.size == site_count
-  claim every site, clients in result { lists_clients(clients, sites_of, site, sites_of.size) }
+  claim every site, clients in result { lists_clients(clients, needs, site, needs.size) }
 
   var clients_of = List.filled(site_count, List<Size>())
-  for client, sites in sites_of {
-    for done, site in sites {
+  for client, need in needs {
+    for done, site in need.sites {
       invariant every other, clients in clients_of {
         lists_clients(
           clients,
-          sites_of,
+          needs,
           other,
-          if sites[..done].has(other) { client + 1 } else { client },
+          if need.sites[..done].has(other) { client + 1 } else { client },
         )
       }
 
@@ -79,41 +83,41 @@ fn inverted(sites_of: [List<Size>], site_count: Size) -> List<List<Size>> {
 
 // The two tables agree, and every client has a site.
 pub spec fn Coverage.is_sound(self) -> Bool {
-  (every sites in @sites_of { sites.size > 0 and is_rising_below(sites, @clients_of.size) })
-    and every site, clients in @clients_of {
-      lists_clients(clients, @sites_of, site, @sites_of.size)
-    }
+  0 <= @allowance <= max_amount
+    and (every need in @needs { need.sites.size > 0 and need.is_sound(@clients_of.size) })
+    and every site, clients in @clients_of { lists_clients(clients, @needs, site, @needs.size) }
+}
+
+pub spec fn Need.is_sound(self, site_count: Int) -> Bool {
+  is_rising_below(@sites, site_count) and 0 < @forfeit <= max_amount
 }
 
 // It has these clients of the problem and no others, in any order.
 pub spec fn Coverage.describes(self, problem: Problem, clients: [Int]) -> Bool {
   @room == problem.max_open - problem.sites.count(site => site.is_fixed)
+    and @allowance == problem.allowance.amount
     and @clients_of.size == problem.sites.size
-    and @sites_of.size == clients.size
-    and (every sites in @sites_of {
-      any client in clients { lists_allowed(sites, problem, client, problem.sites.size) }
-    })
-    and every client in clients {
-      any sites in @sites_of { lists_allowed(sites, problem, client, problem.sites.size) }
-    }
+    and @needs.size == clients.size
 }
 
-// These sites fit in the room, and serve every client.
+// These sites fit in the room, and serve enough clients.
 pub spec fn Coverage.is_cover(self, cover: [Size]) -> Bool {
   cover.size <= @room
     and (every site in cover { site < @clients_of.size })
-    and meets_all(cover, @sites_of)
+    and missed(cover, @needs) <= @allowance
 }
 
 pub spec fn Coverage.has_no_cover(self) -> Bool {
   every cover: List<Size> { not @is_cover(cover) }
 }
 
-// The cover has a site from each of the lists.
-pub spec fn meets_all(cover: [Size], needs: [List<Size>]) -> Bool {
-  every sites in needs {
-    any site in sites { cover.has(site) }
-  }
+pub spec fn meets(cover: [Size], need: Need) -> Bool {
+  any site in need.sites { cover.has(site) }
+}
+
+// The forfeits of the needs that the cover doesn't meet.
+pub spec fn missed(cover: [Size], needs: [Need]) -> Int {
+  needs.sum(need => if meets(cover, need) { 0 } else { need.forfeit })
 }
 
 // These are the sites, among the first `count`, that may serve the client.
@@ -121,12 +125,14 @@ pub spec fn lists_allowed(sites: [Size], problem: Problem, client: Int, count: I
   0 <= client < problem.weights.size
     and count <= problem.sites.size
     and is_rising_below(sites, count)
-    and every site in 0..count { sites.has(site) == (problem.costs[site][client] != barred) }
+    and every site in 0..count {
+      sites.has(site) == (rules.allowed_cost(problem, site, client) != barred)
+    }
 }
 
 // These are the clients, among the first `count`, that list the site.
-spec fn lists_clients(clients: [Size], sites_of: [List<Size>], site: Int, count: Int) -> Bool {
-  count <= sites_of.size
+spec fn lists_clients(clients: [Size], needs: [Need], site: Int, count: Int) -> Bool {
+  count <= needs.size
     and is_rising_below(clients, count)
-    and every client in 0..count { clients.has(client) == sites_of[client].has(site) }
+    and every client in 0..count { clients.has(client) == needs[client].sites.has(site) }
 }

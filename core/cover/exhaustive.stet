@@ -1,10 +1,10 @@
-// Searches all the ways to serve every client, one step at a time. It's slow to find an answer to a
-// large problem, but it can show that there's none.
+// Searches all the ways to serve enough clients, one step at a time. It's slow to find an answer to
+// a large problem, but it can show that there's none.
 
 part proofs/exhaustive
 
 import ../choices { is_rising_below }
-import ./coverage { Coverage, meets_all }
+import ./coverage { Coverage, Need, meets, missed }
 import ./tallies
 
 pub type Progress = searching | found(List<Size>) | impossible
@@ -27,7 +27,7 @@ pub fn Exhaustive.new(coverage: Coverage) -> Exhaustive {
   Exhaustive {
     coverage,
     status: List.filled(coverage.clients_of.size, Status.undecided),
-    server_counts: List.filled(coverage.sites_of.size, 0),
+    server_counts: List.filled(coverage.needs.size, 0),
   }
 }
 
@@ -35,7 +35,7 @@ pub fn Exhaustive.step(edit self) -> Progress {
   proved require @is_sound()
   claim never panics except [tallies.overflowed]
   claim terminates
-  claim @coverage == old @coverage and @work >= old @work + @coverage.sites_of.size
+  claim @coverage == old @coverage and @work >= old @work + @coverage.needs.size
   claim match result {
     :searching => @is_sound()
     :found(sites) => @coverage.is_cover(sites)
@@ -45,9 +45,9 @@ pub fn Exhaustive.step(edit self) -> Progress {
   tallies.add(edit @work, @status.size + @server_counts.size)
   chosen = @decided.filter(site => @status[site] == :chosen)
   needs = @needs()
-  if needs.is_empty() { return :found(chosen) }
+  if total_forfeit(needs) <= @coverage.allowance { return :found(chosen) }
 
-  site = next_site(needs, @status.size, @coverage.room - chosen.size) else {
+  site = next_site(needs, @status.size, @coverage.room - chosen.size, @coverage.allowance) else {
     proof dead_end(self, needs)
     return @backtrack()
   }
@@ -57,18 +57,19 @@ pub fn Exhaustive.step(edit self) -> Progress {
 }
 
 // For each unserved client, the sites that could still serve it.
-fn Exhaustive.needs(edit self) -> List<List<Size>> {
+fn Exhaustive.needs(edit self) -> List<Need> {
   proved require @is_sound()
   claim never panics except [tallies.overflowed]
   claim @work >= old @work
   claim @lists_needs(result, @server_counts.size)
-  claim every sites in result { is_rising_below(sites, @status.size) }
+  claim every need in result { need.is_sound(@status.size) }
 
-  var needs = List<List<Size>>()
-  for client, sites in @coverage.sites_of {
+  var needs = List<Need>()
+  for client, need in @coverage.needs {
     if @server_counts[client] > 0 { continue }
-    needs.push(sites.filter(site => @status[site] == :undecided))
-    tallies.add(edit @work, 4 * sites.size)
+    sites = need.sites.filter(site => @status[site] == :undecided)
+    needs.push(Need { sites, forfeit: need.forfeit })
+    tallies.add(edit @work, 4 * need.sites.size)
   }
 
   needs
@@ -134,69 +135,76 @@ fn Exhaustive.set_status(edit self, site: Size, status: Status, change: Int) {
   }
 }
 
-// Returns the most useful site of the client that has fewest, or none if `room` more sites surely
-// can't meet all the needs.
-fn next_site(needs: [List<Size>], site_count: Size, room: Int) -> Size? {
-  proved require needs.size > 0 and every sites in needs { is_rising_below(sites, site_count) }
+// Returns a site to decide on, or none if `room` more sites surely can't meet enough of the needs.
+fn next_site(needs: [Need], site_count: Size, room: Int, allowance: Int) -> Size? {
+  proved require every need in needs { need.is_sound(site_count) }
+  proved require 0 <= allowance < missed([], needs) and room >= 0
   claim never panics
   claim if result is some(site) {
-    room > 0 and any sites in needs { sites.has(site) }
+    room > 0 and any need in needs { need.sites.has(site) }
   } else {
-    takes_more_than(needs, site_count, room)
+    takes_more_than(needs, site_count, room, allowance)
   }
 
-  if count_apart(needs, site_count) > room { return none }
+  if count_apart(needs, site_count, allowance) > room { return none }
+  if total_forfeit(needs.filter(need => need.sites.is_empty())) > allowance { return none }
 
   reach = count_reach(needs, site_count)
-  most = try reach.max()
-  if i128(room) * most < needs.size {
-    proof too_little_reach(needs, site_count, room, most)
+  widest = try reach.find_max_by(forfeit => forfeit)
+  if reach[widest].checked_mul(room) is some(most) and most < total_forfeit(needs) - allowance {
     return none
   }
 
-  hardest = try needs.min_by(sites => sites.size)
-  try hardest.max_by(site => reach[site])
+  // Of the clients that can't go unserved, the one with fewest sites leaves fewest ways to go on.
+  hardest = needs.min_by(need => (need.forfeit <= allowance, need.sites.size)) else return widest
+  if hardest.forfeit <= allowance { return widest }
+  try hardest.sites.max_by(site => reach[site])
 }
 
-// For each site, how many of the needs it would meet.
-fn count_reach(needs: [List<Size>], site_count: Size) -> List<Int> {
-  proved require every sites in needs { is_rising_below(sites, site_count) }
+fn total_forfeit(needs: [Need]) -> i128 { needs.sum(need => i128(need.forfeit)) }
+
+// For each site, the forfeits of the needs that it would meet.
+fn count_reach(needs: [Need], site_count: Size) -> List<i128> {
+  proved require every need in needs { need.is_sound(site_count) }
   claim never panics
   claim result.size == site_count
   claim every site in 0..site_count { result[site] == reach_of(site, needs) }
 
-  var reach = List.filled(site_count, 0)
-  for need, sites in needs {
-    for done, site in sites {
+  var reach = List.filled(site_count, i128(0))
+  for number, need in needs {
+    for done, site in need.sites {
       invariant every other in 0..site_count {
-        reach[other] == reach_of(other, needs[..need]) + Int(sites[..done].has(other))
+        reach[other]
+          == reach_of(other, needs[..number])
+            + if need.sites[..done].has(other) { need.forfeit } else { 0 }
       }
 
-      reach[site] += 1
+      reach[site] += need.forfeit
     }
   }
 
   reach
 }
 
-// Counts some clients of which no two share a site, so that each needs one of its own.
-fn count_apart(needs: [List<Size>], site_count: Size) -> Int {
-  proved require every sites in needs { is_rising_below(sites, site_count) }
+// Counts some clients that can't go unserved, and of which no two share a site, so that each needs
+// one of its own.
+fn count_apart(needs: [Need], site_count: Size, allowance: Int) -> Int {
+  proved require every need in needs { need.is_sound(site_count) }
   claim never panics
-  claim takes_more_than(needs, site_count, result - 1)
+  claim takes_more_than(needs, site_count, result - 1, allowance)
 
   var is_taken = List.filled(site_count, false), count = 0
-  for sites in needs {
+  for need in needs {
     invariant every cover: List<Size> {
-      if meets_all(cover, needs) { count <= taken_count(cover, is_taken) }
+      if missed(cover, needs) <= allowance { count <= taken_count(cover, is_taken) }
     }
 
-    if sites.any(site => is_taken[site]) { continue }
+    if need.forfeit <= allowance or need.sites.any(site => is_taken[site]) { continue }
     count += 1
     spec before = is_taken
-    for done, site in sites {
+    for done, site in need.sites {
       invariant every other in 0..site_count {
-        is_taken[other] == (before[other] or sites[..done].has(other))
+        is_taken[other] == (before[other] or need.sites[..done].has(other))
       }
 
       is_taken[site] = true

@@ -1,6 +1,6 @@
-// Looks for a way to serve every client by trading one site for another. A client grows more urgent
-// for as long as it's unserved, which pushes the search out of dead ends. It finds tight answers to
-// large problems, but it can never show that there's none.
+// Looks for a way to serve enough clients by trading one site for another. A client grows more
+// urgent for as long as it's unserved, which pushes the search out of dead ends. It finds tight
+// answers to large problems, but it can never show that there's none.
 
 import random
 import ../choices
@@ -36,8 +36,8 @@ pub fn Trading.new(coverage: Coverage) -> Trading {
   Trading {
     coverage,
     rng: random.new(1),
-    demands: List.filled(coverage.sites_of.size, Demand {}),
-    unserved: List.filled_by(coverage.sites_of.size, client => client),
+    demands: List.filled(coverage.needs.size, Demand {}),
+    unserved: List.filled_by(coverage.needs.size, client => client),
     worth: coverage.clients_of.map(clients => clients.size),
     dropped_at: List.filled(coverage.clients_of.size, 0),
   }
@@ -53,7 +53,7 @@ pub fn Trading.start_from(edit self, sites: [Size]) {
   for site in sites { @choose(site) }
 }
 
-// Makes one trade, or returns the chosen sites if they already serve every client.
+// Makes one trade, or returns the chosen sites if they already serve enough clients.
 pub fn Trading.step(edit self) -> List<Size>? {
   proved require @is_sound()
   claim never panics except [tallies.overflowed]
@@ -61,7 +61,9 @@ pub fn Trading.step(edit self) -> List<Size>? {
   claim if result is none { @work > old @work }
   claim if result is some(sites) { @coverage.is_cover(sites) }
 
-  if @unserved.is_empty() { return @chosen }
+  if @unserved.sum(client => i128(@coverage.needs[client].forfeit)) <= @coverage.allowance {
+    return @chosen
+  }
 
   // Neither half of a trade undoes the half before it, unless there's no other site to pick.
   var dropped: Size? = none
@@ -71,8 +73,9 @@ pub fn Trading.step(edit self) -> List<Size>? {
   }
 
   client = @unserved[@rng.below(@unserved.size)]
-  best =
-    @coverage.sites_of[client].max_by(site => (site != dropped, @worth[site], -@dropped_at[site]))
+  best = @coverage.needs[client].sites.max_by(
+    site => (site != dropped, @worth[site], -@dropped_at[site])
+  )
   @choose(best else panic("every client has a site"))
 
   @raise_urgencies()
@@ -89,8 +92,8 @@ fn Trading.raise_urgencies(edit self) {
 
   for waiting in @unserved {
     tallies.add(edit @demands[waiting].urgency, 1)
-    for site in @coverage.sites_of[waiting] { tallies.add(edit @worth[site], 1) }
-    tallies.add(edit @work, @coverage.sites_of[waiting].size)
+    for site in @coverage.needs[waiting].sites { tallies.add(edit @worth[site], 1) }
+    tallies.add(edit @work, @coverage.needs[waiting].sites.size)
   }
 }
 
@@ -100,7 +103,8 @@ fn Trading.halve_urgencies(edit self) {
   claim never panics except [tallies.overflowed]
   claim @is_sound() and @work >= old @work
 
-  for client, sites in @coverage.sites_of {
+  for client, need in @coverage.needs {
+    sites = need.sites
     Demand { urgency, server_count, server_sum } = @demands[client]
     proof one_server_is_named(@demands[client], sites, @chosen, @worth.size)
     fall = urgency / 2
@@ -124,12 +128,12 @@ fn Trading.choose(edit self, site: Size) {
     invariant @has_right_sizes()
     invariant every other, demand in @demands {
       demand.counts(
-        @coverage.sites_of[other],
+        @coverage.needs[other].sites,
         if @coverage.clients_of[site][..done].has(other) { @chosen + [site] } else { @chosen },
       )
     }
 
-    proof one_server_is_named(@demands[client], @coverage.sites_of[client], @chosen, @worth.size)
+    proof one_server_is_named(@demands[client], @coverage.needs[client].sites, @chosen, @worth.size)
     @change_others_worth(site, client, -1)
     @demands[client].server_count += 1
     tallies.add(edit @demands[client].server_sum, site)
@@ -151,14 +155,14 @@ fn Trading.drop(edit self, at: Size) -> Size {
     invariant @has_right_sizes() and @lists_unserved()
     invariant every other, demand in @demands {
       demand.counts(
-        @coverage.sites_of[other],
+        @coverage.needs[other].sites,
         if @coverage.clients_of[site][..done].has(other) { @chosen } else { old @chosen },
       )
     }
 
     @demands[client].server_count -= 1
     tallies.add(edit @demands[client].server_sum, -site)
-    proof one_server_is_named(@demands[client], @coverage.sites_of[client], @chosen, @worth.size)
+    proof one_server_is_named(@demands[client], @coverage.needs[client].sites, @chosen, @worth.size)
     @change_others_worth(site, client, 1)
     if @demands[client].server_count == 0 { @unserved.push(client) }
   }
@@ -183,11 +187,11 @@ fn Trading.change_others_worth(edit self, site: Size, client: Size, sign: Int) {
   if server_count == 1 {
     tallies.add(edit @worth[server_sum], sign * urgency)
   } else if server_count == 0 {
-    for other in @coverage.sites_of[client] {
+    for other in @coverage.needs[client].sites {
       if other != site { tallies.add(edit @worth[other], sign * urgency) }
     }
 
-    tallies.add(edit @work, @coverage.sites_of[client].size)
+    tallies.add(edit @work, @coverage.needs[client].sites.size)
   }
 }
 
@@ -199,14 +203,14 @@ pub spec fn Trading.is_sound(self) -> Bool {
     and @has_right_sizes()
     and @chosen.size <= @coverage.room
     and (every site in @chosen { site < @coverage.clients_of.size })
-    and (every client, demand in @demands { demand.counts(@coverage.sites_of[client], @chosen) })
+    and (every client, demand in @demands { demand.counts(@coverage.needs[client].sites, @chosen) })
     and @lists_unserved()
     and @trades >= 0
     and every trade in @dropped_at { trade >= 0 }
 }
 
 spec fn Trading.has_right_sizes(self) -> Bool {
-  @demands.size == @coverage.sites_of.size
+  @demands.size == @coverage.needs.size
     and @worth.size == @coverage.clients_of.size
     and @dropped_at.size == @coverage.clients_of.size
 }

@@ -1,3 +1,5 @@
+import ./coverage { Need }
+
 test "each site's worth stays equal to a recount" (seed: Int) {
   var rng = random.new(seed)
   sites_of: List<List<Size>> = List.filled_by(
@@ -13,7 +15,8 @@ test "each site's worth stays equal to a recount" (seed: Int) {
     clients
   })
 
-  coverage = Coverage { room: 1 + rng.below(6), clients_of, sites_of }
+  needs = sites_of.map(sites => Need { sites, forfeit: 1 })
+  coverage = Coverage { room: 1 + rng.below(6), allowance: 0, clients_of, needs }
   var trading = Trading.new(coverage)
   trading.start_from(
     rng.sample([0, 1, 2, 3, 4, 5, 6, 7], rng.below(coverage.room + 1)).map(site => Size(site))

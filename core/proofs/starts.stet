@@ -53,8 +53,8 @@ proof fn no_cover_means_no_plan(
       an_extra_site_serves(problem, fixed, is_open, client)
     }
 
-    prove every sites in coverage.sites_of {
-      any site in sites { cover.has(site) }
+    prove every need in coverage.needs {
+      any site in need.sites { cover.has(site) }
     }
   }
 }

@@ -17,9 +17,9 @@ spec fn Exhaustive.chosen_sites(self) -> [Size] {
 spec fn Exhaustive.counts_servers(self) -> Bool {
   @coverage.is_sound()
     and @status.size == @coverage.clients_of.size
-    and @server_counts.size == @coverage.sites_of.size
-    and every client, sites in @coverage.sites_of {
-      @server_counts[client] == chosen_count(sites, @status)
+    and @server_counts.size == @coverage.needs.size
+    and every client, need in @coverage.needs {
+      @server_counts[client] == chosen_count(need.sites, @status)
     }
 }
 
@@ -53,27 +53,38 @@ spec fn is_undecided(site: Int, status: [Status]) -> Bool {
   0 <= site < status.size and status[site] == :undecided
 }
 
-// Each need is that of an unserved client, and there's one if any of the first `count` is unserved.
-spec fn Exhaustive.lists_needs(self, needs: [List<Size>], count: Int) -> Bool {
-  count <= @coverage.sites_of.size
-    and (needs.size > 0
-      or every client in 0..count { chosen_count(@coverage.sites_of[client], @status) > 0 })
-    and every need in needs {
-      any sites in @coverage.sites_of {
-        chosen_count(sites, @status) == 0
-          and need == sites.filter(site => is_undecided(site, @status))
-      }
+// What's left of a need: nothing if a chosen site meets it, and otherwise its undecided sites.
+spec fn left_to_miss(need: Need, status: [Status], cover: [Size]) -> Int {
+  is_met = chosen_count(need.sites, status) > 0
+    or any site in need.sites { is_undecided(site, status) and cover.has(site) }
+  if is_met { 0 } else { need.forfeit }
+}
+
+// They're the needs of the unserved clients among the first `count`, with just their undecided
+// sites.
+spec fn Exhaustive.lists_needs(self, needs: [Need], count: Int) -> Bool {
+  0 <= count <= @coverage.needs.size
+    and (every need in needs {
+      every site in need.sites { is_undecided(site, @status) }
+    })
+    and every cover: List<Size> {
+      missed(cover, needs)
+        == @coverage.needs[..count].sum(need => left_to_miss(need, @status, cover))
     }
 }
 
-// It takes more than `room` sites to meet all the needs.
-spec fn takes_more_than(needs: [List<Size>], site_count: Int, room: Int) -> Bool {
+// It takes more than `room` sites to meet enough of the needs.
+spec fn takes_more_than(needs: [Need], site_count: Int, room: Int, allowance: Int) -> Bool {
   every cover: List<Size> {
-    if meets_all(cover, needs) and every site in cover { site < site_count } { cover.size > room }
+    if missed(cover, needs) <= allowance and every site in cover { site < site_count } {
+      cover.size > room
+    }
   }
 }
 
-spec fn reach_of(site: Int, needs: [List<Size>]) -> Int { needs.count(sites => sites.has(site)) }
+spec fn reach_of(site: Int, needs: [Need]) -> Int {
+  needs.sum(need => if need.sites.has(site) { need.forfeit } else { 0 })
+}
 
 spec fn taken_count(cover: [Size], is_taken: [Bool]) -> Int {
   cover.count(site => site < is_taken.size and is_taken[site])
@@ -86,10 +97,11 @@ proof fn count_after_change(sites: [Size], status: [Status], site: Int, now: Sta
       + if sites.has(site) { Int(now == :chosen) - Int(status[site] == :chosen) } else { 0 }
 }
 
-// Sites that meet all the needs have at least that much reach between them.
-proof fn reach_adds_up(cover: [Size], needs: [List<Size>]) {
-  require meets_all(cover, needs)
-  claim needs.size <= cover.sum(site => reach_of(site, needs))
+// Sites have at least as much reach between them as the needs that they meet.
+proof fn reach_adds_up(cover: [Size], needs: [Need]) {
+  require every need in needs { need.forfeit > 0 }
+  claim needs.sum(need => need.forfeit) - missed(cover, needs)
+    <= cover.sum(site => reach_of(site, needs))
 
   if needs.size > 0 {
     spec earlier = needs[..needs.size - 1]
@@ -97,29 +109,14 @@ proof fn reach_adds_up(cover: [Size], needs: [List<Size>]) {
   }
 }
 
-proof fn too_little_reach(needs: [List<Size>], site_count: Size, room: Int, most: Int) {
-  require most >= 0,
-    room * most < needs.size,
-    every site in 0..site_count { reach_of(site, needs) <= most }
-  claim takes_more_than(needs, site_count, room)
-
-  prove every cover: List<Size> {
-    if meets_all(cover, needs) and every site in cover { site < site_count } {
-      needs.size <= most * cover.size
-    }
-  } by {
-    reach_adds_up(cover, needs)
-    prove every site in cover { 0 <= reach_of(site, needs) <= most }
-  }
-}
-
 // A cover with all the chosen sites would have to meet the needs with its undecided ones.
-proof fn dead_end(search: Exhaustive, needs: [List<Size>]) {
+proof fn dead_end(search: Exhaustive, needs: [Need]) {
   require search.is_sound(), search.lists_needs(needs, search.server_counts.size)
   require takes_more_than(
     needs,
     search.status.size,
     search.coverage.room - search.chosen_sites().size,
+    search.coverage.allowance,
   )
   claim search.is_dead_end()
 
@@ -132,7 +129,7 @@ proof fn dead_end(search: Exhaustive, needs: [List<Size>]) {
     spec rest = cover.filter(site => is_undecided(site, search.status))
     spec kept = cover.filter(site => not is_undecided(site, search.status))
     prove every site in cover { search.status[site] != :ruled_out }
-    prove meets_all(rest, needs)
+    prove missed(rest, needs) <= missed(cover, search.coverage.needs)
     pigeonhole(search.chosen_sites(), site => site, kept)
     prove rest.size + kept.size == cover.size
     prove rest.size > search.coverage.room - search.chosen_sites().size
