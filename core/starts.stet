@@ -7,7 +7,7 @@ import ./choices
 import ./cover/coverage { Coverage, lists_allowed }
 import ./cover/exhaustive { Exhaustive }
 import ./cover/tallies
-import ./cover/trading { Trading }
+import ./cover/trading { Style, Trading }
 import ./problems { Problem, barred }
 import ./rules
 import ./validity
@@ -192,7 +192,8 @@ fn widest_site(problem: Problem, reach: [i128]) -> Size {
   best
 }
 
-// The two searches share the work evenly, since either may be the one that finishes.
+// The searches share the work evenly, since any may be the one that finishes. Annealing only joins
+// in if there's an allowance.
 fn find_cover(coverage: Coverage, max_work: Size) -> List<Size> fails NoPlan {
   require not coverage.needs.is_empty()
   proved require coverage.is_sound()
@@ -202,15 +203,22 @@ fn find_cover(coverage: Coverage, max_work: Size) -> List<Size> fails NoPlan {
   claim if fails :impossible { coverage.has_no_cover() }
 
   if coverage.room == 0 { fail :impossible }
-  var exhaustive = Exhaustive.new(coverage), trading = Trading.new(coverage)
-  while i128(exhaustive.work) + trading.work < max_work {
-    decreases max_work - exhaustive.work - trading.work
+  var exhaustive = Exhaustive.new(coverage)
+  var pressing = Trading.new(coverage, :pressing)
+  var annealing = Trading.new(coverage, :annealing)
+  while i128(exhaustive.work) + pressing.work + annealing.work < max_work {
+    decreases max_work - exhaustive.work - pressing.work - annealing.work
 
     // The exhaustive search has skipped no cover, which is what makes its verdict right.
     invariant exhaustive.is_sound() and exhaustive.coverage == coverage
 
-    if trading.work < exhaustive.work {
-      if trading.step() is some(sites) { return sites }
+    if pressing.work < exhaustive.work {
+      if pressing.step() is some(sites) { return sites }
+      continue
+    }
+
+    if coverage.allowance > 0 and annealing.work < exhaustive.work {
+      if annealing.step() is some(sites) { return sites }
       continue
     }
 
@@ -233,12 +241,15 @@ fn trade_for_cover(coverage: Coverage, start: [Size], max_work: Size) -> List<Si
   claim if result is some(cover) { coverage.is_cover(cover) }
 
   if coverage.room == 0 { return none }
-  var trading = Trading.new(coverage)
-  trading.start_from(start)
-  while trading.work < max_work {
-    decreases max_work - trading.work
+  styles: List<Style> = if coverage.allowance > 0 { [:annealing, :pressing] } else { [:pressing] }
+  for style in styles {
+    var trading = Trading.new(coverage, style)
+    trading.start_from(start)
+    while trading.work < max_work / styles.size {
+      decreases max_work - trading.work
 
-    if trading.step() is some(cover) { return cover }
+      if trading.step() is some(cover) { return cover }
+    }
   }
 
   none

@@ -86,18 +86,18 @@ pub fn towns(limits: Limits = Limits {}) -> Case {
 // 150 sites and 1,200 clients on a square of side 1,000, where a site only reaches 200. It takes
 // just over 20 sites to serve everybody.
 pub fn short_range_map(seed: Int, max_open: Size?) -> Problem {
+  priced_map(seed, none, Limits { max_open })
+}
+
+// The same map, with one outside price for everybody.
+pub fn priced_map(seed: Int, price: Int?, limits: Limits) -> Problem {
   var rng = random.new(seed)
   places = List.filled_by(1200, _ => (rng.below(1000), rng.below(1000)))
   sites = List.filled_by(150, _ => Site { opening_cost: 5000 + rng.below(5000) })
   weights = List.filled_by(1200, _ => 1 + rng.below(9))
-  Problem.from_function(
-    sites,
-    weights,
-    (site, client) => {
-      (from, to) = (places[site], places[client])
-      distance = (from.0 - to.0).abs() + (from.1 - to.1).abs()
-      if distance <= 200 { some(distance) } else { none }
-    },
-    Limits { max_open },
-  )
+  Problem.from_function(sites, weights, (site, client) => {
+    (from, to) = (places[site], places[client])
+    distance = (from.0 - to.0).abs() + (from.1 - to.1).abs()
+    if distance <= 200 { some(distance) } else { none }
+  }, limits, List.filled(1200, price))
 }

@@ -2,7 +2,7 @@
 
 import random
 import siting { Client, Limits, Options, Site, solve }
-import ./cases { problem_of, random_case, short_range_map }
+import ./cases { priced_map, problem_of, random_case, short_range_map }
 import ./model { Case }
 
 // Each list names the sites that may serve one client.
@@ -149,4 +149,31 @@ test "it meets the tightest limit that can be met, and no tighter one" (seed: In
 test "it doesn't give up on 12 sites and 100 clients" {
   set_time_limit(120s)
   expect_exact_threshold(partial_case(each(0..6), 12, 100, max_open: each(3, 6, 9)))
+}
+
+test "on a map, it meets a limit that takes a well-chosen few sites" {
+  (max_open, max_unserved_weight) = each((12, 800), (16, 200))
+  plan =
+    solve(priced_map(2, 200, Limits { max_open, max_unserved_weight }), Options { restarts: 0 })
+  expect plan.unserved_weight <= max_unserved_weight and plan.sites.size <= max_open
+}
+
+test "a small allowance doesn't stop it from finding sites that serve everybody" {
+  limits = Limits { max_open: 22, max_unserved_weight: each(0, 1) }
+  expect solve(priced_map(each(1, 2), 200, limits), Options { restarts: 0 }) succeeds
+}
+
+test "on a map, it shows that far too few sites can't meet a limit" {
+  expect solve(priced_map(2, 200, Limits {
+    max_open: 8,
+    max_unserved_weight: 300,
+  })) fails :impossible
+}
+
+test "forfeits near 10^18 don't overflow a tally" {
+  var case = trap(2)
+  case.clients = List.filled_by(60, number => case.clients[number % 6])
+  case.clients.push(Client { weight: 10.pow(18), costs: [0, none, none], outside_price: 0 })
+  case.limits.max_unserved_weight = 10.pow(18) - 1
+  expect solve(problem_of(case)).sites == [0, 1]
 }

@@ -1,20 +1,25 @@
-// Looks for a way to serve enough clients by trading one site for another. A client grows more
-// urgent for as long as it's unserved, which pushes the search out of dead ends. It finds tight
-// answers to large problems, but it can never show that there's none.
+// Looks for a way to serve enough clients by trading one site for another. It finds tight answers
+// to large problems, but it can never show that there's none.
 
 import random
 import ../choices
 import ./coverage { Coverage }
 import ./tallies
 
+// In the pressing style, a client grows more urgent for as long as it's unserved, which pushes the
+// search out of dead ends. That's best when few clients can be left out. Otherwise it drags the
+// search after the wrong ones, so in the annealing style each urgency stays at the forfeit.
+pub type Style = pressing | annealing
+
 data Demand {
-  urgency: Int = 1,
+  urgency: Int,
   server_count: Int = 0,  // How many chosen sites may serve this client.
   server_sum: Int = 0,    // The sum of their numbers, which names the site when there's only one.
 }
 
 pub type Trading {
   pub readonly coverage: read Coverage,
+  style: Style,
   rng: random.Rng,
   pub readonly chosen: List<Size> = [],  // From the oldest to the newest.
   demands: List<Demand>,
@@ -27,18 +32,31 @@ pub type Trading {
   pub readonly work: Int = 0,  // Roughly how many list items it has looked at.
 }
 
-pub fn Trading.new(coverage: Coverage) -> Trading {
+pub fn Trading.new(coverage: Coverage, style: Style) -> Trading {
   require coverage.room > 0
   proved require coverage.is_sound()
   claim result.is_sound() and result.coverage == coverage and result.work == 0
   claim result.chosen.is_empty()
 
+  // Large forfeits are scaled down, so that a site's worth fits in a tally.
+  unit = 1 + coverage.allowance / (1 << 24)
+  demands = coverage.needs.map(need => match style {
+    :pressing => Demand { urgency: 1 }
+    :annealing => Demand { urgency: min(need.forfeit, coverage.allowance + 1).ceil_div(unit) }
+  })
+
+  var worth = List.filled(coverage.clients_of.size, 0)
+  for site, clients in coverage.clients_of {
+    for client in clients { tallies.add(edit worth[site], demands[client].urgency) }
+  }
+
   Trading {
     coverage,
+    style,
     rng: random.new(1),
-    demands: List.filled(coverage.needs.size, Demand {}),
+    demands,
     unserved: List.filled_by(coverage.needs.size, client => client),
-    worth: coverage.clients_of.map(clients => clients.size),
+    worth,
     dropped_at: List.filled(coverage.clients_of.size, 0),
   }
 }
@@ -65,6 +83,21 @@ pub fn Trading.step(edit self) -> List<Size>? {
     return @chosen
   }
 
+  match @style {
+    :pressing => @force_a_trade()
+    :annealing => @try_a_trade()
+  }
+
+  tallies.add(edit @work, @chosen.size)
+  none
+}
+
+// Drops the site that's worth least, and chooses the best one for some unserved client.
+fn Trading.force_a_trade(edit self) {
+  proved require @is_sound() and @unserved.size > 0
+  claim never panics except [tallies.overflowed]
+  claim @is_sound() and @coverage == old @coverage and @work >= old @work and @chosen.size > 0
+
   // Neither half of a trade undoes the half before it, unless there's no other site to pick.
   var dropped: Size? = none
   if @chosen.size == @coverage.room {
@@ -73,16 +106,39 @@ pub fn Trading.step(edit self) -> List<Size>? {
   }
 
   client = @unserved[@rng.below(@unserved.size)]
-  best = @coverage.needs[client].sites.max_by(
-    site => (site != dropped, @worth[site], -@dropped_at[site])
-  )
+  best = @coverage.needs[client].sites.max_by(site => {
+    (site != dropped, @worth[site], -@dropped_at[site])
+  })
+
   @choose(best else panic("every client has a site"))
 
   @raise_urgencies()
   tallies.add(edit @trades, 1)
   if @trades % (10 * @coverage.room + 100) == 0 { @halve_urgencies() }
-  tallies.add(edit @work, @chosen.size)
-  none
+}
+
+// Chooses any site of some unserved client, and then drops either it or the one that's worth least.
+fn Trading.try_a_trade(edit self) {
+  proved require @is_sound() and @unserved.size > 0
+  claim never panics except [tallies.overflowed]
+  claim @is_sound() and @coverage == old @coverage and @work >= old @work and @chosen.size > 0
+
+  sites = @coverage.needs[@unserved[@rng.below(@unserved.size)]].sites
+  site = sites[@rng.below(sites.size)]
+  tallies.add(edit @work, @unserved.size)
+  @choose(site)
+
+  room = @coverage.room
+  if @chosen.size <= room { return }
+  weakest = @chosen[..room].find_min_by(other => @worth[other]) else panic("room isn't 0")
+
+  // It may trade at a loss. The share that it will lose falls to nothing, and then starts again.
+  tallies.add(edit @trades, 1)
+  cycles = F64(@trades) / (500.0 * F64(room))
+  heat = cycles.ceil() - cycles
+  tolerance = -0.2 * heat * (1.0 - @rng.float()).ln()
+  is_kept = F64(@worth[site]) >= (1.0 - tolerance) * F64(@worth[@chosen[weakest]])
+  _ = @drop(if is_kept { weakest } else { room })
 }
 
 fn Trading.raise_urgencies(edit self) {
@@ -120,7 +176,7 @@ fn Trading.halve_urgencies(edit self) {
 }
 
 fn Trading.choose(edit self, site: Size) {
-  proved require @is_sound() and site < @worth.size and @chosen.size < @coverage.room
+  proved require @is_sound() and site < @worth.size and @chosen.size <= @coverage.room
   claim never panics except [tallies.overflowed]
   claim @is_sound() and @work >= old @work and @chosen.size == old @chosen.size + 1
 

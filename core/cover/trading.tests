@@ -15,16 +15,17 @@ test "each site's worth stays equal to a recount" (seed: Int) {
     clients
   })
 
-  needs = sites_of.map(sites => Need { sites, forfeit: 1 })
-  coverage = Coverage { room: 1 + rng.below(6), allowance: 0, clients_of, needs }
-  var trading = Trading.new(coverage)
+  allowance = each(0, 5, 1_000_000_000_000_000)
+  needs = sites_of.map(sites => Need { sites, forfeit: 1 + rng.below(2 * allowance + 1) })
+  coverage = Coverage { room: 1 + rng.below(6), allowance, clients_of, needs }
+  var trading = Trading.new(coverage, each(Style.all))
   trading.start_from(
     rng.sample([0, 1, 2, 3, 4, 5, 6, 7], rng.below(coverage.room + 1)).map(site => Size(site))
   )
   for _ in 0..200 {
     if trading.step() is some(cover) {
-      expect cover.size <= coverage.room
-        and sites_of.all(sites => sites.any(site => cover.has(site)))
+      missed = needs.filter(need => not need.sites.any(site => cover.has(site)))
+      expect cover.size <= coverage.room and missed.sum(need => need.forfeit) <= allowance
       return
     }
 
