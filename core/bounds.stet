@@ -4,6 +4,10 @@
 // and each open site pays a toll. However the sites are chosen, the total is at least the sum of
 // the prices, less what the sites could gain, less the tolls. That's true of any prices and any
 // toll, so the floating-point code that picks them can make the bound weak, but never wrong.
+//
+// A client that may go unserved pays no more than its outside bill, with a surcharge on its
+// forfeit. The surcharge on the whole allowance is given back, which is at least what any choice
+// has paid.
 
 part proofs/bounds
 
@@ -14,7 +18,7 @@ import ./rules
 // Prices count in parts of a unit of cost, since whole units give weak bounds when costs are small.
 pub const parts = 1 << 20
 
-pub data Prices { of_client: List<i128>, toll: i128 }
+pub data Prices { of_client: List<i128>, toll: i128, surcharge: i128 = 0 }
 
 pub fn lower_bound(problem: Problem, prices: Prices) -> Int {
   require prices.of_client.size == problem.weights.size
@@ -37,27 +41,27 @@ pub fn lower_bound(problem: Problem, prices: Prices) -> Int {
   Int((bound.clamp(-most, most) + parts - 1).floor_div(parts))
 }
 
-// Returns the bound in parts, or none if a sum doesn't fit.
+// Returns the bound in parts, or none if a sum doesn't fit or the surcharge is negative.
 fn add_up(problem: Problem, prices: Prices) -> i128? {
   require prices.of_client.size == problem.weights.size
   claim never panics
-  claim if result is some(bound) { bound == bound_in_parts(problem, prices) }
+  claim if result is some(bound) {
+    prices.surcharge >= 0 and bound == bound_in_parts(problem, prices)
+  }
 
-  var bound: i128 = 0
-  for client, price in prices.of_client {
-    invariant bound == prices.of_client[..client].sum()
+  if prices.surcharge < 0 { return none }
+  var bound = try prices.surcharge.checked_mul(-problem.allowance.amount)
+  for client in 0..problem.weights.size {
+    invariant bound
+      == payments(problem, prices, client) - prices.surcharge * problem.allowance.amount
 
-    if problem.outside_prices[client] is some(outside_price) {
-      bound =
-        try bound.checked_add(min(price, i128(problem.weights[client] * outside_price) * parts))
-    } else {
-      bound = try bound.checked_add(price)
-    }
+    bound = try bound.checked_add(try payment(problem, prices, client))
   }
 
   for site in 0..problem.sites.size {
     invariant bound
-      == prices.of_client.sum()
+      == payments(problem, prices, problem.weights.size)
+        - prices.surcharge * problem.allowance.amount
         + range_list(0, site).sum(done => least_share(problem, prices, done))
 
     outlay = try prices.toll.checked_add(i128(problem.sites[site].opening_cost) * parts)
@@ -70,15 +74,27 @@ fn add_up(problem: Problem, prices: Prices) -> i128? {
   bound.checked_sub(try prices.toll.checked_mul(payers))
 }
 
+fn payment(problem: Problem, prices: Prices, client: Size) -> i128? {
+  require client < problem.weights.size, prices.of_client.size == problem.weights.size
+  claim never panics
+  claim if result is some(amount) { amount == capped_price(problem, prices, client) }
+
+  price = prices.of_client[client]
+  bill = problem.outside_bill(client) else return price
+  surcharge = try prices.surcharge.checked_mul(problem.allowance.forfeits[client])
+  min(price, try surcharge.checked_add(i128(bill) * parts))
+}
+
 fn earnings(problem: Problem, prices: Prices, site: Size) -> i128? {
   require site < problem.sites.size, prices.of_client.size == problem.weights.size
   claim never panics
   claim if result is some(sum) { sum == site_margins(problem, prices, site) }
 
   var sum: i128 = 0
-  for client, cost in problem.costs[site] {
+  for client in 0..problem.weights.size {
     invariant sum == range_list(0, client).sum(done => margin(problem, prices, site, done))
 
+    cost = problem.allowed_cost(site, client)
     if cost == barred { continue }
     proof amounts.cost_fits(problem, site, client)
     bill = i128(problem.weights[client] * cost) * parts

@@ -27,3 +27,17 @@ test "prices that are far out of range give the weakest bound" {
 test "any prices give a true bound" (of_client: [i128; 3], toll: i128) {
   expect -max_amount <= lower_bound(road(), Prices { of_client: copy of_client[..], toll }) <= 37
 }
+
+// Its best choice serves one of the two clients, for 11.
+test "any prices and surcharge give a true bound under a limit" (small: [i8; 4], wild: [i128; 4]) {
+  clients = [
+    Client { costs: [0, none], outside_price: 1 },
+    Client { costs: [none, 0], outside_price: 1 },
+  ]
+  sites = List.filled(2, Site { opening_cost: 10 })
+  problem = Problem.new(sites, clients, Limits { max_unserved_weight: 1 })
+  for numbers in [small.map(number => i128(number) * parts / 4), copy wild[..]] {
+    prices = Prices { of_client: copy numbers[..2], toll: numbers[2], surcharge: numbers[3] }
+    expect -max_amount <= lower_bound(problem, prices) <= 11
+  }
+}

@@ -77,7 +77,11 @@ pub fn estimate(problem: Problem, target: Int, rounds: Size) -> Estimate {
   }
 
   Estimate {
-    prices: Prices { of_client: best_prices.map(in_parts), toll: in_parts(best.toll) },
+    prices: Prices {
+      of_client: best_prices.map(in_parts),
+      toll: in_parts(best.toll),
+      surcharge: in_parts(best.surcharge),
+    },
     openness,
   }
 }

@@ -221,6 +221,14 @@ internal fn Problem.outside_price(self, client: Size) -> Int {
   @outside_prices[client] else barred
 }
 
+// What the client costs if it's unserved, or none if no permitted choice can leave it out.
+internal fn Problem.outside_bill(self, client: Size) -> Int? {
+  require client < @weights.size
+
+  if @allowance.forfeits[client] > @allowance.amount { return none }
+  @weights[client] * try @outside_prices[client]
+}
+
 internal fn Problem.is_over_limit(self, unserved_weight: i128) -> Bool {
   @max_unserved_weight is some(limit) and unserved_weight > limit
 }

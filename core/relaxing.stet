@@ -11,13 +11,22 @@ data Offer { site: Size, bill: F64 }
 // round that reads only these skips most of the table.
 data Shortlist { offers: List<Offer>, reach: F64 }
 
+// A client that would save `rate` for each unit of its forfeit by going outside.
+data Bid { client: Size, forfeit: F64, rate: F64 }
+
+// The surcharge is the one that would lead just these clients to go outside by themselves.
+data Outside { shares: List<F64>, saving: F64 = 0.0, surcharge: F64 = 0.0 }
+
 pub type Relaxation { pub readonly problem: read Problem, shortlists: List<Shortlist> }
 
 pub data Response {
   bound: F64,
   toll: F64,
+  surcharge: F64,
   is_open: List<Bool>,
-  shortfalls: List<F64>,  // For each client, 1 less the number of open sites that would serve it.
+  // For each client, 1 less the number of open sites that would serve it, and the share of it that
+  // would go outside.
+  shortfalls: List<F64>,
 }
 
 pub fn Relaxation.new(problem: Problem) -> Relaxation {
@@ -55,6 +64,9 @@ pub fn Relaxation.respond(edit self, prices: [F64]) -> Response {
     if flag { bound += net_costs[site] }
   }
 
+  outside = go_outside(@problem, prices)
+  bound -= outside.saving
+
   shortfalls = List.filled_by(prices.size, client => {
     var servers = 0
     for offer in @shortlists[client].offers {
@@ -62,10 +74,46 @@ pub fn Relaxation.respond(edit self, prices: [F64]) -> Response {
       servers += Int(is_open[offer.site])
     }
 
-    F64(1 - servers)
+    F64(1 - servers) - outside.shares[client]
   })
 
-  Response { bound, toll, is_open, shortfalls }
+  Response { bound, toll, surcharge: outside.surcharge, is_open, shortfalls }
+}
+
+// Sends out the clients that would pay less there, as far as the allowance goes. Those that save
+// most for their forfeits go first, and the last may go in part.
+fn go_outside(problem: Problem, prices: [F64]) -> Outside {
+  require prices.size == problem.weights.size
+  claim never panics
+  claim result.shares.size == prices.size
+
+  var outside = Outside { shares: List.filled(prices.size, 0.0) }, bids = List<Bid>()
+  for client, price in prices {
+    saving = price - F64(problem.outside_bill(client) else continue)
+    if saving <= 0.0 { continue }
+    forfeit = F64(problem.allowance.forfeits[client])
+    if forfeit > 0.0 {
+      bids.push(Bid { client, forfeit, rate: saving / forfeit })
+    } else {
+      outside.shares[client] = 1.0
+      outside.saving += saving
+    }
+  }
+
+  bids.sort_by(bid => -bid.rate)
+  var spare = F64(problem.allowance.amount)
+  for bid in bids {
+    used = min(bid.forfeit, spare)
+    outside.shares[bid.client] = used / bid.forfeit
+    outside.saving += used * bid.rate
+    spare -= used
+    if used < bid.forfeit {
+      outside.surcharge = bid.rate
+      break
+    }
+  }
+
+  outside
 }
 
 // It reaches well past the price, so that it seldom has to be made again.
@@ -75,10 +123,11 @@ fn shortlist(problem: Problem, client: Size, price: F64) -> Shortlist {
   claim every offer in result.offers { offer.site < problem.sites.size }
 
   var offers = List<Offer>(), cheapest = F64.infinity()
-  for site, row in problem.costs {
-    if row[client] == barred { continue }
+  for site in 0..problem.sites.size {
+    cost = problem.allowed_cost(site, client)
+    if cost == barred { continue }
     proof amounts.cost_fits(problem, site, client)
-    bill = F64(problem.weights[client] * row[client])
+    bill = F64(problem.weights[client] * cost)
     offers.push(Offer { site, bill })
     cheapest = min(cheapest, bill)
   }

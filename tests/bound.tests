@@ -1,5 +1,5 @@
 import siting { Client, Limits, Options, Site, solve }
-import ./cases { problem_of, random_case, road }
+import ./cases { priced_case, priced_map, problem_of, random_case, road, towns }
 import ./model { Case }
 
 test "the bound shows that a best plan is the best, with or without limits" {
@@ -102,4 +102,45 @@ test "a table of extremes gets an accurate plan and a true bound" (picks: [[u8; 
   plan = solve(problem_of(case))
   case.expect_accurate(plan)
   expect plan.lower_bound <= optimum
+}
+
+test "the bound rises with the plan as the limit tightens" {
+  (max_unserved_weight, total) = each((9, 48), (3, 48), (2, 57), (0, 57))
+  expect solve(problem_of(towns(Limits { max_unserved_weight }))).lower_bound == total
+}
+
+// Each client has its own site, which costs 10 more than leaving it out.
+test "the bound counts the clients that the limit keeps from going outside" {
+  clients = List.filled_by(20, client => Client {
+    costs: List.filled_by(20, site => if site == client { some(0) } else { none }),
+    outside_price: 1,
+  })
+
+  limit = each(0, 1, 7, 19, 20)
+  sites = List.filled(20, Site { opening_cost: 11 })
+  plan = solve(problem_of(Case { sites, clients, limits: Limits { max_unserved_weight: limit } }))
+  expect plan.total == 220 - 10 * limit and plan.lower_bound == plan.total
+}
+
+test "with prices, the plan is nearly always the best, and the bound is usually within 1%" {
+  var best = 0, close = 0, solvable = 0
+  for seed in 0..300 {
+    case = priced_case(seed)
+    optimum = case.optimum() else continue
+    plan = solve(problem_of(case))
+    solvable += 1
+    best += Int(plan.total == optimum)
+    close += Int(0 <= optimum - plan.lower_bound <= optimum.abs() / 100)
+  }
+
+  expect solvable >= 200 and 100 * best >= 99 * solvable and 100 * close >= 95 * solvable
+}
+
+test "on a map, the bound stays close when a limit forces a much dearer plan" {
+  seed = each(1..=3)
+  free = solve(priced_map(seed, 110, Limits {}))
+  limited = solve(priced_map(seed, 110, Limits { max_unserved_weight: 300 }))
+  expect 0 <= free.total - free.lower_bound <= free.total / 100
+  expect limited.lower_bound > free.total + free.total / 10
+  expect 0 <= limited.total - limited.lower_bound <= limited.total / 25
 }

@@ -8,7 +8,7 @@ spec fn margin(problem: Problem, prices: Prices, site: Int, client: Int) -> Int 
   require prices.of_client.size == problem.weights.size
   claim result >= 0
 
-  cost = problem.costs[site][client]
+  cost = rules.allowed_cost(problem, site, client)
   if cost == barred { return 0 }
   max(prices.of_client[client] - problem.weights[client] * cost * parts, 0)
 }
@@ -28,10 +28,32 @@ spec fn least_share(problem: Problem, prices: Prices, site: Int) -> Int {
   if problem.sites[site].is_fixed { net_cost } else { min(net_cost, 0) }
 }
 
+spec fn capped_price(problem: Problem, prices: Prices, client: Int) -> Int {
+  require 0 <= client < problem.weights.size, prices.of_client.size == problem.weights.size
+
+  forfeit = problem.allowance.forfeits[client]
+  if problem.outside_prices[client] is some(outside_price) and forfeit <= problem.allowance.amount {
+    min(
+      prices.of_client[client],
+      problem.weights[client] * outside_price * parts + prices.surcharge * forfeit,
+    )
+  } else {
+    prices.of_client[client]
+  }
+}
+
+// What the first `count` clients pay.
+spec fn payments(problem: Problem, prices: Prices, count: Int) -> Int {
+  require count <= problem.weights.size, prices.of_client.size == problem.weights.size
+
+  range_list(0, count).sum(client => capped_price(problem, prices, client))
+}
+
 spec fn bound_in_parts(problem: Problem, prices: Prices) -> Int {
   require prices.of_client.size == problem.weights.size
 
-  prices.of_client.sum()
+  payments(problem, prices, problem.weights.size)
+    - prices.surcharge * problem.allowance.amount
     + range_list(0, problem.sites.size).sum(site => least_share(problem, prices, site))
     - max(prices.toll * problem.min_open, prices.toll * problem.max_open)
 }
