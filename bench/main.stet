@@ -13,6 +13,7 @@ data Shape {
   opening_cost: Int = 0,
   heaviest: F64 = 10.0,
   limits: Limits = Limits {},
+  outside_price: Int? = none,
 }
 
 const shapes: List<Shape> = [
@@ -28,7 +29,18 @@ const shapes: List<Shape> = [
   Shape { name: "many sites", sites: 100_000, clients: 100, opening_cost: 5000 },
   Shape { name: "many clients", sites: 100, clients: 100_000, opening_cost: 5_000_000 },
   Shape { name: "100M pairs", sites: 5000, clients: 20_000, opening_cost: 100_000 },
+  // The clients weigh 34,227 in all, so a limit of 1,711 serves 95% of them.
+  priced("priced", 200_000, Limits {}),
+  priced("priced, limit", 200_000, Limits { max_unserved_weight: 1711 }),
+  priced("priced, both", 200_000, Limits { max_open: 36, max_unserved_weight: 1711 }),
+  priced("priced, dear", 500_000, Limits {}),
+  priced("dear, limit", 500_000, Limits { max_unserved_weight: 1711 }),
+  priced("dearer, limit", 2_000_000, Limits { max_unserved_weight: 1711 }),
 ]
+
+fn priced(name: Str, opening_cost: Int, limits: Limits) -> Shape {
+  Shape { name, opening_cost, limits, outside_price: 1000 }
+}
 
 fn problem_of(shape: Shape) -> Problem {
   var rng = random.new(1)
@@ -40,15 +52,21 @@ fn problem_of(shape: Shape) -> Problem {
   site_places = List.filled_by(shape.sites, _ => (rng.below(10_000), rng.below(10_000)))
   client_places = List.filled_by(shape.clients, _ => (rng.below(10_000), rng.below(10_000)))
 
-  Problem.from_function(sites, weights, (site, client) => {
-    (from, to) = (site_places[site], client_places[client])
-    distance = whole(F64((from.0 - to.0).pow(2) + (from.1 - to.1).pow(2)).sqrt())
-    match shape.costs {
-      :distance => some(distance)
-      :distance_within(range) => if distance <= range { some(distance) } else { none }
-      :arbitrary => some(rng.below(10_000))
-    }
-  }, shape.limits)
+  Problem.from_function(
+    sites,
+    weights,
+    (site, client) => {
+      (from, to) = (site_places[site], client_places[client])
+      distance = whole(F64((from.0 - to.0).pow(2) + (from.1 - to.1).pow(2)).sqrt())
+      match shape.costs {
+        :distance => some(distance)
+        :distance_within(range) => if distance <= range { some(distance) } else { none }
+        :arbitrary => some(rng.below(10_000))
+      }
+    },
+    shape.limits,
+    List.filled(shape.clients, shape.outside_price),
+  )
 }
 
 fn whole(number: F64) -> Int { number.to_int() else panic("the numbers here are small") }
@@ -60,8 +78,7 @@ fn main() {
     plan = siting.solve(problem)
     seconds = (Clock.monotonic() - start).float_seconds().to_fixed(2)
     gap = (100.0 * F64(plan.total - plan.lower_bound) / F64(plan.total)).to_fixed(3)
-    Console.print(
-      "{shape.name.pad_end(15)} {seconds} s, {plan.sites.size} open, total {plan.total}, gap {gap}%"
-    )
+    outcome = "{plan.sites.size} open, {plan.unserved_weight} unserved, total {plan.total}"
+    Console.print("{shape.name.pad_end(15)} {seconds} s, {outcome}, gap {gap}%")
   }
 }
