@@ -91,11 +91,10 @@ fn earnings(problem: Problem, prices: Prices, site: Size) -> i128? {
   claim if result is some(sum) { sum == site_margins(problem, prices, site) }
 
   var sum: i128 = 0
-  for client in 0..problem.weights.size {
+  for client, cost in problem.costs[site] {
     invariant sum == range_list(0, client).sum(done => margin(problem, prices, site, done))
 
-    cost = problem.allowed_cost(site, client)
-    if cost == barred { continue }
+    if not problem.allows(cost, client) { continue }
     proof amounts.cost_fits(problem, site, client)
     bill = i128(problem.weights[client] * cost) * parts
     price = prices.of_client[client]

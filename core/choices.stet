@@ -57,7 +57,7 @@ pub fn fault(problem: Problem, is_open: [Bool]) -> BadChoice? {
   open_sites = sites_of(is_open)
   var unserved_weight: i128 = 0
   for client, weight in problem.weights {
-    if open_sites.any(site => problem.allowed_cost(site, client) != barred) { continue }
+    if open_sites.any(site => problem.allows(problem.costs[site][client], client)) { continue }
     prove rules.is_unserved(problem, is_open, client)
     if problem.outside_prices[client] is none { return :unserved_client(client) }
     unserved_weight += weight

@@ -23,7 +23,11 @@ internal fn Nearest.among(problem: Problem, open_sites: [Size], client: Size) ->
   }
 
   var nearest = Nearest {}
-  for site in open_sites { nearest.consider(site, problem.allowed_cost(site, client)) }
+  price = problem.outside_price(client)
+  for site in open_sites {
+    cost = problem.costs[site][client]
+    if cost <= price { nearest.consider(site, cost) }
+  }
 
   nearest
 }

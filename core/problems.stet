@@ -206,12 +206,12 @@ pub fn Problem.cost(self, site: Size, client: Size) -> Int? {
   if @costs[site][client] == barred { none } else { @costs[site][client] }
 }
 
-// The cost for each unit, or `barred` if the site isn't allowed to serve the client.
-internal fn Problem.allowed_cost(self, site: Size, client: Size) -> Int {
-  require site < @sites.size, client < @weights.size
+// Whether a site may serve the client, given its entry in the table. Most entries of a sparse table
+// are barred, so testing that first saves looking up the price.
+internal inline fn Problem.allows(self, cost: Int, client: Size) -> Bool {
+  require client < @weights.size
 
-  cost = @costs[site][client]
-  if cost <= @outside_price(client) { cost } else { barred }
+  cost != barred and cost <= @outside_price(client)
 }
 
 // It's `barred` if the client has to be served.

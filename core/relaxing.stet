@@ -123,11 +123,10 @@ fn shortlist(problem: Problem, client: Size, price: F64) -> Shortlist {
   claim every offer in result.offers { offer.site < problem.sites.size }
 
   var offers = List<Offer>(), cheapest = F64.infinity()
-  for site in 0..problem.sites.size {
-    cost = problem.allowed_cost(site, client)
-    if cost == barred { continue }
+  for site, row in problem.costs {
+    if not problem.allows(row[client], client) { continue }
     proof amounts.cost_fits(problem, site, client)
-    bill = F64(problem.weights[client] * cost)
+    bill = F64(problem.weights[client] * row[client])
     offers.push(Offer { site, bill })
     cheapest = min(cheapest, bill)
   }

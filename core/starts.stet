@@ -142,8 +142,8 @@ fn stop_waiting(problem: Problem, opened: Size, edit waiting: List<Int>, edit re
   claim waiting == (old waiting).filter(client => problem.costs[opened][client] == barred)
   claim waiting.size == old waiting.size - (old reach)[opened] and is_reach(reach, waiting, problem)
 
-  served = waiting.filter(client => problem.allowed_cost(opened, client) != barred)
-  waiting.retain(client => problem.allowed_cost(opened, client) == barred)
+  served = waiting.filter(client => problem.allows(problem.costs[opened][client], client))
+  waiting.retain(client => not problem.allows(problem.costs[opened][client], client))
   prove served.size == reach[opened]
   prove waiting.size + served.size == old waiting.size
   prove every site in 0..reach.size {
@@ -167,9 +167,10 @@ fn count_reach(problem: Problem, site: Size, clients: [Int]) -> i128 {
   claim never panics
   claim result == reach_among(clients, problem, site)
 
+  row = problem.costs[site]
   var reach: i128 = 0
   for client in clients {
-    if problem.allowed_cost(site, client) != barred { reach += problem.allowance.forfeits[client] }
+    if problem.allows(row[client], client) { reach += problem.allowance.forfeits[client] }
   }
 
   reach
@@ -270,7 +271,7 @@ fn unserved_clients(problem: Problem, is_open: [Bool]) -> List<Int> {
       waiting.has(client) == every i in 0..done { problem.costs[open_sites[i]][client] == barred }
     }
 
-    waiting.retain(client => problem.allowed_cost(site, client) == barred)
+    waiting.retain(client => not problem.allows(problem.costs[site][client], client))
   }
 
   waiting

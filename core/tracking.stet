@@ -175,8 +175,8 @@ fn Tracker.open(edit self, site: Size) {
 
   @is_open[site] = true
   @open_sites.push(site)
-  for client in 0..@nearest.size {
-    @nearest[client].consider(site, @problem.allowed_cost(site, client))
+  for client, cost in @problem.costs[site] {
+    if @problem.allows(cost, client) { @nearest[client].consider(site, cost) }
   }
 }
 

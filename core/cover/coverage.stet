@@ -45,11 +45,11 @@ fn needs_of(problem: Problem, clients: [Int]) -> List<Need> {
   }
 
   var needs = clients.map(client => Need { sites: [], forfeit: problem.allowance.forfeits[client] })
-  for site in 0..problem.sites.size {
+  for site, row in problem.costs {
     invariant every i, need in needs { lists_allowed(need.sites, problem, clients[i], site) }
 
     for number, client in clients {
-      if problem.allowed_cost(site, client) != barred { needs[number].sites.push(site) }
+      if problem.allows(row[client], client) { needs[number].sites.push(site) }
     }
   }
 
