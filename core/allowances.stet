@@ -2,10 +2,12 @@
 // unserved weight has to be within its limit. Both hold just when the unserved clients' forfeits
 // add up to no more than the allowance.
 
+part proofs/allowances
+
 import ./problems { BadProblem, Problem, barred, max_amount }
 import ./rules
 import ./validity {
-  has_entries_in_range, is_reachable, keeps_limit, priced_weight, unreachable_weight,
+  has_entries_in_range, is_reachable, is_usable, keeps_limit, priced_weight, unreachable_weight,
 }
 
 internal data Allowance { amount: Int, forfeits: List<Int> }
@@ -21,8 +23,11 @@ internal fn Allowance.new(
   proved require priced_weight(weights, prices, weights.size) <= max_amount
   claim never panics
   claim succeeds == keeps_limit(weights, prices, costs, limit)
-  claim if succeeds { result.is_right(weights, prices, costs, limit) }
+  claim if succeeds {
+    result.is_right(weights, prices, costs, limit) and result.fits(weights.size)
+  }
 
+  proof weights_grow(weights, prices, costs, weights.size)
   most = limit else return Allowance.unlimited(prices)
   if most < 0 { fail :negative_limit }
 
@@ -34,6 +39,7 @@ internal fn Allowance.new(
     invariant never_served == unreachable_weight(weights, prices, costs, client)
     invariant 0 <= never_served <= at_stake
 
+    proof weights_grow(weights, prices, costs, client + 1)
     if prices[client] is none { continue }
     at_stake += weight
     if not is_reached[client] { never_served += weight }
@@ -41,6 +47,13 @@ internal fn Allowance.new(
 
   if never_served > most { fail :limit_out_of_reach }
   if at_stake <= most { return Allowance.unlimited(prices) }
+
+  prove every client in 0..weights.size {
+    prices[client] is none or weights[client] <= at_stake
+  } by {
+    weights_grow(weights, prices, costs, client)
+    weights_grow(weights, prices, costs, client + 1)
+  }
 
   amount = most - never_served
   forfeits = List.filled_by(weights.size, client => {
@@ -81,6 +94,12 @@ fn reached_clients(prices: [Int?], costs: [List<Int>]) -> List<Bool> {
   is_reached
 }
 
+internal spec fn Allowance.fits(self, client_count: Int) -> Bool {
+  @forfeits.size == client_count
+    and 0 <= @amount <= max_amount
+    and every forfeit in @forfeits { 0 <= forfeit <= max_amount }
+}
+
 internal spec fn Allowance.is_right(
   self,
   weights: [Int],
@@ -92,10 +111,9 @@ internal spec fn Allowance.is_right(
 
   require prices.size == weights.size
 
-  can_bind = limit is some(most) and most < priced_weight(weights, prices, weights.size)
   @forfeits.size == weights.size
     and @amount
-      == (if can_bind {
+      == (if can_bind(weights, prices, limit) {
         (limit else 0) - unreachable_weight(weights, prices, costs, weights.size)
       } else {
         0
@@ -104,12 +122,20 @@ internal spec fn Allowance.is_right(
       forfeit
         == if prices[client] is none {
           @amount + 1
-        } else if can_bind and is_reachable(prices, costs, client, costs.size) {
-          weights[client]
-        } else {
-          0
-        }
+        } else if can_bind(weights, prices, limit)
+            and is_reachable(prices, costs, client, costs.size) {
+              weights[client]
+            } else {
+              0
+            }
     }
+}
+
+// The limit would be passed if all the priced clients went unserved.
+spec fn can_bind(weights: [Int], prices: [Int?], limit: Int?) -> Bool {
+  require prices.size == weights.size
+
+  limit is some(most) and most < priced_weight(weights, prices, weights.size)
 }
 
 // The forfeits of the unserved clients among the first `count`.
@@ -121,4 +147,16 @@ internal spec fn forfeited(problem: Problem, is_open: [Bool], count: Int) -> Int
   } else {
     0
   })
+}
+
+// The rule that the top of this file gives.
+internal proof fn is_one_rule(problem: Problem, is_open: [Bool]) {
+  require is_open.size == problem.sites.size
+  claim rules.serves_enough(problem, is_open)
+    == (forfeited(problem, is_open, problem.weights.size) <= problem.allowance.amount)
+
+  forfeits_add_up(problem, is_open, problem.weights.size)
+  unfold problem.allowance.is_right(
+    problem.weights, problem.outside_prices, problem.costs, problem.max_unserved_weight,
+  )
 }

@@ -40,6 +40,11 @@ pub proof fn cost_fits(problem: Problem, site: Int, client: Int) {
   claim problem.costs[site][client] == barred or fits(problem, client, problem.costs[site][client])
 }
 
+pub proof fn price_fits(problem: Problem, client: Int) {
+  require 0 <= client < problem.weights.size
+  claim if problem.outside_prices[client] is some(price) { fits(problem, client, price) }
+}
+
 pub proof fn opening_cost_fits(problem: Problem, site: Int) {
   require 0 <= site < problem.sites.size
   claim magnitude(problem.sites[site].opening_cost)
@@ -67,18 +72,19 @@ proof fn opening_costs_fit(problem: Problem, is_open: [Bool], count: Int) {
 proof fn bills_fit(problem: Problem, is_open: [Bool], count: Int) {
   require rules.is_permitted(problem, is_open), 0 <= count <= problem.weights.size
   decreases count
-  claim magnitude(
-    range_list(0, count)
-      .sum(client => problem.weights[client] * rules.least_cost(problem, is_open, client))
-  ) <= client_shares(problem, count)
+  claim magnitude(range_list(0, count).sum(client => rules.bill(problem, is_open, client)))
+    <= client_shares(problem, count)
 
   if count > 0 {
     client = count - 1
     bills_fit(problem, is_open, client)
+    price_fits(problem, client)
     prove every site in 0..is_open.size {
       problem.costs[site][client] == barred or fits(problem, client, problem.costs[site][client])
     } by {
       cost_fits(problem, site, client)
     }
+
+    prove fits(problem, client, rules.unit_cost(problem, is_open, client))
   }
 }

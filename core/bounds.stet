@@ -11,6 +11,7 @@
 
 part proofs/bounds
 
+import ./allowances
 import ./amounts
 import ./problems { Problem, barred, max_amount }
 import ./rules

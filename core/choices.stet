@@ -47,9 +47,12 @@ pub fn fault(problem: Problem, is_open: [Bool]) -> BadChoice? {
   claim (result is none) == rules.is_permitted(problem, is_open)
 
   for site in 0..is_open.size {
+    invariant every earlier in 0..site { is_open[earlier] or not problem.sites[earlier].is_fixed }
+
     if problem.sites[site].is_fixed and not is_open[site] { return :fixed_site_closed(site) }
   }
 
+  prove rules.keeps_fixed_sites(problem, is_open)
   count = is_open.count(flag => flag)
   if count < problem.min_open { return :too_few_open }
   if count > problem.max_open { return :too_many_open }

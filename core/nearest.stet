@@ -17,6 +17,9 @@ internal data Nearest {
 internal fn Nearest.among(problem: Problem, open_sites: [Size], client: Size) -> Nearest {
   require client < problem.weights.size
   proved require choices.has_no_repeats(open_sites)
+  proved require every site in open_sites { site < problem.sites.size }
+  claim never panics
+  claim terminates
   claim result.is_right(problem, open_sites, client)
   claim if choices.is_rising(open_sites) {
     result.breaks_ties_by_number(problem, open_sites, client)
@@ -133,13 +136,10 @@ internal proof fn all_fit_if_permitted(
   claim all_fit(nearest, problem)
   claim every near in nearest { near.cost == barred or open_sites.has(near.site) }
 
-  prove every client, near in nearest { amounts.fits(problem, client, near.cost) } by {
-    amounts.cost_fits(problem, near.site, client)
-  }
-
-  prove every client, near in nearest {
-    if near.backup_cost != barred { amounts.fits(problem, client, near.backup_cost) }
-  } by {
-    amounts.cost_fits(problem, near.backup, client)
+  prove every client, near in nearest { near.fits(problem, client) } by {
+    matches_rules(near, problem, open_sites, is_open, client)
+    amounts.price_fits(problem, client)
+    if near.cost != barred { amounts.cost_fits(problem, near.site, client) }
+    if near.backup_cost != barred { amounts.cost_fits(problem, near.backup, client) }
   }
 }

@@ -67,20 +67,13 @@ pub fn describe(problem: Problem, is_open: [Bool], is_settled: Bool, lower_bound
 
   proof all_fit_if_permitted(nearest, problem, sites, is_open)
   unserved_weight = sums.unserved_weight(problem, nearest)
-  var damages = damage_by_site(problem, nearest)
-  for site, weight in dependent_weights(problem, nearest) {
-    damages[site].exceeds_limit = problem.is_over_limit(weight + unserved_weight)
+  prove unserved_weight == rules.unserved_weight(problem, is_open)
+  damages = damage_by_site(problem, nearest, unserved_weight)
+  prove every damage in damages { damage.is_true(problem, is_open) } by {
+    damage_matches_rules(damage, problem, is_open, nearest)
   }
 
-  prove every site, damage in damages { damage.is_true(problem, is_open) } by {
-    spec without = is_open.with_item_at(site, false)
-    sum_same(
-      range_list(0, nearest.size),
-      client => extra_cost(problem, nearest[client], client, site),
-      client => rules.rise_in_cost(problem, is_open, without, client),
-    )
-  }
-
+  proof sums.bills_match_rules(problem, is_open, nearest)
   opening_cost = sums.opening_cost(problem, is_open)
   (service_cost, outside_cost) = sums.client_costs(problem, nearest)
   unserved = choices.sites_of(nearest.map(near => not near.has_site()))
@@ -107,16 +100,24 @@ fn assignment(near: Nearest) -> Assignment {
   }
 }
 
-fn damage_by_site(problem: Problem, nearest: [Nearest]) -> List<Damage> {
+fn damage_by_site(problem: Problem, nearest: [Nearest], unserved_weight: Int) -> List<Damage> {
   require nearest.size == problem.weights.size
   proved require all_fit(nearest, problem)
   claim never panics
   claim result.size == problem.sites.size
   claim every site, damage in result {
-    damage.site == site and damage.counts(problem, nearest, nearest.size)
+    damage.site == site
+      and damage.counts(problem, nearest, nearest.size)
+      and damage.exceeds_limit
+        == (problem.max_unserved_weight is some(limit)
+          and unserved_weight + dependent_weight(problem, nearest, site, nearest.size) > limit)
   }
 
-  var damages = List.filled_by(problem.sites.size, site => Damage { site })
+  weights = dependent_weights(problem, nearest)
+  var damages = List.filled_by(problem.sites.size, site => {
+    Damage { site, exceeds_limit: problem.is_over_limit(weights[site] + unserved_weight) }
+  })
+
   for client, near in nearest {
     invariant every site, damage in damages {
       damage.site == site and damage.counts(problem, nearest, client)
@@ -153,8 +154,12 @@ fn dependent_weights(problem: Problem, nearest: [Nearest]) -> List<i128> {
     weight == dependent_weight(problem, nearest, site, nearest.size)
   }
 
+  claim every weight in result { magnitude(weight) <= 1 << 120 }
+
   var weights = List.filled(problem.sites.size, i128(0))
   for client, near in nearest {
+    invariant every weight in weights { magnitude(weight) <= client * (1 << 63) }
+
     if near.has_site() and not near.has_backup() { weights[near.site] += problem.weights[client] }
   }
 
@@ -192,6 +197,42 @@ spec fn extra_cost(problem: Problem, near: Nearest, client: Int, lost: Int) -> I
   } else {
     0
   }
+}
+
+proof fn damage_matches_rules(
+  damage: Damage,
+  problem: Problem,
+  is_open: [Bool],
+  nearest: [Nearest],
+) {
+  require is_open.size == problem.sites.size, damage.site < is_open.size, all_fit(nearest, problem)
+
+  spec without = is_open.with_item_at(damage.site, false)
+
+  require every client, near in nearest {
+    rules.least_cost(problem, is_open, client) == near.cost
+      and rules.least_cost(problem, without, client)
+        == if damage.site == near.site { near.backup_cost } else { near.cost }
+  }
+
+  require damage.counts(problem, nearest, nearest.size)
+  require damage.exceeds_limit
+    == (problem.max_unserved_weight is some(limit)
+      and rules.unserved_weight(problem, is_open)
+          + dependent_weight(problem, nearest, damage.site, nearest.size)
+        > limit)
+
+  claim damage.is_true(problem, is_open)
+
+  sum_same(
+    range_list(0, nearest.size),
+    client => extra_cost(problem, nearest[client], client, damage.site),
+    client => rules.rise_in_cost(problem, is_open, without, client),
+  )
+
+  prove rules.unserved_weight(problem, without)
+    == rules.unserved_weight(problem, is_open)
+      + dependent_weight(problem, nearest, damage.site, nearest.size)
 }
 
 // Every client goes to an open site that is allowed to serve it, and no such site is cheaper. It

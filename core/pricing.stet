@@ -92,6 +92,10 @@ fn cheapest_bills(problem: Problem) -> List<F64> {
   claim result.size == problem.weights.size
 
   var cheapest = problem.outside_prices.map(price => price else barred)
+  prove every client, least in cheapest { is_least_so_far(least, problem, client, 0) } by {
+    amounts.price_fits(problem, client)
+  }
+
   for site, row in problem.costs {
     for client, cost in row {
       invariant every other, least in cheapest {
@@ -108,12 +112,13 @@ fn cheapest_bills(problem: Problem) -> List<F64> {
   List.filled_by(cheapest.size, client => F64(problem.weights[client] * cheapest[client]))
 }
 
-// It's a real cost, unless the first `count` sites are all barred.
+// It's a real cost, unless there's no outside price and the first `count` sites are all barred.
 spec fn is_least_so_far(least: Int, problem: Problem, client: Int, count: Int) -> Bool {
   require 0 <= client < problem.weights.size, count <= problem.sites.size
 
   if least != barred { return amounts.fits(problem, client, least) }
-  every site in 0..count { problem.costs[site][client] == barred }
+  problem.outside_prices[client] is none
+    and every site in 0..count { problem.costs[site][client] == barred }
 }
 
 // How much of the newest shortfalls to blend into the direction. The share that leaves it shortest

@@ -3,9 +3,11 @@
 part proofs/problems
 
 import ./allowances { Allowance }
+import ./amounts
 import ./validity {
-  dearest, dearest_bill, dearest_entry, has_entries_in_range, is_usable, is_valid, keeps_limit,
-  limits_fit, magnitude, priced_weight, spells_out, worst_opening, worst_service,
+  can_only_go_outside, dearest, dearest_bill, dearest_entry, has_entries_in_range, is_reachable,
+  is_usable, is_valid, keeps_limit, limits_fit, magnitude, priced_weight, spells_out,
+  unreachable_weight, worst_opening, worst_service,
 }
 
 // The most that a cost or a total can be, on either side of zero. It leaves room in an Int for the
@@ -71,8 +73,7 @@ pub type Problem {
     every row in costs { row.size == weights.size }
   claim max(@min_open, @sites.count(site => site.is_fixed)) <= @max_open <= @sites.size
   claim is_usable(@sites, @weights, @outside_prices, @costs)
-  claim 0 <= @allowance.amount <= max_amount
-  claim every forfeit in @allowance.forfeits { 0 <= forfeit <= max_amount }
+  claim @allowance.fits(@weights.size)
   claim @allowance.is_right(@weights, @outside_prices, @costs, @max_unserved_weight)
 
 pub fn Problem.new(sites: [Site], clients: [Client], limits: Limits = Limits {}) -> Problem
@@ -226,6 +227,7 @@ internal fn Problem.outside_bill(self, client: Size) -> Int? {
   require client < @weights.size
 
   if @allowance.forfeits[client] > @allowance.amount { return none }
+  proof amounts.price_fits(self, client)
   @weights[client] * try @outside_prices[client]
 }
 

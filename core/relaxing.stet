@@ -89,6 +89,8 @@ fn go_outside(problem: Problem, prices: [F64]) -> Outside {
 
   var outside = Outside { shares: List.filled(prices.size, 0.0) }, bids = List<Bid>()
   for client, price in prices {
+    invariant outside.shares.size == prices.size and every bid in bids { bid.client < prices.size }
+
     saving = price - F64(problem.outside_bill(client) else continue)
     if saving <= 0.0 { continue }
     forfeit = F64(problem.allowance.forfeits[client])

@@ -3,14 +3,14 @@
 part proofs/starts
 
 import random
+import ./allowances { forfeited, is_one_rule }
 import ./choices
-import ./cover/coverage { Coverage, lists_allowed }
+import ./cover/coverage { Coverage, missed, missed_among, missed_of }
 import ./cover/exhaustive { Exhaustive }
 import ./cover/tallies
 import ./cover/trading { Style, Trading }
-import ./problems { Problem, barred }
+import ./problems { Problem, barred, max_amount }
 import ./rules
-import ./validity
 
 // Only a max_open that's too low for the clients that have to be served, or nearly so, can lead to
 // one of these.
@@ -36,18 +36,28 @@ pub fn first_choice(problem: Problem, max_cover_work: Size) -> List<Bool> fails 
   fixed = problem.sites.map(site => site.is_fixed)
   var is_open = copy fixed
   serve_greedily(problem, edit is_open)
+  prove if rules.needs_no_sites(problem) { rules.serves_enough(problem, fixed) }
   if is_open.count(flag => flag) > problem.max_open {
     waiting = unserved_clients(problem, fixed)
-    prove waiting.size > 0
+    prove waiting.size > 0 by {
+      waiting_forfeits(problem, waiting, fixed, fixed)
+      is_one_rule(problem, fixed)
+    }
+
     coverage = Coverage.new(problem, waiting)
     prove if coverage.has_no_cover() { rules.is_impossible(problem) } by {
       no_cover_means_no_plan(problem, fixed, waiting, coverage)
     }
 
+    prove missed([], coverage.needs) > coverage.allowance by {
+      cover_matches(problem, fixed, waiting, [], fixed)
+      is_one_rule(problem, fixed)
+    }
+
     cover = find_cover(coverage, max_cover_work)
     is_open = copy fixed
     open_all(cover, edit is_open)
-    proof a_cover_serves_everybody(problem, fixed, waiting, coverage, cover, is_open)
+    proof a_cover_serves_enough(problem, fixed, waiting, coverage, cover, is_open)
   }
 
   reach_min_open(problem, edit is_open)
@@ -83,7 +93,7 @@ pub fn drawn_choice(
     cover = try trade_for_cover(coverage, drawn, max_work)
     is_open = copy fixed
     open_all(cover, edit is_open)
-    proof a_cover_serves_everybody(problem, fixed, waiting, coverage, cover, is_open)
+    proof a_cover_serves_enough(problem, fixed, waiting, coverage, cover, is_open)
   }
 
   reach_min_open(problem, edit is_open)
@@ -107,8 +117,8 @@ fn serve_greedily(problem: Problem, edit is_open: [Bool]) {
   proved require is_open.size == problem.sites.size
   claim never panics
   claim terminates
-  claim keeps_open(old is_open, is_open) and serves_everybody(problem, is_open)
-  claim if serves_everybody(problem, old is_open) { is_open == old is_open }
+  claim keeps_open(old is_open, is_open) and rules.serves_enough(problem, is_open)
+  claim if rules.serves_enough(problem, old is_open) { is_open == old is_open }
   claim if rules.bars_nothing(problem) {
     rules.open_count(is_open) <= max(rules.open_count(old is_open), 1)
   }
@@ -117,21 +127,34 @@ fn serve_greedily(problem: Problem, edit is_open: [Bool]) {
   var reach: List<i128> = List.filled_by(is_open.size, site => count_reach(problem, site, waiting))
   var excess =
     waiting.sum(client => i128(problem.allowance.forfeits[client])) - problem.allowance.amount
+  proof waiting_forfeits(problem, waiting, is_open, is_open)
+  proof is_one_rule(problem, is_open)
   while excess > 0 {
     invariant keeps_open(old is_open, is_open) and lists_unserved(waiting, problem, is_open)
     decreases waiting.size
     invariant is_reach(reach, waiting, problem)
+    invariant excess == forfeit_of_all(waiting, problem) - problem.allowance.amount
+    invariant if rules.serves_enough(problem, old is_open) {
+      excess <= 0 and is_open == old is_open
+    }
+
     invariant if rules.bars_nothing(problem) {
       rules.open_count(is_open) <= max(rules.open_count(old is_open), 1)
     }
 
-    proof validity.some_site_serves(problem, waiting[0])
+    prove waiting.size > 0
+    proof some_site_helps(problem, waiting, is_open)
     best = widest_site(problem, reach)
     prove reach[best] > 0
+    spec (listed, before) = (waiting, is_open)
     is_open[best] = true
     excess -= reach[best]
     stop_waiting(problem, best, edit waiting, edit reach)
+    proof still_waiting(problem, listed, waiting, before, best)
   }
+
+  proof waiting_forfeits(problem, waiting, is_open, is_open)
+  proof is_one_rule(problem, is_open)
 }
 
 // Takes the clients that this site may serve off the list, and out of every site's reach.
@@ -139,18 +162,16 @@ fn stop_waiting(problem: Problem, opened: Size, edit waiting: List<Int>, edit re
   require opened < problem.sites.size, reach.size == problem.sites.size
   proved require is_reach(reach, waiting, problem)
   claim never panics
-  claim waiting == (old waiting).filter(client => problem.costs[opened][client] == barred)
-  claim waiting.size == old waiting.size - (old reach)[opened] and is_reach(reach, waiting, problem)
+  claim waiting
+    == (old waiting).filter(client => rules.allowed_cost(problem, opened, client) == barred)
+  claim is_reach(reach, waiting, problem)
+  claim forfeit_of_all(waiting, problem)
+    == forfeit_of_all(old waiting, problem) - (old reach)[opened]
+  claim if (old reach)[opened] > 0 { waiting.size < old waiting.size }
 
   served = waiting.filter(client => problem.allows(problem.costs[opened][client], client))
   waiting.retain(client => not problem.allows(problem.costs[opened][client], client))
-  prove served.size == reach[opened]
-  prove waiting.size + served.size == old waiting.size
-  prove every site in 0..reach.size {
-    reach_among(old waiting, problem, site)
-      == reach_among(waiting, problem, site) + reach_among(served, problem, site)
-  }
-
+  proof split_by_site(problem, opened, old waiting, waiting, served)
   for site in 0..reach.size {
     invariant every other in 0..reach.size {
       reach[other] == reach_among(if other < site { waiting } else { old waiting }, problem, other)
@@ -165,11 +186,14 @@ fn count_reach(problem: Problem, site: Size, clients: [Int]) -> i128 {
   require site < problem.sites.size
   proved require every client in clients { 0 <= client < problem.weights.size }
   claim never panics
-  claim result == reach_among(clients, problem, site)
+  claim result == reach_among(clients, problem, site) and result >= 0
 
   row = problem.costs[site]
   var reach: i128 = 0
-  for client in clients {
+  for done, client in clients {
+    invariant reach == reach_among(clients[..done], problem, site)
+      and 0 <= reach <= done * max_amount
+
     if problem.allows(row[client], client) { reach += problem.allowance.forfeits[client] }
   }
 
@@ -197,7 +221,7 @@ fn widest_site(problem: Problem, reach: [i128]) -> Size {
 // in if there's an allowance.
 fn find_cover(coverage: Coverage, max_work: Size) -> List<Size> fails NoPlan {
   require not coverage.needs.is_empty()
-  proved require coverage.is_sound()
+  proved require coverage.is_sound() and missed([], coverage.needs) > coverage.allowance
   claim never panics except [tallies.overflowed]
   claim terminates
   claim if succeeds { coverage.is_cover(result) }
@@ -263,23 +287,28 @@ fn unserved_clients(problem: Problem, is_open: [Bool]) -> List<Int> {
   claim lists_unserved(result, problem, is_open)
 
   var waiting = List.filled_by(problem.weights.size, client => client)
+  spec everybody = waiting
   waiting.retain(client => problem.allowance.forfeits[client] > 0)
-  open_sites = choices.sites_of(is_open)
-  for done, site in open_sites {
-    invariant every client in waiting { 0 <= client < problem.weights.size }
-    invariant every client in 0..problem.weights.size {
-      waiting.has(client) == every i in 0..done { problem.costs[open_sites[i]][client] == barred }
-    }
+  spec var seen = is_open.map(_ => false)
+  proof all_are_waiting(problem, everybody, waiting, seen)
+  for site, flag in is_open {
+    invariant lists_unserved(waiting, problem, seen)
+    invariant every other in 0..is_open.size { seen[other] == (other < site and is_open[other]) }
 
+    if not flag { continue }
+    spec listed = waiting
     waiting.retain(client => not problem.allows(problem.costs[site][client], client))
+    proof still_waiting(problem, listed, waiting, seen, site)
+    spec seen = rules.opened(seen, site)
   }
 
+  prove seen == is_open
   waiting
 }
 
 // Opens the cheapest sites until there are enough.
 fn reach_min_open(problem: Problem, edit is_open: [Bool]) {
-  proved require rules.keeps_fixed_sites(problem, is_open) and serves_everybody(problem, is_open)
+  proved require rules.keeps_fixed_sites(problem, is_open) and rules.serves_enough(problem, is_open)
   proved require rules.open_count(is_open) <= problem.max_open
   claim never panics
   claim rules.is_permitted(problem, is_open)
@@ -289,5 +318,7 @@ fn reach_min_open(problem: Problem, edit is_open: [Bool]) {
 
   var closed = choices.sites_of(is_open.map(flag => not flag))
   closed.sort_by_int(site => problem.sites[site].opening_cost)
+  spec before = is_open
   open_all(closed[..missing], edit is_open)
+  proof more_sites_serve_enough(problem, before, is_open)
 }

@@ -1,10 +1,11 @@
 // Adds up what a choice of sites costs.
 
+import ./allowances { priced_weight_fits }
 import ./amounts
 import ./nearest { Nearest, all_fit }
 import ./problems { Problem, max_amount }
 import ./rules
-import ./validity { magnitude }
+import ./validity { magnitude, priced_weight }
 
 internal fn opening_cost(problem: Problem, is_open: [Bool]) -> Int {
   proved require is_open.size == problem.sites.size
@@ -49,9 +50,13 @@ internal fn unserved_weight(problem: Problem, nearest: [Nearest]) -> Int {
   claim never panics
   claim result == range_list(0, nearest.size)
     .sum(client => if nearest[client].has_site() { 0 } else { problem.weights[client] })
+  claim 0 <= result <= max_amount
 
   var sum = 0
   for client, near in nearest {
+    invariant 0 <= sum <= priced_weight(problem.weights, problem.outside_prices, client)
+
+    proof priced_weight_fits(problem, client + 1)
     if not near.has_site() { sum += problem.weights[client] }
   }
 
@@ -76,4 +81,13 @@ internal spec fn outside_bills(problem: Problem, nearest: [Nearest], count: Int)
   } else {
     problem.weights[client] * problem.outside_price(client)
   })
+}
+
+internal proof fn bills_match_rules(problem: Problem, is_open: [Bool], nearest: [Nearest]) {
+  require is_open.size == problem.sites.size, nearest.size == problem.weights.size
+  require every client, near in nearest { rules.least_cost(problem, is_open, client) == near.cost }
+  claim service_bills(problem, nearest, nearest.size) == rules.service_cost(problem, is_open)
+  claim outside_bills(problem, nearest, nearest.size) == rules.outside_cost(problem, is_open)
+  claim rules.service_cost(problem, is_open) + rules.outside_cost(problem, is_open)
+    == rules.all_bills(problem, is_open)
 }

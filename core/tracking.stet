@@ -3,6 +3,7 @@
 
 part proofs/tracking
 
+import ./allowances { forfeited, is_one_rule }
 import ./amounts
 import ./choices
 import ./nearest { Nearest, all_fit, all_fit_if_permitted, matches_rules }
@@ -57,6 +58,7 @@ internal fn Tracker.total(self) -> Int {
   prove every client, near in @nearest { rules.least_cost(@problem, @is_open, client) == near.cost }
 
   proof all_fit_if_permitted(@nearest, @problem, @open_sites, @is_open)
+  proof sums.bills_match_rules(@problem, @is_open, @nearest)
   (service_cost, outside_cost) = sums.client_costs(@problem, @nearest)
   sums.opening_cost(@problem, @is_open) + service_cost + outside_cost
 }
@@ -94,6 +96,7 @@ fn Tracker.best_opening(self, site: Size, edit scratch: Scratch) -> Move? {
   claim if result is some(move) { move.improves(@problem, @is_open) }
 
   opening = @price_opening(site, edit scratch)
+  proof amounts.opening_cost_fits(@problem, site)
   opening_change = @problem.sites[site].opening_cost + opening.cost
   spare = @spare - opening.forfeit
   proof opening_effect(self, site)
@@ -219,11 +222,15 @@ fn count_losses(
   claim losses_are_right(problem, open_sites, nearest, losses, nearest.size)
   claim losses_fit(problem, open_sites, losses, nearest.size)
   claim result == problem.allowance.amount - total_unserved(problem, nearest, nearest.size)
+  claim magnitude(result) <= max_amount * (nearest.size + 1)
 
   for site in open_sites { losses[site] = Loss {} }
   var spare = i128(problem.allowance.amount)
   for client, near in nearest {
     invariant losses_fit(problem, open_sites, losses, client)
+    invariant losses_are_right(problem, open_sites, nearest, losses, client)
+    invariant spare == problem.allowance.amount - total_unserved(problem, nearest, client)
+    invariant magnitude(spare) <= max_amount * (client + 1)
 
     if not near.has_site() {
       spare -= problem.allowance.forfeits[client]
@@ -300,6 +307,7 @@ internal spec fn Tracker.is_sound(self) -> Bool {
     and losses_are_right(@problem, @open_sites, @nearest, @losses, @nearest.size)
     and losses_fit(@problem, @open_sites, @losses, @nearest.size)
     and @spare == @problem.allowance.amount - total_unserved(@problem, @nearest, @nearest.size)
+    and magnitude(@spare) <= max_amount * (@nearest.size + 1)
 }
 
 internal spec fn Scratch.suits(self, problem: Problem) -> Bool {

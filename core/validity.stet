@@ -172,8 +172,3 @@ pub spec fn keeps_limit(weights: [Int], prices: [Int?], costs: [List<Int>], limi
     unreachable_weight(weights, prices, costs, weights.size) <= most
   }
 }
-
-pub proof fn some_site_serves(problem: Problem, client: Int) {
-  require 0 <= client < problem.weights.size, problem.outside_prices[client] is none
-  claim any site in 0..problem.sites.size { problem.costs[site][client] != barred }
-}

@@ -1,6 +1,7 @@
 // Serving enough clients from a limited number of sites is the partial set cover problem, in which
 // costs play no part. This is its input, which leaves out the clients that a fixed site can serve.
 
+import ../allowances
 import ../choices { is_rising_below }
 import ../problems { Problem, barred, max_amount }
 import ../rules
@@ -25,7 +26,21 @@ pub fn Coverage.new(problem: Problem, clients: [Int]) -> Coverage {
   claim result.is_sound() and result.describes(problem, clients)
 
   var needs = needs_of(problem, clients)
+  prove every number, need in needs {
+    need.sites.size > 0 and need.is_sound(problem.sites.size)
+  } by {
+    allowances.some_site_serves(problem, clients[number])
+  }
+
+  spec unsorted = needs
   needs.sort_by_int(need => need.sites.size)
+  prove every cover: List<Size> {
+    missed(cover, needs) == missed_among(cover, problem, clients)
+  } by {
+    needs_match(cover, problem, clients, unsorted)
+    permutation_sum(unsorted, needs, need => if meets(cover, need) { 0 } else { need.forfeit })
+  }
+
   clients_of = inverted(needs, problem.sites.size)
 
   Coverage {
@@ -98,6 +113,38 @@ pub spec fn Coverage.describes(self, problem: Problem, clients: [Int]) -> Bool {
     and @allowance == problem.allowance.amount
     and @clients_of.size == problem.sites.size
     and @needs.size == clients.size
+    and (every client in clients { 0 <= client < problem.weights.size })
+    and every cover: List<Size> {
+      missed(cover, @needs) == missed_among(cover, problem, clients)
+    }
+}
+
+// The forfeits of these clients that no site of the cover may serve.
+pub spec fn missed_among(cover: [Size], problem: Problem, clients: [Int]) -> Int {
+  clients.sum(client => missed_of(cover, problem, client))
+}
+
+pub spec fn missed_of(cover: [Size], problem: Problem, client: Int) -> Int {
+  if not 0 <= client < problem.weights.size { return 0 }
+  is_served = any site in cover {
+    site < problem.sites.size and rules.allowed_cost(problem, site, client) != barred
+  }
+
+  if is_served { 0 } else { problem.allowance.forfeits[client] }
+}
+
+proof fn needs_match(cover: [Size], problem: Problem, clients: [Int], needs: [Need]) {
+  require needs.size == clients.size,
+    every i, need in needs {
+      lists_allowed(need.sites, problem, clients[i], problem.sites.size)
+        and need.forfeit == problem.allowance.forfeits[clients[i]]
+    }
+
+  claim missed(cover, needs) == missed_among(cover, problem, clients)
+
+  prove every i, need in needs {
+    missed_of(cover, problem, clients[i]) == if meets(cover, need) { 0 } else { need.forfeit }
+  }
 }
 
 // These sites fit in the room, and serve enough clients.

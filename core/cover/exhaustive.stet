@@ -4,6 +4,7 @@
 part proofs/exhaustive
 
 import ../choices { is_rising_below }
+import ../problems { max_amount }
 import ./coverage { Coverage, Need, meets, missed }
 import ./tallies
 
@@ -45,7 +46,10 @@ pub fn Exhaustive.step(edit self) -> Progress {
   tallies.add(edit @work, @status.size + @server_counts.size)
   chosen = @decided.filter(site => @status[site] == :chosen)
   needs = @needs()
-  if total_forfeit(needs) <= @coverage.allowance { return :found(chosen) }
+  if total_forfeit(needs) <= @coverage.allowance {
+    proof chosen_sites_cover(self, needs, chosen)
+    return :found(chosen)
+  }
 
   site = next_site(needs, @status.size, @coverage.room - chosen.size, @coverage.allowance) else {
     proof dead_end(self, needs)
@@ -66,6 +70,8 @@ fn Exhaustive.needs(edit self) -> List<Need> {
 
   var needs = List<Need>()
   for client, need in @coverage.needs {
+    invariant @lists_needs(needs, client) and every found in needs { found.is_sound(@status.size) }
+
     if @server_counts[client] > 0 { continue }
     sites = need.sites.filter(site => @status[site] == :undecided)
     needs.push(Need { sites, forfeit: need.forfeit })
@@ -138,7 +144,7 @@ fn Exhaustive.set_status(edit self, site: Size, status: Status, change: Int) {
 // Returns a site to decide on, or none if `room` more sites surely can't meet enough of the needs.
 fn next_site(needs: [Need], site_count: Size, room: Int, allowance: Int) -> Size? {
   proved require every need in needs { need.is_sound(site_count) }
-  proved require 0 <= allowance < missed([], needs) and room >= 0
+  proved require 0 <= allowance < needs.sum(need => need.forfeit) and room >= 0
   claim never panics
   claim if result is some(site) {
     room > 0 and any need in needs { need.sites.has(site) }
@@ -147,13 +153,21 @@ fn next_site(needs: [Need], site_count: Size, room: Int, allowance: Int) -> Size
   }
 
   if count_apart(needs, site_count, allowance) > room { return none }
-  if total_forfeit(needs.filter(need => need.sites.is_empty())) > allowance { return none }
-
-  reach = count_reach(needs, site_count)
-  widest = try reach.find_max_by(forfeit => forfeit)
-  if reach[widest].checked_mul(room) is some(most) and most < total_forfeit(needs) - allowance {
+  if total_forfeit(needs.filter(need => need.sites.is_empty())) > allowance {
+    proof too_many_lost(needs, site_count, room, allowance)
     return none
   }
+
+  reach = count_reach(needs, site_count)
+  proof some_reach(needs, site_count, allowance)
+  widest = try reach.find_max_by(forfeit => forfeit)
+  if reach[widest].checked_mul(room) is some(most) and most < total_forfeit(needs) - allowance {
+    proof too_little_reach(needs, site_count, room, allowance, reach[widest])
+    return none
+  }
+
+  prove reach[widest] > 0 and room > 0
+  prove any need in needs { need.sites.has(widest) }
 
   // Of the clients that can't go unserved, the one with fewest sites leaves fewest ways to go on.
   hardest = needs.min_by(need => (need.forfeit <= allowance, need.sites.size)) else return widest
@@ -161,7 +175,12 @@ fn next_site(needs: [Need], site_count: Size, room: Int, allowance: Int) -> Size
   try hardest.sites.max_by(site => reach[site])
 }
 
-fn total_forfeit(needs: [Need]) -> i128 { needs.sum(need => i128(need.forfeit)) }
+fn total_forfeit(needs: [Need]) -> i128 {
+  claim never panics
+  claim result == needs.sum(need => need.forfeit)
+
+  needs.sum(need => i128(need.forfeit))
+}
 
 // For each site, the forfeits of the needs that it would meet.
 fn count_reach(needs: [Need], site_count: Size) -> List<i128> {
@@ -172,6 +191,10 @@ fn count_reach(needs: [Need], site_count: Size) -> List<i128> {
 
   var reach = List.filled(site_count, i128(0))
   for number, need in needs {
+    invariant every other in 0..site_count {
+      reach[other] == reach_of(other, needs[..number]) and 0 <= reach[other] <= number * max_amount
+    }
+
     for done, site in need.sites {
       invariant every other in 0..site_count {
         reach[other]
@@ -200,6 +223,12 @@ fn count_apart(needs: [Need], site_count: Size, allowance: Int) -> Int {
     }
 
     if need.forfeit <= allowance or need.sites.any(site => is_taken[site]) { continue }
+    prove every cover: List<Size> {
+      if missed(cover, needs) <= allowance { meets(cover, need) }
+    } by {
+      is_met(cover, needs, need)
+    }
+
     count += 1
     spec before = is_taken
     for done, site in need.sites {

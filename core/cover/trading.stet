@@ -3,7 +3,7 @@
 
 import random
 import ../choices
-import ./coverage { Coverage }
+import ./coverage { Coverage, meets, missed }
 import ./tallies
 
 // In the pressing style, a client grows more urgent for as long as it's unserved, which pushes the
@@ -36,6 +36,7 @@ pub fn Trading.new(coverage: Coverage, style: Style) -> Trading {
   require coverage.room > 0
   proved require coverage.is_sound()
   claim result.is_sound() and result.coverage == coverage and result.work == 0
+  claim never panics except [tallies.overflowed]
   claim result.chosen.is_empty()
 
   // Large forfeits are scaled down, so that a site's worth fits in a tally.
@@ -80,6 +81,7 @@ pub fn Trading.step(edit self) -> List<Size>? {
   claim if result is some(sites) { @coverage.is_cover(sites) }
 
   if @unserved.sum(client => i128(@coverage.needs[client].forfeit)) <= @coverage.allowance {
+    proof unserved_are_missed(self, @unserved, @demands.size)
     return @chosen
   }
 
@@ -176,9 +178,9 @@ fn Trading.halve_urgencies(edit self) {
 }
 
 fn Trading.choose(edit self, site: Size) {
-  proved require @is_sound() and site < @worth.size and @chosen.size <= @coverage.room
+  proved require @is_up_to_date() and site < @worth.size and @chosen.size <= @coverage.room
   claim never panics except [tallies.overflowed]
-  claim @is_sound() and @work >= old @work and @chosen.size == old @chosen.size + 1
+  claim @is_up_to_date() and @work >= old @work and @chosen.size == old @chosen.size + 1
 
   for done, client in @coverage.clients_of[site] {
     invariant @has_right_sizes()
@@ -201,9 +203,9 @@ fn Trading.choose(edit self, site: Size) {
 
 // Drops the chosen site that's at this position, and returns it.
 fn Trading.drop(edit self, at: Size) -> Size {
-  proved require @is_sound() and at < @chosen.size
+  proved require @is_up_to_date() and at < @chosen.size
   claim never panics except [tallies.overflowed]
-  claim @is_sound() and @work >= old @work and @chosen.size == old @chosen.size - 1
+  claim @is_up_to_date() and @work >= old @work and @chosen.size == old @chosen.size - 1
   claim @unserved.size >= old @unserved.size
 
   site = @chosen.remove(at)
@@ -253,11 +255,13 @@ fn Trading.change_others_worth(edit self, site: Size, client: Size, sign: Int) {
 
 // All that's kept about the chosen sites is up to date. This leaves out their worth, which only
 // steers the search.
-pub spec fn Trading.is_sound(self) -> Bool {
+pub spec fn Trading.is_sound(self) -> Bool { @is_up_to_date() and @chosen.size <= @coverage.room }
+
+// In the middle of a trade, there may be one site too many.
+spec fn Trading.is_up_to_date(self) -> Bool {
   @coverage.is_sound()
     and @coverage.room > 0
     and @has_right_sizes()
-    and @chosen.size <= @coverage.room
     and (every site in @chosen { site < @coverage.clients_of.size })
     and (every client, demand in @demands { demand.counts(@coverage.needs[client].sites, @chosen) })
     and @lists_unserved()
@@ -291,4 +295,25 @@ spec fn Demand.names_a_site(self, site_count: Int) -> Bool {
 proof fn one_server_is_named(demand: Demand, allowed: [Size], chosen: [Size], site_count: Int) {
   require demand.counts(allowed, chosen), every site in chosen { site < site_count }
   claim demand.names_a_site(site_count)
+}
+
+// The list has each unserved client among the first `count`, so it has at least their forfeits.
+proof fn unserved_are_missed(trading: Trading, listed: [Size], count: Int) {
+  spec needs = trading.coverage.needs
+
+  require 0 <= count <= needs.size, every need in needs { need.forfeit > 0 }
+  require every client in listed { client < needs.size }
+  require every client in 0..count { meets(trading.chosen, needs[client]) or listed.has(client) }
+  decreases count
+
+  claim missed(trading.chosen, needs[..count]) <= listed.sum(client => needs[client].forfeit)
+
+  if count > 0 {
+    if listed.find(count - 1) is some(at) {
+      unserved_are_missed(trading, listed.without(at), count - 1)
+      sum_without(listed, at, client => needs[client].forfeit)
+    } else {
+      unserved_are_missed(trading, listed, count - 1)
+    }
+  }
 }

@@ -80,6 +80,7 @@ spec fn kept_of_client(problem: Problem, prices: Prices, is_open: [Bool], client
 
 proof fn no_choice_is_cheaper(problem: Problem, prices: Prices, is_open: [Bool]) {
   require prices.of_client.size == problem.weights.size, rules.is_permitted(problem, is_open)
+  require prices.surcharge >= 0
   claim bound_in_parts(problem, prices) <= rules.total(problem, is_open) * parts
 
   clients_side(problem, prices, is_open, problem.weights.size)
@@ -92,21 +93,25 @@ proof fn no_choice_is_cheaper(problem: Problem, prices: Prices, is_open: [Bool])
     client => kept_of_client(problem, prices, is_open, client),
   )
 
+  allowances.is_one_rule(problem, is_open)
+  prove prices.surcharge * allowances.forfeited(problem, is_open, problem.weights.size)
+    <= prices.surcharge * problem.allowance.amount
+
   // The limits cap what the open sites can pay in tolls.
   prove prices.toll * rules.open_count(is_open)
     <= max(prices.toll * problem.min_open, prices.toll * problem.max_open)
 }
 
-// Each price is covered by the client's real bill and the margins that open sites keep of it.
+// Each payment is covered by the client's real bill, the margins that open sites keep of it, and
+// its surcharge if it's unserved.
 proof fn clients_side(problem: Problem, prices: Prices, is_open: [Bool], count: Int) {
   require prices.of_client.size == problem.weights.size, rules.is_permitted(problem, is_open)
   require 0 <= count <= problem.weights.size
   decreases count
-  claim prices.of_client[..count].sum()
-    <= range_list(0, count)
-          .sum(client => problem.weights[client] * rules.least_cost(problem, is_open, client))
-        * parts
+  claim payments(problem, prices, count)
+    <= range_list(0, count).sum(client => rules.bill(problem, is_open, client)) * parts
       + range_list(0, count).sum(client => kept_of_client(problem, prices, is_open, client))
+      + prices.surcharge * allowances.forfeited(problem, is_open, count)
 
   if count > 0 {
     clients_side(problem, prices, is_open, count - 1)
@@ -117,9 +122,26 @@ proof fn clients_side(problem: Problem, prices: Prices, is_open: [Bool], count: 
 proof fn price_is_covered(problem: Problem, prices: Prices, is_open: [Bool], client: Int) {
   require prices.of_client.size == problem.weights.size, rules.is_permitted(problem, is_open)
   require 0 <= client < problem.weights.size
-  claim prices.of_client[client]
-    <= problem.weights[client] * rules.least_cost(problem, is_open, client) * parts
+  claim capped_price(problem, prices, client)
+    <= rules.bill(problem, is_open, client) * parts
       + kept_of_client(problem, prices, is_open, client)
+      + if rules.is_unserved(problem, is_open, client) {
+        prices.surcharge * problem.allowance.forfeits[client]
+      } else {
+        0
+      }
+
+  prove kept_of_client(problem, prices, is_open, client) >= 0
+
+  if rules.is_unserved(problem, is_open, client) {
+    allowances.is_one_rule(problem, is_open)
+    prove problem.allowance.forfeits[client]
+      <= allowances.forfeited(problem, is_open, problem.weights.size)
+  } else {
+    prove prices.of_client[client]
+      <= problem.weights[client] * rules.least_cost(problem, is_open, client) * parts
+        + kept_of_client(problem, prices, is_open, client)
+  }
 }
 
 // Each site's least share is at most its real one.

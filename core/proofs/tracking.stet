@@ -180,6 +180,16 @@ proof fn opening_effect(tracker: Tracker, site: Int) {
       + problem.sites[site].opening_cost
       + total_saving(problem, tracker.nearest, site, tracker.nearest.size)
 
+  sound_facts(tracker)
+  prove every client, near in tracker.nearest {
+    rules.least_cost(problem, after, client)
+      == min(near.cost, rules.allowed_cost(problem, site, client))
+  } by {
+    least_cost_after_opening(problem, tracker.is_open, site, client)
+  }
+
+  opening_adds_up(problem, tracker.nearest, tracker.is_open, after, site, tracker.nearest.size)
+  is_one_rule(problem, after)
   flip_effect(problem, tracker.is_open, site, true)
 }
 
@@ -201,6 +211,15 @@ proof fn closing_effect(tracker: Tracker, site: Int) {
         + closing_rise(problem, tracker.nearest, site, tracker.nearest.size)
   }
 
+  sound_facts(tracker)
+  prove every client, near in tracker.nearest {
+    rules.least_cost(problem, after, client) == cost_without(near, site)
+  } by {
+    matches_rules(near, problem, tracker.open_sites, tracker.is_open, client)
+  }
+
+  closing_adds_up(problem, tracker.nearest, tracker.is_open, after, site, tracker.nearest.size)
+  is_one_rule(problem, after)
   flip_effect(problem, tracker.is_open, site, false)
 }
 
@@ -223,8 +242,170 @@ proof fn swap_effect(tracker: Tracker, site: Int, lost: Int) {
         + swap_rise(problem, nearest, site, lost, nearest.size)
   }
 
+  sound_facts(tracker)
+  prove every client, near in nearest {
+    rules.least_cost(problem, after, client)
+      == min(cost_without(near, lost), rules.allowed_cost(problem, site, client))
+  } by {
+    matches_rules(near, problem, tracker.open_sites, tracker.is_open, client)
+    least_cost_after_opening(problem, rules.closed(tracker.is_open, lost), site, client)
+  }
+
+  swap_adds_up(problem, nearest, tracker.is_open, after, site, lost, nearest.size)
+  is_one_rule(problem, after)
   flip_effect(problem, tracker.is_open, lost, false)
   flip_effect(problem, rules.closed(tracker.is_open, lost), site, true)
+}
+
+proof fn sound_facts(tracker: Tracker) {
+  require tracker.is_sound()
+
+  spec problem = tracker.problem
+  claim describes(tracker.nearest, problem, tracker.is_open)
+  claim 0
+    <= tracker.spare
+    == problem.allowance.amount - forfeited(problem, tracker.is_open, problem.weights.size)
+
+  all_fit_if_permitted(tracker.nearest, problem, tracker.open_sites, tracker.is_open)
+  prove every client, near in tracker.nearest {
+    rules.least_cost(problem, tracker.is_open, client) == near.cost
+  } by {
+    matches_rules(near, problem, tracker.open_sites, tracker.is_open, client)
+  }
+
+  prove total_unserved(problem, tracker.nearest, tracker.nearest.size)
+    == forfeited(problem, tracker.is_open, problem.weights.size)
+  is_one_rule(problem, tracker.is_open)
+}
+
+// Each client's costs are those of this choice, and are within its price.
+spec fn describes(nearest: [Nearest], problem: Problem, is_open: [Bool]) -> Bool {
+  is_open.size == problem.sites.size
+    and nearest.size == problem.weights.size
+    and every client, near in nearest {
+      price = problem.outside_prices[client] else barred
+      rules.least_cost(problem, is_open, client) == near.cost
+        and near.cost <= near.backup_cost
+        and (near.cost == barred or near.cost <= price)
+        and (near.backup_cost == barred or near.backup_cost <= price)
+        and min(near.cost, price) != barred
+    }
+}
+
+spec fn cost_without(near: Nearest, lost: Int) -> Int {
+  if near.site == lost { near.backup_cost } else { near.cost }
+}
+
+spec fn bills(problem: Problem, is_open: [Bool], count: Int) -> Int {
+  require is_open.size == problem.sites.size, count <= problem.weights.size
+
+  range_list(0, count).sum(client => rules.bill(problem, is_open, client))
+}
+
+proof fn opening_adds_up(
+  problem: Problem,
+  nearest: [Nearest],
+  before: [Bool],
+  after: [Bool],
+  site: Int,
+  count: Int,
+) {
+  require describes(nearest, problem, before), after.size == before.size
+  require 0 <= site < before.size, 0 <= count <= nearest.size
+  require every client, near in nearest {
+    rules.least_cost(problem, after, client)
+      == min(near.cost, rules.allowed_cost(problem, site, client))
+  }
+
+  decreases count
+  claim forfeited(problem, after, count) <= forfeited(problem, before, count)
+  claim bills(problem, after, count)
+    == bills(problem, before, count) + total_saving(problem, nearest, site, count)
+
+  if count > 0 {
+    client = count - 1
+    opening_adds_up(problem, nearest, before, after, site, client)
+    prove rules.bill(problem, after, client)
+      == rules.bill(problem, before, client)
+        + saving(problem, nearest[client], client, rules.allowed_cost(problem, site, client))
+  }
+}
+
+proof fn closing_adds_up(
+  problem: Problem,
+  nearest: [Nearest],
+  before: [Bool],
+  after: [Bool],
+  lost: Int,
+  count: Int,
+) {
+  require describes(nearest, problem, before), after.size == before.size, 0 <= count <= nearest.size
+  require every client, near in nearest {
+    rules.least_cost(problem, after, client) == cost_without(near, lost)
+  }
+
+  decreases count
+  claim forfeited(problem, after, count)
+    == forfeited(problem, before, count) + closing_forfeit(problem, nearest, lost, count)
+  claim if rules.serves_enough(problem, after) {
+    bills(problem, after, count)
+      == bills(problem, before, count) + closing_rise(problem, nearest, lost, count)
+  }
+
+  if count > 0 {
+    client = count - 1
+    closing_adds_up(problem, nearest, before, after, lost, client)
+    prove if rules.serves_enough(problem, after) {
+      rules.bill(problem, after, client)
+        == rules.bill(problem, before, client)
+          + rise(problem, nearest[client], client, barred, lost)
+    } by {
+      amounts.price_fits(problem, client)
+    }
+  }
+}
+
+proof fn swap_adds_up(
+  problem: Problem,
+  nearest: [Nearest],
+  before: [Bool],
+  after: [Bool],
+  site: Int,
+  lost: Int,
+  count: Int,
+) {
+  require describes(nearest, problem, before), after.size == before.size
+  require 0 <= site < before.size, 0 <= count <= nearest.size
+  require every client, near in nearest {
+    rules.least_cost(problem, after, client)
+      == min(cost_without(near, lost), rules.allowed_cost(problem, site, client))
+  }
+
+  decreases count
+  claim forfeited(problem, after, count)
+    == forfeited(problem, before, count)
+      - total_regained(problem, nearest, site, count)
+      + swap_forfeit(problem, nearest, site, lost, count)
+  claim if rules.serves_enough(problem, after) {
+    bills(problem, after, count)
+      == bills(problem, before, count)
+        + total_saving(problem, nearest, site, count)
+        + swap_rise(problem, nearest, site, lost, count)
+  }
+
+  if count > 0 {
+    client = count - 1
+    cost = rules.allowed_cost(problem, site, client)
+    swap_adds_up(problem, nearest, before, after, site, lost, client)
+    prove if rules.serves_enough(problem, after) {
+      rules.bill(problem, after, client)
+        == rules.bill(problem, before, client)
+          + saving(problem, nearest[client], client, cost)
+          + rise(problem, nearest[client], client, cost, lost)
+    } by {
+      amounts.price_fits(problem, client)
+    }
+  }
 }
 
 proof fn least_cost_after_opening(problem: Problem, is_open: [Bool], site: Int, client: Int) {

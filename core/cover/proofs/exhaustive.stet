@@ -105,8 +105,92 @@ proof fn reach_adds_up(cover: [Size], needs: [Need]) {
 
   if needs.size > 0 {
     spec earlier = needs[..needs.size - 1]
+    spec last = needs[needs.size - 1]
     reach_adds_up(cover, earlier)
+    prove every site in cover {
+      reach_of(site, needs)
+        == reach_of(site, earlier) + if last.sites.has(site) { last.forfeit } else { 0 }
+    }
+
+    prove cover.sum(site => reach_of(site, needs))
+      == cover.sum(site => reach_of(site, earlier))
+        + cover.sum(site => if last.sites.has(site) { last.forfeit } else { 0 })
+    prove cover.sum(site => if last.sites.has(site) { last.forfeit } else { 0 })
+      >= if meets(cover, last) { last.forfeit } else { 0 }
   }
+}
+
+proof fn too_little_reach(needs: [Need], site_count: Size, room: Int, allowance: Int, most: Int) {
+  require most >= 0, room * most < needs.sum(need => need.forfeit) - allowance
+  require every need in needs { need.forfeit > 0 },
+    every site in 0..site_count { reach_of(site, needs) <= most }
+  claim takes_more_than(needs, site_count, room, allowance)
+
+  prove every cover: List<Size> {
+    if missed(cover, needs) <= allowance and every site in cover { site < site_count } {
+      needs.sum(need => need.forfeit) - allowance <= most * cover.size
+    }
+  } by {
+    reach_adds_up(cover, needs)
+    prove every site in cover { 0 <= reach_of(site, needs) <= most }
+    sum_bounds(cover, site => reach_of(site, needs), 0, most)
+  }
+}
+
+// No cover meets a need that has no sites left.
+proof fn too_many_lost(needs: [Need], site_count: Size, room: Int, allowance: Int) {
+  require every need in needs { need.forfeit > 0 }
+  require needs.filter(need => need.sites.is_empty()).sum(need => need.forfeit) > allowance
+  claim takes_more_than(needs, site_count, room, allowance)
+
+  filter_sum(needs, need => need.sites.is_empty(), need => need.forfeit)
+  prove every cover: List<Size> { missed(cover, needs) > allowance } by {
+    sum_le(
+      needs,
+      need => if need.sites.is_empty() { need.forfeit } else { 0 },
+      need => if meets(cover, need) { 0 } else { need.forfeit },
+    )
+  }
+}
+
+// If the needs with no sites are within the allowance and the others aren't, a site can help.
+proof fn some_reach(needs: [Need], site_count: Size, allowance: Int) {
+  require every need in needs { need.is_sound(site_count) }
+  require needs.filter(need => need.sites.is_empty()).sum(need => need.forfeit)
+    <= allowance
+    < needs.sum(need => need.forfeit)
+  claim any site in 0..site_count { reach_of(site, needs) > 0 }
+  claim every need in needs {
+    if need.forfeit > allowance { need.sites.size > 0 }
+  }
+
+  filter_sum(needs, need => need.sites.is_empty(), need => need.forfeit)
+  prove any need in needs { need.sites.size > 0 }
+  prove every need in needs {
+    if need.sites.size > 0 { reach_of(need.sites[0], needs) > 0 }
+  }
+}
+
+proof fn is_met(cover: [Size], needs: [Need], need: Need) {
+  require needs.has(need), every other in needs { other.forfeit > 0 }
+  claim meets(cover, need) or missed(cover, needs) >= need.forfeit
+}
+
+proof fn chosen_sites_cover(search: Exhaustive, needs: [Need], chosen: [Size]) {
+  require search.is_sound(), search.lists_needs(needs, search.server_counts.size)
+  require every need in needs { need.forfeit > 0 }
+  require chosen == search.chosen_sites(),
+    needs.sum(need => need.forfeit) <= search.coverage.allowance
+  claim search.coverage.is_cover(chosen)
+
+  sum_le(needs, need => if meets(chosen, need) { 0 } else { need.forfeit }, need => need.forfeit)
+  prove every site: Size { chosen.has(site) == is_chosen(site, search.status) }
+  sum_same(
+    search.coverage.needs,
+    need => if meets(chosen, need) { 0 } else { need.forfeit },
+    need => left_to_miss(need, search.status, chosen),
+  )
+  prove missed(chosen, needs) == missed(chosen, search.coverage.needs)
 }
 
 // A cover with all the chosen sites would have to meet the needs with its undecided ones.
@@ -129,6 +213,15 @@ proof fn dead_end(search: Exhaustive, needs: [Need]) {
     spec rest = cover.filter(site => is_undecided(site, search.status))
     spec kept = cover.filter(site => not is_undecided(site, search.status))
     prove every site in cover { search.status[site] != :ruled_out }
+    prove every need in search.coverage.needs {
+      if meets(cover, need) { left_to_miss(need, search.status, rest) == 0 }
+    }
+
+    sum_le(
+      search.coverage.needs,
+      need => left_to_miss(need, search.status, rest),
+      need => if meets(cover, need) { 0 } else { need.forfeit },
+    )
     prove missed(rest, needs) <= missed(cover, search.coverage.needs)
     pigeonhole(search.chosen_sites(), site => site, kept)
     prove rest.size + kept.size == cover.size
