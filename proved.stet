@@ -63,12 +63,6 @@ proof fn left_out_is_unserved(plan: Plan, problem: Problem) {
   claim if plan.assigns_cheapest(problem) {
     weight_left_out(plan, problem.weights) == rules.unserved_weight(problem, plan.is_open)
   }
-
-  if plan.assigns_cheapest(problem) {
-    prove every client, assignment in plan.assignments {
-      (assignment.site is none) == rules.is_unserved(problem, plan.is_open, client)
-    }
-  }
 }
 
 // Nobody who checks the bound against a choice of their own will find it too high.

@@ -36,10 +36,8 @@ internal fn Allowance.new(
   var at_stake = 0, never_served = 0
   for client, weight in weights {
     invariant at_stake == priced_weight(weights, prices, client)
-    invariant never_served == unreachable_weight(weights, prices, costs, client)
     invariant 0 <= never_served <= at_stake
 
-    proof weights_grow(weights, prices, costs, client + 1)
     if prices[client] is none { continue }
     at_stake += weight
     if not is_reached[client] { never_served += weight }
@@ -51,7 +49,6 @@ internal fn Allowance.new(
   prove every client in 0..weights.size {
     prices[client] is none or weights[client] <= at_stake
   } by {
-    weights_grow(weights, prices, costs, client)
     weights_grow(weights, prices, costs, client + 1)
   }
 
@@ -81,12 +78,8 @@ fn reached_clients(prices: [Int?], costs: [List<Int>]) -> List<Bool> {
   claim every client, flag in result { flag == is_reachable(prices, costs, client, costs.size) }
 
   var is_reached = List.filled(prices.size, false)
-  for site, row in costs {
+  for row in costs {
     for client, cost in row {
-      invariant every other, flag in is_reached {
-        flag == is_reachable(prices, costs, other, if other < client { site + 1 } else { site })
-      }
-
       if cost != barred and cost <= (prices[client] else cost) { is_reached[client] = true }
     }
   }
@@ -156,7 +149,4 @@ internal proof fn is_one_rule(problem: Problem, is_open: [Bool]) {
     == (forfeited(problem, is_open, problem.weights.size) <= problem.allowance.amount)
 
   forfeits_add_up(problem, is_open, problem.weights.size)
-  unfold problem.allowance.is_right(
-    problem.weights, problem.outside_prices, problem.costs, problem.max_unserved_weight,
-  )
 }

@@ -138,7 +138,6 @@ internal proof fn all_fit_if_permitted(
 
   prove every client, near in nearest { near.fits(problem, client) } by {
     matches_rules(near, problem, open_sites, is_open, client)
-    amounts.price_fits(problem, client)
     if near.cost != barred { amounts.cost_fits(problem, near.site, client) }
     if near.backup_cost != barred { amounts.cost_fits(problem, near.backup, client) }
   }

@@ -190,10 +190,7 @@ fn count_reach(problem: Problem, site: Size, clients: [Int]) -> i128 {
 
   row = problem.costs[site]
   var reach: i128 = 0
-  for done, client in clients {
-    invariant reach == reach_among(clients[..done], problem, site)
-      and 0 <= reach <= done * max_amount
-
+  for client in clients {
     if problem.allows(row[client], client) { reach += problem.allowance.forfeits[client] }
   }
 

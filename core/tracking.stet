@@ -55,8 +55,6 @@ internal fn Tracker.total(self) -> Int {
   claim never panics
   claim result == rules.total(@problem, @is_open)
 
-  prove every client, near in @nearest { rules.least_cost(@problem, @is_open, client) == near.cost }
-
   proof all_fit_if_permitted(@nearest, @problem, @open_sites, @is_open)
   proof sums.bills_match_rules(@problem, @is_open, @nearest)
   (service_cost, outside_cost) = sums.client_costs(@problem, @nearest)

@@ -38,7 +38,6 @@ pub fn Coverage.new(problem: Problem, clients: [Int]) -> Coverage {
     missed(cover, needs) == missed_among(cover, problem, clients)
   } by {
     needs_match(cover, problem, clients, unsorted)
-    permutation_sum(unsorted, needs, need => if meets(cover, need) { 0 } else { need.forfeit })
   }
 
   clients_of = inverted(needs, problem.sites.size)

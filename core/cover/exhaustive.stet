@@ -153,10 +153,7 @@ fn next_site(needs: [Need], site_count: Size, room: Int, allowance: Int) -> Size
   }
 
   if count_apart(needs, site_count, allowance) > room { return none }
-  if total_forfeit(needs.filter(need => need.sites.is_empty())) > allowance {
-    proof too_many_lost(needs, site_count, room, allowance)
-    return none
-  }
+  if total_forfeit(needs.filter(need => need.sites.is_empty())) > allowance { return none }
 
   reach = count_reach(needs, site_count)
   proof some_reach(needs, site_count, allowance)
@@ -165,9 +162,6 @@ fn next_site(needs: [Need], site_count: Size, room: Int, allowance: Int) -> Size
     proof too_little_reach(needs, site_count, room, allowance, reach[widest])
     return none
   }
-
-  prove reach[widest] > 0 and room > 0
-  prove any need in needs { need.sites.has(widest) }
 
   // Of the clients that can't go unserved, the one with fewest sites leaves fewest ways to go on.
   hardest = needs.min_by(need => (need.forfeit <= allowance, need.sites.size)) else return widest
@@ -223,11 +217,6 @@ fn count_apart(needs: [Need], site_count: Size, allowance: Int) -> Int {
     }
 
     if need.forfeit <= allowance or need.sites.any(site => is_taken[site]) { continue }
-    prove every cover: List<Size> {
-      if missed(cover, needs) <= allowance { meets(cover, need) }
-    } by {
-      is_met(cover, needs, need)
-    }
 
     count += 1
     spec before = is_taken

@@ -311,7 +311,6 @@ proof fn unserved_are_missed(trading: Trading, listed: [Size], count: Int) {
   if count > 0 {
     if listed.find(count - 1) is some(at) {
       unserved_are_missed(trading, listed.without(at), count - 1)
-      sum_without(listed, at, client => needs[client].forfeit)
     } else {
       unserved_are_missed(trading, listed, count - 1)
     }

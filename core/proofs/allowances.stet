@@ -57,9 +57,6 @@ proof fn forfeit_of(problem: Problem, client: Int) {
 internal proof fn some_site_serves(problem: Problem, client: Int) {
   require 0 <= client < problem.weights.size, problem.allowance.forfeits[client] > 0
   claim any site in 0..problem.sites.size { rules.allowed_cost(problem, site, client) != barred }
-
-  forfeit_of(problem, client)
-  unfold is_usable(problem.sites, problem.weights, problem.outside_prices, problem.costs)
 }
 
 internal proof fn weights_grow(weights: [Int], prices: [Int?], costs: [List<Int>], count: Int) {
@@ -74,7 +71,4 @@ internal proof fn priced_weight_fits(problem: Problem, count: Int) {
   require 0 <= count <= problem.weights.size
   claim every weight in problem.weights { weight >= 0 }
   claim priced_weight(problem.weights, problem.outside_prices, count) <= max_amount
-
-  unfold is_usable(problem.sites, problem.weights, problem.outside_prices, problem.costs)
-  weights_grow(problem.weights, problem.outside_prices, problem.costs, count)
 }

@@ -93,6 +93,7 @@ proof fn no_choice_is_cheaper(problem: Problem, prices: Prices, is_open: [Bool])
     client => kept_of_client(problem, prices, is_open, client),
   )
 
+  // The allowance caps what the unserved clients can pay in surcharges.
   allowances.is_one_rule(problem, is_open)
   prove prices.surcharge * allowances.forfeited(problem, is_open, problem.weights.size)
     <= prices.surcharge * problem.allowance.amount
@@ -130,8 +131,6 @@ proof fn price_is_covered(problem: Problem, prices: Prices, is_open: [Bool], cli
       } else {
         0
       }
-
-  prove kept_of_client(problem, prices, is_open, client) >= 0
 
   if rules.is_unserved(problem, is_open, client) {
     allowances.is_one_rule(problem, is_open)

@@ -46,10 +46,6 @@ proof fn table_matches_clients(
     == worst_service(weights, prices, costs, weights.size)
   prove clients.sum(client => if client.outside_price is none { 0 } else { client.weight })
     == priced_weight(weights, prices, weights.size)
-  prove every client in 0..weights.size {
-    can_only_go_outside(clients[client])
-      == (prices[client] is not none and not is_reachable(prices, costs, client, costs.size))
-  }
 
   prove clients.sum(client => if can_only_go_outside(client) { client.weight } else { 0 })
     == unreachable_weight(weights, prices, costs, weights.size)

@@ -59,12 +59,6 @@ proof fn stays_served(problem: Problem, before: [Bool], after: [Bool]) {
 proof fn more_sites_serve_enough(problem: Problem, before: [Bool], after: [Bool]) {
   require rules.serves_enough(problem, before), keeps_open(before, after)
   claim rules.serves_enough(problem, after)
-
-  stays_served(problem, before, after)
-  is_one_rule(problem, before)
-  is_one_rule(problem, after)
-  prove forfeited(problem, after, problem.weights.size)
-    <= forfeited(problem, before, problem.weights.size)
 }
 
 proof fn still_waiting(problem: Problem, listed: [Int], left: [Int], before: [Bool], site: Int) {
@@ -75,14 +69,7 @@ proof fn still_waiting(problem: Problem, listed: [Int], left: [Int], before: [Bo
     left.size == 0 and (listed.size == 0 or rules.open_count(before) == 0)
   }
 
-  prove every client in 0..problem.weights.size {
-    rules.is_unserved(problem, rules.opened(before, site), client)
-      == (rules.is_unserved(problem, before, client)
-        and rules.allowed_cost(problem, site, client) == barred)
-  }
-
   filter_again(problem, before, rules.opened(before, site), site, problem.weights.size)
-  if listed.size > 0 { prove rules.is_unserved(problem, before, listed[0]) }
 }
 
 proof fn filter_again(problem: Problem, before: [Bool], after: [Bool], site: Int, count: Int) {
@@ -106,27 +93,13 @@ proof fn all_are_waiting(problem: Problem, everybody: [Int], waiting: [Int], is_
   require everybody == range_list(0, problem.weights.size)
   require waiting == everybody.filter(client => problem.allowance.forfeits[client] > 0)
   claim lists_unserved(waiting, problem, is_open)
-
-  filter_same(
-    range_list(0, problem.weights.size),
-    client => problem.allowance.forfeits[client] > 0,
-    client => problem.allowance.forfeits[client] > 0
-      and rules.is_unserved(problem, is_open, client),
-  )
 }
 
 proof fn some_site_helps(problem: Problem, waiting: [Int], is_open: [Bool]) {
   require lists_unserved(waiting, problem, is_open), waiting.size > 0
   claim any site in 0..problem.sites.size { reach_among(waiting, problem, site) > 0 }
 
-  prove every client in waiting { problem.allowance.forfeits[client] > 0 }
-
   allowances.some_site_serves(problem, waiting[0])
-  prove every site in 0..problem.sites.size {
-    if rules.allowed_cost(problem, site, waiting[0]) != barred {
-      reach_among(waiting, problem, site) > 0
-    }
-  }
 }
 
 proof fn split_by_site(problem: Problem, opened: Int, all: [Int], left: [Int], served: [Int]) {
@@ -181,7 +154,6 @@ proof fn no_cover_means_no_plan(
     spec cover = extra_sites(problem, is_open, is_open.size)
     is_one_rule(problem, is_open)
     cover_matches(problem, fixed, waiting, cover, is_open)
-    prove coverage.is_cover(cover)
   }
 }
 
@@ -198,11 +170,6 @@ proof fn cover_matches(
   claim forfeited(problem, is_open, problem.weights.size) == missed_among(cover, problem, waiting)
 
   waiting_forfeits(problem, waiting, fixed, is_open)
-  prove every client in waiting {
-    forfeit_under(problem, is_open, client) == missed_of(cover, problem, client)
-  } by {
-    prove rules.is_unserved(problem, fixed, client)
-  }
 
   sum_same(
     waiting,

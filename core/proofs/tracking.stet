@@ -181,12 +181,6 @@ proof fn opening_effect(tracker: Tracker, site: Int) {
       + total_saving(problem, tracker.nearest, site, tracker.nearest.size)
 
   sound_facts(tracker)
-  prove every client, near in tracker.nearest {
-    rules.least_cost(problem, after, client)
-      == min(near.cost, rules.allowed_cost(problem, site, client))
-  } by {
-    least_cost_after_opening(problem, tracker.is_open, site, client)
-  }
 
   opening_adds_up(problem, tracker.nearest, tracker.is_open, after, site, tracker.nearest.size)
   is_one_rule(problem, after)
@@ -246,9 +240,6 @@ proof fn swap_effect(tracker: Tracker, site: Int, lost: Int) {
   prove every client, near in nearest {
     rules.least_cost(problem, after, client)
       == min(cost_without(near, lost), rules.allowed_cost(problem, site, client))
-  } by {
-    matches_rules(near, problem, tracker.open_sites, tracker.is_open, client)
-    least_cost_after_opening(problem, rules.closed(tracker.is_open, lost), site, client)
   }
 
   swap_adds_up(problem, nearest, tracker.is_open, after, site, lost, nearest.size)
@@ -266,11 +257,8 @@ proof fn sound_facts(tracker: Tracker) {
     <= tracker.spare
     == problem.allowance.amount - forfeited(problem, tracker.is_open, problem.weights.size)
 
-  all_fit_if_permitted(tracker.nearest, problem, tracker.open_sites, tracker.is_open)
   prove every client, near in tracker.nearest {
     rules.least_cost(problem, tracker.is_open, client) == near.cost
-  } by {
-    matches_rules(near, problem, tracker.open_sites, tracker.is_open, client)
   }
 
   prove total_unserved(problem, tracker.nearest, tracker.nearest.size)
@@ -402,18 +390,8 @@ proof fn swap_adds_up(
         == rules.bill(problem, before, client)
           + saving(problem, nearest[client], client, cost)
           + rise(problem, nearest[client], client, cost, lost)
-    } by {
-      amounts.price_fits(problem, client)
     }
   }
-}
-
-proof fn least_cost_after_opening(problem: Problem, is_open: [Bool], site: Int, client: Int) {
-  require is_open.size == problem.sites.size,
-    0 <= site < is_open.size,
-    0 <= client < problem.weights.size
-  claim rules.least_cost(problem, rules.opened(is_open, site), client)
-    == min(rules.least_cost(problem, is_open, client), rules.allowed_cost(problem, site, client))
 }
 
 proof fn flip_effect(problem: Problem, is_open: [Bool], site: Int, flag: Bool) {

@@ -105,18 +105,7 @@ proof fn reach_adds_up(cover: [Size], needs: [Need]) {
 
   if needs.size > 0 {
     spec earlier = needs[..needs.size - 1]
-    spec last = needs[needs.size - 1]
     reach_adds_up(cover, earlier)
-    prove every site in cover {
-      reach_of(site, needs)
-        == reach_of(site, earlier) + if last.sites.has(site) { last.forfeit } else { 0 }
-    }
-
-    prove cover.sum(site => reach_of(site, needs))
-      == cover.sum(site => reach_of(site, earlier))
-        + cover.sum(site => if last.sites.has(site) { last.forfeit } else { 0 })
-    prove cover.sum(site => if last.sites.has(site) { last.forfeit } else { 0 })
-      >= if meets(cover, last) { last.forfeit } else { 0 }
   }
 }
 
@@ -132,24 +121,7 @@ proof fn too_little_reach(needs: [Need], site_count: Size, room: Int, allowance:
     }
   } by {
     reach_adds_up(cover, needs)
-    prove every site in cover { 0 <= reach_of(site, needs) <= most }
     sum_bounds(cover, site => reach_of(site, needs), 0, most)
-  }
-}
-
-// No cover meets a need that has no sites left.
-proof fn too_many_lost(needs: [Need], site_count: Size, room: Int, allowance: Int) {
-  require every need in needs { need.forfeit > 0 }
-  require needs.filter(need => need.sites.is_empty()).sum(need => need.forfeit) > allowance
-  claim takes_more_than(needs, site_count, room, allowance)
-
-  filter_sum(needs, need => need.sites.is_empty(), need => need.forfeit)
-  prove every cover: List<Size> { missed(cover, needs) > allowance } by {
-    sum_le(
-      needs,
-      need => if need.sites.is_empty() { need.forfeit } else { 0 },
-      need => if meets(cover, need) { 0 } else { need.forfeit },
-    )
   }
 }
 
@@ -164,16 +136,10 @@ proof fn some_reach(needs: [Need], site_count: Size, allowance: Int) {
     if need.forfeit > allowance { need.sites.size > 0 }
   }
 
-  filter_sum(needs, need => need.sites.is_empty(), need => need.forfeit)
   prove any need in needs { need.sites.size > 0 }
   prove every need in needs {
     if need.sites.size > 0 { reach_of(need.sites[0], needs) > 0 }
   }
-}
-
-proof fn is_met(cover: [Size], needs: [Need], need: Need) {
-  require needs.has(need), every other in needs { other.forfeit > 0 }
-  claim meets(cover, need) or missed(cover, needs) >= need.forfeit
 }
 
 proof fn chosen_sites_cover(search: Exhaustive, needs: [Need], chosen: [Size]) {
@@ -183,14 +149,13 @@ proof fn chosen_sites_cover(search: Exhaustive, needs: [Need], chosen: [Size]) {
     needs.sum(need => need.forfeit) <= search.coverage.allowance
   claim search.coverage.is_cover(chosen)
 
-  sum_le(needs, need => if meets(chosen, need) { 0 } else { need.forfeit }, need => need.forfeit)
   prove every site: Size { chosen.has(site) == is_chosen(site, search.status) }
+
   sum_same(
     search.coverage.needs,
     need => if meets(chosen, need) { 0 } else { need.forfeit },
     need => left_to_miss(need, search.status, chosen),
   )
-  prove missed(chosen, needs) == missed(chosen, search.coverage.needs)
 }
 
 // A cover with all the chosen sites would have to meet the needs with its undecided ones.
