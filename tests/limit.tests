@@ -1,5 +1,6 @@
 // Problems with a limit on the weight that may go unserved.
 
+import random
 import siting { Assignment, Client, Damage, Limits, Problem, Site, evaluate, improve, solve }
 import ./cases { problem_of, road, towns }
 import ./model { Case }
@@ -104,4 +105,38 @@ test "weights and limits at the ends of their ranges are exact" {
   plan = solve(problem_of(case))
   case.expect_accurate(plan)
   expect plan.total == case.optimum() and plan.damages[0].exceeds_limit
+}
+
+// Either the weights are huge or the costs are, and the limit is at or beside a sum of weights.
+test "a table of extremes gets an accurate plan and a true bound, or the right refusal" (
+  seed: Int,
+) {
+  var rng = random.new(seed)
+  huge = 125_000_000_000_000_000
+  (heavy, dear) = if rng.chance(0.5) { (huge, 1) } else { (1, huge) }
+  weights = [0, 1, heavy - 1, heavy]
+  amounts = [0, 1, dear - 1, dear, -dear]
+  clients = List.filled_by(5, _ => Client {
+    weight: weights[rng.below(4)],
+    costs: List.filled_by(3, _ => amounts.get(rng.below(7))),
+    outside_price: amounts.get(rng.below(6)),
+  })
+
+  limit = clients.sum(client => client.weight * rng.below(2)) + rng.below(3) - 1
+  sites = List.filled_by(3, _ => Site { opening_cost: [0, 1, huge, -huge][rng.below(4)] })
+  uncapped = Case { sites, clients, limits: Limits { max_unserved_weight: limit } }
+  if uncapped.total([0, 1, 2]) is none {
+    expect problem_of(uncapped) fails _
+    return
+  }
+
+  case = Case { ..uncapped, limits: Limits { ..uncapped.limits, max_open: each(0..=3) } }
+  optimum = case.optimum() else {
+    expect solve(problem_of(case)) fails :impossible
+    return
+  }
+
+  plan = solve(problem_of(case))
+  case.expect_accurate(plan)
+  expect plan.lower_bound <= optimum
 }

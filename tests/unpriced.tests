@@ -1,8 +1,8 @@
 // A problem with no outside prices gets the plan that it got before there were any. The figures
 // here were taken from that version.
 
-import siting { Problem, solve }
-import ./cases { problem_of, random_case, short_range_map }
+import siting { Limits, Problem, solve }
+import ./cases { priced_map, problem_of, random_case, short_range_map }
 
 // Mixes the sites, the total and the bound of each problem's plan into one number.
 fn fingerprint(problems: [Problem]) -> Int {
@@ -24,4 +24,9 @@ test "small problems get the same plans and bounds as before" {
 test "maps get the same plans and bounds as before, even when max_open is tight" {
   maps = [short_range_map(1, none), short_range_map(2, 22), short_range_map(3, 25)]
   expect fingerprint(maps) == 9114942961485163483
+}
+
+test "with no prices, a limit doesn't change the sites or the bound" {
+  limited = priced_map(2, none, Limits { max_open: 23, max_unserved_weight: each(0, 100) })
+  expect fingerprint([limited]) == fingerprint([short_range_map(2, 23)])
 }
