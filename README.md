@@ -1,6 +1,6 @@
 # siting
 
-A Stet package that chooses which depots, mirrors or meeting points to open, so that opening costs and service costs together are low. It works on any cost table: the costs needn't be distances, and a site can be barred from serving a client.
+A Stet package that chooses which depots, mirrors or meeting points to open, so that opening costs and service costs together are low. It works on any cost table: the costs needn't be distances, a site can be barred from serving a client, and a client can be left unserved at a price.
 
 Add it to your project with `stet add PATH/TO/THIS/FOLDER local/siting`.
 
@@ -23,7 +23,7 @@ fn main() {
 
   plan = siting.solve(Problem.new(sites, clients, Limits { max_open: 2 }))
   Console.print("open {plan.sites} for {plan.total}, and nothing beats {plan.lower_bound}")
-  Console.print("client 2 goes to site {plan.assignments[2].site}")
+  if plan.assignments[2].site is some(site) { Console.print("client 2 goes to site {site}") }
   for damage in plan.damages {
     Console.print("losing site {damage.site} adds {damage.extra_cost} and strands {damage.stranded}")
   }
@@ -37,37 +37,95 @@ losing site 2 adds 0 and strands [2]
 ```
 demo/main.stet is a longer example, in which a bakery chooses its depots.
 
+## Leaving clients unserved
+Give a client an `outside_price`, and it may go unserved at that price for each unit of its weight. It's unserved exactly when no open site is allowed to serve it, and a site that costs it more than its price isn't allowed to, even as a backup. A client with no price has to be served. To serve 95% yourself, set `max_unserved_weight` to 5% of the total weight. This is demo/courier.stet:
+
+```stet
+import local/siting { Client, Limits, Problem, Site }
+
+fn main() {
+  sites = [Site { opening_cost: 10 }, Site { opening_cost: 50 }, Site { opening_cost: 30 }]
+  clients = [
+    Client { weight: 4, costs: [1, 5, 9] },  // With no price, it has to be served.
+    Client { weight: 2, costs: [5, 7, 6], outside_price: 5 },
+    Client { weight: 3, costs: [none, 5, 1], outside_price: 8 },
+  ]
+
+  for limit in [3, 2] {
+    plan = siting.solve(Problem.new(sites, clients, Limits { max_unserved_weight: limit }))
+    Console.print("limit {limit}: open {plan.sites} for {plan.total}, leaving out {plan.unserved}")
+    match plan.assignments[2].site {
+      some(site) => Console.print("  client 2 goes to site {site}")
+      none => Console.print("  client 2 goes outside")
+    }
+
+    for damage in plan.damages {
+      verdict = if damage.exceeds_limit { "over" } else { "within" }
+      Console.print("  losing {damage.site} sends out {damage.sent_outside}, {verdict} the limit")
+    }
+  }
+}
+```
+```text
+limit 3: open [0] for 48, leaving out [2]
+  client 2 goes outside
+  losing 0 sends out [1], over the limit
+limit 2: open [0, 2] for 57, leaving out []
+  client 2 goes to site 2
+  losing 0 sends out [1], within the limit
+  losing 2 sends out [2], over the limit
+```
+
+**An assignment's `site` is now optional,** since an unserved client has none. Read it with `match` or `is some(site)`, as above. If your problem has no prices, it's always there, so where you wrote `assignment.site`, you can write `assignment.site else panic("every client is served")`. A comparison such as `assignment.site == 2` works as before.
+
 ## Calls
 Sites and clients are known by their positions in your lists, from 0.
 
 | Call | What it does |
 |-|-|
-| `Problem.new(sites, clients, limits)` | Checks and stores a problem. `Limits` has `min_open` and `max_open`, which count the fixed sites too, and can be left out. |
-| `Problem.from_function(sites, weights, (site, client) => cost, limits)` | The same, without your building the table first. |
+| `Problem.new(sites, clients, limits)` | Checks and stores a problem. `Limits` has `min_open` and `max_open`, which count the fixed sites too, and `max_unserved_weight`, which may be reached but not passed. Each can be left out. |
+| `Problem.from_function(sites, weights, (site, client) => cost, limits, outside_prices)` | The same, without your building the table first. `outside_prices` can be left out, or has a price or `none` for each client. |
+| `problem.cost(site, client)` | Reads a cost back as you gave it, even if it's above the client's price. It panics if the site or the client doesn't exist. |
 | `solve(problem, options)` | Chooses the sites. The same input always gives the same plan. |
 | `improve(problem, sites, options)` | Starts from your own sites, and makes openings, closings and swaps that each lower the total. |
 | `evaluate(problem, sites)` | Describes your own sites as they are. |
 
-The last three return a `Plan`:
+`evaluate` and `improve` refuse a choice that isn't permitted, as `:too_much_unserved` if it's over `max_unserved_weight`. The last three return a `Plan`:
 
 | Field | What it holds |
 |-|-|
 | `sites`, `is_open` | The open sites, as a rising list and as one flag for each site. |
-| `assignments` | Each client's `site`, and its `backup` if another open site may serve it. |
-| `opening_cost`, `service_cost`, `total` | What the plan costs. |
+| `assignments` | Each client's `site`, and its `backup` if another open site may serve it. An unserved client has neither. |
+| `unserved`, `unserved_weight` | The unserved clients, in rising order, and their total weight. |
+| `opening_cost`, `service_cost`, `outside_cost`, `total` | What the plan costs. The total is the sum of the other three. |
 | `lower_bound` | No permitted choice costs less. If it equals `total`, the plan is the best there is. If not, a better plan may or may not exist. |
-| `damages` | For each open site, what losing it would do: the `extra_cost` of sending its clients to their backups, and the `stranded` clients that have none, in rising order. Look at both, since a stranded client adds no cost. |
+| `damages` | For each open site, what losing it would do: the `extra_cost` of sending its clients to their backups or outside, with no refund of its opening cost. Its clients with no backup are in `sent_outside` if they have a price and in `stranded` if not, in rising order. Look at `stranded` too, since those add no cost. `exceeds_limit` says whether both lists, with the clients already unserved, weigh more than `max_unserved_weight`. |
 | `is_settled` | No single permitted opening, closing or swap lowers the total. It can only be false after `evaluate`, or if you set `max_moves`. |
 
 `Options` can be left out. It has `max_moves` (no limit) and `bound_rounds` (500), and for `solve` also `restarts` (8), `seed` and `max_cover_work`. siting.stet describes each.
 
 ## Numbers and failures
-Costs and weights are whole numbers, so that totals and ties are exact. Use a small unit, such as cents or meters. A cost may be negative, and a weight may not. A problem is refused as `:too_large` if, with signs ignored, a cost is over 10^18, or all the opening costs and every client's dearest bill add up to more than that. So bar a pair with `none`, and not with a huge cost.
+Costs and weights are whole numbers, so that totals and ties are exact. Use a small unit, such as cents or meters. A cost or a price may be negative, and a weight may not. A problem is refused as `:too_large` if, with signs ignored, a cost is over 10^18, or all the opening costs and every client's dearest bill add up to more than that. So bar a pair with `none`, and not with a huge cost. A price counts as one more of its client's costs, and the priced clients' weights may add up to at most 10^18. A `max_unserved_weight` is refused as `:negative_limit` if it's below 0, and as `:limit_out_of_reach` if it's passed even with every site open.
 
-Every client has to be served. With barred pairs and a low `max_open`, that's a hard puzzle in itself, and `solve` can fail in two ways. `:impossible` means that no choice can do it. `:gave_up` means that it found none in a few seconds, though one may exist: raise `max_cover_work` or `max_open`, or pass a choice that you know to `improve`.
+A plan has to serve every client that has no price, and keep to `max_unserved_weight`. With a low `max_open`, that's a hard puzzle in itself, and `solve` can fail in two ways. `:impossible` means that no choice is permitted. `:gave_up` means that it found none in a few seconds, though one may exist: raise `max_cover_work`, `max_open` or `max_unserved_weight`, or pass a choice that you know to `improve`. On a large problem, a limit that's only somewhat too tight gets `:gave_up` too.
+
+**Loosening `max_open` or `max_unserved_weight` may give a dearer plan,** since the search is only local. The sites that you had are still permitted, so pass them to `improve` on the looser problem, which never raises their total, and keep the cheaper of that plan and `solve`'s.
 
 ## Speed
-The table takes 8 bytes for each pair of a site and a client, and a call can need some 30 more where sites are dear or `max_open` is tight. With the default options, on one core, bench/main.stet solves 1,000 sites by 10,000 clients in 1 to 10 seconds, and 5,000 by 20,000 in 11 to 25 seconds and 1.4 GB, depending on the machine. Where costs are plain distances, its totals are within 0.5% of the bound. The gap is 1 to 10% where sites have a short range, and about 19% on a table of random numbers.
+The table takes 8 bytes for each pair of a site and a client, and a call can need some 30 more where sites are dear or `max_open` is tight. With the default options, on one core, bench/main.stet solves 1,000 sites by 10,000 clients in 1 to 11 seconds, and 5,000 by 20,000 in 11 to 25 seconds and 1.4 GB, depending on the machine. Where costs are plain distances, its totals are within 0.5% of the bound. The gap is 1 to 10% where sites have a short range, and about 19% on a table of random numbers.
+
+These rows of the benchmark have 1,000 sites and 10,000 clients on a square of side 10,000, and every client has a price of 1,000. The limit is 5% of the weight, and binds wherever it's set. The gap is how far the bound is below the total.
+
+| Opening costs | Limits | Open | Unserved | Total | Gap | Seconds |
+|-|-|-:|-:|-:|-:|-:|
+| 200,000 to 400,000 | None | 41 | 8.7% | 29,487,935 | 0.001% | 2 to 3 |
+| 200,000 to 400,000 | The limit | 46 | 4.6% | 29,560,282 | 0.16% | 3 to 5 |
+| 200,000 to 400,000 | The limit, and at most 36 open | 36 | 5.0% | 31,113,287 | 3.6% | 3 to 7 |
+| 500,000 to 1,000,000 | None | 0 | 100% | 34,227,000 | 0% | under 1 |
+| 500,000 to 1,000,000 | The limit | 44 | 4.9% | 43,743,760 | 3.6% | 3 to 6 |
+| 2,000,000 to 4,000,000 | The limit | 42 | 4.9% | 111,589,521 | 8.0% | 3 to 6 |
+
+The gap grows as the limit forces more sites open than would pay for themselves. With the dearest of those sites and a limit of 1%, it was 11%.
 
 Two kinds of problem are slower than their tables suggest:
 - Far more sites are open than there are clients. Each pass then takes time for every pair of an open site and a closed one, so 20,000 open of 40,000, for 100 clients, takes 6 seconds.
@@ -75,34 +133,36 @@ Two kinds of problem are slower than their tables suggest:
 
 ## What's proved
 For every plan that `solve`, `improve` or `evaluate` returns:
-- Every client is assigned to its cheapest open site that is allowed to serve it, and its backup is the cheapest of the others. In both, a tie goes to the lowest-numbered site.
+- Every client is assigned to its cheapest open site that is allowed to serve it, and its backup is the cheapest of the others. In both, a tie goes to the lowest-numbered site. Neither costs more than the client's price.
+- A client has no site exactly when no open site is allowed to serve it. `unserved` lists just those, once each and in rising order, and `unserved_weight` is their weight. They all have prices, and their weight is within `max_unserved_weight`.
 - Fixed sites are open, and the number of open sites is within the limits. `sites` lists each open site once, in rising order.
 - `is_settled` is true exactly when no single permitted opening, closing or swap lowers the total.
 - The costs are the true ones, and no permitted choice costs less than `lower_bound`.
-- Each damage has the true extra cost, and lists each stranded client once, in rising order.
+- Each damage has the true extra cost, lists each client that's stranded or sent outside once, in rising order, and says truly whether the limit would be exceeded.
 
 About what's accepted and refused:
-- `Problem.new` keeps the numbers that you gave it. It accepts a problem exactly when no weight is negative, each client has one cost for each site and some site that may serve it, some number of open sites fits the limits, and the problem isn't too large.
-- `Problem.from_function` keeps your function's answers, and accepts just what `Problem.new` would.
+- `Problem.new` keeps the numbers that you gave it. It accepts a problem exactly when no weight is negative, each client has one cost for each site and either a price or some site that may serve it, some number of open sites fits the limits, `max_unserved_weight` is kept with every site open, and the problem isn't too large.
+- `Problem.from_function` keeps your function's answers and your prices. Given no prices or an entry for each client, it accepts just what `Problem.new` would.
 - `evaluate` and `improve` refuse just the choices that aren't permitted. `evaluate` changes nothing, and `improve` never raises the total.
 - `solve` says `:impossible` only when no choice is permitted, whatever `max_cover_work` is.
-- `solve` doesn't fail if `max_open` is left out or lets every site open, or if no pair is barred and `max_open` is at least 1.
+- `solve` doesn't fail if `max_open` is left out or lets every site open, or if every site is allowed to serve every client and `max_open` is at least 1, or if every client has a price and there's no `max_unserved_weight`.
 
 `Problem.new`, `evaluate`, `improve` and `solve` always finish. The first three never panic, and `solve` has just the one exception below.
 
 ### Where the proofs stop
-- When `max_open` is tight, `solve` searches for a way to serve everybody, and keeps 64-bit tallies of its work and of each site's use. That these don't overflow is checked at run time (core/cover/tallies.stet), so one that did would panic, and not give a wrong answer.
+- When `max_open` is tight, `solve` searches for a way to serve enough clients, and keeps 64-bit tallies of its work and of each site's use. That these don't overflow is checked at run time (core/cover/tallies.stet), so one that did would panic, and not give a wrong answer.
 - `Problem.from_function` is proved for the functions that this package passes it, one of which looks up any table. The proof says nothing of a function of yours that panics, loops or changes something.
 - Nothing is proved about how long a call takes, or how much memory. The proofs take Stet's own libraries on trust.
-- Nothing is proved about which prices the floating-point search picks for the bound. Any prices give a true bound, but wild ones would give a useless one, as low as -10^18.
+- Nothing is proved about which multipliers the floating-point search picks for the bound. Any of them give a true bound, but wild ones would give a useless one, as low as -10^18.
 - `Problem.cost` panics if you give it a site or a client that doesn't exist.
 
 ## What's only tested
 These are tested on examples, on random small problems against a model that tries every choice of sites, and on maps of up to 150 sites and 1,200 clients:
-- When `max_open` is tight and pairs are barred, `solve` finds a plan or shows that there's none, and doesn't give up too soon. It's always allowed to give up then, and on larger problems it can miss an answer, such as 20 sites that are hidden among 1,000.
+- When `max_open` is tight, `solve` finds a plan or shows that there's none, and doesn't give up too soon. With the default options it doesn't give up on 12 sites and 100 clients, where trying every choice takes under a fifth of `max_cover_work`. The proofs always allow it to give up, and on larger problems it can miss an answer, such as 20 sites that are hidden among 1,000.
 - Restarts still help when `max_open` is tight.
 - Closing sites isn't slowed by tied or sorted costs. This is timed on 1,000 sites and 300 clients.
-- The plans are good and the bounds are close. Neither is guaranteed. On the test maps the gap is under 1%, or up to 7% with a short range and a tight `max_open`.
+- The plans are good and the bounds are close. Neither is guaranteed. On the test maps the gap is under 1%, or up to 7% with a short range and a tight `max_open`, or up to 4% with a limit that binds.
+- A problem with no prices gets the plan and the bound that it got before there were prices.
 - `seed` changes the restarts and nothing else, and each of `max_moves` is a single move.
 - Which reason a refused problem or choice is given.
 - `Problem.from_function` asks your function once about each pair.
