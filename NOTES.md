@@ -1,7 +1,7 @@
 # Notes
 
 ## Open questions about the spec
-None.
+- Should ruling sites out be refused when only `max_open` keeps the new problem from working? For now it's accepted, as `Problem.new` would accept it, and `solve` says `:impossible` or `:gave_up`. Deciding it takes `solve`'s search, which can run for seconds and still not know.
 
 ## Rules that must always hold
 1. Every client is assigned to its cheapest open site that is allowed to serve it, if it has one, and never costs more than its outside price. A site that costs a client more than that price isn't allowed to serve it.
@@ -14,16 +14,21 @@ None.
 8. A valid problem is accepted, with the numbers that I gave.
 9. A call finishes, and doesn't crash my program. The one exception is that asking the cost of a site or a client that doesn't exist may panic.
 10. No plan leaves more weight unserved than my limit, or leaves out a client that has no price. A choice that would isn't permitted.
+11. No plan opens a site that I've ruled out. A choice that has one isn't permitted.
+12. A problem with nothing ruled out gets the same plan as before sites could be ruled out, as fast.
 
 ## Other rules that a user would notice
 - Of open sites that cost a client the same, the lowest-numbered one is its site, and the next is its backup.
 - A client with a weight of 0 is treated like any other: it goes to the allowed site with the lowest cost for each unit, and has to be served unless it has a price.
-- A site with a negative opening cost is opened even if it serves nobody, as far as the limits allow.
+- A site with a negative opening cost is opened even if it serves nobody, as far as the limits allow, unless it's ruled out.
 - Fixed sites count toward the limits, and their opening costs are in the total.
 - A `max_open` above the number of sites is no limit. A `min_open` above it is refused.
 - A cost that's above its client's price still counts toward `:too_large`.
 - The sites given to `evaluate` or `improve` may be in any order and may repeat, but have to include the fixed ones.
 - A choice that both leaves out a client with no price and passes `max_unserved_weight` is refused for the client.
+- A choice that has a ruled-out site is refused for the lowest-numbered one, whatever else is wrong with it, unless it also has a number that isn't a site.
+- Ruling out a fixed site is refused, since it can't both stay open and never open. So is leaving fewer than `min_open` sites.
+- Ruling out keeps the limits as they were, and a site that's already out may be named again.
 - A fixed site has a damage too, like any other open site. No damage refunds the site's opening cost.
 - When `max_cover_work` runs out, `solve` says `:gave_up`, whether or not the problem has an answer.
 - A restart may use a tenth of `max_cover_work` to fit its start within `max_open`, and is skipped if that isn't enough.
