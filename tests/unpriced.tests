@@ -1,20 +1,8 @@
 // A problem with no outside prices gets the plan that it got before there were any. The figures
 // here were taken from that version.
 
-import siting { Limits, Problem, solve }
-import ./cases { priced_map, problem_of, random_case, short_range_map }
-
-// Mixes the sites, the total and the bound of each problem's plan into one number.
-fn fingerprint(problems: [Problem]) -> Int {
-  var mixed = 0
-  for problem in problems {
-    plan = solve(problem) catch :impossible { continue }
-    for site in plan.sites { mixed = mixed *% 31 +% Int(site) }
-    mixed = (mixed *% 31 +% plan.total) *% 31 +% plan.lower_bound
-  }
-
-  mixed
-}
+import siting { Limits }
+import ./cases { fingerprint, priced_map, problem_of, random_case, short_range_map }
 
 test "small problems get the same plans and bounds as before" {
   cases = List.filled_by(300, seed => random_case(seed, most_sites: 14, most_clients: 30))
