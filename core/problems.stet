@@ -4,6 +4,7 @@ part proofs/problems
 
 import ./allowances { Allowance }
 import ./amounts
+import ./rules
 import ./validity {
   can_only_go_outside, dearest, dearest_bill, dearest_entry, has_entries_in_range, is_reachable,
   is_usable, is_valid, keeps_limit, limits_fit, magnitude, priced_weight, spells_out,
@@ -28,7 +29,8 @@ pub data Client { weight: Int = 1, costs: List<Int?>, outside_price: Int? = none
 // How many sites may be open, including the fixed ones, and how much weight may go unserved.
 pub data Limits { min_open: Size = 0, max_open: Size? = none, max_unserved_weight: Int? = none }
 
-// Where a case holds a number, it's a client's.
+// Where a case holds a number, it's a client's. The last three only come from ruling sites out, and
+// there it's a site's.
 pub type BadProblem =
   | negative_weight(Size)
   | wrong_cost_count(Size)
@@ -38,6 +40,9 @@ pub type BadProblem =
   | limits_conflict
   | negative_limit
   | limit_out_of_reach
+  | no_such_site(Int)
+  | fixed_site_ruled_out(Size)
+  | too_few_sites_left
 
 BadProblem is Shown {
   fn text(self) -> Text {
@@ -51,6 +56,9 @@ BadProblem is Shown {
       :limits_conflict => "no number of open sites fits the limits, the sites and the fixed sites"
       :negative_limit => "max_unserved_weight is negative"
       :limit_out_of_reach => "more than max_unserved_weight is unserved even with every site open"
+      :no_such_site(site) => "there's no site {site} to rule out"
+      :fixed_site_ruled_out(site) => "site {site} is fixed, so it can't be ruled out"
+      :too_few_sites_left => "fewer than min_open sites would be left"
     }
   }
 }
@@ -63,14 +71,21 @@ pub type Problem {
   pub readonly min_open: Size,
   pub readonly max_open: Size,
   pub readonly max_unserved_weight: Int?,
+  pub readonly is_ruled_out: List<Bool>,  // One for each site.
   internal readonly allowance: Allowance,
-  // One row for each site, because the search tries one site against all the clients.
+  // One row for each site, because the search tries one site against all the clients. A site
+  // that's ruled out is barred from them all.
   internal readonly costs: List<List<Int>>,
+  // For each site that's ruled out, the row that it had. The others' are empty.
+  set_aside: List<List<Int>>,
 }
   where costs.size == sites.size,
+    is_ruled_out.size == sites.size,
+    set_aside.size == sites.size,
     outside_prices.size == weights.size,
     allowance.forfeits.size == weights.size,
-    every row in costs { row.size == weights.size }
+    every row in costs { row.size == weights.size },
+    every site, row in set_aside { not is_ruled_out[site] or row.size == weights.size }
   claim max(@min_open, @sites.count(site => site.is_fixed)) <= @max_open <= @sites.size
   claim is_usable(@sites, @weights, @outside_prices, @costs)
   claim @allowance.fits(@weights.size)
@@ -194,17 +209,80 @@ pub fn Problem.from_function(
     min_open: limits.min_open,
     max_open,
     max_unserved_weight: limits.max_unserved_weight,
+    is_ruled_out: List.filled(sites.size, false),
     allowance: Allowance.new(weights, prices, costs, limits.max_unserved_weight),
     costs,
+    set_aside: List.filled(sites.size, List<Int>()),
+  }
+}
+
+// Returns a problem in which these sites never open, and nor do those that were ruled out before.
+// They may be in any order, and may repeat. Every site and client keeps its number.
+pub fn Problem.without(self, sites: [Int]) -> Problem fails BadProblem {
+  claim never panics
+  claim terminates
+  claim succeeds == rules.can_do_without(self, sites)
+  claim if succeeds {
+    result.sites == @sites
+      and result.weights == @weights
+      and result.outside_prices == @outside_prices
+      and result.min_open == @min_open
+      and result.max_open == @max_open
+      and result.max_unserved_weight == @max_unserved_weight
+  }
+
+  claim if succeeds {
+    every site in 0..@sites.size {
+      result.is_ruled_out[site] == (@is_ruled_out[site] or sites.has(site))
+        and every client in 0..@weights.size { result.cost(site, client) == @cost(site, client) }
+    }
+  }
+
+  var is_ruled_out = copy @is_ruled_out
+  for site in sites {
+    if not 0 <= site < @sites.size { fail BadProblem.no_such_site(site) }
+    if @sites[site].is_fixed { fail BadProblem.fixed_site_ruled_out(site) }
+    is_ruled_out[site] = true
+  }
+
+  if is_ruled_out.count(flag => not flag) < @min_open { fail BadProblem.too_few_sites_left }
+
+  costs = List.filled_by(@sites.size, site => {
+    if is_ruled_out[site] { List.filled(@weights.size, barred) } else { copy @costs[site] }
+  })
+
+  set_aside = List.filled_by(@sites.size, site => {
+    if is_ruled_out[site] { copy @given_row(site) } else { List<Int>() }
+  })
+
+  check_table(@sites, @weights, @outside_prices, costs)
+  Problem {
+    sites: @sites,
+    weights: @weights,
+    outside_prices: @outside_prices,
+    min_open: @min_open,
+    max_open: @max_open,
+    max_unserved_weight: @max_unserved_weight,
+    is_ruled_out,
+    allowance: Allowance.new(@weights, @outside_prices, costs, @max_unserved_weight),
+    costs,
+    set_aside,
   }
 }
 
 // The cost for each unit of the client's weight, as it was given, even if it's above the client's
-// outside price.
+// outside price or the site is ruled out.
 pub fn Problem.cost(self, site: Size, client: Size) -> Int? {
   require site < @sites.size, client < @weights.size
 
-  if @costs[site][client] == barred { none } else { @costs[site][client] }
+  cost = @given_row(site)[client]
+  if cost == barred { none } else { cost }
+}
+
+fn Problem.given_row(self, site: Size) -> [Int] {
+  require site < @sites.size
+
+  if @is_ruled_out[site] { @set_aside[site][..] } else { @costs[site][..] }
 }
 
 // Whether a site may serve the client, given its entry in the table. Most entries of a sparse table

@@ -85,6 +85,21 @@ pub spec fn is_permitted(problem: Problem, is_open: [Bool]) -> Bool {
     and serves_enough(problem, is_open)
 }
 
+// The choice that opens every site but these and those that are ruled out already.
+pub spec fn all_left(problem: Problem, sites: [Int]) -> [Bool] {
+  range_list(0, problem.sites.size)
+    .map(site => not problem.is_ruled_out[site] and not sites.has(site))
+}
+
+// These are all sites, and opening all that are left would break no rule but max_open.
+pub spec fn can_do_without(problem: Problem, sites: [Int]) -> Bool {
+  (every site in sites {
+    0 <= site < problem.sites.size and not problem.sites[site].is_fixed
+  })
+    and problem.min_open <= open_count(all_left(problem, sites))
+    and serves_enough(problem, all_left(problem, sites))
+}
+
 pub spec fn choice_of(problem: Problem, sites: [Int]) -> [Bool] {
   range_list(0, problem.sites.size).map(site => sites.has(site))
 }
