@@ -6,6 +6,7 @@ import ./rules
 // Why a choice of sites isn't permitted.
 pub type BadChoice =
   | unknown_site(Int)
+  | ruled_out_site(Size)
   | fixed_site_closed(Size)
   | too_few_open
   | too_many_open
@@ -16,6 +17,7 @@ BadChoice is Shown {
   fn text(self) -> Text {
     match self {
       :unknown_site(site) => "there's no site {site}"
+      :ruled_out_site(site) => "site {site} is ruled out, so it can't be open"
       :fixed_site_closed(site) => "site {site} is fixed, so it has to be open"
       :too_few_open => "fewer than min_open sites are open"
       :too_many_open => "more than max_open sites are open"
@@ -45,6 +47,10 @@ pub fn from_sites(problem: Problem, sites: [Int]) -> List<Bool> fails BadChoice 
 pub fn fault(problem: Problem, is_open: [Bool]) -> BadChoice? {
   require is_open.size == problem.sites.size
   claim (result is none) == rules.is_permitted(problem, is_open)
+
+  for site, flag in is_open {
+    if flag and problem.is_ruled_out[site] { return :ruled_out_site(site) }
+  }
 
   for site in 0..is_open.size {
     invariant every earlier in 0..site { is_open[earlier] or not problem.sites[earlier].is_fixed }

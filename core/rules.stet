@@ -79,8 +79,15 @@ pub spec fn keeps_fixed_sites(problem: Problem, is_open: [Bool]) -> Bool {
   }
 }
 
+pub spec fn opens_none_ruled_out(problem: Problem, is_open: [Bool]) -> Bool {
+  is_open.size == problem.sites.size and every site in 0..is_open.size {
+    if problem.is_ruled_out[site] { not is_open[site] }
+  }
+}
+
 pub spec fn is_permitted(problem: Problem, is_open: [Bool]) -> Bool {
   keeps_fixed_sites(problem, is_open)
+    and opens_none_ruled_out(problem, is_open)
     and problem.min_open <= open_count(is_open) <= problem.max_open
     and serves_enough(problem, is_open)
 }

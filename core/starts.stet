@@ -81,7 +81,7 @@ pub fn drawn_choice(
   var is_open = copy fixed
   margins = chances.map(chance => chance - rng.float())
   var drawn = choices.sites_of(margins.map(margin => margin > 0.0))
-  drawn.retain(site => not is_open[site])
+  drawn.retain(site => not is_open[site] and not problem.is_ruled_out[site])
   drawn.sort_by(site => -margins[site])
   drawn.truncate(problem.max_open - is_open.count(flag => flag))
   open_all(drawn, edit is_open)
@@ -313,7 +313,9 @@ fn reach_min_open(problem: Problem, edit is_open: [Bool]) {
   missing = problem.min_open - is_open.count(flag => flag)
   if missing <= 0 { return }
 
-  var closed = choices.sites_of(is_open.map(flag => not flag))
+  var closed = choices.sites_of(
+    List.filled_by(is_open.size, site => not is_open[site] and not problem.is_ruled_out[site])
+  )
   closed.sort_by_int(site => problem.sites[site].opening_cost)
   spec before = is_open
   open_all(closed[..missing], edit is_open)

@@ -19,3 +19,10 @@ test "if a problem has an answer, any draw is mended into a start" (seed: Int) {
     expect drawn_choice(problem, chances, 1_000_000, edit rng) is not none
   }
 }
+
+test "a ruled-out site is never drawn, whatever its chance" {
+  sites = List.filled(3, Site { opening_cost: 1 })
+  problem = Problem.from_function(sites, [1], (_, _) => 1).without([1])
+  var rng = random.new(1)
+  expect drawn_choice(problem, [1.0, 1.0, 1.0], 0, edit rng) == [true, false, true]
+}

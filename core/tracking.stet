@@ -71,6 +71,7 @@ internal fn Tracker.improvement_at(self, site: Size, edit scratch: Scratch) -> M
   claim (result is none) == rules.is_settled_at(@problem, @is_open, site)
   claim if result is some(move) { move.improves(@problem, @is_open) }
 
+  if @problem.is_ruled_out[site] { return none }
   if @is_open[site] { @closing(site) } else { @best_opening(site, edit scratch) }
 }
 

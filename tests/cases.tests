@@ -56,7 +56,24 @@ pub fn priced_case(seed: Int, most_sites: Int = 7, most_clients: Int = 10) -> Ca
   case
 }
 
-pub fn problem_of(case: Case) -> Problem { Problem.new(case.sites, case.clients, case.limits) }
+// A random case, with or without prices, and some sites to rule out. That may well be refused.
+pub fn reduced_case(seed: Int, most_sites: Int = 7) -> Case {
+  var rng = random.new(seed ^ 2)
+  var case = if rng.chance(0.3) {
+    random_case(seed, most_sites)
+  } else {
+    priced_case(seed, most_sites)
+  }
+
+  case.ruled_out =
+    List.filled_by(1 + rng.below(case.sites.size / 2 + 1), _ => rng.below(case.sites.size))
+  case
+}
+
+pub fn problem_of(case: Case) -> Problem {
+  problem = Problem.new(case.sites, case.clients, case.limits)
+  if case.ruled_out.is_empty() { problem } else { problem.without(case.ruled_out) }
+}
 
 // Mixes the sites, the total and the bound of each problem's plan into one number.
 pub fn fingerprint(problems: [Problem]) -> Int {

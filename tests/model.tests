@@ -3,7 +3,12 @@
 
 import siting { Assignment, Client, Damage, Limits, Plan, Site }
 
-pub data Case { sites: List<Site>, clients: List<Client>, limits: Limits = Limits {} }
+pub data Case {
+  sites: List<Site>,
+  clients: List<Client>,
+  limits: Limits = Limits {},
+  ruled_out: List<Int> = [],
+}
 
 // Returns the client's cheapest allowed site, and the lowest-numbered of those that tie.
 pub fn best_site(client: Client, open: [Int]) -> Int? {
@@ -32,6 +37,7 @@ fn Case.is_over_limit(self, numbers: [Int]) -> Bool {
 
 // Returns none if the choice isn't permitted.
 pub fn Case.total(self, open: [Int]) -> Int? {
+  if open.any(site => @ruled_out.has(site)) { return none }
   if open.size < @limits.min_open { return none }
   if @limits.max_open is some(most) and open.size > most { return none }
   if @is_over_limit(@unserved(open)) { return none }
