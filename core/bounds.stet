@@ -65,6 +65,7 @@ fn add_up(problem: Problem, prices: Prices) -> i128? {
         - prices.surcharge * problem.allowance.amount
         + range_list(0, site).sum(done => least_share(problem, prices, done))
 
+    if problem.is_ruled_out[site] { continue }
     outlay = try prices.toll.checked_add(i128(problem.sites[site].opening_cost) * parts)
     net_cost = try outlay.checked_sub(try earnings(problem, prices, site))
     if problem.sites[site].is_fixed or net_cost < 0 { bound = try bound.checked_add(net_cost) }

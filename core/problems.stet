@@ -285,6 +285,13 @@ fn Problem.given_row(self, site: Size) -> [Int] {
   if @is_ruled_out[site] { @set_aside[site][..] } else { @costs[site][..] }
 }
 
+// Whether a search may choose to open the site, or to close it.
+internal fn Problem.is_free(self, site: Size) -> Bool {
+  require site < @sites.size
+
+  not @sites[site].is_fixed and not @is_ruled_out[site]
+}
+
 // Whether a site may serve the client, given its entry in the table. Most entries of a sparse table
 // are barred, so testing that first saves looking up the price.
 internal inline fn Problem.allows(self, cost: Int, client: Size) -> Bool {

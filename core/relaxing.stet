@@ -151,20 +151,22 @@ fn cheapest_sites(problem: Problem, net_costs: [F64]) -> (List<Bool>, F64) {
   claim never panics
   claim result.0.size == net_costs.size
 
-  var is_open =
-    List.filled_by(net_costs.size, site => problem.sites[site].is_fixed or net_costs[site] < 0.0)
+  var is_open = List.filled_by(net_costs.size, site => {
+    if problem.is_free(site) { net_costs[site] < 0.0 } else { problem.sites[site].is_fixed }
+  })
+
   count = is_open.count(flag => flag)
   if problem.min_open <= count <= problem.max_open { return (is_open, 0.0) }
 
   // Too many sites are open, or too few. Change those that mind it least.
   has_too_many = count > problem.max_open
   var movable = List.filled_by(net_costs.size, site => site)
-  movable.retain(site => not problem.sites[site].is_fixed and is_open[site] == has_too_many)
+  movable.retain(site => problem.is_free(site) and is_open[site] == has_too_many)
   prove movable.size
       == if has_too_many {
         count - problem.sites.count(site => site.is_fixed)
       } else {
-        is_open.size - count
+        problem.is_ruled_out.count(flag => not flag) - count
       } by {
     count_movable(problem, is_open, has_too_many, is_open.size)
   }
@@ -181,18 +183,18 @@ pub spec fn Relaxation.is_sound(self) -> Bool {
   }
 }
 
-// How many of the first `count` sites aren't fixed, and are open or closed as `flag` says.
+// How many of the first `count` sites are free, and are open or closed as `flag` says.
 proof fn count_movable(problem: Problem, is_open: [Bool], flag: Bool, count: Int) {
-  require rules.keeps_fixed_sites(problem, is_open), 0 <= count <= is_open.size
+  require rules.keeps_fixed_sites(problem, is_open), rules.opens_none_ruled_out(problem, is_open)
+  require 0 <= count <= is_open.size
   decreases count
 
   spec open_count = rules.open_count(is_open[..count])
-  claim range_list(0, count)
-      .count(site => not problem.sites[site].is_fixed and is_open[site] == flag)
+  claim range_list(0, count).count(site => problem.is_free(site) and is_open[site] == flag)
     == if flag {
       open_count - problem.sites[..count].count(site => site.is_fixed)
     } else {
-      count - open_count
+      problem.is_ruled_out[..count].count(is_out => not is_out) - open_count
     }
 
   if count > 0 { count_movable(problem, is_open, flag, count - 1) }

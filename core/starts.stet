@@ -81,7 +81,7 @@ pub fn drawn_choice(
   var is_open = copy fixed
   margins = chances.map(chance => chance - rng.float())
   var drawn = choices.sites_of(margins.map(margin => margin > 0.0))
-  drawn.retain(site => not is_open[site] and not problem.is_ruled_out[site])
+  drawn.retain(site => problem.is_free(site))
   drawn.sort_by(site => -margins[site])
   drawn.truncate(problem.max_open - is_open.count(flag => flag))
   open_all(drawn, edit is_open)

@@ -1,5 +1,5 @@
 import siting { Client, Limits, Options, Site, solve }
-import ./cases { priced_case, priced_map, problem_of, random_case, road, towns }
+import ./cases { priced_case, priced_map, problem_of, random_case, reduced_case, road, towns }
 import ./model { Case }
 
 test "the bound shows that a best plan is the best, with or without limits" {
@@ -143,4 +143,44 @@ test "on a map, the bound stays close when a limit forces a much dearer plan" {
   expect 0 <= free.total - free.lower_bound <= free.total / 100
   expect limited.lower_bound > free.total + free.total / 10
   expect 0 <= limited.total - limited.lower_bound <= limited.total / 25
+}
+
+test "the bound is for the sites that are left, and ignores a ruled-out grant" {
+  var case = Case { ..towns(), ruled_out: [0] }
+  case.sites[0].opening_cost = each(10, -100)
+  expect solve(problem_of(case)).lower_bound == 79
+}
+
+test "the bound doesn't make up min_open with a ruled-out site" {
+  sites = [0, 5, 7, 9].map(opening_cost => Site { opening_cost })
+  case = Case { sites, clients: [], limits: Limits { min_open: 2 }, ruled_out: [0] }
+  expect solve(problem_of(case)).lower_bound == 12
+}
+
+test "ruling sites out gives the bound that leaving them off the list would" (seed: Int) {
+  case = reduced_case(seed)
+  choice = case.every_choice().first_where(open => case.total(open) is not none) else return
+  left =
+    List.filled_by(case.sites.size, site => Int(site)).filter(site => not case.ruled_out.has(site))
+  restated = Case {
+    sites: left.map(site => case.sites[site]),
+    clients: case.clients.map(client => Client {
+      ..client,
+      costs: left.map(site => client.costs[site]),
+    }),
+    limits: case.limits,
+  }
+
+  renumbered = choice.map(site => Int(left.find(site) else panic("it's left")))
+  expect siting.evaluate(problem_of(case), choice).lower_bound
+    == siting.evaluate(problem_of(restated), renumbered).lower_bound
+}
+
+test "on a map, a plan without the best sites is still within 1% of its bound" {
+  problem = priced_map(each(1..=3), 200, each(Limits {}, Limits { min_open: 60 }))
+  first = solve(problem)
+  second = solve(problem.without(first.sites.map(site => Int(site))))
+  expect second.sites.all(site => not first.is_open[site])
+  expect second.lower_bound > first.total
+  expect 0 <= second.total - second.lower_bound <= second.total / 100
 }

@@ -19,10 +19,12 @@ spec fn site_margins(problem: Problem, prices: Prices, site: Int) -> Int {
   range_list(0, problem.weights.size).sum(client => margin(problem, prices, site, client))
 }
 
-// The least that a site could add to the total, whether it's open or closed.
+// The least that a site could add to the total, whether it's open or closed. One that's ruled out
+// is always closed.
 spec fn least_share(problem: Problem, prices: Prices, site: Int) -> Int {
   require 0 <= site < problem.sites.size, prices.of_client.size == problem.weights.size
 
+  if problem.is_ruled_out[site] { return 0 }
   net_cost =
     problem.sites[site].opening_cost * parts + prices.toll - site_margins(problem, prices, site)
   if problem.sites[site].is_fixed { net_cost } else { min(net_cost, 0) }
@@ -146,7 +148,7 @@ proof fn price_is_covered(problem: Problem, prices: Prices, is_open: [Bool], cli
 // Each site's least share is at most its real one.
 proof fn sites_side(problem: Problem, prices: Prices, is_open: [Bool], count: Int) {
   require prices.of_client.size == problem.weights.size, rules.keeps_fixed_sites(problem, is_open)
-  require 0 <= count <= problem.sites.size
+  require rules.opens_none_ruled_out(problem, is_open), 0 <= count <= problem.sites.size
   decreases count
   claim range_list(0, count).sum(site => least_share(problem, prices, site))
       + range_list(0, count).sum(site => kept_by_site(problem, prices, is_open, site))
