@@ -14,6 +14,7 @@ data Shape {
   heaviest: F64 = 10.0,
   limits: Limits = Limits {},
   outside_price: Int? = none,
+  ruled_out: Size = 0,  // This many of the first sites. Ruling them out is timed too.
 }
 
 const shapes: List<Shape> = [
@@ -36,6 +37,13 @@ const shapes: List<Shape> = [
   priced("priced, dear", 500_000, Limits {}),
   priced("dear, limit", 500_000, Limits { max_unserved_weight: 1711 }),
   priced("dearer, limit", 2_000_000, Limits { max_unserved_weight: 1711 }),
+  Shape { name: "cheap, less 1", opening_cost: 20_000, ruled_out: 1 },
+  Shape { name: "cheap, less 500", opening_cost: 20_000, ruled_out: 500 },
+  Shape {
+    ..priced("limit, less 500", 200_000, Limits { max_unserved_weight: 1711 }),
+    ruled_out: 500,
+  },
+  Shape { name: "100M, less 1", sites: 5000, clients: 20_000, opening_cost: 100_000, ruled_out: 1 },
 ]
 
 fn priced(name: Str, opening_cost: Int, limits: Limits) -> Shape {
@@ -74,8 +82,14 @@ fn whole(number: F64) -> Int { number.to_int() else panic("the numbers here are 
 fn main() {
   for shape in shapes {
     problem = problem_of(shape)
+    ruled_out = List.filled_by(shape.ruled_out, site => Int(site))
     start = Clock.monotonic()
-    plan = siting.solve(problem)
+    plan = if ruled_out.is_empty() {
+      siting.solve(problem)
+    } else {
+      siting.solve(problem.without(ruled_out))
+    }
+
     seconds = (Clock.monotonic() - start).float_seconds().to_fixed(2)
     gap = (100.0 * F64(plan.total - plan.lower_bound) / F64(plan.total)).to_fixed(3)
     outcome = "{plan.sites.size} open, {plan.unserved_weight} unserved, total {plan.total}"

@@ -217,7 +217,8 @@ pub fn Problem.from_function(
 }
 
 // Returns a problem in which these sites never open, and nor do those that were ruled out before.
-// They may be in any order, and may repeat. Every site and client keeps its number.
+// They may be in any order, and may repeat. Every site and client keeps its number. The new problem
+// has its own copy of the table.
 pub fn Problem.without(self, sites: [Int]) -> Problem fails BadProblem {
   claim never panics
   claim terminates
@@ -257,9 +258,9 @@ pub fn Problem.without(self, sites: [Int]) -> Problem fails BadProblem {
 
   check_table(@sites, @weights, @outside_prices, costs)
   Problem {
-    sites: @sites,
-    weights: @weights,
-    outside_prices: @outside_prices,
+    sites: copy @sites,
+    weights: copy @weights,
+    outside_prices: copy @outside_prices,
     min_open: @min_open,
     max_open: @max_open,
     max_unserved_weight: @max_unserved_weight,
