@@ -10,9 +10,9 @@ import ./tallies
 
 pub type Progress = searching | found(List<Size>) | impossible
 
-type Status = undecided | chosen | ruled_out
+type Status = undecided | chosen | rejected
 
-// Each site is first tried as chosen, and then as ruled out.
+// Each site is first tried as chosen, and then as rejected.
 pub type Exhaustive {
   pub readonly coverage: read Coverage,
   status: List<Status>,
@@ -93,7 +93,7 @@ fn Exhaustive.choose(edit self, site: Size) {
   proof choosing_is_sound(before, self, site)
 }
 
-// Rules out the latest chosen site, and forgets the decisions that followed it.
+// Rejects the latest chosen site, and forgets the decisions that followed it.
 fn Exhaustive.backtrack(edit self) -> Progress {
   proved require @is_sound() and @is_dead_end()
   claim never panics
@@ -110,8 +110,8 @@ fn Exhaustive.backtrack(edit self) -> Progress {
 
     spec before = self
     if @status[site] == :chosen {
-      @set_status(site, :ruled_out, -1)
-      proof ruling_out_is_sound(before, self, site)
+      @set_status(site, :rejected, -1)
+      proof rejecting_is_sound(before, self, site)
       return :searching
     }
 

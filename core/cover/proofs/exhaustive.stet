@@ -32,7 +32,7 @@ spec fn follows(cover: [Size], decided: [Size], status: [Status], count: Int) ->
   }
 }
 
-// The search has yet to pass this cover. It only rules a site out once it knows that no cover has
+// The search has yet to pass this cover. It only rejects a site once it knows that no cover has
 // that site along with those that were chosen before it.
 spec fn is_ahead(cover: [Size], decided: [Size], status: [Status]) -> Bool {
   every i in 0..decided.size {
@@ -177,7 +177,7 @@ proof fn dead_end(search: Exhaustive, needs: [Need]) {
   } by {
     spec rest = cover.filter(site => is_undecided(site, search.status))
     spec kept = cover.filter(site => not is_undecided(site, search.status))
-    prove every site in cover { search.status[site] != :ruled_out }
+    prove every site in cover { search.status[site] != :rejected }
     prove every need in search.coverage.needs {
       if meets(cover, need) { left_to_miss(need, search.status, rest) == 0 }
     }
@@ -206,17 +206,17 @@ proof fn choosing_is_sound(before: Exhaustive, after: Exhaustive, site: Size) {
   prove after.chosen_sites().size == before.chosen_sites().size + 1
 }
 
-proof fn ruling_out_is_sound(before: Exhaustive, after: Exhaustive, site: Size) {
+proof fn rejecting_is_sound(before: Exhaustive, after: Exhaustive, site: Size) {
   require before.is_sound(),
     before.is_dead_end(),
     before.decided.last() == site,
     is_chosen(site, before.status)
   require after.counts_servers(), after.coverage == before.coverage
   require after.decided == before.decided,
-    after.status == before.status.with_item_at(site, :ruled_out)
+    after.status == before.status.with_item_at(site, :rejected)
   claim after.is_sound()
 
-  count_after_change(before.decided, before.status, site, :ruled_out)
+  count_after_change(before.decided, before.status, site, :rejected)
   prove after.chosen_sites().size <= before.chosen_sites().size
 }
 
