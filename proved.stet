@@ -1,7 +1,7 @@
 // What must never happen to a user, stated on the public calls and without the package's own terms.
 // This file is only here for its proofs.
 
-import ./core/rules
+import ./core/rules { is_reduced }
 import ./siting { Client, Limits, Options, Plan, Problem, Site }
 
 // Nobody is sent to a closed or barred site, or to one that's dearer than its price. Nobody without
@@ -60,7 +60,7 @@ spec fn weight_left_out(plan: Plan, weights: [Int]) -> Int {
 }
 
 proof fn left_out_is_unserved(plan: Plan, problem: Problem) {
-  claim if plan.assigns_cheapest(problem) {
+  claim if plan.assigns_cheapest(problem) and rules.opens_none_ruled_out(problem, plan.is_open) {
     weight_left_out(plan, problem.weights) == rules.unserved_weight(problem, plan.is_open)
   }
 }
@@ -109,4 +109,114 @@ pub proof fn pricing_everybody_always_gives_a_plan(
       and Problem.new(sites, clients, limits) returns problem {
     not (siting.solve(problem, options) fails _)
   }
+}
+
+// A site that's been ruled out never comes back, whatever it costs and whatever is ruled out next.
+pub proof fn no_plan_uses_a_ruled_out_site(
+  problem: Problem,
+  earlier: [Int],
+  later: [Int],
+  my_sites: [Int],
+  options: Options,
+) {
+  claim if problem.without(earlier) returns second
+      and second.without(later) returns third
+      and siting.solve(third, options) returns plan {
+    uses_none_of(plan, earlier) and uses_none_of(plan, later)
+  }
+
+  claim if problem.without(earlier) returns second
+      and siting.improve(second, my_sites, options) returns plan {
+    uses_none_of(plan, earlier)
+  }
+}
+
+spec fn uses_none_of(plan: Plan, sites: [Int]) -> Bool {
+  (every site in plan.sites { not sites.has(site) }) and every assignment in plan.assignments {
+    (if assignment.site is some(site) { not sites.has(site) })
+      and (if assignment.backup is some(backup) { not sites.has(backup) })
+  }
+}
+
+// Somebody who has a choice that works can rule out any other sites.
+pub proof fn unused_sites_can_be_ruled_out(problem: Problem, sites: [Int], my_sites: [Int]) {
+  claim if siting.evaluate(problem, my_sites) succeeds
+      and every site in sites { 0 <= site < problem.sites.size and not my_sites.has(site) } {
+    not (problem.without(sites) fails _)
+  } by {
+    spec mine = rules.choice_of(problem, my_sites)
+    more_sites_do_too(problem, mine, rules.all_left(problem, sites))
+  }
+}
+
+proof fn more_sites_do_too(problem: Problem, fewer: [Bool], more: [Bool]) {
+  require rules.is_permitted(problem, fewer), more.size == fewer.size
+  require every site in 0..more.size { more[site] or not fewer[site] }
+  claim rules.serves_enough(problem, more) and rules.open_count(more) >= problem.min_open
+}
+
+// Their choice then still works, and costs what it did. Nor does any other choice start to work.
+pub proof fn ruling_out_changes_no_other_choice(problem: Problem, sites: [Int], my_sites: [Int]) {
+  claim if problem.without(sites) returns reduced {
+    (siting.evaluate(reduced, my_sites) succeeds)
+      == ((siting.evaluate(problem, my_sites) succeeds)
+        and every site in my_sites { not sites.has(site) })
+  } by {
+    prove every reduced: Problem {
+      if is_reduced(problem, sites, reduced) { agree_on(problem, sites, reduced, my_sites) }
+    } by {
+      reduced_agrees(problem, sites, reduced, my_sites)
+    }
+  }
+
+  claim if problem.without(sites) returns reduced
+      and siting.evaluate(reduced, my_sites) returns after
+      and siting.evaluate(problem, my_sites) returns before {
+    after.total == before.total
+  } by {
+    prove every reduced: Problem {
+      if is_reduced(problem, sites, reduced) { agree_on(problem, sites, reduced, my_sites) }
+    } by {
+      reduced_agrees(problem, sites, reduced, my_sites)
+    }
+  }
+}
+
+spec fn agree_on(problem: Problem, sites: [Int], reduced: Problem, my_sites: [Int]) -> Bool {
+  rules.names_permitted_sites(reduced, my_sites)
+      == (rules.names_permitted_sites(problem, my_sites)
+        and every site in my_sites { not sites.has(site) })
+    and if rules.names_permitted_sites(reduced, my_sites) {
+      rules.total(reduced, rules.choice_of(reduced, my_sites))
+        == rules.total(problem, rules.choice_of(problem, my_sites))
+    }
+}
+
+proof fn reduced_agrees(problem: Problem, sites: [Int], reduced: Problem, my_sites: [Int]) {
+  require is_reduced(problem, sites, reduced)
+  claim agree_on(problem, sites, reduced, my_sites)
+
+  spec mine = rules.choice_of(problem, my_sites)
+  prove rules.choice_of(reduced, my_sites) == mine
+  if rules.opens_none_ruled_out(reduced, mine) { same_bills(problem, sites, reduced, mine) }
+}
+
+proof fn same_bills(problem: Problem, sites: [Int], reduced: Problem, is_open: [Bool]) {
+  require is_reduced(problem, sites, reduced), rules.opens_none_ruled_out(reduced, is_open)
+  claim rules.is_permitted(reduced, is_open) == rules.is_permitted(problem, is_open)
+  claim rules.total(reduced, is_open) == rules.total(problem, is_open)
+
+  prove every client in 0..problem.weights.size {
+    rules.least_cost(reduced, is_open, client) == rules.least_cost(problem, is_open, client)
+  } by {
+    prove every site in 0..is_open.size {
+      if is_open[site] {
+        reduced.cost(site, client) == problem.cost(site, client)
+          and rules.allowed_cost(reduced, site, client) == rules.allowed_cost(problem, site, client)
+      }
+    }
+  }
+
+  prove rules.unserved_weight(reduced, is_open) == rules.unserved_weight(problem, is_open)
+  prove rules.all_bills(reduced, is_open) == rules.all_bills(problem, is_open)
 }

@@ -49,6 +49,8 @@ pub fn fault(problem: Problem, is_open: [Bool]) -> BadChoice? {
   claim (result is none) == rules.is_permitted(problem, is_open)
 
   for site, flag in is_open {
+    invariant every earlier in 0..site { not (is_open[earlier] and problem.is_ruled_out[earlier]) }
+
     if flag and problem.is_ruled_out[site] { return :ruled_out_site(site) }
   }
 

@@ -6,8 +6,8 @@ import ./allowances { Allowance }
 import ./amounts
 import ./rules
 import ./validity {
-  can_only_go_outside, dearest, dearest_bill, dearest_entry, has_entries_in_range, is_reachable,
-  is_usable, is_valid, keeps_limit, limits_fit, magnitude, priced_weight, spells_out,
+  bars_ruled_out, can_only_go_outside, dearest, dearest_bill, dearest_entry, has_entries_in_range,
+  is_reachable, is_usable, is_valid, keeps_limit, limits_fit, magnitude, priced_weight, spells_out,
   unreachable_weight, worst_opening, worst_service,
 }
 
@@ -87,6 +87,8 @@ pub type Problem {
     every row in costs { row.size == weights.size },
     every site, row in set_aside { not is_ruled_out[site] or row.size == weights.size }
   claim max(@min_open, @sites.count(site => site.is_fixed)) <= @max_open <= @sites.size
+  claim @min_open <= @is_ruled_out.count(flag => not flag)
+  claim bars_ruled_out(@sites, @is_ruled_out, @costs)
   claim is_usable(@sites, @weights, @outside_prices, @costs)
   claim @allowance.fits(@weights.size)
   claim @allowance.is_right(@weights, @outside_prices, @costs, @max_unserved_weight)
@@ -96,6 +98,7 @@ pub fn Problem.new(sites: [Site], clients: [Client], limits: Limits = Limits {})
   claim never panics
   claim terminates
   claim succeeds == is_valid(sites, clients, limits)
+  claim if succeeds { not result.is_ruled_out.has(true) }
   claim if succeeds {
     result.sites == sites
       and result.weights == clients.map(client => client.weight)
@@ -146,6 +149,7 @@ pub fn Problem.from_function(
   }
 
   claim if succeeds { result.sites == sites and result.weights == weights }
+  claim if succeeds { not result.is_ruled_out.has(true) }
   claim if succeeds {
     match outside_prices {
       some(given) => result.outside_prices == given
@@ -223,29 +227,21 @@ pub fn Problem.without(self, sites: [Int]) -> Problem fails BadProblem {
   claim never panics
   claim terminates
   claim succeeds == rules.can_do_without(self, sites)
-  claim if succeeds {
-    result.sites == @sites
-      and result.weights == @weights
-      and result.outside_prices == @outside_prices
-      and result.min_open == @min_open
-      and result.max_open == @max_open
-      and result.max_unserved_weight == @max_unserved_weight
-  }
-
-  claim if succeeds {
-    every site in 0..@sites.size {
-      result.is_ruled_out[site] == (@is_ruled_out[site] or sites.has(site))
-        and every client in 0..@weights.size { result.cost(site, client) == @cost(site, client) }
-    }
-  }
+  claim if succeeds { rules.is_reduced(self, sites, result) }
 
   var is_ruled_out = copy @is_ruled_out
-  for site in sites {
+  for done, site in sites {
+    invariant every other in 0..@sites.size {
+      is_ruled_out[other] == (@is_ruled_out[other] or sites[..done].has(other))
+    }
+
     if not 0 <= site < @sites.size { fail BadProblem.no_such_site(site) }
     if @sites[site].is_fixed { fail BadProblem.fixed_site_ruled_out(site) }
     is_ruled_out[site] = true
   }
 
+  spec left = rules.all_left(self, sites)
+  prove is_ruled_out.count(flag => not flag) == rules.open_count(left)
   if is_ruled_out.count(flag => not flag) < @min_open { fail BadProblem.too_few_sites_left }
 
   costs = List.filled_by(@sites.size, site => {
@@ -256,6 +252,7 @@ pub fn Problem.without(self, sites: [Int]) -> Problem fails BadProblem {
     if is_ruled_out[site] { copy @given_row(site) } else { List<Int>() }
   })
 
+  proof barring_matches_closing(self, left, costs)
   check_table(@sites, @weights, @outside_prices, costs)
   Problem {
     sites: copy @sites,

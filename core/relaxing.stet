@@ -151,6 +151,7 @@ fn cheapest_sites(problem: Problem, net_costs: [F64]) -> (List<Bool>, F64) {
   claim never panics
   claim result.0.size == net_costs.size
 
+  proof problems.ruled_out_sites_do_nothing(problem)
   var is_open = List.filled_by(net_costs.size, site => {
     if problem.is_free(site) { net_costs[site] < 0.0 } else { problem.sites[site].is_fixed }
   })

@@ -85,6 +85,12 @@ pub spec fn opens_none_ruled_out(problem: Problem, is_open: [Bool]) -> Bool {
   }
 }
 
+// Such a choice opens no more sites than are left.
+pub proof fn opens_at_most_what_is_left(problem: Problem, is_open: [Bool]) {
+  require opens_none_ruled_out(problem, is_open)
+  claim open_count(is_open) <= problem.is_ruled_out.count(flag => not flag)
+}
+
 pub spec fn is_permitted(problem: Problem, is_open: [Bool]) -> Bool {
   keeps_fixed_sites(problem, is_open)
     and opens_none_ruled_out(problem, is_open)
@@ -105,6 +111,22 @@ pub spec fn can_do_without(problem: Problem, sites: [Int]) -> Bool {
   })
     and problem.min_open <= open_count(all_left(problem, sites))
     and serves_enough(problem, all_left(problem, sites))
+}
+
+// It has these sites ruled out too, and all else about it reads the same.
+pub spec fn is_reduced(problem: Problem, sites: [Int], reduced: Problem) -> Bool {
+  reduced.sites == problem.sites
+    and reduced.weights == problem.weights
+    and reduced.outside_prices == problem.outside_prices
+    and reduced.min_open == problem.min_open
+    and reduced.max_open == problem.max_open
+    and reduced.max_unserved_weight == problem.max_unserved_weight
+    and every site in 0..problem.sites.size {
+      reduced.is_ruled_out[site] == (problem.is_ruled_out[site] or sites.has(site))
+        and every client in 0..problem.weights.size {
+          reduced.cost(site, client) == problem.cost(site, client)
+        }
+    }
 }
 
 pub spec fn choice_of(problem: Problem, sites: [Int]) -> [Bool] {
@@ -228,9 +250,10 @@ pub spec fn is_impossible(problem: Problem) -> Bool {
   every is_open: List<Bool> { not is_permitted(problem, is_open) }
 }
 
-// Serving enough is no puzzle: all the sites may open, or any one of them would do, or none need.
+// Serving enough is no puzzle: all the sites that are left may open, or any one of them would do,
+// or none need.
 pub spec fn is_easy_to_serve(problem: Problem) -> Bool {
-  problem.max_open == problem.sites.size
+  problem.max_open >= problem.is_ruled_out.count(flag => not flag)
     or (problem.max_open > 0 and bars_nothing(problem))
     or needs_no_sites(problem)
 }
@@ -242,6 +265,7 @@ pub spec fn needs_no_sites(problem: Problem) -> Bool {
 
 pub spec fn bars_nothing(problem: Problem) -> Bool {
   every site in 0..problem.sites.size {
-    every client in 0..problem.weights.size { allowed_cost(problem, site, client) != barred }
+    problem.is_ruled_out[site]
+      or every client in 0..problem.weights.size { allowed_cost(problem, site, client) != barred }
   }
 }

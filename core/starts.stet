@@ -35,7 +35,9 @@ pub fn first_choice(problem: Problem, max_cover_work: Size) -> List<Bool> fails 
 
   fixed = problem.sites.map(site => site.is_fixed)
   var is_open = copy fixed
+  proof problems.ruled_out_sites_do_nothing(problem)
   serve_greedily(problem, edit is_open)
+  proof rules.opens_at_most_what_is_left(problem, is_open)
   prove if rules.needs_no_sites(problem) { rules.serves_enough(problem, fixed) }
   if is_open.count(flag => flag) > problem.max_open {
     waiting = unserved_clients(problem, fixed)
@@ -79,6 +81,7 @@ pub fn drawn_choice(
 
   fixed = problem.sites.map(site => site.is_fixed)
   var is_open = copy fixed
+  proof problems.ruled_out_sites_do_nothing(problem)
   margins = chances.map(chance => chance - rng.float())
   var drawn = choices.sites_of(margins.map(margin => margin > 0.0))
   drawn.retain(site => problem.is_free(site))
@@ -114,10 +117,11 @@ fn open_all(sites: [Size], edit is_open: [Bool]) {
 
 // Opens the site that saves the most in forfeits, until those that remain are within the allowance.
 fn serve_greedily(problem: Problem, edit is_open: [Bool]) {
-  proved require is_open.size == problem.sites.size
+  proved require rules.opens_none_ruled_out(problem, is_open)
   claim never panics
   claim terminates
   claim keeps_open(old is_open, is_open) and rules.serves_enough(problem, is_open)
+  claim rules.opens_none_ruled_out(problem, is_open)
   claim if rules.serves_enough(problem, old is_open) { is_open == old is_open }
   claim if rules.bars_nothing(problem) {
     rules.open_count(is_open) <= max(rules.open_count(old is_open), 1)
@@ -132,6 +136,7 @@ fn serve_greedily(problem: Problem, edit is_open: [Bool]) {
   while excess > 0 {
     invariant keeps_open(old is_open, is_open) and lists_unserved(waiting, problem, is_open)
     decreases waiting.size
+    invariant rules.opens_none_ruled_out(problem, is_open)
     invariant is_reach(reach, waiting, problem)
     invariant excess == forfeit_of_all(waiting, problem) - problem.allowance.amount
     invariant if rules.serves_enough(problem, old is_open) {
@@ -146,6 +151,7 @@ fn serve_greedily(problem: Problem, edit is_open: [Bool]) {
     proof some_site_helps(problem, waiting, is_open)
     best = widest_site(problem, reach)
     prove reach[best] > 0
+    prove not problem.is_ruled_out[best] by { problems.ruled_out_sites_do_nothing(problem) }
     spec (listed, before) = (waiting, is_open)
     is_open[best] = true
     excess -= reach[best]
@@ -258,6 +264,7 @@ fn find_cover(coverage: Coverage, max_work: Size) -> List<Size> fails NoPlan {
 fn trade_for_cover(coverage: Coverage, start: [Size], max_work: Size) -> List<Size>? {
   proved require coverage.is_sound() and start.size <= coverage.room
   proved require every site in start { site < coverage.clients_of.size }
+  proved require coverage.avoids_ruled_out(start)
   claim never panics except [tallies.overflowed]
   claim terminates
   claim if result is some(cover) { coverage.is_cover(cover) }
@@ -306,6 +313,7 @@ fn unserved_clients(problem: Problem, is_open: [Bool]) -> List<Int> {
 // Opens the cheapest sites until there are enough.
 fn reach_min_open(problem: Problem, edit is_open: [Bool]) {
   proved require rules.keeps_fixed_sites(problem, is_open) and rules.serves_enough(problem, is_open)
+  proved require rules.opens_none_ruled_out(problem, is_open)
   proved require rules.open_count(is_open) <= problem.max_open
   claim never panics
   claim rules.is_permitted(problem, is_open)

@@ -88,7 +88,7 @@ fn Tracker.closing(self, site: Size) -> Move? {
 
 fn Tracker.best_opening(self, site: Size, edit scratch: Scratch) -> Move? {
   proved require @is_sound() and site < @is_open.size and not @is_open[site]
-  proved require scratch.suits(@problem)
+  proved require not @problem.is_ruled_out[site] and scratch.suits(@problem)
   claim never panics
   claim scratch.suits(@problem)
   claim (result is none) == rules.is_settled_at(@problem, @is_open, site)

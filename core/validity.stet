@@ -89,6 +89,17 @@ pub spec fn is_usable(sites: [Site], weights: [Int], prices: [Int?], costs: [Lis
     and priced_weight(weights, prices, weights.size) <= max_amount
 }
 
+// A site that's ruled out isn't fixed, and is barred from every client.
+pub spec fn bars_ruled_out(sites: [Site], is_ruled_out: [Bool], costs: [List<Int>]) -> Bool {
+  opaque
+
+  is_ruled_out.size == sites.size and costs.size == sites.size and every site in 0..sites.size {
+    if is_ruled_out[site] {
+      not sites[site].is_fixed and every cost in costs[site] { cost == barred }
+    }
+  }
+}
+
 pub spec fn has_entries_in_range(weights: [Int], costs: [List<Int>]) -> Bool {
   (every weight in weights { weight >= 0 }) and every row in costs {
     row.size == weights.size

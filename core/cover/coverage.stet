@@ -14,6 +14,8 @@ pub data Coverage {
   allowance: Int,                // The most that the unserved clients' forfeits may add up to.
   clients_of: List<List<Size>>,  // For each site, the clients that it may serve.
   needs: List<Need>,             // One for each client.
+  // The sites that are ruled out. No need lists one, so only the proofs have to know of them.
+  ruled_out: ProofOnly<List<Size>> = proof_only([]),
 }
 
 // The sites keep their numbers. The clients get new ones, and those with fewest sites come first.
@@ -40,6 +42,7 @@ pub fn Coverage.new(problem: Problem, clients: [Int]) -> Coverage {
     needs_match(cover, problem, clients, unsorted)
   }
 
+  proof problems.ruled_out_sites_do_nothing(problem)
   clients_of = inverted(needs, problem.sites.size)
 
   Coverage {
@@ -47,6 +50,7 @@ pub fn Coverage.new(problem: Problem, clients: [Int]) -> Coverage {
     allowance: problem.allowance.amount,
     clients_of,
     needs,
+    ruled_out: proof_only(choices.sites_of(problem.is_ruled_out)),
   }
 }
 
@@ -95,11 +99,16 @@ fn inverted(needs: [Need], site_count: Size) -> List<List<Size>> {
   clients_of
 }
 
-// The two tables agree, and every client has a site.
+// The two tables agree, and every client has a site, and none that's ruled out.
 pub spec fn Coverage.is_sound(self) -> Bool {
   0 <= @allowance <= max_amount
     and (every need in @needs { need.sites.size > 0 and need.is_sound(@clients_of.size) })
+    and (every need in @needs { @avoids_ruled_out(need.sites) })
     and every site, clients in @clients_of { lists_clients(clients, @needs, site, @needs.size) }
+}
+
+pub spec fn Coverage.avoids_ruled_out(self, sites: [Size]) -> Bool {
+  every site in sites { not @ruled_out.has(site) }
 }
 
 pub spec fn Need.is_sound(self, site_count: Int) -> Bool {
@@ -111,6 +120,7 @@ pub spec fn Coverage.describes(self, problem: Problem, clients: [Int]) -> Bool {
   @room == problem.max_open - problem.sites.count(site => site.is_fixed)
     and @allowance == problem.allowance.amount
     and @clients_of.size == problem.sites.size
+    and (every site in 0..problem.sites.size { @ruled_out.has(site) == problem.is_ruled_out[site] })
     and @needs.size == clients.size
     and (every client in clients { 0 <= client < problem.weights.size })
     and every cover: List<Size> {
@@ -150,6 +160,7 @@ proof fn needs_match(cover: [Size], problem: Problem, clients: [Int], needs: [Ne
 pub spec fn Coverage.is_cover(self, cover: [Size]) -> Bool {
   cover.size <= @room
     and (every site in cover { site < @clients_of.size })
+    and @avoids_ruled_out(cover)
     and missed(cover, @needs) <= @allowance
 }
 

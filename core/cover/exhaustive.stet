@@ -67,10 +67,12 @@ fn Exhaustive.needs(edit self) -> List<Need> {
   claim @work >= old @work
   claim @lists_needs(result, @server_counts.size)
   claim every need in result { need.is_sound(@status.size) }
+  claim every need in result { @coverage.avoids_ruled_out(need.sites) }
 
   var needs = List<Need>()
   for client, need in @coverage.needs {
     invariant @lists_needs(needs, client) and every found in needs { found.is_sound(@status.size) }
+    invariant every found in needs { @coverage.avoids_ruled_out(found.sites) }
 
     if @server_counts[client] > 0 { continue }
     sites = need.sites.filter(site => @status[site] == :undecided)
@@ -83,7 +85,7 @@ fn Exhaustive.needs(edit self) -> List<Need> {
 
 fn Exhaustive.choose(edit self, site: Size) {
   proved require @is_sound() and site < @status.size and @status[site] == :undecided
-  proved require @chosen_sites().size < @coverage.room
+  proved require @chosen_sites().size < @coverage.room and not @coverage.ruled_out.has(site)
   claim never panics
   claim @is_sound()
 
@@ -237,6 +239,7 @@ pub spec fn Exhaustive.is_sound(self) -> Bool {
   @counts_servers()
     and choices.has_no_repeats(@decided)
     and (every site in @decided { site < @status.size })
+    and @coverage.avoids_ruled_out(@decided)
     and (every site in 0..@status.size { @decided.has(site) == (@status[site] != :undecided) })
     and @chosen_sites().size <= @coverage.room
     and every cover: List<Size> {

@@ -66,6 +66,7 @@ pub fn Trading.new(coverage: Coverage, style: Style) -> Trading {
 pub fn Trading.start_from(edit self, sites: [Size]) {
   proved require @is_sound() and @chosen.size + sites.size <= @coverage.room
   proved require every site in sites { site < @coverage.clients_of.size }
+  proved require @coverage.avoids_ruled_out(sites)
   claim never panics except [tallies.overflowed]
   claim @is_sound() and @coverage == old @coverage and @work >= old @work
 
@@ -179,6 +180,7 @@ fn Trading.halve_urgencies(edit self) {
 
 fn Trading.choose(edit self, site: Size) {
   proved require @is_up_to_date() and site < @worth.size and @chosen.size <= @coverage.room
+  proved require not @coverage.ruled_out.has(site)
   claim never panics except [tallies.overflowed]
   claim @is_up_to_date() and @work >= old @work and @chosen.size == old @chosen.size + 1
 
@@ -263,6 +265,7 @@ spec fn Trading.is_up_to_date(self) -> Bool {
     and @coverage.room > 0
     and @has_right_sizes()
     and (every site in @chosen { site < @coverage.clients_of.size })
+    and @coverage.avoids_ruled_out(@chosen)
     and (every client, demand in @demands { demand.counts(@coverage.needs[client].sites, @chosen) })
     and @lists_unserved()
     and @trades >= 0

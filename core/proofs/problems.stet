@@ -50,3 +50,63 @@ proof fn table_matches_clients(
   prove clients.sum(client => if can_only_go_outside(client) { client.weight } else { 0 })
     == unreachable_weight(weights, prices, costs, weights.size)
 }
+
+// The table is the problem's, but the sites that aren't open are barred from every client.
+spec fn bars_closed_sites(problem: Problem, is_open: [Bool], costs: [List<Int>]) -> Bool {
+  is_open.size == problem.sites.size and costs.size == is_open.size and every site, row in costs {
+    row.size == problem.weights.size and every client, cost in row {
+      cost == if is_open[site] { problem.costs[site][client] } else { barred }
+    }
+  }
+}
+
+// So checking that table is the same as asking whether the open sites serve enough clients.
+proof fn barring_matches_closing(problem: Problem, is_open: [Bool], costs: [List<Int>]) {
+  require bars_closed_sites(problem, is_open, costs)
+
+  spec (weights, prices) = (problem.weights, problem.outside_prices)
+  claim has_entries_in_range(weights, costs)
+  claim rules.serves_enough(problem, is_open)
+    == (is_usable(problem.sites, weights, prices, costs)
+      and keeps_limit(weights, prices, costs, problem.max_unserved_weight))
+
+  prove has_entries_in_range(weights, problem.costs)
+  barring_shrinks_bills(problem, is_open, costs, weights.size)
+  prove every client in 0..weights.size {
+    rules.is_unserved(problem, is_open, client) != is_reachable(prices, costs, client, costs.size)
+  }
+
+  prove is_usable(problem.sites, weights, prices, costs) == every client in 0..weights.size {
+    prices[client] is not none or is_reachable(prices, costs, client, costs.size)
+  }
+
+  prove if is_usable(problem.sites, weights, prices, costs) {
+    unreachable_weight(weights, prices, costs, weights.size)
+      == rules.unserved_weight(problem, is_open)
+  }
+}
+
+proof fn barring_shrinks_bills(problem: Problem, is_open: [Bool], costs: [List<Int>], count: Int) {
+  require bars_closed_sites(problem, is_open, costs), 0 <= count <= problem.weights.size
+  decreases count
+  claim worst_service(problem.weights, problem.outside_prices, costs, count)
+    <= worst_service(problem.weights, problem.outside_prices, problem.costs, count)
+
+  if count > 0 {
+    barring_shrinks_bills(problem, is_open, costs, count - 1)
+    prove problem.weights[count - 1] >= 0
+    prove dearest_entry(costs, count - 1, costs.size)
+      <= dearest_entry(problem.costs, count - 1, costs.size)
+  }
+}
+
+// The type's claim on the sites that are ruled out, in the terms of the rules.
+internal proof fn ruled_out_sites_do_nothing(problem: Problem) {
+  claim every site in 0..problem.sites.size {
+    if problem.is_ruled_out[site] {
+      not problem.sites[site].is_fixed and every client in 0..problem.weights.size {
+        rules.allowed_cost(problem, site, client) == barred
+      }
+    }
+  }
+}

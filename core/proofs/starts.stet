@@ -65,7 +65,8 @@ proof fn still_waiting(problem: Problem, listed: [Int], left: [Int], before: [Bo
   require lists_unserved(listed, problem, before), 0 <= site < before.size
   require left == listed.filter(client => rules.allowed_cost(problem, site, client) == barred)
   claim lists_unserved(left, problem, rules.opened(before, site))
-  claim if rules.bars_nothing(problem) {
+  claim if rules.bars_nothing(problem)
+      and rules.opens_none_ruled_out(problem, rules.opened(before, site)) {
     left.size == 0 and (listed.size == 0 or rules.open_count(before) == 0)
   }
 

@@ -171,6 +171,7 @@ spec fn changes_fit(problem: Problem, before: [Loss], after: [Loss], count: Int)
 
 proof fn opening_effect(tracker: Tracker, site: Int) {
   require tracker.is_sound(), 0 <= site < tracker.is_open.size, not tracker.is_open[site]
+  require not tracker.problem.is_ruled_out[site]
 
   spec problem = tracker.problem
   spec after = rules.opened(tracker.is_open, site)
@@ -219,6 +220,7 @@ proof fn closing_effect(tracker: Tracker, site: Int) {
 
 proof fn swap_effect(tracker: Tracker, site: Int, lost: Int) {
   require tracker.is_sound(), 0 <= site < tracker.is_open.size, not tracker.is_open[site]
+  require not tracker.problem.is_ruled_out[site]
   require 0 <= lost < tracker.is_open.size, tracker.is_open[lost]
 
   spec problem = tracker.problem

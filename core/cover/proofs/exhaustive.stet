@@ -196,7 +196,7 @@ proof fn dead_end(search: Exhaustive, needs: [Need]) {
 
 proof fn choosing_is_sound(before: Exhaustive, after: Exhaustive, site: Size) {
   require before.is_sound(), site < before.status.size, before.status[site] == :undecided
-  require before.chosen_sites().size < before.coverage.room
+  require before.chosen_sites().size < before.coverage.room, not before.coverage.ruled_out.has(site)
   require after.counts_servers(), after.coverage == before.coverage
   require after.decided == before.decided + [site],
     after.status == before.status.with_item_at(site, :chosen)
