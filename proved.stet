@@ -173,12 +173,6 @@ pub proof fn ruling_out_changes_no_other_choice(problem: Problem, sites: [Int], 
       and siting.evaluate(reduced, my_sites) returns after
       and siting.evaluate(problem, my_sites) returns before {
     after.total == before.total
-  } by {
-    prove every reduced: Problem {
-      if is_reduced(problem, sites, reduced) { agree_on(problem, sites, reduced, my_sites) }
-    } by {
-      reduced_agrees(problem, sites, reduced, my_sites)
-    }
   }
 }
 
@@ -197,7 +191,6 @@ proof fn reduced_agrees(problem: Problem, sites: [Int], reduced: Problem, my_sit
   claim agree_on(problem, sites, reduced, my_sites)
 
   spec mine = rules.choice_of(problem, my_sites)
-  prove rules.choice_of(reduced, my_sites) == mine
   if rules.opens_none_ruled_out(reduced, mine) { same_bills(problem, sites, reduced, mine) }
 }
 

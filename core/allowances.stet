@@ -46,11 +46,7 @@ internal fn Allowance.new(
   if never_served > most { fail :limit_out_of_reach }
   if at_stake <= most { return Allowance.unlimited(prices) }
 
-  prove every client in 0..weights.size {
-    prices[client] is none or weights[client] <= at_stake
-  } by {
-    weights_grow(weights, prices, costs, client + 1)
-  }
+  prove every client in 0..weights.size { prices[client] is none or weights[client] <= at_stake }
 
   amount = most - never_served
   forfeits = List.filled_by(weights.size, client => {

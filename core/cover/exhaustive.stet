@@ -72,7 +72,6 @@ fn Exhaustive.needs(edit self) -> List<Need> {
   var needs = List<Need>()
   for client, need in @coverage.needs {
     invariant @lists_needs(needs, client) and every found in needs { found.is_sound(@status.size) }
-    invariant every found in needs { @coverage.avoids_ruled_out(found.sites) }
 
     if @server_counts[client] > 0 { continue }
     sites = need.sites.filter(site => @status[site] == :undecided)

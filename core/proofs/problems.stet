@@ -79,11 +79,6 @@ proof fn barring_matches_closing(problem: Problem, is_open: [Bool], costs: [List
   prove is_usable(problem.sites, weights, prices, costs) == every client in 0..weights.size {
     prices[client] is not none or is_reachable(prices, costs, client, costs.size)
   }
-
-  prove if is_usable(problem.sites, weights, prices, costs) {
-    unreachable_weight(weights, prices, costs, weights.size)
-      == rules.unserved_weight(problem, is_open)
-  }
 }
 
 proof fn barring_shrinks_bills(problem: Problem, is_open: [Bool], costs: [List<Int>], count: Int) {

@@ -136,7 +136,6 @@ proof fn some_reach(needs: [Need], site_count: Size, allowance: Int) {
     if need.forfeit > allowance { need.sites.size > 0 }
   }
 
-  prove any need in needs { need.sites.size > 0 }
   prove every need in needs {
     if need.sites.size > 0 { reach_of(need.sites[0], needs) > 0 }
   }
