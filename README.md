@@ -78,6 +78,55 @@ limit 2: open [0, 2] for 57, leaving out []
 
 **An assignment's `site` is now optional,** since an unserved client has none. Read it with `match` or `is some(site)`, as above. If your problem has no prices, it's always there, so where you wrote `assignment.site`, you can write `assignment.site else panic("every client is served")`. A comparison such as `assignment.site == 2` works as before.
 
+## Planning again without some sites
+A plan's damages say what losing a site would do if you changed nothing else. To see what to open instead, rule it out with `without`, and solve the problem that you get back. Sites and clients keep their numbers, so you can compare the two plans directly, and the first problem is unchanged. This is demo/replan.stet:
+
+```stet
+import local/siting { Client, Problem, Site }
+
+fn main() {
+  sites = [Site { opening_cost: 10 }, Site { opening_cost: 50 }, Site { opening_cost: 30 }]
+  clients = [
+    Client { weight: 4, costs: [1, 5, 9] },
+    Client { weight: 2, costs: [5, 7, 6], outside_price: 5 },
+    Client { weight: 3, costs: [none, 5, 1], outside_price: 8 },
+  ]
+
+  problem = Problem.new(sites, clients)
+  plan = siting.solve(problem)
+  Console.print("open {plan.sites} for {plan.total}")
+
+  losses: List<List<Int>> = [[0], [0, 2], [0, 1, 2]]
+  for lost in losses {
+    reduced = problem.without(lost) catch e {
+      Console.print("without {lost}: {e}")
+      continue
+    }
+
+    instead = siting.solve(reduced)
+    Console.print("without {lost}: open {instead.sites} for {instead.total}")
+  }
+}
+```
+```text
+open [0] for 48
+without [0]: open [2] for 79
+without [0, 2]: open [1] for 95
+without [0, 1, 2]: no site is allowed to serve client 0
+```
+
+A ruled-out site never opens, even if it has a grant, and the lower bound is for the sites that are left. You can rule more out of the new problem, and the earlier ones stay out. `problem.is_ruled_out` has a flag for each site.
+
+| `without` is refused as | If |
+|-|-|
+| `:no_such_site(site)` | A number isn't a site. |
+| `:fixed_site_ruled_out(site)` | A site is fixed. |
+| `:too_few_sites_left` | Fewer than `min_open` sites would be left. |
+| `:no_site_allowed(client)` | A client with no price would have no site left. |
+| `:limit_out_of_reach` | `max_unserved_weight` would be passed even with all the remaining sites open. |
+
+As with a new problem, it's `solve` that says if `max_open` is too low for the sites that are left.
+
 ## Calls
 Sites and clients are known by their positions in your lists, from 0.
 
@@ -85,12 +134,13 @@ Sites and clients are known by their positions in your lists, from 0.
 |-|-|
 | `Problem.new(sites, clients, limits)` | Checks and stores a problem. `Limits` has `min_open` and `max_open`, which count the fixed sites too, and `max_unserved_weight`, which may be reached but not passed. Each can be left out. |
 | `Problem.from_function(sites, weights, (site, client) => cost, limits, outside_prices)` | The same, without your building the table first. `outside_prices` can be left out, or has a price or `none` for each client. |
-| `problem.cost(site, client)` | Reads a cost back as you gave it, even if it's above the client's price. It panics if the site or the client doesn't exist. |
+| `problem.without(sites)` | Returns a new problem with those sites ruled out. They may be in any order, and may repeat. |
+| `problem.cost(site, client)` | Reads a cost back as you gave it, even if it's above the client's price or the site is ruled out. It panics if the site or the client doesn't exist. |
 | `solve(problem, options)` | Chooses the sites. The same input always gives the same plan. |
 | `improve(problem, sites, options)` | Starts from your own sites, and makes openings, closings and swaps that each lower the total. |
 | `evaluate(problem, sites)` | Describes your own sites as they are. |
 
-`evaluate` and `improve` refuse a choice that isn't permitted, as `:too_much_unserved` if it's over `max_unserved_weight`. The last three return a `Plan`:
+`evaluate` and `improve` refuse a choice that isn't permitted, as `:too_much_unserved` if it's over `max_unserved_weight`, and as `:ruled_out_site(site)` if it has one. The last three return a `Plan`:
 
 | Field | What it holds |
 |-|-|
@@ -114,6 +164,8 @@ A plan has to serve every client that has no price, and keep to `max_unserved_we
 ## Speed
 The table takes 8 bytes for each pair of a site and a client, and a call can need some 30 more where sites are dear or `max_open` is tight. With the default options, on one core, bench/main.stet solves 1,000 sites by 10,000 clients in 1 to 11 seconds, and 5,000 by 20,000 in 11 to 25 seconds and 1.4 GB, depending on the machine. Where costs are plain distances, its totals are within 0.5% of the bound. The gap is 1 to 10% where sites have a short range, and about 19% on a table of random numbers.
 
+`without` copies the table, and takes 8 bytes more for each pair whose site is ruled out. At 5,000 by 20,000 that takes about a second.
+
 These rows of the benchmark have 1,000 sites and 10,000 clients on a square of side 10,000, and every client has a price of 1,000. The limit is 5% of the weight, and binds wherever it's set. The gap is how far the bound is below the total.
 
 | Opening costs | Limits | Open | Unserved | Total | Gap | Seconds |
@@ -136,6 +188,7 @@ For every plan that `solve`, `improve` or `evaluate` returns:
 - Every client is assigned to its cheapest open site that is allowed to serve it, and its backup is the cheapest of the others. In both, a tie goes to the lowest-numbered site. Neither costs more than the client's price.
 - A client has no site exactly when no open site is allowed to serve it. `unserved` lists just those, once each and in rising order, and `unserved_weight` is their weight. They all have prices, and their weight is within `max_unserved_weight`.
 - Fixed sites are open, and the number of open sites is within the limits. `sites` lists each open site once, in rising order.
+- No ruled-out site is open, or is anybody's site or backup.
 - `is_settled` is true exactly when no single permitted opening, closing or swap lowers the total.
 - The costs are the true ones, and no permitted choice costs less than `lower_bound`.
 - Each damage has the true extra cost, lists each client that's stranded or sent outside once, in rising order, and says truly whether the limit would be exceeded.
@@ -143,11 +196,13 @@ For every plan that `solve`, `improve` or `evaluate` returns:
 About what's accepted and refused:
 - `Problem.new` keeps the numbers that you gave it. It accepts a problem exactly when no weight is negative, each client has one cost for each site and either a price or some site that may serve it, some number of open sites fits the limits, `max_unserved_weight` is kept with every site open, and the problem isn't too large.
 - `Problem.from_function` keeps your function's answers and your prices. Given no prices or an entry for each client, it accepts just what `Problem.new` would.
+- `without` rules out just the sites that you name, beside any that were out already, and keeps every number that you gave. It accepts them exactly when they're all sites and none is fixed, at least `min_open` are left, and with all of those open, every client with no price is served and `max_unserved_weight` is kept. So it never refuses sites that some permitted choice does without.
+- After `without`, a choice is permitted exactly when it was before and has none of those sites, and it has the same total as before.
 - `evaluate` and `improve` refuse just the choices that aren't permitted. `evaluate` changes nothing, and `improve` never raises the total.
 - `solve` says `:impossible` only when no choice is permitted, whatever `max_cover_work` is.
-- `solve` doesn't fail if `max_open` is left out or lets every site open, or if every site is allowed to serve every client and `max_open` is at least 1, or if every client has a price and there's no `max_unserved_weight`.
+- `solve` doesn't fail if `max_open` is left out or lets every remaining site open, or if every remaining site is allowed to serve every client and `max_open` is at least 1, or if every client has a price and there's no `max_unserved_weight`.
 
-`Problem.new`, `evaluate`, `improve` and `solve` always finish. The first three never panic, and `solve` has just the one exception below.
+`Problem.new`, `without`, `evaluate`, `improve` and `solve` always finish. The first four never panic, and `solve` has just the one exception below.
 
 ### Where the proofs stop
 - When `max_open` is tight, `solve` searches for a way to serve enough clients, and keeps 64-bit tallies of its work and of each site's use. That these don't overflow is checked at run time (core/cover/tallies.stet), so one that did would panic, and not give a wrong answer.
@@ -163,6 +218,8 @@ These are tested on examples, on random small problems against a model that trie
 - Closing sites isn't slowed by tied or sorted costs. This is timed on 1,000 sites and 300 clients.
 - The plans are good and the bounds are close. Neither is guaranteed. On the test maps the gap is under 1%, or up to 7% with a short range and a tight `max_open`, or up to 4% with a limit that binds.
 - A problem with no prices gets the plan and the bound that it got before there were prices.
+- A problem with nothing ruled out gets the plan and the bound that it got before sites could be.
+- Ruling sites out gives a choice the same bound as leaving them off the list would.
 - `seed` changes the restarts and nothing else, and each of `max_moves` is a single move.
-- Which reason a refused problem or choice is given.
+- Which reason is given when a problem, a choice or ruling out is refused.
 - `Problem.from_function` asks your function once about each pair.

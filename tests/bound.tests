@@ -179,7 +179,7 @@ test "ruling sites out gives the bound that leaving them off the list would" (se
 test "on a map, a plan without the best sites is still within 1% of its bound" {
   problem = priced_map(each(1..=3), 200, each(Limits {}, Limits { min_open: 60 }))
   first = solve(problem)
-  second = solve(problem.without(first.sites.map(site => Int(site))))
+  second = solve(problem.without(first.sites))
   expect second.sites.all(site => not first.is_open[site])
   expect second.lower_bound > first.total
   expect 0 <= second.total - second.lower_bound <= second.total / 100
