@@ -184,39 +184,49 @@ Two kinds of problem are slower than their tables suggest:
 - Hundreds of swaps each close a site that's nearest to most clients. That takes a poor start, a high `min_open`, and clients that rank the sites alike. At 1,000 by 10,000 it can take 17 seconds.
 
 ## What's proved
+A choice of sites is *permitted* if it has every fixed site and no ruled-out one, keeps to `min_open` and `max_open`, serves every client that has no price, and keeps to `max_unserved_weight`.
+
 For every plan that `solve`, `improve` or `evaluate` returns:
+- Its choice of sites is permitted. `sites` lists each open site once, in rising order.
 - Every client is assigned to its cheapest open site that is allowed to serve it, and its backup is the cheapest of the others. In both, a tie goes to the lowest-numbered site. Neither costs more than the client's price.
-- A client has no site exactly when no open site is allowed to serve it. `unserved` lists just those, once each and in rising order, and `unserved_weight` is their weight. They all have prices, and their weight is within `max_unserved_weight`.
-- Fixed sites are open, and the number of open sites is within the limits. `sites` lists each open site once, in rising order.
-- No ruled-out site is open, or is anybody's site or backup.
-- `is_settled` is true exactly when no single permitted opening, closing or swap lowers the total.
-- The costs are the true ones, and no permitted choice costs less than `lower_bound`.
-- Each damage has the true extra cost, lists each client that's stranded or sent outside once, in rising order, and says truly whether the limit would be exceeded.
+- A client has no site exactly when no open site is allowed to serve it. `unserved` lists just those, once each and in rising order, and `unserved_weight` is their weight.
+- No ruled-out site is anybody's site or backup.
+- `is_settled` is true exactly when no single permitted opening, closing or swap lowers the total. `solve` and `improve` always settle, unless you set `max_moves`.
+- The opening, service and outside costs and the total are what the plan really costs. No permitted choice costs less than `lower_bound`.
+- Each open site has a damage, with the true `extra_cost` and `exceeds_limit`. A stranded client adds nothing to that cost. `stranded` and `sent_outside` list just the right clients, once each and in rising order.
 
 About what's accepted and refused:
-- `Problem.new` keeps the numbers that you gave it. It accepts a problem exactly when no weight is negative, each client has one cost for each site and either a price or some site that may serve it, some number of open sites fits the limits, `max_unserved_weight` is kept with every site open, and the problem isn't too large.
+- `Problem.new` keeps the numbers that you gave it, except that `max_open` is capped at the number of sites. It accepts a problem exactly when all of these hold:
+  - Each client has a weight of 0 or more, one cost for each site, and either a price or some site that may serve it.
+  - Some number of open sites fits the limits, counting the fixed ones.
+  - `max_unserved_weight` is kept with every site open.
+  - The numbers aren't too large (see "Numbers and failures").
 - `Problem.from_function` keeps your function's answers and your prices. Given no prices or an entry for each client, it accepts just what `Problem.new` would.
-- `without` rules out just the sites that you name, beside any that were out already, and keeps every number that you gave. It accepts them exactly when they're all sites and none is fixed, at least `min_open` are left, and with all of those open, every client with no price is served and `max_unserved_weight` is kept. So it never refuses sites that some permitted choice does without.
+- `without` rules out just the sites that you name, beside any that were out already, and keeps every number that you gave. It succeeds exactly when each number is a site that isn't fixed, and opening all the remaining sites would be permitted but for `max_open`. So you can always rule out sites that some permitted choice doesn't use.
 - After `without`, a choice is permitted exactly when it was before and has none of those sites, and it has the same total as before.
-- `evaluate` and `improve` refuse just the choices that aren't permitted. `evaluate` changes nothing, and `improve` never raises the total.
+- `evaluate` and `improve` refuse just the choices that aren't permitted. `evaluate` keeps your sites as they are, and `improve` never raises the total.
 - `solve` says `:impossible` only when no choice is permitted, whatever `max_cover_work` is.
-- `solve` doesn't fail if `max_open` is left out or lets every remaining site open, or if every remaining site is allowed to serve every client and `max_open` is at least 1, or if every client has a price and there's no `max_unserved_weight`.
+- `solve` returns a plan if any one of these holds:
+  - `max_open` is left out, or lets every remaining site open.
+  - Every remaining site is allowed to serve every client, and `max_open` is at least 1.
+  - Every client has a price, and there's no `max_unserved_weight`.
 
 `Problem.new`, `without`, `evaluate`, `improve` and `solve` always finish. The first four never panic, and `solve` has just the one exception below.
 
 ### Where the proofs stop
-- When `max_open` is tight, `solve` searches for a way to serve enough clients, and keeps 64-bit tallies of its work and of each site's use. That these don't overflow is checked at run time (core/cover/tallies.stet), so one that did would panic, and not give a wrong answer.
-- `Problem.from_function` is proved for the functions that this package passes it, one of which looks up any table. The proof says nothing of a function of yours that panics, loops or changes something.
+- **Nothing is proved about how close a plan is to the best, so compare `total` with `lower_bound`.** A settled plan can cost thousands of times the best, as when one dear site may serve everybody and the others each serve a few. If the gap is wide, try ruling out the dearest open site. REVIEWS.md has examples.
+- Nor is it proved that `lower_bound` is close to the best. It's never too high, but the proof would allow one as low as -10^18.
+- When `max_open` is tight, `solve` keeps some 64-bit counts as it searches. It isn't proved that they fit, so that's checked as it runs (core/cover/tallies.stet). One that overflowed would panic, and not give a wrong answer.
+- `Problem.from_function` is proved for a function that looks costs up in a table, whatever the table holds. The proof says nothing of a function of yours that panics, never returns or changes something.
 - Nothing is proved about how long a call takes, or how much memory. The proofs take Stet's own libraries on trust.
-- Nothing is proved about which multipliers the floating-point search picks for the bound. Any of them give a true bound, but wild ones would give a useless one, as low as -10^18.
 - `Problem.cost` panics if you give it a site or a client that doesn't exist.
 
 ## What's only tested
 These are tested on examples, on random small problems against a model that tries every choice of sites, and on maps of up to 150 sites and 1,200 clients:
-- When `max_open` is tight, `solve` finds a plan or shows that there's none, and doesn't give up too soon. With the default options it doesn't give up on 12 sites and 100 clients, where trying every choice takes under a fifth of `max_cover_work`. The proofs always allow it to give up, and on larger problems it can miss an answer, such as 20 sites that are hidden among 1,000.
+- When `max_open` is tight, `solve` finds a plan or shows that there's none, and doesn't give up too soon. With the default options it doesn't give up on 12 sites and 100 clients, where trying every choice takes under a fifth of `max_cover_work`. Outside the three cases above, the proofs allow it to give up, and on larger problems it can miss an answer, such as 20 sites that are hidden among 1,000.
 - Restarts still help when `max_open` is tight.
 - Closing sites isn't slowed by tied or sorted costs. This is timed on 1,000 sites and 300 clients.
-- The plans are good and the bounds are close. Neither is guaranteed. On the test maps the gap is under 1%, or up to 7% with a short range and a tight `max_open`, or up to 4% with a limit that binds.
+- On the test maps, the gap between the total and the bound is under 1%, or up to 7% with a short range and a tight `max_open`, or up to 4% with a limit that binds.
 - A problem with no prices gets the plan and the bound that it got before there were prices.
 - A problem with nothing ruled out gets the plan and the bound that it got before sites could be.
 - Ruling sites out gives a choice the same bound as leaving them off the list would.
