@@ -3,6 +3,7 @@
 
 import random
 import siting { Options, Problem, Site }
+import ./support/stopwatch { time_of }
 
 const site_count = 1000
 const client_count = 300
@@ -16,17 +17,6 @@ fn cost_of(costs: Costs, place: Int, client: Int) -> Int {
     :road => (place - 3 * client).abs()
     :ranked => place
   }
-}
-
-// The quickest of three runs.
-fn time_of(f: fn()) -> Duration {
-  times = List.filled_by(3, _ => {
-    start = Clock.monotonic()
-    f()
-    Clock.monotonic() - start
-  })
-
-  times.min() else panic("there are three")
 }
 
 // How long it takes to improve on having every site open. `places` says which site comes where in
