@@ -1,9 +1,12 @@
 // The relaxed problem, in which each site opens if it would profit at the clients' prices, and a
 // client may be served by any number of sites. It's solved many times, in floating point.
 
+import random
 import ./amounts
+import ./choices
 import ./problems { Problem, barred }
 import ./rules
+import ./sweeping { Sweeper }
 
 data Offer { site: Size, bill: F64 }
 
@@ -17,7 +20,16 @@ data Bid { client: Size, forfeit: F64, rate: F64 }
 // The surcharge is the one that would lead just these clients to go outside by themselves.
 data Outside { shares: List<F64>, saving: F64 = 0.0, surcharge: F64 = 0.0 }
 
-pub type Relaxation { pub readonly problem: read Problem, shortlists: List<Shortlist> }
+// The sites that would open, and for each client, how many of them would serve it. A net cost may
+// be too low if its site stays closed.
+data Openings { is_open: List<Bool>, toll: F64, net_costs: List<F64>, servers: List<F64> }
+
+pub type Relaxation {
+  pub readonly problem: read Problem,
+  sites_left: List<Size>,  // Those that aren't ruled out.
+  shortlists: List<Shortlist>,
+  sweeper: Sweeper,
+}
 
 pub data Response {
   bound: F64,
@@ -33,7 +45,12 @@ pub fn Relaxation.new(problem: Problem) -> Relaxation {
   claim result.is_sound() and result.problem == problem
 
   empty = Shortlist { offers: [], reach: -F64.infinity() }
-  Relaxation { problem, shortlists: List.filled(problem.weights.size, empty) }
+  Relaxation {
+    problem,
+    sites_left: choices.sites_of(problem.is_ruled_out.map(flag => not flag)),
+    shortlists: List.filled(problem.weights.size, empty),
+    sweeper: Sweeper.new(problem),
+  }
 }
 
 pub fn Relaxation.respond(edit self, prices: [F64]) -> Response {
@@ -41,6 +58,49 @@ pub fn Relaxation.respond(edit self, prices: [F64]) -> Response {
   claim never panics
   claim @is_sound() and @problem == old @problem
   claim result.is_open.size == @problem.sites.size and result.shortfalls.size == prices.size
+
+  Openings { is_open, toll, net_costs, servers } = if @is_crowded(prices) {
+    @open_by_rows(prices)
+  } else {
+    @open_by_shortlists(prices)
+  }
+
+  // The allowance keeps the rounding errors of huge prices from passing for a better bound.
+  var bound = prices.sum(price => price - 1e-12 * price.abs())
+  for site, flag in is_open {
+    if flag { bound += net_costs[site] }
+  }
+
+  outside = go_outside(@problem, prices)
+  bound -= outside.saving
+
+  shortfalls = List.filled_by(prices.size, client => 1.0 - servers[client] - outside.shares[client])
+  Response { bound, toll, surcharge: outside.surcharge, is_open, shortfalls }
+}
+
+// Whether the table is large, and a sample shows that over a tenth of it beats the prices.
+// Shortlists would then hold much of the table, and take longer to sort and read than its rows.
+fn Relaxation.is_crowded(self, prices: [F64]) -> Bool {
+  proved require @is_sound() and prices.size == @problem.weights.size
+  claim never panics
+
+  samples = 1000
+  if i128(@sites_left.size) * prices.size < 100 * samples { return false }
+  var rng = random.new(0), beaten = 0
+  for _ in 0..samples {
+    (site, client) = (@sites_left[rng.below(@sites_left.size)], rng.below(prices.size))
+    cost = @problem.costs[site][client]
+    bill = F64(@problem.weights[client]) * F64(cost)
+    if @problem.allows(cost, client) and bill < prices[client] { beaten += 1 }
+  }
+
+  beaten > samples / 10
+}
+
+fn Relaxation.open_by_shortlists(edit self, prices: [F64]) -> Openings {
+  proved require @is_sound() and prices.size == @problem.weights.size
+  claim never panics
+  claim @is_sound() and @problem == old @problem and result.suits(@problem)
 
   var net_costs = @problem.sites.map(site => F64(site.opening_cost))
   for client, price in prices {
@@ -57,27 +117,31 @@ pub fn Relaxation.respond(edit self, prices: [F64]) -> Response {
   }
 
   (is_open, toll) = cheapest_sites(@problem, net_costs)
-
-  // The allowance keeps the rounding errors of huge prices from passing for a better bound.
-  var bound = prices.sum(price => price - 1e-12 * price.abs())
-  for site, flag in is_open {
-    if flag { bound += net_costs[site] }
-  }
-
-  outside = go_outside(@problem, prices)
-  bound -= outside.saving
-
-  shortfalls = List.filled_by(prices.size, client => {
-    var servers = 0
+  servers = List.filled_by(prices.size, client => {
+    var count = 0
     for offer in @shortlists[client].offers {
       if offer.bill >= prices[client] { break }
-      servers += Int(is_open[offer.site])
+      count += Int(is_open[offer.site])
     }
 
-    F64(1 - servers) - outside.shares[client]
+    F64(count)
   })
 
-  Response { bound, toll, surcharge: outside.surcharge, is_open, shortfalls }
+  Openings { is_open, toll, net_costs, servers }
+}
+
+fn Relaxation.open_by_rows(edit self, prices: [F64]) -> Openings {
+  proved require @is_sound() and prices.size == @problem.weights.size
+  claim never panics
+  claim @is_sound() and @problem == old @problem and result.suits(@problem)
+
+  // The toll is least when every site is at its ceiling. One that can't pay even that stays closed.
+  @sweeper.set_prices(prices)
+  (_, least_toll) = cheapest_sites(@problem, @sweeper.ceilings)
+  @sweeper.read_rows(-least_toll)
+  (is_open, toll) = cheapest_sites(@problem, @sweeper.floors)
+  servers = @sweeper.count_servers(is_open)
+  Openings { is_open, toll, net_costs: @sweeper.floors, servers }
 }
 
 // Sends out the clients that would pay less there, as far as the allowance goes. Those that save
@@ -179,9 +243,18 @@ fn cheapest_sites(problem: Problem, net_costs: [F64]) -> (List<Bool>, F64) {
 }
 
 pub spec fn Relaxation.is_sound(self) -> Bool {
-  @shortlists.size == @problem.weights.size and every shortlist in @shortlists {
-    every offer in shortlist.offers { offer.site < @problem.sites.size }
-  }
+  @sweeper.problem == @problem
+    and (every site in @sites_left { site < @problem.sites.size })
+    and @shortlists.size == @problem.weights.size
+    and every shortlist in @shortlists {
+      every offer in shortlist.offers { offer.site < @problem.sites.size }
+    }
+}
+
+spec fn Openings.suits(self, problem: Problem) -> Bool {
+  @is_open.size == problem.sites.size
+    and @net_costs.size == problem.sites.size
+    and @servers.size == problem.weights.size
 }
 
 // How many of the first `count` sites are free, and are open or closed as `flag` says.
