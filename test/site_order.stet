@@ -3,7 +3,7 @@
 
 import random
 import siting { Options, Problem, Site }
-import ./support/stopwatch { time_of }
+import ../bench/stopwatch { time_of }
 
 const site_count = 1000
 const client_count = 300

@@ -1,8 +1,9 @@
 // Finding the bound shouldn't take much longer when costs tie, or when few sites open.
+// test/bound_speed.sh runs this.
 
 import random
 import siting { Limits, Problem, Site }
-import ./support/stopwatch { time_of }
+import ./stopwatch { time_of }
 
 fn is_within(name: Str, time: Duration, factor: Int, usual: Duration) -> Bool {
   Console.print("{name}: {time}, and may take {factor} times {usual}")
