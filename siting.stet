@@ -48,7 +48,7 @@ pub fn solve(problem: Problem, options: Options = Options {}) -> Plan fails NoPl
 
   start = starts.first_choice(problem, options.max_cover_work)
   var best = search.descend(problem, start, options.max_moves)
-  estimate = pricing.estimate(problem, best.total, options.bound_rounds)
+  estimate = pricing.estimate(problem, best, options.bound_rounds)
   lower_bound = bounds.lower_bound(problem, estimate.prices)
 
   // The sites that the bound's search kept opening tend to be near a very good plan.
@@ -91,7 +91,7 @@ pub fn improve(problem: Problem, sites: [Int], options: Options = Options {}) ->
   claim if succeeds and options.max_moves == 0 { result.is_open == rules.choice_of(problem, sites) }
 
   outcome = search.descend(problem, choices.from_sites(problem, sites), options.max_moves)
-  prices = pricing.estimate(problem, outcome.total, options.bound_rounds).prices
+  prices = pricing.estimate(problem, outcome, options.bound_rounds).prices
   plans.describe(problem, outcome.is_open, outcome.is_settled, bounds.lower_bound(problem, prices))
 }
 

@@ -7,6 +7,7 @@ import ./amounts
 import ./bounds { Prices }
 import ./problems { Problem, barred }
 import ./relaxing { Relaxation }
+import ./search { Outcome }
 import ./validity
 
 // The step shrinks after this many rounds without a better bound.
@@ -17,12 +18,14 @@ pub data Estimate {
   openness: List<F64>,  // For each site, its share of the latest rounds in which it opened.
 }
 
-// The steps are sized by how far the bound is below `target`, the total of a known plan.
-pub fn estimate(problem: Problem, target: Int, rounds: Size) -> Estimate {
+// The steps are sized by how far the bound is below the total of a known plan.
+pub fn estimate(problem: Problem, known: Outcome, rounds: Size) -> Estimate {
+  proved require known.is_true(problem)
   claim never panics
   claim result.openness.size == problem.sites.size
   claim result.prices.of_client.size == problem.weights.size
 
+  target = if rounds > 0 { fair_total(problem, known) } else { known.total }
   var relaxation = Relaxation.new(problem), best_prices = cheapest_bills(problem)
   var best = relaxation.respond(best_prices)
   var direction = copy best.shortfalls, step = 1.0, stale_rounds = 0
@@ -84,6 +87,16 @@ pub fn estimate(problem: Problem, target: Int, rounds: Size) -> Estimate {
     },
     openness,
   }
+}
+
+// Aiming at a total that the bound can't come near wastes rounds, so a plan that hasn't settled is
+// first improved. It gets enough moves to close all its sites, or to open some hundreds.
+fn fair_total(problem: Problem, known: Outcome) -> Int {
+  proved require known.is_true(problem)
+  claim never panics
+
+  if known.is_settled { return known.total }
+  search.descend(problem, known.is_open, max(known.is_open.count(flag => flag), 500)).total
 }
 
 // What each client would pay if every site were open.
