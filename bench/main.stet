@@ -3,7 +3,7 @@
 import random
 import siting { Limits, Problem, Site }
 
-type Costs = distance | distance_within(Int) | arbitrary
+type Costs = distance | distance_within(Int) | arbitrary | tied
 
 data Shape {
   name: Str,
@@ -14,7 +14,8 @@ data Shape {
   heaviest: F64 = 10.0,
   limits: Limits = Limits {},
   outside_price: Int? = none,
-  ruled_out: Size = 0,  // This many of the first sites. Ruling them out is timed too.
+  ruled_out: Size = 0,      // This many of the first sites. Ruling them out is timed too.
+  evaluated: Size? = none,  // It evaluates this many of the first sites, instead of solving.
 }
 
 const shapes: List<Shape> = [
@@ -44,15 +45,25 @@ const shapes: List<Shape> = [
     ruled_out: 500,
   },
   Shape { name: "100M, less 1", sites: 5000, clients: 20_000, opening_cost: 100_000, ruled_out: 1 },
+  even("100M, tied", :tied, Limits {}),
+  Shape { ..even("tied, evaluate", :tied, Limits {}), evaluated: 2 },
+  even("100M, up to 100", :distance, Limits { max_open: 100 }),
+  even("100M, up to 2", :distance, Limits { max_open: 2 }),
 ]
 
 fn priced(name: Str, opening_cost: Int, limits: Limits) -> Shape {
   Shape { name, opening_cost, limits, outside_price: 1000 }
 }
 
+// The largest table, in which every client weighs 1.
+fn even(name: Str, costs: Costs, limits: Limits) -> Shape {
+  Shape { name, sites: 5000, clients: 20_000, costs, heaviest: 1.0, limits }
+}
+
 fn problem_of(shape: Shape) -> Problem {
   var rng = random.new(1)
   sites = List.filled_by(shape.sites, _ => {
+    if shape.costs is :tied { return Site { opening_cost: 1000 } }
     Site { opening_cost: shape.opening_cost + rng.below(shape.opening_cost + 1) }
   })
 
@@ -70,6 +81,7 @@ fn problem_of(shape: Shape) -> Problem {
         :distance => some(distance)
         :distance_within(range) => if distance <= range { some(distance) } else { none }
         :arbitrary => some(rng.below(10_000))
+        :tied => some(5)
       }
     },
     shape.limits,
@@ -84,7 +96,9 @@ fn main() {
     problem = problem_of(shape)
     ruled_out = List.filled_by(shape.ruled_out, site => Int(site))
     start = Clock.monotonic()
-    plan = if ruled_out.is_empty() {
+    plan = if shape.evaluated is some(count) {
+      siting.evaluate(problem, List.filled_by(count, site => Int(site)))
+    } else if ruled_out.is_empty() {
       siting.solve(problem)
     } else {
       siting.solve(problem.without(ruled_out))
