@@ -1,7 +1,7 @@
 # Notes
 
 ## Open questions about the spec
-- Should ruling sites out be refused when only `max_open` keeps the new problem from working? For now it's accepted, as `Problem.new` would accept it, and `solve` says `:impossible` or `:gave_up`. Deciding it takes `solve`'s search, which can run for seconds and still not know.
+None.
 
 ## Rules that must always hold
 1. Every client is assigned to its cheapest open site that is allowed to serve it, if it has one, and never costs more than its outside price. A site that costs a client more than that price isn't allowed to serve it.
@@ -15,7 +15,8 @@
 9. A call finishes, and doesn't crash my program. The one exception is that asking the cost of a site or a client that doesn't exist may panic.
 10. No plan leaves more weight unserved than my limit, or leaves out a client that has no price. A choice that would isn't permitted.
 11. No plan opens a site that I've ruled out. A choice that has one isn't permitted.
-12. A problem with nothing ruled out gets the same plan as before sites could be ruled out, as fast.
+12. Restarts search from other starts, which the seed decides, however few rounds go to the bound.
+13. The same problem and options always give the same plan.
 
 ## Other rules that a user would notice
 - Of open sites that cost a client the same, the lowest-numbered one is its site, and the next is its backup.

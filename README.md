@@ -227,8 +227,6 @@ These are tested on examples, on random small problems against a model that trie
 - Restarts still help when `max_open` is tight.
 - Closing sites isn't slowed by tied or sorted costs. This is timed on 1,000 sites and 300 clients.
 - On the test maps, the gap between the total and the bound is under 1%, or up to 7% with a short range and a tight `max_open`, or up to 4% with a limit that binds.
-- A problem with no prices gets the plan and the bound that it got before there were prices.
-- A problem with nothing ruled out gets the plan and the bound that it got before sites could be.
 - Ruling sites out gives a choice the same bound as leaving them off the list would.
 - `seed` changes the restarts and nothing else, and each of `max_moves` is a single move.
 - Which reason is given when a problem, a choice or ruling out is refused.

@@ -75,18 +75,6 @@ pub fn problem_of(case: Case) -> Problem {
   if case.ruled_out.is_empty() { problem } else { problem.without(case.ruled_out) }
 }
 
-// Mixes the sites, the total and the bound of each problem's plan into one number.
-pub fn fingerprint(problems: [Problem]) -> Int {
-  var mixed = 0
-  for problem in problems {
-    plan = siting.solve(problem) catch :impossible { continue }
-    for site in plan.sites { mixed = mixed *% 31 +% Int(site) }
-    mixed = (mixed *% 31 +% plan.total) *% 31 +% plan.lower_bound
-  }
-
-  mixed
-}
-
 // Three depots along a road, with a town beside each. Depot 0 can't reach the far town.
 pub fn road() -> Case {
   Case {
