@@ -30,12 +30,17 @@ pub data Options {
   // How long `solve` looks for any way to serve enough clients within max_open, when there's no
   // obvious one. The default is a few seconds' worth. Each restart may use a tenth as much again.
   max_cover_work: Size = 1_000_000_000,
-  // The most rounds to spend on raising the lower bound. It's a true bound however few there are.
+  // The most rounds to spend on raising the lower bound. It's a true bound however few there are,
+  // and nothing else in the plan depends on them. Restarts take 500 rounds of their own to choose
+  // their starts, which the bound shares. So to save that time, set `restarts` to 0 as well.
   bound_rounds: Size = 500,
   // How many more times `solve` searches, from other starts. It stops once it reaches the bound.
   restarts: Size = 8,
   seed: Int = 0,  // Decides those starts.
 }
+
+// The rounds of the bound's search that guide the restarts, whatever bound_rounds is.
+const guide_rounds = 500
 
 // Chooses the sites to open. The same problem and options always give the same plan.
 pub fn solve(problem: Problem, options: Options = Options {}) -> Plan fails NoPlan {
@@ -48,15 +53,25 @@ pub fn solve(problem: Problem, options: Options = Options {}) -> Plan fails NoPl
 
   start = starts.first_choice(problem, options.max_cover_work)
   var best = search.descend(problem, start, options.max_moves)
-  estimate = pricing.estimate(problem, best, options.bound_rounds)
+  (estimate, guide) = pricing.estimates(
+    problem,
+    best,
+    options.bound_rounds,
+    if options.restarts > 0 { guide_rounds } else { 0 },
+  )
   lower_bound = bounds.lower_bound(problem, estimate.prices)
+  goal = if options.restarts == 0 or guide.prices == estimate.prices {
+    lower_bound
+  } else {
+    bounds.lower_bound(problem, guide.prices)
+  }
 
   // The sites that the bound's search kept opening tend to be near a very good plan.
   var rng = random.new(options.seed)
   restart_work = options.max_cover_work / 10
   for _ in 0..options.restarts {
-    if best.total == lower_bound { break }
-    restart = starts.drawn_choice(problem, estimate.openness, restart_work, edit rng) else continue
+    if best.total == max(goal, lower_bound) { break }
+    restart = starts.drawn_choice(problem, guide.openness, restart_work, edit rng) else continue
     outcome = search.descend(problem, restart, options.max_moves)
     if outcome.total < best.total { best = outcome }
   }
@@ -91,8 +106,9 @@ pub fn improve(problem: Problem, sites: [Int], options: Options = Options {}) ->
   claim if succeeds and options.max_moves == 0 { result.is_open == rules.choice_of(problem, sites) }
 
   outcome = search.descend(problem, choices.from_sites(problem, sites), options.max_moves)
-  prices = pricing.estimate(problem, outcome, options.bound_rounds).prices
-  plans.describe(problem, outcome.is_open, outcome.is_settled, bounds.lower_bound(problem, prices))
+  (estimate, _) = pricing.estimates(problem, outcome, options.bound_rounds)
+  lower_bound = bounds.lower_bound(problem, estimate.prices)
+  plans.describe(problem, outcome.is_open, outcome.is_settled, lower_bound)
 }
 
 // What's true of every plan that this package returns. The terms are in core/rules.stet and

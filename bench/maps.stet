@@ -19,9 +19,15 @@ pub fn map_of(seed: Int, layout: Layout) -> Problem {
 
   site_places = List.filled_by(300, _ => (rng.below(10_000), rng.below(10_000)))
   client_places = List.filled_by(2000, _ => (rng.below(10_000), rng.below(10_000)))
-  Problem.from_function(sites, List.filled(2000, 1), (site, client) => {
-    (from, to) = (site_places[site], client_places[client])
-    distance = ((from.0 - to.0).pow(2) + (from.1 - to.1).pow(2)).isqrt()
-    if distance <= layout.range { some(distance) } else { none }
-  }, layout.limits, List.filled(2000, layout.outside_price))
+  Problem.from_function(
+    sites,
+    List.filled(2000, 1),
+    (site, client) => {
+      (from, to) = (site_places[site], client_places[client])
+      distance = ((from.0 - to.0).pow(2) + (from.1 - to.1).pow(2)).isqrt()
+      if distance <= layout.range { some(distance) } else { none }
+    },
+    layout.limits,
+    List.filled(2000, layout.outside_price),
+  )
 }

@@ -6,7 +6,7 @@ import math
 import ./amounts
 import ./bounds { Prices }
 import ./problems { Problem, barred }
-import ./relaxing { Relaxation }
+import ./relaxing { Relaxation, Response }
 import ./search { Outcome }
 import ./validity
 
@@ -18,24 +18,37 @@ pub data Estimate {
   openness: List<F64>,  // For each site, its share of the latest rounds in which it opened.
 }
 
-// The steps are sized by how far the bound is below the total of a known plan.
-pub fn estimate(problem: Problem, known: Outcome, rounds: Size) -> Estimate {
+// Returns the estimates after each of two numbers of rounds. They share their rounds, and neither
+// depends on how many the other gets. The steps are sized by how far the bound is below the total
+// of a known plan.
+pub fn estimates(
+  problem: Problem,
+  known: Outcome,
+  first_rounds: Size,
+  second_rounds: Size = 0,
+) -> (Estimate, Estimate) {
   proved require known.is_true(problem)
   claim never panics
-  claim result.openness.size == problem.sites.size
-  claim result.prices.of_client.size == problem.weights.size
+  claim result.0.suits(problem) and result.1.suits(problem)
 
+  rounds = max(first_rounds, second_rounds)
   target = if rounds > 0 { fair_total(problem, known) } else { known.total }
   var relaxation = Relaxation.new(problem), best_prices = cheapest_bills(problem)
   var best = relaxation.respond(best_prices)
   var direction = copy best.shortfalls, step = 1.0, stale_rounds = 0
   var openness = best.is_open.map(flag => F64(Int(flag)))
+  var early: Estimate? = none
 
   // A heavy client's price has further to go.
   scales = problem.weights.map(weight => F64(max(weight, 1)))
-  for _ in 0..rounds {
+  for round in 0..rounds {
     invariant best_prices.size == scales.size and direction.size == scales.size
     invariant best.shortfalls.size == scales.size
+    invariant if early is some(estimate) { estimate.suits(problem) }
+
+    if round == min(first_rounds, second_rounds) {
+      early = Estimate.of(best_prices, best, openness)
+    }
 
     gap = F64(target) - best.bound
     scaled = List.filled_by(direction.size, client => scales[client] * direction[client])
@@ -79,14 +92,23 @@ pub fn estimate(problem: Problem, known: Outcome, rounds: Size) -> Estimate {
     }
   }
 
+  late = Estimate.of(best_prices, best, openness)
+  if first_rounds < second_rounds { (early else late, late) } else { (late, early else late) }
+}
+
+fn Estimate.of(prices: [F64], response: Response, openness: [F64]) -> Estimate {
   Estimate {
     prices: Prices {
-      of_client: best_prices.map(in_parts),
-      toll: in_parts(best.toll),
-      surcharge: in_parts(best.surcharge),
+      of_client: prices.map(in_parts),
+      toll: in_parts(response.toll),
+      surcharge: in_parts(response.surcharge),
     },
     openness,
   }
+}
+
+pub spec fn Estimate.suits(self, problem: Problem) -> Bool {
+  @openness.size == problem.sites.size and @prices.of_client.size == problem.weights.size
 }
 
 // Aiming at a total that the bound can't come near wastes rounds, so a plan that hasn't settled is
