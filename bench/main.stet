@@ -1,24 +1,9 @@
 // Times some large problems, and shows how far each total is from its lower bound.
 
-import random
-import siting { Limits, Problem, Site }
+import siting { Limits }
+import ./shapes { Costs, Shape, problem_of }
 
-type Costs = distance | distance_within(Int) | arbitrary | tied
-
-data Shape {
-  name: Str,
-  sites: Size = 1000,
-  clients: Size = 10_000,
-  costs: Costs = :distance,
-  opening_cost: Int = 0,
-  heaviest: F64 = 10.0,
-  limits: Limits = Limits {},
-  outside_price: Int? = none,
-  ruled_out: Size = 0,      // This many of the first sites. Ruling them out is timed too.
-  evaluated: Size? = none,  // It evaluates this many of the first sites, instead of solving.
-}
-
-const shapes: List<Shape> = [
+const rows: List<Shape> = [
   Shape { name: "cheap sites", opening_cost: 20_000 },
   Shape { name: "dear sites", opening_cost: 5_000_000 },
   Shape { name: "at most 10", limits: Limits { max_open: 10 } },
@@ -60,39 +45,8 @@ fn even(name: Str, costs: Costs, limits: Limits) -> Shape {
   Shape { name, sites: 5000, clients: 20_000, costs, heaviest: 1.0, limits }
 }
 
-fn problem_of(shape: Shape) -> Problem {
-  var rng = random.new(1)
-  sites = List.filled_by(shape.sites, _ => {
-    if shape.costs is :tied { return Site { opening_cost: 1000 } }
-    Site { opening_cost: shape.opening_cost + rng.below(shape.opening_cost + 1) }
-  })
-
-  weights = List.filled_by(shape.clients, _ => whole(shape.heaviest.pow(rng.float())))
-  site_places = List.filled_by(shape.sites, _ => (rng.below(10_000), rng.below(10_000)))
-  client_places = List.filled_by(shape.clients, _ => (rng.below(10_000), rng.below(10_000)))
-
-  Problem.from_function(
-    sites,
-    weights,
-    (site, client) => {
-      (from, to) = (site_places[site], client_places[client])
-      distance = whole(F64((from.0 - to.0).pow(2) + (from.1 - to.1).pow(2)).sqrt())
-      match shape.costs {
-        :distance => some(distance)
-        :distance_within(range) => if distance <= range { some(distance) } else { none }
-        :arbitrary => some(rng.below(10_000))
-        :tied => some(5)
-      }
-    },
-    shape.limits,
-    List.filled(shape.clients, shape.outside_price),
-  )
-}
-
-fn whole(number: F64) -> Int { number.to_int() else panic("the numbers here are small") }
-
 fn main() {
-  for shape in shapes {
+  for shape in rows {
     problem = problem_of(shape)
     ruled_out = List.filled_by(shape.ruled_out, site => Int(site))
     start = Clock.monotonic()
