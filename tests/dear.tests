@@ -1,6 +1,7 @@
 // Problems on which the search could settle on a dear site or a high price that it doesn't need.
 
-import siting { Client, Limits, Problem, Site, solve }
+import random
+import siting { Client, Limits, Options, Problem, Site, solve }
 
 // Each depot serves two neighboring clients. The last site is a hub, which serves them all.
 fn ring(depots: Size, hub_cost: Int, limits: Limits = Limits {}) -> Problem {
@@ -24,4 +25,37 @@ test "a hub opens when it has to, or when it's cheap" {
 
   cheap = solve(ring(9, 10))
   expect cheap.sites == [9] and cheap.total == 460
+}
+
+// 40 depots that each serve a few of 120 clients, and 1 to 4 dear hubs that serve most or all of
+// them. Returns the problem and the hubs' numbers.
+fn depots_and_hubs(seed: Int) -> (Problem, List<Int>) {
+  var rng = random.new(seed)
+  numbers = List.filled_by(44, site => Int(site))
+  hubs = rng.sample(numbers, 1 + rng.below(4))
+  depots = numbers.filter(site => not hubs.has(site))
+  sites = numbers.map(site => Site {
+    opening_cost: if hubs.has(site) { 10.pow(4 + rng.below(9)) } else { 100 + rng.below(100) },
+  })
+
+  hub_share = [0.6, 0.9, 1.0][rng.below(3)]
+  clients = List.filled_by(120, _ => {
+    nearby = rng.sample(depots, 2 + rng.below(3))
+    costs: List<Int?> = numbers.map(site => {
+      is_allowed = if hubs.has(site) { rng.chance(hub_share) } else { nearby.has(site) }
+      if is_allowed { some(rng.below(10)) } else { none }
+    })
+
+    Client { weight: rng.below(4), costs, outside_price: if rng.chance(0.5) { 10 } else { none } }
+  })
+
+  max_unserved_weight: Int? = if rng.chance(0.5) { rng.below(30) } else { none }
+  (Problem.new(sites, clients, Limits { max_unserved_weight }), hubs)
+}
+
+test "offering hubs that nobody has to open costs little, even with no restarts" {
+  (problem, hubs) = depots_and_hubs(each(0..20))
+  options = Options { restarts: each(0, 8) }
+  without_hubs = solve(problem.without(hubs), options).total
+  expect solve(problem, options).total <= without_hubs + without_hubs / 20
 }
