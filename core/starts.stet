@@ -9,7 +9,7 @@ import ./cover/coverage { Coverage, missed, missed_among, missed_of }
 import ./cover/exhaustive { Exhaustive }
 import ./cover/tallies
 import ./cover/trading { Style, Trading }
-import ./problems { Problem, barred, max_amount }
+import ./problems { Problem, Site, barred, max_amount }
 import ./rules
 
 // Only a max_open that's too low for the clients that have to be served, or nearly so, can lead to
@@ -25,6 +25,8 @@ NoPlan is Shown {
     }
   }
 }
+
+type Greed = thrift | reach
 
 pub fn first_choice(problem: Problem, max_cover_work: Size) -> List<Bool> fails NoPlan {
   claim never panics except [tallies.overflowed]
@@ -115,8 +117,28 @@ fn open_all(sites: [Size], edit is_open: [Bool]) {
   for site in sites { is_open[site] = true }
 }
 
-// Opens the site that saves the most in forfeits, until those that remain are within the allowance.
-fn serve_greedily(problem: Problem, edit is_open: [Bool]) {
+// Opens more sites until enough clients are served. No single move can replace one dear site by
+// several cheap ones, so it only goes by reach alone if thrift would pass max_open.
+fn serve_greedily(problem: Problem, edit is_open: List<Bool>) {
+  proved require rules.opens_none_ruled_out(problem, is_open)
+  claim never panics
+  claim terminates
+  claim keeps_open(old is_open, is_open) and rules.serves_enough(problem, is_open)
+  claim rules.opens_none_ruled_out(problem, is_open)
+  claim if rules.serves_enough(problem, old is_open) { is_open == old is_open }
+  claim if rules.bars_nothing(problem) {
+    rules.open_count(is_open) <= max(rules.open_count(old is_open), 1)
+  }
+
+  start = copy is_open
+  open_until_served(problem, edit is_open, :thrift)
+  if is_open.count(flag => flag) <= problem.max_open { return }
+  is_open = start
+  open_until_served(problem, edit is_open, :reach)
+}
+
+// Opens the site that best saves forfeits, until those that remain are within the allowance.
+fn open_until_served(problem: Problem, edit is_open: [Bool], greed: Greed) {
   proved require rules.opens_none_ruled_out(problem, is_open)
   claim never panics
   claim terminates
@@ -149,7 +171,11 @@ fn serve_greedily(problem: Problem, edit is_open: [Bool]) {
 
     prove waiting.size > 0
     proof some_site_helps(problem, waiting, is_open)
-    best = widest_site(problem, reach)
+    best = match greed {
+      :thrift => thriftiest_site(problem, reach, excess)
+      :reach => widest_site(problem, reach)
+    }
+
     prove reach[best] > 0
     prove not problem.is_ruled_out[best] by { problems.ruled_out_sites_do_nothing(problem) }
     spec (listed, before) = (waiting, is_open)
@@ -219,6 +245,27 @@ fn widest_site(problem: Problem, reach: [i128]) -> Size {
 
   best
 }
+
+// Returns the site that costs least to open for its reach, and the widest if it ties for that.
+// Reach beyond what's needed is worth nothing.
+fn thriftiest_site(problem: Problem, reach: [i128], needed: i128) -> Size {
+  require reach.size == problem.sites.size, reach.size > 0
+  claim never panics
+  claim result < reach.size and (reach[result] > 0 or every other in reach { other <= 0 })
+
+  var best = widest_site(problem, reach)
+  var best_rate = opening_rate(problem.sites[best], min(reach[best], needed))
+  for site, amount in reach {
+    if amount <= 0 { continue }
+    rate = opening_rate(problem.sites[site], min(amount, needed))
+    if rate < best_rate { (best, best_rate) = (site, rate) }
+  }
+
+  best
+}
+
+// A site with a grant is as good as free.
+fn opening_rate(site: Site, reach: i128) -> F64 { F64(max(site.opening_cost, 0)) / F64(reach) }
 
 // The searches share the work evenly, since any may be the one that finishes. Annealing only joins
 // in if there's an allowance.
