@@ -1,7 +1,8 @@
 // Solves large problems on which a few dear choices can ruin the plan, and fails if one does.
 // test/dear_plans.sh runs this.
 
-import siting
+import siting { Limits }
+import ./maps { Layout, map_of }
 import ./shapes { Shape, problem_of }
 
 fn costs_at_most(name: Str, total: Int, most: Int) -> Bool {
@@ -20,4 +21,40 @@ fn leaves_a_dear_hub_closed() -> Bool {
   is_cheap
 }
 
-fn main() -> u8 { u8(Int(not leaves_a_dear_hub_closed())) }
+// On each of these maps, 24 of the cheap sites can serve everybody.
+fn opens_no_needless_dear_site() -> Bool {
+  var is_cheap = true
+  for dear in [10_000_000, 1_000_000_000] {
+    layout = Layout { opening_costs: [dear, 500_000], limits: Limits { max_open: 24 } }
+    for seed in [1, 4, 5, 6, 8, 11, 12, 13, 16, 17, 18, 19, 20] {
+      total = siting.solve(map_of(seed, layout)).total
+      most = if seed == 1 { 14_000_000 } else { 14_300_000 }
+      if not costs_at_most("map {seed} with sites at {dear}", total, most) { is_cheap = false }
+    }
+  }
+
+  is_cheap
+}
+
+// Leaving anybody out would cost far more than it allows.
+fn pays_no_needless_price() -> Bool {
+  layout = Layout {
+    range: 1200,
+    opening_costs: [500_000],
+    limits: Limits { max_open: 35 },
+    outside_price: 1_000_000_000,
+  }
+
+  var is_cheap = true
+  for seed in 1..=6 {
+    total = siting.solve(map_of(seed, layout)).total
+    if not costs_at_most("map {seed} with prices", total, 19_500_000) { is_cheap = false }
+  }
+
+  is_cheap
+}
+
+fn main() -> u8 {
+  verdicts = [leaves_a_dear_hub_closed(), opens_no_needless_dear_site(), pays_no_needless_price()]
+  u8(Int(verdicts.has(false)))
+}

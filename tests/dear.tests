@@ -59,3 +59,27 @@ test "offering hubs that nobody has to open costs little, even with no restarts"
   without_hubs = solve(problem.without(hubs), options).total
   expect solve(problem, options).total <= without_hubs + without_hubs / 20
 }
+
+test "a limit on unserved weight doesn't open a site that's dearer than it needs" {
+  sites = [100, 1_000_000, 100_000].map(opening_cost => Site { opening_cost })
+  clients = [
+    Client { weight: 3, costs: [none, 1, 1], outside_price: 2 },
+    Client { weight: 11, costs: [1, none, none], outside_price: 2 },
+    Client { weight: 38, costs: [none, 1, none], outside_price: 2 },
+  ]
+
+  plan = solve(Problem.new(sites, clients, Limits { max_unserved_weight: 38 }))
+  expect plan.sites == [0, 2] and plan.total == 100_190
+}
+
+test "a very high price isn't paid when other sites within max_open would serve everybody" {
+  sites = [10, 20, 10, 20, 20].map(opening_cost => Site { opening_cost })
+  allowed: List<List<Int>> = [[2, 3], [0, 4], [3, 4], [0, 4], [0, 1, 3], [2, 4]]
+  clients = allowed.map(its_sites => Client {
+    costs: List.filled_by(5, site => if its_sites.has(site) { some(1) } else { none }),
+    outside_price: 1_000_000,
+  })
+
+  plan = solve(Problem.new(sites, clients, Limits { max_open: 2 }))
+  expect plan.sites == [3, 4] and plan.total == 46
+}
