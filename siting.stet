@@ -9,6 +9,7 @@ import ./core/cover/tallies
 import ./core/plans
 import ./core/pricing
 import ./core/problems
+import ./core/roaming { Roamer }
 import ./core/rules
 import ./core/search
 import ./core/starts
@@ -35,6 +36,7 @@ pub data Options {
   // their starts, which the bound shares. So to save that time, set `restarts` to 0 as well.
   bound_rounds: Size = 500,
   // How many more times `solve` searches, from other starts. It stops once it reaches the bound.
+  // While the plan is over 5% above that, each restart also looks for a way around what's dear.
   restarts: Size = 8,
   seed: Int = 0,  // Decides those starts.
 }
@@ -69,11 +71,24 @@ pub fn solve(problem: Problem, options: Options = Options {}) -> Plan fails NoPl
   // The sites that the bound's search kept opening tend to be near a very good plan.
   var rng = random.new(options.seed)
   restart_work = options.max_cover_work / 10
+  var roamer: Roamer? = none
   for _ in 0..options.restarts {
+    invariant if roamer is some(kept) { kept.is_sound() and kept.problem == problem }
+
     if best.total == max(goal, lower_bound) { break }
-    restart = starts.drawn_choice(problem, guide.openness, restart_work, edit rng) else continue
-    outcome = search.descend(problem, restart, options.max_moves)
-    if outcome.total < best.total { best = outcome }
+    if starts.drawn_choice(problem, guide.openness, restart_work, edit rng) is some(drawn) {
+      outcome = search.descend(problem, drawn, options.max_moves)
+      if outcome.total < best.total { best = outcome }
+    }
+
+    if not roaming.is_far_off(best.total, goal) { continue }
+    var current = roamer.take() else Roamer.new(problem, best, goal)
+    if current.roam(best.total, goal, options.max_moves, edit rng) is some(found) {
+      outcome = search.descend(problem, found, options.max_moves)
+      if outcome.total < best.total { best = outcome }
+    }
+
+    roamer = current
   }
 
   plans.describe(problem, best.is_open, best.is_settled, lower_bound)

@@ -1,0 +1,358 @@
+// Looks for a much cheaper choice, by way of choices that leave clients waiting. That gets past a
+// dear site, price or cost that no single move can do without, whichever limit is in the way.
+//
+// Here a client pays no more than its cap, and waits if it can't be served for that. Each step
+// closes a site that isn't worth its cost, or else opens the best one for some waiting client, even
+// at a loss. A client's cap rises while it waits. All the caps fall while too much is being spent,
+// and rise otherwise, so they find the scale of whatever is dear.
+
+import random
+import ./choices
+import ./problems { Problem, max_amount }
+import ./rules
+import ./search { Outcome }
+
+const no_bill = F64.infinity()
+
+// The most sites that a step compares.
+const most_candidates = 30
+
+data Offer { client: Size, bill: F64 }
+
+data Demand {
+  least: F64,          // What the client would pay if every site were open.
+  outside_bill: F64,   // It's `no_bill` if no permitted choice leaves the client out.
+  base_urgency: F64,   // Its weight, as a share of the mean.
+  urgency: F64 = 0.0,  // What waiting has added to that.
+  cap: F64 = 0.0,
+  // Its cheapest and next cheapest open sites, and what each would cost it.
+  site: Size? = none,
+  bill: F64 = no_bill,
+  backup: Size? = none,
+  backup_bill: F64 = no_bill,
+}
+
+// The total is none if too many clients are unserved. For what's spent, each waiting client counts
+// as if it paid the least that it could.
+data Review { total: F64?, spent: F64, waiting: List<Size> }
+
+pub type Roamer {
+  pub readonly problem: read Problem,
+  offers: List<List<Offer>>,  // For each site, the clients that it may serve.
+  demands: List<Demand>,
+  open_sites: List<Size> = [],
+  losses: List<F64>,  // For each open site, what closing it would add to the capped total.
+  just_moved: List<Size> = [],  // The sites that the last step moved, which this one leaves alone.
+  pressure: F64,  // What a unit of urgency adds to a cap.
+  work: F64 = 0.0,  // Roughly how many list items it has looked at.
+}
+
+// An ordinary plan can be a few percent above its bound, and roaming would only slow it down.
+pub fn is_far_off(total: Int, bound: Int) -> Bool { gap_share(total, bound) > 0.05 }
+
+fn gap_share(total: Int, bound: Int) -> F64 {
+  min((F64(total) - F64(bound)) / max(F64(total).abs(), 1.0), 1.0)
+}
+
+pub fn Roamer.new(problem: Problem, start: Outcome, bound: Int) -> Roamer {
+  from problem
+
+  require start.is_open.size == problem.sites.size
+  claim never panics
+  claim result.is_sound() and result.problem == problem
+
+  client_count = F64(max(problem.weights.size, 1))
+  mean_weight = max(problem.weights.sum(weight => F64(weight)), 1.0) / client_count
+  var demands = List.filled_by(problem.weights.size, client => {
+    outside_bill = problem.outside_bill(client).map(bill => F64(bill)) else no_bill
+    base_urgency = F64(problem.weights[client]) / mean_weight
+    Demand { least: outside_bill, outside_bill, base_urgency }
+  })
+
+  offers = List.filled_by(problem.sites.size, site => offers_of(problem, site))
+  for its_offers in offers {
+    for offer in its_offers {
+      demands[offer.client].least = min(demands[offer.client].least, offer.bill)
+    }
+  }
+
+  var roamer = Roamer {
+    problem,
+    offers,
+    demands,
+    losses: List.filled(problem.sites.size, 0.0),
+    pressure: (F64(start.total) - F64(bound)) / client_count,
+  }
+
+  for site, flag in start.is_open {
+    if flag { roamer.open(site) }
+  }
+
+  roamer
+}
+
+fn offers_of(problem: Problem, site: Size) -> List<Offer> {
+  require site < problem.sites.size
+  claim never panics
+  claim every offer in result { offer.client < problem.weights.size }
+
+  var offers = List<Offer>()
+  for client in 0..problem.weights.size {
+    bill = bill_of(problem, site, client)
+    if bill < no_bill { offers.push(Offer { client, bill }) }
+  }
+
+  offers
+}
+
+inline fn bill_of(problem: Problem, site: Size, client: Size) -> F64 {
+  require site < problem.sites.size, client < problem.weights.size
+
+  cost = problem.costs[site][client]
+  if problem.allows(cost, client) { F64(problem.weights[client]) * F64(cost) } else { no_bill }
+}
+
+// Goes on from where it last stopped, and returns the cheapest choice that it passes, if any seems
+// to beat `total`. It works harder the further that is above the bound.
+pub fn Roamer.roam(
+  edit self,
+  total: Int,
+  bound: Int,
+  max_moves: Size?,
+  edit rng: random.Rng,
+) -> List<Bool>? {
+  proved require @is_sound()
+  claim never panics
+  claim terminates
+  claim @is_sound() and @problem == old @problem
+  claim if result is some(is_open) { rules.is_permitted(@problem, is_open) }
+
+  max_work = full_work(@problem) * gap_share(total, bound).pow(1.5)
+  @work = 0.0
+  var best: List<Size>? = none, best_total = F64(total)
+  for moves in 0..max_work.to_int_clamped() {
+    invariant @is_sound() and @problem == old @problem
+
+    review = @review()
+    if review.total is some(found) and found < best_total {
+      (best, best_total) = (@open_sites, found)
+    }
+
+    if @work > max_work or moves == max_moves { break }
+
+    // It aims to close a quarter of the gap. The pressure stays where it can soon turn around.
+    gap = max(best_total - F64(bound), 1.0)
+    @pressure *= if review.spent >= best_total - gap / 4.0 { 0.9 } else { 1.02 }
+    @pressure = min(max(@pressure, 1e-12 * gap), F64(max_amount))
+    @step(review.waiting, edit rng)
+  }
+
+  // Nothing is proved about the steps, so this check is what lets the search start from there.
+  sites = (try best).map(site => Int(site))
+  choices.from_sites(@problem, sites) catch _ { none }
+}
+
+// The work for the widest gap. It's a fraction of a second unless the table is huge, and much less
+// if there are only a few sites to choose from.
+fn full_work(problem: Problem) -> F64 {
+  site_count = F64(problem.sites.size)
+  table_size = site_count * F64(problem.weights.size)
+  min(50.0 * site_count * table_size, 5e7) + 10.0 * table_size
+}
+
+// Sets the clients' caps and the open sites' losses, and adds to the waiting clients' urgencies.
+fn Roamer.review(edit self) -> Review {
+  proved require @is_sound()
+  claim never panics
+  claim @is_sound() and @problem == old @problem
+  claim every client in result.waiting { client < @demands.size }
+
+  allowance = @problem.allowance
+  var forfeited: i128 = 0
+  for client, demand in @demands {
+    if demand.site is none { forfeited += allowance.forfeits[client] }
+  }
+
+  is_over = forfeited > allowance.amount
+  var total = 0.0
+  for site in @open_sites {
+    opening_cost = F64(@problem.sites[site].opening_cost)
+    @losses[site] = -opening_cost
+    total += opening_cost
+  }
+
+  var spent = total, waiting = List<Size>()
+  for client in 0..@demands.size {
+    edit demand = @demands[client]
+    forfeit = allowance.forfeits[client]
+    is_kept_in = is_over and forfeit > 0
+    outside_bill = if is_kept_in { no_bill } else { demand.outside_bill }
+    demand.cap =
+      min(demand.least + @pressure * (demand.base_urgency + demand.urgency), outside_bill)
+    if demand.site is some(site) and demand.bill < demand.cap {
+      @losses[site] += min(demand.backup_bill, demand.cap) - demand.bill
+    }
+
+    bill = min(demand.bill, outside_bill)
+    total += bill
+    demand.urgency *= 0.999
+    if bill <= demand.cap {
+      spent += bill
+      continue
+    }
+
+    // Where the allowance lets many clients out, pressing hard for any one would mislead it.
+    share = min(F64(forfeit) / (F64(allowance.amount) + 1.0), 1.0)
+    demand.urgency += if is_kept_in { share * share } else { 1.0 }
+    spent += demand.least
+    waiting.push(client)
+  }
+
+  @work += F64(@demands.size) + F64(@offers.size)
+  Review { total: if is_over { none } else { total }, spent, waiting }
+}
+
+// Makes at most one closing, opening or swap, within min_open and max_open.
+fn Roamer.step(edit self, waiting: [Size], edit rng: random.Rng) {
+  proved require @is_sound() and every client in waiting { client < @demands.size }
+  claim never panics
+  claim @is_sound() and @problem == old @problem
+
+  closable = @open_sites.filter(site => @problem.is_free(site) and not @just_moved.has(site))
+  var opened: Size? = none, closed: Size? = none
+  if @open_sites.size > @problem.min_open
+      and closable.min_by(site => @losses[site]) is some(site)
+      and @losses[site] < 0.0 {
+    closed = site
+  } else if waiting.size > 0 {
+    (opened, closed) = @best_opening(waiting[rng.below(waiting.size)], closable, edit rng)
+  }
+
+  @just_moved.clear()
+  if opened is some(site) {
+    @open(site)
+    @just_moved.push(site)
+  }
+
+  if closed is some(site) {
+    @close(site)
+    @just_moved.push(site)
+  }
+}
+
+// Returns the best site to open of those that would end this client's wait, and any site that it
+// should replace.
+fn Roamer.best_opening(
+  edit self,
+  client: Size,
+  closable: [Size],
+  edit rng: random.Rng,
+) -> (Size?, Size?) {
+  proved require @is_sound() and client < @demands.size
+  proved require every site in closable { site < @offers.size }
+  claim never panics
+  claim @is_sound() and @problem == old @problem
+  claim is_site(result.0, @offers.size) and is_site(result.1, @offers.size)
+
+  var candidates = choices.sites_of(
+    List.filled_by(@offers.size, site => bill_of(@problem, site, client) < @demands[client].cap)
+  )
+
+  candidates.retain(site => not @just_moved.has(site))
+  rng.shuffle(edit candidates)
+  candidates.truncate(most_candidates)
+
+  var best: (Size?, Size?) = (none, none), best_change = F64.infinity(), losses = copy @losses
+  for site in candidates {
+    invariant @is_sound() and @problem == old @problem and losses.size == @offers.size
+    invariant is_site(best.0, @offers.size) and is_site(best.1, @offers.size)
+
+    for other in closable { losses[other] = @losses[other] }
+    change = F64(@problem.sites[site].opening_cost) - saving(@offers[site], @demands, edit losses)
+    if @open_sites.size < @problem.max_open and change < best_change {
+      (best, best_change) = ((site, none), change)
+    }
+
+    if closable.min_by(other => losses[other]) is some(other)
+        and change + losses[other] < best_change {
+      (best, best_change) = ((site, other), change + losses[other])
+    }
+
+    @work += F64(@offers[site].size) + F64(closable.size)
+  }
+
+  best
+}
+
+// Returns what a site with these offers would take off the capped bills, and lowers the open sites'
+// losses to what they would be afterward.
+fn saving(offers: [Offer], demands: [Demand], edit losses: [F64]) -> F64 {
+  proved require every offer in offers { offer.client < demands.size }
+  proved require every demand in demands { is_site(demand.site, losses.size) }
+  claim never panics
+
+  var saved = 0.0
+  for offer in offers {
+    demand = demands[offer.client]
+    fallback = min(demand.backup_bill, demand.cap)
+    if offer.bill >= fallback { continue }
+    saved += max(min(demand.bill, demand.cap) - offer.bill, 0.0)
+    if demand.site is some(site) and demand.bill < demand.cap {
+      losses[site] -= fallback - max(offer.bill, demand.bill)
+    }
+  }
+
+  saved
+}
+
+fn Roamer.open(edit self, site: Size) {
+  proved require @is_sound() and site < @offers.size
+  claim never panics
+  claim @is_sound() and @problem == old @problem
+
+  @open_sites.push(site)
+  for offer in @offers[site] { @demands[offer.client].consider(site, offer.bill) }
+}
+
+fn Roamer.close(edit self, site: Size) {
+  proved require @is_sound() and site < @offers.size
+  claim never panics
+  claim @is_sound() and @problem == old @problem
+
+  @open_sites.retain(other => other != site)
+  for offer in @offers[site] {
+    edit demand = @demands[offer.client]
+    if demand.site != site and demand.backup != site { continue }
+    (demand.site, demand.bill, demand.backup, demand.backup_bill) = (none, no_bill, none, no_bill)
+    for other in @open_sites {
+      demand.consider(other, bill_of(@problem, other, offer.client))
+    }
+
+    @work += F64(@open_sites.size)
+  }
+}
+
+// Takes account of one more open site.
+fn Demand.consider(edit self, site: Size, bill: F64) {
+  if bill < @bill {
+    (@site, @bill, @backup, @backup_bill) = (site, bill, @site, @bill)
+  } else if bill < @backup_bill {
+    (@backup, @backup_bill) = (site, bill)
+  }
+}
+
+// Every number that it keeps is a site's or a client's. The rest only steers the search.
+pub spec fn Roamer.is_sound(self) -> Bool {
+  @offers.size == @problem.sites.size
+    and @losses.size == @offers.size
+    and @demands.size == @problem.weights.size
+    and (every site in @open_sites { site < @offers.size })
+    and (every demand in @demands { is_site(demand.site, @offers.size) })
+    and every offers in @offers {
+      every offer in offers { offer.client < @demands.size }
+    }
+}
+
+spec fn is_site(number: Size?, site_count: Int) -> Bool {
+  if number is some(site) { site < site_count }
+}
