@@ -36,7 +36,8 @@ pub data Options {
   // their starts, which the bound shares. So to save that time, set `restarts` to 0 as well.
   bound_rounds: Size = 500,
   // How many more times `solve` searches, from other starts. It stops once it reaches the bound.
-  // While the plan is over 5% above that, each restart also looks for a way around what's dear.
+  // While the plan is over 5% above that, a restart first looks for a start that avoids what's
+  // dear, so raise this if the gap stays wide.
   restarts: Size = 8,
   seed: Int = 0,  // Decides those starts.
 }
@@ -68,7 +69,6 @@ pub fn solve(problem: Problem, options: Options = Options {}) -> Plan fails NoPl
     bounds.lower_bound(problem, guide.prices)
   }
 
-  // The sites that the bound's search kept opening tend to be near a very good plan.
   var rng = random.new(options.seed)
   restart_work = options.max_cover_work / 10
   var roamer: Roamer? = none
@@ -76,19 +76,19 @@ pub fn solve(problem: Problem, options: Options = Options {}) -> Plan fails NoPl
     invariant if roamer is some(kept) { kept.is_sound() and kept.problem == problem }
 
     if best.total == max(goal, lower_bound) { break }
-    if starts.drawn_choice(problem, guide.openness, restart_work, edit rng) is some(drawn) {
-      outcome = search.descend(problem, drawn, options.max_moves)
-      if outcome.total < best.total { best = outcome }
+    var restart: List<Bool>? = none
+    if roaming.is_far_off(best.total, goal) {
+      var current = roamer.take() else Roamer.new(problem, best, goal)
+      restart = current.roam(best.total, goal, options.max_moves, edit rng)
+      roamer = current
     }
 
-    if not roaming.is_far_off(best.total, goal) { continue }
-    var current = roamer.take() else Roamer.new(problem, best, goal)
-    if current.roam(best.total, goal, options.max_moves, edit rng) is some(found) {
-      outcome = search.descend(problem, found, options.max_moves)
-      if outcome.total < best.total { best = outcome }
-    }
-
-    roamer = current
+    // The sites that the bound's search kept opening tend to be near a very good plan.
+    chosen = restart
+      else starts.drawn_choice(problem, guide.openness, restart_work, edit rng)
+      else continue
+    outcome = search.descend(problem, chosen, options.max_moves)
+    if outcome.total < best.total { best = outcome }
   }
 
   plans.describe(problem, best.is_open, best.is_settled, lower_bound)

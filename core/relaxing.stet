@@ -110,6 +110,7 @@ fn Relaxation.open_by_shortlists(edit self, prices: [F64]) -> Openings {
       @shortlists[client] = shortlist(@problem, client, price)
     }
 
+    @prefetch_after(client)
     for offer in @shortlists[client].offers {
       if offer.bill >= price { break }
       net_costs[offer.site] -= price - offer.bill
@@ -119,6 +120,7 @@ fn Relaxation.open_by_shortlists(edit self, prices: [F64]) -> Openings {
   (is_open, toll) = cheapest_sites(@problem, net_costs)
   servers = List.filled_by(prices.size, client => {
     var count = 0
+    @prefetch_after(client)
     for offer in @shortlists[client].offers {
       if offer.bill >= prices[client] { break }
       count += Int(is_open[offer.site])
@@ -128,6 +130,12 @@ fn Relaxation.open_by_shortlists(edit self, prices: [F64]) -> Openings {
   })
 
   Openings { is_open, toll, net_costs, servers }
+}
+
+// The shortlists are scattered in memory, and a round would mostly wait for the start of each.
+inline fn Relaxation.prefetch_after(self, client: Size) {
+  later = @shortlists.get(client + 8) else return
+  for at in [0, 4, 8] { later.offers.prefetch(at) }
 }
 
 fn Relaxation.open_by_rows(edit self, prices: [F64]) -> Openings {

@@ -129,7 +129,9 @@ pub fn Roamer.roam(
 
   max_work = full_work(@problem) * gap_share(total, bound).pow(1.5)
   @work = 0.0
-  var best: List<Size>? = none, best_total = F64(total)
+
+  // A gain that rounding could account for isn't worth a restart.
+  var best: List<Size>? = none, best_total = F64(total) - 1e-9 * F64(total).abs()
   for moves in 0..max_work.to_int_clamped() {
     invariant @is_sound() and @problem == old @problem
 
@@ -157,7 +159,7 @@ pub fn Roamer.roam(
 fn full_work(problem: Problem) -> F64 {
   site_count = F64(problem.sites.size)
   table_size = site_count * F64(problem.weights.size)
-  min(50.0 * site_count * table_size, 5e7) + 10.0 * table_size
+  min(50.0 * site_count * table_size, 5e7) + 5.0 * table_size
 }
 
 // Sets the clients' caps and the open sites' losses, and adds to the waiting clients' urgencies.

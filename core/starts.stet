@@ -91,7 +91,7 @@ pub fn drawn_choice(
   drawn.truncate(problem.max_open - is_open.count(flag => flag))
   open_all(drawn, edit is_open)
 
-  serve_greedily(problem, edit is_open)
+  open_until_served(problem, edit is_open, :thrift)
   if is_open.count(flag => flag) > problem.max_open {
     waiting = unserved_clients(problem, fixed)
     coverage = Coverage.new(problem, waiting)
