@@ -177,7 +177,7 @@ fn open_until_served(problem: Problem, edit is_open: [Bool], greed: Greed) {
     }
 
     prove reach[best] > 0
-    prove not problem.is_ruled_out[best] by { problems.ruled_out_sites_do_nothing(problem) }
+    prove not problem.is_ruled_out[best] by { ruled_out_has_no_reach(problem, waiting, best) }
     spec (listed, before) = (waiting, is_open)
     is_open[best] = true
     excess -= reach[best]
