@@ -36,8 +36,8 @@ pub data Options {
   // their starts, which the bound shares. So to save that time, set `restarts` to 0 as well.
   bound_rounds: Size = 500,
   // How many more times `solve` searches, from other starts. It stops once it reaches the bound.
-  // While the plan is over 5% above that, a restart first looks for a start that avoids what's
-  // dear, so raise this if the gap stays wide.
+  // While the gap is over 5%, every second restart looks for a start that avoids what's dear, so
+  // raise this if the gap stays wide.
   restarts: Size = 8,
   seed: Int = 0,  // Decides those starts.
 }
@@ -72,21 +72,22 @@ pub fn solve(problem: Problem, options: Options = Options {}) -> Plan fails NoPl
   var rng = random.new(options.seed)
   restart_work = options.max_cover_work / 10
   var roamer: Roamer? = none
-  for _ in 0..options.restarts {
+  for done in 0..options.restarts {
     invariant if roamer is some(kept) { kept.is_sound() and kept.problem == problem }
 
     if best.total == max(goal, lower_bound) { break }
-    var restart: List<Bool>? = none
-    if roaming.is_far_off(best.total, goal) {
+
+    // Roaming only gets every other turn, or its small gains could crowd out the drawn starts.
+    var roamed: List<Bool>? = none
+    if done % 2 == 1 and roaming.is_stuck(best, goal) {
       var current = roamer.take() else Roamer.new(problem, best, goal)
-      restart = current.roam(best.total, goal, options.max_moves, edit rng)
+      roamed = current.roam(best.total, goal, options.max_moves, edit rng)
       roamer = current
     }
 
     // The sites that the bound's search kept opening tend to be near a very good plan.
-    chosen = restart
-      else starts.drawn_choice(problem, guide.openness, restart_work, edit rng)
-      else continue
+    chosen =
+      roamed else starts.drawn_choice(problem, guide.openness, restart_work, edit rng) else continue
     outcome = search.descend(problem, chosen, options.max_moves)
     if outcome.total < best.total { best = outcome }
   }

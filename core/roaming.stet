@@ -48,7 +48,9 @@ pub type Roamer {
 }
 
 // An ordinary plan can be a few percent above its bound, and roaming would only slow it down.
-pub fn is_far_off(total: Int, bound: Int) -> Bool { gap_share(total, bound) > 0.05 }
+pub fn is_stuck(outcome: Outcome, bound: Int) -> Bool {
+  outcome.is_settled and gap_share(outcome.total, bound) > 0.05
+}
 
 fn gap_share(total: Int, bound: Int) -> F64 {
   min((F64(total) - F64(bound)) / max(F64(total).abs(), 1.0), 1.0)
@@ -154,12 +156,12 @@ pub fn Roamer.roam(
   choices.from_sites(@problem, sites) catch _ { none }
 }
 
-// The work for the widest gap. It's a fraction of a second unless the table is huge, and much less
-// if there are only a few sites to choose from.
+// The work for the widest gap. It's under a second unless the table is huge, and much less if
+// there are only a few sites to choose from.
 fn full_work(problem: Problem) -> F64 {
   site_count = F64(problem.sites.size)
   table_size = site_count * F64(problem.weights.size)
-  min(50.0 * site_count * table_size, 5e7) + 5.0 * table_size
+  min(100.0 * site_count * table_size, 1e8) + 10.0 * table_size
 }
 
 // Sets the clients' caps and the open sites' losses, and adds to the waiting clients' urgencies.
