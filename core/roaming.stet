@@ -8,7 +8,7 @@
 
 import random
 import ./choices
-import ./problems { Problem, max_amount }
+import ./problems { Problem, barred, max_amount }
 import ./rules
 import ./search { Outcome }
 
@@ -98,7 +98,9 @@ fn offers_of(problem: Problem, site: Size) -> List<Offer> {
   claim never panics
   claim every offer in result { offer.client < problem.weights.size }
 
+  // A full table's offers are twice its size, so they get no room to spare.
   var offers = List<Offer>()
+  offers.reserve(problem.costs[site].count(cost => cost != barred))
   for client in 0..problem.weights.size {
     bill = bill_of(problem, site, client)
     if bill < no_bill { offers.push(Offer { client, bill }) }
