@@ -11,6 +11,12 @@ const rows: List<Shape> = [
   Shape { name: "at least 300", opening_cost: 200_000, limits: Limits { min_open: 300 } },
   Shape { name: "uneven weights", opening_cost: 100_000_000, heaviest: 100_000.0 },
   Shape { name: "short range", opening_cost: 500_000, costs: :distance_within(1000) },
+  Shape {
+    name: "dear hub",
+    opening_cost: 500_000,
+    costs: :distance_within(1000),
+    hub_cost: 1_000_000_000,
+  },
   Shape { name: "tight range", costs: :distance_within(1000), limits: Limits { max_open: 52 } },
   Shape { name: "no geometry", opening_cost: 200_000, costs: :arbitrary },
   Shape { name: "many sites", sites: 100_000, clients: 100, opening_cost: 5000 },
