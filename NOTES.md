@@ -33,4 +33,5 @@ None.
 - A fixed site has a damage too, like any other open site. No damage refunds the site's opening cost.
 - When `max_cover_work` runs out, `solve` says `:gave_up`, whether or not the problem has an answer.
 - A restart may use a tenth of `max_cover_work` to fit its start within `max_open`, and is skipped if that isn't enough.
-- `max_moves` counts afresh for each of `solve`'s restarts.
+- `max_moves` counts afresh for each of `solve`'s restarts, and for each search for a start that avoids what's dear. That search only runs once the best plan has settled, and `max_cover_work` doesn't limit it.
+- To aim the bound, a plan that hasn't settled is improved in private, whatever `max_moves` is. The plan that's returned isn't changed by that.

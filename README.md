@@ -152,17 +152,38 @@ Sites and clients are known by their positions in your lists, from 0.
 | `damages` | For each open site, what losing it would do: the `extra_cost` of sending its clients to their backups or outside, with no refund of its opening cost. Its clients with no backup are in `sent_outside` if they have a price and in `stranded` if not, in rising order. Look at `stranded` too, since those add no cost. `exceeds_limit` says whether both lists, with the clients already unserved, weigh more than `max_unserved_weight`. |
 | `is_settled` | No single permitted opening, closing or swap lowers the total. It can only be false after `evaluate`, or if you set `max_moves`. |
 
-`Options` can be left out. It has `max_moves` (no limit) and `bound_rounds` (500), and for `solve` also `restarts` (8), `seed` and `max_cover_work`. siting.stet describes each.
+`Options` can be left out. It has `max_moves` (no limit) and `bound_rounds` (500), and for `solve` also `restarts` (8), `seed` and `max_cover_work`. siting.stet describes each. `bound_rounds` changes nothing in a plan but its bound. Restarts need the same work as the bound, so to save that time, set both to 0.
 
 ## Numbers and failures
 Costs and weights are whole numbers, so that totals and ties are exact. Use a small unit, such as cents or meters. A cost or a price may be negative, and a weight may not. A problem is refused as `:too_large` if, with signs ignored, a cost is over 10^18, or all the opening costs and every client's dearest bill add up to more than that. So bar a pair with `none`, and not with a huge cost. A price counts as one more of its client's costs, and the priced clients' weights may add up to at most 10^18. A `max_unserved_weight` is refused as `:negative_limit` if it's below 0, and as `:limit_out_of_reach` if it's passed even with every site open.
 
-A plan has to serve every client that has no price, and keep to `max_unserved_weight`. With a low `max_open`, that's a hard puzzle in itself, and `solve` can fail in two ways. `:impossible` means that no choice is permitted. `:gave_up` means that it found none in a few seconds, though one may exist: raise `max_cover_work`, `max_open` or `max_unserved_weight`, or pass a choice that you know to `improve`. On a large problem, a limit that's only somewhat too tight gets `:gave_up` too.
+A plan has to serve every client that has no price, and keep to `max_unserved_weight`. With a low `max_open`, that's a hard puzzle in itself, and `solve` can fail in two ways. `:impossible` means that no choice is permitted. `:gave_up` means that it found none in a few seconds, though one may exist: raise `max_cover_work`, `max_open` or `max_unserved_weight`, or pass a choice that you know to `improve`. On a large problem, a limit that's only somewhat too tight gets `:gave_up` too. It gives up sooner if a town is listed as many small clients, so merge those into one, with their total weight.
+
+## How far off a plan can be
+The search is only local, so compare `total` with `lower_bound`. Where costs are plain distances, the benchmark's totals are within 1% of the bound. The gap is 2 to 8% where sites have a short range, and about 19% on a table of random numbers.
+
+The danger is greatest where some sites, prices or costs are far dearer than the rest, and a limit is tight. One needless dear site can then multiply the total. While the gap is over 5%, every second restart looks for a way around such things. bench/quality.stet counts the plans that still cost over 10% more than a known choice, and gives the worst as a multiple of that choice's total:
+
+| Problems | Known choice | Tried | No restarts | 8, the default | 50 |
+|-|-|-:|-:|-:|-:|
+| Up to 10 sites, with opening costs and prices of all sizes, and any limits | The best | 14,594 | 313, up to 35,000 times | 0 | 0 |
+| Maps of 300 sites, half of them dear, with a tight `max_open` | The plan without the dear sites | 26 | 25, up to 660 times | 0 | 0 |
+| The same, with a tight `max_unserved_weight` too | The plan without the dear sites | 47 | 45, up to 680 times | 1, at 97 times | 0 |
+| Maps of 300 sites, with prices of 10^9 and a tight `max_open` | The plan that serves everybody | 52 | 52, up to 1,100 times | 0 | 0 |
+| 6 sites hidden among 40, where anything else pays up to 10^12 | The hidden sites | 600 | 296, up to 6 billion times | 14, up to 3 billion times | 3, up to a billion times |
+
+So a miss is rare with the default options, but it costs as much as whatever is dear. **If the gap is wide, raise `restarts`,** or rule out the dear sites, or drop a last-resort price, and compare. With no restarts, a dear hub still stays closed unless `max_open` is tight.
+
+A wide gap needn't mean a poor plan. The bound can be up to 99% below a good plan when `max_unserved_weight` lets nearly everybody go unserved. The gap can be as wide when the cheap sites fall just short of serving enough within `max_open`, so that a dear one has to open.
 
 **Loosening `max_open` or `max_unserved_weight` may give a dearer plan,** since the search is only local. The sites that you had are still permitted, so pass them to `improve` on the looser problem, which never raises their total, and keep the cheaper of that plan and `solve`'s.
 
+**Ruling a site out may give a cheaper plan,** for the same reason. That plan is permitted in the first problem too, so you can pass its sites to `improve` there.
+
 ## Speed
-The table takes 8 bytes for each pair of a site and a client, and a call can need some 30 more where sites are dear or `max_open` is tight. With the default options, on one core, bench/main.stet solves 1,000 sites by 10,000 clients in 1 to 11 seconds, and 5,000 by 20,000 in 11 to 25 seconds and 1.4 GB, depending on the machine. Where costs are plain distances, its totals are within 0.5% of the bound. The gap is 1 to 10% where sites have a short range, and about 19% on a table of random numbers.
+The table takes 8 bytes for each pair of a site and a client, and a call can need some 30 more where sites are dear or `max_open` is tight. With the default options, on one core, bench/main.stet solves 1,000 sites by 10,000 clients in 1 to 11 seconds, and 5,000 by 20,000 in 11 to 25 seconds and 1.4 GB, depending on the machine. At that size, two meeting points take 18 to 35 seconds, and a table whose costs all tie takes 3 to solve or to evaluate.
+
+A gap that stays wide takes longer, since the restarts go on trying to close it. A map of 300 sites by 2,000 clients can then take 3 seconds, and not 0.2. At 5,000 by 20,000, it can take 45 seconds, or 3 GB if no pair is barred.
 
 `without` copies the table, and takes 8 bytes more for each pair whose site is ruled out. At 5,000 by 20,000 that takes about a second.
 
@@ -171,15 +192,17 @@ These rows of the benchmark have 1,000 sites and 10,000 clients on a square of s
 | Opening costs | Limits | Open | Unserved | Total | Gap | Seconds |
 |-|-|-:|-:|-:|-:|-:|
 | 200,000 to 400,000 | None | 41 | 8.7% | 29,487,935 | 0.001% | 2 to 3 |
-| 200,000 to 400,000 | The limit | 46 | 4.6% | 29,560,282 | 0.16% | 3 to 5 |
-| 200,000 to 400,000 | The limit, and at most 36 open | 36 | 5.0% | 31,113,287 | 3.6% | 3 to 7 |
+| 200,000 to 400,000 | The limit | 45 | 4.6% | 29,553,049 | 0.14% | 3 to 5 |
+| 200,000 to 400,000 | The limit, and at most 36 open | 36 | 5.0% | 31,051,319 | 3.5% | 3 to 7 |
 | 500,000 to 1,000,000 | None | 0 | 100% | 34,227,000 | 0% | under 1 |
-| 500,000 to 1,000,000 | The limit | 44 | 4.9% | 43,743,760 | 3.6% | 3 to 6 |
-| 2,000,000 to 4,000,000 | The limit | 42 | 4.9% | 111,589,521 | 8.0% | 3 to 6 |
+| 500,000 to 1,000,000 | The limit | 44 | 5.0% | 43,727,059 | 3.5% | 3 to 6 |
+| 2,000,000 to 4,000,000 | The limit | 39 | 5.0% | 107,725,445 | 4.6% | 3 to 6 |
 
-The gap grows as the limit forces more sites open than would pay for themselves. With the dearest of those sites and a limit of 1%, it was 11%.
+The gap grows as the limit forces more sites open than would pay for themselves. With the dearest of those sites and a limit of 1%, it was 9%.
 
-Two kinds of problem are slower than their tables suggest:
+Four kinds of problem are slower than their tables suggest:
+- The sites lie along a road, and are listed in order. At 5,000 by 20,000 with at most 50 open, that takes 1.5 to 3 minutes, and leaves a gap of 4%. Shuffle them first.
+- There are few sites and very many clients. 20 by 1,000,000 takes about 45 seconds, most of it for the bound and the restarts.
 - Far more sites are open than there are clients. Each pass then takes time for every pair of an open site and a closed one, so 20,000 open of 40,000, for 100 clients, takes 6 seconds.
 - Hundreds of swaps each close a site that's nearest to most clients. That takes a poor start, a high `min_open`, and clients that rank the sites alike. At 1,000 by 10,000 it can take 17 seconds.
 
@@ -214,7 +237,7 @@ About what's accepted and refused:
 `Problem.new`, `without`, `evaluate`, `improve` and `solve` always finish. The first four never panic, and `solve` has just the one exception below.
 
 ### Where the proofs stop
-- **Nothing is proved about how close a plan is to the best, so compare `total` with `lower_bound`.** A settled plan can cost thousands of times the best, as when one dear site may serve everybody and the others each serve a few. If the gap is wide, try ruling out the dearest open site. REVIEWS.md has examples.
+- **Nothing is proved about how close a plan is to the best, so compare `total` with `lower_bound`.** A settled plan can still cost many times the best (see "How far off a plan can be").
 - Nor is it proved that `lower_bound` is close to the best. It's never too high, but the proof would allow one as low as -10^18.
 - When `max_open` is tight, `solve` keeps some 64-bit counts as it searches. It isn't proved that they fit, so that's checked as it runs (core/cover/tallies.stet). One that overflowed would panic, and not give a wrong answer.
 - `Problem.from_function` is proved for a function that looks costs up in a table, whatever the table holds. The proof says nothing of a function of yours that panics, never returns or changes something.
@@ -224,7 +247,10 @@ About what's accepted and refused:
 ## What's only tested
 These are tested on examples, on random small problems against a model that tries every choice of sites, and on maps of up to 150 sites and 1,200 clients:
 - When `max_open` is tight, `solve` finds a plan or shows that there's none, and doesn't give up too soon. With the default options it doesn't give up on 12 sites and 100 clients, where trying every choice takes under a fifth of `max_cover_work`. Outside the three cases above, the proofs allow it to give up, and on larger problems it can miss an answer, such as 20 sites that are hidden among 1,000.
-- Restarts still help when `max_open` is tight.
+- Restarts still help when `max_open` is tight, and with no rounds for the bound.
+- On the test problems, a plan doesn't pay for a dear hub, site, price or cost that a known choice avoids. This is also tested on maps of up to 1,001 sites and 10,000 clients.
+- `bound_rounds` changes nothing in a plan but its bound, and the same problem and options give the same plan.
+- Tied costs, or only a few open sites, don't make `solve` or `evaluate` take over four times as long as solving an ordinary table. This is timed on 1,000 sites and 4,000 clients.
 - Closing sites isn't slowed by tied or sorted costs. This is timed on 1,000 sites and 300 clients.
 - On the test maps, the gap between the total and the bound is under 1%, or up to 7% with a short range and a tight `max_open`, or up to 4% with a limit that binds.
 - Ruling sites out gives a choice the same bound as leaving them off the list would.
