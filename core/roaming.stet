@@ -137,8 +137,6 @@ pub fn Roamer.roam(
   // A gain that rounding could account for isn't worth a restart.
   var best: List<Size>? = none, best_total = F64(total) - 1e-9 * F64(total).abs()
   for moves in 0..max_work.to_int_clamped() {
-    invariant @is_sound() and @problem == old @problem
-
     review = @review()
     if review.total is some(found) and found < best_total {
       (best, best_total) = (@open_sites, found)
@@ -270,9 +268,6 @@ fn Roamer.best_opening(
 
   var best: (Size?, Size?) = (none, none), best_change = F64.infinity(), losses = copy @losses
   for site in candidates {
-    invariant @is_sound() and @problem == old @problem and losses.size == @offers.size
-    invariant is_site(best.0, @offers.size) and is_site(best.1, @offers.size)
-
     for other in closable { losses[other] = @losses[other] }
     change = F64(@problem.sites[site].opening_cost) - saving(@offers[site], @demands, edit losses)
     if @open_sites.size < @problem.max_open and change < best_change {

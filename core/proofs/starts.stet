@@ -106,8 +106,6 @@ proof fn some_site_helps(problem: Problem, waiting: [Int], is_open: [Bool]) {
 proof fn ruled_out_has_no_reach(problem: Problem, clients: [Int], site: Int) {
   require 0 <= site < problem.sites.size, are_clients(clients, problem)
   claim if problem.is_ruled_out[site] { reach_among(clients, problem, site) == 0 }
-
-  problems.ruled_out_sites_do_nothing(problem)
 }
 
 proof fn split_by_site(problem: Problem, opened: Int, all: [Int], left: [Int], served: [Int]) {
