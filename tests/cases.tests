@@ -100,6 +100,23 @@ pub fn towns(limits: Limits = Limits {}) -> Case {
   }
 }
 
+// Each depot costs 100, and serves two neighboring clients for 1. The hubs come after the depots,
+// and serve everybody for 50.
+pub fn ring(depots: Size, hub_costs: [Int], limits: Limits = Limits {}) -> Case {
+  require depots > 0
+
+  sites = List.filled(depots, Site { opening_cost: 100 })
+    + hub_costs.map(opening_cost => Site { opening_cost })
+  clients = List.filled_by(depots, client => Client {
+    costs: List.filled_by(sites.size, site => {
+      if site >= depots { return some(50) }
+      if client == site or client == (site + 1) % depots { some(1) } else { none }
+    }),
+  })
+
+  Case { sites, clients, limits }
+}
+
 // 150 sites and 1,200 clients on a square of side 1,000, where a site only reaches 200. It takes
 // just over 20 sites to serve everybody.
 pub fn short_range_map(seed: Int, max_open: Size?) -> Problem {
