@@ -1,4 +1,4 @@
-// Solves large problems on which a few dear choices can ruin the plan, and fails if one does.
+// Plans large problems on which a few dear choices can ruin the plan, and fails if one does.
 // test/dear_plans.sh runs this.
 
 import siting { Limits }
@@ -54,7 +54,25 @@ fn pays_no_needless_price() -> Bool {
   is_cheap
 }
 
+fn improving_closes_a_dear_hub() -> Bool {
+  shape = Shape { name: "short range", opening_cost: 500_000, costs: :distance_within(1000) }
+  mine = siting.solve(problem_of(shape)).sites.map(site => Int(site)) + [shape.sites]
+  var is_cheap = true
+  for hub_cost in [30_000_000, 1_000_000_000] {
+    total = siting.improve(problem_of(Shape { ..shape, hub_cost }), mine).total
+    if not costs_at_most("my hub at {hub_cost}", total, 51_284_949) { is_cheap = false }
+  }
+
+  is_cheap
+}
+
 fn main() -> u8 {
-  verdicts = [leaves_a_dear_hub_closed(), opens_no_needless_dear_site(), pays_no_needless_price()]
+  verdicts = [
+    leaves_a_dear_hub_closed(),
+    opens_no_needless_dear_site(),
+    pays_no_needless_price(),
+    improving_closes_a_dear_hub(),
+  ]
+
   u8(Int(verdicts.has(false)))
 }
