@@ -17,6 +17,7 @@ None.
 11. No plan opens a site that I've ruled out. A choice that has one isn't permitted.
 12. Restarts search from other starts, which the seed decides, however few rounds go to the bound.
 13. The same problem and options always give the same plan.
+14. With no limit on moves, improving my sites never ends up dearer than one permitted opening, closing or swap of them would.
 
 ## Other rules that a user would notice
 - Of open sites that cost a client the same, the lowest-numbered one is its site, and the next is its backup.

@@ -118,7 +118,10 @@ pub fn improve(problem: Problem, sites: [Int], options: Options = Options {}) ->
     result.total <= rules.total(problem, rules.choice_of(problem, sites))
   }
 
-  claim if succeeds and options.max_moves is none { result.is_settled }
+  claim if succeeds and options.max_moves is none {
+    result.is_settled and rules.no_move_beats(problem, rules.choice_of(problem, sites), result.total)
+  }
+
   claim if succeeds and options.max_moves == 0 { result.is_open == rules.choice_of(problem, sites) }
 
   outcome = search.descend(problem, choices.from_sites(problem, sites), options.max_moves)

@@ -238,6 +238,28 @@ pub spec fn is_settled(problem: Problem, is_open: [Bool]) -> Bool {
     and every site in 0..is_open.size { is_settled_at(problem, is_open, site) }
 }
 
+// The choice is permitted, and has a lower total than this.
+pub spec fn beats(problem: Problem, is_open: [Bool], amount: Int) -> Bool {
+  is_permitted(problem, is_open) and total(problem, is_open) < amount
+}
+
+// If the site is open, closing it doesn't beat the amount. If it's closed, opening it doesn't, and
+// nor does swapping it for any open site.
+pub spec fn no_move_at_beats(problem: Problem, is_open: [Bool], site: Int, amount: Int) -> Bool {
+  require 0 <= site < is_open.size
+
+  if is_open[site] { return not beats(problem, closed(is_open, site), amount) }
+
+  not beats(problem, opened(is_open, site), amount) and every other in 0..is_open.size {
+    if is_open[other] { not beats(problem, opened(closed(is_open, other), site), amount) }
+  }
+}
+
+// No single permitted opening, closing or swap gives a total below the amount.
+pub spec fn no_move_beats(problem: Problem, is_open: [Bool], amount: Int) -> Bool {
+  every site in 0..is_open.size { no_move_at_beats(problem, is_open, site, amount) }
+}
+
 // No permitted choice at all has a lower total.
 pub spec fn is_lower_bound(problem: Problem, bound: Int) -> Bool {
   every is_open: List<Bool> {

@@ -1,5 +1,5 @@
 import siting { Client, Limits, Options, Site }
-import ./cases { problem_of, random_case, road }
+import ./cases { priced_case, problem_of, random_case, road }
 import ./model { Case }
 
 test "it opens, closes and swaps" {
@@ -36,6 +36,17 @@ test "from any start it settles, and never ends up dearer" (seed: Int) {
     plan = siting.improve(problem, start)
     case.expect_accurate(plan)
     expect plan.is_settled and plan.total <= start_total
+  }
+}
+
+test "it never ends up dearer than a single move would" {
+  seed = each(0..150)
+  case = if seed % 2 == 0 { random_case(seed) } else { priced_case(seed) }
+  problem = problem_of(case) catch _ { return }
+  for start in case.every_choice() {
+    if case.total(start) is none { continue }
+    plan = siting.improve(problem, start, Options { bound_rounds: 0 })
+    expect case.totals_after_a_move(start).all(total => plan.total <= total)
   }
 }
 

@@ -60,7 +60,8 @@ pub fn Case.every_choice(self) -> List<List<Int>> {
 // Returns none if no choice is permitted.
 pub fn Case.optimum(self) -> Int? { @every_choice().filter_map(open => @total(open)).min() }
 
-fn Case.is_settled(self, open: [Int]) -> Bool {
+// The totals after each single permitted opening, closing or swap.
+pub fn Case.totals_after_a_move(self, open: [Int]) -> List<Int> {
   var neighbors = open.map(closed => open.filter(site => site != closed))
   for opened in 0..@sites.size {
     if open.has(opened) { continue }
@@ -70,8 +71,12 @@ fn Case.is_settled(self, open: [Int]) -> Bool {
     }
   }
 
+  neighbors.filter_map(neighbor => @total(neighbor))
+}
+
+fn Case.is_settled(self, open: [Int]) -> Bool {
   total = @total(open) else panic("the choice is permitted")
-  neighbors.filter_map(neighbor => @total(neighbor)).all(other => other >= total)
+  @totals_after_a_move(open).all(other => other >= total)
 }
 
 fn Case.damage(self, open: [Int], lost: Int) -> Damage {
