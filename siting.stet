@@ -6,6 +6,7 @@ import random
 import ./core/bounds
 import ./core/choices
 import ./core/cover/tallies
+import ./core/improving
 import ./core/plans
 import ./core/pricing
 import ./core/problems
@@ -119,12 +120,13 @@ pub fn improve(problem: Problem, sites: [Int], options: Options = Options {}) ->
   }
 
   claim if succeeds and options.max_moves is none {
-    result.is_settled and rules.no_move_beats(problem, rules.choice_of(problem, sites), result.total)
+    result.is_settled
+      and rules.no_move_beats(problem, rules.choice_of(problem, sites), result.total)
   }
 
   claim if succeeds and options.max_moves == 0 { result.is_open == rules.choice_of(problem, sites) }
 
-  outcome = search.descend(problem, choices.from_sites(problem, sites), options.max_moves)
+  outcome = improving.improve(problem, choices.from_sites(problem, sites), options.max_moves)
   (estimate, _) = pricing.estimates(problem, outcome, options.bound_rounds)
   lower_bound = bounds.lower_bound(problem, estimate.prices)
   plans.describe(problem, outcome.is_open, outcome.is_settled, lower_bound)

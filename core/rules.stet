@@ -251,7 +251,9 @@ pub spec fn no_move_at_beats(problem: Problem, is_open: [Bool], site: Int, amoun
   if is_open[site] { return not beats(problem, closed(is_open, site), amount) }
 
   not beats(problem, opened(is_open, site), amount) and every other in 0..is_open.size {
-    if is_open[other] { not beats(problem, opened(closed(is_open, other), site), amount) }
+    if is_open[other] {
+      not beats(problem, opened(closed(is_open, other), site), amount)
+    }
   }
 }
 

@@ -39,12 +39,12 @@ pub fn descend(problem: Problem, start: [Bool], max_moves: Size?) -> Outcome {
         every tried in order[..done] { rules.is_settled_at(problem, tracker.is_open, tried) }
       }
 
-      move = tracker.improvement_at(site, edit scratch) else continue
+      step = tracker.improvement_at(site, edit scratch) else continue
       if moves == max_moves {
         return Outcome { is_open: tracker.is_open, total: tracker.total(), is_settled: false }
       }
 
-      tracker.apply(move)
+      tracker.apply(step.move)
       moves += 1
     }
 
@@ -57,7 +57,7 @@ pub fn descend(problem: Problem, start: [Bool], max_moves: Size?) -> Outcome {
 // A client that loses its nearest site or its backup has to look at every open site again. So the
 // open sites are shuffled, or a sorted list could have each closing hit all the clients. The closed
 // ones follow in order, which reads the table faster.
-fn visiting_order(is_open: [Bool]) -> List<Size> {
+internal fn visiting_order(is_open: [Bool]) -> List<Size> {
   claim never panics
   claim every site in result { site < is_open.size }
   claim every site in 0..is_open.size { result.has(site) }

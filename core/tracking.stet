@@ -14,6 +14,9 @@ import ./validity { magnitude }
 
 internal type Move = open(Size) | close(Size) | swap(Size, Size)  // A swap opens, and then closes.
 
+// A move, and what it would add to the total.
+internal data Step { move: Move, change: Int }
+
 // What closing a site would add to the clients' bills, and to the unserved clients' forfeits. For
 // an opening, both fall.
 data Loss { cost: Int = 0, forfeit: i128 = 0 }
@@ -63,36 +66,40 @@ internal fn Tracker.total(self) -> Int {
 
 // Returns a permitted move that lowers the total by closing this site if it's open, or by opening
 // it, alone or in a swap, if it's closed. Of several, it returns the best.
-internal fn Tracker.improvement_at(self, site: Size, edit scratch: Scratch) -> Move? {
+internal fn Tracker.improvement_at(self, site: Size, edit scratch: Scratch) -> Step? {
   require site < @is_open.size
   proved require @is_sound() and scratch.suits(@problem)
   claim never panics
   claim scratch.suits(@problem)
   claim (result is none) == rules.is_settled_at(@problem, @is_open, site)
-  claim if result is some(move) { move.improves(@problem, @is_open) }
+  claim is_best_at(result, @problem, @is_open, site)
 
   if @problem.is_ruled_out[site] { return none }
   if @is_open[site] { @closing(site) } else { @best_opening(site, edit scratch) }
 }
 
-fn Tracker.closing(self, site: Size) -> Move? {
+fn Tracker.closing(self, site: Size) -> Step? {
   proved require @is_sound() and site < @is_open.size and @is_open[site]
   claim never panics
   claim (result is none) == rules.is_settled_at(@problem, @is_open, site)
-  claim if result is some(move) { move.improves(@problem, @is_open) }
+  claim is_best_at(result, @problem, @is_open, site)
 
   proof closing_effect(self, site)
   change = try closing_change(@problem, site, @losses[site], @spare)
-  if @open_sites.size > @problem.min_open and change < 0 { :close(site) } else { none }
+  if @open_sites.size > @problem.min_open and change < 0 {
+    Step { move: :close(site), change }
+  } else {
+    none
+  }
 }
 
-fn Tracker.best_opening(self, site: Size, edit scratch: Scratch) -> Move? {
+fn Tracker.best_opening(self, site: Size, edit scratch: Scratch) -> Step? {
   proved require @is_sound() and site < @is_open.size and not @is_open[site]
   proved require not @problem.is_ruled_out[site] and scratch.suits(@problem)
   claim never panics
   claim scratch.suits(@problem)
   claim (result is none) == rules.is_settled_at(@problem, @is_open, site)
-  claim if result is some(move) { move.improves(@problem, @is_open) }
+  claim is_best_at(result, @problem, @is_open, site)
 
   opening = @price_opening(site, edit scratch)
   proof amounts.opening_cost_fits(@problem, site)
@@ -100,25 +107,27 @@ fn Tracker.best_opening(self, site: Size, edit scratch: Scratch) -> Move? {
   spare = @spare - opening.forfeit
   proof opening_effect(self, site)
 
+  spec total = rules.total(@problem, @is_open)
   var best: Move? = none, best_change = 0
   if @open_sites.size < @problem.max_open and opening_change < 0 {
     (best, best_change) = (:open(site), opening_change)
   }
 
   for done, other in @open_sites {
-    invariant best_change <= 0
     invariant if best is some(move) {
-      move.improves(@problem, @is_open) and not rules.is_settled_at(@problem, @is_open, site)
+      Step { move, change: best_change }.is_true(@problem, @is_open)
+        and not rules.is_settled_at(@problem, @is_open, site)
     } else {
       best_change == 0
-        and not rules.is_improvement(@problem, @is_open, rules.opened(@is_open, site))
-        and every tried in @open_sites[..done] {
-          not rules.is_improvement(
-            @problem,
-            @is_open,
-            rules.opened(rules.closed(@is_open, tried), site),
-          )
-        }
+    }
+
+    invariant not rules.beats(@problem, rules.opened(@is_open, site), total + best_change)
+    invariant every tried in @open_sites[..done] {
+      not rules.beats(
+        @problem,
+        rules.opened(rules.closed(@is_open, tried), site),
+        total + best_change,
+      )
     }
 
     proof swap_effect(self, site, other)
@@ -127,7 +136,7 @@ fn Tracker.best_opening(self, site: Size, edit scratch: Scratch) -> Move? {
     if change < best_change { (best, best_change) = (:swap(site, other), change) }
   }
 
-  best
+  Step { move: try best, change: best_change }
 }
 
 // Returns what opening a site would do to the clients, and leaves in the scratch what each open
@@ -156,6 +165,7 @@ internal fn Tracker.apply(edit self, move: Move) {
   claim never panics
   claim @is_sound() and @problem == old @problem
   claim rules.is_improvement(@problem, old @is_open, @is_open)
+  claim @is_open == move.applied_to(old @is_open)
 
   match move {
     :open(site) => @open(site)
@@ -320,19 +330,43 @@ spec fn Tracker.tracks_nearest(self) -> Bool {
     and every client, near in @nearest { near.is_right(@problem, @open_sites, client) }
 }
 
+spec fn Move.is_possible(self, is_open: [Bool]) -> Bool {
+  match self {
+    :open(site) => site < is_open.size and not is_open[site]
+    :close(site) => site < is_open.size and is_open[site]
+    :swap(site, other) =>
+      site < is_open.size and not is_open[site] and other < is_open.size and is_open[other]
+  }
+}
+
+internal spec fn Move.applied_to(self, is_open: [Bool]) -> [Bool] {
+  require @is_possible(is_open)
+
+  match self {
+    :open(site) => rules.opened(is_open, site)
+    :close(site) => rules.closed(is_open, site)
+    :swap(site, other) => rules.opened(rules.closed(is_open, other), site)
+  }
+}
+
 // The move can be made, is permitted, and lowers the total.
 internal spec fn Move.improves(self, problem: Problem, is_open: [Bool]) -> Bool {
-  is_open.size == problem.sites.size and match self {
-    :open(site) => site < is_open.size
-      and not is_open[site]
-      and rules.is_improvement(problem, is_open, rules.opened(is_open, site))
-    :close(site) => site < is_open.size
-      and is_open[site]
-      and rules.is_improvement(problem, is_open, rules.closed(is_open, site))
-    :swap(site, other) => site < is_open.size
-      and not is_open[site]
-      and other < is_open.size
-      and is_open[other]
-      and rules.is_improvement(problem, is_open, rules.opened(rules.closed(is_open, other), site))
-  }
+  is_open.size == problem.sites.size
+    and @is_possible(is_open)
+    and rules.is_improvement(problem, is_open, @applied_to(is_open))
+}
+
+// The move improves the choice, by just that much.
+internal spec fn Step.is_true(self, problem: Problem, is_open: [Bool]) -> Bool {
+  @move.improves(problem, is_open)
+    and rules.total(problem, @move.applied_to(is_open)) == rules.total(problem, is_open) + @change
+}
+
+// No move at the site does better than this step, or than staying put if there's none.
+internal spec fn is_best_at(best: Step?, problem: Problem, is_open: [Bool], site: Int) -> Bool {
+  require is_open.size == problem.sites.size, 0 <= site < is_open.size
+
+  total = rules.total(problem, is_open) + (best?.change else 0)
+  (if best is some(step) { step.is_true(problem, is_open) })
+    and rules.no_move_at_beats(problem, is_open, site, total)
 }

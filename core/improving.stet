@@ -1,0 +1,60 @@
+// Improves a choice that the user made. The search takes the first helpful move that it finds, and
+// a small saving can shut out a large one, as when closing a depot leaves a dear hub needed. So the
+// first move is chosen with more care.
+
+import ./problems { Problem }
+import ./rules
+import ./search { Outcome }
+import ./tracking { Scratch, Step, Tracker }
+
+pub fn improve(problem: Problem, start: [Bool], max_moves: Size?) -> Outcome {
+  proved require rules.is_permitted(problem, start)
+  claim never panics
+  claim terminates
+  claim result.is_true(problem)
+  claim result.total <= rules.total(problem, start)
+  claim if max_moves is none {
+    result.is_settled and rules.no_move_beats(problem, start, result.total)
+  }
+
+  claim if max_moves == 0 or rules.is_settled(problem, start) { result.is_open == start }
+
+  if max_moves == 0 { return search.descend(problem, start, 0) }
+
+  var tracker = Tracker.new(problem, start)
+  step = best_step(tracker)
+    else return Outcome { is_open: start, total: tracker.total(), is_settled: true }
+
+  tracker.apply(step.move)
+  search.descend(problem, tracker.is_open, max_moves.map(most => most - 1))
+}
+
+// Returns the move that lowers the total most, if any does.
+fn best_step(tracker: Tracker) -> Step? {
+  proved require tracker.is_sound()
+
+  spec problem = tracker.problem
+  spec is_open = tracker.is_open
+  spec total = rules.total(problem, is_open)
+  claim never panics
+  claim (result is none) == rules.is_settled(problem, is_open)
+  claim if result is some(step) { step.is_true(problem, is_open) }
+  claim rules.no_move_beats(problem, is_open, total + (result?.change else 0))
+
+  order = search.visiting_order(tracker.is_open)
+  var best: Step? = none, scratch = Scratch.new(tracker.problem)
+  for done, site in order {
+    invariant if best is some(step) {
+      step.is_true(problem, is_open) and not rules.is_settled(problem, is_open)
+    }
+
+    invariant every tried in order[..done] {
+      rules.no_move_at_beats(problem, is_open, tried, total + (best?.change else 0))
+    }
+
+    step = tracker.improvement_at(site, edit scratch) else continue
+    if step.change < (best?.change else 0) { best = step }
+  }
+
+  best
+}
