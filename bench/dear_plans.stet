@@ -66,12 +66,26 @@ fn improving_closes_a_dear_hub() -> Bool {
   is_cheap
 }
 
+// The even sites are the dear ones, and on each of these maps the odd ones can serve everybody.
+fn improving_closes_every_dear_site() -> Bool {
+  var is_cheap = true
+  for seed in 1..=8 {
+    plan = siting.improve(map_of(seed, Layout {}), List.filled_by(300, site => Int(site)))
+    kept = plan.sites.filter(site => site % 2 == 0)
+    Console.print("all of map {seed}: {plan.total}, and keeps the dear sites {kept}")
+    if not kept.is_empty() { is_cheap = false }
+  }
+
+  is_cheap
+}
+
 fn main() -> u8 {
   verdicts = [
     leaves_a_dear_hub_closed(),
     opens_no_needless_dear_site(),
     pays_no_needless_price(),
     improving_closes_a_dear_hub(),
+    improving_closes_every_dear_site(),
   ]
 
   u8(Int(verdicts.has(false)))

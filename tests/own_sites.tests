@@ -10,10 +10,10 @@ fn improve_from_all(case: Case) -> Plan {
   improve(problem_of(case), List.filled_by(case.sites.size, site => Int(site)))
 }
 
-test "a dear hub closes, and the depots stay" {
+test "one, two or three dear hubs all close, and the depots stay" {
   (depots, most) = each((9, 609), (100, 6700))
-  plan = improve_from_all(ring(depots, [dear]))
-  expect not plan.is_open[depots] and plan.total <= most
+  plan = improve_from_all(ring(depots, List.filled(each(1, 2, 3), dear)))
+  expect plan.sites.all(site => site < depots) and plan.total <= most
 }
 
 test "a dear hub closes when some weight may go unserved" {
