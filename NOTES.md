@@ -18,6 +18,7 @@ None.
 12. Restarts search from other starts, which the seed decides, however few rounds go to the bound.
 13. The same problem and options always give the same plan.
 14. With no limit on moves, improving my sites never ends up dearer than one permitted opening, closing or swap of them would.
+15. Improving only makes single permitted moves that each lower the total, and `max_moves` counts those. So sites that have settled stay as they are.
 
 ## Other rules that a user would notice
 - Of open sites that cost a client the same, the lowest-numbered one is its site, and the next is its backup.
@@ -35,4 +36,5 @@ None.
 - When `max_cover_work` runs out, `solve` says `:gave_up`, whether or not the problem has an answer.
 - A restart may use a tenth of `max_cover_work` to fit its start within `max_open`, and is skipped if that isn't enough.
 - `max_moves` counts afresh for each of `solve`'s restarts, and for each search for a start that avoids what's dear. That search only runs once the best plan has settled, and `max_cover_work` doesn't limit it.
+- With no limit on moves, `improve` closes all of my far dearer sites, if closing just those is permitted and far cheaper.
 - To aim the bound, a plan that hasn't settled is improved in private, whatever `max_moves` is. The plan that's returned isn't changed by that.

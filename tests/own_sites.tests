@@ -1,7 +1,8 @@
 // Improving a network that already has dear sites among its cheap ones.
 
-import siting { Limits, Plan, Site, improve }
-import ./cases { problem_of, ring }
+import random
+import siting { Limits, Options, Plan, Site, improve }
+import ./cases { priced_case, problem_of, random_case, ring }
 import ./model { Case }
 
 const dear = 1_000_000
@@ -34,4 +35,35 @@ test "a dear hub stays if it's fixed, if it's needed, or if it has settled alone
   ]
 
   for plan in plans { expect plan.sites == [9] and plan.total == 1_000_450 }
+}
+
+test "whatever the limits, dear sites all close if the others are permitted alone" {
+  seed = each(0..400)
+  var rng = random.new(seed ^ 3)
+  var case = if rng.chance(0.5) { random_case(seed, 16, 20) } else { priced_case(seed, 16, 20) }
+  if case.clients.any(client => client.costs.any(cost => (cost else 0).abs() > 1000)) { return }
+  if case.sites.any(site => site.opening_cost.abs() > 5000) { return }
+
+  // Some sites are dear, by very different amounts, and some of those may serve everybody.
+  var cheap = List<Int>(), mine = List<Int>()
+  for number in 0..case.sites.size {
+    if not case.sites[number].is_fixed and rng.chance(0.4) {
+      case.sites[number].opening_cost = 10.pow(8 + rng.below(6)) + rng.below(3)
+      if rng.chance(0.5) {
+        for edit client in case.clients { client.costs[number] = client.costs[number] else 0 }
+      }
+
+      mine.push(number)
+    } else if case.sites[number].is_fixed or rng.chance(0.9) {
+      cheap.push(number)
+      mine.push(number)
+    }
+  }
+
+  if case.limits.max_open is not none { case.limits.max_open = mine.size + rng.below(2) }
+  without_dear = case.total(cheap) else return
+  plan = improve(problem_of(case), mine, Options { bound_rounds: 0 })
+  case.expect_accurate(plan)
+  expect plan.total <= without_dear
+  expect plan.sites.all(site => case.sites[site].opening_cost < dear)
 }
