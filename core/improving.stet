@@ -1,10 +1,12 @@
 // Improves a choice that the user made. The search takes the first helpful move that it finds, and
 // a small saving can shut out a large one, as when closing a depot leaves a dear hub needed. So the
-// first move is chosen with more care.
+// best move comes first, and then the dearest sites get the first chance to close.
 
+import ./choices
 import ./problems { Problem }
 import ./rules
 import ./search { Outcome }
+import ./shedding { shed }
 import ./tracking { Scratch, Step, Tracker }
 
 pub fn improve(problem: Problem, start: [Bool], max_moves: Size?) -> Outcome {
@@ -26,7 +28,17 @@ pub fn improve(problem: Problem, start: [Bool], max_moves: Size?) -> Outcome {
     else return Outcome { is_open: start, total: tracker.total(), is_settled: true }
 
   tracker.apply(step.move)
-  search.descend(problem, tracker.is_open, max_moves.map(most => most - 1))
+  order = dearest_first(problem, tracker.is_open)
+  lead = shed(problem, tracker.is_open, order, max_moves.map(most => most - 1))
+  search.descend(problem, lead.is_open, max_moves.map(most => most - 1 - lead.moves))
+}
+
+fn dearest_first(problem: Problem, is_open: [Bool]) -> List<Size> {
+  proved require is_open.size == problem.sites.size
+  claim never panics
+  claim choices.lists_open_sites(result, is_open)
+
+  choices.sites_of(is_open).sorted_by(site => -i128(problem.sites[site].opening_cost))
 }
 
 // Returns the move that lowers the total most, if any does.
