@@ -67,3 +67,9 @@ test "whatever the limits, dear sites all close if the others are permitted alon
   expect plan.total <= without_dear
   expect plan.sites.all(site => case.sites[site].opening_cost < dear)
 }
+
+test "a hub stays if it costs less alone than its depots would" {
+  var case = ring(100, [each(150, 1000, 4000)])
+  for edit client in case.clients { client.costs[100] = 2 }
+  expect improve_from_all(case).sites == [100]
+}
