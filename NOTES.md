@@ -36,5 +36,6 @@ None.
 - When `max_cover_work` runs out, `solve` says `:gave_up`, whether or not the problem has an answer.
 - A restart may use a tenth of `max_cover_work` to fit its start within `max_open`, and is skipped if that isn't enough.
 - `max_moves` counts afresh for each of `solve`'s restarts, and for each search for a start that avoids what's dear. That search only runs once the best plan has settled, and `max_cover_work` doesn't limit it.
-- With no limit on moves, `improve` closes all of my far dearer sites, if closing just those is permitted and far cheaper.
+- With no limit on moves, `improve` closes all of my far dearer sites, if closing just those is permitted and far cheaper. One may stay if that's cheaper still, as when a hub alone costs less than its depots.
+- A limit on `improve`'s moves only cuts its search short. So with a limit, the first move needn't be the best one.
 - To aim the bound, a plan that hasn't settled is improved in private, whatever `max_moves` is. The plan that's returned isn't changed by that.

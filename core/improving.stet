@@ -1,12 +1,12 @@
 // Improves a choice that the user made. The search takes the first helpful move that it finds, and
 // a small saving can shut out a large one, as when closing a depot leaves a dear hub needed. So the
-// best move comes first, and then the dearest sites get the first chance to close.
+// first moves are chosen with more care.
 
 import ./choices
 import ./problems { Problem }
 import ./rules
 import ./search { Outcome }
-import ./shedding { shed }
+import ./shedding { Progress, shed }
 import ./tracking { Scratch, Step, Tracker }
 
 pub fn improve(problem: Problem, start: [Bool], max_moves: Size?) -> Outcome {
@@ -28,9 +28,44 @@ pub fn improve(problem: Problem, start: [Bool], max_moves: Size?) -> Outcome {
     else return Outcome { is_open: start, total: tracker.total(), is_settled: true }
 
   tracker.apply(step.move)
-  order = dearest_first(problem, tracker.is_open)
-  lead = shed(problem, tracker.is_open, order, max_moves.map(most => most - 1))
-  search.descend(problem, lead.is_open, max_moves.map(most => most - 1 - lead.moves))
+  lead = first_moves(problem, start, tracker.is_open, max_moves)
+  search.descend(problem, lead.is_open, max_moves.map(most => most - lead.moves))
+}
+
+// It tries two ways to begin, and takes the one that ends cheaper. Making the best move and then
+// closing the dearest sites first gets rid of those that are needless. Closing the cheapest first
+// keeps a hub that costs less than all the depots that it can replace.
+//
+// Both are tried to their ends, so a limit on moves only cuts the same series of moves short.
+fn first_moves(problem: Problem, start: [Bool], after_best: [Bool], max_moves: Size?) -> Progress {
+  proved require rules.is_permitted(problem, start) and rules.is_permitted(problem, after_best)
+  proved require rules.total(problem, after_best) <= rules.total(problem, start) and max_moves != 0
+  claim never panics
+  claim terminates
+  claim rules.is_permitted(problem, result.is_open)
+  claim rules.total(problem, result.is_open) <= rules.total(problem, start)
+  claim match max_moves {
+    some(most) => result.moves <= most
+    none => rules.total(problem, result.is_open) <= rules.total(problem, after_best)
+  }
+
+  falling = dearest_first(problem, after_best)
+  rising = dearest_first(problem, start).reversed()
+  var from_dear = shed(problem, after_best, falling, none)
+  from_cheap = shed(problem, start, rising, none)
+  if from_cheap.total < from_dear.total {
+    if max_moves is some(most) and most < from_cheap.moves {
+      return shed(problem, start, rising, most)
+    }
+
+    return from_cheap
+  }
+
+  if max_moves is some(most) and most <= from_dear.moves {
+    from_dear = shed(problem, after_best, falling, most - 1)
+  }
+
+  Progress { ..from_dear, moves: from_dear.moves + 1 }
 }
 
 fn dearest_first(problem: Problem, is_open: [Bool]) -> List<Size> {

@@ -1,5 +1,5 @@
 import siting { Client, Limits, Options, Site }
-import ./cases { priced_case, problem_of, random_case, road }
+import ./cases { priced_case, problem_of, random_case, ring, road }
 import ./model { Case }
 
 test "it opens, closes and swaps" {
@@ -50,20 +50,37 @@ test "it never ends up dearer than a single move would" {
   }
 }
 
-test "each move opens at most one site and closes at most one, and lowers the total" (seed: Int) {
-  case = Case { ..random_case(seed, most_sites: 14, most_clients: 20), limits: Limits {} }
+// Raises the limit one move at a time, until the search settles.
+fn expect_single_moves(case: Case, start: [Int]) {
   problem = problem_of(case)
-  everything = List.filled_by(case.sites.size, site => site)
-
-  var before = siting.evaluate(problem, everything), max_moves = 0
+  var before = siting.evaluate(problem, start), max_moves = 0
   while not before.is_settled {
     max_moves += 1
-    after = siting.improve(problem, everything, Options { max_moves })
+    after = siting.improve(problem, start, Options { max_moves })
     expect after.total < before.total
     expect after.sites.count(site => not before.is_open[site]) <= 1
     expect before.sites.count(site => not after.is_open[site]) <= 1
+    case.expect_accurate(after)
     before = after
   }
 
   case.expect_accurate(before)
+  expect siting.improve(problem, start).sites == before.sites
+}
+
+test "each move opens at most one site and closes at most one, and lowers the total" (seed: Int) {
+  case = Case { ..random_case(seed, most_sites: 14, most_clients: 20), limits: Limits {} }
+  expect_single_moves(case, List.filled_by(case.sites.size, site => site))
+}
+
+test "so it does from any start, with prices and limits" {
+  case = priced_case(each(0..60), most_sites: 6)
+  for start in case.every_choice() {
+    if case.total(start) is not none { expect_single_moves(case, start) }
+  }
+}
+
+test "so it does whether the hubs go or one stays" {
+  case = ring(9, List.filled(each(1, 2, 3), each(10, 101, 1_000_000)))
+  expect_single_moves(case, List.filled_by(case.sites.size, site => site))
 }
