@@ -6,7 +6,7 @@ import ./choices
 import ./problems { Problem }
 import ./rules
 import ./search { Outcome }
-import ./shedding { Progress, shed }
+import ./shedding { shed }
 import ./tracking { Scratch, Step, Tracker }
 
 pub fn improve(problem: Problem, start: [Bool], max_moves: Size?) -> Outcome {
@@ -27,45 +27,15 @@ pub fn improve(problem: Problem, start: [Bool], max_moves: Size?) -> Outcome {
   step = best_step(tracker)
     else return Outcome { is_open: start, total: tracker.total(), is_settled: true }
 
+  // There are two ways to begin. The best move and then closing the dearest first gets rid of
+  // needless dear sites. Closing in the search's own order tends to keep a hub that pays for
+  // itself.
   tracker.apply(step.move)
-  lead = first_moves(problem, start, tracker.is_open, max_moves)
-  search.descend(problem, lead.is_open, max_moves.map(most => most - lead.moves))
-}
-
-// It tries two ways to begin, and takes the one that ends cheaper. Making the best move and then
-// closing the dearest sites first gets rid of those that are needless. Closing the cheapest first
-// keeps a hub that costs less than all the depots that it can replace.
-//
-// Both are tried to their ends, so a limit on moves only cuts the same series of moves short.
-fn first_moves(problem: Problem, start: [Bool], after_best: [Bool], max_moves: Size?) -> Progress {
-  proved require rules.is_permitted(problem, start) and rules.is_permitted(problem, after_best)
-  proved require rules.total(problem, after_best) <= rules.total(problem, start) and max_moves != 0
-  claim never panics
-  claim terminates
-  claim rules.is_permitted(problem, result.is_open)
-  claim rules.total(problem, result.is_open) <= rules.total(problem, start)
-  claim match max_moves {
-    some(most) => result.moves <= most
-    none => rules.total(problem, result.is_open) <= rules.total(problem, after_best)
-  }
-
-  falling = dearest_first(problem, after_best)
-  rising = dearest_first(problem, start).reversed()
-  var from_dear = shed(problem, after_best, falling, none)
-  from_cheap = shed(problem, start, rising, none)
-  if from_cheap.total < from_dear.total {
-    if max_moves is some(most) and most < from_cheap.moves {
-      return shed(problem, start, rising, most)
-    }
-
-    return from_cheap
-  }
-
-  if max_moves is some(most) and most <= from_dear.moves {
-    from_dear = shed(problem, after_best, falling, most - 1)
-  }
-
-  Progress { ..from_dear, moves: from_dear.moves + 1 }
+  moves_left = max_moves.map(most => most - 1)
+  by_cost = shed(problem, tracker.is_open, dearest_first(problem, tracker.is_open), moves_left)
+  usual = shed(problem, start, search.shuffled_sites(start), max_moves)
+  lead = if usual.last_total < by_cost.last_total { usual } else { by_cost }
+  search.descend(problem, lead.is_open, lead.moves_left)
 }
 
 fn dearest_first(problem: Problem, is_open: [Bool]) -> List<Size> {
@@ -73,7 +43,7 @@ fn dearest_first(problem: Problem, is_open: [Bool]) -> List<Size> {
   claim never panics
   claim choices.lists_open_sites(result, is_open)
 
-  choices.sites_of(is_open).sorted_by(site => -i128(problem.sites[site].opening_cost))
+  search.shuffled_sites(is_open).sorted_by(site => -i128(problem.sites[site].opening_cost))
 }
 
 // Returns the move that lowers the total most, if any does.

@@ -62,9 +62,16 @@ internal fn visiting_order(is_open: [Bool]) -> List<Size> {
   claim every site in result { site < is_open.size }
   claim every site in 0..is_open.size { result.has(site) }
 
+  shuffled_sites(is_open) + choices.sites_of(is_open.map(flag => not flag))
+}
+
+internal fn shuffled_sites(is_open: [Bool]) -> List<Size> {
+  claim never panics
+  claim choices.lists_open_sites(result, is_open)
+
   var open_sites = choices.sites_of(is_open), rng = random.new(0)
   rng.shuffle(edit open_sites)
-  open_sites + choices.sites_of(is_open.map(flag => not flag))
+  open_sites
 }
 
 pub spec fn Outcome.is_true(self, problem: Problem) -> Bool {

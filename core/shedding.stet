@@ -12,19 +12,24 @@ import ./rules
 import ./sums
 import ./validity { magnitude }
 
-// A choice, and the number of moves that led to it.
-internal data Progress { is_open: List<Bool>, total: Int, moves: Size }
+internal data Shedding {
+  is_open: List<Bool>,  // After as many of the closings as the limit on moves allows.
+  moves_left: Size?,
+  last_total: Int,  // After all of them, so that a limit doesn't change which order looks best.
+}
 
 // What a client would pay for each unit, at the best of the sites that come later in the order.
 data Fallback { client: Size, cost: Int }
 
-internal fn shed(problem: Problem, start: [Bool], order: [Size], max_moves: Size?) -> Progress {
+internal fn shed(problem: Problem, start: [Bool], order: [Size], max_moves: Size?) -> Shedding {
   proved require rules.is_permitted(problem, start) and choices.lists_open_sites(order, start)
   claim never panics
   claim terminates
   claim rules.is_permitted(problem, result.is_open)
-  claim result.total == rules.total(problem, result.is_open) <= rules.total(problem, start)
-  claim result.moves <= (max_moves else order.size)
+  claim result.last_total <= rules.total(problem, result.is_open) <= rules.total(problem, start)
+  claim if max_moves is none {
+    result.moves_left is none and result.last_total == rules.total(problem, result.is_open)
+  }
 
   // For each client, the least cost among the sites that have stayed, and among those to come.
   var kept = List.filled(problem.weights.size, barred), later = copy kept
@@ -32,16 +37,16 @@ internal fn shed(problem: Problem, start: [Bool], order: [Size], max_moves: Size
   for at, site in reverse order { fallbacks[at] = undercut(problem, site, edit later) }
 
   var is_open = copy start, moves = 0
+  var cut_short: List<Bool>? = none
   var bills = bills_at(problem, kept, later) else panic("the start is permitted")
   for at, site in order {
     for fallback in fallbacks[at] { later[fallback.client] = fallback.cost }
 
-    may_close = moves != max_moves
-      and not problem.sites[site].is_fixed
-      and order.size - moves > problem.min_open
+    may_close = not problem.sites[site].is_fixed and order.size - moves > problem.min_open
     if may_close
         and bills_at(problem, kept, later) is some(after)
         and after - bills < problem.sites[site].opening_cost {
+      if moves == max_moves { cut_short = is_open }
       is_open[site] = false
       (bills, moves) = (after, moves + 1)
     } else {
@@ -49,7 +54,11 @@ internal fn shed(problem: Problem, start: [Bool], order: [Size], max_moves: Size
     }
   }
 
-  Progress { total: sums.opening_cost(problem, is_open) + bills, is_open, moves }
+  Shedding {
+    last_total: sums.opening_cost(problem, is_open) + bills,
+    is_open: cut_short else is_open,
+    moves_left: max_moves.map(most => max(most - moves, 0)),
+  }
 }
 
 // Lowers the costs that this site can beat, and returns what they were.
