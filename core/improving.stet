@@ -59,6 +59,7 @@ fn best_step(tracker: Tracker) -> Step? {
   claim rules.no_move_beats(problem, is_open, total + (result?.change else 0))
 
   order = search.visiting_order(tracker.is_open)
+  rivals = tracker.rivals()
   var best: Step? = none, scratch = Scratch.new(tracker.problem)
   for done, site in order {
     invariant if best is some(step) {
@@ -69,7 +70,7 @@ fn best_step(tracker: Tracker) -> Step? {
       rules.no_move_at_beats(problem, is_open, tried, total + (best?.change else 0))
     }
 
-    step = tracker.improvement_at(site, edit scratch) else continue
+    step = tracker.improvement_at(site, rivals, edit scratch) else continue
     if step.change < (best?.change else 0) { best = step }
   }
 

@@ -39,7 +39,7 @@ pub fn descend(problem: Problem, start: [Bool], max_moves: Size?) -> Outcome {
         every tried in order[..done] { rules.is_settled_at(problem, tracker.is_open, tried) }
       }
 
-      step = tracker.improvement_at(site, edit scratch) else continue
+      step = tracker.improvement_at(site, tracker.open_sites, edit scratch) else continue
       if moves == max_moves {
         return Outcome { is_open: tracker.is_open, total: tracker.total(), is_settled: false }
       }

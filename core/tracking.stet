@@ -24,7 +24,7 @@ data Loss { cost: Int = 0, forfeit: i128 = 0 }
 internal type Tracker {
   internal readonly problem: read Problem,
   internal readonly is_open: List<Bool>,
-  open_sites: List<Size>,
+  internal readonly open_sites: List<Size>,
   nearest: List<Nearest>,  // One for each client.
   losses: List<Loss>,      // One for each site, but only those of open sites are kept up to date.
   spare: i128,             // What the unserved clients leave of the allowance.
@@ -64,18 +64,41 @@ internal fn Tracker.total(self) -> Int {
   sums.opening_cost(@problem, @is_open) + service_cost + outside_cost
 }
 
+// The open sites that are worth trying in a swap. Closing a site that's nobody's nearest only saves
+// its opening cost, so just the dearest of those is needed.
+internal fn Tracker.rivals(self) -> List<Size> {
+  proved require @is_sound()
+  claim never panics
+  claim @are_enough(result)
+
+  var is_used = List.filled(@is_open.size, false)
+  for near in @nearest {
+    if near.has_site() { is_used[near.site] = true }
+  }
+
+  var rivals = @open_sites.filter(site => is_used[site])
+  idle = @open_sites.filter(site => not is_used[site] and not @problem.sites[site].is_fixed)
+  if idle.max_by(site => @problem.sites[site].opening_cost) is some(site) { rivals.push(site) }
+  rivals
+}
+
 // Returns a permitted move that lowers the total by closing this site if it's open, or by opening
-// it, alone or in a swap, if it's closed. Of several, it returns the best.
-internal fn Tracker.improvement_at(self, site: Size, edit scratch: Scratch) -> Step? {
+// it, alone or in a swap for one of the rivals, if it's closed. Of several, it returns the best.
+internal fn Tracker.improvement_at(
+  self,
+  site: Size,
+  rivals: [Size],
+  edit scratch: Scratch,
+) -> Step? {
   require site < @is_open.size
-  proved require @is_sound() and scratch.suits(@problem)
+  proved require @is_sound() and @are_enough(rivals) and scratch.suits(@problem)
   claim never panics
   claim scratch.suits(@problem)
   claim (result is none) == rules.is_settled_at(@problem, @is_open, site)
   claim is_best_at(result, @problem, @is_open, site)
 
   if @problem.is_ruled_out[site] { return none }
-  if @is_open[site] { @closing(site) } else { @best_opening(site, edit scratch) }
+  if @is_open[site] { @closing(site) } else { @best_opening(site, rivals, edit scratch) }
 }
 
 fn Tracker.closing(self, site: Size) -> Step? {
@@ -93,15 +116,15 @@ fn Tracker.closing(self, site: Size) -> Step? {
   }
 }
 
-fn Tracker.best_opening(self, site: Size, edit scratch: Scratch) -> Step? {
+fn Tracker.best_opening(self, site: Size, rivals: [Size], edit scratch: Scratch) -> Step? {
   proved require @is_sound() and site < @is_open.size and not @is_open[site]
-  proved require not @problem.is_ruled_out[site] and scratch.suits(@problem)
+  proved require not @problem.is_ruled_out[site] and @are_enough(rivals) and scratch.suits(@problem)
   claim never panics
   claim scratch.suits(@problem)
   claim (result is none) == rules.is_settled_at(@problem, @is_open, site)
   claim is_best_at(result, @problem, @is_open, site)
 
-  opening = @price_opening(site, edit scratch)
+  opening = @price_opening(site, rivals, edit scratch)
   proof amounts.opening_cost_fits(@problem, site)
   opening_change = @problem.sites[site].opening_cost + opening.cost
   spare = @spare - opening.forfeit
@@ -113,7 +136,7 @@ fn Tracker.best_opening(self, site: Size, edit scratch: Scratch) -> Step? {
     (best, best_change) = (:open(site), opening_change)
   }
 
-  for done, other in @open_sites {
+  for done, other in rivals {
     invariant if best is some(move) {
       Step { move, change: best_change }.is_true(@problem, @is_open)
         and not rules.is_settled_at(@problem, @is_open, site)
@@ -122,7 +145,7 @@ fn Tracker.best_opening(self, site: Size, edit scratch: Scratch) -> Step? {
     }
 
     invariant not rules.beats(@problem, rules.opened(@is_open, site), total + best_change)
-    invariant every tried in @open_sites[..done] {
+    invariant every tried in rivals[..done] {
       not rules.beats(
         @problem,
         rules.opened(rules.closed(@is_open, tried), site),
@@ -139,23 +162,23 @@ fn Tracker.best_opening(self, site: Size, edit scratch: Scratch) -> Step? {
   Step { move: try best, change: best_change }
 }
 
-// Returns what opening a site would do to the clients, and leaves in the scratch what each open
-// site's loss would be afterward.
-fn Tracker.price_opening(self, site: Size, edit scratch: Scratch) -> Loss {
+// Returns what opening a site would do to the clients, and leaves in the scratch what each
+// rival's loss would be afterward.
+fn Tracker.price_opening(self, site: Size, rivals: [Size], edit scratch: Scratch) -> Loss {
   proved require @is_sound() and site < @is_open.size
-  proved require scratch.suits(@problem)
+  proved require @are_enough(rivals) and scratch.suits(@problem)
   claim never panics
   claim scratch.suits(@problem) and result.fits(@problem, @nearest.size)
-  claim every other in @open_sites { magnitude(scratch.losses[other].cost) <= 4 * max_amount }
+  claim every other in rivals { magnitude(scratch.losses[other].cost) <= 4 * max_amount }
   claim result.is_opening(@problem, @nearest, site, @nearest.size)
-  claim every other in @open_sites {
+  claim every other in rivals {
     other < scratch.losses.size
       and scratch.losses[other].cost == swap_rise(@problem, @nearest, site, other, @nearest.size)
       and scratch.losses[other].forfeit
         == swap_forfeit(@problem, @nearest, site, other, @nearest.size)
   }
 
-  for other in @open_sites { scratch.losses[other] = @losses[other] }
+  for other in rivals { scratch.losses[other] = @losses[other] }
   proof all_fit_if_permitted(@nearest, @problem, @open_sites, @is_open)
   try_opening(@problem, site, @nearest, edit scratch.losses)
 }
@@ -317,6 +340,26 @@ internal spec fn Tracker.is_sound(self) -> Bool {
     and losses_fit(@problem, @open_sites, @losses, @nearest.size)
     and @spare == @problem.allowance.amount - total_unserved(@problem, @nearest, @nearest.size)
     and magnitude(@spare) <= max_amount * (@nearest.size + 1)
+}
+
+// The rivals are open, and include everybody's nearest site. Any other open site is fixed, or is no
+// dearer than a rival that's just as free to close.
+internal spec fn Tracker.are_enough(self, rivals: [Size]) -> Bool {
+  require @is_sound()
+
+  (every site in rivals { @open_sites.has(site) })
+    and (every near in @nearest { near.cost == barred or rivals.has(near.site) })
+    and every site in @open_sites {
+      rivals.has(site) or @problem.sites[site].is_fixed or any rival in rivals {
+        @is_idle(rival)
+          and not @problem.sites[rival].is_fixed
+          and @problem.sites[rival].opening_cost >= @problem.sites[site].opening_cost
+      }
+    }
+}
+
+spec fn Tracker.is_idle(self, site: Int) -> Bool {
+  every near in @nearest { near.cost == barred or near.site != site }
 }
 
 internal spec fn Scratch.suits(self, problem: Problem) -> Bool {
