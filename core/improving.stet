@@ -23,8 +23,11 @@ pub fn improve(problem: Problem, start: [Bool], max_moves: Size?) -> Outcome {
 
   if max_moves == 0 { return search.descend(problem, start, 0) }
 
+  // The start's order serves throughout. Sites that close early stay shuffled in it, and in a
+  // sorted one, swaps would creep along a road a site at a time.
+  order = search.visiting_order(start)
   var tracker = Tracker.new(problem, start)
-  step = best_step(tracker)
+  step = best_step(tracker, order)
     else return Outcome { is_open: start, total: tracker.total(), is_settled: true }
 
   // There are two ways to begin. The best move and then closing the dearest first gets rid of
@@ -35,7 +38,7 @@ pub fn improve(problem: Problem, start: [Bool], max_moves: Size?) -> Outcome {
   by_cost = shed(problem, tracker.is_open, dearest_first(problem, tracker.is_open), moves_left)
   usual = shed(problem, start, search.shuffled_sites(start), max_moves)
   lead = if usual.last_total < by_cost.last_total { usual } else { by_cost }
-  search.descend(problem, lead.is_open, lead.moves_left)
+  search.descend_in_order(problem, lead.is_open, order, lead.moves_left)
 }
 
 fn dearest_first(problem: Problem, is_open: [Bool]) -> List<Size> {
@@ -47,8 +50,8 @@ fn dearest_first(problem: Problem, is_open: [Bool]) -> List<Size> {
 }
 
 // Returns the move that lowers the total most, if any does.
-fn best_step(tracker: Tracker) -> Step? {
-  proved require tracker.is_sound()
+fn best_step(tracker: Tracker, order: [Size]) -> Step? {
+  proved require tracker.is_sound() and search.lists_all_sites(order, tracker.is_open.size)
 
   spec problem = tracker.problem
   spec is_open = tracker.is_open
@@ -58,7 +61,6 @@ fn best_step(tracker: Tracker) -> Step? {
   claim if result is some(step) { step.is_true(problem, is_open) }
   claim rules.no_move_beats(problem, is_open, total + (result?.change else 0))
 
-  order = search.visiting_order(tracker.is_open)
   rivals = tracker.rivals()
   var best: Step? = none, scratch = Scratch.new(tracker.problem)
   for done, site in order {

@@ -9,7 +9,6 @@ import ./tracking { Scratch, Tracker }
 
 pub data Outcome { is_open: List<Bool>, total: Int, is_settled: Bool }
 
-// It makes each helpful move as soon as it's found, so that one pass over the table can make many.
 pub fn descend(problem: Problem, start: [Bool], max_moves: Size?) -> Outcome {
   proved require rules.is_permitted(problem, start)
   claim never panics
@@ -19,8 +18,25 @@ pub fn descend(problem: Problem, start: [Bool], max_moves: Size?) -> Outcome {
   claim if max_moves is none { result.is_settled }
   claim if max_moves == 0 { result.is_open == start }
 
+  descend_in_order(problem, start, visiting_order(start), max_moves)
+}
+
+// It makes each helpful move as soon as it's found, so that one pass over the table can make many.
+internal fn descend_in_order(
+  problem: Problem,
+  start: [Bool],
+  order: [Size],
+  max_moves: Size?,
+) -> Outcome {
+  proved require rules.is_permitted(problem, start) and lists_all_sites(order, start.size)
+  claim never panics
+  claim terminates
+  claim result.is_true(problem)
+  claim result.total <= rules.total(problem, start)
+  claim if max_moves is none { result.is_settled }
+  claim if max_moves == 0 { result.is_open == start }
+
   proof amounts.total_fits(problem, start)
-  order = visiting_order(start)
   var tracker = Tracker.new(problem, start), scratch = Scratch.new(problem), moves = 0
   loop {
     // Every move keeps the choice permitted, and the tracker up to date.
@@ -59,8 +75,7 @@ pub fn descend(problem: Problem, start: [Bool], max_moves: Size?) -> Outcome {
 // ones follow in order, which reads the table faster.
 internal fn visiting_order(is_open: [Bool]) -> List<Size> {
   claim never panics
-  claim every site in result { site < is_open.size }
-  claim every site in 0..is_open.size { result.has(site) }
+  claim lists_all_sites(result, is_open.size)
 
   shuffled_sites(is_open) + choices.sites_of(is_open.map(flag => not flag))
 }
@@ -72,6 +87,10 @@ internal fn shuffled_sites(is_open: [Bool]) -> List<Size> {
   var open_sites = choices.sites_of(is_open), rng = random.new(0)
   rng.shuffle(edit open_sites)
   open_sites
+}
+
+internal spec fn lists_all_sites(order: [Size], count: Int) -> Bool {
+  (every site in order { site < count }) and every site in 0..count { order.has(site) }
 }
 
 pub spec fn Outcome.is_true(self, problem: Problem) -> Bool {
