@@ -4,12 +4,15 @@
 // site again. That's slow in an order that keeps taking the nearest, as when dearer sites serve
 // better. Here the order is known, so what each client can fall back on is worked out beforehand.
 
-import ./allowances { forfeited, is_one_rule }
+part proofs/shedding
+
+import ./allowances { forfeit_of, forfeited, is_one_rule }
 import ./amounts
 import ./choices
 import ./problems { Problem, barred, max_amount }
 import ./rules
 import ./sums
+import ./tracking { flip_effect }
 import ./validity { magnitude }
 
 internal data Shedding {
@@ -26,31 +29,58 @@ internal fn shed(problem: Problem, start: [Bool], order: [Size], max_moves: Size
   claim never panics
   claim terminates
   claim rules.is_permitted(problem, result.is_open)
-  claim result.last_total <= rules.total(problem, result.is_open) <= rules.total(problem, start)
+  claim rules.total(problem, result.is_open) <= rules.total(problem, start)
+  claim result.last_total <= rules.total(problem, start)
   claim if max_moves is none {
     result.moves_left is none and result.last_total == rules.total(problem, result.is_open)
   }
 
   // For each client, the least cost among the sites that have stayed, and among those to come.
   var kept = List.filled(problem.weights.size, barred), later = copy kept
-  var fallbacks = List.filled(order.size, List<Fallback>())
-  for at, site in reverse order { fallbacks[at] = undercut(problem, site, edit later) }
+  fallbacks = look_ahead(problem, order, edit later)
 
   var is_open = copy start, moves = 0
   var cut_short: List<Bool>? = none
-  var bills = bills_at(problem, kept, later) else panic("the start is permitted")
+  spec var stayed = range_list(0, start.size).map(_ => false)
+  proof splits_costs(problem, is_open, stayed, order, 0, kept, later)
+  var bills = bills_at(problem, kept, later, proof_only(start)) else panic("the start is permitted")
   for at, site in order {
-    for fallback in fallbacks[at] { later[fallback.client] = fallback.cost }
+    invariant rules.is_permitted(problem, is_open) and bills == rules.all_bills(problem, is_open)
+    invariant rules.total(problem, is_open) <= rules.total(problem, start)
+    invariant 0 <= moves <= at and rules.open_count(is_open) == order.size - moves
+    invariant magnitude(bills) <= max_amount
+    invariant is_split(is_open, stayed, order, at)
+    invariant are_least(kept, problem, stayed) and are_least_from(later, problem, order, at)
+    invariant if cut_short is some(choice) {
+      max_moves is not none
+        and rules.is_permitted(problem, choice)
+        and rules.total(problem, choice) <= rules.total(problem, start)
+    }
+
+    for done, fallback in fallbacks[at] {
+      invariant later.size == kept.size and every client in 0..later.size {
+        later[client] == least_from(problem, order, at + 1, client)
+          or any index in done..fallbacks[at].size { fallbacks[at][index].client == client }
+      }
+
+      later[fallback.client] = fallback.cost
+    }
+
+    spec without = rules.closed(is_open, site)
+    proof splits_costs(problem, without, stayed, order, at + 1, kept, later)
+    proof flip_effect(problem, is_open, site, false)
 
     may_close = not problem.sites[site].is_fixed and order.size - moves > problem.min_open
     if may_close
-        and bills_at(problem, kept, later) is some(after)
+        and bills_at(problem, kept, later, proof_only(without)) is some(after)
         and after - bills < problem.sites[site].opening_cost {
       if moves == max_moves { cut_short = is_open }
       is_open[site] = false
       (bills, moves) = (after, moves + 1)
     } else {
+      proof one_more_site(problem, stayed, site)
       _ = undercut(problem, site, edit kept)
+      spec stayed = rules.opened(stayed, site)
     }
   }
 
@@ -61,13 +91,48 @@ internal fn shed(problem: Problem, start: [Bool], order: [Size], max_moves: Size
   }
 }
 
+// Takes in the sites from last to first, and returns for each how to take it out again.
+fn look_ahead(problem: Problem, order: [Size], edit later: [Int]) -> List<List<Fallback>> {
+  proved require are_least_from(later, problem, order, order.size)
+  claim never panics
+  claim are_least_from(later, problem, order, 0) and result.size == order.size
+  claim every at in 0..order.size { leads_on(result[at], problem, order, at) }
+
+  var fallbacks = List.filled(order.size, List<Fallback>())
+  for at, site in reverse order {
+    invariant are_least_from(later, problem, order, at) and fallbacks.size == order.size
+    invariant every done in at..order.size { leads_on(fallbacks[done], problem, order, done) }
+
+    // If each site beats all the later ones, these are twice the table, so they get no spare room.
+    fallbacks[at] = copy undercut(problem, site, edit later)[..]
+  }
+
+  fallbacks
+}
+
 // Lowers the costs that this site can beat, and returns what they were.
 fn undercut(problem: Problem, site: Size, edit least: [Int]) -> List<Fallback> {
   require site < problem.sites.size, least.size == problem.weights.size
   claim never panics
+  claim every client in 0..least.size {
+    least[client] == min((old least)[client], rules.allowed_cost(problem, site, client))
+  }
+
+  claim records(result, old least, least, least.size)
 
   var beaten = List<Fallback>()
   for client, cost in problem.costs[site] {
+    invariant every other in 0..least.size {
+      least[other]
+        == if other < client {
+          min((old least)[other], rules.allowed_cost(problem, site, other))
+        } else {
+          (old least)[other]
+        }
+    }
+
+    invariant beaten.size <= client and records(beaten, old least, least, client)
+
     if cost < least[client] and problem.allows(cost, client) {
       beaten.push(Fallback { client, cost: least[client] })
       least[client] = cost
@@ -79,12 +144,22 @@ fn undercut(problem: Problem, site: Size, edit least: [Int]) -> List<Fallback> {
 
 // Adds up the clients' bills, when each has the lesser of two costs. Returns none if too many would
 // go unserved.
-fn bills_at(problem: Problem, kept: [Int], later: [Int]) -> Int? {
-  require kept.size == problem.weights.size, later.size == kept.size
+fn bills_at(problem: Problem, kept: [Int], later: [Int], choice: ProofOnly<[Bool]>) -> Int? {
+  proved require make_up(kept, later, problem, choice)
   claim never panics
+  claim (result is not none) == rules.serves_enough(problem, choice)
+  claim if result is some(sum) {
+    sum == rules.all_bills(problem, choice) and magnitude(sum) <= max_amount
+  }
 
+  proof is_one_rule(problem, choice)
   var bills = 0, spare = problem.allowance.amount
   for client, weight in problem.weights {
+    invariant 0 <= spare == problem.allowance.amount - forfeited(problem, choice, client)
+    invariant bills == range_list(0, client).sum(done => rules.bill(problem, choice, done))
+    invariant magnitude(bills) <= amounts.client_shares(problem, client)
+
+    proof client_facts(problem, choice, client)
     var cost = min(kept[client], later[client])
     if cost == barred {
       spare -= problem.allowance.forfeits[client]

@@ -72,7 +72,13 @@ internal fn Tracker.rivals(self) -> List<Size> {
   claim @are_enough(result)
 
   var is_used = List.filled(@is_open.size, false)
-  for near in @nearest {
+  proof all_fit_if_permitted(@nearest, @problem, @open_sites, @is_open)
+  for done, near in @nearest {
+    invariant is_used.size == @is_open.size and every site in 0..is_used.size {
+      is_used[site]
+        == any earlier in @nearest[..done] { earlier.has_site() and earlier.site == site }
+    }
+
     if near.has_site() { is_used[near.site] = true }
   }
 
@@ -157,6 +163,16 @@ fn Tracker.best_opening(self, site: Size, rivals: [Size], edit scratch: Scratch)
     change =
       opening_change + (closing_change(@problem, other, scratch.losses[other], spare) else continue)
     if change < best_change { (best, best_change) = (:swap(site, other), change) }
+  }
+
+  prove every other in @open_sites {
+    not rules.beats(
+      @problem,
+      rules.opened(rules.closed(@is_open, other), site),
+      total + best_change,
+    )
+  } by {
+    rivals_stand_for_all(self, rivals, site, other, total + best_change)
   }
 
   Step { move: try best, change: best_change }

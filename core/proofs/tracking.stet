@@ -250,6 +250,62 @@ proof fn swap_effect(tracker: Tracker, site: Int, lost: Int) {
   flip_effect(problem, rules.closed(tracker.is_open, lost), site, true)
 }
 
+// If no swap for a rival beats the amount, nor does a swap for any other open site.
+proof fn rivals_stand_for_all(
+  tracker: Tracker,
+  rivals: [Size],
+  site: Int,
+  lost: Size,
+  amount: Int,
+) {
+  spec problem = tracker.problem
+  spec is_open = tracker.is_open
+
+  require tracker.is_sound(), tracker.are_enough(rivals), tracker.open_sites.has(lost)
+  require 0 <= site < is_open.size, not is_open[site], not problem.is_ruled_out[site]
+  require every rival in rivals {
+    not rules.beats(problem, rules.opened(rules.closed(is_open, rival), site), amount)
+  }
+
+  claim not rules.beats(problem, rules.opened(rules.closed(is_open, lost), site), amount)
+
+  if not rivals.has(lost) {
+    idle_swap(tracker, site, lost)
+    prove every rival in rivals {
+      if tracker.is_idle(rival) { is_idle_swap(tracker, site, rival) }
+    } by {
+      if tracker.is_idle(rival) { idle_swap(tracker, site, rival) }
+    }
+  }
+}
+
+// Swapping the site for this one is just opening it, less the other's opening cost.
+spec fn is_idle_swap(tracker: Tracker, site: Int, lost: Int) -> Bool {
+  require tracker.is_sound(), 0 <= site < tracker.is_open.size, 0 <= lost < tracker.is_open.size
+
+  problem = tracker.problem
+  after = rules.opened(rules.closed(tracker.is_open, lost), site)
+  rules.is_permitted(problem, after) == (not problem.sites[lost].is_fixed)
+    and rules.total(problem, after)
+      == rules.total(problem, rules.opened(tracker.is_open, site))
+        - problem.sites[lost].opening_cost
+}
+
+proof fn idle_swap(tracker: Tracker, site: Int, lost: Int) {
+  require tracker.is_sound(), 0 <= site < tracker.is_open.size, not tracker.is_open[site]
+  require not tracker.problem.is_ruled_out[site]
+  require 0 <= lost < tracker.is_open.size, tracker.is_open[lost], tracker.is_idle(lost)
+  claim is_idle_swap(tracker, site, lost)
+
+  spec nearest = tracker.nearest
+  prove swap_rise(tracker.problem, nearest, site, lost, nearest.size) == 0
+  prove swap_forfeit(tracker.problem, nearest, site, lost, nearest.size) == 0
+  prove total_regained(tracker.problem, nearest, site, nearest.size) >= 0
+  sound_facts(tracker)
+  swap_effect(tracker, site, lost)
+  opening_effect(tracker, site)
+}
+
 proof fn sound_facts(tracker: Tracker) {
   require tracker.is_sound()
 
@@ -396,7 +452,7 @@ proof fn swap_adds_up(
   }
 }
 
-proof fn flip_effect(problem: Problem, is_open: [Bool], site: Int, flag: Bool) {
+internal proof fn flip_effect(problem: Problem, is_open: [Bool], site: Int, flag: Bool) {
   require is_open.size == problem.sites.size, 0 <= site < is_open.size, is_open[site] != flag
 
   spec after = is_open.with_item_at(site, flag)
