@@ -73,6 +73,39 @@ pub proof fn no_choice_beats_the_bound(problem: Problem, options: Options, my_si
   }
 }
 
+// Nobody who adds a site to their own, drops one, or does both, will beat what improving gave them.
+pub proof fn no_single_move_beats_improving(
+  problem: Problem,
+  options: Options,
+  my_sites: [Int],
+  new_sites: [Int],
+  added: Int,
+  dropped: Int,
+) {
+  require options.max_moves is none
+  require every site in new_sites { my_sites.has(site) or site == added }
+  require every site in my_sites { new_sites.has(site) or site == dropped }
+  claim if siting.improve(problem, my_sites, options) returns plan
+      and siting.evaluate(problem, new_sites) returns moved {
+    plan.total <= moved.total
+  } by {
+    spec mine = rules.choice_of(problem, my_sites)
+    is_one_move(mine, rules.choice_of(problem, new_sites), added, dropped)
+  }
+}
+
+proof fn is_one_move(before: [Bool], after: [Bool], added: Int, dropped: Int) {
+  require after.size == before.size
+  require every site in 0..after.size {
+    after[site] == before[site] or site == if after[site] { added } else { dropped }
+  }
+
+  spec opens = 0 <= added < after.size and after[added] and not before[added]
+  spec closes = 0 <= dropped < after.size and before[dropped] and not after[dropped]
+  spec fewer = if closes { rules.closed(before, dropped) } else { before }
+  claim after == if opens { rules.opened(fewer, added) } else { fewer }
+}
+
 // Nobody who has a choice that works is told that there's none, however little work is allowed.
 pub proof fn a_problem_with_an_answer_is_not_impossible(
   problem: Problem,

@@ -108,7 +108,9 @@ pub fn evaluate(problem: Problem, sites: [Int]) -> Plan fails BadChoice {
   improve(problem, sites, Options { max_moves: 0 })
 }
 
-// Starts from your own choice of sites, and makes single moves that each lower the total.
+// Starts from your own choice of sites, and makes single moves that each lower the total. With no
+// limit on moves, it does at least as well as the best single move. Sites that have settled stay as
+// they are, even a dear hub alone, so use `solve` to look further.
 pub fn improve(problem: Problem, sites: [Int], options: Options = Options {}) -> Plan
     fails BadChoice {
   claim never panics
@@ -124,7 +126,10 @@ pub fn improve(problem: Problem, sites: [Int], options: Options = Options {}) ->
       and rules.no_move_beats(problem, rules.choice_of(problem, sites), result.total)
   }
 
-  claim if succeeds and options.max_moves == 0 { result.is_open == rules.choice_of(problem, sites) }
+  claim if succeeds
+      and (options.max_moves == 0 or rules.is_settled(problem, rules.choice_of(problem, sites))) {
+    result.is_open == rules.choice_of(problem, sites)
+  }
 
   outcome = improving.improve(problem, choices.from_sites(problem, sites), options.max_moves)
   (estimate, _) = pricing.estimates(problem, outcome, options.bound_rounds)
