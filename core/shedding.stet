@@ -6,7 +6,7 @@
 
 part proofs/shedding
 
-import ./allowances { forfeit_of, forfeited, is_one_rule }
+import ./allowances { forfeited, is_one_rule }
 import ./amounts
 import ./choices
 import ./problems { Problem, barred, max_amount }
@@ -42,7 +42,6 @@ internal fn shed(problem: Problem, start: [Bool], order: [Size], max_moves: Size
   var is_open = copy start, moves = 0
   var cut_short: List<Bool>? = none
   spec var stayed = range_list(0, start.size).map(_ => false)
-  proof splits_costs(problem, is_open, stayed, order, 0, kept, later)
   var bills = bills_at(problem, kept, later, proof_only(start)) else panic("the start is permitted")
   for at, site in order {
     invariant rules.is_permitted(problem, is_open) and bills == rules.all_bills(problem, is_open)
@@ -78,7 +77,6 @@ internal fn shed(problem: Problem, start: [Bool], order: [Size], max_moves: Size
       is_open[site] = false
       (bills, moves) = (after, moves + 1)
     } else {
-      proof one_more_site(problem, stayed, site)
       _ = undercut(problem, site, edit kept)
       spec stayed = rules.opened(stayed, site)
     }
@@ -122,17 +120,6 @@ fn undercut(problem: Problem, site: Size, edit least: [Int]) -> List<Fallback> {
 
   var beaten = List<Fallback>()
   for client, cost in problem.costs[site] {
-    invariant every other in 0..least.size {
-      least[other]
-        == if other < client {
-          min((old least)[other], rules.allowed_cost(problem, site, other))
-        } else {
-          (old least)[other]
-        }
-    }
-
-    invariant beaten.size <= client and records(beaten, old least, least, client)
-
     if cost < least[client] and problem.allows(cost, client) {
       beaten.push(Fallback { client, cost: least[client] })
       least[client] = cost

@@ -38,7 +38,7 @@ proof fn forfeits_add_up(problem: Problem, is_open: [Bool], count: Int) {
   }
 }
 
-internal proof fn forfeit_of(problem: Problem, client: Int) {
+proof fn forfeit_of(problem: Problem, client: Int) {
   require 0 <= client < problem.weights.size
 
   spec prices = problem.outside_prices

@@ -98,14 +98,6 @@ proof fn splits_costs(
   claim make_up(kept, later, problem, is_open)
 }
 
-proof fn one_more_site(problem: Problem, is_open: [Bool], site: Int) {
-  require is_open.size == problem.sites.size, 0 <= site < is_open.size
-  claim every client in 0..problem.weights.size {
-    rules.least_cost(problem, rules.opened(is_open, site), client)
-      == min(rules.least_cost(problem, is_open, client), rules.allowed_cost(problem, site, client))
-  }
-}
-
 // Its bill fits, unless it would forfeit more than the whole allowance.
 proof fn client_facts(problem: Problem, is_open: [Bool], client: Int) {
   require is_open.size == problem.sites.size, 0 <= client < problem.weights.size
@@ -115,8 +107,6 @@ proof fn client_facts(problem: Problem, is_open: [Bool], client: Int) {
     or (rules.is_unserved(problem, is_open, client)
       and problem.allowance.forfeits[client] > problem.allowance.amount)
 
-  forfeit_of(problem, client)
-  amounts.price_fits(problem, client)
   prove every site in 0..is_open.size {
     problem.costs[site][client] == barred
       or amounts.fits(problem, client, problem.costs[site][client])

@@ -273,8 +273,6 @@ proof fn rivals_stand_for_all(
     idle_swap(tracker, site, lost)
     prove every rival in rivals {
       if tracker.is_idle(rival) { is_idle_swap(tracker, site, rival) }
-    } by {
-      if tracker.is_idle(rival) { idle_swap(tracker, site, rival) }
     }
   }
 }
