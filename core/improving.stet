@@ -31,14 +31,13 @@ pub fn improve(problem: Problem, start: [Bool], max_moves: Size?) -> Outcome {
     else return Outcome { is_open: start, total: tracker.total(), is_settled: true }
 
   // There are two ways to begin. The best move and then closing the dearest first gets rid of
-  // needless dear sites. Closing in the search's own order tends to keep a hub that pays for
-  // itself.
+  // needless dear sites. The search's own order tends to keep a hub that pays for itself.
   tracker.apply(step.move)
   moves_left = max_moves.map(most => most - 1)
   by_cost = shed(problem, tracker.is_open, dearest_first(problem, tracker.is_open), moves_left)
   usual = shed(problem, start, search.shuffled_sites(start), max_moves)
-  lead = if usual.last_total < by_cost.last_total { usual } else { by_cost }
-  search.descend_in_order(problem, lead.is_open, order, lead.moves_left)
+  lead = if usual.total < by_cost.total { usual } else { by_cost }
+  lead.cut_short else search.descend_in_order(problem, lead.is_open, order, lead.moves_left)
 }
 
 fn dearest_first(problem: Problem, is_open: [Bool]) -> List<Size> {

@@ -11,14 +11,17 @@ import ./amounts
 import ./choices
 import ./problems { Problem, barred, max_amount }
 import ./rules
+import ./search { Outcome }
 import ./sums
 import ./tracking { flip_effect }
 import ./validity { magnitude }
 
+// It goes to the end whatever the limit on moves, so that a limit can't change which order is best.
 internal data Shedding {
-  is_open: List<Bool>,  // After as many of the closings as the limit on moves allows.
+  is_open: List<Bool>,
+  total: Int,
   moves_left: Size?,
-  last_total: Int,  // After all of them, so that a limit doesn't change which order looks best.
+  cut_short: Outcome?,  // Where the limit ran out, if there was more to close.
 }
 
 // What a client would pay for each unit, at the best of the sites that come later in the order.
@@ -29,10 +32,10 @@ internal fn shed(problem: Problem, start: [Bool], order: [Size], max_moves: Size
   claim never panics
   claim terminates
   claim rules.is_permitted(problem, result.is_open)
-  claim rules.total(problem, result.is_open) <= rules.total(problem, start)
-  claim result.last_total <= rules.total(problem, start)
-  claim if max_moves is none {
-    result.moves_left is none and result.last_total == rules.total(problem, result.is_open)
+  claim result.total == rules.total(problem, result.is_open) <= rules.total(problem, start)
+  claim if max_moves is none { result.moves_left is none and result.cut_short is none }
+  claim if result.cut_short is some(outcome) {
+    outcome.is_true(problem) and outcome.total <= rules.total(problem, start)
   }
 
   // For each client, the least cost among the sites that have stayed, and among those to come.
@@ -40,7 +43,7 @@ internal fn shed(problem: Problem, start: [Bool], order: [Size], max_moves: Size
   fallbacks = look_ahead(problem, order, edit later)
 
   var is_open = copy start, moves = 0
-  var cut_short: List<Bool>? = none
+  var cut_short: Outcome? = none
   spec var stayed = range_list(0, start.size).map(_ => false)
   var bills = bills_at(problem, kept, later, proof_only(start)) else panic("the start is permitted")
   for at, site in order {
@@ -50,10 +53,10 @@ internal fn shed(problem: Problem, start: [Bool], order: [Size], max_moves: Size
     invariant magnitude(bills) <= max_amount
     invariant is_split(is_open, stayed, order, at)
     invariant are_least(kept, problem, stayed) and are_least_from(later, problem, order, at)
-    invariant if cut_short is some(choice) {
+    invariant if cut_short is some(outcome) {
       max_moves is not none
-        and rules.is_permitted(problem, choice)
-        and rules.total(problem, choice) <= rules.total(problem, start)
+        and outcome.is_true(problem)
+        and outcome.total <= rules.total(problem, start)
     }
 
     for done, fallback in fallbacks[at] {
@@ -73,7 +76,14 @@ internal fn shed(problem: Problem, start: [Bool], order: [Size], max_moves: Size
     if may_close
         and bills_at(problem, kept, later, proof_only(without)) is some(after)
         and after - bills < problem.sites[site].opening_cost {
-      if moves == max_moves { cut_short = is_open }
+      if moves == max_moves {
+        cut_short = Outcome {
+          is_open,
+          total: sums.opening_cost(problem, is_open) + bills,
+          is_settled: false,
+        }
+      }
+
       is_open[site] = false
       (bills, moves) = (after, moves + 1)
     } else {
@@ -82,11 +92,8 @@ internal fn shed(problem: Problem, start: [Bool], order: [Size], max_moves: Size
     }
   }
 
-  Shedding {
-    last_total: sums.opening_cost(problem, is_open) + bills,
-    is_open: cut_short else is_open,
-    moves_left: max_moves.map(most => max(most - moves, 0)),
-  }
+  total = sums.opening_cost(problem, is_open) + bills
+  Shedding { is_open, total, moves_left: max_moves.map(most => max(most - moves, 0)), cut_short }
 }
 
 // Takes in the sites from last to first, and returns for each how to take it out again.
