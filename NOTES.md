@@ -1,7 +1,7 @@
 # Notes
 
 ## Open questions about the spec
-None.
+- Should `improve` close every far dearer site even when keeping one is cheaper than closing them all? I assumed not, so a hub that costs less alone than its depots may stay.
 
 ## Rules that must always hold
 1. Every client is assigned to its cheapest open site that is allowed to serve it, if it has one, and never costs more than its outside price. A site that costs a client more than that price isn't allowed to serve it.
@@ -36,6 +36,5 @@ None.
 - When `max_cover_work` runs out, `solve` says `:gave_up`, whether or not the problem has an answer.
 - A restart may use a tenth of `max_cover_work` to fit its start within `max_open`, and is skipped if that isn't enough.
 - `max_moves` counts afresh for each of `solve`'s restarts, and for each search for a start that avoids what's dear. That search only runs once the best plan has settled, and `max_cover_work` doesn't limit it.
-- With no limit on moves, `improve` closes all of my far dearer sites, if closing just those is permitted and far cheaper. One may stay if that's cheaper still, as when a hub alone costs less than its depots.
-- A limit on `improve`'s moves only cuts its search short. So with a limit, the first move needn't be the best one.
+- A limit on `improve`'s moves doesn't promise the best moves, so with a limit of 1 it may do worse than the best single move.
 - To aim the bound, a plan that hasn't settled is improved in private, whatever `max_moves` is. The plan that's returned isn't changed by that.

@@ -127,6 +127,13 @@ A ruled-out site never opens, even if it has a grant, and the lower bound is for
 
 As with a new problem, it's `solve` that says if `max_open` is too low for the sites that are left.
 
+## Improving the sites that you have
+`improve` starts from your own sites, and only makes single permitted openings, closings and swaps that each lower the total. `max_moves` counts those, and cuts the same series of moves short. With no limit:
+- The plan never costs more than the best single move from your sites would.
+- If some of your sites are far dearer than the rest, and closing just those is permitted and far cheaper, they all close. One only stays if that gives a cheaper plan still, as when a hub alone costs less than its depots.
+
+**Sites that have already settled stay as they are, even a dear hub alone. Use `solve` to get out of that.** No single move helps when it would take several depots to replace the hub. A dear site may also stay if the rest of your sites can't do without it until another one opens. So if `total` is far above `lower_bound`, solve the problem too, and keep the cheaper plan.
+
 ## Calls
 Sites and clients are known by their positions in your lists, from 0.
 
@@ -185,6 +192,8 @@ The table takes 8 bytes for each pair of a site and a client, and a call can nee
 
 A gap that stays wide takes longer, since the restarts go on trying to close it. A map of 300 sites by 2,000 clients can then take 3 seconds, and not 0.2. At 5,000 by 20,000, it can take 45 seconds, or 3 GB if no pair is barred.
 
+`improve` reads the whole table to choose its first move, even if `max_moves` is 1. From 5,000 open sites for 20,000 clients it takes 3 to 5 seconds before the bound, or about 20 on a road whose costs rise along it. It can need 16 bytes more for each pair if dearer sites serve better.
+
 `without` copies the table, and takes 8 bytes more for each pair whose site is ruled out. At 5,000 by 20,000 that takes about a second.
 
 These rows of the benchmark have 1,000 sites and 10,000 clients on a square of side 10,000, and every client has a price of 1,000. The limit is 5% of the weight, and binds wherever it's set. The gap is how far the bound is below the total.
@@ -228,6 +237,7 @@ About what's accepted and refused:
 - `without` rules out just the sites that you name, beside any that were out already, and keeps every number that you gave. It succeeds exactly when each number is a site that isn't fixed, and opening all the remaining sites would be permitted but for `max_open`. So you can always rule out sites that some permitted choice doesn't use.
 - After `without`, a choice is permitted exactly when it was before and has none of those sites, and it has the same total as before.
 - `evaluate` and `improve` refuse just the choices that aren't permitted. `evaluate` keeps your sites as they are, and `improve` never raises the total.
+- Unless you set `max_moves`, `improve` never ends up dearer than one permitted opening, closing or swap of your sites would. If your sites have settled, it keeps them as they are.
 - `solve` says `:impossible` only when no choice is permitted, whatever `max_cover_work` is.
 - `solve` returns a plan if any one of these holds:
   - `max_open` is left out, or lets every remaining site open.
@@ -249,11 +259,13 @@ These are tested on examples, on random small problems against a model that trie
 - When `max_open` is tight, `solve` finds a plan or shows that there's none, and doesn't give up too soon. With the default options it doesn't give up on 12 sites and 100 clients, where trying every choice takes under a fifth of `max_cover_work`. Outside the three cases above, the proofs allow it to give up, and on larger problems it can miss an answer, such as 20 sites that are hidden among 1,000.
 - Restarts still help when `max_open` is tight, and with no rounds for the bound.
 - On the test problems, a plan doesn't pay for a dear hub, site, price or cost that a known choice avoids. This is also tested on maps of up to 1,001 sites and 10,000 clients.
+- `improve` closes all the far dearer sites when the others are permitted alone, and keeps a hub that pays for itself in a ring of depots. Closing dear sites is also tested on maps of up to 1,001 sites and 10,000 clients.
 - `bound_rounds` changes nothing in a plan but its bound, and the same problem and options give the same plan.
 - Tied costs, or only a few open sites, don't make `solve` or `evaluate` take over four times as long as solving an ordinary table. This is timed on 1,000 sites and 4,000 clients.
 - Closing sites isn't slowed by tied or sorted costs. This is timed on 1,000 sites and 300 clients.
+- One move of `improve` takes at most five times as long as none, when dearer sites serve better or far more are open than there are clients. This is timed on up to 8,000 sites.
 - On the test maps, the gap between the total and the bound is under 1%, or up to 7% with a short range and a tight `max_open`, or up to 4% with a limit that binds.
 - Ruling sites out gives a choice the same bound as leaving them off the list would.
-- `seed` changes the restarts and nothing else, and each of `max_moves` is a single move.
+- `seed` changes the restarts and nothing else, and each of `max_moves` is a single move that lowers the total. A limit on moves only cuts `improve` short.
 - Which reason is given when a problem, a choice or ruling out is refused.
 - `Problem.from_function` asks your function once about each pair.
