@@ -1,5 +1,5 @@
 import siting { Client, Limits, Options, Site, solve }
-import ./cases { priced_case, priced_map, problem_of, random_case, reduced_case, road, towns }
+import ./cases { priced_case, priced_map, problem_of, random_case, reduced_case, ring, road, towns }
 import ./model { Case }
 
 test "the bound shows that a best plan is the best, with or without limits" {
@@ -11,6 +11,20 @@ test "the bound shows that a best plan is the best, with or without limits" {
 test "the bound doesn't depend on having a good plan" {
   plan = siting.evaluate(problem_of(road()), [0, 1, 2])
   expect plan.total == 79 and plan.lower_bound == 37
+}
+
+test "evaluating spends rounds on the bound, and improving only those that it's given" {
+  problem = problem_of(towns())
+  plan = siting.evaluate(problem, [0, 1, 2])
+  expect plan.total == 107 and plan.lower_bound == 48 and not plan.is_settled
+
+  quick = siting.improve(problem, [0, 1, 2], Options { max_moves: 0, bound_rounds: 0 })
+  expect quick.total == 107 and quick.lower_bound == 17
+}
+
+test "with no restarts and no rounds, the bound is just the clients' cheapest bills" {
+  plan = solve(problem_of(ring(9, [1_000_000])), Options { restarts: 0, bound_rounds: 0 })
+  expect plan.total == 509 and plan.lower_bound == 9
 }
 
 test "a choice that's ruinously dear doesn't spoil the bound" {

@@ -63,7 +63,8 @@ test "a limit on unserved weight doesn't open a site that's dearer than it needs
   expect plan.sites == [0, 2] and plan.total == 100_190
 }
 
-test "a very high price isn't paid when other sites within max_open would serve everybody" {
+// Only sites 3 and 4 can serve everybody within max_open, and anybody who's left out is very dear.
+fn last_resort(max_unserved_weight: Int? = none) -> Problem {
   sites = [10, 20, 10, 20, 20].map(opening_cost => Site { opening_cost })
   allowed: List<List<Int>> = [[2, 3], [0, 4], [3, 4], [0, 4], [0, 1, 3], [2, 4]]
   clients = allowed.map(its_sites => Client {
@@ -71,8 +72,20 @@ test "a very high price isn't paid when other sites within max_open would serve 
     outside_price: 1_000_000,
   })
 
-  plan = solve(Problem.new(sites, clients, Limits { max_open: 2 }))
+  Problem.new(sites, clients, Limits { max_open: 2, max_unserved_weight })
+}
+
+test "a very high price isn't paid when other sites within max_open would serve everybody" {
+  plan = solve(last_resort(), Options { seed: each(0, Int.min_value(), Int.max_value()) })
   expect plan.sites == [3, 4] and plan.total == 46
+}
+
+test "it is paid once one of those sites is ruled out, unless a limit makes that impossible" {
+  plan = solve(last_resort().without([4]))
+  expect plan.sites == [0, 2] and plan.total == 1_000_025 and plan.unserved == [2]
+
+  limited = last_resort(max_unserved_weight: 0).without([4])
+  expect solve(limited) fails :impossible
 }
 
 test "whatever is dear, a plan costs little more than a choice that's known to avoid it" {

@@ -1,5 +1,5 @@
 import siting { Assignment, Client, Damage, Limits, Site }
-import ./cases { problem_of, random_case, road }
+import ./cases { problem_of, random_case, road, towns }
 import ./model { Case }
 
 test "a plan gives the costs, the assignments and the damage" {
@@ -33,6 +33,21 @@ test "a choice that isn't permitted is refused with the reason" {
 
   case.sites[1] = Site { opening_cost: 50, is_fixed: true }
   expect siting.evaluate(problem_of(case), [0, 2]) fails :fixed_site_closed(1)
+}
+
+test "a refusal says what's wrong in words" {
+  refusals: List<(List<Int>, Limits, Text)> = [
+    ([7], Limits {}, "there's no site 7"),
+    ([0], Limits { max_unserved_weight: 2 }, "more than max_unserved_weight is unserved"),
+    ([0, 2], Limits { max_open: 1 }, "more than max_open sites are open"),
+    ([0], Limits { min_open: 2 }, "fewer than min_open sites are open"),
+  ]
+
+  for (sites, limits, text) in refusals {
+    problem = problem_of(towns(limits))
+    expect siting.evaluate(problem, sites) fails _
+    _ = siting.evaluate(problem, sites) catch e { expect "{e}" == text }
+  }
 }
 
 test "every choice is described or refused as the model says" (seed: Int) {

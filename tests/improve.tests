@@ -28,6 +28,13 @@ test "a search that's cut short says so, and one that just finishes has settled"
   expect siting.improve(problem, [2], Options { max_moves: 1 }).is_settled
 }
 
+test "a limit on moves stops it after the first hub, the second, or some of the depots" {
+  (max_moves, total) = each((1, 1_000_909), (2, 909), (3, 809), (6, 509))
+  problem = problem_of(ring(9, [1_000_000, 1_000_000]))
+  plan = siting.improve(problem, List.filled_by(11, site => Int(site)), Options { max_moves })
+  expect plan.total == total and plan.is_settled == (max_moves == 6)
+}
+
 test "from any start it settles, and never ends up dearer" (seed: Int) {
   case = random_case(seed, most_sites: 5)
   problem = problem_of(case)

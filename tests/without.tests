@@ -46,6 +46,19 @@ test "a fixed site can't be ruled out" {
   expect problem_of(case).without([0, 2]) succeeds
 }
 
+test "the first number that can't be ruled out is the one that's refused" {
+  var case = towns()
+  case.sites[1].is_fixed = true
+  problem = problem_of(case)
+  (sites, text) = each(
+    ([1, 7], "site 1 is fixed, so it can't be ruled out"),
+    ([7, 1], "there's no site 7 to rule out"),
+  )
+
+  expect problem.without(sites) fails _
+  _ = problem.without(sites) catch e { expect "{e}" == text }
+}
+
 test "min_open sites have to be left, and a repeat counts once" {
   problem = towns_without([0, 0], Limits { min_open: 2 })
   expect problem.without([0]) succeeds
