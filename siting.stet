@@ -8,7 +8,7 @@ import ./core/choices
 import ./core/cover/tallies
 import ./core/improving
 import ./core/plans
-import ./core/pricing
+import ./core/ascending
 import ./core/problems
 import ./core/roaming { Roamer }
 import ./core/rules
@@ -57,17 +57,17 @@ pub fn solve(problem: Problem, options: Options = Options {}) -> Plan fails NoPl
 
   start = starts.first_choice(problem, options.max_cover_work)
   var best = search.descend(problem, start, options.max_moves)
-  (estimate, guide) = pricing.estimates(
+  (estimate, guide) = ascending.estimates(
     problem,
     best,
     options.bound_rounds,
     if options.restarts > 0 { guide_rounds } else { 0 },
   )
-  lower_bound = bounds.lower_bound(problem, estimate.prices)
-  goal = if options.restarts == 0 or guide.prices == estimate.prices {
+  lower_bound = bounds.lower_bound(problem, estimate.charges)
+  goal = if options.restarts == 0 or guide.charges == estimate.charges {
     lower_bound
   } else {
-    bounds.lower_bound(problem, guide.prices)
+    bounds.lower_bound(problem, guide.charges)
   }
 
   var rng = random.new(options.seed)
@@ -132,8 +132,8 @@ pub fn improve(problem: Problem, sites: [Int], options: Options = Options {}) ->
   }
 
   outcome = improving.improve(problem, choices.from_sites(problem, sites), options.max_moves)
-  (estimate, _) = pricing.estimates(problem, outcome, options.bound_rounds)
-  lower_bound = bounds.lower_bound(problem, estimate.prices)
+  (estimate, _) = ascending.estimates(problem, outcome, options.bound_rounds)
+  lower_bound = bounds.lower_bound(problem, estimate.charges)
   plans.describe(problem, outcome.is_open, outcome.is_settled, lower_bound)
 }
 

@@ -12,24 +12,24 @@ fn road() -> Problem {
   Problem.new(sites, clients, Limits { min_open: 1, max_open: 2 })
 }
 
-test "good prices give the optimum" {
-  of_client = [12, 12, 13].map(price => i128(price) * parts)
-  expect lower_bound(road(), Prices { of_client, toll: 0 }) == 37
+test "good fees give the optimum" {
+  fees = [12, 12, 13].map(fee => i128(fee) * parts)
+  expect lower_bound(road(), Charges { fees, toll: 0 }) == 37
 }
 
-// The floating-point search isn't known to offer such prices, but nothing rules it out.
-test "prices that are far out of range give the weakest bound" {
+// The floating-point search isn't known to offer such fees, but nothing rules it out.
+test "fees that are far out of range give the weakest bound" {
   wild = each(i128.min_value(), i128.max_value(), i128(1) << 100)
-  expect lower_bound(road(), Prices { of_client: [wild, wild, wild], toll: 0 }) == -max_amount
-  expect lower_bound(road(), Prices { of_client: [0, 0, 0], toll: wild }) == -max_amount
+  expect lower_bound(road(), Charges { fees: [wild, wild, wild], toll: 0 }) == -max_amount
+  expect lower_bound(road(), Charges { fees: [0, 0, 0], toll: wild }) == -max_amount
 }
 
-test "any prices give a true bound" (of_client: [i128; 3], toll: i128) {
-  expect -max_amount <= lower_bound(road(), Prices { of_client: copy of_client[..], toll }) <= 37
+test "any fees give a true bound" (fees: [i128; 3], toll: i128) {
+  expect -max_amount <= lower_bound(road(), Charges { fees: copy fees[..], toll }) <= 37
 }
 
 // Its best choice serves one of the two clients, for 11.
-test "any prices and surcharge give a true bound under a limit" (small: [i8; 4], wild: [i128; 4]) {
+test "any fees and surcharge give a true bound under a limit" (small: [i8; 4], wild: [i128; 4]) {
   clients = [
     Client { costs: [0, none], outside_price: 1 },
     Client { costs: [none, 0], outside_price: 1 },
@@ -37,7 +37,7 @@ test "any prices and surcharge give a true bound under a limit" (small: [i8; 4],
   sites = List.filled(2, Site { opening_cost: 10 })
   problem = Problem.new(sites, clients, Limits { max_unserved_weight: 1 })
   for numbers in [small.map(number => i128(number) * parts / 4), copy wild[..]] {
-    prices = Prices { of_client: copy numbers[..2], toll: numbers[2], surcharge: numbers[3] }
-    expect -max_amount <= lower_bound(problem, prices) <= 11
+    charges = Charges { fees: copy numbers[..2], toll: numbers[2], surcharge: numbers[3] }
+    expect -max_amount <= lower_bound(problem, charges) <= 11
   }
 }

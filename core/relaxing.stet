@@ -1,4 +1,4 @@
-// The relaxed problem, in which each site opens if it would profit at the clients' prices, and a
+// The relaxed problem, in which each site opens if it would profit at the clients' fees, and a
 // client may be served by any number of sites. It's solved many times, in floating point.
 
 import random
@@ -10,7 +10,7 @@ import ./sweeping { Sweeper }
 
 data Offer { site: Size, bill: F64 }
 
-// A client's offers below `reach`, from the cheapest up. Few sites can beat a client's price, so a
+// A client's offers below `reach`, from the cheapest up. Few sites can beat a client's fee, so a
 // round that reads only these skips most of the table.
 data Shortlist { offers: List<Offer>, reach: F64 }
 
@@ -53,76 +53,74 @@ pub fn Relaxation.new(problem: Problem) -> Relaxation {
   }
 }
 
-pub fn Relaxation.respond(edit self, prices: [F64]) -> Response {
-  proved require @is_sound() and prices.size == @problem.weights.size
+pub fn Relaxation.respond(edit self, fees: [F64]) -> Response {
+  proved require @is_sound() and fees.size == @problem.weights.size
   claim never panics
   claim @is_sound() and @problem == old @problem
-  claim result.is_open.size == @problem.sites.size and result.shortfalls.size == prices.size
+  claim result.is_open.size == @problem.sites.size and result.shortfalls.size == fees.size
 
-  Openings { is_open, toll, net_costs, servers } = if @is_crowded(prices) {
-    @open_by_rows(prices)
+  Openings { is_open, toll, net_costs, servers } = if @is_crowded(fees) {
+    @open_by_rows(fees)
   } else {
-    @open_by_shortlists(prices)
+    @open_by_shortlists(fees)
   }
 
-  // The allowance keeps the rounding errors of huge prices from passing for a better bound.
-  var bound = prices.sum(price => price - 1e-12 * price.abs())
+  // The allowance keeps the rounding errors of huge fees from passing for a better bound.
+  var bound = fees.sum(fee => fee - 1e-12 * fee.abs())
   for site, flag in is_open {
     if flag { bound += net_costs[site] }
   }
 
-  outside = go_outside(@problem, prices)
+  outside = go_outside(@problem, fees)
   bound -= outside.saving
 
-  shortfalls = List.filled_by(prices.size, client => 1.0 - servers[client] - outside.shares[client])
+  shortfalls = List.filled_by(fees.size, client => 1.0 - servers[client] - outside.shares[client])
   Response { bound, toll, surcharge: outside.surcharge, is_open, shortfalls }
 }
 
-// Whether the table is large, and a sample shows that over a tenth of it beats the prices.
+// Whether the table is large, and a sample shows that over a tenth of it beats the fees.
 // Shortlists would then hold much of the table, and take longer to sort and read than its rows.
-fn Relaxation.is_crowded(self, prices: [F64]) -> Bool {
-  proved require @is_sound() and prices.size == @problem.weights.size
+fn Relaxation.is_crowded(self, fees: [F64]) -> Bool {
+  proved require @is_sound() and fees.size == @problem.weights.size
   claim never panics
 
   samples = 1000
-  if i128(@sites_left.size) * prices.size < 100 * samples { return false }
+  if i128(@sites_left.size) * fees.size < 100 * samples { return false }
   var rng = random.new(0), beaten = 0
   for _ in 0..samples {
-    (site, client) = (@sites_left[rng.below(@sites_left.size)], rng.below(prices.size))
+    (site, client) = (@sites_left[rng.below(@sites_left.size)], rng.below(fees.size))
     cost = @problem.costs[site][client]
     bill = F64(@problem.weights[client]) * F64(cost)
-    if @problem.allows(cost, client) and bill < prices[client] { beaten += 1 }
+    if @problem.allows(cost, client) and bill < fees[client] { beaten += 1 }
   }
 
   beaten > samples / 10
 }
 
-fn Relaxation.open_by_shortlists(edit self, prices: [F64]) -> Openings {
-  proved require @is_sound() and prices.size == @problem.weights.size
+fn Relaxation.open_by_shortlists(edit self, fees: [F64]) -> Openings {
+  proved require @is_sound() and fees.size == @problem.weights.size
   claim never panics
   claim @is_sound() and @problem == old @problem and result.suits(@problem)
 
   var net_costs = @problem.sites.map(site => F64(site.opening_cost))
-  for client, price in prices {
+  for client, fee in fees {
     invariant @is_sound() and net_costs.size == @problem.sites.size
 
-    if price > @shortlists[client].reach {
-      @shortlists[client] = shortlist(@problem, client, price)
-    }
+    if fee > @shortlists[client].reach { @shortlists[client] = shortlist(@problem, client, fee) }
 
     @prefetch_after(client)
     for offer in @shortlists[client].offers {
-      if offer.bill >= price { break }
-      net_costs[offer.site] -= price - offer.bill
+      if offer.bill >= fee { break }
+      net_costs[offer.site] -= fee - offer.bill
     }
   }
 
   (is_open, toll) = cheapest_sites(@problem, net_costs)
-  servers = List.filled_by(prices.size, client => {
+  servers = List.filled_by(fees.size, client => {
     var count = 0
     @prefetch_after(client)
     for offer in @shortlists[client].offers {
-      if offer.bill >= prices[client] { break }
+      if offer.bill >= fees[client] { break }
       count += Int(is_open[offer.site])
     }
 
@@ -138,13 +136,13 @@ inline fn Relaxation.prefetch_after(self, client: Size) {
   for at in [0, 4, 8] { later.offers.prefetch(at) }
 }
 
-fn Relaxation.open_by_rows(edit self, prices: [F64]) -> Openings {
-  proved require @is_sound() and prices.size == @problem.weights.size
+fn Relaxation.open_by_rows(edit self, fees: [F64]) -> Openings {
+  proved require @is_sound() and fees.size == @problem.weights.size
   claim never panics
   claim @is_sound() and @problem == old @problem and result.suits(@problem)
 
   // The toll is least when every site is at its ceiling. One that can't pay even that stays closed.
-  @sweeper.set_prices(prices)
+  @sweeper.set_fees(fees)
   (_, least_toll) = cheapest_sites(@problem, @sweeper.ceilings)
   @sweeper.read_rows(-least_toll)
   (is_open, toll) = cheapest_sites(@problem, @sweeper.floors)
@@ -154,16 +152,16 @@ fn Relaxation.open_by_rows(edit self, prices: [F64]) -> Openings {
 
 // Sends out the clients that would pay less there, as far as the allowance goes. Those that save
 // most for their forfeits go first, and the last may go in part.
-fn go_outside(problem: Problem, prices: [F64]) -> Outside {
-  require prices.size == problem.weights.size
+fn go_outside(problem: Problem, fees: [F64]) -> Outside {
+  require fees.size == problem.weights.size
   claim never panics
-  claim result.shares.size == prices.size
+  claim result.shares.size == fees.size
 
-  var outside = Outside { shares: List.filled(prices.size, 0.0) }, bids = List<Bid>()
-  for client, price in prices {
-    invariant outside.shares.size == prices.size and every bid in bids { bid.client < prices.size }
+  var outside = Outside { shares: List.filled(fees.size, 0.0) }, bids = List<Bid>()
+  for client, fee in fees {
+    invariant outside.shares.size == fees.size and every bid in bids { bid.client < fees.size }
 
-    saving = price - F64(problem.outside_bill(client) else continue)
+    saving = fee - F64(problem.outside_bill(client) else continue)
     if saving <= 0.0 { continue }
     forfeit = F64(problem.allowance.forfeits[client])
     if forfeit > 0.0 {
@@ -190,8 +188,8 @@ fn go_outside(problem: Problem, prices: [F64]) -> Outside {
   outside
 }
 
-// It reaches well past the price, so that it seldom has to be made again.
-fn shortlist(problem: Problem, client: Size, price: F64) -> Shortlist {
+// It reaches well past the fee, so that it seldom has to be made again.
+fn shortlist(problem: Problem, client: Size, fee: F64) -> Shortlist {
   require client < problem.weights.size
   claim never panics
   claim every offer in result.offers { offer.site < problem.sites.size }
@@ -205,9 +203,9 @@ fn shortlist(problem: Problem, client: Size, price: F64) -> Shortlist {
     cheapest = min(cheapest, bill)
   }
 
-  margin = max(price - cheapest, 0.0)
+  margin = max(fee - cheapest, 0.0)
   reach = offers
-      .filter_map(offer => if offer.bill >= price + margin { some(offer.bill) } else { none })
+      .filter_map(offer => if offer.bill >= fee + margin { some(offer.bill) } else { none })
       .min()
     else F64.infinity()
   Shortlist {

@@ -1,6 +1,6 @@
 import ./problems { Limits, Site }
 
-// The prices are whole numbers, so that no sum is rounded. They move by large and small steps.
+// The fees are whole numbers, so that no sum is rounded. They move by large and small steps.
 test "reading some of the rows gives what the shortlists do" (seed: Int) {
   var rng = random.new(seed)
   sites =
@@ -16,13 +16,13 @@ test "reading some of the rows gives what the shortlists do" (seed: Int) {
     )
     .without([5])
 
-  var relaxation = Relaxation.new(problem), prices = List.filled(15, 30.0)
+  var relaxation = Relaxation.new(problem), fees = List.filled(15, 30.0)
   for _ in 0..40 {
     step = [1, 3, 50][rng.below(3)]
-    for edit price in prices { price += F64(rng.between(-step, step)) }
+    for edit fee in fees { fee += F64(rng.between(-step, step)) }
 
-    read = relaxation.open_by_rows(prices)
-    listed = relaxation.open_by_shortlists(prices)
+    read = relaxation.open_by_rows(fees)
+    listed = relaxation.open_by_shortlists(fees)
     expect (read.is_open, read.toll, read.servers) == (listed.is_open, listed.toll, listed.servers)
     for site, flag in listed.is_open {
       expect read.net_costs[site] <= listed.net_costs[site]

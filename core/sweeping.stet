@@ -1,23 +1,23 @@
 // Works out the sites' net costs for relaxing.stet, straight from the table's rows. That's the
-// quicker way when many sites can beat each price, as when costs tie or few sites open.
+// quicker way when many sites can beat each fee, as when costs tie or few sites open.
 
 import math
 import ./problems { Problem, barred }
 
 pub type Sweeper {
   pub readonly problem: read Problem,
-  prices: List<F64>,
+  fees: List<F64>,
   weights: List<F64>,
   dearest: List<Int>,  // For each client, the most that a site may cost it.
   margins: List<F64>,  // For each client, what the latest site to be read would gain from it.
-  // At these prices, each site's net cost is between its floor and its ceiling.
+  // At these fees, each site's net cost is between its floor and its ceiling.
   pub readonly floors: List<F64>,
   pub readonly ceilings: List<F64>,
 }
-  where prices.size == problem.weights.size,
-    weights.size == prices.size,
-    dearest.size == prices.size,
-    margins.size == prices.size,
+  where fees.size == problem.weights.size,
+    weights.size == fees.size,
+    dearest.size == fees.size,
+    margins.size == fees.size,
     floors.size == problem.sites.size,
     ceilings.size == floors.size
 
@@ -27,7 +27,7 @@ pub fn Sweeper.new(problem: Problem) -> Sweeper {
   count = problem.weights.size
   Sweeper {
     problem,
-    prices: List.filled(count, 0.0),
+    fees: List.filled(count, 0.0),
     weights: problem.weights.map(weight => F64(weight)),
     dearest: problem.outside_prices.map(price => price else (barred - 1)),
     margins: List.filled(count, 0.0),
@@ -36,17 +36,17 @@ pub fn Sweeper.new(problem: Problem) -> Sweeper {
   }
 }
 
-// No site gains more than all the rises in price, or loses more than all the falls. So after a
+// No site gains more than all the rises in fee, or loses more than all the falls. So after a
 // small change, the floors still show that most sites are too dear, and their rows needn't be read.
-pub fn Sweeper.set_prices(edit self, prices: [F64]) {
-  require prices.size == @prices.size
+pub fn Sweeper.set_fees(edit self, fees: [F64]) {
+  require fees.size == @fees.size
   claim never panics
 
   var rises = 0.0, falls = 0.0
-  for client, price in prices {
-    rises += max(price - @prices[client], 0.0)
-    falls += max(@prices[client] - price, 0.0)
-    @prices[client] = price
+  for client, fee in fees {
+    rises += max(fee - @fees[client], 0.0)
+    falls += max(@fees[client] - fee, 0.0)
+    @fees[client] = fee
   }
 
   for site in 0..@floors.size {
@@ -67,13 +67,13 @@ pub fn Sweeper.read_rows(edit self, cutoff: F64) {
   }
 }
 
-// For each client, how many of the open sites can beat its price.
+// For each client, how many of the open sites can beat its fee.
 pub fn Sweeper.count_servers(edit self, is_open: [Bool]) -> List<F64> {
   require is_open.size == @floors.size
   claim never panics
   claim result.size == @problem.weights.size
 
-  var servers = List.filled(@prices.size, 0.0)
+  var servers = List.filled(@fees.size, 0.0)
   for site, flag in is_open {
     if not flag { continue }
     @find_margins(site)
@@ -89,7 +89,7 @@ simd fn Sweeper.find_margins(edit self, site: Size) {
   claim never panics
 
   for client, cost in @problem.costs[site] {
-    margin = @prices[client] - @weights[client] * F64(cost)
+    margin = @fees[client] - @weights[client] * F64(cost)
     @margins[client] = if (cost <= @dearest[client]) & (margin > 0.0) { margin } else { 0.0 }
   }
 }

@@ -1,5 +1,5 @@
 // Keeps every client's nearest and second-nearest open site up to date as sites open and close.
-// With those, one pass over the clients prices a site's opening and all of its swaps.
+// With those, one pass over the clients assesses a site's opening and all of its swaps.
 
 part proofs/tracking
 
@@ -130,7 +130,7 @@ fn Tracker.best_opening(self, site: Size, rivals: [Size], edit scratch: Scratch)
   claim (result is none) == rules.is_settled_at(@problem, @is_open, site)
   claim is_best_at(result, @problem, @is_open, site)
 
-  opening = @price_opening(site, rivals, edit scratch)
+  opening = @assess_opening(site, rivals, edit scratch)
   proof amounts.opening_cost_fits(@problem, site)
   opening_change = @problem.sites[site].opening_cost + opening.cost
   spare = @spare - opening.forfeit
@@ -180,7 +180,7 @@ fn Tracker.best_opening(self, site: Size, rivals: [Size], edit scratch: Scratch)
 
 // Returns what opening a site would do to the clients, and leaves in the scratch what each
 // rival's loss would be afterward.
-fn Tracker.price_opening(self, site: Size, rivals: [Size], edit scratch: Scratch) -> Loss {
+fn Tracker.assess_opening(self, site: Size, rivals: [Size], edit scratch: Scratch) -> Loss {
   proved require @is_sound() and site < @is_open.size
   proved require @are_enough(rivals) and scratch.suits(@problem)
   claim never panics

@@ -53,7 +53,7 @@ test "however dear the choice, its bound is usually as good as solve's" {
   expect tried >= 50 and 100 * close >= 95 * tried
 }
 
-// Prices of a half each give 1.5. No whole prices give more than 1.
+// Fees of a half each give 1.5. No whole fees give more than 1.
 test "the bound uses fractions of a unit, and rounds up" {
   case = Case {
     sites: List.filled(3, Site { opening_cost: 1 }),
@@ -87,8 +87,8 @@ test "the bound is usually within 1% of the optimum" {
   expect solvable >= 200 and 100 * close >= 90 * solvable
 }
 
-// Rounding errors once made huge prices look good here, and the bound overflowed.
-test "large costs don't send the prices out of range" {
+// Rounding errors once made huge fees look good here, and the bound overflowed.
+test "large costs don't send the fees out of range" {
   case = random_case(65288, most_sites: 5)
   optimum = case.optimum() else panic("it has an answer")
   for open in case.every_choice().filter(choice => case.total(choice) is not none) {

@@ -1,135 +1,135 @@
-// Why any prices give a true bound. This is weak duality.
+// Why any charges give a true bound. This is weak duality.
 
 part of bounds
 
-// What a site could keep of a client's price.
-spec fn margin(problem: Problem, prices: Prices, site: Int, client: Int) -> Int {
+// What a site could keep of a client's fee.
+spec fn margin(problem: Problem, charges: Charges, site: Int, client: Int) -> Int {
   require 0 <= site < problem.sites.size, 0 <= client < problem.weights.size
-  require prices.of_client.size == problem.weights.size
+  require charges.fees.size == problem.weights.size
   claim result >= 0
 
   cost = rules.allowed_cost(problem, site, client)
   if cost == barred { return 0 }
-  max(prices.of_client[client] - problem.weights[client] * cost * parts, 0)
+  max(charges.fees[client] - problem.weights[client] * cost * parts, 0)
 }
 
-spec fn site_margins(problem: Problem, prices: Prices, site: Int) -> Int {
-  require 0 <= site < problem.sites.size, prices.of_client.size == problem.weights.size
+spec fn site_margins(problem: Problem, charges: Charges, site: Int) -> Int {
+  require 0 <= site < problem.sites.size, charges.fees.size == problem.weights.size
 
-  range_list(0, problem.weights.size).sum(client => margin(problem, prices, site, client))
+  range_list(0, problem.weights.size).sum(client => margin(problem, charges, site, client))
 }
 
 // The least that a site could add to the total, whether it's open or closed. One that's ruled out
 // is always closed.
-spec fn least_share(problem: Problem, prices: Prices, site: Int) -> Int {
-  require 0 <= site < problem.sites.size, prices.of_client.size == problem.weights.size
+spec fn least_share(problem: Problem, charges: Charges, site: Int) -> Int {
+  require 0 <= site < problem.sites.size, charges.fees.size == problem.weights.size
 
   if problem.is_ruled_out[site] { return 0 }
   net_cost =
-    problem.sites[site].opening_cost * parts + prices.toll - site_margins(problem, prices, site)
+    problem.sites[site].opening_cost * parts + charges.toll - site_margins(problem, charges, site)
   if problem.sites[site].is_fixed { net_cost } else { min(net_cost, 0) }
 }
 
-spec fn capped_price(problem: Problem, prices: Prices, client: Int) -> Int {
-  require 0 <= client < problem.weights.size, prices.of_client.size == problem.weights.size
+spec fn capped_fee(problem: Problem, charges: Charges, client: Int) -> Int {
+  require 0 <= client < problem.weights.size, charges.fees.size == problem.weights.size
 
   forfeit = problem.allowance.forfeits[client]
   if problem.outside_prices[client] is some(outside_price) and forfeit <= problem.allowance.amount {
     min(
-      prices.of_client[client],
-      problem.weights[client] * outside_price * parts + prices.surcharge * forfeit,
+      charges.fees[client],
+      problem.weights[client] * outside_price * parts + charges.surcharge * forfeit,
     )
   } else {
-    prices.of_client[client]
+    charges.fees[client]
   }
 }
 
 // What the first `count` clients pay.
-spec fn payments(problem: Problem, prices: Prices, count: Int) -> Int {
-  require count <= problem.weights.size, prices.of_client.size == problem.weights.size
+spec fn payments(problem: Problem, charges: Charges, count: Int) -> Int {
+  require count <= problem.weights.size, charges.fees.size == problem.weights.size
 
-  range_list(0, count).sum(client => capped_price(problem, prices, client))
+  range_list(0, count).sum(client => capped_fee(problem, charges, client))
 }
 
-spec fn bound_in_parts(problem: Problem, prices: Prices) -> Int {
-  require prices.of_client.size == problem.weights.size
+spec fn bound_in_parts(problem: Problem, charges: Charges) -> Int {
+  require charges.fees.size == problem.weights.size
 
-  payments(problem, prices, problem.weights.size)
-    - prices.surcharge * problem.allowance.amount
-    + range_list(0, problem.sites.size).sum(site => least_share(problem, prices, site))
-    - max(prices.toll * problem.min_open, prices.toll * problem.max_open)
+  payments(problem, charges, problem.weights.size)
+    - charges.surcharge * problem.allowance.amount
+    + range_list(0, problem.sites.size).sum(site => least_share(problem, charges, site))
+    - max(charges.toll * problem.min_open, charges.toll * problem.max_open)
 }
 
 // A margin, if its site is open. Outside the table it's 0.
-spec fn kept(problem: Problem, prices: Prices, is_open: [Bool], site: Int, client: Int) -> Int {
+spec fn kept(problem: Problem, charges: Charges, is_open: [Bool], site: Int, client: Int) -> Int {
   claim result >= 0
 
-  fits = is_open.size == problem.sites.size and prices.of_client.size == problem.weights.size
+  fits = is_open.size == problem.sites.size and charges.fees.size == problem.weights.size
   if fits and 0 <= site < is_open.size and 0 <= client < problem.weights.size and is_open[site] {
-    margin(problem, prices, site, client)
+    margin(problem, charges, site, client)
   } else {
     0
   }
 }
 
-spec fn kept_by_site(problem: Problem, prices: Prices, is_open: [Bool], site: Int) -> Int {
-  range_list(0, problem.weights.size).sum(client => kept(problem, prices, is_open, site, client))
+spec fn kept_by_site(problem: Problem, charges: Charges, is_open: [Bool], site: Int) -> Int {
+  range_list(0, problem.weights.size).sum(client => kept(problem, charges, is_open, site, client))
 }
 
-spec fn kept_of_client(problem: Problem, prices: Prices, is_open: [Bool], client: Int) -> Int {
-  range_list(0, problem.sites.size).sum(site => kept(problem, prices, is_open, site, client))
+spec fn kept_of_client(problem: Problem, charges: Charges, is_open: [Bool], client: Int) -> Int {
+  range_list(0, problem.sites.size).sum(site => kept(problem, charges, is_open, site, client))
 }
 
-proof fn no_choice_is_cheaper(problem: Problem, prices: Prices, is_open: [Bool]) {
-  require prices.of_client.size == problem.weights.size, rules.is_permitted(problem, is_open)
-  require prices.surcharge >= 0
-  claim bound_in_parts(problem, prices) <= rules.total(problem, is_open) * parts
+proof fn no_choice_is_cheaper(problem: Problem, charges: Charges, is_open: [Bool]) {
+  require charges.fees.size == problem.weights.size, rules.is_permitted(problem, is_open)
+  require charges.surcharge >= 0
+  claim bound_in_parts(problem, charges) <= rules.total(problem, is_open) * parts
 
-  clients_side(problem, prices, is_open, problem.weights.size)
-  sites_side(problem, prices, is_open, problem.sites.size)
+  clients_side(problem, charges, is_open, problem.weights.size)
+  sites_side(problem, charges, is_open, problem.sites.size)
   sum_by_rows_or_columns(
     range_list(0, problem.sites.size),
     range_list(0, problem.weights.size),
-    (site, client) => kept(problem, prices, is_open, site, client),
-    site => kept_by_site(problem, prices, is_open, site),
-    client => kept_of_client(problem, prices, is_open, client),
+    (site, client) => kept(problem, charges, is_open, site, client),
+    site => kept_by_site(problem, charges, is_open, site),
+    client => kept_of_client(problem, charges, is_open, client),
   )
 
   // The allowance caps what the unserved clients can pay in surcharges.
   allowances.is_one_rule(problem, is_open)
-  prove prices.surcharge * allowances.forfeited(problem, is_open, problem.weights.size)
-    <= prices.surcharge * problem.allowance.amount
+  prove charges.surcharge * allowances.forfeited(problem, is_open, problem.weights.size)
+    <= charges.surcharge * problem.allowance.amount
 
   // The limits cap what the open sites can pay in tolls.
-  prove prices.toll * rules.open_count(is_open)
-    <= max(prices.toll * problem.min_open, prices.toll * problem.max_open)
+  prove charges.toll * rules.open_count(is_open)
+    <= max(charges.toll * problem.min_open, charges.toll * problem.max_open)
 }
 
 // Each payment is covered by the client's real bill, the margins that open sites keep of it, and
 // its surcharge if it's unserved.
-proof fn clients_side(problem: Problem, prices: Prices, is_open: [Bool], count: Int) {
-  require prices.of_client.size == problem.weights.size, rules.is_permitted(problem, is_open)
+proof fn clients_side(problem: Problem, charges: Charges, is_open: [Bool], count: Int) {
+  require charges.fees.size == problem.weights.size, rules.is_permitted(problem, is_open)
   require 0 <= count <= problem.weights.size
   decreases count
-  claim payments(problem, prices, count)
+  claim payments(problem, charges, count)
     <= range_list(0, count).sum(client => rules.bill(problem, is_open, client)) * parts
-      + range_list(0, count).sum(client => kept_of_client(problem, prices, is_open, client))
-      + prices.surcharge * allowances.forfeited(problem, is_open, count)
+      + range_list(0, count).sum(client => kept_of_client(problem, charges, is_open, client))
+      + charges.surcharge * allowances.forfeited(problem, is_open, count)
 
   if count > 0 {
-    clients_side(problem, prices, is_open, count - 1)
-    price_is_covered(problem, prices, is_open, count - 1)
+    clients_side(problem, charges, is_open, count - 1)
+    fee_is_covered(problem, charges, is_open, count - 1)
   }
 }
 
-proof fn price_is_covered(problem: Problem, prices: Prices, is_open: [Bool], client: Int) {
-  require prices.of_client.size == problem.weights.size, rules.is_permitted(problem, is_open)
+proof fn fee_is_covered(problem: Problem, charges: Charges, is_open: [Bool], client: Int) {
+  require charges.fees.size == problem.weights.size, rules.is_permitted(problem, is_open)
   require 0 <= client < problem.weights.size
-  claim capped_price(problem, prices, client)
+  claim capped_fee(problem, charges, client)
     <= rules.bill(problem, is_open, client) * parts
-      + kept_of_client(problem, prices, is_open, client)
+      + kept_of_client(problem, charges, is_open, client)
       + if rules.is_unserved(problem, is_open, client) {
-        prices.surcharge * problem.allowance.forfeits[client]
+        charges.surcharge * problem.allowance.forfeits[client]
       } else {
         0
       }
@@ -139,29 +139,29 @@ proof fn price_is_covered(problem: Problem, prices: Prices, is_open: [Bool], cli
     prove problem.allowance.forfeits[client]
       <= allowances.forfeited(problem, is_open, problem.weights.size)
   } else {
-    prove prices.of_client[client]
+    prove charges.fees[client]
       <= problem.weights[client] * rules.least_cost(problem, is_open, client) * parts
-        + kept_of_client(problem, prices, is_open, client)
+        + kept_of_client(problem, charges, is_open, client)
   }
 }
 
 // Each site's least share is at most its real one.
-proof fn sites_side(problem: Problem, prices: Prices, is_open: [Bool], count: Int) {
-  require prices.of_client.size == problem.weights.size, rules.keeps_fixed_sites(problem, is_open)
+proof fn sites_side(problem: Problem, charges: Charges, is_open: [Bool], count: Int) {
+  require charges.fees.size == problem.weights.size, rules.keeps_fixed_sites(problem, is_open)
   require rules.opens_none_ruled_out(problem, is_open), 0 <= count <= problem.sites.size
   decreases count
-  claim range_list(0, count).sum(site => least_share(problem, prices, site))
-      + range_list(0, count).sum(site => kept_by_site(problem, prices, is_open, site))
+  claim range_list(0, count).sum(site => least_share(problem, charges, site))
+      + range_list(0, count).sum(site => kept_by_site(problem, charges, is_open, site))
     <= range_list(0, count)
           .sum(site => if is_open[site] { problem.sites[site].opening_cost } else { 0 })
         * parts
-      + prices.toll * rules.open_count(is_open[..count])
+      + charges.toll * rules.open_count(is_open[..count])
 
   if count > 0 {
     last = count - 1
-    sites_side(problem, prices, is_open, last)
-    prove kept_by_site(problem, prices, is_open, last)
-      == if is_open[last] { site_margins(problem, prices, last) } else { 0 }
+    sites_side(problem, charges, is_open, last)
+    prove kept_by_site(problem, charges, is_open, last)
+      == if is_open[last] { site_margins(problem, charges, last) } else { 0 }
   }
 }
 

@@ -1,10 +1,10 @@
-// Looks for the prices that give the highest lower bound (see bounds.stet). This is Lagrangian
-// relaxation, by Barahona and Anbil's volume algorithm: a client's price rises while no site would
-// serve it at that price, and falls while several would.
+// Looks for the fees that give the highest lower bound (see bounds.stet). This is Lagrangian
+// relaxation, by Barahona and Anbil's volume algorithm: a client's fee rises while no site would
+// serve it at that fee, and falls while several would.
 
 import math
 import ./amounts
-import ./bounds { Prices }
+import ./bounds { Charges }
 import ./problems { Problem, barred }
 import ./relaxing { Relaxation, Response }
 import ./search { Outcome }
@@ -14,7 +14,7 @@ import ./validity
 const patience = 10
 
 pub data Estimate {
-  prices: Prices,
+  charges: Charges,
   openness: List<F64>,  // For each site, its share of the latest rounds in which it opened.
 }
 
@@ -33,22 +33,20 @@ pub fn estimates(
 
   rounds = max(first_rounds, second_rounds)
   target = if rounds > 0 { fair_total(problem, known) } else { known.total }
-  var relaxation = Relaxation.new(problem), best_prices = cheapest_bills(problem)
-  var best = relaxation.respond(best_prices)
+  var relaxation = Relaxation.new(problem), best_fees = cheapest_bills(problem)
+  var best = relaxation.respond(best_fees)
   var direction = copy best.shortfalls, step = 1.0, stale_rounds = 0
   var openness = best.is_open.map(flag => F64(Int(flag)))
   var early: Estimate? = none
 
-  // A heavy client's price has further to go.
+  // A heavy client's fee has further to go.
   scales = problem.weights.map(weight => F64(max(weight, 1)))
   for round in 0..rounds {
-    invariant best_prices.size == scales.size and direction.size == scales.size
+    invariant best_fees.size == scales.size and direction.size == scales.size
     invariant best.shortfalls.size == scales.size
     invariant if early is some(estimate) { estimate.suits(problem) }
 
-    if round == min(first_rounds, second_rounds) {
-      early = Estimate.of(best_prices, best, openness)
-    }
+    if round == min(first_rounds, second_rounds) { early = Estimate.of(best_fees, best, openness) }
 
     gap = F64(target) - best.bound
     scaled = List.filled_by(direction.size, client => scales[client] * direction[client])
@@ -58,15 +56,15 @@ pub fn estimates(
     (aim, scale) = (step * gap, best.bound.abs() + 1.0)
     if gap < 0.5 or aim < 1e-5 * min(gap, scale) { break }
 
-    // Steps that overshoot can blend into no direction at all, well short of the best prices.
+    // Steps that overshoot can blend into no direction at all, well short of the best fees.
     if slope < 1e-9 {
       (direction, step) = (copy best.shortfalls, step * 0.6)
       continue
     }
 
     stride = aim / slope
-    prices = List.filled_by(scaled.size, client => best_prices[client] + stride * scaled[client])
-    response = relaxation.respond(prices)
+    fees = List.filled_by(scaled.size, client => best_fees[client] + stride * scaled[client])
+    response = relaxation.respond(fees)
 
     // A step that's far too long shows nothing about the direction, and could cancel it out.
     if aim > 10.0 * scale and response.bound <= best.bound {
@@ -85,21 +83,21 @@ pub fn estimates(
 
     if response.bound > best.bound {
       if math.dot(scaled, response.shortfalls) >= 0.0 { step = min(step * 1.2, 2.0) }
-      (best, best_prices, stale_rounds) = (response, prices, 0)
+      (best, best_fees, stale_rounds) = (response, fees, 0)
     } else {
       stale_rounds += 1
       if stale_rounds % patience == 0 { step *= 0.6 }
     }
   }
 
-  late = Estimate.of(best_prices, best, openness)
+  late = Estimate.of(best_fees, best, openness)
   if first_rounds < second_rounds { (early else late, late) } else { (late, early else late) }
 }
 
-fn Estimate.of(prices: [F64], response: Response, openness: [F64]) -> Estimate {
+fn Estimate.of(fees: [F64], response: Response, openness: [F64]) -> Estimate {
   Estimate {
-    prices: Prices {
-      of_client: prices.map(in_parts),
+    charges: Charges {
+      fees: fees.map(in_parts),
       toll: in_parts(response.toll),
       surcharge: in_parts(response.surcharge),
     },
@@ -108,7 +106,7 @@ fn Estimate.of(prices: [F64], response: Response, openness: [F64]) -> Estimate {
 }
 
 pub spec fn Estimate.suits(self, problem: Problem) -> Bool {
-  @openness.size == problem.sites.size and @prices.of_client.size == problem.weights.size
+  @openness.size == problem.sites.size and @charges.fees.size == problem.weights.size
 }
 
 // Aiming at a total that the bound can't come near wastes rounds, so a plan that hasn't settled is
@@ -171,8 +169,8 @@ fn blend_share(direction: [F64], shortfalls: [F64], scales: [F64]) -> F64 {
   if squared == 0.0 { 0.1 } else { (along / squared).clamp(0.02, 0.2) }
 }
 
-// It converts in two halves, since a price may be too large for an Int. One that's too large even
-// for that, or isn't a number, is clamped, which is safe because any price gives a true bound.
+// It converts in two halves, since a fee may be too large for an Int. One that's too large even
+// for that, or isn't a number, is clamped, which is safe because any fee gives a true bound.
 fn in_parts(amount: F64) -> i128 {
   claim never panics
 
