@@ -8,11 +8,12 @@ import ./problems { Problem, barred }
 import ./rules
 import ./sweeping { Sweeper }
 
-data Offer { site: Size, bill: F64 }
+// What a site would bill a client.
+data Quote { site: Size, bill: F64 }
 
-// A client's offers below `reach`, from the cheapest up. Few sites can beat a client's fee, so a
+// A client's quotes below `horizon`, from the cheapest up. Few sites can beat a client's fee, so a
 // round that reads only these skips most of the table.
-data Shortlist { offers: List<Offer>, reach: F64 }
+data Shortlist { quotes: List<Quote>, horizon: F64 }
 
 // A client that would save `rate` for each unit of its forfeit by going outside.
 data Bid { client: Size, forfeit: F64, rate: F64 }
@@ -44,7 +45,7 @@ pub data Response {
 pub fn Relaxation.new(problem: Problem) -> Relaxation {
   claim result.is_sound() and result.problem == problem
 
-  empty = Shortlist { offers: [], reach: -F64.infinity() }
+  empty = Shortlist { quotes: [], horizon: -F64.infinity() }
   Relaxation {
     problem,
     sites_left: choices.sites_of(problem.is_ruled_out.map(flag => not flag)),
@@ -106,12 +107,12 @@ fn Relaxation.open_by_shortlists(edit self, fees: [F64]) -> Openings {
   for client, fee in fees {
     invariant @is_sound() and net_costs.size == @problem.sites.size
 
-    if fee > @shortlists[client].reach { @shortlists[client] = shortlist(@problem, client, fee) }
+    if fee > @shortlists[client].horizon { @shortlists[client] = shortlist(@problem, client, fee) }
 
     @prefetch_after(client)
-    for offer in @shortlists[client].offers {
-      if offer.bill >= fee { break }
-      net_costs[offer.site] -= fee - offer.bill
+    for quote in @shortlists[client].quotes {
+      if quote.bill >= fee { break }
+      net_costs[quote.site] -= fee - quote.bill
     }
   }
 
@@ -119,9 +120,9 @@ fn Relaxation.open_by_shortlists(edit self, fees: [F64]) -> Openings {
   servers = List.filled_by(fees.size, client => {
     var count = 0
     @prefetch_after(client)
-    for offer in @shortlists[client].offers {
-      if offer.bill >= fees[client] { break }
-      count += Int(is_open[offer.site])
+    for quote in @shortlists[client].quotes {
+      if quote.bill >= fees[client] { break }
+      count += Int(is_open[quote.site])
     }
 
     F64(count)
@@ -133,7 +134,7 @@ fn Relaxation.open_by_shortlists(edit self, fees: [F64]) -> Openings {
 // The shortlists are scattered in memory, and a round would mostly wait for the start of each.
 inline fn Relaxation.prefetch_after(self, client: Size) {
   later = @shortlists.get(client + 8) else return
-  for at in [0, 4, 8] { later.offers.prefetch(at) }
+  for at in [0, 4, 8] { later.quotes.prefetch(at) }
 }
 
 fn Relaxation.open_by_rows(edit self, fees: [F64]) -> Openings {
@@ -192,25 +193,25 @@ fn go_outside(problem: Problem, fees: [F64]) -> Outside {
 fn shortlist(problem: Problem, client: Size, fee: F64) -> Shortlist {
   require client < problem.weights.size
   claim never panics
-  claim every offer in result.offers { offer.site < problem.sites.size }
+  claim every quote in result.quotes { quote.site < problem.sites.size }
 
-  var offers = List<Offer>(), cheapest = F64.infinity()
+  var quotes = List<Quote>(), cheapest = F64.infinity()
   for site, row in problem.costs {
     if not problem.allows(row[client], client) { continue }
     proof amounts.cost_fits(problem, site, client)
     bill = F64(problem.weights[client] * row[client])
-    offers.push(Offer { site, bill })
+    quotes.push(Quote { site, bill })
     cheapest = min(cheapest, bill)
   }
 
   margin = max(fee - cheapest, 0.0)
-  reach = offers
-      .filter_map(offer => if offer.bill >= fee + margin { some(offer.bill) } else { none })
+  horizon = quotes
+      .filter_map(quote => if quote.bill >= fee + margin { some(quote.bill) } else { none })
       .min()
     else F64.infinity()
   Shortlist {
-    offers: offers.filter(offer => offer.bill < reach).sorted_by(offer => offer.bill),
-    reach,
+    quotes: quotes.filter(quote => quote.bill < horizon).sorted_by(quote => quote.bill),
+    horizon,
   }
 }
 
@@ -253,7 +254,7 @@ pub spec fn Relaxation.is_sound(self) -> Bool {
     and (every site in @sites_left { site < @problem.sites.size })
     and @shortlists.size == @problem.weights.size
     and every shortlist in @shortlists {
-      every offer in shortlist.offers { offer.site < @problem.sites.size }
+      every quote in shortlist.quotes { quote.site < @problem.sites.size }
     }
 }
 

@@ -156,7 +156,7 @@ fn next_site(needs: [Need], site_count: Size, room: Int, allowance: Int) -> Size
   if count_apart(needs, site_count, allowance) > room { return none }
   if total_forfeit(needs.filter(need => need.sites.is_empty())) > allowance { return none }
 
-  reach = count_reach(needs, site_count)
+  reach = reach_by_site(needs, site_count)
   proof some_reach(needs, site_count, allowance)
   widest = try reach.find_max_by(forfeit => forfeit)
   if reach[widest].checked_mul(room) is some(most) and most < total_forfeit(needs) - allowance {
@@ -178,7 +178,7 @@ fn total_forfeit(needs: [Need]) -> i128 {
 }
 
 // For each site, the forfeits of the needs that it would meet.
-fn count_reach(needs: [Need], site_count: Size) -> List<i128> {
+fn reach_by_site(needs: [Need], site_count: Size) -> List<i128> {
   proved require every need in needs { need.is_sound(site_count) }
   claim never panics
   claim result.size == site_count

@@ -11,7 +11,8 @@ import ./tallies
 // search after the wrong ones, so in the annealing style each urgency stays at the forfeit.
 pub type Style = pressing | annealing
 
-data Demand {
+// How one client stands with the chosen sites.
+data Standing {
   urgency: Int,
   server_count: Int = 0,  // How many chosen sites may serve this client.
   server_sum: Int = 0,    // The sum of their numbers, which names the site when there's only one.
@@ -22,7 +23,7 @@ pub type Trading {
   style: Style,
   rng: random.Rng,
   pub readonly chosen: List<Size> = [],  // From the oldest to the newest.
-  demands: List<Demand>,
+  standings: List<Standing>,
   unserved: List<Size>,
   // For each site, the urgency of the clients that it alone serves, or would serve if it were
   // chosen.
@@ -41,21 +42,21 @@ pub fn Trading.new(coverage: Coverage, style: Style) -> Trading {
 
   // Large forfeits are scaled down, so that a site's worth fits in a tally.
   unit = 1 + coverage.allowance / (1 << 24)
-  demands = coverage.needs.map(need => match style {
-    :pressing => Demand { urgency: 1 }
-    :annealing => Demand { urgency: min(need.forfeit, coverage.allowance + 1).ceil_div(unit) }
+  standings = coverage.needs.map(need => match style {
+    :pressing => Standing { urgency: 1 }
+    :annealing => Standing { urgency: min(need.forfeit, coverage.allowance + 1).ceil_div(unit) }
   })
 
   var worth = List.filled(coverage.clients_of.size, 0)
   for site, clients in coverage.clients_of {
-    for client in clients { tallies.add(edit worth[site], demands[client].urgency) }
+    for client in clients { tallies.add(edit worth[site], standings[client].urgency) }
   }
 
   Trading {
     coverage,
     style,
     rng: random.new(1),
-    demands,
+    standings,
     unserved: List.filled_by(coverage.needs.size, client => client),
     worth,
     dropped_at: List.filled(coverage.clients_of.size, 0),
@@ -82,7 +83,7 @@ pub fn Trading.step(edit self) -> List<Size>? {
   claim if result is some(sites) { @coverage.is_cover(sites) }
 
   if @unserved.sum(client => i128(@coverage.needs[client].forfeit)) <= @coverage.allowance {
-    proof unserved_are_missed(self, @unserved, @demands.size)
+    proof unserved_are_missed(self, @unserved, @standings.size)
     return @chosen
   }
 
@@ -150,7 +151,7 @@ fn Trading.raise_urgencies(edit self) {
   claim @is_sound() and @work >= old @work
 
   for waiting in @unserved {
-    tallies.add(edit @demands[waiting].urgency, 1)
+    tallies.add(edit @standings[waiting].urgency, 1)
     for site in @coverage.needs[waiting].sites { tallies.add(edit @worth[site], 1) }
     tallies.add(edit @work, @coverage.needs[waiting].sites.size)
   }
@@ -164,10 +165,10 @@ fn Trading.halve_urgencies(edit self) {
 
   for client, need in @coverage.needs {
     sites = need.sites
-    Demand { urgency, server_count, server_sum } = @demands[client]
-    proof one_server_is_named(@demands[client], sites, @chosen, @worth.size)
+    Standing { urgency, server_count, server_sum } = @standings[client]
+    proof one_server_is_named(@standings[client], sites, @chosen, @worth.size)
     fall = urgency / 2
-    @demands[client].urgency -= fall
+    @standings[client].urgency -= fall
     if server_count == 1 {
       tallies.add(edit @worth[server_sum], -fall)
     } else if server_count == 0 {
@@ -175,7 +176,7 @@ fn Trading.halve_urgencies(edit self) {
     }
   }
 
-  tallies.add(edit @work, @demands.size)
+  tallies.add(edit @work, @standings.size)
 }
 
 fn Trading.choose(edit self, site: Size) {
@@ -186,21 +187,26 @@ fn Trading.choose(edit self, site: Size) {
 
   for done, client in @coverage.clients_of[site] {
     invariant @has_right_sizes()
-    invariant every other, demand in @demands {
-      demand.counts(
+    invariant every other, standing in @standings {
+      standing.counts(
         @coverage.needs[other].sites,
         if @coverage.clients_of[site][..done].has(other) { @chosen + [site] } else { @chosen },
       )
     }
 
-    proof one_server_is_named(@demands[client], @coverage.needs[client].sites, @chosen, @worth.size)
+    proof one_server_is_named(
+      @standings[client],
+      @coverage.needs[client].sites,
+      @chosen,
+      @worth.size,
+    )
     @change_others_worth(site, client, -1)
-    @demands[client].server_count += 1
-    tallies.add(edit @demands[client].server_sum, site)
+    @standings[client].server_count += 1
+    tallies.add(edit @standings[client].server_sum, site)
   }
 
   @chosen.push(site)
-  @unserved.retain(client => @demands[client].server_count == 0)
+  @unserved.retain(client => @standings[client].server_count == 0)
 }
 
 // Drops the chosen site that's at this position, and returns it.
@@ -213,18 +219,23 @@ fn Trading.drop(edit self, at: Size) -> Size {
   site = @chosen.remove(at)
   for done, client in @coverage.clients_of[site] {
     invariant @has_right_sizes() and @lists_unserved()
-    invariant every other, demand in @demands {
-      demand.counts(
+    invariant every other, standing in @standings {
+      standing.counts(
         @coverage.needs[other].sites,
         if @coverage.clients_of[site][..done].has(other) { @chosen } else { old @chosen },
       )
     }
 
-    @demands[client].server_count -= 1
-    tallies.add(edit @demands[client].server_sum, -site)
-    proof one_server_is_named(@demands[client], @coverage.needs[client].sites, @chosen, @worth.size)
+    @standings[client].server_count -= 1
+    tallies.add(edit @standings[client].server_sum, -site)
+    proof one_server_is_named(
+      @standings[client],
+      @coverage.needs[client].sites,
+      @chosen,
+      @worth.size,
+    )
     @change_others_worth(site, client, 1)
-    if @demands[client].server_count == 0 { @unserved.push(client) }
+    if @standings[client].server_count == 0 { @unserved.push(client) }
   }
 
   @dropped_at[site] = @trades
@@ -232,17 +243,17 @@ fn Trading.drop(edit self, at: Size) -> Size {
 }
 
 // Other sites are worth less for this client once `site` is chosen, and more once it's dropped. The
-// client's demand must not be counting `site`.
+// client's standing must not be counting `site`.
 fn Trading.change_others_worth(edit self, site: Size, client: Size, sign: Int) {
   proved require @coverage.is_sound()
     and @has_right_sizes()
-    and client < @demands.size
+    and client < @standings.size
     and -1 <= sign <= 1
-  proved require @demands[client].names_a_site(@worth.size)
+  proved require @standings[client].names_a_site(@worth.size)
   claim never panics except [tallies.overflowed]
   claim @has_right_sizes() and @work >= old @work
 
-  Demand { urgency, server_count, server_sum } = @demands[client]
+  Standing { urgency, server_count, server_sum } = @standings[client]
   tallies.add(edit @work, 4)
   if server_count == 1 {
     tallies.add(edit @worth[server_sum], sign * urgency)
@@ -266,38 +277,42 @@ spec fn Trading.is_up_to_date(self) -> Bool {
     and @has_right_sizes()
     and (every site in @chosen { site < @coverage.clients_of.size })
     and @coverage.avoids_ruled_out(@chosen)
-    and (every client, demand in @demands { demand.counts(@coverage.needs[client].sites, @chosen) })
+    and (every client, standing in @standings {
+      standing.counts(@coverage.needs[client].sites, @chosen)
+    })
     and @lists_unserved()
     and @trades >= 0
     and every trade in @dropped_at { trade >= 0 }
 }
 
 spec fn Trading.has_right_sizes(self) -> Bool {
-  @demands.size == @coverage.needs.size
+  @standings.size == @coverage.needs.size
     and @worth.size == @coverage.clients_of.size
     and @dropped_at.size == @coverage.clients_of.size
 }
 
 spec fn Trading.lists_unserved(self) -> Bool {
   choices.has_no_repeats(@unserved)
-    and (every client in @unserved { client < @demands.size })
-    and every client, demand in @demands { @unserved.has(client) == (demand.server_count == 0) }
+    and (every client in @unserved { client < @standings.size })
+    and every client, standing in @standings {
+      @unserved.has(client) == (standing.server_count == 0)
+    }
 }
 
 // It counts the chosen sites that are allowed to serve its client.
-spec fn Demand.counts(self, allowed: [Size], chosen: [Size]) -> Bool {
+spec fn Standing.counts(self, allowed: [Size], chosen: [Size]) -> Bool {
   @urgency >= 1
     and @server_count == chosen.count(site => allowed.has(site))
     and @server_sum == chosen.sum(site => if allowed.has(site) { site } else { 0 })
 }
 
-spec fn Demand.names_a_site(self, site_count: Int) -> Bool {
+spec fn Standing.names_a_site(self, site_count: Int) -> Bool {
   @urgency >= 1 and (@server_count != 1 or 0 <= @server_sum < site_count)
 }
 
-proof fn one_server_is_named(demand: Demand, allowed: [Size], chosen: [Size], site_count: Int) {
-  require demand.counts(allowed, chosen), every site in chosen { site < site_count }
-  claim demand.names_a_site(site_count)
+proof fn one_server_is_named(standing: Standing, allowed: [Size], chosen: [Size], site_count: Int) {
+  require standing.counts(allowed, chosen), every site in chosen { site < site_count }
+  claim standing.names_a_site(site_count)
 }
 
 // The list has each unserved client among the first `count`, so it has at least their forfeits.

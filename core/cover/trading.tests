@@ -32,7 +32,7 @@ test "each site's worth stays equal to a recount" (seed: Int) {
     for site, clients in clients_of {
       rivals = trading.chosen.filter(other => other != site)
       its_own = clients.filter(client => not sites_of[client].any(other => rivals.has(other)))
-      expect trading.worth[site] == its_own.sum(client => trading.demands[client].urgency)
+      expect trading.worth[site] == its_own.sum(client => trading.standings[client].urgency)
     }
   }
 }
