@@ -2,49 +2,28 @@
 
 pub module
 
-import random
-import ./core/bounds
+import ./core/ascending
 import ./core/choices
 import ./core/cover/tallies
 import ./core/improving
+import ./core/options
 import ./core/plans
-import ./core/ascending
 import ./core/problems
-import ./core/roaming { Roamer }
 import ./core/rules
-import ./core/search
+import ./core/solving { Solution }
 import ./core/starts
 
 pub type Site = problems.Site
 pub type Client = problems.Client
 pub type Limits = problems.Limits
 pub type Problem = problems.Problem
+pub type Options = options.Options
 pub type BadProblem = problems.BadProblem
 pub type BadChoice = choices.BadChoice
 pub type NoPlan = starts.NoPlan
 pub type Plan = plans.Plan
 pub type Assignment = plans.Assignment
 pub type Damage = plans.Damage
-
-pub data Options {
-  // The most openings, closings and swaps that each search may make. With none, it always settles.
-  max_moves: Size? = none,
-  // How long `solve` looks for any way to serve enough clients within max_open, when there's no
-  // obvious one. The default is a few seconds' worth. Each restart may use a tenth as much again.
-  max_cover_work: Size = 1_000_000_000,
-  // The most rounds to spend on raising the lower bound. It's a true bound however few there are,
-  // and nothing else in the plan depends on them. Restarts take 500 rounds of their own to choose
-  // their starts, which the bound shares. So to save that time, set `restarts` to 0 as well.
-  bound_rounds: Size = 500,
-  // How many more times `solve` searches, from other starts. It stops once it reaches the bound.
-  // While the gap is over 5%, every second restart looks for a start that avoids what's dear, so
-  // raise this if the gap stays wide.
-  restarts: Size = 8,
-  seed: Int = 0,  // Decides those starts.
-}
-
-// The rounds of the bound's search that guide the restarts, whatever bound_rounds is.
-const guide_rounds = 500
 
 // Chooses the sites to open. The same problem and options always give the same plan.
 pub fn solve(problem: Problem, options: Options = Options {}) -> Plan fails NoPlan {
@@ -55,44 +34,7 @@ pub fn solve(problem: Problem, options: Options = Options {}) -> Plan fails NoPl
   claim if fails :impossible { rules.is_impossible(problem) }
   claim if rules.is_easy_to_serve(problem) { succeeds }
 
-  start = starts.first_choice(problem, options.max_cover_work)
-  var best = search.descend(problem, start, options.max_moves)
-  (estimate, guide) = ascending.estimates(
-    problem,
-    best,
-    options.bound_rounds,
-    if options.restarts > 0 { guide_rounds } else { 0 },
-  )
-  lower_bound = bounds.lower_bound(problem, estimate.charges)
-  goal = if options.restarts == 0 or guide.charges == estimate.charges {
-    lower_bound
-  } else {
-    bounds.lower_bound(problem, guide.charges)
-  }
-
-  var rng = random.new(options.seed)
-  restart_work = options.max_cover_work / 10
-  var roamer: Roamer? = none
-  for done in 0..options.restarts {
-    invariant if roamer is some(kept) { kept.is_sound() and kept.problem == problem }
-
-    if best.total == max(goal, lower_bound) { break }
-
-    // Roaming only gets every other turn, or its small gains could crowd out the drawn starts.
-    var roamed: List<Bool>? = none
-    if done % 2 == 1 and roaming.is_stuck(best, goal) {
-      var current = roamer.take() else Roamer.new(problem, best, goal)
-      roamed = current.roam(best.total, goal, options.max_moves, edit rng)
-      roamer = current
-    }
-
-    // The sites that the bound's search kept opening tend to be near a very good plan.
-    chosen =
-      roamed else starts.drawn_choice(problem, guide.openness, restart_work, edit rng) else continue
-    outcome = search.descend(problem, chosen, options.max_moves)
-    if outcome.total < best.total { best = outcome }
-  }
-
+  Solution { best, lower_bound } = solving.solve(problem, options)
   plans.describe(problem, best.is_open, best.is_settled, lower_bound)
 }
 
@@ -132,8 +74,7 @@ pub fn improve(problem: Problem, sites: [Int], options: Options = Options {}) ->
   }
 
   outcome = improving.improve(problem, choices.from_sites(problem, sites), options.max_moves)
-  (estimate, _) = ascending.estimates(problem, outcome, options.bound_rounds)
-  lower_bound = bounds.lower_bound(problem, estimate.charges)
+  lower_bound = ascending.lower_bound(problem, outcome, options.bound_rounds)
   plans.describe(problem, outcome.is_open, outcome.is_settled, lower_bound)
 }
 

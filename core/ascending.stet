@@ -7,102 +7,179 @@ import ./amounts
 import ./bounds { Charges }
 import ./problems { Problem, barred }
 import ./relaxing { Relaxation, Response }
+import ./rules
 import ./search { Outcome }
 import ./validity
 
-// The step shrinks after this many rounds without a better bound.
+// The step is the share of the gap that a round aims to close. It grows while the bound rises, and
+// shrinks after each `patience` rounds in which it doesn't.
+const first_step = 1.0
+const longest_step = 2.0
+const step_growth = 1.2
+const step_shrinkage = 0.6
 const patience = 10
+
+// An aim is wild if it's this many times the bound's own scale. One that fails cuts the step hard.
+const wild_aim = 10.0
+const wild_step_shrinkage = 0.3
+
+// The ascent ends at a gap that rounding up will close, or at an aim that's this share of the gap
+// or of the bound's scale, whichever is less.
+const closed_gap = 0.5
+const least_aim = 1e-5
+
+// A direction with less slope than this leads nowhere.
+const least_slope = 1e-9
+
+// The share that a round has in the direction stays in this range, which stops the direction from
+// either freezing or forgetting.
+const least_share = 0.02
+const usual_share = 0.1
+const most_share = 0.2
+
+// Enough moves to open some hundreds of sites.
+const aiming_moves = 500
 
 pub data Estimate {
   charges: Charges,
   openness: List<F64>,  // For each site, its share of the latest rounds in which it opened.
 }
 
-// Returns the estimates after each of two numbers of rounds. They share their rounds, and neither
-// depends on how many the other gets. The steps are sized by how far the bound is below the total
-// of a known plan.
-pub fn estimates(
-  problem: Problem,
-  known: Outcome,
-  first_rounds: Size,
-  second_rounds: Size = 0,
-) -> (Estimate, Estimate) {
-  proved require known.is_true(problem)
-  claim never panics
-  claim result.0.suits(problem) and result.1.suits(problem)
-
-  rounds = max(first_rounds, second_rounds)
-  target = if rounds > 0 { fair_total(problem, known) } else { known.total }
-  var relaxation = Relaxation.new(problem), best_fees = cheapest_bills(problem)
-  var best = relaxation.respond(best_fees)
-  var direction = copy best.shortfalls, step = 1.0, stale_rounds = 0
-  var openness = best.is_open.map(flag => F64(Int(flag)))
-  var early: Estimate? = none
-
-  // A heavy client's fee has further to go.
-  scales = problem.weights.map(weight => F64(max(weight, 1)))
-  for round in 0..rounds {
-    invariant best_fees.size == scales.size and direction.size == scales.size
-    invariant best.shortfalls.size == scales.size
-    invariant if early is some(estimate) { estimate.suits(problem) }
-
-    if round == min(first_rounds, second_rounds) { early = Estimate.of(best_fees, best, openness) }
-
-    gap = F64(target) - best.bound
-    scaled = List.filled_by(direction.size, client => scales[client] * direction[client])
-    slope = math.dot(scaled, direction)
-
-    // A poor plan's total says nothing of the bound's scale, so the aim is judged by both.
-    (aim, scale) = (step * gap, best.bound.abs() + 1.0)
-    if gap < 0.5 or aim < 1e-5 * min(gap, scale) { break }
-
-    // Steps that overshoot can blend into no direction at all, well short of the best fees.
-    if slope < 1e-9 {
-      (direction, step) = (copy best.shortfalls, step * 0.6)
-      continue
-    }
-
-    stride = aim / slope
-    fees = List.filled_by(scaled.size, client => best_fees[client] + stride * scaled[client])
-    response = relaxation.respond(fees)
-
-    // A step that's far too long shows nothing about the direction, and could cancel it out.
-    if aim > 10.0 * scale and response.bound <= best.bound {
-      step *= 0.3
-      continue
-    }
-
-    share = blend_share(direction, response.shortfalls, scales)
-    for client, shortfall in response.shortfalls {
-      direction[client] += share * (shortfall - direction[client])
-    }
-
-    for site, flag in response.is_open {
-      openness[site] += share * (F64(Int(flag)) - openness[site])
-    }
-
-    if response.bound > best.bound {
-      if math.dot(scaled, response.shortfalls) >= 0.0 { step = min(step * 1.2, 2.0) }
-      (best, best_fees, stale_rounds) = (response, fees, 0)
-    } else {
-      stale_rounds += 1
-      if stale_rounds % patience == 0 { step *= 0.6 }
-    }
-  }
-
-  late = Estimate.of(best_fees, best, openness)
-  if first_rounds < second_rounds { (early else late, late) } else { (late, early else late) }
+pub type Ascent {
+  pub readonly problem: read Problem,
+  relaxation: Relaxation,
+  target: F64,        // The steps are sized by how far the bound is below this total.
+  scales: List<F64>,  // One for each client, since a heavy client's fee has further to go.
+  fees: List<F64>,    // The best so far.
+  best: Response,     // The response to those fees.
+  // These blend the latest responses' shortfalls, and their open sites.
+  direction: List<F64>,
+  openness: List<F64>,
+  step: F64 = first_step,
+  stale_rounds: Int = 0,  // Those that count against `patience`.
+  rounds: Size = 0,       // The most that have been asked for.
 }
 
-fn Estimate.of(fees: [F64], response: Response, openness: [F64]) -> Estimate {
-  Estimate {
-    charges: Charges {
-      fees: fees.map(in_parts),
-      toll: in_parts(response.toll),
-      surcharge: in_parts(response.surcharge),
-    },
-    openness,
+// The bound after this many rounds, which aim at the total of a known plan.
+pub fn lower_bound(problem: Problem, known: Outcome, rounds: Size) -> Int {
+  proved require known.is_true(problem)
+  claim never panics
+  claim rules.is_lower_bound(problem, result)
+
+  target = if rounds > 0 { fair_total(problem, known) } else { known.total }
+  var ascent = Ascent.new(problem, target)
+  bounds.lower_bound(problem, ascent.estimate_after(rounds).charges)
+}
+
+pub fn Ascent.new(problem: Problem, target: Int) -> Ascent {
+  from problem
+
+  claim never panics
+  claim result.is_sound() and result.problem == problem
+
+  var relaxation = Relaxation.new(problem)
+  fees = cheapest_bills(problem)
+  best = relaxation.respond(fees)
+  Ascent {
+    problem,
+    relaxation,
+    target: F64(target),
+    scales: problem.weights.map(weight => F64(max(weight, 1))),
+    fees,
+    direction: best.shortfalls,
+    openness: best.is_open.map(flag => F64(Int(flag))),
+    best,
   }
+}
+
+// Goes on until it has had this many rounds in all. Stopping on the way changes no later estimate.
+pub fn Ascent.estimate_after(edit self, rounds: Size) -> Estimate {
+  proved require @is_sound()
+  claim never panics
+  claim @is_sound() and @problem == old @problem and result.suits(@problem)
+
+  for _ in @rounds..rounds {
+    if @has_ended() { break }
+    @take_round()
+  }
+
+  @rounds = max(@rounds, rounds)
+  charges = Charges {
+    fees: @fees.map(in_parts),
+    toll: in_parts(@best.toll),
+    surcharge: in_parts(@best.surcharge),
+  }
+
+  Estimate { charges, openness: @openness }
+}
+
+fn Ascent.gap(self) -> F64 { @target - @best.bound }
+
+// How far the next round tries to raise the bound.
+fn Ascent.aim(self) -> F64 { @step * @gap() }
+
+// A poor plan's total says nothing of this, so an aim is judged by it as well as by the gap.
+fn Ascent.bound_scale(self) -> F64 { @best.bound.abs() + 1.0 }
+
+fn Ascent.has_ended(self) -> Bool {
+  @gap() < closed_gap or @aim() < least_aim * min(@gap(), @bound_scale())
+}
+
+// Tries fees that are one step along the direction, and keeps them if they give a better bound.
+fn Ascent.take_round(edit self) {
+  proved require @is_sound()
+  claim never panics
+  claim @is_sound() and @problem == old @problem
+
+  scaled = List.filled_by(@direction.size, client => @scales[client] * @direction[client])
+  slope = math.dot(scaled, @direction)
+
+  // Steps that overshoot can blend into no direction at all, well short of the best fees.
+  if slope < least_slope {
+    @direction = copy @best.shortfalls
+    @step *= step_shrinkage
+    return
+  }
+
+  stride = @aim() / slope
+  fees = List.filled_by(scaled.size, client => @fees[client] + stride * scaled[client])
+  response = @relaxation.respond(fees)
+
+  // A step that's far too long shows nothing about the direction, and could cancel it out.
+  if @aim() > wild_aim * @bound_scale() and response.bound <= @best.bound {
+    @step *= wild_step_shrinkage
+    return
+  }
+
+  share = blend_share(@direction, response.shortfalls, @scales)
+  for client, shortfall in response.shortfalls {
+    @direction[client] += share * (shortfall - @direction[client])
+  }
+
+  for site, flag in response.is_open {
+    @openness[site] += share * (F64(Int(flag)) - @openness[site])
+  }
+
+  if response.bound > @best.bound {
+    is_still_rising = math.dot(scaled, response.shortfalls) >= 0.0
+    if is_still_rising { @step = min(@step * step_growth, longest_step) }
+    (@best, @fees, @stale_rounds) = (response, fees, 0)
+  } else if @stale_rounds < patience - 1 {
+    @stale_rounds += 1
+  } else {
+    @step *= step_shrinkage
+    @stale_rounds = 0
+  }
+}
+
+pub spec fn Ascent.is_sound(self) -> Bool {
+  @relaxation.is_sound()
+    and @relaxation.problem == @problem
+    and @scales.size == @problem.weights.size
+    and @fees.size == @scales.size
+    and @direction.size == @scales.size
+    and @best.shortfalls.size == @scales.size
+    and @openness.size == @problem.sites.size
 }
 
 pub spec fn Estimate.suits(self, problem: Problem) -> Bool {
@@ -110,13 +187,13 @@ pub spec fn Estimate.suits(self, problem: Problem) -> Bool {
 }
 
 // Aiming at a total that the bound can't come near wastes rounds, so a plan that hasn't settled is
-// first improved. It gets enough moves to close all its sites, or to open some hundreds.
-fn fair_total(problem: Problem, known: Outcome) -> Int {
+// first improved. It gets enough moves to close all its sites, and at least `aiming_moves`.
+pub fn fair_total(problem: Problem, known: Outcome) -> Int {
   proved require known.is_true(problem)
   claim never panics
 
   if known.is_settled { return known.total }
-  search.descend(problem, known.is_open, max(known.is_open.count(flag => flag), 500)).total
+  search.descend(problem, known.is_open, max(known.is_open.count(flag => flag), aiming_moves)).total
 }
 
 // What each client would pay if every site were open.
@@ -155,7 +232,7 @@ spec fn is_least_so_far(least: Int, problem: Problem, client: Int, count: Int) -
 }
 
 // How much of the newest shortfalls to blend into the direction. The share that leaves it shortest
-// is best, within bounds that stop it from either freezing or forgetting.
+// is best.
 fn blend_share(direction: [F64], shortfalls: [F64], scales: [F64]) -> F64 {
   require direction.size == shortfalls.size, scales.size == shortfalls.size
 
@@ -166,7 +243,7 @@ fn blend_share(direction: [F64], shortfalls: [F64], scales: [F64]) -> F64 {
     squared += scales[client] * change * change
   }
 
-  if squared == 0.0 { 0.1 } else { (along / squared).clamp(0.02, 0.2) }
+  if squared == 0.0 { usual_share } else { (along / squared).clamp(least_share, most_share) }
 }
 
 // It converts in two halves, since a fee may be too large for an Int. One that's too large even
