@@ -4,6 +4,7 @@ pub module
 
 import ./core/ascending
 import ./core/choices
+import ./core/cover/covering
 import ./core/cover/tallies
 import ./core/improving
 import ./core/options
@@ -11,7 +12,6 @@ import ./core/plans
 import ./core/problems
 import ./core/rules
 import ./core/solving { Solution }
-import ./core/starts
 
 pub type Site = problems.Site
 pub type Client = problems.Client
@@ -20,7 +20,7 @@ pub type Problem = problems.Problem
 pub type Options = options.Options
 pub type BadProblem = problems.BadProblem
 pub type BadChoice = choices.BadChoice
-pub type NoPlan = starts.NoPlan
+pub type NoPlan = covering.NoPlan
 pub type Plan = plans.Plan
 pub type Assignment = plans.Assignment
 pub type Damage = plans.Damage

@@ -3,13 +3,14 @@
 import random
 import ./ascending { Ascent }
 import ./bounds
+import ./cover/covering { NoPlan }
 import ./cover/tallies
 import ./options { Options }
 import ./problems { Problem }
 import ./roaming { Roamer }
 import ./rules
 import ./search { Outcome }
-import ./starts { NoPlan }
+import ./starts
 
 // The rounds of the bound's ascent that guide the restarts.
 const guide_rounds = 500
