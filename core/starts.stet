@@ -11,6 +11,7 @@ import ./cover/tallies
 import ./problems { Problem, Site, barred, max_amount }
 import ./rules
 
+// Which site to open next: the one that costs least for its reach, or the one with most reach.
 type Greed = thrift | reach
 
 pub fn first_choice(problem: Problem, max_cover_work: Size) -> List<Bool> fails NoPlan {
@@ -20,37 +21,13 @@ pub fn first_choice(problem: Problem, max_cover_work: Size) -> List<Bool> fails 
   claim if fails :impossible { rules.is_impossible(problem) }
   claim if rules.is_easy_to_serve(problem) { succeeds }
 
-  fixed = problem.sites.map(site => site.is_fixed)
-  var is_open = copy fixed
-  proof problems.ruled_out_sites_do_nothing(problem)
-  serve_greedily(problem, edit is_open)
-  proof rules.opens_at_most_what_is_left(problem, is_open)
-  prove if rules.needs_no_sites(problem) { rules.serves_enough(problem, fixed) }
-  if is_open.count(flag => flag) > problem.max_open {
-    waiting = unserved_clients(problem, fixed)
-    prove waiting.size > 0 by {
-      waiting_forfeits(problem, waiting, fixed, fixed)
-      is_one_rule(problem, fixed)
-    }
+  // No single move can replace one dear site by several cheap ones, so thrift is tried first.
+  if greedy_choice(problem, [], :thrift) is some(is_open) { return is_open }
+  if greedy_choice(problem, [], :reach) is some(is_open) { return is_open }
 
-    coverage = Coverage.new(problem, waiting)
-    prove if coverage.has_no_cover() { rules.is_impossible(problem) } by {
-      no_cover_means_no_plan(problem, fixed, waiting, coverage)
-    }
-
-    prove missed([], coverage.needs) > coverage.allowance by {
-      cover_matches(problem, fixed, waiting, [], fixed)
-      is_one_rule(problem, fixed)
-    }
-
-    cover = find_cover(coverage, max_cover_work)
-    is_open = copy fixed
-    open_all(cover, edit is_open)
-    proof a_cover_serves_enough(problem, fixed, waiting, coverage, cover, is_open)
-  }
-
-  reach_min_open(problem, edit is_open)
-  is_open
+  coverage = coverage_of(problem)
+  cover = find_cover(coverage, max_cover_work)
+  choice_from_cover(problem, cover, proof_only(coverage))
 }
 
 // Opens each site with the given chance, and then mends the choice. Returns none if `max_work`
@@ -66,27 +43,79 @@ pub fn drawn_choice(
   claim terminates
   claim if result is some(is_open) { rules.is_permitted(problem, is_open) }
 
-  fixed = problem.sites.map(site => site.is_fixed)
-  var is_open = copy fixed
-  proof problems.ruled_out_sites_do_nothing(problem)
   margins = chances.map(chance => chance - rng.float())
   var drawn = choices.sites_of(margins.map(margin => margin > 0.0))
   drawn.retain(site => problem.is_free(site))
   drawn.sort_by(site => -margins[site])
-  drawn.truncate(problem.max_open - is_open.count(flag => flag))
-  open_all(drawn, edit is_open)
+  drawn.truncate(problem.max_open - problem.sites.count(site => site.is_fixed))
+  if greedy_choice(problem, drawn, :thrift) is some(is_open) { return is_open }
 
-  open_until_served(problem, edit is_open, :thrift)
-  if is_open.count(flag => flag) > problem.max_open {
-    waiting = unserved_clients(problem, fixed)
-    coverage = Coverage.new(problem, waiting)
-    cover = try trade_for_cover(coverage, drawn, max_work)
-    is_open = copy fixed
-    open_all(cover, edit is_open)
-    proof a_cover_serves_enough(problem, fixed, waiting, coverage, cover, is_open)
+  coverage = coverage_of(problem)
+  cover = try trade_for_cover(coverage, drawn, max_work)
+  choice_from_cover(problem, cover, proof_only(coverage))
+}
+
+// Begins with these sites and the fixed ones, and opens as many more as it takes. Returns none if
+// that would pass max_open.
+fn greedy_choice(problem: Problem, sites: [Size], greed: Greed) -> List<Bool>? {
+  proved require are_left(sites, problem)
+  claim never panics
+  claim terminates
+  claim if result is some(is_open) { rules.is_permitted(problem, is_open) }
+  claim if sites.is_empty() and result is none {
+    not rules.is_easy_to_serve(problem) and not rules.serves_enough(problem, just_fixed(problem))
   }
 
+  var is_open = fixed_sites_and(problem, sites)
+  open_until_served(problem, edit is_open, greed)
+  proof rules.opens_at_most_what_is_left(problem, is_open)
+  if is_open.count(flag => flag) > problem.max_open { return none }
   reach_min_open(problem, edit is_open)
+  is_open
+}
+
+// What the fixed sites leave for a cover to do.
+fn coverage_of(problem: Problem) -> Coverage {
+  claim never panics
+  claim result.is_sound() and is_left_to_cover(result, problem)
+  claim if result.has_no_cover() { rules.is_impossible(problem) }
+  claim if not rules.serves_enough(problem, just_fixed(problem)) {
+    missed([], result.needs) > result.allowance
+  }
+
+  fixed = problem.sites.map(site => site.is_fixed)
+  waiting = unserved_clients(problem, fixed)
+  coverage = Coverage.new(problem, waiting)
+  prove if coverage.has_no_cover() { rules.is_impossible(problem) } by {
+    no_cover_means_no_plan(problem, fixed, waiting, coverage)
+  }
+
+  proof cover_matches(problem, fixed, waiting, [], fixed)
+  proof is_one_rule(problem, fixed)
+  coverage
+}
+
+fn choice_from_cover(problem: Problem, cover: [Size], coverage: ProofOnly<Coverage>) -> List<Bool> {
+  proved require is_left_to_cover(coverage, problem) and coverage.is_cover(cover)
+  claim never panics
+  claim rules.is_permitted(problem, result)
+
+  var is_open = fixed_sites_and(problem, cover)
+  proof a_cover_serves_enough(problem, coverage, cover, is_open)
+  reach_min_open(problem, edit is_open)
+  is_open
+}
+
+fn fixed_sites_and(problem: Problem, sites: [Size]) -> List<Bool> {
+  proved require are_left(sites, problem)
+  claim never panics
+  claim has_fixed_sites_and(result, problem, sites) and rules.opens_none_ruled_out(problem, result)
+  claim rules.open_count(result) <= problem.sites.count(site => site.is_fixed) + sites.size
+  claim if sites.is_empty() { result == just_fixed(problem) }
+
+  proof problems.ruled_out_sites_do_nothing(problem)
+  var is_open = problem.sites.map(site => site.is_fixed)
+  open_all(sites, edit is_open)
   is_open
 }
 
@@ -100,26 +129,6 @@ fn open_all(sites: [Size], edit is_open: [Bool]) {
   }
 
   for site in sites { is_open[site] = true }
-}
-
-// Opens more sites until enough clients are served. No single move can replace one dear site by
-// several cheap ones, so it only goes by reach alone if thrift would pass max_open.
-fn serve_greedily(problem: Problem, edit is_open: List<Bool>) {
-  proved require rules.opens_none_ruled_out(problem, is_open)
-  claim never panics
-  claim terminates
-  claim keeps_open(old is_open, is_open) and rules.serves_enough(problem, is_open)
-  claim rules.opens_none_ruled_out(problem, is_open)
-  claim if rules.serves_enough(problem, old is_open) { is_open == old is_open }
-  claim if rules.bars_nothing(problem) {
-    rules.open_count(is_open) <= max(rules.open_count(old is_open), 1)
-  }
-
-  start = copy is_open
-  open_until_served(problem, edit is_open, :thrift)
-  if is_open.count(flag => flag) <= problem.max_open { return }
-  is_open = start
-  open_until_served(problem, edit is_open, :reach)
 }
 
 // Opens the site that best saves forfeits, until those that remain are within the allowance.

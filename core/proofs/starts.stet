@@ -122,8 +122,22 @@ proof fn split_by_site(problem: Problem, opened: Int, all: [Int], left: [Int], s
   }
 }
 
-spec fn opens_just_fixed_sites(problem: Problem, is_open: [Bool]) -> Bool {
-  is_open == problem.sites.map(site => site.is_fixed)
+spec fn just_fixed(problem: Problem) -> [Bool] { problem.sites.map(site => site.is_fixed) }
+
+spec fn has_fixed_sites_and(is_open: [Bool], problem: Problem, sites: [Size]) -> Bool {
+  is_open.size == problem.sites.size and every site in 0..is_open.size {
+    is_open[site] == (problem.sites[site].is_fixed or sites.has(site))
+  }
+}
+
+// These are sites, and none is ruled out.
+spec fn are_left(sites: [Size], problem: Problem) -> Bool {
+  every site in sites { site < problem.sites.size and not problem.is_ruled_out[site] }
+}
+
+// It has just the clients that are waiting when only the fixed sites are open.
+spec fn is_left_to_cover(coverage: Coverage, problem: Problem) -> Bool {
+  coverage.describes(problem, waiting_among(problem, just_fixed(problem), problem.weights.size))
 }
 
 // The sites, among the first `count`, that are open without being fixed.
@@ -150,7 +164,7 @@ proof fn no_cover_means_no_plan(
   waiting: [Int],
   coverage: Coverage,
 ) {
-  require opens_just_fixed_sites(problem, fixed), lists_unserved(waiting, problem, fixed)
+  require fixed == just_fixed(problem), lists_unserved(waiting, problem, fixed)
   require coverage.describes(problem, waiting), coverage.has_no_cover()
   claim rules.is_impossible(problem)
 
@@ -207,19 +221,15 @@ spec fn keeps_open(before: [Bool], after: [Bool]) -> Bool {
 
 proof fn a_cover_serves_enough(
   problem: Problem,
-  fixed: [Bool],
-  waiting: [Int],
   coverage: Coverage,
   cover: [Size],
   is_open: [Bool],
 ) {
-  require lists_unserved(waiting, problem, fixed),
-    coverage.describes(problem, waiting),
-    coverage.is_cover(cover)
-  require is_open.size == fixed.size,
-    every site in 0..is_open.size { is_open[site] == (fixed[site] or cover.has(site)) }
+  require is_left_to_cover(coverage, problem), coverage.is_cover(cover)
+  require has_fixed_sites_and(is_open, problem, cover)
   claim rules.serves_enough(problem, is_open)
 
-  cover_matches(problem, fixed, waiting, cover, is_open)
+  spec fixed = just_fixed(problem)
+  cover_matches(problem, fixed, waiting_among(problem, fixed, problem.weights.size), cover, is_open)
   is_one_rule(problem, is_open)
 }
