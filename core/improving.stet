@@ -6,7 +6,7 @@ import ./choices
 import ./problems { Problem }
 import ./rules
 import ./search { Outcome }
-import ./shedding { shed }
+import ./shedding { Shedding, shed }
 import ./tracking { Scratch, Step, Tracker }
 
 pub fn improve(problem: Problem, start: [Bool], max_moves: Size?) -> Outcome {
@@ -21,6 +21,8 @@ pub fn improve(problem: Problem, start: [Bool], max_moves: Size?) -> Outcome {
 
   claim if max_moves == 0 or rules.is_settled(problem, start) { result.is_open == start }
 
+  // This is how `evaluate` describes a choice. With no move to choose, all that's left is to say
+  // whether it has settled. A descent stops at the first helpful move, where `best_step` tries all.
   if max_moves == 0 { return search.descend(problem, start, 0) }
 
   // The start's order serves throughout. Sites that close early stay shuffled in it, and in a
@@ -31,13 +33,35 @@ pub fn improve(problem: Problem, start: [Bool], max_moves: Size?) -> Outcome {
     else return Outcome { is_open: start, total: tracker.total(), is_settled: true }
 
   // There are two ways to begin. The best move and then closing the dearest first gets rid of
-  // needless dear sites. The search's own order tends to keep a hub that pays for itself.
+  // needless dear sites. Closing in the search's own order tends to keep a hub that pays for
+  // itself. Both are judged by where they end, so that a limit on moves can't change the winner.
   tracker.apply(step.move)
-  moves_left = max_moves.map(most => most - 1)
-  by_cost = shed(problem, tracker.is_open, dearest_first(problem, tracker.is_open), moves_left)
-  usual = shed(problem, start, search.shuffled_sites(start), max_moves)
-  lead = if usual.total < by_cost.total { usual } else { by_cost }
-  lead.cut_short else search.descend_in_order(problem, lead.is_open, order, lead.moves_left)
+  after_best_move = shed(problem, tracker.is_open, dearest_first(problem, tracker.is_open))
+  in_search_order = shed(problem, start, search.shuffled_sites(start))
+  if in_search_order.last_total() < after_best_move.last_total() {
+    follow(problem, in_search_order, order, max_moves)
+  } else {
+    follow(problem, after_best_move, order, max_moves.map(most => most - 1))
+  }
+}
+
+// Makes the closings and then searches on, for as long as the moves last.
+fn follow(problem: Problem, shedding: Shedding, order: [Size], max_moves: Size?) -> Outcome {
+  proved require shedding.is_true(problem) and search.lists_all_sites(order, problem.sites.size)
+  claim never panics
+  claim terminates
+  claim result.is_true(problem)
+  claim result.total <= rules.total(problem, shedding.start)
+  claim if max_moves is none { result.is_settled and result.total <= shedding.last_total() }
+
+  closings = shedding.closed.size
+  if max_moves is some(most) and most < closings {
+    is_open = shedding.choice_after(most)
+    return Outcome { is_open, total: shedding.totals[most], is_settled: false }
+  }
+
+  moves_left = max_moves.map(most => most - closings)
+  search.descend_in_order(problem, shedding.choice_after(closings), order, moves_left)
 }
 
 fn dearest_first(problem: Problem, is_open: [Bool]) -> List<Size> {

@@ -9,55 +9,44 @@ part proofs/shedding
 import ./allowances { forfeited, is_one_rule }
 import ./amounts
 import ./choices
-import ./problems { Problem, barred, max_amount }
+import ./problems { Problem, Site, barred, max_amount }
 import ./rules
-import ./search { Outcome }
 import ./sums
 import ./tracking { flip_effect }
 import ./validity { magnitude }
 
-// It goes to the end whatever the limit on moves, so that a limit can't change which order is best.
+// A series of closings, each of which lowers the total.
 internal data Shedding {
-  is_open: List<Bool>,
-  total: Int,
-  moves_left: Size?,
-  cut_short: Outcome?,  // Where the limit ran out, if there was more to close.
+  start: List<Bool>,
+  closed: List<Size>,  // In the order that they closed.
+  totals: List<Int>,   // At the start, and after each closing.
 }
 
 // What a client would pay for each unit, at the best of the sites that come later in the order.
 data Fallback { client: Size, cost: Int }
 
-internal fn shed(problem: Problem, start: [Bool], order: [Size], max_moves: Size?) -> Shedding {
+internal fn shed(problem: Problem, start: [Bool], order: [Size]) -> Shedding {
   proved require rules.is_permitted(problem, start) and choices.lists_open_sites(order, start)
   claim never panics
   claim terminates
-  claim rules.is_permitted(problem, result.is_open)
-  claim result.total == rules.total(problem, result.is_open) <= rules.total(problem, start)
-  claim if max_moves is none { result.moves_left is none and result.cut_short is none }
-  claim if result.cut_short is some(outcome) {
-    outcome.is_true(problem) and outcome.total <= rules.total(problem, start)
-  }
+  claim result.start == start and result.is_true(problem)
 
   // For each client, the least cost among the sites that have stayed, and among those to come.
   var kept = List.filled(problem.weights.size, barred), later = copy kept
   fallbacks = look_ahead(problem, order, edit later)
 
-  var is_open = copy start, moves = 0
-  var cut_short: Outcome? = none
+  spec var is_open = start
   spec var stayed = range_list(0, start.size).map(_ => false)
   var bills = bills_at(problem, kept, later, proof_only(start)) else panic("the start is permitted")
+  var shedding = Shedding { start, closed: [], totals: [sums.opening_cost(problem, start) + bills] }
   for at, site in order {
+    invariant shedding.start == start and shedding.is_true(problem)
+    invariant is_open == after_closing(start, shedding.closed, shedding.closed.size)
     invariant rules.is_permitted(problem, is_open) and bills == rules.all_bills(problem, is_open)
-    invariant rules.total(problem, is_open) <= rules.total(problem, start)
-    invariant 0 <= moves <= at and rules.open_count(is_open) == order.size - moves
+    invariant rules.open_count(is_open) == order.size - shedding.closed.size
     invariant magnitude(bills) <= max_amount
     invariant is_split(is_open, stayed, order, at)
     invariant are_least(kept, problem, stayed) and are_least_from(later, problem, order, at)
-    invariant if cut_short is some(outcome) {
-      max_moves is not none
-        and outcome.is_true(problem)
-        and outcome.total <= rules.total(problem, start)
-    }
 
     for done, fallback in fallbacks[at] {
       invariant later.size == kept.size and every client in 0..later.size {
@@ -72,28 +61,49 @@ internal fn shed(problem: Problem, start: [Bool], order: [Size], max_moves: Size
     proof splits_costs(problem, without, stayed, order, at + 1, kept, later)
     proof flip_effect(problem, is_open, site, false)
 
-    may_close = not problem.sites[site].is_fixed and order.size - moves > problem.min_open
+    Site { opening_cost, is_fixed } = problem.sites[site]
+    may_close = not is_fixed and order.size - shedding.closed.size > problem.min_open
     if may_close
         and bills_at(problem, kept, later, proof_only(without)) is some(after)
-        and after - bills < problem.sites[site].opening_cost {
-      if moves == max_moves {
-        cut_short = Outcome {
-          is_open,
-          total: sums.opening_cost(problem, is_open) + bills,
-          is_settled: false,
-        }
-      }
-
-      is_open[site] = false
-      (bills, moves) = (after, moves + 1)
+        and after - bills < opening_cost {
+      proof amounts.total_fits(problem, without)
+      shedding.add_closing(site, shedding.last_total() + (after - bills - opening_cost))
+      bills = after
+      spec is_open = without
     } else {
       _ = undercut(problem, site, edit kept)
       spec stayed = rules.opened(stayed, site)
     }
   }
 
-  total = sums.opening_cost(problem, is_open) + bills
-  Shedding { is_open, total, moves_left: max_moves.map(most => max(most - moves, 0)), cut_short }
+  shedding
+}
+
+internal fn Shedding.last_total(self) -> Int {
+  require @totals.size > 0
+
+  @totals[@totals.size - 1]
+}
+
+fn Shedding.add_closing(edit self, site: Size, total: Int) {
+  @closed.push(site)
+  @totals.push(total)
+}
+
+// The sites that are open after the first `count` closings.
+internal fn Shedding.choice_after(self, count: Size) -> List<Bool> {
+  proved require count <= @closed.size and every site in @closed { site < @start.size }
+  claim never panics
+  claim result == after_closing(@start, @closed, count)
+
+  var is_open = copy @start
+  for at in 0..count {
+    invariant is_open == after_closing(@start, @closed, at)
+
+    is_open[@closed[at]] = false
+  }
+
+  is_open
 }
 
 // Takes in the sites from last to first, and returns for each how to take it out again.
@@ -165,4 +175,27 @@ fn bills_at(problem: Problem, kept: [Int], later: [Int], choice: ProofOnly<[Bool
   }
 
   bills
+}
+
+// Each choice on the way is permitted, and has the total that's listed for it. None costs more than
+// the start, and only the last can have settled.
+internal spec fn Shedding.is_true(self, problem: Problem) -> Bool {
+  @start.size == problem.sites.size
+    and @totals.size == @closed.size + 1
+    and (every site in @closed { site < @start.size })
+    and every count in 0..@totals.size {
+      is_open = after_closing(@start, @closed, count)
+      rules.is_permitted(problem, is_open)
+        and @totals[count] == rules.total(problem, is_open) <= rules.total(problem, @start)
+        and (count == @closed.size or not rules.is_settled(problem, is_open))
+    }
+}
+
+internal spec fn after_closing(start: [Bool], closed: [Size], count: Int) -> [Bool] {
+  require 0 <= count <= closed.size, every site in closed { site < start.size }
+  decreases count
+  claim result.size == start.size
+
+  if count == 0 { return start }
+  rules.closed(after_closing(start, closed, count - 1), closed[count - 1])
 }
