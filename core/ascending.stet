@@ -4,6 +4,7 @@
 
 import math
 import ./amounts
+import ./billing { nearest_bill }
 import ./bounds { Charges }
 import ./problems { Problem, barred }
 import ./relaxing { Relaxation, Response }
@@ -219,7 +220,7 @@ fn cheapest_bills(problem: Problem) -> List<F64> {
 
   prove every client, least in cheapest { amounts.fits(problem, client, least) }
 
-  List.filled_by(cheapest.size, client => F64(problem.weights[client] * cheapest[client]))
+  List.filled_by(cheapest.size, client => nearest_bill(problem, client, cheapest[client]))
 }
 
 // It's a real cost, unless there's no outside price and the first `count` sites are all barred.

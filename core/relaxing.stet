@@ -3,6 +3,7 @@
 
 import random
 import ./amounts
+import ./billing { bill_at, nearest_bill }
 import ./choices
 import ./problems { Problem, barred }
 import ./rules
@@ -90,9 +91,7 @@ fn Relaxation.is_crowded(self, fees: [F64]) -> Bool {
   var rng = random.new(0), beaten = 0
   for _ in 0..samples {
     (site, client) = (@sites_left[rng.below(@sites_left.size)], rng.below(fees.size))
-    cost = @problem.costs[site][client]
-    bill = F64(@problem.weights[client]) * F64(cost)
-    if @problem.allows(cost, client) and bill < fees[client] { beaten += 1 }
+    if bill_at(@problem, site, client) < fees[client] { beaten += 1 }
   }
 
   beaten > samples / 10
@@ -199,7 +198,7 @@ fn shortlist(problem: Problem, client: Size, fee: F64) -> Shortlist {
   for site, row in problem.costs {
     if not problem.allows(row[client], client) { continue }
     proof amounts.cost_fits(problem, site, client)
-    bill = F64(problem.weights[client] * row[client])
+    bill = nearest_bill(problem, client, row[client])
     quotes.push(Quote { site, bill })
     cheapest = min(cheapest, bill)
   }

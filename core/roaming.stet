@@ -7,12 +7,11 @@
 // and rise otherwise, so they find the scale of whatever is dear.
 
 import random
+import ./billing { bill_at, no_bill }
 import ./choices
 import ./problems { Problem, barred, max_amount }
 import ./rules
 import ./search { Outcome }
-
-const no_bill = F64.infinity()
 
 // The most sites that a step compares.
 const most_candidates = 30
@@ -102,18 +101,11 @@ fn offers_of(problem: Problem, site: Size) -> List<Offer> {
   var offers = List<Offer>()
   offers.reserve(problem.costs[site].count(cost => cost != barred))
   for client in 0..problem.weights.size {
-    bill = bill_of(problem, site, client)
+    bill = bill_at(problem, site, client)
     if bill < no_bill { offers.push(Offer { client, bill }) }
   }
 
   offers
-}
-
-inline fn bill_of(problem: Problem, site: Size, client: Size) -> F64 {
-  require site < problem.sites.size, client < problem.weights.size
-
-  cost = problem.costs[site][client]
-  if problem.allows(cost, client) { F64(problem.weights[client]) * F64(cost) } else { no_bill }
 }
 
 // Goes on from where it last stopped, and returns the cheapest choice that it passes, if any seems
@@ -259,7 +251,7 @@ fn Roamer.best_opening(
   claim is_site(result.0, @offers.size) and is_site(result.1, @offers.size)
 
   var candidates = choices.sites_of(
-    List.filled_by(@offers.size, site => bill_of(@problem, site, client) < @demands[client].cap)
+    List.filled_by(@offers.size, site => bill_at(@problem, site, client) < @demands[client].cap)
   )
 
   candidates.retain(site => not @just_moved.has(site))
@@ -326,7 +318,7 @@ fn Roamer.close(edit self, site: Size) {
     if demand.site != site and demand.backup != site { continue }
     (demand.site, demand.bill, demand.backup, demand.backup_bill) = (none, no_bill, none, no_bill)
     for other in @open_sites {
-      demand.consider(other, bill_of(@problem, other, offer.client))
+      demand.consider(other, bill_at(@problem, other, offer.client))
     }
 
     @work += F64(@open_sites.size)

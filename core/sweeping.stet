@@ -2,6 +2,7 @@
 // quicker way when many sites can beat each fee, as when costs tie or few sites open.
 
 import math
+import ./billing { quick_bill }
 import ./problems { Problem, barred }
 
 pub type Sweeper {
@@ -89,7 +90,7 @@ simd fn Sweeper.find_margins(edit self, site: Size) {
   claim never panics
 
   for client, cost in @problem.costs[site] {
-    margin = @fees[client] - @weights[client] * F64(cost)
+    margin = @fees[client] - quick_bill(@weights[client], cost)
     @margins[client] = if (cost <= @dearest[client]) & (margin > 0.0) { margin } else { 0.0 }
   }
 }
