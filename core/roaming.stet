@@ -16,6 +16,25 @@ import ./search { Outcome }
 // The most sites that a step compares.
 const most_candidates = 30
 
+// An ordinary plan can be a few percent above its bound, and roaming would only slow it down.
+const widest_usual_gap = 0.05
+
+// The pressure eases until what's spent is this share of the gap below the best total, and builds
+// up more slowly after that.
+const aimed_saving = 0.25
+const pressure_easing = 0.9
+const pressure_buildup = 1.02
+
+// As a share of the gap. From there, the pressure can soon build up again.
+const least_pressure = 1e-12
+
+// What a step leaves of each urgency, so that old waits come to count for less than new ones.
+const urgency_kept = 0.999
+
+// A gain of less than this share could be rounding, and isn't worth a restart.
+const least_gain = 1e-9
+
+// What a site would bill a client.
 data Offer { client: Size, bill: F64 }
 
 data Demand {
@@ -31,9 +50,9 @@ data Demand {
   backup_bill: F64 = no_bill,
 }
 
-// The total is none if too many clients are unserved. For what's spent, each waiting client counts
-// as if it paid the least that it could.
-data Review { total: F64?, spent: F64, waiting: List<Size> }
+// The clients that can't be served within their caps. For what's spent, each of those counts as if
+// it paid the least that it could.
+data Strain { waiting: List<Size>, spent: F64 }
 
 pub type Roamer {
   pub readonly problem: read Problem,
@@ -46,9 +65,8 @@ pub type Roamer {
   work: F64 = 0.0,  // Roughly how many list items it has looked at.
 }
 
-// An ordinary plan can be a few percent above its bound, and roaming would only slow it down.
 pub fn is_stuck(outcome: Outcome, bound: Int) -> Bool {
-  outcome.is_settled and gap_share(outcome.total, bound) > 0.05
+  outcome.is_settled and gap_share(outcome.total, bound) > widest_usual_gap
 }
 
 fn gap_share(total: Int, bound: Int) -> F64 {
@@ -126,21 +144,17 @@ pub fn Roamer.roam(
   max_work = full_work(@problem) * gap_share(total, bound).pow(1.5)
   @work = 0.0
 
-  // A gain that rounding could account for isn't worth a restart.
-  var best: List<Size>? = none, best_total = F64(total) - 1e-9 * F64(total).abs()
+  var best: List<Size>? = none, best_total = F64(total) - least_gain * F64(total).abs()
   for moves in 0..max_work.to_int_clamped() {
-    review = @review()
-    if review.total is some(found) and found < best_total {
+    current_total = @total()
+    if current_total is some(found) and found < best_total {
       (best, best_total) = (@open_sites, found)
     }
 
+    strain = @apply_pressure(is_over: current_total is none)
     if @work > max_work or moves == max_moves { break }
-
-    // It aims to close a quarter of the gap. The pressure stays where it can soon turn around.
-    gap = max(best_total - F64(bound), 1.0)
-    @pressure *= if review.spent >= best_total - gap / 4.0 { 0.9 } else { 1.02 }
-    @pressure = min(max(@pressure, 1e-12 * gap), F64(max_amount))
-    @step(review.waiting, edit rng)
+    @adjust_pressure(strain.spent, best_total, bound)
+    @step(strain.waiting, edit rng)
   }
 
   // Nothing is proved about the steps, so this check is what lets the search start from there.
@@ -156,56 +170,81 @@ fn full_work(problem: Problem) -> F64 {
   min(100.0 * site_count * table_size, 1e8) + 10.0 * table_size
 }
 
-// Sets the clients' caps and the open sites' losses, and adds to the waiting clients' urgencies.
-fn Roamer.review(edit self) -> Review {
+// What the open sites really cost, or none if they leave too many clients unserved.
+fn Roamer.total(self) -> F64? {
+  proved require @is_sound()
+  claim never panics
+
+  var total = @opening_total(), spare = @problem.allowance.amount
+  for client, demand in @demands {
+    invariant spare >= 0
+
+    if demand.site is none {
+      spare -= @problem.allowance.forfeits[client]
+      if spare < 0 { return none }
+    }
+
+    total += lesser(demand.bill, demand.outside_bill)
+  }
+
+  total
+}
+
+fn Roamer.opening_total(self) -> F64 {
+  proved require @is_sound()
+  claim never panics
+
+  @open_sites.sum(site => F64(@problem.sites[site].opening_cost))
+}
+
+// Gives each client its cap, from which the sites' losses and the waiting clients follow. Every
+// step does this, so it's one pass. While too many are unserved, no client with a forfeit may go
+// outside.
+fn Roamer.apply_pressure(edit self, is_over: Bool) -> Strain {
   proved require @is_sound()
   claim never panics
   claim @is_sound() and @problem == old @problem
   claim every client in result.waiting { client < @demands.size }
 
+  for site in @open_sites { @losses[site] = -F64(@problem.sites[site].opening_cost) }
+
   allowance = @problem.allowance
-  var forfeited: i128 = 0
-  for client, demand in @demands {
-    if demand.site is none { forfeited += allowance.forfeits[client] }
-  }
-
-  is_over = forfeited > allowance.amount
-  var total = 0.0
-  for site in @open_sites {
-    opening_cost = F64(@problem.sites[site].opening_cost)
-    @losses[site] = -opening_cost
-    total += opening_cost
-  }
-
-  var spent = total, waiting = List<Size>()
+  var spent = @opening_total(), waiting = List<Size>()
   for client in 0..@demands.size {
     edit demand = @demands[client]
     forfeit = allowance.forfeits[client]
     is_kept_in = is_over and forfeit > 0
     outside_bill = if is_kept_in { no_bill } else { demand.outside_bill }
-    demand.cap =
-      min(demand.least + @pressure * (demand.base_urgency + demand.urgency), outside_bill)
-    if demand.site is some(site) and demand.bill < demand.cap {
-      @losses[site] += min(demand.backup_bill, demand.cap) - demand.bill
-    }
+    demand.cap = lesser(demand.cap_under(@pressure), outside_bill)
+    if demand.site_below_cap() is some(site) { @losses[site] += demand.fallback() - demand.bill }
 
-    bill = min(demand.bill, outside_bill)
-    total += bill
-    demand.urgency *= 0.999
+    demand.urgency *= urgency_kept
+    bill = lesser(demand.bill, outside_bill)
     if bill <= demand.cap {
       spent += bill
-      continue
+    } else {
+      demand.urgency += if is_kept_in { kept_in_urgency(forfeit, allowance.amount) } else { 1.0 }
+      spent += demand.least
+      waiting.push(client)
     }
-
-    // Where the allowance lets many clients out, pressing hard for any one would mislead it.
-    share = min(F64(forfeit) / (F64(allowance.amount) + 1.0), 1.0)
-    demand.urgency += if is_kept_in { share * share } else { 1.0 }
-    spent += demand.least
-    waiting.push(client)
   }
 
   @work += F64(@demands.size) + F64(@offers.size)
-  Review { total: if is_over { none } else { total }, spent, waiting }
+  Strain { waiting, spent }
+}
+
+// What a wait adds to the urgency of a client that may not go outside just now. Where the allowance
+// lets many clients out, pressing hard for any one would mislead the search.
+fn kept_in_urgency(forfeit: Int, allowance: Int) -> F64 {
+  share = min(F64(forfeit) / (F64(allowance) + 1.0), 1.0)
+  share * share
+}
+
+fn Roamer.adjust_pressure(edit self, spent: F64, best_total: F64, bound: Int) {
+  gap = max(best_total - F64(bound), 1.0)
+  is_overspent = spent >= best_total - aimed_saving * gap
+  @pressure *= if is_overspent { pressure_easing } else { pressure_buildup }
+  @pressure = min(max(@pressure, least_pressure * gap), F64(max_amount))
 }
 
 // Makes at most one closing, opening or swap, within min_open and max_open.
@@ -287,10 +326,10 @@ fn saving(offers: [Offer], demands: [Demand], edit losses: [F64]) -> F64 {
   var saved = 0.0
   for offer in offers {
     demand = demands[offer.client]
-    fallback = min(demand.backup_bill, demand.cap)
+    fallback = demand.fallback()
     if offer.bill >= fallback { continue }
-    saved += max(min(demand.bill, demand.cap) - offer.bill, 0.0)
-    if demand.site is some(site) and demand.bill < demand.cap {
+    saved += max(lesser(demand.bill, demand.cap) - offer.bill, 0.0)
+    if demand.site_below_cap() is some(site) {
       losses[site] -= fallback - max(offer.bill, demand.bill)
     }
   }
@@ -323,6 +362,20 @@ fn Roamer.close(edit self, site: Size) {
 
     @work += F64(@open_sites.size)
   }
+}
+
+fn Demand.cap_under(self, pressure: F64) -> F64 { @least + pressure * (@base_urgency + @urgency) }
+
+fn Demand.site_below_cap(self) -> Size? {
+  if @bill < @cap { @site } else { none }
+}
+
+// What it would pay if its site closed.
+fn Demand.fallback(self) -> F64 { lesser(@backup_bill, @cap) }
+
+// `min` spends two more instructions on NaNs, and no bill or cap is one.
+inline fn lesser(a: F64, b: F64) -> F64 {
+  if a < b { a } else { b }
 }
 
 // Takes account of one more open site.

@@ -2,7 +2,7 @@ import ./problems { Limits, Site }
 import ./starts
 
 // Otherwise the check at the end of `roam` would quietly throw its work away.
-test "a review has a total just when the choice is permitted, and it's the real one" (seed: Int) {
+test "a roamer has a total just when the choice is permitted, and it's the real one" (seed: Int) {
   var rng = random.new(seed)
   sites =
     List.filled_by(10, site => Site { opening_cost: rng.below(300) - 20, is_fixed: site == 3 })
@@ -24,7 +24,7 @@ test "a review has a total just when the choice is permitted, and it's the real 
   var roamer = Roamer.new(problem, start, 0)
   for _ in 0..100 {
     roamer.pressure = 1000.0.pow(rng.float())
-    review = roamer.review()
+    total = roamer.total()
     expect problem.min_open <= roamer.open_sites.size <= problem.max_open
     choice: List<Bool>? = choices.from_sites(
       problem,
@@ -33,7 +33,7 @@ test "a review has a total just when the choice is permitted, and it's the real 
       none
     }
 
-    expect review.total == choice.map(is_open => F64(search.descend(problem, is_open, 0).total))
-    roamer.step(review.waiting, edit rng)
+    expect total == choice.map(is_open => F64(search.descend(problem, is_open, 0).total))
+    roamer.step(roamer.apply_pressure(is_over: total is none).waiting, edit rng)
   }
 }
