@@ -7,7 +7,7 @@ part proofs/allowances
 import ./problems { BadProblem, Problem, barred, max_amount }
 import ./rules
 import ./validity {
-  has_entries_in_range, is_reachable, is_usable, keeps_limit, priced_weight, unreachable_weight,
+  has_entries_in_range, is_reachable, keeps_limit, priced_weight, unreachable_weight,
 }
 
 internal data Allowance { amount: Int, forfeits: List<Int> }

@@ -10,7 +10,6 @@ import ./problems { Problem, barred }
 import ./relaxing { Relaxation, Response }
 import ./rules
 import ./search { Outcome }
-import ./validity
 
 // The step is the share of the gap that a round aims to close. It grows while the bound rises, and
 // shrinks after each `patience` rounds in which it doesn't.

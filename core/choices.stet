@@ -1,6 +1,6 @@
 // A choice has one flag for each site, which says whether it's open.
 
-import ./problems { Problem, barred }
+import ./problems { Problem }
 import ./rules
 
 // Why a choice of sites isn't permitted.

@@ -7,7 +7,7 @@ import ./amounts
 import ./rules
 import ./validity {
   bars_ruled_out, can_only_go_outside, dearest, dearest_bill, dearest_entry, has_entries_in_range,
-  is_reachable, is_usable, is_valid, keeps_limit, limits_fit, magnitude, priced_weight, spells_out,
+  is_reachable, is_usable, is_valid, keeps_limit, limits_fit, priced_weight, spells_out,
   unreachable_weight, worst_opening, worst_service,
 }
 

@@ -5,7 +5,7 @@ import random
 import ./amounts
 import ./billing { bill_at, nearest_bill }
 import ./choices
-import ./problems { Problem, barred }
+import ./problems { Problem }
 import ./rules
 import ./sweeping { Sweeper }
 

@@ -8,7 +8,7 @@ import ./choices
 import ./cover/coverage { Coverage, missed, missed_among, missed_of }
 import ./cover/covering { NoPlan, find_cover, trade_for_cover }
 import ./cover/tallies
-import ./problems { Problem, Site, barred, max_amount }
+import ./problems { Problem, Site, barred }
 import ./rules
 
 // Which site to open next: the one that costs least for its reach, or the one with most reach.

@@ -1,4 +1,4 @@
-import ./problems { Limits, Site }
+import ./problems { Limits }
 
 test "if a problem has an answer, any draw is mended into a start" (seed: Int) {
   var rng = random.new(seed)

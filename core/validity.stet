@@ -1,7 +1,7 @@
 // Which problems are valid, first in the user's terms and then in those of the stored table. The
 // claims are written in these terms, and no code runs them.
 
-import ./problems { Client, Limits, Problem, Site, barred, max_amount }
+import ./problems { Client, Limits, Site, barred, max_amount }
 
 // The problems that README.md says are accepted.
 pub spec fn is_valid(sites: [Site], clients: [Client], limits: Limits) -> Bool {

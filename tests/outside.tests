@@ -1,6 +1,6 @@
 // Problems in which clients may go unserved, at a price.
 
-import siting { Assignment, Client, Damage, Limits, Options, Plan, Site, evaluate, improve, solve }
+import siting { Assignment, Client, Damage, Limits, Options, Plan, evaluate, improve, solve }
 import ./cases { priced_case, problem_of, towns }
 import ./model { Case }
 

@@ -3,7 +3,7 @@
 
 part proofs/exhaustive
 
-import ../choices { is_rising_below }
+import ../choices
 import ../problems { max_amount }
 import ./coverage { Coverage, Need, meets, missed }
 import ./tallies
