@@ -1,8 +1,8 @@
 // Finding the bound shouldn't take much longer when costs tie, or when few sites open.
 // test/bound_speed.sh runs this.
 
-import random
 import siting { Limits, Problem, Site }
+import ./maps { Layout, Tariff, map_of }
 import ./stopwatch { time_of }
 
 fn is_within(name: Str, time: Duration, factor: Int, usual: Duration) -> Bool {
@@ -22,20 +22,10 @@ fn evaluates_ties_quickly() -> Bool {
     and (plan.total, plan.lower_bound) == (52_000, 51_000)
 }
 
-// 1,000 free sites and 4,000 clients on a square of side 10,000.
+const free_sites = Layout { sites: 1000, clients: 4000, opening_costs: :in_turn([0]) }
+
 fn meeting_points(max_open: Size) -> Problem {
-  var rng = random.new(1)
-  places = List.filled_by(5000, _ => (rng.below(10_000), rng.below(10_000)))
-  sites = List.filled(1000, Site { opening_cost: 0 })
-  Problem.from_function(
-    sites,
-    List.filled(4000, 1),
-    (site, client) => {
-      (from, to) = (places[site], places[1000 + client])
-      ((from.0 - to.0).pow(2) + (from.1 - to.1).pow(2)).isqrt()
-    },
-    Limits { max_open },
-  )
+  map_of(1, Layout { ..free_sites, limits: Limits { max_open } })
 }
 
 fn opens_two_quickly() -> Bool {
@@ -48,28 +38,10 @@ fn opens_two_quickly() -> Bool {
     and plan.total - plan.lower_bound <= plan.total / 100
 }
 
-type Costs = flat | zones | two_levels | ranked | distance
-
 // As large as `meeting_points`. A high opening cost or a low max_open lets only a few sites open.
-fn few_open(costs: Costs, opening_cost: Int, max_open: Size?) -> Problem {
-  var rng = random.new(2)
-  places = List.filled_by(5000, _ => (rng.below(10_000), rng.below(10_000)))
-  sites = List.filled(1000, Site { opening_cost })
-  Problem.from_function(
-    sites,
-    List.filled(4000, 1),
-    (site, client) => {
-      (from, to) = (places[site], places[1000 + client])
-      match costs {
-        :flat => 5
-        :zones => if from.0 % 3 == to.0 % 3 { 1 } else { 3 }
-        :two_levels => if (from.0 + to.0) % 2 == 0 { 5 } else { 6 }
-        :ranked => from.0 / 1000 + to.0
-        :distance => (from.0 - to.0).abs() + (from.1 - to.1).abs()
-      }
-    },
-    Limits { max_open },
-  )
+fn few_open(tariff: Tariff, opening_cost: Int, max_open: Size?) -> Problem {
+  limits = Limits { max_open }
+  map_of(2, Layout { ..free_sites, opening_costs: :in_turn([opening_cost]), tariff, limits })
 }
 
 // No call takes much longer than solving an ordinary table of the same size.
@@ -77,12 +49,12 @@ fn is_quick_on_every_kind() -> Bool {
   ordinary = meeting_points(100)
   usual = time_of(() => { _ = siting.solve(ordinary) })
   var is_quick = true
-  for costs in Costs.all {
-    problems = [("dear", few_open(costs, 3_000_000, none)), ("limited", few_open(costs, 1000, 2))]
+  for tariff in [Tariff.flat, :zones, :two_levels, :ranked, :blocks] {
+    problems = [("dear", few_open(tariff, 3_000_000, none)), ("limited", few_open(tariff, 1000, 2))]
     for (name, problem) in problems {
       solving = time_of(() => { _ = siting.solve(problem) })
       evaluating = time_of(() => { _ = siting.evaluate(problem, [0, 1]) })
-      if not is_within("{costs.name}, {name}", max(solving, evaluating), 4, usual) {
+      if not is_within("{tariff.name}, {name}", max(solving, evaluating), 4, usual) {
         is_quick = false
       }
     }

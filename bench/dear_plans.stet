@@ -2,8 +2,9 @@
 // test/dear_plans.sh runs this.
 
 import siting { Limits }
-import ./maps { Layout, map_of }
-import ./shapes { Shape, problem_of }
+import ./maps { Layout, barely_covered, half_dear, large, map_of }
+
+const short_range = Layout { ..large(500_000), range: 1000 }
 
 fn costs_at_most(name: Str, total: Int, most: Int) -> Bool {
   Console.print("{name}: {total}, and may cost {most}")
@@ -13,8 +14,7 @@ fn costs_at_most(name: Str, total: Int, most: Int) -> Bool {
 fn leaves_a_dear_hub_closed() -> Bool {
   var is_cheap = true
   for hub_cost in [30_000_000, 1_000_000_000] {
-    shape = Shape { name: "hub", opening_cost: 500_000, costs: :distance_within(1000), hub_cost }
-    total = siting.solve(problem_of(shape)).total
+    total = siting.solve(map_of(1, Layout { ..short_range, hub_cost })).total
     if not costs_at_most("a hub at {hub_cost}", total, 53_000_000) { is_cheap = false }
   }
 
@@ -25,7 +25,8 @@ fn leaves_a_dear_hub_closed() -> Bool {
 fn opens_no_needless_dear_site() -> Bool {
   var is_cheap = true
   for dear in [10_000_000, 1_000_000_000] {
-    layout = Layout { opening_costs: [dear, 500_000], limits: Limits { max_open: 24 } }
+    limits = Limits { max_open: 24 }
+    layout = Layout { ..half_dear, opening_costs: :in_turn([dear, 500_000]), limits }
     for seed in [1, 4, 5, 6, 8, 11, 12, 13, 16, 17, 18, 19, 20] {
       total = siting.solve(map_of(seed, layout)).total
       most = if seed == 1 { 14_000_000 } else { 14_300_000 }
@@ -38,13 +39,7 @@ fn opens_no_needless_dear_site() -> Bool {
 
 // Leaving anybody out would cost far more than it allows.
 fn pays_no_needless_price() -> Bool {
-  layout = Layout {
-    range: 1200,
-    opening_costs: [500_000],
-    limits: Limits { max_open: 35 },
-    outside_price: 1_000_000_000,
-  }
-
+  layout = Layout { ..barely_covered, outside_price: 1_000_000_000 }
   var is_cheap = true
   for seed in 1..=6 {
     total = siting.solve(map_of(seed, layout)).total
@@ -55,11 +50,10 @@ fn pays_no_needless_price() -> Bool {
 }
 
 fn improving_closes_a_dear_hub() -> Bool {
-  shape = Shape { name: "short range", opening_cost: 500_000, costs: :distance_within(1000) }
-  mine = siting.solve(problem_of(shape)).sites.map(site => Int(site)) + [shape.sites]
+  mine = siting.solve(map_of(1, short_range)).sites.map(site => Int(site)) + [short_range.sites]
   var is_cheap = true
   for hub_cost in [30_000_000, 1_000_000_000] {
-    total = siting.improve(problem_of(Shape { ..shape, hub_cost }), mine).total
+    total = siting.improve(map_of(1, Layout { ..short_range, hub_cost }), mine).total
     if not costs_at_most("my hub at {hub_cost}", total, 51_284_949) { is_cheap = false }
   }
 
@@ -70,7 +64,7 @@ fn improving_closes_a_dear_hub() -> Bool {
 fn improving_closes_every_dear_site() -> Bool {
   var is_cheap = true
   for seed in 1..=8 {
-    plan = siting.improve(map_of(seed, Layout {}), List.filled_by(300, site => Int(site)))
+    plan = siting.improve(map_of(seed, half_dear), List.filled_by(300, site => Int(site)))
     kept = plan.sites.filter(site => site % 2 == 0)
     Console.print("all of map {seed}: {plan.total}, and keeps the dear sites {kept}")
     if not kept.is_empty() { is_cheap = false }

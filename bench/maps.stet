@@ -1,72 +1,110 @@
-// Problems on which a few dear choices can ruin a plan, for the tests and the benchmarks.
+// Draws random maps, for the tests and the benchmarks. Their figures belong to these very problems,
+// so a change here has to keep the order in which the numbers are drawn.
 
 import random
-import siting { Client, Limits, Problem, Site }
+import siting { Limits, Problem, Site }
 
-// 300 sites and 2,000 clients on a square of side 10,000. A cost is the distance.
+pub type OpeningCosts = in_turn(List<Int>) | between(Int, Int)
+
+// Skewed weights are mostly light. Both numbers are the heaviest that there can be.
+pub type Weights = all_one | up_to(Int) | skewed(F64)
+
+// How a pair's cost follows from its two places. The last five make many costs tie, or ignore the
+// map.
+pub type Tariff = distance | blocks | flat | zones | two_levels | ranked | arbitrary
+
 pub data Layout {
-  range: Int = 1500,
-  opening_costs: List<Int> = [1_000_000_000, 500_000],  // The sites take these in turn.
+  sites: Size,
+  clients: Size,
+  opening_costs: OpeningCosts,
+  weights: Weights = :all_one,
+  side: Int = 10_000,               // Of the square that the places are in.
+  has_shared_places: Bool = false,  // Each site is where the client with its number is.
+  tariff: Tariff = :distance,
+  range: Int? = none,     // A pair that would cost more is barred.
+  hub_cost: Int? = none,  // Adds a last site at this cost, which serves everybody for 5,000.
   limits: Limits = Limits {},
-  outside_price: Int? = none,
+  outside_price: Int? = none,  // The same for every client.
+}
+
+data Place { x: Int, y: Int }
+
+// The even sites are far dearer than the odd ones.
+pub const half_dear = Layout {
+  sites: 300,
+  clients: 2000,
+  opening_costs: :in_turn([1_000_000_000, 500_000]),
+  range: 1500,
+}
+
+// No site is dear, but max_open has barely enough room to serve everybody.
+pub const barely_covered = Layout {
+  ..half_dear,
+  opening_costs: :in_turn([500_000]),
+  range: 1200,
+  limits: Limits { max_open: 35 },
+}
+
+// The benchmark's usual map. A site costs up to twice `least_cost` to open.
+pub fn large(least_cost: Int) -> Layout {
+  opening_costs = OpeningCosts.between(least_cost, 2 * least_cost)
+  Layout { sites: 1000, clients: 10_000, opening_costs, weights: :skewed(10.0) }
 }
 
 pub fn map_of(seed: Int, layout: Layout) -> Problem {
   var rng = random.new(seed)
-  sites = List.filled_by(300, site => {
-    Site { opening_cost: layout.opening_costs[site % layout.opening_costs.size] }
-  })
+  shared = if layout.has_shared_places { places(layout.clients, layout.side, edit rng) } else { [] }
+  var sites = List.filled_by(layout.sites, site => site_of(layout.opening_costs, site, edit rng))
+  if layout.hub_cost is some(opening_cost) { sites.push(Site { opening_cost }) }
+  weights = List.filled_by(layout.clients, _ => weight_of(layout.weights, edit rng))
+  (site_places, client_places) = if layout.has_shared_places {
+    (shared, shared)
+  } else {
+    (places(layout.sites, layout.side, edit rng), places(layout.clients, layout.side, edit rng))
+  }
 
-  site_places = List.filled_by(300, _ => (rng.below(10_000), rng.below(10_000)))
-  client_places = List.filled_by(2000, _ => (rng.below(10_000), rng.below(10_000)))
   Problem.from_function(
     sites,
-    List.filled(2000, 1),
+    weights,
     (site, client) => {
-      (from, to) = (site_places[site], client_places[client])
-      distance = ((from.0 - to.0).pow(2) + (from.1 - to.1).pow(2)).isqrt()
-      if distance <= layout.range { some(distance) } else { none }
+      if site == layout.sites { return some(5000) }
+      cost = cost_of(layout.tariff, site_places[site], client_places[client], edit rng)
+      if cost <= (layout.range else cost) { some(cost) } else { none }
     },
     layout.limits,
-    List.filled(2000, layout.outside_price),
+    List.filled(layout.clients, layout.outside_price),
   )
 }
 
-// What a plan pays if it misses the cheap way to serve a client.
-pub type Trap = dear_site | needed_dear_site | dear_hub | high_price | high_cost | unserved_limit
+fn places(count: Size, side: Int, edit rng: random.Rng) -> List<Place> {
+  List.filled_by(count, _ => Place { x: rng.below(side), y: rng.below(side) })
+}
 
-// Six of 40 sites can together serve all 90 clients cheaply, and max_open has room for no more.
-// Most other sites serve more clients than they do. Returns the problem and those six.
-pub fn planted(seed: Int, trap: Trap) -> (Problem, List<Int>) {
-  var rng = random.new(seed)
-  dear = 10.pow(5 + rng.below(8))
-  chosen = rng.sample(List.filled_by(40, site => Int(site)), 7)
-  (hidden, hub) = (chosen[..6], chosen[6])
-  sites = List.filled_by(40, site => {
-    is_dear = match trap {
-      :dear_site | :unserved_limit => not hidden.has(site)
-      :needed_dear_site => site == hidden[0] or not hidden.has(site)
-      :dear_hub => site == hub
-      :high_price | :high_cost => false
-    }
+fn site_of(costs: OpeningCosts, site: Size, edit rng: random.Rng) -> Site {
+  opening_cost = match costs {
+    :in_turn(amounts) => amounts[site % amounts.size]
+    :between(least, most) => least + rng.below(most - least + 1)
+  }
 
-    Site { opening_cost: rng.below(100) + if is_dear { dear } else { 100 } }
-  })
+  Site { opening_cost }
+}
 
-  clients = List.filled_by(90, client => Client {
-    weight: 1 + rng.below(3),
-    costs: List.filled_by(40, site => {
-      is_near = if hidden.has(site) { site == hidden[client % 6] } else { rng.chance(0.25) }
-      if is_near or (trap is :dear_hub and site == hub) { return some(rng.below(10)) }
-      if trap is :high_cost { some(dear) } else { none }
-    }),
-    outside_price: match trap {
-      :high_price => some(dear)
-      :unserved_limit => some(10)
-      else => none
-    },
-  })
+fn weight_of(weights: Weights, edit rng: random.Rng) -> Int {
+  match weights {
+    :all_one => 1
+    :up_to(heaviest) => 1 + rng.below(heaviest)
+    :skewed(heaviest) => heaviest.pow(rng.float()).to_int() else panic("the weights here are small")
+  }
+}
 
-  max_unserved_weight: Int? = if trap is :unserved_limit { rng.below(10) } else { none }
-  (Problem.new(sites, clients, Limits { max_open: 6, max_unserved_weight }), copy hidden)
+fn cost_of(tariff: Tariff, from: Place, to: Place, edit rng: random.Rng) -> Int {
+  match tariff {
+    :distance => ((from.x - to.x).pow(2) + (from.y - to.y).pow(2)).isqrt()
+    :blocks => (from.x - to.x).abs() + (from.y - to.y).abs()
+    :flat => 5
+    :zones => if from.x % 3 == to.x % 3 { 1 } else { 3 }
+    :two_levels => if (from.x + to.x) % 2 == 0 { 5 } else { 6 }
+    :ranked => from.x / 1000 + to.x
+    :arbitrary => rng.below(10_000)
+  }
 }

@@ -3,7 +3,8 @@
 
 import random
 import siting { Client, Limits, Options, Problem, Site }
-import ./maps { Layout, Trap, map_of, planted }
+import ./maps { Layout, barely_covered, half_dear, map_of }
+import ./traps { Trap, planted }
 
 // A problem, and the total of a choice that it permits.
 data Trial { problem: Problem, known: Int }
@@ -57,15 +58,14 @@ fn dear_sites_trial(seed: Int, layout: Layout) -> Trial? {
 fn trial_of(family: Family, seed: Int) -> Trial? {
   match family {
     :small => small_trial(seed)
-    :dear_sites => dear_sites_trial(seed, Layout { limits: Limits { max_open: 24 } })
+    :dear_sites => dear_sites_trial(seed, Layout { ..half_dear, limits: Limits { max_open: 24 } })
     :dear_sites_and_limit => {
       limits = Limits { max_open: 17, max_unserved_weight: 115 }
-      dear_sites_trial(seed, Layout { limits, outside_price: 1500 })
+      dear_sites_trial(seed, Layout { ..half_dear, limits, outside_price: 1500 })
     }
     :high_prices => {
-      layout = Layout { range: 1200, opening_costs: [500_000], limits: Limits { max_open: 35 } }
-      priced = map_of(seed, Layout { ..layout, outside_price: 1_000_000_000 })
-      narrowed_trial(priced, map_of(seed, layout) catch _ { return none })
+      priced = map_of(seed, Layout { ..barely_covered, outside_price: 1_000_000_000 })
+      narrowed_trial(priced, map_of(seed, barely_covered) catch _ { return none })
     }
     :hidden => {
       (problem, sites) = planted(seed, Trap.all[seed % Trap.all.size])

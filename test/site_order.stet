@@ -8,10 +8,10 @@ import ../bench/stopwatch { time_of }
 const site_count = 1000
 const client_count = 300
 
-type Costs = flat | zones | road | ranked
+type Pattern = flat | zones | road | ranked
 
-fn cost_of(costs: Costs, place: Int, client: Int) -> Int {
-  match costs {
+fn cost_of(pattern: Pattern, place: Int, client: Int) -> Int {
+  match pattern {
     :flat => 5
     :zones => if place % 3 == client % 3 { 1 } else { 3 }
     :road => (place - 3 * client).abs()
@@ -40,10 +40,10 @@ fn main() -> u8 {
   usual = time_to_improve(rising, (place, _) => noise[place])
 
   orders = [("rising", rising), ("falling", rising.reversed())]
-  for costs in Costs.all {
+  for pattern in Pattern.all {
     for (name, places) in orders {
-      time = time_to_improve(places, (place, client) => cost_of(costs, place, client))
-      Console.print("{costs.name}, {name}: {time}, against {usual} for random costs")
+      time = time_to_improve(places, (place, client) => cost_of(pattern, place, client))
+      Console.print("{pattern.name}, {name}: {time}, against {usual} for random costs")
       if time > usual * 5 { is_slow = true }
     }
   }

@@ -1,5 +1,7 @@
 import siting { Client, Limits, Options, Site, solve }
-import ./cases { priced_case, priced_map, problem_of, random_case, reduced_case, ring, road, towns }
+import ./cases {
+  priced_case, problem_of, random_case, reduced_case, ring, road, short_range_map, towns,
+}
 import ./model { Case }
 
 test "the bound shows that a best plan is the best, with or without limits" {
@@ -152,8 +154,8 @@ test "with prices, the plan is nearly always the best, and the bound is usually 
 
 test "on a map, the bound stays close when a limit forces a much dearer plan" {
   seed = each(1..=3)
-  free = solve(priced_map(seed, 110, Limits {}))
-  limited = solve(priced_map(seed, 110, Limits { max_unserved_weight: 300 }))
+  free = solve(short_range_map(seed, price: 110))
+  limited = solve(short_range_map(seed, Limits { max_unserved_weight: 300 }, price: 110))
   expect 0 <= free.total - free.lower_bound <= free.total / 100
   expect limited.lower_bound > free.total + free.total / 10
   expect 0 <= limited.total - limited.lower_bound <= limited.total / 25
@@ -191,7 +193,7 @@ test "ruling sites out gives the bound that leaving them off the list would" (se
 }
 
 test "on a map, a plan without the best sites is still within 1% of its bound" {
-  problem = priced_map(each(1..=3), 200, each(Limits {}, Limits { min_open: 60 }))
+  problem = short_range_map(each(1..=3), each(Limits {}, Limits { min_open: 60 }), price: 200)
   first = solve(problem)
   second = solve(problem.without(first.sites))
   expect second.sites.all(site => not first.is_open[site])

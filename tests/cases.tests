@@ -2,6 +2,7 @@
 
 import random
 import siting { Client, Limits, Problem, Site }
+import ../bench/maps { Layout, map_of }
 import ./model { Case }
 
 // Its costs follow no geometry. Some cases are full of ties, some have negative costs or barred
@@ -117,21 +118,18 @@ pub fn ring(depots: Size, hub_costs: [Int], limits: Limits = Limits {}) -> Case 
   Case { sites, clients, limits }
 }
 
-// 150 sites and 1,200 clients on a square of side 1,000, where a site only reaches 200. It takes
-// just over 20 sites to serve everybody.
-pub fn short_range_map(seed: Int, max_open: Size?) -> Problem {
-  priced_map(seed, none, Limits { max_open })
+// A map that's small enough for the tests, which aren't optimized.
+pub const city = Layout {
+  sites: 150,
+  clients: 1200,
+  opening_costs: :between(5000, 9999),
+  weights: :up_to(9),
+  side: 1000,
+  has_shared_places: true,
+  tariff: :blocks,
 }
 
-// The same map, with one outside price for everybody.
-pub fn priced_map(seed: Int, price: Int?, limits: Limits) -> Problem {
-  var rng = random.new(seed)
-  places = List.filled_by(1200, _ => (rng.below(1000), rng.below(1000)))
-  sites = List.filled_by(150, _ => Site { opening_cost: 5000 + rng.below(5000) })
-  weights = List.filled_by(1200, _ => 1 + rng.below(9))
-  Problem.from_function(sites, weights, (site, client) => {
-    (from, to) = (places[site], places[client])
-    distance = (from.0 - to.0).abs() + (from.1 - to.1).abs()
-    if distance <= 200 { some(distance) } else { none }
-  }, limits, List.filled(1200, price))
+// A site only reaches 200, so it takes just over 20 sites to serve everybody.
+pub fn short_range_map(seed: Int, limits: Limits = Limits {}, price: Int? = none) -> Problem {
+  map_of(seed, Layout { ..city, range: 200, limits, outside_price: price })
 }

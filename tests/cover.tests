@@ -2,7 +2,7 @@
 
 import random
 import siting { Client, Limits, Options, Site, solve }
-import ./cases { priced_map, problem_of, random_case, short_range_map }
+import ./cases { problem_of, random_case, short_range_map }
 import ./model { Case }
 
 // Each list names the sites that may serve one client.
@@ -42,13 +42,13 @@ test "it tells an impossible problem from one that it gave up on" {
 }
 
 test "when the work runs out on a map that has an answer, it gives up" {
-  problem = short_range_map(2, max_open: 22)
+  problem = short_range_map(2, Limits { max_open: 22 })
   expect solve(problem, Options { max_cover_work: each(1, 1000, 100_000) }) fails :gave_up
   expect solve(problem).sites.size == 22
 }
 
 test "when the work runs out on a map that has no answer, it doesn't guess" {
-  problem = short_range_map(2, max_open: 18)
+  problem = short_range_map(2, Limits { max_open: 18 })
   expect solve(problem, Options { max_cover_work: each(1, 1000, 100_000) }) fails :gave_up
   expect solve(problem) fails :impossible
 }
@@ -57,7 +57,7 @@ test "when the work runs out on a map that has no answer, it doesn't guess" {
 // also shows that the search's tallies don't overflow there.
 test "the default amount of work can run out too" {
   set_time_limit(120s)
-  expect solve(short_range_map(2, max_open: 21)) fails :gave_up
+  expect solve(short_range_map(2, Limits { max_open: 21 })) fails :gave_up
 }
 
 test "however little work it may do, it gives the right verdict or none" (seed: Int) {
@@ -153,21 +153,19 @@ test "it doesn't give up on 12 sites and 100 clients" {
 
 test "on a map, it meets a limit that takes a well-chosen few sites" {
   (max_open, max_unserved_weight) = each((12, 800), (16, 200))
-  plan =
-    solve(priced_map(2, 200, Limits { max_open, max_unserved_weight }), Options { restarts: 0 })
+  problem = short_range_map(2, Limits { max_open, max_unserved_weight }, price: 200)
+  plan = solve(problem, Options { restarts: 0 })
   expect plan.unserved_weight <= max_unserved_weight and plan.sites.size <= max_open
 }
 
 test "a small allowance doesn't stop it from finding sites that serve everybody" {
   limits = Limits { max_open: 22, max_unserved_weight: each(0, 1) }
-  expect solve(priced_map(each(1, 2), 200, limits), Options { restarts: 0 }) succeeds
+  expect solve(short_range_map(each(1, 2), limits, price: 200), Options { restarts: 0 }) succeeds
 }
 
 test "on a map, it shows that far too few sites can't meet a limit" {
-  expect solve(priced_map(2, 200, Limits {
-    max_open: 8,
-    max_unserved_weight: 300,
-  })) fails :impossible
+  limits = Limits { max_open: 8, max_unserved_weight: 300 }
+  expect solve(short_range_map(2, limits, price: 200)) fails :impossible
 }
 
 test "forfeits near 10^18 don't overflow a tally" {

@@ -2,7 +2,7 @@
 
 import random
 import siting { Client, Limits, Options, Problem, Site, solve }
-import ../bench/maps { Trap, planted }
+import ../bench/traps { Trap, planted }
 import ./cases { problem_of, ring }
 
 test "a dear hub stays closed when depots can do its work" {

@@ -1,6 +1,6 @@
-import random
 import siting { Client, Limits, Options, Plan, Problem, Site, solve }
-import ./cases { problem_of, random_case, road, short_range_map }
+import ../bench/maps { Layout, map_of }
+import ./cases { city, problem_of, random_case, road, short_range_map }
 import ./model { Case }
 
 test "it keeps within the limits" {
@@ -67,34 +67,26 @@ test "the same seed gives the same plan" (seed: Int) {
 }
 
 test "the seed decides the restarts, and nothing else" {
-  problem = short_range_map(2, max_open: 30)
+  problem = short_range_map(2, Limits { max_open: 30 })
   expect solve(problem, Options { seed: 1 }).sites != solve(problem, Options { seed: 2 }).sites
   expect solve(problem, Options { seed: 1, restarts: 0 })
     == solve(problem, Options { seed: 2, restarts: 0 })
 }
 
 test "restarts still find better plans when max_open is tight" {
-  problem = short_range_map(2, max_open: each(22, 23, 25))
+  problem = short_range_map(2, Limits { max_open: each(22, 23, 25) })
   expect solve(problem).total < solve(problem, Options { restarts: 0 }).total
 }
 
 test "it keeps to max_moves, in the restarts too, and to bound_rounds" {
-  problem = short_range_map(2, max_open: none)
+  problem = short_range_map(2)
   expect not solve(problem, Options { max_moves: 0, bound_rounds: 0 }).is_settled
   expect solve(problem, Options { bound_rounds: 1 }).lower_bound < solve(problem).lower_bound
 }
 
 test "on a map of 100 sites and 600 clients, the total is within 1% of the bound" {
-  var rng = random.new(1)
-  places = List.filled_by(600, _ => (rng.below(1000), rng.below(1000)))
-  sites = List.filled_by(100, _ => Site { opening_cost: 5000 + rng.below(5000) })
-  weights = List.filled_by(600, _ => 1 + rng.below(9))
   limits = each(Limits {}, Limits { max_open: 5 }, Limits { min_open: 40 })
-  problem = Problem.from_function(sites, weights, (site, client) => {
-    (places[site].0 - places[client].0).abs() + (places[site].1 - places[client].1).abs()
-  }, limits)
-
-  plan = solve(problem)
+  plan = solve(map_of(1, Layout { ..city, sites: 100, clients: 600, limits }))
   expect plan.is_settled and 0 <= plan.total - plan.lower_bound <= plan.total / 100
 }
 
@@ -106,9 +98,9 @@ fn gap(plan: Plan) -> Int {
 // Nobody is promised these figures. They're a little above today's, so that a loss would show.
 test "with a short range, the gap is under 0.1%, or 7% if max_open is tight" {
   seed = each(1..=3)
-  expect 0 <= gap(solve(short_range_map(seed, max_open: none))) <= 1
+  expect 0 <= gap(solve(short_range_map(seed))) <= 1
 
-  gaps = [22, 23, 25, 28].map(max_open => gap(solve(short_range_map(seed, max_open))))
+  gaps = [22, 23, 25, 28].map(max_open => gap(solve(short_range_map(seed, Limits { max_open }))))
   expect gaps.all(thousandths => 0 <= thousandths <= 70)
   expect gaps.sum() <= 40 * gaps.size
 }
@@ -117,7 +109,7 @@ test "with a short range, the gap is under 0.1%, or 7% if max_open is tight" {
 test "at the tightest max_open that it can meet, neither the plan nor the bound gets worse" {
   (seed, max_open, total, lower_bound) =
     each((1, 22, 792_341, 762_582), (2, 22, 820_768, 785_813), (3, 21, 799_773, 783_010))
-  plan = solve(short_range_map(seed, max_open))
+  plan = solve(short_range_map(seed, Limits { max_open }))
   expect plan.total <= total + total / 100
   expect plan.lower_bound >= lower_bound - lower_bound / 1000
 }
