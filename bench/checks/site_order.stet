@@ -3,7 +3,8 @@
 
 import random
 import siting { Options, Problem, Site }
-import ../bench/stopwatch { time_of }
+import ./reports { Report }
+import ./stopwatch { time_of }
 
 const site_count = 1000
 const client_count = 300
@@ -35,7 +36,7 @@ fn time_to_improve(places: [Int], cost: fn(Int, Int) -> Int) -> Duration {
 
 fn main() -> u8 {
   rising = List.filled_by(site_count, place => Int(place))
-  var rng = random.new(1), is_slow = false
+  var rng = random.new(1), report = Report.new()
   noise = List.filled_by(site_count, _ => rng.below(1000))
   usual = time_to_improve(rising, (place, _) => noise[place])
 
@@ -43,10 +44,9 @@ fn main() -> u8 {
   for pattern in Pattern.all {
     for (name, places) in orders {
       time = time_to_improve(places, (place, client) => cost_of(pattern, place, client))
-      Console.print("{pattern.name}, {name}: {time}, against {usual} for random costs")
-      if time > usual * 5 { is_slow = true }
+      report.at_most("{pattern.name}, {name}", time, usual * 5)
     }
   }
 
-  u8(Int(is_slow))
+  report.exit_code()
 }

@@ -1,0 +1,2 @@
+#!/bin/sh
+exec sh bench/checks/run.sh first_moves
