@@ -1,5 +1,5 @@
-import siting { Assignment, Client, Damage, Limits, Site }
-import ./cases { problem_of, random_case, road, towns }
+import siting { Assignment, Client, Damage, Limits, Options, Problem, Site }
+import ./cases { priced_case, problem_of, random_case, reduced_case, road, towns }
 import ./model { Case }
 
 test "a plan gives the costs, the assignments and the damage" {
@@ -50,16 +50,44 @@ test "a refusal says what's wrong in words" {
   }
 }
 
-test "every choice is described or refused as the model says" (seed: Int) {
-  case = random_case(seed, most_sites: 5)
-  problem = problem_of(case)
+fn expect_every_choice_right(case: Case, problem: Problem) {
   for open in case.every_choice() {
-    if case.total(open) is none {
+    if open.first_where(site => case.ruled_out.has(site)) is some(site) {
+      expect siting.evaluate(problem, open) fails :ruled_out_site(site)
+      expect siting.improve(problem, open) fails :ruled_out_site(site)
+      continue
+    }
+
+    total = case.total(open) else {
       expect siting.evaluate(problem, open) fails _
-    } else {
-      plan = siting.evaluate(problem, open)
-      expect plan.sites.map(site => Int(site)) == open
-      case.expect_accurate(plan)
+      expect siting.improve(problem, open) fails _
+      continue
+    }
+
+    plan = siting.evaluate(problem, open)
+    expect plan.sites.map(site => Int(site)) == open
+    case.expect_accurate(plan)
+
+    for options in [Options {}, Options { bound_rounds: 0 }] {
+      better = siting.improve(problem, open, options)
+      case.expect_accurate(better)
+      expect better.is_settled and better.total <= total
     }
   }
+}
+
+test "every choice is described, improved or refused as the model says" (seed: Int) {
+  case = random_case(seed, most_sites: 5)
+  expect_every_choice_right(case, problem_of(case))
+}
+
+test "so it is with prices" (seed: Int) {
+  case = priced_case(seed, most_sites: 5)
+  expect_every_choice_right(case, problem_of(case))
+}
+
+test "so it is with sites ruled out" (seed: Int) {
+  case = reduced_case(seed, most_sites: 5)
+  problem = problem_of(case) catch _ { return }
+  expect_every_choice_right(case, problem)
 }

@@ -35,17 +35,6 @@ test "a limit on moves stops it after the first hub, the second, or some of the 
   expect plan.total == total and plan.is_settled == (max_moves == 6)
 }
 
-test "from any start it settles, and never ends up dearer" (seed: Int) {
-  case = random_case(seed, most_sites: 5)
-  problem = problem_of(case)
-  for start in case.every_choice() {
-    start_total = case.total(start) else continue
-    plan = siting.improve(problem, start)
-    case.expect_accurate(plan)
-    expect plan.is_settled and plan.total <= start_total
-  }
-}
-
 test "it never ends up dearer than a single move would" {
   seed = each(0..150)
   case = if seed % 2 == 0 { random_case(seed) } else { priced_case(seed) }

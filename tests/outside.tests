@@ -1,6 +1,6 @@
 // Problems in which clients may go unserved, at a price.
 
-import siting { Assignment, Client, Damage, Limits, Options, Plan, evaluate, improve, solve }
+import siting { Assignment, Client, Damage, Limits, Options, Plan, evaluate, solve }
 import ./cases { priced_case, problem_of, towns }
 import ./model { Case }
 
@@ -54,26 +54,6 @@ test "with no sites at all, everybody goes outside" {
   plan = solve(problem_of(case))
   case.expect_accurate(plan)
   expect plan.total == -8 and plan.lower_bound == -8
-}
-
-test "every choice is described, improved or refused as the model says" (seed: Int) {
-  case = priced_case(seed, most_sites: 5)
-  problem = problem_of(case)
-  for open in case.every_choice() {
-    total = case.total(open) else {
-      expect evaluate(problem, open) fails _
-      expect improve(problem, open) fails _
-      continue
-    }
-
-    plan = evaluate(problem, open)
-    expect plan.sites.map(site => Int(site)) == open
-    case.expect_accurate(plan)
-
-    better = improve(problem, open, Options { bound_rounds: 0 })
-    case.expect_accurate(better)
-    expect better.is_settled and better.total <= total
-  }
 }
 
 test "solve has an accurate plan and a true bound, unless no choice is permitted" (seed: Int) {

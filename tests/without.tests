@@ -185,19 +185,3 @@ test "solve agrees with the model, even when it's cut short" (seed: Int) {
     expect plan.lower_bound <= optimum
   }
 }
-
-test "every choice is described, improved or refused as the model says" (seed: Int) {
-  case = reduced_case(seed, most_sites: 5)
-  problem = problem_of(case) catch _ { return }
-  for open in case.every_choice() {
-    if open.first_where(site => case.ruled_out.has(site)) is some(site) {
-      expect evaluate(problem, open) fails :ruled_out_site(site)
-      expect improve(problem, open) fails :ruled_out_site(site)
-    } else if case.total(open) is none {
-      expect evaluate(problem, open) fails _
-    } else {
-      case.expect_accurate(evaluate(problem, open))
-      case.expect_accurate(improve(problem, open))
-    }
-  }
-}
