@@ -2,7 +2,7 @@
 
 import random
 import siting { Assignment, Client, Damage, Limits, Problem, Site, evaluate, improve, solve }
-import ./cases { problem_of, road, towns }
+import ./cases { problem_of, road, short_range_map, towns }
 import ./model { Case }
 
 fn towns_within(max_unserved_weight: Int?, max_open: Size? = none) -> Problem {
@@ -91,6 +91,13 @@ test "with no prices, a limit only shows in the damages" {
   plan = solve(problem_of(Case { ..road(), limits: Limits { max_unserved_weight: 2 } }))
   expect plan.sites == [0, 2] and plan.total == 37
   expect plan.damages.map(damage => damage.exceeds_limit) == [false, true]
+}
+
+test "with no prices, a limit doesn't change the sites or the bound" {
+  limited = solve(short_range_map(2, Limits { max_open: 23, max_unserved_weight: each(0, 100) }))
+  plain = solve(short_range_map(2, Limits { max_open: 23 }))
+  expect (limited.sites, limited.total, limited.lower_bound)
+    == (plain.sites, plain.total, plain.lower_bound)
 }
 
 test "weights and limits at the ends of their ranges are exact" {
