@@ -1,6 +1,6 @@
 import system { FakeStdout }
 
-test "a tighter limit opens a second site, as README.md shows" {
+test "a tighter limit opens a second site" {
   var stdout = FakeStdout.new()
   with Console = edit stdout { expect main() == 0 }
   expect stdout.out.utf8_lossy() == """

@@ -1,6 +1,6 @@
 import system { FakeStdout }
 
-test "each loss gets its own plan or a reason, as README.md shows" {
+test "each loss gets its own plan or a reason" {
   var stdout = FakeStdout.new()
   with Console = edit stdout { expect main() == 0 }
   expect stdout.out.utf8_lossy() == """
