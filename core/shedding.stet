@@ -97,11 +97,7 @@ internal fn Shedding.choice_after(self, count: Size) -> List<Bool> {
   claim result == after_closing(@start, @closed, count)
 
   var is_open = copy @start
-  for at in 0..count {
-    invariant is_open == after_closing(@start, @closed, at)
-
-    is_open[@closed[at]] = false
-  }
+  for at in 0..count { is_open[@closed[at]] = false }
 
   is_open
 }

@@ -68,6 +68,8 @@ fn greedy_choice(problem: Problem, sites: [Size], greed: Greed) -> List<Bool>? {
 
   var is_open = fixed_sites_and(problem, sites)
   open_until_served(problem, edit is_open, greed)
+
+  // So a max_open that lets every remaining site open is never passed.
   proof rules.opens_at_most_what_is_left(problem, is_open)
   if is_open.count(flag => flag) > problem.max_open { return none }
   reach_min_open(problem, edit is_open)
@@ -113,7 +115,6 @@ fn fixed_sites_and(problem: Problem, sites: [Size]) -> List<Bool> {
   claim rules.open_count(result) <= problem.sites.count(site => site.is_fixed) + sites.size
   claim if sites.is_empty() { result == just_fixed(problem) }
 
-  proof problems.ruled_out_sites_do_nothing(problem)
   var is_open = problem.sites.map(site => site.is_fixed)
   open_all(sites, edit is_open)
   is_open

@@ -95,8 +95,9 @@ proof fn no_choice_is_cheaper(problem: Problem, charges: Charges, is_open: [Bool
     client => kept_of_client(problem, charges, is_open, client),
   )
 
-  // The allowance caps what the unserved clients can pay in surcharges.
   allowances.is_one_rule(problem, is_open)
+
+  // The allowance caps what the unserved clients can pay in surcharges.
   prove charges.surcharge * allowances.forfeited(problem, is_open, problem.weights.size)
     <= charges.surcharge * problem.allowance.amount
 
